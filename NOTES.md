@@ -1,0 +1,36 @@
+# Notes
+
+## Open questions
+The brief is silent on these. Each says what the app does today.
+
+- **Does a skipped amendment get a second turn** if a later one refills its line? No. Each has one turn, in order of support.
+- **What passes?** More yes than no. A tie fails.
+- **Which of two amendments with equal support goes first?** The one that was proposed first.
+- **Is there a quorum?** Yes. The treasurer sets it when voting opens, and it's at least 3, because the totals of one or two ballots would show how people voted. If it isn't reached, nothing is counted and the draft stands.
+- **Can part of a line be restricted?** Yes. The rest of that line can be moved, and money that's moved into it isn't restricted.
+- **Who is a member?** Whoever a treasurer has admitted or invited. Someone who is admitted during a vote may vote in it, and a ballot still counts if its voter is disabled afterward.
+
+## Rules that always hold
+
+### Who may see and do what
+- **A visitor** sees only the forms to sign in and to join.
+- **Someone who has joined** sees no budget until a treasurer admits them.
+- **A member** reads every published budget, proposes amendments, changes or withdraws their own, and casts one ballot on each budget.
+- **A treasurer** is a member who also writes the draft, publishes it, opens and closes voting, and admits people. Only treasurers see a draft before it's published. They can't touch another member's amendment.
+- **An admin** is a treasurer who also gives out roles.
+
+### Ballots
+- Nobody sees my ballot but me, not even a treasurer or an admin. Others learn only how many ballots have been cast, and the totals after closing.
+- Nobody else can cast, change or remove my ballot, and I have only one.
+- A ballot says yes or no to every amendment.
+- No ballot is cast or changed before voting opens, or after it ends.
+
+### Amendments and the draft
+- Once voting opens, no amendment and no line is added, changed or removed.
+- A budget only goes forward: draft, amendments, voting, closed. A closed budget never changes.
+
+### The result
+- The amendments that passed are applied in order of support, and one is skipped only if it would overdraw its line at its turn. None is applied in part.
+- Money given for a restricted purpose never moves elsewhere, and no line goes below zero.
+- The budget's total stays the same to the cent.
+- Every passing amendment that is left out has a stated reason, and the reason is true.
