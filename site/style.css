@@ -22,3 +22,4 @@ h2 { font-size: 1.4rem }
 .sign-in-again > .row { order: -1 }
 .sign-in-again::backdrop { background: var(--background) }
 fieldset[name=code] { display: contents }
+.refusal { max-width: 36rem; margin-inline: auto; padding: 3rem 1rem }

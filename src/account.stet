@@ -1,7 +1,8 @@
 // Joining, signing in, and a user's own account.
-import calls
+import calls { Edit }
 import server/backend { Password, Session, User }
 import ../share/joining { anyone_may_join }
+import ./access
 import ./account_mail
 import ./roles { Role }
 import ./state { database, State }
@@ -11,6 +12,14 @@ pub type UserName = state.UserName
 pub fn name_of(db: State, user_id: Str) -> Text { db.names.get(user_id) else "" }
 
 export query my_name(user: User, db: State) -> Text { name_of(db, user.id) }
+
+export mutation rename(user: User, edit db: State, name: Edit<UserName>) -> UserName {
+  // A treasurer admits people by name, so it can't change while they wait.
+  access.check_member(user)
+  new_name = name.over(db.names.get(user.id) else fail calls.not_found())
+  db.names.put(user.id, new_name)
+  new_name
+}
 
 export query is_staff(user: User) -> Bool { user.role >= Role.treasurer.rank() }
 export query is_admin(user: User) -> Bool { user.role >= Role.admin.rank() }

@@ -1,10 +1,12 @@
-import test_tabs { open_tab }
-import server/scenarios { TestClient, anonymous, checkpoint }
-import ./account { mailed_code, signed_in }
+import calls { Edit }
+import test_tabs { css, open_tab }
+import server/scenarios { TestClient, anonymous, becomes_true, checkpoint }
+import ./account { joined, mailed_code, signed_in }
 import ./main { play }
 import ./people
 import ./reset
 import ./roles { Role }
+import ./budgets
 
 // Returns someone whom the admin has invited, and their account's id.
 pub fn invited(name: Str, role: Role = :member) -> (TestClient, Text) {
@@ -24,6 +26,7 @@ test "an admin invites someone as a treasurer, demotes them, and disables them"
   play(() => {
     (office, since) = (signed_in("admin").open_tab("/account"), checkpoint())
     office.click("People")
+    office.click("Invite someone")
     office.type("Their name", "ann")
     office.type("Their email", "ann@example.com")
     office.type("Their role", "treasurer")
@@ -32,9 +35,11 @@ test "an admin invites someone as a treasurer, demotes them, and disables them"
 
     ann = signed_in("ann")
     expect ann.send(Server.people.list()).size == 2
-    office.click("Make ann@example.com member")
+    office.click("Change ann@example.com")
+    office.click("Make member")
     expect ann.send(Server.people.list()) fails e and e.kind is :forbidden
-    office.click("Disable ann@example.com")
+    office.click("Change ann@example.com")
+    office.click("Disable")
     expect ann.send(Server.people.list()) fails e and e.kind is :signed_out
   })
 }
@@ -56,5 +61,38 @@ test "an admin can disable another, even the first, but not themselves" with sce
     ann.send(Server.people.set_disabled(id_of(ann, "admin"), true))
     expect first.send(Server.people.list()) fails e and e.kind is :signed_out
     expect ann.send(Server.people.set_disabled(ann_id, true)) fails e and e.kind is :forbidden
+  })
+}
+
+test "someone who joins sees no budget until a treasurer admits them" with scenarios, test_tabs {
+  play(() => {
+    (treasurer, ann) = (invited("tess", :treasurer).0, joined("ann"))
+    tab = ann.open_tab("/")
+    expect tab.is_visible("You're nearly in")
+    expect ann.send(Server.budgets.list()) fails e and e.kind is :forbidden
+    expect ann.send(Server.people.admit(id_of(treasurer, "ann"))) fails e and e.kind is :forbidden
+    expect ann.send(Server.account.rename(Edit.of("ann", "Pastor"))) fails e
+      and e.kind is :forbidden
+
+    treasurer.open_tab("/people").click("Admit ann@example.com")
+    expect becomes_true(15s, () => tab.texts(css("h1")) == ["Budgets"])
+  })
+}
+
+test "a late press of Admit doesn't demote someone" with scenarios {
+  play(() => {
+    ((tess, tess_id), admin) = (invited("tess", :treasurer), signed_in("admin"))
+    admin.send(Server.people.admit(tess_id))
+    expect tess.send(Server.account.is_staff())
+  })
+}
+
+test "a member changes their name" with scenarios, test_tabs {
+  play(() => {
+    ann = invited("ann").0
+    tab = ann.open_tab("/account")
+    tab.type("Your name", "Ann Okafor")
+    tab.click("Change name")
+    expect ann.send(Server.account.my_name()) == "Ann Okafor"
   })
 }

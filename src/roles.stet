@@ -2,17 +2,19 @@
 // in place of `User` refuses anyone whose rank is below a treasurer's.
 import calls
 
-pub type Role = member | treasurer | admin
+// Anyone can join, and then waits for a treasurer to admit them to the congregation.
+pub type Role = waiting | member | treasurer | admin
 
 // A saved rank can't change its meaning, so the gaps are for roles that are added later.
 pub table Role.rank(self) -> Int {
-  :member    => 0
+  :waiting   => 0
+  :member    => 1
   :treasurer => 3
   :admin     => 5
 }
 
 pub fn with_rank(rank: Int) -> Role {
-  Role.all.filter(role => role.rank() <= rank).max_by(role => role.rank()) else :member
+  Role.all.filter(role => role.rank() <= rank).max_by(role => role.rank()) else :waiting
 }
 
 pub fn check_at_least(rank: Int, least: Role) {

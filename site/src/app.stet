@@ -7,7 +7,7 @@ import ./account_screen
 import ./home_screen
 import ./people_screen
 import ./reset_screens
-import ./welcome { Welcome }
+import ./welcome { Waiting, Welcome }
 
 // The page's settings, which an ordinary app leaves as they are.
 const config = site.Config {}
@@ -18,10 +18,12 @@ view ErrorPage(error: CallError) at else in Layout {
   // If a session has just ended, the layout is already offering a sign-in.
   if error.kind is :signed_out and not Server.session_ended {
     <Welcome/>
+  } else if error.code == "waiting" {
+    <Waiting/>
   } else {
-    <main class="flow narrow">
+    <div class="refusal stack">
       <h1>{error.message}</h1>
       <a href="/">"Go to the budgets"</a>
-    </main>
+    </div>
   }
 }

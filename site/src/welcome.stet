@@ -17,3 +17,14 @@ pub view Welcome() {
     <SignInForm/>
   </main>
 }
+
+// What someone sees between joining and being admitted.
+pub view Waiting() {
+  <div class="stack slim">
+    <Icon name={icons.door_open} class="emblem"/>
+    <h1>"You're nearly in"</h1>
+    <p>
+      "Only members of the congregation can read the budget and vote, so the treasurer checks everyone who joins. Let them know that you're waiting."
+    </p>
+  </div>
+}
