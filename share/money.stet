@@ -1,0 +1,25 @@
+// Sums of money, which are exact to the cent.
+
+pub type Usd = Decimal(2)
+
+// The upper limit is far above any church's budget, and keeps totals from overflowing.
+pub type Amount = Usd where 0 <= it <= 1_000_000_000, "Enter an amount from $0 to $1,000,000,000."
+
+pub type Sum = Usd where 0 < it <= 1_000_000_000, "Enter a sum from $0.01 to $1,000,000,000."
+
+// For a column of figures, as in "$1,200.00".
+pub fn with_cents(amount: Usd) -> Text {
+  sign = if amount < 0 { "−" } else { "" }
+  cents = amount.units.abs()
+  "{sign}${(cents / 100).with_commas()}.{(cents % 100).zero_pad(2)}"
+}
+
+// For a sentence, as in "$1,200" or "$1,200.50".
+pub fn dollars(amount: Usd) -> Text {
+  figure = with_cents(amount)
+  Text(figure.strip_suffix(".00") else figure)
+}
+
+expect with_cents(0) == "$0.00" and with_cents(1_234_567.05) == "$1,234,567.05"
+expect with_cents(-0.5) == "−$0.50"
+expect dollars(1_200) == "$1,200" and dollars(1_200.5) == "$1,200.50"
