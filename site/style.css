@@ -23,3 +23,5 @@ h2 { font-size: 1.4rem }
 .sign-in-again::backdrop { background: var(--background) }
 fieldset[name=code] { display: contents }
 .refusal { max-width: 36rem; margin-inline: auto; padding: 3rem 1rem }
+.prose { max-width: 46rem; white-space: pre-line; overflow-wrap: anywhere }
+.budget-card h2 a { color: inherit; text-decoration: none }

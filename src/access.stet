@@ -1,20 +1,74 @@
-// Who may see and do what. Queries and mutations get their rows from these functions, and don't
-// test the user themselves.
+// Who may see and do what. Queries and mutations get their budget from these functions, and don't
+// test the user themselves. Whoever may see a budget may see its lines.
 import calls
-import server/backend { User }
+import server/backend { Tx, User }
 import ./roles { Role }
-import ./state { Budget, State }
+import ./rows { Budget }
+import ./state { State }
 
-pub fn check_member(user: User) {
-  claim succeeds == (user.role >= Role.member.rank())
+// How far a budget has come.
+pub type Phase = drafting | proposing
 
-  if user.role < Role.member.rank() {
+pub fn phase_of(budget: Budget) -> Phase {
+  match budget.stage {
+    :drafting => :drafting
+    :proposing => :proposing
+  }
+}
+
+// ## Seeing
+
+pub fn check_member(rank: Int) {
+  claim succeeds == (rank >= Role.member.rank())
+
+  if rank < Role.member.rank() {
     fail calls.forbidden("The treasurer hasn't admitted you yet.").with_code("waiting")
   }
 }
 
+fn is_treasurer(rank: Int) -> Bool { rank >= Role.treasurer.rank() }
+
+fn may_see(rank: Int, budget: Budget) -> Bool {
+  budget.stage is not :drafting or is_treasurer(rank)
+}
+
 // The budgets that `user` may see, newest first, each with its id.
 pub fn budgets(db: State, user: User) -> List<(Text, Budget)> {
-  check_member(user)
-  db.budgets.all().reversed().to_list()
+  check_member(user.role)
+  db.budgets.all().reversed().to_list().filter(((_, budget)) => may_see(user.role, budget))
+}
+
+pub fn budget(db: State, user: User, id: Str) -> Budget { visible_budget(db, user.role, id) }
+
+// A member can't tell an unpublished draft from one that doesn't exist.
+fn visible_budget(db: State, rank: Int, id: Str) -> Budget {
+  check_member(rank)
+  if db.budgets.get(id) is some(found) and may_see(rank, found) { return found }
+  fail calls.not_found("There's no such budget.")
+}
+
+// ## Doing
+
+pub type Action = revise | publish | delete
+
+// Why someone may not take an action, or none if they may. The first row that matches wins.
+table refusal(action: Action, phase: Phase, is_treasurer: Bool) -> Str? {
+  _        | _          | false => "Only a treasurer can do that."
+  :publish | :proposing | _     => "This budget has already been published."
+  _        | _          | _     => none
+}
+
+// The page offers only these, so it agrees with the server.
+pub fn allowed(user: User, phase: Phase) -> List<Action> {
+  Action.all.filter(action => refusal(action, phase, is_treasurer(user.role)) is none)
+}
+
+// Returns the budget if the caller may take `action` on it now.
+pub fn permit(db: State, tx: Tx, id: Str, action: Action) -> Budget {
+  found = visible_budget(db, tx.role, id)
+  if refusal(action, phase_of(found), is_treasurer(tx.role)) is some(reason) {
+    fail calls.forbidden(reason)
+  }
+
+  found
 }

@@ -15,6 +15,7 @@ test "each route keeps users apart" with scenarios {
     :shared("/_calls/account/join"),
     :shared("/_calls/reset/*"),
     :shared("/_calls/budgets/list"),
+    :shared("/_calls/budgets/overview"),
   ])
 }
 
@@ -55,7 +56,13 @@ fn set_up_users(name: Str) -> Customer {
   Customer {
     people: [user],
     staff: [copy admin, copy clerk],  // They may see every user's data.
-    staff_only: ["/_calls/people/*", "/_calls/budgets/start"],
+    staff_only: [
+      "/_calls/people/*",
+      "/_calls/budgets/start",
+      "/_calls/budgets/describe",
+      "/_calls/budgets/publish",
+      "/_calls/budgets/delete",
+    ],
     refused: [
       (signed_out, "/_calls/account/my_name"),
       (clerk, only_for_admins),

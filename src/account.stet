@@ -5,9 +5,10 @@ import ../share/joining { anyone_may_join }
 import ./access
 import ./account_mail
 import ./roles { Role }
+import ./rows
 import ./state { database, State }
 
-pub type UserName = state.UserName
+pub type UserName = rows.UserName
 
 pub fn name_of(db: State, user_id: Str) -> Text { db.names.get(user_id) else "" }
 
@@ -15,7 +16,7 @@ export query my_name(user: User, db: State) -> Text { name_of(db, user.id) }
 
 export mutation rename(user: User, edit db: State, name: Edit<UserName>) -> UserName {
   // A treasurer admits people by name, so it can't change while they wait.
-  access.check_member(user)
+  access.check_member(user.role)
   new_name = name.over(db.names.get(user.id) else fail calls.not_found())
   db.names.put(user.id, new_name)
   new_name

@@ -1,17 +1,75 @@
-// Starting a budget, and listing them.
+// A budget as a whole: starting it, describing it and publishing it.
+import calls { Edit, Seen }
 import server/backend { Staff, Tx, User }
-import ./access
-import ./state { Budget, State, Title }
+import ../share/money { Usd }
+import ./access { Action, Phase }
+import ./rows { Budget, Prose, Title }
+import ./state { State }
 
-pub data Summary { key id: Text, title: Text }
+pub data Heading { title: Title, introduction: Prose }
 
-export query list(user: User, db: State) -> List<Summary> {
-  access.budgets(db, user).map(((id, budget)) => Summary { id, title: budget.title })
+pub data Overview {
+  key id: Text,
+  heading: Heading,
+  phase: Phase,
+  allowed: List<Action>,
+  line_count: Int,
+  total: Usd,
+  restricted: Usd,
+}
+
+fn heading_of(budget: Budget) -> Heading {
+  Heading { title: budget.title, introduction: budget.introduction }
+}
+
+fn overview_of(db: State, user: User, id: Str, budget: Budget) -> Overview {
+  (phase, lines) = (access.phase_of(budget), db.lines_of(id).values())
+  Overview {
+    id,
+    heading: heading_of(budget),
+    phase,
+    allowed: access.allowed(user, phase),
+    line_count: lines.size,
+    total: lines.sum(line => line.amount),
+    restricted: lines.sum(line => line.restricted()),
+  }
+}
+
+export query list(user: User, db: State) -> List<Overview> {
+  access.budgets(db, user).map(((id, budget)) => overview_of(db, user, id, budget))
+}
+
+export query overview(user: User, db: State, id: Text) -> Overview {
+  overview_of(db, user, id, access.budget(db, user, id))
 }
 
 // Returns the new budget's id.
 export mutation start(_: Staff, edit db: State, edit tx: Tx, title: Title) -> Text {
   id = tx.new_id()
-  db.budgets.insert(id, Budget { title })
+  db.budgets.insert(id, Budget { title, introduction: "", stage: :drafting })
   id
+}
+
+export mutation describe(edit db: State, edit tx: Tx, id: Text, change: Edit<Heading>) -> Heading {
+  budget = access.permit(db, tx, id, :revise)
+  heading = change.over(heading_of(budget))
+  db.budgets.put(id, Budget { ..budget, title: heading.title, introduction: heading.introduction })
+  heading
+}
+
+// Shows the draft to the members, who can then propose amendments.
+export mutation publish(edit db: State, edit tx: Tx, id: Text) {
+  budget = access.permit(db, tx, id, :publish)
+  if db.lines.count_under(id) < 2 {
+    fail calls.invalid("Enter at least two lines first, so that money has somewhere to move.")
+  }
+
+  db.budgets.put(id, Budget { ..budget, stage: :proposing })
+}
+
+export mutation delete(edit db: State, edit tx: Tx, id: Text, seen: Seen<Phase>) {
+  budget = access.permit(db, tx, id, :delete)
+  seen.check_unchanged(access.phase_of(budget))
+  for key in db.lines.all().under(id).keys() { db.lines.remove(key) }
+  db.budgets.remove(id)
 }

@@ -4,23 +4,21 @@ import server/members
 import server/saved_state
 import server/store
 import ./roles { Role }
-
-// A form shows the message that follows each `where`.
-pub type UserName = Text
-  where not it.is_blank() and it.char_count() <= 100, "Enter a name of up to 100 characters."
-
-pub type Title = Text
-  where not it.is_blank() and it.char_count() <= 80, "Enter a title of up to 80 characters."
-
-pub data Budget { title: Title }
+import ./rows { Budget, Line, UserName }
 
 pub type State {
   // By user id. Show these to others, and not email addresses.
   pub names: store.Table<Text, UserName> = store.Table(),
-  pub budgets: store.Table<Text, Budget> = store.Table(),  // by id
+  pub budgets: store.Table<Text, Budget> = store.Table(),      // by id
+  pub lines: store.Table<(Text, Text), Line> = store.Table(),  // by budget and id
 }
 
 pub State is store.Tables
+
+// A budget's lines by id, in the order that they were entered.
+pub fn State.lines_of(self, budget_id: Str) -> Map<Text, Line> {
+  Map.of(@lines.all().under(budget_id).to_list(), ((key, line)) => (key.1, line))
+}
 
 pub const database = saved_state.Database<State>.new()
 
@@ -43,13 +41,14 @@ pub State is saved_state.Stored {
   // This runs after every change, whichever mutation, job or sign-up made it. If a rule is broken,
   // nothing is saved.
   fn rules(before: State, after: State, edit tx: saved_state.Tx) {
-    State { names, budgets } = after
+    State { names, budgets, lines } = after
     is_treasurer = tx.role >= Role.treasurer.rank()
 
     only_own_name = names.all_changes(before.names, (member_id, _, _) => member_id == tx.user_id)
     tx.guard_rule("only a treasurer can set someone else's name", only_own_name or is_treasurer)
 
     by_treasurer = budgets.all_changes(before.budgets, (_, _, _) => is_treasurer)
-    tx.guard_rule("only a treasurer can change a budget", by_treasurer)
+      and lines.all_changes(before.lines, (_, _, _) => is_treasurer)
+    tx.guard_rule("only a treasurer can change a budget or its lines", by_treasurer)
   }
 }

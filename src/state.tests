@@ -15,7 +15,10 @@ test "only a treasurer can set someone else's name" {
   expect is_allowed("bo", :treasurer, db => db.names.put("ann", "Ann"))
 }
 
-test "only a treasurer can change a budget" {
-  expect is_allowed("bo", :treasurer, db => db.budgets.put("b", Budget { title: "2027" }))
-  expect not is_allowed("bo", :member, db => db.budgets.put("b", Budget { title: "2027" }))
+test "only a treasurer can change a budget or its lines" {
+  role = each(Role.member, Role.treasurer)
+  budget = Budget { title: "2027", introduction: "", stage: :drafting }
+  line = Line { name: "Music", note: "", amount: 100, restriction: none }
+  expect is_allowed("bo", role, db => db.budgets.put("b", budget)) == (role is :treasurer)
+  expect is_allowed("bo", role, db => db.lines.put(("b", "music"), line)) == (role is :treasurer)
 }

@@ -1,0 +1,28 @@
+// The rows that the server saves. A form shows the message that follows each `where`.
+import ../share/money { Amount, Sum, Usd }
+
+pub type UserName = Text
+  where not it.is_blank() and it.char_count() <= 100, "Enter a name of up to 100 characters."
+
+pub type Title = Text
+  where not it.is_blank() and it.char_count() <= 80, "Enter from 1 to 80 characters."
+
+pub type Prose = Text where it.char_count() <= 2_000, "Keep this to 2,000 characters."
+
+// ## Budgets
+
+pub data Budget { title: Title, introduction: Prose, stage: Stage }
+
+pub type Stage = drafting | proposing
+
+// ## Lines
+
+// The part of a line that was given for one purpose, and so has to stay there.
+pub data Restriction { amount: Sum, purpose: Title }
+
+pub data Line { name: Title, note: Prose, amount: Amount, restriction: Restriction? }
+  where restriction is not some(restricted) or restricted.amount <= amount
+
+pub fn Line.restricted(self) -> Usd { @restriction?.amount else 0 }
+
+pub fn Line.movable(self) -> Usd { @amount - @restricted() }
