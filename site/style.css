@@ -25,3 +25,17 @@ fieldset[name=code] { display: contents }
 .refusal { max-width: 36rem; margin-inline: auto; padding: 3rem 1rem }
 .prose { max-width: 46rem; white-space: pre-line; overflow-wrap: anywhere }
 .budget-card h2 a { color: inherit; text-decoration: none }
+.money::before { content: "$" / ""; margin-inline: 0.5rem -0.4rem; color: var(--muted-foreground) }
+.pair { display: grid; grid-template-columns: 3fr 2fr; gap: 1rem }
+.apart { margin-inline-end: auto }
+
+/* Restricted money is gold wherever it's shown. */
+:root { --gold: light-dark(#c99a2e, #d9b25a); --gold-text: light-dark(#7a5a0c, #e3c27a) }
+.restricted { color: var(--gold-text) }
+.restricted svg { display: inline; width: 0.95em; height: 0.95em; margin-inline-end: 0.3em; vertical-align: -0.1em }
+
+.line-name { display: grid; gap: 0.1rem; padding-block: 0.3rem; font-weight: normal }
+.bar { display: flex; height: 0.6rem; border-radius: 0.3rem; overflow: hidden; print-color-adjust: exact }
+.size-bar { width: 14vw; max-width: 13rem; background: var(--muted) }
+.size-bar .locked { background: var(--gold) }
+.size-bar .free { background: var(--primary) }

@@ -2,6 +2,7 @@ import server/access_test { Customer }
 import server/scenarios { anonymous }
 import server/two_worlds
 import ./account { joined, signed_in }
+import ./congregation { draft_by }
 import ./main { play }
 import ./people { invited }
 import ./budgets
@@ -16,6 +17,7 @@ test "each route keeps users apart" with scenarios {
     :shared("/_calls/reset/*"),
     :shared("/_calls/budgets/list"),
     :shared("/_calls/budgets/overview"),
+    :shared("/_calls/lines/list"),
   ])
 }
 
@@ -52,7 +54,7 @@ fn set_up_users(name: Str) -> Customer {
   expect signed_out.post("/_calls/sign_out", "").status() == 204
   ((clerk, _), (leaver, leaver_id)) =
     (invited("clerk-{name}", :treasurer), invited("left-{name}", :treasurer))
-  _ = admin.send(Server.budgets.start("Budget"))
+  admin.send(Server.budgets.publish(draft_by(admin)))
   Customer {
     people: [user],
     staff: [copy admin, copy clerk],  // They may see every user's data.
@@ -62,6 +64,9 @@ fn set_up_users(name: Str) -> Customer {
       "/_calls/budgets/describe",
       "/_calls/budgets/publish",
       "/_calls/budgets/delete",
+      "/_calls/lines/add",
+      "/_calls/lines/update",
+      "/_calls/lines/remove",
     ],
     refused: [
       (signed_out, "/_calls/account/my_name"),

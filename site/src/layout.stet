@@ -62,3 +62,12 @@ pub view Porch(children: view()) in Layout { <main class="flow narrow">children(
 // An input and its label. If what's typed is refused, Stet puts the reason after the label, inside
 // the div.
 pub view Field(label: Str, ...input) {<div><label>{label} <input .../></label></div>}
+
+pub view MoneyField(label: Str, ...input) {
+  <div>
+    <label>
+      {label}
+      <span class="input money"><input inputmode="decimal" autocomplete="off" .../></span>
+    </label>
+  </div>
+}

@@ -1,18 +1,37 @@
 // A budget's first screen, with its totals and its lines.
+import icons { Icon }
 import ../../share/money { dollars }
 import ../../src/budgets { Overview }
 import ./budget_frame { BudgetFrame }
+import ../../src/lines
 import ./layout { Shell }
+import ./line_form { EditLineDialog, NewLineDialog }
+import ./lines_table { LinesTable }
 
 view LinesScreen(id: Text) at "/budgets/{id}" in Shell {
   live overview = await Server.budgets.overview(id)
+  live draft_lines = await Server.lines.list(id)
+  live may_edit = @overview.allowed.has(:revise)
+  var is_adding = false
+  var editing_id: Text? = none
 
   <BudgetFrame overview={@overview}>
     if not @overview.heading.introduction.is_blank() {
       <p class="prose">{@overview.heading.introduction}</p>
     }
     <Totals overview={@overview}/>
+    <LinesTable lines={@draft_lines} may_edit={@may_edit} on.edit={@editing_id = value}>
+      if @may_edit {
+        <button on.click={@is_adding = true}><Icon name={icons.plus}/>"Add a line"</button>
+      }
+    </LinesTable>
   </BudgetFrame>
+  if @is_adding {
+    <NewLineDialog budget_id={id} on.close={@is_adding = false}/>
+  }
+  if @draft_lines.first_where(line => line.id == @editing_id) is some(line) {
+    <EditLineDialog budget_id={id} line={line} on.close={@editing_id = none}/>
+  }
 }
 
 view Totals(overview: Overview) {

@@ -1,0 +1,51 @@
+// The people and the budget that most scenes begin with.
+import server/scenarios { TestClient }
+import ./lines { Details, DraftLine }
+import ./people { invited }
+import ./rows { Restriction, Title }
+import ./budgets
+import ../share/money { Amount }
+
+// Tess is the treasurer, and `id` is her budget's.
+pub data Church { tess: TestClient, ann: TestClient, bo: TestClient, cy: TestClient, id: Text }
+
+// The draft has $1,000 for Music, of which $400 is restricted, $500 for Youth, and $2,000.50 for
+// Roof, all of it restricted.
+pub fn with_draft() -> Church {
+  tess = invited("tess", :treasurer).0
+  id = draft_by(tess)
+  Church { tess, ann: invited("ann").0, bo: invited("bo").0, cy: invited("cy").0, id }
+}
+
+pub fn draft_by(treasurer: TestClient) -> Text {
+  id = treasurer.send(Server.budgets.start("2027"))
+  lines = [
+    line("Music", 1_000, Restriction { amount: 400, purpose: "Organ" }),
+    line("Youth", 500, none),
+    line("Roof", 2_000.50, Restriction { amount: 2_000.50, purpose: "Roof appeal" }),
+  ]
+  for details in lines { treasurer.send(Server.lines.add(id, details)) }
+  id
+}
+
+pub fn with_published_draft() -> Church {
+  church = with_draft()
+  church.tess.send(Server.budgets.publish(church.id))
+  church
+}
+
+pub fn line(name: Title, amount: Amount, restriction: Restriction?) -> Details {
+  Details { name, note: "", amount, restriction }
+}
+
+pub fn line_called(reader: TestClient, budget_id: Str, name: Str) -> DraftLine {
+  everything = reader.send(Server.lines.list(budget_id))
+  copy (everything.first_where(it => it.details.name == name) else panic("no such line"))
+}
+
+pub fn Church.line(self, name: Str) -> DraftLine { line_called(@tess, @id, name) }
+
+// The address of one of the budget's screens.
+pub fn Church.at(self, screen: Str = "") -> Text {
+  if screen.is_empty() { "/budgets/{@id}" } else { "/budgets/{@id}/{screen}" }
+}

@@ -1,0 +1,66 @@
+// The lines of a budget's draft.
+import calls { Edit, Seen }
+import unicode
+import server/backend { Tx, User }
+import ../share/money { Amount, dollars }
+import ./access
+import ./rows { Line, Prose, Restriction, Title }
+import ./state { State }
+
+// What the treasurer enters for a line.
+pub data Details { name: Title, note: Prose, amount: Amount, restriction: Restriction? }
+
+pub data DraftLine { key id: Text, details: Details }
+
+fn details_of(line: Line) -> Details {
+  Details { name: line.name, note: line.note, amount: line.amount, restriction: line.restriction }
+}
+
+export query list(user: User, db: State, budget_id: Text) -> List<DraftLine> {
+  _ = access.budget(db, user, budget_id)
+  db.lines_of(budget_id).map((id, line) => DraftLine { id, details: details_of(line) })
+}
+
+export mutation add(edit db: State, edit tx: Tx, budget_id: Text, details: Details) {
+  _ = access.permit(db, tx, budget_id, :revise)
+  save(edit db, budget_id, tx.new_id(), details)
+}
+
+export mutation update(
+  edit db: State,
+  edit tx: Tx,
+  budget_id: Text,
+  id: Text,
+  change: Edit<Details>,
+) -> Details {
+  _ = access.permit(db, tx, budget_id, :revise)
+  saved = db.lines.get((budget_id, id)) else fail calls.not_found("That line has been removed.")
+  details = change.over(details_of(saved))
+  save(edit db, budget_id, id, details)
+  details
+}
+
+export mutation remove(edit db: State, edit tx: Tx, budget_id: Text, seen: Seen<DraftLine>) {
+  _ = access.permit(db, tx, budget_id, :revise)
+  id = seen.value.id
+  saved = db.lines.get((budget_id, id)) else return
+  seen.check_unchanged(DraftLine { id, details: details_of(saved) })
+  db.lines.remove((budget_id, id))
+}
+
+fn save(edit db: State, budget_id: Str, id: Str, details: Details) {
+  Details { name, note, amount, restriction } = details
+  if restriction is some(restricted) and restricted.amount > amount {
+    fail calls.invalid("The restricted part can't be more than the line's {dollars(amount)}.")
+  }
+
+  // A ballot calls each line by its name, so two can't share one.
+  wanted = unicode.name_key(name)
+  for other_id, other in db.lines_of(budget_id) {
+    if other_id != id and unicode.name_key(other.name) == wanted {
+      fail calls.invalid("There's already a line called {other.name}.", field: "name")
+    }
+  }
+
+  db.lines.put((budget_id, id), Line { name, note, amount, restriction })
+}

@@ -1,0 +1,94 @@
+import calls { Edit, Seen }
+import test_tabs { css }
+import server/scenarios
+import ./congregation { line, with_draft, with_published_draft }
+import ./main { play }
+
+with scenarios, test_tabs
+
+test "a member reads each line, what can be moved from it, and the totals" {
+  play(() => {
+    church = with_published_draft()
+    tab = church.ann.open_tab(church.at())
+    expect tab.texts(css(".stats dd")) == ["$3,500.50", "$2,400.50", "$1,100"]
+    expect tab.texts(css("tbody td:nth-child(3)")) == ["$1,000.00", "$500.00", "$2,000.50"]
+    expect tab.texts(css("tbody td:nth-child(4)")) == ["$600.00", "$500.00", "$0.00"]
+    expect tab.texts(css("small.restricted"))
+      == ["$400 restricted: Organ", "$2,000.50 restricted: Roof appeal"]
+    expect tab.attribute(css("tbody tr:has(td):nth-of-type(1) .locked"), "style") == "width: 19.9%;"
+    expect not tab.is_visible("Add a line") and not tab.is_visible("Edit Music")
+    expect church.ann.open_tab("/").is_visible("$3,500.50 in 3 lines")
+  })
+}
+
+test "a treasurer adds, edits and removes a line, and then publishes" {
+  play(() => {
+    church = with_draft()
+    tab = church.tess.open_tab(church.at())
+    tab.click("Add a line")
+    tab.type("Name", "Flowers")
+    tab.type("Amount", "1,250.75")
+    tab.click("Some of this was given for a restricted purpose")
+    tab.type("Given for", "Easter lilies")
+    tab.type("Restricted amount", "250")
+    tab.click("Add")
+    expect tab.is_visible("Flowers has been added.") and tab.value("Name") == ""
+    tab.click("Done")
+    expect tab.texts(css(".stats dd")) == ["$4,751.25", "$2,650.50", "$2,100.75"]
+
+    tab.click("Edit Youth")
+    tab.type("Amount", "700")
+    tab.click("Save")
+    tab.click("Edit Roof")
+    tab.click("Remove line")
+    tab.click("Remove")
+    expect tab.texts(css(".stats dd")) == ["$2,950.75", "$650", "$2,300.75"]
+
+    expect church.ann.send(Server.lines.list(church.id)) fails e and e.kind is :not_found
+    tab.click("Publish the draft")
+    tab.click("Publish")
+    expect church.ann.send(Server.lines.list(church.id)).size == 3
+  })
+}
+
+test "a mistake in a line is explained" {
+  play(() => {
+    church = with_draft()
+    tab = church.tess.open_tab(church.at())
+    tab.click("Edit Music")
+    tab.type("Amount", "-5")
+    tab.click("Save")
+    expect tab.is_visible("Enter an amount from $0 to $1,000,000,000.")
+    tab.type("Amount", "399.99")
+    tab.click("Save")
+    expect tab.is_visible("The restricted part can't be more than the line's $399.99.")
+    tab.type("Amount", "400")
+    tab.type("Name", "youth ")
+    tab.click("Save")
+    expect tab.is_visible("There's already a line called Youth.")
+  })
+}
+
+test "a member can't change a line" {
+  play(() => {
+    church = with_published_draft()
+    (ann, id, youth) = (church.ann, church.id, church.line("Youth"))
+    more = Edit.of(youth.details, line("Youth", 9_000, none))
+    expect ann.send(Server.lines.add(id, line("Boat", 1, none))) fails e and e.kind is :forbidden
+    expect ann.send(Server.lines.update(id, youth.id, more)) fails e and e.kind is :forbidden
+    expect ann.send(Server.lines.remove(id, Seen.of(youth))) fails e and e.kind is :forbidden
+  })
+}
+
+test "a screen that's out of date can't overwrite or remove a line" {
+  play(() => {
+    church = with_draft()
+    (tess, id, youth) = (church.tess, church.id, church.line("Youth"))
+    raise = Server.lines.update(id, youth.id, Edit.of(youth.details, line("Youth", 600, none)))
+    cut = Server.lines.update(id, youth.id, Edit.of(youth.details, line("Youth", 400, none)))
+    _ = tess.send(raise)
+    expect tess.send(cut) fails e and e.code == "changed_elsewhere"
+    expect tess.send(Server.lines.remove(id, Seen.of(youth))) fails e
+      and e.code == "changed_elsewhere"
+  })
+}
