@@ -1,9 +1,9 @@
 // Who may see and do what. Queries and mutations get their budget from these functions, and don't
-// test the user themselves. Whoever may see a budget may see its lines.
+// test the user themselves. Whoever may see a budget may see its lines and amendments.
 import calls
 import server/backend { Tx, User }
 import ./roles { Role }
-import ./rows { Budget }
+import ./rows { Amendment, Budget }
 import ./state { State }
 
 // How far a budget has come.
@@ -49,10 +49,12 @@ fn visible_budget(db: State, rank: Int, id: Str) -> Budget {
 
 // ## Doing
 
-pub type Action = revise | publish | delete
+pub type Action = revise | publish | delete | propose
 
 // Why someone may not take an action, or none if they may. The first row that matches wins.
 table refusal(action: Action, phase: Phase, is_treasurer: Bool) -> Str? {
+  :propose | :drafting  | _     => "This draft hasn't been published yet."
+  :propose | :proposing | _     => none
   _        | _          | false => "Only a treasurer can do that."
   :publish | :proposing | _     => "This budget has already been published."
   _        | _          | _     => none
@@ -68,6 +70,23 @@ pub fn permit(db: State, tx: Tx, id: Str, action: Action) -> Budget {
   found = visible_budget(db, tx.role, id)
   if refusal(action, phase_of(found), is_treasurer(tx.role)) is some(reason) {
     fail calls.forbidden(reason)
+  }
+
+  found
+}
+
+pub fn may_change(user: User, phase: Phase, amendment: Amendment) -> Bool {
+  amendment.proposer_id == user.id and allowed(user, phase).has(:propose)
+}
+
+// Returns the amendment if the caller may change it now.
+pub fn own_amendment(db: State, tx: Tx, budget_id: Str, number: Int) -> Amendment {
+  _ = permit(db, tx, budget_id, :propose)
+  found =
+    db.amendments.get((budget_id, number)) else fail calls.not_found("There's no such amendment.")
+  if found.is_withdrawn { fail calls.not_found("That amendment has been withdrawn.") }
+  if found.proposer_id != tx.user_id {
+    fail calls.forbidden("Only its proposer can change an amendment.")
   }
 
   found

@@ -1,11 +1,14 @@
+import calls { Edit, Seen }
 import server/access_test { Customer }
 import server/scenarios { anonymous }
 import server/two_worlds
+import ./amendments { Numbered }
 import ./account { joined, signed_in }
-import ./congregation { draft_by }
+import ./congregation { Church, draft_by, line }
 import ./main { play }
 import ./people { invited }
 import ./budgets
+import ./lines
 
 // This fails if a user can see or change what's another's, or use what's only for staff. It finds
 // each export by itself, so keep it when you replace the example. If the app is meant to share
@@ -18,6 +21,8 @@ test "each route keeps users apart" with scenarios {
     :shared("/_calls/budgets/list"),
     :shared("/_calls/budgets/overview"),
     :shared("/_calls/lines/list"),
+    :shared("/_calls/amendments/list"),
+    :shared("/_calls/amendments/propose"),
   ])
 }
 
@@ -54,7 +59,8 @@ fn set_up_users(name: Str) -> Customer {
   expect signed_out.post("/_calls/sign_out", "").status() == 204
   ((clerk, _), (leaver, leaver_id)) =
     (invited("clerk-{name}", :treasurer), invited("left-{name}", :treasurer))
-  admin.send(Server.budgets.publish(draft_by(admin)))
+  newcomer = joined("new-{name}")
+  use_every_route(Church { tess: admin, ann: user, bo: clerk, cy: leaver, id: draft_by(admin) })
   Customer {
     people: [user],
     staff: [copy admin, copy clerk],  // They may see every user's data.
@@ -71,8 +77,21 @@ fn set_up_users(name: Str) -> Customer {
     refused: [
       (signed_out, "/_calls/account/my_name"),
       (clerk, only_for_admins),
-      (joined("new-{name}"), only_for_members),
+      (newcomer, only_for_members),
     ],
     leavers: [(leaver, admin.new_call(Server.people.set_disabled(leaver_id, true)))],
   }
+}
+
+// The test copies these requests, since it couldn't make them up.
+fn use_every_route(church: Church) {
+  Church { tess, ann, id, .. } = church
+  youth = church.line("Youth")
+  _ = tess.send(Server.lines.update(id, youth.id, Edit.of(youth.details, line("Youth", 9, none))))
+  tess.send(Server.budgets.publish(id))
+  number = church.propose(ann, "Music", "Youth", 5)
+  (first, proposal) = (church.proposal("Music", "Youth", 5), church.proposal("Music", "Youth", 6))
+  _ = ann.send(Server.amendments.update(id, number, Edit.of(first, proposal)))
+  ann.send(Server.amendments.withdraw(id, Seen.of(Numbered { number, proposal })))
+  _ = church.propose(ann, "Music", "Youth", 7)
 }

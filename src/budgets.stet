@@ -14,6 +14,7 @@ pub data Overview {
   phase: Phase,
   allowed: List<Action>,
   line_count: Int,
+  amendment_count: Int,
   total: Usd,
   restricted: Usd,
 }
@@ -30,6 +31,7 @@ fn overview_of(db: State, user: User, id: Str, budget: Budget) -> Overview {
     phase,
     allowed: access.allowed(user, phase),
     line_count: lines.size,
+    amendment_count: db.amendments_to(id).size,
     total: lines.sum(line => line.amount),
     restricted: lines.sum(line => line.restricted()),
   }
@@ -70,6 +72,10 @@ export mutation publish(edit db: State, edit tx: Tx, id: Text) {
 export mutation delete(edit db: State, edit tx: Tx, id: Text, seen: Seen<Phase>) {
   budget = access.permit(db, tx, id, :delete)
   seen.check_unchanged(access.phase_of(budget))
+  if db.amendments.count_under(id) > 0 {
+    fail calls.invalid("Members have proposed amendments to this budget, so it can't be deleted.")
+  }
+
   for key in db.lines.all().under(id).keys() { db.lines.remove(key) }
   db.budgets.remove(id)
 }

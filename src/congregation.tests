@@ -3,8 +3,9 @@ import server/scenarios { TestClient }
 import ./lines { Details, DraftLine }
 import ./people { invited }
 import ./rows { Restriction, Title }
+import ./amendments { Proposal }
 import ./budgets
-import ../share/money { Amount }
+import ../share/money { Amount, Sum }
 
 // Tess is the treasurer, and `id` is her budget's.
 pub data Church { tess: TestClient, ann: TestClient, bo: TestClient, cy: TestClient, id: Text }
@@ -44,6 +45,14 @@ pub fn line_called(reader: TestClient, budget_id: Str, name: Str) -> DraftLine {
 }
 
 pub fn Church.line(self, name: Str) -> DraftLine { line_called(@tess, @id, name) }
+
+pub fn Church.proposal(self, from: Str, to: Str, sum: Sum) -> Proposal {
+  Proposal { from_id: @line(from).id, to_id: @line(to).id, sum, reason: "{to} needs it." }
+}
+
+pub fn Church.propose(self, member: TestClient, from: Str, to: Str, sum: Sum) -> Int {
+  member.send(Server.amendments.propose(@id, @proposal(from, to, sum)))
+}
 
 // The address of one of the budget's screens.
 pub fn Church.at(self, screen: Str = "") -> Text {

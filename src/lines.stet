@@ -45,6 +45,10 @@ export mutation remove(edit db: State, edit tx: Tx, budget_id: Text, seen: Seen<
   id = seen.value.id
   saved = db.lines.get((budget_id, id)) else return
   seen.check_unchanged(DraftLine { id, details: details_of(saved) })
+  if db.amendment_naming(budget_id, id) is some(number) {
+    fail calls.invalid("Amendment {number} names this line, so it can't be removed.")
+  }
+
   db.lines.remove((budget_id, id))
 }
 

@@ -26,3 +26,18 @@ pub data Line { name: Title, note: Prose, amount: Amount, restriction: Restricti
 pub fn Line.restricted(self) -> Usd { @restriction?.amount else 0 }
 
 pub fn Line.movable(self) -> Usd { @amount - @restricted() }
+
+// ## Amendments
+
+pub type Reason = Text
+  where not it.is_blank() and it.char_count() <= 1_000, "Say why, in up to 1,000 characters."
+
+// One that's withdrawn keeps its row, so that its number never comes to mean another.
+pub data Amendment {
+  proposer_id: Text,
+  from_id: Text,
+  to_id: Text,
+  sum: Sum,
+  reason: Reason,
+  is_withdrawn: Bool = false,
+} where from_id != to_id

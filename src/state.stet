@@ -4,13 +4,14 @@ import server/members
 import server/saved_state
 import server/store
 import ./roles { Role }
-import ./rows { Budget, Line, UserName }
+import ./rows { Amendment, Budget, Line, UserName }
 
 pub type State {
   // By user id. Show these to others, and not email addresses.
   pub names: store.Table<Text, UserName> = store.Table(),
-  pub budgets: store.Table<Text, Budget> = store.Table(),      // by id
-  pub lines: store.Table<(Text, Text), Line> = store.Table(),  // by budget and id
+  pub budgets: store.Table<Text, Budget> = store.Table(),               // by id
+  pub lines: store.Table<(Text, Text), Line> = store.Table(),           // by budget and id
+  pub amendments: store.Table<(Text, Int), Amendment> = store.Table(),  // by budget and number
 }
 
 pub State is store.Tables
@@ -18,6 +19,21 @@ pub State is store.Tables
 // A budget's lines by id, in the order that they were entered.
 pub fn State.lines_of(self, budget_id: Str) -> Map<Text, Line> {
   Map.of(@lines.all().under(budget_id).to_list(), ((key, line)) => (key.1, line))
+}
+
+// A budget's amendments by number, in order, without those that were withdrawn.
+pub fn State.amendments_to(self, budget_id: Str) -> Map<Int, Amendment> {
+  all = Map.of(@amendments.all().under(budget_id).to_list(), ((key, row)) => (key.1, row))
+  all.filter((_, amendment) => not amendment.is_withdrawn)
+}
+
+// The number of an amendment that moves money to or from a line, if there is one.
+pub fn State.amendment_naming(self, budget_id: Str, line_id: Str) -> Int? {
+  for number, amendment in @amendments_to(budget_id) {
+    if amendment.from_id == line_id or amendment.to_id == line_id { return number }
+  }
+
+  none
 }
 
 pub const database = saved_state.Database<State>.new()
@@ -41,7 +57,8 @@ pub State is saved_state.Stored {
   // This runs after every change, whichever mutation, job or sign-up made it. If a rule is broken,
   // nothing is saved.
   fn rules(before: State, after: State, edit tx: saved_state.Tx) {
-    State { names, budgets, lines } = after
+    State { names, budgets, lines, amendments } = after
+    is_member = tx.role >= Role.member.rank()
     is_treasurer = tx.role >= Role.treasurer.rank()
 
     only_own_name = names.all_changes(before.names, (member_id, _, _) => member_id == tx.user_id)
@@ -50,5 +67,33 @@ pub State is saved_state.Stored {
     by_treasurer = budgets.all_changes(before.budgets, (_, _, _) => is_treasurer)
       and lines.all_changes(before.lines, (_, _, _) => is_treasurer)
     tx.guard_rule("only a treasurer can change a budget or its lines", by_treasurer)
+
+    by_proposer = amendments.all_changes(before.amendments, (_, old_row, new_row) => {
+      is_member
+        and new_row?.proposer_id == tx.user_id
+        and (old_row is none or old_row?.proposer_id == tx.user_id)
+    })
+
+    tx.guard_rule("only a member proposes, and only they can change their amendment", by_proposer)
+  }
+
+  // These are true of all the rows, and a release tests them on the rows that it starts with.
+  fn invariants(before: State, after: State, edit checks: saved_state.Checks) {
+    State { lines, amendments, .. } = after
+
+    names_real_lines = amendments.all_changes(before.amendments, (key, _, new_row) => {
+      amendment = new_row else return true
+      amendment.is_withdrawn
+        or (lines.has((key.0, amendment.from_id)) and lines.has((key.0, amendment.to_id)))
+    })
+
+    keeps_named_lines = lines.all_changes(before.lines, (key, _, new_line) => {
+      new_line is not none or after.amendment_naming(key.0, key.1) is none
+    })
+
+    checks.guard_rule(
+      "an amendment's lines are in its budget",
+      names_real_lines and keeps_named_lines,
+    )
   }
 }

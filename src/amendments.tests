@@ -1,0 +1,122 @@
+import calls { Edit, Seen }
+import tasks
+import server/scenarios { kill, start }
+import ./congregation { with_draft, with_published_draft }
+import ./main { play }
+import ./lines
+import ./budgets
+
+with scenarios
+
+test "a proposal that can't work is refused, with the reason" {
+  play(() => {
+    church = with_published_draft()
+    _ = church.propose(church.bo, "Youth", "Roof", 50)
+    expect church.propose(church.ann, "Music", "Youth", 600.01) fails e
+      and e.message == "Music has only $600 to give. Its other $400 is restricted: Organ."
+    expect church.propose(church.ann, "Roof", "Youth", 0.01) fails e
+      and e.message.starts_with("Roof has only $0 to give.")
+    expect church.propose(church.ann, "Youth", "Youth", 5) fails e
+      and e.message == "Choose two different lines."
+    expect church.propose(church.ann, "Youth", "Roof", 50) fails e
+      and e.message == "Amendment 1 already proposes exactly that."
+    expect church.propose(church.ann, "Music", "Youth", 600) == 2
+  })
+}
+
+test "an amendment can't name a line of another budget" {
+  play(() => {
+    church = with_published_draft()
+    foreign = congregation.line_called(church.tess, congregation.draft_by(church.tess), "Youth").id
+    own = church.proposal("Music", "Youth", 5)
+    for proposal in [Proposal { ..own, to_id: foreign }, Proposal { ..own, from_id: foreign }] {
+      expect church.ann.send(Server.amendments.propose(church.id, proposal)) fails e
+        and e.message == "That line isn't in the draft."
+    }
+  })
+}
+
+test "nobody proposes before the draft is published" {
+  play(() => {
+    church = with_draft()
+    expect church.propose(church.ann, "Music", "Youth", 5) fails e and e.kind is :not_found
+    expect church.propose(church.tess, "Music", "Youth", 5) fails e and e.kind is :forbidden
+  })
+}
+
+test "only its proposer changes or withdraws an amendment, and its number isn't used again" {
+  play(() => {
+    church = with_published_draft()
+    _ = church.propose(church.ann, "Music", "Youth", 5)
+    (first, second) = (church.proposal("Music", "Youth", 5), church.proposal("Music", "Youth", 6))
+    update = Server.amendments.update(church.id, 1, Edit.of(first, second))
+    withdraw =
+      Server.amendments.withdraw(church.id, Seen.of(Numbered { number: 1, proposal: second }))
+    for other in [church.bo, church.tess] {
+      expect not other.send(Server.amendments.list(church.id))[0].may_change
+      expect other.send(update) fails e
+        and e.message == "Only its proposer can change an amendment."
+      expect other.send(withdraw) fails e and e.kind is :forbidden
+    }
+
+    expect church.ann.send(withdraw) fails e and e.code == "changed_elsewhere"
+    _ = church.ann.send(update)
+    church.ann.send(withdraw)
+    expect church.ann.send(update) fails e and e.message == "That amendment has been withdrawn."
+    expect church.propose(church.bo, "Music", "Youth", 6) == 2
+    expect church.bo.send(Server.amendments.list(church.id)).map(it => it.number) == [2]
+  })
+}
+
+test "a member can have ten amendments at a time" {
+  play(() => {
+    church = with_published_draft()
+    for sum in 1..=10 {
+      _ = church.propose(church.ann, "Music", "Youth", Usd.units(sum))
+    }
+
+    expect church.propose(church.ann, "Music", "Youth", 11) fails e
+      and e.message.contains("10 amendments at a time")
+    expect church.propose(church.bo, "Music", "Youth", 11) == 11
+  })
+}
+
+test "a line or a budget that an amendment depends on can't be removed" {
+  play(() => {
+    church = with_published_draft()
+    _ = church.propose(church.ann, "Music", "Youth", 5)
+    for name in ["Music", "Youth"] {
+      expect church.tess.send(Server.lines.remove(church.id, Seen.of(church.line(name)))) fails e
+        and e.message.starts_with("Amendment 1 names this line")
+    }
+
+    church.tess.send(Server.lines.remove(church.id, Seen.of(church.line("Roof"))))
+    expect church.tess.send(
+      Server.budgets.delete(church.id, Seen.of(access.Phase.proposing))
+    ) fails e and e.message.contains("can't be deleted")
+  })
+}
+
+test "of three members who propose the same move at once, one succeeds" {
+  play(() => {
+    church = with_published_draft()
+    call = Server.amendments.propose(church.id, church.proposal("Music", "Youth", 5))
+    members = [church.ann, church.bo, church.cy]
+    simulate(only: [], () => {
+      replies = tasks.map_index(members.size, i => members[i].post_call(call))
+      expect replies.count(reply => reply.status() == 200) == 1
+    })
+  })
+}
+
+test "a proposal that's sent again after a restart is saved once" {
+  play(() => {
+    church = with_published_draft()
+    same_call = church.ann.with_header("idempotency-key", "k1")
+    expect church.propose(same_call, "Music", "Youth", 5) == 1
+    kill()
+    start([])
+    expect church.propose(same_call, "Music", "Youth", 5) == 1
+    expect church.ann.send(Server.amendments.list(church.id)).size == 1
+  })
+}
