@@ -39,3 +39,5 @@ fieldset[name=code] { display: contents }
 .size-bar { width: 14vw; max-width: 13rem; background: var(--muted) }
 .size-bar .locked { background: var(--gold) }
 .size-bar .free { background: var(--primary) }
+.cards { display: grid; gap: 0.75rem; padding: 0; list-style: none }
+.preview { padding: 0.6rem 0.9rem; border-radius: var(--radius); background: var(--muted); list-style: none }

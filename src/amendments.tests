@@ -1,6 +1,7 @@
 import calls { Edit, Seen }
 import tasks
-import server/scenarios { kill, start }
+import test_tabs { css }
+import server/scenarios { becomes_true, kill, start }
 import ./congregation { with_draft, with_published_draft }
 import ./main { play }
 import ./lines
@@ -118,5 +119,62 @@ test "a proposal that's sent again after a restart is saved once" {
     start([])
     expect church.propose(same_call, "Music", "Youth", 5) == 1
     expect church.ann.send(Server.amendments.list(church.id)).size == 1
+  })
+}
+
+// ## Through the page
+
+test "a member proposes an amendment, corrects it and withdraws it" with test_tabs {
+  play(() => {
+    church = with_published_draft()
+    (tab, watcher) = (church.ann.open_tab(church.at()), church.bo.open_tab(church.at("amendments")))
+    expect watcher.is_visible("Nobody has proposed an amendment.")
+    tab.click("Amendments 0")
+    tab.click("Propose an amendment")
+    tab.type("Take from", "Music ($600 to give)")
+    tab.type("Give to", "Youth")
+    tab.type("Sum", "700")
+    tab.type("Why?", "Summer camp.")
+    tab.click("Propose")
+    expect tab.has_text(css(".field-error"), "Music has only $600 to give.")
+    tab.type("Sum", "150.25")
+    expect tab.texts(css(".preview li"))
+      == ["Music would go from $1,000 to $849.75", "Youth would go from $500 to $650.25"]
+    tab.click("Propose")
+    expect becomes_true(15s, () => watcher.is_visible("Move $150.25 from Music to Youth"))
+    expect watcher.is_visible("Summer camp.") and watcher.is_visible("Proposed by ann")
+    expect watcher.is_visible("Amendments 1") and not watcher.is_visible("Change amendment 1")
+
+    tab.click("Change amendment 1")
+    tab.type("Sum", "200")
+    tab.click("Save")
+    expect tab.texts(css("h3")) == ["Move $200 from Music to Youth"]
+    tab.click("Withdraw amendment 1")
+    tab.click("Withdraw it")
+    expect tab.is_visible("Nobody has proposed an amendment.") and tab.is_visible("Amendments 0")
+  })
+}
+
+test "members are warned of amendments that their line can't all pay for" with test_tabs {
+  play(() => {
+    church = with_published_draft()
+    _ = church.propose(church.ann, "Music", "Youth", 400)
+    _ = church.propose(church.bo, "Youth", "Roof", 500)
+    _ = church.propose(church.bo, "Music", "Roof", 200)
+    tab = church.cy.open_tab(church.at("amendments"))
+    expect tab.count(css(".contest")) == 0
+
+    _ = church.propose(church.cy, "Music", "Roof", 0.01)
+    youth = church.line("Youth")
+    cut = Edit.of(youth.details, congregation.line("Youth", 450, none))
+    _ = church.tess.send(Server.lines.update(church.id, youth.id, cut))
+    tab.reload()
+    together = "Together they ask for $600.01, and Music has $600 to give."
+    expect tab.texts(css(".contest")) == [
+      "Competes with amendments 3 and 4. {together}",
+      "Youth now has only $450 to give, so this can be applied only if other amendments add to it first.",
+      "Competes with amendments 1 and 4. {together}",
+      "Competes with amendments 1 and 3. {together}",
+    ]
   })
 }

@@ -15,3 +15,17 @@
 
 .steps .done { border-color: color-mix(in oklab, var(--primary) 40%, var(--background)) }
 .steps [aria-current] { border-color: var(--primary); color: var(--primary-text); font-weight: 600 }
+
+.sections { display: flex; gap: clamp(1rem, 4vw, 2rem); overflow-x: auto; box-shadow: inset 0 -1px var(--border) }
+
+.sections a {
+  padding-block: 0.6rem;
+  border-bottom: 3px solid transparent;
+  color: var(--muted-foreground);
+  font-weight: 600;
+  text-decoration: none;
+  white-space: nowrap;
+}
+
+.sections a:hover { color: var(--foreground) }
+.sections [aria-current] { border-color: var(--primary); color: var(--foreground) }

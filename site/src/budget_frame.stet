@@ -20,7 +20,23 @@ pub view BudgetFrame(overview: Overview, children: view()) {
     <Progress phase={overview.phase}/>
   </header>
   <NextStep overview={overview}/>
+  if overview.phase is not :drafting { <Sections overview={overview}/> }
   children()
+}
+
+view Sections(overview: Overview) {
+  live id = overview.id
+  live open = router.segments().get(2) else "lines"
+
+  <nav class="sections" aria-label="This budget">
+    <a href="/budgets/{@id}" aria-current={if @open == "lines" { "page" }}>
+      "Draft"
+    </a>
+    <a href="/budgets/{@id}/amendments" aria-current={if @open == "amendments" { "page" }}>
+      "Amendments "
+      <span class="badge">"{overview.amendment_count}"</span>
+    </a>
+  </nav>
 }
 
 const step_names: [Str] = ["Draft", "Amendments", "Vote", "Result"]

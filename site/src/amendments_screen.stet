@@ -1,0 +1,81 @@
+// The list of a budget's amendments, where members propose their own.
+import calls
+import icons { Icon }
+import widgets/dialog
+import ../../src/amendments { Listed, Numbered }
+import ../../src/budgets
+import ../../src/lines
+import ./amendment_card { AmendmentCard, Contest }
+import ./amendment_form { ChangeDialog, ProposeDialog }
+import ./budget_frame { BudgetFrame }
+import ./layout { Shell }
+
+view AmendmentsScreen(id: Text) at "/budgets/{id}/amendments" in Shell {
+  live overview = await Server.budgets.overview(id)
+  live listed = await Server.amendments.list(id)
+  live draft_lines = await Server.lines.list(id)
+  var is_proposing = false
+  var changing: Int? = none
+
+  <BudgetFrame overview={@overview}>
+    <div class="row">
+      <p class="muted">
+        "Those that pass are applied in order of support, skipping any that would overdraw a line."
+      </p>
+      if @overview.allowed.has(:propose) {
+        <button class="primary end" on.click={@is_proposing = true}>
+          <Icon name={icons.plus}/>
+          "Propose an amendment"
+        </button>
+      }
+    </div>
+    if @listed.is_empty() { <p class="empty">"Nobody has proposed an amendment."</p> }
+    <ol class="cards">
+      for amendment in @listed {
+        <AmendmentCard amendment={amendment}>
+          view side() {
+            if amendment.may_change {
+              <OwnButtons
+                budget_id={id}
+                amendment={amendment}
+                on.edit={@changing = amendment.number}
+              />
+            }
+          }
+          <Contest amendment={amendment} others={@listed}/>
+        </AmendmentCard>
+      }
+    </ol>
+  </BudgetFrame>
+  if @is_proposing {
+    <ProposeDialog budget_id={id} lines={@draft_lines} on.close={@is_proposing = false}/>
+  }
+  if @listed.first_where(it => it.number == @changing) is some(own) {
+    <ChangeDialog budget_id={id} amendment={own} lines={@draft_lines} on.close={@changing = none}/>
+  }
+}
+
+view OwnButtons(budget_id: Text, amendment: Listed, on.edit) {
+  live number = amendment.number
+  live decision = calls.deciding_on(Numbered { number: @number, proposal: amendment.proposal })
+
+  fn withdraw() {
+    question = "Withdraw amendment {@number}?"
+    if await dialog.confirm(question, accept: "Withdraw it", is_destructive: true) {
+      await Server.amendments.withdraw(budget_id, @decision.seen)
+    }
+  }
+
+  <div class="row">
+    <button class="small" aria-label="Change amendment {@number}" on.click={on.edit()}>
+      "Change"
+    </button>
+    <button
+      class="ghost small"
+      aria-label="Withdraw amendment {@number}"
+      on.click={await withdraw()}
+    >
+      "Withdraw"
+    </button>
+  </div>
+}
