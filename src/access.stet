@@ -6,13 +6,14 @@ import ./roles { Role }
 import ./rows { Amendment, Budget }
 import ./state { State }
 
-// How far a budget has come.
-pub type Phase = drafting | proposing
+// How far a budget has come. It's `counting` from its deadline until the result has been saved.
+pub type Phase = drafting | proposing | voting | counting
 
-pub fn phase_of(budget: Budget) -> Phase {
+pub fn phase_of(budget: Budget, now: Moment) -> Phase {
   match budget.stage {
     :drafting => :drafting
     :proposing => :proposing
+    :voting(poll) => if now < poll.closes_at { :voting } else { :counting }
   }
 }
 
@@ -49,26 +50,42 @@ fn visible_budget(db: State, rank: Int, id: Str) -> Budget {
 
 // ## Doing
 
-pub type Action = revise | publish | delete | propose
+pub table Action | needs_treasurer: Bool {
+  revise         | true
+  publish        | true
+  delete         | true
+  propose        | false
+  open_voting    | true
+  extend         | true
+}
 
-// Why someone may not take an action, or none if they may. The first row that matches wins.
-table refusal(action: Action, phase: Phase, is_treasurer: Bool) -> Str? {
-  :propose | :drafting  | _     => "This draft hasn't been published yet."
-  :propose | :proposing | _     => none
-  _        | _          | false => "Only a treasurer can do that."
-  :publish | :proposing | _     => "This budget has already been published."
-  _        | _          | _     => none
+// Why it's too early or too late for an action, or none if it isn't. The first row that matches
+// wins.
+table bad_timing(action: Action, phase: Phase) -> Str? {
+  :revise or :publish or :delete | :drafting  => none
+  _                              | :drafting  => "This draft hasn't been published yet."
+  :publish                       | :proposing => "This budget has already been published."
+  :extend                        | :proposing => "Voting hasn't opened yet."
+  _                              | :proposing => none
+  :extend                        | :voting    => none
+  _                              | :voting    => "Voting has opened, so the draft and its amendments can't change."
+  _                              | :counting  => "Voting has closed."
+}
+
+fn refusal(rank: Int, action: Action, phase: Phase) -> Str? {
+  if action.needs_treasurer and not is_treasurer(rank) { return "Only a treasurer can do that." }
+  bad_timing(action, phase)
 }
 
 // The page offers only these, so it agrees with the server.
-pub fn allowed(user: User, phase: Phase) -> List<Action> {
-  Action.all.filter(action => refusal(action, phase, is_treasurer(user.role)) is none)
+pub fn allowed(rank: Int, phase: Phase) -> List<Action> {
+  Action.all.filter(action => refusal(rank, action, phase) is none)
 }
 
 // Returns the budget if the caller may take `action` on it now.
 pub fn permit(db: State, tx: Tx, id: Str, action: Action) -> Budget {
   found = visible_budget(db, tx.role, id)
-  if refusal(action, phase_of(found), is_treasurer(tx.role)) is some(reason) {
+  if refusal(tx.role, action, phase_of(found, tx.now)) is some(reason) {
     fail calls.forbidden(reason)
   }
 
@@ -76,7 +93,7 @@ pub fn permit(db: State, tx: Tx, id: Str, action: Action) -> Budget {
 }
 
 pub fn may_change(user: User, phase: Phase, amendment: Amendment) -> Bool {
-  amendment.proposer_id == user.id and allowed(user, phase).has(:propose)
+  amendment.proposer_id == user.id and allowed(user.role, phase).has(:propose)
 }
 
 // Returns the amendment if the caller may change it now.

@@ -73,6 +73,7 @@ fn set_up_users(name: Str) -> Customer {
       "/_calls/lines/add",
       "/_calls/lines/update",
       "/_calls/lines/remove",
+      "/_calls/voting/*",
     ],
     refused: [
       (signed_out, "/_calls/account/my_name"),
@@ -94,4 +95,5 @@ fn use_every_route(church: Church) {
   _ = ann.send(Server.amendments.update(id, number, Edit.of(first, proposal)))
   ann.send(Server.amendments.withdraw(id, Seen.of(Numbered { number, proposal })))
   _ = church.propose(ann, "Music", "Youth", 7)
+  tess.send(church.opening())
 }

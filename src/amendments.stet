@@ -1,6 +1,6 @@
 // Members' proposals to move a sum from one line to another.
 import calls { Edit, Seen }
-import server/backend { Tx, User }
+import server/backend { Now, Tx, User }
 import ../share/money { Sum, Usd, dollars }
 import ./access
 import ./account
@@ -30,8 +30,8 @@ fn proposal_of(amendment: Amendment) -> Proposal {
   Proposal { from_id, to_id, sum, reason }
 }
 
-export query list(user: User, db: State, budget_id: Text) -> List<Listed> {
-  phase = access.phase_of(access.budget(db, user, budget_id))
+export query list(user: User, db: State, now: Now, budget_id: Text) -> List<Listed> {
+  phase = access.phase_of(access.budget(db, user, budget_id), now)
   lines = db.lines_of(budget_id)
   db.amendments_to(budget_id).map((number, amendment) => Listed {
     number,

@@ -1,9 +1,9 @@
 // A budget as a whole: starting it, describing it and publishing it.
 import calls { Edit, Seen }
-import server/backend { Staff, Tx, User }
+import server/backend { Now, Staff, Tx, User }
 import ../share/money { Usd }
 import ./access { Action, Phase }
-import ./rows { Budget, Prose, Title }
+import ./rows { Budget, Poll, Prose, Title }
 import ./state { State }
 
 pub data Heading { title: Title, introduction: Prose }
@@ -13,6 +13,7 @@ pub data Overview {
   heading: Heading,
   phase: Phase,
   allowed: List<Action>,
+  poll: Poll?,  // while the vote is on
   line_count: Int,
   amendment_count: Int,
   total: Usd,
@@ -23,13 +24,14 @@ fn heading_of(budget: Budget) -> Heading {
   Heading { title: budget.title, introduction: budget.introduction }
 }
 
-fn overview_of(db: State, user: User, id: Str, budget: Budget) -> Overview {
-  (phase, lines) = (access.phase_of(budget), db.lines_of(id).values())
+pub fn overview_of(db: State, rank: Int, now: Moment, id: Str, budget: Budget) -> Overview {
+  (phase, lines) = (access.phase_of(budget, now), db.lines_of(id).values())
   Overview {
     id,
     heading: heading_of(budget),
     phase,
-    allowed: access.allowed(user, phase),
+    allowed: access.allowed(rank, phase),
+    poll: if budget.stage is :voting(poll) { poll } else { none },
     line_count: lines.size,
     amendment_count: db.amendments_to(id).size,
     total: lines.sum(line => line.amount),
@@ -37,12 +39,12 @@ fn overview_of(db: State, user: User, id: Str, budget: Budget) -> Overview {
   }
 }
 
-export query list(user: User, db: State) -> List<Overview> {
-  access.budgets(db, user).map(((id, budget)) => overview_of(db, user, id, budget))
+export query list(user: User, db: State, now: Now) -> List<Overview> {
+  access.budgets(db, user).map(((id, budget)) => overview_of(db, user.role, now, id, budget))
 }
 
-export query overview(user: User, db: State, id: Text) -> Overview {
-  overview_of(db, user, id, access.budget(db, user, id))
+export query overview(user: User, db: State, now: Now, id: Text) -> Overview {
+  overview_of(db, user.role, now, id, access.budget(db, user, id))
 }
 
 // Returns the new budget's id.
@@ -71,7 +73,7 @@ export mutation publish(edit db: State, edit tx: Tx, id: Text) {
 
 export mutation delete(edit db: State, edit tx: Tx, id: Text, seen: Seen<Phase>) {
   budget = access.permit(db, tx, id, :delete)
-  seen.check_unchanged(access.phase_of(budget))
+  seen.check_unchanged(access.phase_of(budget, tx.now))
   if db.amendments.count_under(id) > 0 {
     fail calls.invalid("Members have proposed amendments to this budget, so it can't be deleted.")
   }

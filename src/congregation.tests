@@ -1,4 +1,5 @@
 // The people and the budget that most scenes begin with.
+import calls { ExportCall, Seen }
 import server/scenarios { TestClient }
 import ./lines { Details, DraftLine }
 import ./people { invited }
@@ -6,6 +7,7 @@ import ./rows { Restriction, Title }
 import ./amendments { Proposal }
 import ./budgets
 import ../share/money { Amount, Sum }
+import ./voting
 
 // Tess is the treasurer, and `id` is her budget's.
 pub data Church { tess: TestClient, ann: TestClient, bo: TestClient, cy: TestClient, id: Text }
@@ -33,6 +35,27 @@ pub fn with_published_draft() -> Church {
   church = with_draft()
   church.tess.send(Server.budgets.publish(church.id))
   church
+}
+
+// The first three amendments ask Music for more than the $600 that it can give.
+pub fn with_amendments() -> Church {
+  church = with_published_draft()
+  _ = church.propose(church.ann, "Music", "Youth", 300)
+  _ = church.propose(church.bo, "Music", "Roof", 450.25)
+  _ = church.propose(church.cy, "Music", "Youth", 100)
+  _ = church.propose(church.cy, "Youth", "Music", 50)
+  church
+}
+
+pub fn with_open_vote() -> Church {
+  church = with_amendments()
+  church.tess.send(church.opening())
+  church
+}
+
+// The call that opens voting for an hour, with a quorum of 3.
+pub fn Church.opening(self) -> ExportCall<()> {
+  Server.voting.open(Seen.of(@tess.send(Server.budgets.overview(@id))), Clock.now() + 1h, 3)
 }
 
 pub fn line(name: Title, amount: Amount, restriction: Restriction?) -> Details {

@@ -13,7 +13,12 @@ pub type Prose = Text where it.char_count() <= 2_000, "Keep this to 2,000 charac
 
 pub data Budget { title: Title, introduction: Prose, stage: Stage }
 
-pub type Stage = drafting | proposing
+pub type Stage = drafting | proposing | voting(Poll)
+
+// The totals of one or two ballots would show how people voted.
+pub type Quorum = Int where 3 <= it, "Enter a quorum of at least 3."
+
+pub data Poll { closes_at: Moment, quorum: Quorum }
 
 // ## Lines
 

@@ -5,6 +5,7 @@ import server/saved_state
 import server/store
 import ./roles { Role }
 import ./rows { Amendment, Budget, Line, UserName }
+import ./rules
 
 pub type State {
   // By user id. Show these to others, and not email addresses.
@@ -75,6 +76,21 @@ pub State is saved_state.Stored {
     })
 
     tx.guard_rule("only a member proposes, and only they can change their amendment", by_proposer)
+
+    in_order = budgets.all_changes(before.budgets, (_, old_row, new_row) => {
+      rules.goes_forward(old_row, new_row, tx.now)
+    })
+
+    tx.guard_rule("a budget only goes forward", in_order)
+
+    is_fixed = lines.all_changes(before.lines, (key, _, _) => {
+      not rules.has_voting_begun(before, key.0)
+    })
+      and amendments.all_changes(before.amendments, (key, _, _) => {
+        not rules.has_voting_begun(before, key.0)
+      })
+
+    tx.guard_rule("no line or amendment changes once voting opens", is_fixed)
   }
 
   // These are true of all the rows, and a release tests them on the rows that it starts with.

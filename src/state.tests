@@ -1,7 +1,10 @@
 // These tests break each rule in `State.rules` on purpose. The mutations never do, so nothing else
 // would notice if a rule were weakened or removed.
 import ../share/money { Amount }
-import ./rows { Stage }
+import ./rows { Poll, Stage }
+
+const start = Moment.epoch()
+const poll = Poll { closes_at: start + 1h, quorum: 3 }
 
 // The budget "b" has two lines, and Ann proposes moving $60 from one to the other.
 fn sample_state(stage: Stage) -> State {
@@ -19,9 +22,15 @@ fn amendment_by(proposer_id: Str) -> Amendment {
   Amendment { proposer_id, from_id: "music", to_id: "youth", sum: 60, reason: "Camp" }
 }
 
-fn is_allowed(user_id: Str, role: Role, make_edit: fn(edit State)) -> Bool {
-  before = sample_state(:proposing)
-  var after = copy before, tx = saved_state.fake_tx(user_id, Moment.epoch(), role.rank())
+fn is_allowed(
+  user_id: Str,
+  role: Role,
+  stage: Stage = :proposing,
+  now: Moment = start,
+  make_edit: fn(edit State),
+) -> Bool {
+  before = sample_state(stage)
+  var after = copy before, tx = saved_state.fake_tx(user_id, now, role.rank())
   make_edit(edit after)
   saved_state.run_rules(before, after, edit tx)
   tx.broken_rule is none
@@ -53,4 +62,36 @@ test "an amendment's lines are in its budget" {
   astray = Amendment { ..amendment_by("ann"), to_id: "boat" }
   expect not is_allowed("ann", :member, db => db.amendments.put(("b", 1), astray))
   expect not is_allowed("tess", :treasurer, db => db.lines.remove(("b", each("music", "youth"))))
+}
+
+fn can_move(from: Stage, to: Stage, now: Moment = start) -> Bool {
+  is_allowed("tess", :treasurer, from, now, db => set_stage(edit db, to))
+}
+
+fn set_stage(edit db: State, stage: Stage) {
+  db.budgets.put("b", Budget { title: "2027", introduction: "", stage })
+}
+
+test "a budget only goes forward" {
+  voting = Stage.voting(poll)
+  expect can_move(:drafting, :proposing) and can_move(:proposing, voting)
+  expect not can_move(:proposing, :drafting) and not can_move(:drafting, voting)
+  expect not can_move(voting, :proposing)
+  expect not is_allowed("tess", :treasurer, voting, db => db.budgets.remove("b"))
+
+  extended = Stage.voting(Poll { ..poll, closes_at: start + 2h })
+  expect can_move(voting, extended) and not can_move(extended, voting)
+  expect not can_move(voting, extended, now: start + 1h)
+  expect not can_move(voting, :voting(Poll { ..poll, quorum: 4 }))
+}
+
+test "no line or amendment changes once voting opens" {
+  stage = each(Stage.proposing, Stage.voting(poll))
+  is_early = stage is :proposing
+  withdrawn = Amendment { ..amendment_by("ann"), is_withdrawn: true }
+  (line_id, number) = (each("music", "boat"), each(1, 2))
+  expect is_allowed("ann", :admin, stage, db => db.lines.put(("b", line_id), plain_line(7)))
+    == is_early
+  expect is_allowed("ann", :admin, stage, db => db.amendments.put(("b", number), withdrawn))
+    == is_early
 }

@@ -42,8 +42,9 @@ view Sections(overview: Overview) {
 const step_names: [Str] = ["Draft", "Amendments", "Vote", "Result"]
 
 table step_of(phase: Phase) -> Int {
-  :drafting  => 0
-  :proposing => 1
+  :drafting            => 0
+  :proposing           => 1
+  :voting or :counting => 2
 }
 
 pub view Progress(phase: Phase) {

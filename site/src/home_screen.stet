@@ -54,8 +54,9 @@ view BudgetCard(overview: Overview) {
 }
 
 table invitation(phase: Phase) -> Str {
-  :drafting  => "Work on the draft"
-  :proposing => "Read the draft"
+  :drafting            => "Work on the draft"
+  :proposing           => "Read the draft"
+  :voting or :counting => "Read the draft"
 }
 
 view StartDialog(on.close) {

@@ -1,12 +1,16 @@
 // The panel that says where a budget stands, with the treasurer's buttons for moving it on.
 import widgets/dialog
 import ../../src/budgets { Overview }
+import ../../src/rows { Poll }
+import ./voting_dialogs { ExtendDialog, OpenVotingDialog, deadline_text }
 
 pub view NextStep(overview: Overview) {
   <div class="next-step">
     match overview.phase {
       :drafting => <Drafting overview={overview}/>
-      :proposing => <Proposing/>
+      :proposing => <Proposing overview={overview}/>
+      :voting => if overview.poll is some(poll) { <Voting overview={overview} poll={poll}/> }
+      :counting => <p><b>"Voting has closed."</b> " The ballots are being counted."</p>
     }
   </div>
 }
@@ -24,9 +28,33 @@ view Drafting(overview: Overview) {
   <button class="primary" on.click={await publish()}>"Publish the draft"</button>
 }
 
-view Proposing() {
+view Proposing(overview: Overview) {
+  var is_opening = false
+
   <p>
     <b>"Amendments are open."</b>
     " Any member may propose moving a sum from one line to another, until voting opens."
   </p>
+  if overview.allowed.has(:open_voting) and overview.amendment_count > 0 {
+    <button on.click={@is_opening = true}>"Open voting"</button>
+  }
+  if @is_opening {
+    <OpenVotingDialog overview={overview} on.close={@is_opening = false}/>
+  }
+}
+
+view Voting(overview: Overview, poll: Poll) {
+  var is_extending = false
+
+  <p><b>"Voting is open"</b> " until {deadline_text(poll.closes_at)}."</p>
+  if overview.allowed.has(:extend) {
+    <button on.click={@is_extending = true}>"Allow more time"</button>
+  }
+  if @is_extending {
+    <ExtendDialog
+      budget_id={overview.id}
+      closes_at={poll.closes_at}
+      on.close={@is_extending = false}
+    />
+  }
 }

@@ -1,0 +1,58 @@
+// The treasurer's dialogs for opening the vote, and for giving it more time.
+import calls
+import locale
+import widgets/dialog
+import ../../src/budgets { Overview }
+import ../../src/voting
+import ./layout { Field }
+
+pub view OpenVotingDialog(overview: Overview, on.close) {
+  live decision = calls.deciding_on(overview)
+
+  <dialog.Dialog aria-label="Opening the vote" on.close={on.close()}>
+    <form
+      on.submit={
+        await Server.voting.open(@decision.seen, form)
+        await on.close()
+      }
+    >
+      <h2>"Open voting"</h2>
+      <p>
+        "The ballot will have {overview.amendment_count.with_noun("amendment", "amendments")}. Once voting opens, nobody can change the amendments or the lines."
+      </p>
+      <Field label="Voting closes" name="closes_at" type="datetime-local" required/>
+      <Field label="Quorum" name="quorum" inputmode="numeric" value="3" required/>
+      <p class="muted">
+        "With fewer ballots than the quorum, nothing is counted and the draft stands. It's at least 3, so that the totals don't show how one person voted."
+      </p>
+      <footer>
+        <button type="button" on.click={on.close()}>"Cancel"</button>
+        <button class="primary">"Open the vote"</button>
+      </footer>
+    </form>
+  </dialog.Dialog>
+}
+
+pub view ExtendDialog(budget_id: Text, closes_at: Moment, on.close) {
+  <dialog.Dialog aria-label="A later deadline" on.close={on.close()}>
+    <form
+      on.submit={
+        await Server.voting.extend(budget_id, form)
+        await on.close()
+      }
+    >
+      <h2>"Allow more time"</h2>
+      <p>"Voting now closes on {deadline_text(closes_at)}."</p>
+      <Field label="New deadline" name="closes_at" type="datetime-local" required/>
+      <footer>
+        <button type="button" on.click={on.close()}>"Cancel"</button>
+        <button class="primary">"Move the deadline"</button>
+      </footer>
+    </form>
+  </dialog.Dialog>
+}
+
+// In the reader's own time zone, as in "Monday, March 8, 2027 at 9:00 AM".
+pub fn deadline_text(at: Moment) -> Text {
+  "{locale.moment_date(at, :full)} at {locale.moment_time(at)}"
+}

@@ -1,0 +1,64 @@
+// Opening the vote, and giving it more time.
+import calls { Seen }
+import server/backend { Tx }
+import ./access
+import ./budgets { Overview }
+import ./roles { Role }
+import ./rows { Budget, Poll, Quorum }
+import ./state { State }
+
+// A vote that has no quorum can't be closed early, so a mistyped year would leave it open for good.
+const longest_wait_days = 90
+
+// This fixes the lines and the amendments for good, so it's refused if the treasurer's screen is
+// out of date.
+export mutation open(
+  edit db: State,
+  edit tx: Tx,
+  seen: Seen<Overview>,
+  closes_at: Moment,
+  quorum: Quorum,
+) {
+  id = seen.value.id
+  budget = access.permit(db, tx, id, :open_voting)
+  overview = budgets.overview_of(db, tx.role, tx.now, id, budget)
+  seen.check_unchanged(overview)
+  if overview.amendment_count == 0 { fail calls.invalid("There are no amendments to vote on.") }
+
+  check_deadline(tx.now, closes_at)
+  voter_count = count_voters(tx)
+  if quorum > voter_count {
+    fail calls.invalid(
+      "Only {voter_count.with_noun("member", "members")} can vote. Admit or invite more first.",
+      field: "quorum",
+    )
+  }
+
+  db.budgets.put(id, Budget { ..budget, stage: :voting(Poll { closes_at, quorum }) })
+}
+
+export mutation extend(edit db: State, edit tx: Tx, id: Text, closes_at: Moment) {
+  budget = access.permit(db, tx, id, :extend)
+  :voting(poll) = budget.stage else panic("only an open vote can be extended")
+  if closes_at <= poll.closes_at {
+    fail calls.invalid("Choose a time after the present deadline.", field: "closes_at")
+  }
+
+  check_deadline(tx.now, closes_at)
+  db.budgets.put(id, Budget { ..budget, stage: :voting(Poll { ..poll, closes_at }) })
+}
+
+fn check_deadline(now: Moment, closes_at: Moment) {
+  if closes_at <= now {
+    fail calls.invalid("That time has already passed.", field: "closes_at")
+  }
+
+  if closes_at > now + 24h * longest_wait_days {
+    fail calls.invalid("Choose a time in the next {longest_wait_days} days.", field: "closes_at")
+  }
+}
+
+// Those who are invited count, since they can accept in time to vote.
+fn count_voters(tx: Tx) -> Int {
+  tx.members.list().items.count(person => person.role >= Role.member.rank() and not person.disabled)
+}
