@@ -2,8 +2,9 @@
 // test the user themselves. Whoever may see a budget may see its lines and amendments.
 import calls
 import server/backend { Tx, User }
+import server/private_rows { Private }
 import ./roles { Role }
-import ./rows { Amendment, Budget }
+import ./rows { Amendment, Ballot, Budget }
 import ./state { State }
 
 // How far a budget has come. It's `counting` from its deadline until the result has been saved.
@@ -48,6 +49,15 @@ fn visible_budget(db: State, rank: Int, id: Str) -> Budget {
   fail calls.not_found("There's no such budget.")
 }
 
+// Returns none if the ballot is someone else's, whatever the user's role.
+pub fn own_ballot(user: User, stored: Private<Ballot>) -> read Ballot? {
+  from stored
+
+  claim if result is not none { stored.owner == user.id }
+
+  stored.read(private_rows.read_as(user.id))
+}
+
 // ## Doing
 
 pub table Action | needs_treasurer: Bool {
@@ -56,6 +66,7 @@ pub table Action | needs_treasurer: Bool {
   delete         | true
   propose        | false
   open_voting    | true
+  vote           | false
   extend         | true
 }
 
@@ -65,9 +76,9 @@ table bad_timing(action: Action, phase: Phase) -> Str? {
   :revise or :publish or :delete | :drafting  => none
   _                              | :drafting  => "This draft hasn't been published yet."
   :publish                       | :proposing => "This budget has already been published."
-  :extend                        | :proposing => "Voting hasn't opened yet."
+  :vote or :extend               | :proposing => "Voting hasn't opened yet."
   _                              | :proposing => none
-  :extend                        | :voting    => none
+  :vote or :extend               | :voting    => none
   _                              | :voting    => "Voting has opened, so the draft and its amendments can't change."
   _                              | :counting  => "Voting has closed."
 }

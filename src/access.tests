@@ -4,11 +4,13 @@ import server/scenarios { anonymous }
 import server/two_worlds
 import ./amendments { Numbered }
 import ./account { joined, signed_in }
-import ./congregation { Church, draft_by, line }
+import ./congregation { Church, answers, draft_by, line }
 import ./main { play }
 import ./people { invited }
+import ./rows { Answer }
 import ./budgets
 import ./lines
+import ./ballots
 
 // This fails if a user can see or change what's another's, or use what's only for staff. It finds
 // each export by itself, so keep it when you replace the example. If the app is meant to share
@@ -23,6 +25,7 @@ test "each route keeps users apart" with scenarios {
     :shared("/_calls/lines/list"),
     :shared("/_calls/amendments/list"),
     :shared("/_calls/amendments/propose"),
+    :shared_input("/_calls/ballots/*", "budget_id"),
   ])
 }
 
@@ -96,4 +99,5 @@ fn use_every_route(church: Church) {
   ann.send(Server.amendments.withdraw(id, Seen.of(Numbered { number, proposal })))
   _ = church.propose(ann, "Music", "Youth", 7)
   tess.send(church.opening())
+  ann.send(Server.ballots.cast(id, Seen.of(answers("")), [Answer { number: 2, is_yes: true }]))
 }

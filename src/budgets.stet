@@ -16,6 +16,8 @@ pub data Overview {
   poll: Poll?,  // while the vote is on
   line_count: Int,
   amendment_count: Int,
+  ballot_count: Int,
+  has_voted: Bool,
   total: Usd,
   restricted: Usd,
 }
@@ -24,27 +26,29 @@ fn heading_of(budget: Budget) -> Heading {
   Heading { title: budget.title, introduction: budget.introduction }
 }
 
-pub fn overview_of(db: State, rank: Int, now: Moment, id: Str, budget: Budget) -> Overview {
+pub fn overview_of(db: State, user: User, now: Moment, id: Str, budget: Budget) -> Overview {
   (phase, lines) = (access.phase_of(budget, now), db.lines_of(id).values())
   Overview {
     id,
     heading: heading_of(budget),
     phase,
-    allowed: access.allowed(rank, phase),
+    allowed: access.allowed(user.role, phase),
     poll: if budget.stage is :voting(poll) { poll } else { none },
     line_count: lines.size,
     amendment_count: db.amendments_to(id).size,
+    ballot_count: db.ballots.count_under(id),
+    has_voted: db.ballots.has((id, user.id)),
     total: lines.sum(line => line.amount),
     restricted: lines.sum(line => line.restricted()),
   }
 }
 
 export query list(user: User, db: State, now: Now) -> List<Overview> {
-  access.budgets(db, user).map(((id, budget)) => overview_of(db, user.role, now, id, budget))
+  access.budgets(db, user).map(((id, budget)) => overview_of(db, user, now, id, budget))
 }
 
 export query overview(user: User, db: State, now: Now, id: Text) -> Overview {
-  overview_of(db, user.role, now, id, access.budget(db, user, id))
+  overview_of(db, user, now, id, access.budget(db, user, id))
 }
 
 // Returns the new budget's id.

@@ -3,9 +3,10 @@ import calls { ExportCall, Seen }
 import server/scenarios { TestClient }
 import ./lines { Details, DraftLine }
 import ./people { invited }
-import ./rows { Restriction, Title }
+import ./rows { Answer, Restriction, Title }
 import ./amendments { Proposal }
-import ./budgets
+import ./ballots
+import ./budgets { Overview }
 import ../share/money { Amount, Sum }
 import ./voting
 
@@ -55,7 +56,7 @@ pub fn with_open_vote() -> Church {
 
 // The call that opens voting for an hour, with a quorum of 3.
 pub fn Church.opening(self) -> ExportCall<()> {
-  Server.voting.open(Seen.of(@tess.send(Server.budgets.overview(@id))), Clock.now() + 1h, 3)
+  Server.voting.open(Seen.of(@overview(@tess)), Clock.now() + 1h, 3)
 }
 
 pub fn line(name: Title, amount: Amount, restriction: Restriction?) -> Details {
@@ -75,6 +76,24 @@ pub fn Church.proposal(self, from: Str, to: Str, sum: Sum) -> Proposal {
 
 pub fn Church.propose(self, member: TestClient, from: Str, to: Str, sum: Sum) -> Int {
   member.send(Server.amendments.propose(@id, @proposal(from, to, sum)))
+}
+
+pub fn Church.overview(self, reader: TestClient) -> Overview {
+  reader.send(Server.budgets.overview(@id))
+}
+
+// "YN" says yes to amendment 1 and no to amendment 2.
+pub fn answers(marks: Str) -> List<Answer> {
+  List.filled_by(marks.size, i => Answer { number: i + 1, is_yes: marks[i] == 'Y' })
+}
+
+pub fn Church.first_ballot(self, marks: Str) -> ExportCall<()> {
+  Server.ballots.cast(@id, Seen.of(answers("")), answers(marks))
+}
+
+pub fn Church.vote(self, voter: TestClient, marks: Str) {
+  previous = Seen.of(voter.send(Server.ballots.mine(@id)))
+  voter.send(Server.ballots.cast(@id, previous, answers(marks)))
 }
 
 // The address of one of the budget's screens.

@@ -4,6 +4,7 @@ import server/http
 import ./account
 import ./account_mail
 import ./amendments
+import ./ballots
 import ./budgets
 import ./lines
 import ./people
@@ -22,6 +23,7 @@ pub fn config() -> http.Config {
 pub fn add(edit router: backend.Router) {
   account.add_routes(edit router)
   amendments.add_routes(edit router)
+  ballots.add_routes(edit router)
   budgets.add_routes(edit router)
   lines.add_routes(edit router)
   people.add_routes(edit router)

@@ -46,3 +46,10 @@ pub data Amendment {
   reason: Reason,
   is_withdrawn: Bool = false,
 } where from_id != to_id
+
+// ## Ballots
+
+pub data Answer { number: Int, is_yes: Bool }
+
+// It has an answer for each amendment, in order.
+pub data Ballot { answers: List<Answer> }

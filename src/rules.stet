@@ -18,3 +18,7 @@ pub fn goes_forward(old_budget: Budget?, new_budget: Budget?, now: Moment) -> Bo
 pub fn has_voting_begun(db: State, budget_id: Str) -> Bool {
   db.budgets.get(budget_id) is some(budget) and budget.stage is not (:drafting | :proposing)
 }
+
+pub fn is_voting_open(db: State, budget_id: Str, now: Moment) -> Bool {
+  db.budgets.get(budget_id)?.stage is some(:voting(poll)) and now < poll.closes_at
+}

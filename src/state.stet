@@ -1,18 +1,20 @@
 // What the server saves, and the rules that it follows. Rows are held in memory, and each change is
 // synced to a log on disk before the reply is sent.
 import server/members
+import server/private_rows { Private }
 import server/saved_state
 import server/store
 import ./roles { Role }
-import ./rows { Amendment, Budget, Line, UserName }
+import ./rows { Amendment, Ballot, Budget, Line, UserName }
 import ./rules
 
 pub type State {
   // By user id. Show these to others, and not email addresses.
   pub names: store.Table<Text, UserName> = store.Table(),
-  pub budgets: store.Table<Text, Budget> = store.Table(),               // by id
-  pub lines: store.Table<(Text, Text), Line> = store.Table(),           // by budget and id
-  pub amendments: store.Table<(Text, Int), Amendment> = store.Table(),  // by budget and number
+  pub budgets: store.Table<Text, Budget> = store.Table(),                   // by id
+  pub lines: store.Table<(Text, Text), Line> = store.Table(),               // by budget and id
+  pub amendments: store.Table<(Text, Int), Amendment> = store.Table(),      // by budget and number
+  pub ballots: store.Table<(Text, Text), Private<Ballot>> = store.Table(),  // by budget and voter
 }
 
 pub State is store.Tables
@@ -58,7 +60,7 @@ pub State is saved_state.Stored {
   // This runs after every change, whichever mutation, job or sign-up made it. If a rule is broken,
   // nothing is saved.
   fn rules(before: State, after: State, edit tx: saved_state.Tx) {
-    State { names, budgets, lines, amendments } = after
+    State { names, budgets, lines, amendments, ballots } = after
     is_member = tx.role >= Role.member.rank()
     is_treasurer = tx.role >= Role.treasurer.rank()
 
@@ -91,6 +93,26 @@ pub State is saved_state.Stored {
       })
 
     tx.guard_rule("no line or amendment changes once voting opens", is_fixed)
+
+    by_voter = ballots.all_changes(before.ballots, (key, _, new_row) => {
+      is_member and key.1 == tx.user_id and new_row?.owner == tx.user_id
+    })
+
+    tx.guard_rule("a member has one ballot, which nobody else can touch", by_voter)
+
+    in_time = ballots.all_changes(before.ballots, (key, _, _) => {
+      rules.is_voting_open(before, key.0, tx.now)
+    })
+
+    tx.guard_rule("a ballot is only cast or changed while voting is open", in_time)
+
+    is_complete = ballots.all_changes(before.ballots, (key, _, new_row) => {
+      stored = new_row else return true
+      ballot = stored.read(private_rows.read_as(stored.owner)) else return false
+      ballot.answers.map(answer => answer.number) == after.amendments_to(key.0).keys()
+    })
+
+    tx.guard_rule("a ballot answers every amendment", is_complete)
   }
 
   // These are true of all the rows, and a release tests them on the rows that it starts with.

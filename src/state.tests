@@ -1,18 +1,23 @@
 // These tests break each rule in `State.rules` on purpose. The mutations never do, so nothing else
 // would notice if a rule were weakened or removed.
 import ../share/money { Amount }
-import ./rows { Poll, Stage }
+import ./rows { Answer, Poll, Stage }
 
 const start = Moment.epoch()
 const poll = Poll { closes_at: start + 1h, quorum: 3 }
 
-// The budget "b" has two lines, and Ann proposes moving $60 from one to the other.
+// The budget "b" has two lines, and Ann proposes moving $60 from one to the other. If voting is
+// open, three members have said yes.
 fn sample_state(stage: Stage) -> State {
   var db = State {}
   db.budgets.insert("b", Budget { title: "2027", introduction: "", stage })
   db.lines.insert(("b", "music"), plain_line(100))
   db.lines.insert(("b", "youth"), plain_line(50))
   db.amendments.insert(("b", 1), amendment_by("ann"))
+  if stage is :voting(_) {
+    for i in 0..3 { put_ballot(edit db, "v{i}", "v{i}") }
+  }
+
   db
 }
 
@@ -94,4 +99,40 @@ test "no line or amendment changes once voting opens" {
     == is_early
   expect is_allowed("ann", :admin, stage, db => db.amendments.put(("b", number), withdrawn))
     == is_early
+}
+
+// Saves a ballot under the key of `voter`, with a yes for each of `numbers`.
+fn put_ballot(edit db: State, voter: Str, owner: Str, numbers: [Int] = [1]) {
+  answers = numbers.map(number => Answer { number, is_yes: true })
+  db.ballots.put(("b", voter), Private(owner, Ballot { answers }))
+}
+
+test "a member has one ballot, which nobody else can touch" {
+  voting = Stage.voting(poll)
+  expect is_allowed("bo", :member, voting, db => put_ballot(edit db, "bo", "bo"))
+  expect not is_allowed("bo", :waiting, voting, db => put_ballot(edit db, "bo", "bo"))
+  expect not is_allowed("bo", :admin, voting, db => put_ballot(edit db, "ann", each("ann", "bo")))
+  expect not is_allowed("bo", :admin, voting, db => put_ballot(edit db, "bo", "ann"))
+  expect not is_allowed(each("bo", "v0"), :admin, voting, db => db.ballots.remove(("b", "v0")))
+}
+
+test "a ballot is only cast or changed while voting is open" {
+  expect not is_allowed("bo", :member, :proposing, db => put_ballot(edit db, "bo", "bo"))
+  expect not is_allowed(
+    "bo",
+    :member,
+    :voting(poll),
+    start + 1h,
+    db => put_ballot(edit db, "bo", "bo"),
+  )
+}
+
+test "a ballot answers every amendment" {
+  numbers: List<Int> = each([], [2], [1, 1])
+  expect not is_allowed(
+    "bo",
+    :member,
+    :voting(poll),
+    db => put_ballot(edit db, "bo", "bo", numbers),
+  )
 }

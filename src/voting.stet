@@ -1,6 +1,6 @@
 // Opening the vote, and giving it more time.
 import calls { Seen }
-import server/backend { Tx }
+import server/backend { Tx, User }
 import ./access
 import ./budgets { Overview }
 import ./roles { Role }
@@ -13,6 +13,7 @@ const longest_wait_days = 90
 // This fixes the lines and the amendments for good, so it's refused if the treasurer's screen is
 // out of date.
 export mutation open(
+  user: User,
   edit db: State,
   edit tx: Tx,
   seen: Seen<Overview>,
@@ -21,7 +22,7 @@ export mutation open(
 ) {
   id = seen.value.id
   budget = access.permit(db, tx, id, :open_voting)
-  overview = budgets.overview_of(db, tx.role, tx.now, id, budget)
+  overview = budgets.overview_of(db, user, tx.now, id, budget)
   seen.check_unchanged(overview)
   if overview.amendment_count == 0 { fail calls.invalid("There are no amendments to vote on.") }
 

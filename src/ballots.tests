@@ -1,0 +1,96 @@
+import calls { Seen }
+import tasks
+import server/scenarios { anonymous, wait }
+import server/two_worlds
+import ./account { joined, signed_in }
+import ./congregation { answers, with_amendments, with_open_vote }
+import ./main { play }
+
+with scenarios
+
+test "a member who changes their mind still has one ballot" {
+  play(() => {
+    church = with_open_vote()
+    church.vote(church.ann, "YYNN")
+    church.vote(church.ann, "NYYN")
+    expect church.ann.send(Server.ballots.mine(church.id)) == answers("NYYN")
+    expect church.bo.send(Server.ballots.mine(church.id)).is_empty()
+    expect church.overview(church.ann).has_voted and not church.overview(church.bo).has_voted
+    expect church.overview(church.bo).ballot_count == 1
+  })
+}
+
+test "a ballot has to answer every amendment, once each" {
+  play(() => {
+    church = with_open_vote()
+    twice = answers("YYY") + answers("Y")
+    for marked in [answers(""), answers("YYY"), answers("YYYYY"), twice] {
+      expect church.ann.send(Server.ballots.cast(church.id, Seen.of(answers("")), marked)) fails e
+        and e.message == "Say yes or no to every amendment, once each."
+    }
+  })
+}
+
+test "only a member votes, and only while voting is open" {
+  play(() => {
+    church = with_amendments()
+    casting = church.first_ballot("YYYY")
+    expect church.ann.send(casting) fails e and e.message == "Voting hasn't opened yet."
+    church.tess.send(church.opening())
+    expect anonymous().send(casting) fails e and e.kind is :signed_out
+    expect joined("mal").send(casting) fails e and e.code == "waiting"
+    wait(59m)
+    church.bo.send(casting)
+    wait(1m)
+    expect church.ann.send(casting) fails e and e.message == "Voting has closed."
+  })
+}
+
+test "a ballot that arrives late doesn't replace a newer one" {
+  play(() => {
+    church = with_open_vote()
+    church.vote(church.ann, "NNNN")
+    expect church.ann.send(church.first_ballot("YYYY")) fails e and e.code == "changed_elsewhere"
+    expect church.ann.send(Server.ballots.mine(church.id)) == answers("NNNN")
+  })
+}
+
+test "members who vote at once, each from two devices, have one ballot each" {
+  play(() => {
+    church = with_open_vote()
+    voters = [church.ann, church.bo, church.cy]
+    calls_to_send = [church.first_ballot("YYYY"), church.first_ballot("NNNN")]
+    simulate(only: [], () => {
+      replies = tasks.map_index(6, i => voters[i / 2].post_call(calls_to_send[i % 2]))
+      expect replies.count(reply => reply.status() == 200) == 3
+      expect church.overview(church.tess).ballot_count == 3
+    })
+  })
+}
+
+test "a ballot is saved once, even if the server crashes or its disk fails" {
+  set_time_limit(3m)
+  play(() => {
+    church = with_open_vote()
+    same_call = church.ann.with_header("idempotency-key", "k1")
+    _ = simulate(() => same_call.post_call(church.first_ballot("YNYN")))
+    same_call.send(church.first_ballot("YNYN"))
+    expect church.ann.send(Server.ballots.mine(church.id)) == answers("YNYN")
+    expect church.overview(church.tess).ballot_count == 1
+  })
+}
+
+// This plays the scene twice, and fails if any route sends an outsider something different.
+test "while voting is open, nobody else can tell how a member voted" {
+  set_time_limit(5m)
+  two_worlds.run(play, worlds => {
+    church = with_open_vote()
+    _ = worlds.secretly_either(
+      owner: church.ann,
+      outsiders: [church.bo, church.tess, signed_in("admin")],
+      () => church.ann.post_call(church.first_ballot("YYNN")),
+      () => church.ann.post_call(church.first_ballot("NNNY")),
+    )
+    church.vote(church.bo, "YYYY")
+  })
+}
