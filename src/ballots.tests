@@ -1,6 +1,7 @@
 import calls { Seen }
 import tasks
-import server/scenarios { anonymous, wait }
+import test_tabs { BrowserTab, css }
+import server/scenarios { anonymous, becomes_true, wait }
 import server/two_worlds
 import ./account { joined, signed_in }
 import ./congregation { answers, with_amendments, with_open_vote }
@@ -92,5 +93,84 @@ test "while voting is open, nobody else can tell how a member voted" {
       () => church.ann.post_call(church.first_ballot("NNNY")),
     )
     church.vote(church.bo, "YYYY")
+  })
+}
+
+// ## Through the page
+
+fn mark(tab: BrowserTab, marks: Str) {
+  for answer in answers(marks) {
+    tab.click("{if answer.is_yes { "Yes" } else { "No" }} to amendment {answer.number}")
+  }
+}
+
+test "a member is led to the amendment that they missed, casts, and changes their mind"
+    with test_tabs {
+  play(() => {
+    church = with_open_vote()
+    tab = church.ann.open_tab("/")
+    tab.click("Vote now")
+    expect tab.is_visible("0 ballots so far. The quorum of 3 needs 3 more.")
+    mark(tab, "YNY")
+    tab.click("Cast my ballot")
+    expect tab.is_visible("You've answered 3 of 4. Your ballot isn't cast yet.")
+    expect tab.is_focused(css("#amendment-4")) and tab.count(css(".missed")) == 1
+
+    tab.click("Draft")
+    tab.click("Your ballot")
+    tab.click("No to amendment 4")
+    tab.click("Cast my ballot")
+    expect church.ann.send(Server.ballots.mine(church.id)) == answers("YNYN")
+    expect tab.is_visible("1 ballot so far. The quorum of 3 needs 2 more.")
+
+    tab.reload()
+    expect tab.is_checked("No to amendment 2") and tab.is_checked("Yes to amendment 3")
+    expect tab.is_visible("Your ballot is in. You can change it until voting closes.")
+    tab.click("Yes to amendment 2")
+    expect tab.is_visible("Your changes aren't cast yet.")
+    tab.click("Cast my changes")
+    expect church.ann.send(Server.ballots.mine(church.id)) == answers("YYYN")
+    expect church.ann.open_tab("/").is_visible("See your ballot")
+  })
+}
+
+test "a ballot is cast once, whatever the network does" with test_tabs {
+  play(() => {
+    church = with_open_vote()
+    tab = church.ann.open_tab(church.at("ballot"))
+    mark(tab, "YNYN")
+    tab.set_network(each(:lost_request(1), :lost_reply(1), :repeat(5s)))
+    tab.click("Cast my ballot")
+    wait(45s)
+    expect tab.is_visible("Your ballot is in. You can change it until voting closes.")
+    expect church.ann.send(Server.ballots.mine(church.id)) == answers("YNYN")
+    expect not tab.has_text(css("body"), "somewhere else")
+  })
+}
+
+test "a member's marks don't stay on the device" with test_tabs {
+  play(() => {
+    church = with_open_vote()
+    tab = church.ann.open_tab(church.at("ballot"))
+    mark(tab, "YYYY")
+    tab.reload()
+    expect tab.is_visible("You've answered 0 of 4. Your ballot isn't cast yet.")
+    expect not tab.is_checked("Yes to amendment 1")
+  })
+}
+
+test "a member whose ballot arrives after the deadline is told so" with test_tabs {
+  play(() => {
+    church = with_open_vote()
+    wait(59m + 50s)
+    tab = church.ann.open_tab(church.at("ballot"))
+    mark(tab, "YYYY")
+    tab.set_network(:offline)
+    tab.click("Cast my ballot")
+    wait(12s)
+    tab.set_network(:ok)
+    expect becomes_true(20s, () => tab.has_text(css("#notices"), "Voting has closed."))
+    expect not tab.has_text(css("body"), "Thank you")
+    expect church.ann.send(Server.ballots.mine(church.id)).is_empty()
   })
 }

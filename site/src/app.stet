@@ -5,6 +5,7 @@ import site
 import ./layout { Layout }
 import ./account_screen
 import ./amendments_screen
+import ./ballot_screen
 import ./home_screen
 import ./lines_screen
 import ./people_screen

@@ -36,6 +36,11 @@ view Sections(overview: Overview) {
       "Amendments "
       <span class="badge">"{overview.amendment_count}"</span>
     </a>
+    if overview.phase is :voting {
+      <a href="/budgets/{@id}/ballot" aria-current={if @open == "ballot" { "page" }}>
+        "Your ballot"
+      </a>
+    }
   </nav>
 }
 

@@ -3,11 +3,11 @@ import icons { Icon }
 import router
 import widgets/dialog
 import ../../share/money { dollars }
-import ../../src/access { Phase }
 import ../../src/account
 import ../../src/budgets { Overview }
 import ./budget_frame { Progress }
 import ./layout { Field, Shell }
+import ./voting_dialogs { deadline_text }
 
 view HomeScreen() at "/" in Shell {
   live overviews = await Server.budgets.list()
@@ -38,14 +38,19 @@ view HomeScreen() at "/" in Shell {
 }
 
 view BudgetCard(overview: Overview) {
+  live next = invitation(overview)
+
   <article class="card stack budget-card">
     <div class="row">
       <hgroup>
         <h2><a href="/budgets/{overview.id}">{overview.heading.title}</a></h2>
-        <p>"{dollars(overview.total)} in {overview.line_count.with_noun("line", "lines")}"</p>
+        <p>{summary(overview)}</p>
+        if overview.poll is some(poll) {
+          <p>"Voting closes on {deadline_text(poll.closes_at)}."</p>
+        }
       </hgroup>
-      <a class="button end" href="/budgets/{overview.id}">
-        {invitation(overview.phase)}
+      <a class="button end" class.primary={@next.is_urgent} href={@next.address}>
+        {@next.label}
         <Icon name={icons.arrow_right}/>
       </a>
     </div>
@@ -53,10 +58,26 @@ view BudgetCard(overview: Overview) {
   </article>
 }
 
-table invitation(phase: Phase) -> Str {
-  :drafting            => "Work on the draft"
-  :proposing           => "Read the draft"
-  :voting or :counting => "Read the draft"
+fn summary(overview: Overview) -> Text {
+  size = "{dollars(overview.total)} in {overview.line_count.with_noun("line", "lines")}"
+  if overview.amendment_count == 0 { return size }
+  "{size}, with {overview.amendment_count.with_noun("amendment", "amendments")} proposed"
+}
+
+// What the reader is likeliest to want to do next with a budget.
+data Invitation { label: Text, address: Href, is_urgent: Bool = false }
+
+fn invitation(overview: Overview) -> Invitation {
+  id = overview.id
+  match overview.phase {
+    :drafting => Invitation { label: "Work on the draft", address: "/budgets/{id}" }
+    :proposing | :counting => Invitation { label: "Read the draft", address: "/budgets/{id}" }
+    :voting if overview.has_voted => Invitation {
+      label: "See your ballot",
+      address: "/budgets/{id}/ballot",
+    }
+    :voting => Invitation { label: "Vote now", address: "/budgets/{id}/ballot", is_urgent: true }
+  }
 }
 
 view StartDialog(on.close) {

@@ -1,4 +1,5 @@
 // The panel that says where a budget stands, with the treasurer's buttons for moving it on.
+import router
 import widgets/dialog
 import ../../src/budgets { Overview }
 import ../../src/rows { Poll }
@@ -46,9 +47,15 @@ view Proposing(overview: Overview) {
 view Voting(overview: Overview, poll: Poll) {
   var is_extending = false
 
-  <p><b>"Voting is open"</b> " until {deadline_text(poll.closes_at)}."</p>
+  <div>
+    <p><b>"Voting is open"</b> " until {deadline_text(poll.closes_at)}."</p>
+    <p class="muted turnout">{turnout(overview.ballot_count, poll.quorum)}</p>
+  </div>
   if overview.allowed.has(:extend) {
     <button on.click={@is_extending = true}>"Allow more time"</button>
+  }
+  if not overview.has_voted and router.segments().get(2) != "ballot" {
+    <a class="button primary" href="/budgets/{overview.id}/ballot">"Vote now"</a>
   }
   if @is_extending {
     <ExtendDialog
@@ -57,4 +64,10 @@ view Voting(overview: Overview, poll: Poll) {
       on.close={@is_extending = false}
     />
   }
+}
+
+fn turnout(ballot_count: Int, quorum: Int) -> Text {
+  so_far = "{ballot_count.with_noun("ballot", "ballots")} so far"
+  if ballot_count >= quorum { return "{so_far}. The quorum of {quorum} has been reached." }
+  "{so_far}. The quorum of {quorum} needs {quorum - ballot_count} more."
 }

@@ -1,0 +1,115 @@
+// A member's ballot.
+import calls
+import icons { Icon }
+import widgets/toasts
+import ../../src/amendments { Listed }
+import ../../src/ballots
+import ../../src/budgets
+import ../../src/rows { Answer }
+import ./amendment_card { AmendmentCard, Contest }
+import ./budget_frame { BudgetFrame }
+import ./layout { Shell }
+
+// The marks that haven't been cast yet, by budget and amendment. They last while the member looks
+// at other screens, but aren't stored on the device, since a household may share one.
+var pencilled = Map<(Text, Int), Bool>()
+
+view BallotScreen(id: Text) at "/budgets/{id}/ballot" in Shell {
+  live overview = await Server.budgets.overview(id)
+  live listed = await Server.amendments.list(id)
+  live cast = await Server.ballots.mine(id)
+
+  <BudgetFrame overview={@overview}>
+    if @overview.allowed.has(:vote) {
+      <BallotForm budget_id={id} listed={@listed} cast={@cast}/>
+    } else {
+      <p class="empty">"Voting isn't open."</p>
+    }
+  </BudgetFrame>
+}
+
+view BallotForm(budget_id: Text, listed: List<Listed>, cast: List<Answer>) {
+  live decision = calls.deciding_on(cast)
+  live answers = listed.filter_map(amendment => answer_to(budget_id, amendment.number, cast))
+  live blanks = listed.filter(amendment => not @answers.any(it => it.number == amendment.number))
+  live is_saved = @answers == cast and not cast.is_empty()
+  var was_stopped = false
+
+  fn send() {
+    if @blanks.first() is some(blank) {
+      @was_stopped = true
+      Window.focus("amendment-{blank.number}")
+      return
+    }
+
+    await Server.ballots.cast(budget_id, @decision.seen, @answers)
+    @pencilled.retain((key, _) => key.0 != budget_id)
+    toasts.show("Thank you. Your ballot has been cast.", kind: :success)
+  }
+
+  <p class="privacy muted">
+    <Icon name={icons.eye_off}/>
+    "Only you can see your answers. Not even the treasurer can, and there are no totals until voting closes."
+  </p>
+  <form class="ballot" data-never-store="" on.submit={await send()}>
+    <ol class="cards">
+      for amendment in listed {
+        is_yes = @answers.first_where(it => it.number == amendment.number)?.is_yes
+        is_missed = @was_stopped and is_yes is none
+        <AmendmentCard amendment={amendment} class.missed={is_missed}>
+          view side() {
+            <YesOrNo
+              number={amendment.number}
+              is_yes={is_yes}
+              on.mark={@pencilled[(budget_id, amendment.number)] = value}
+            />
+          }
+          <Contest amendment={amendment} others={listed}/>
+          if is_missed {
+            <p class="danger" role="alert">"Say yes or no to this one."</p>
+          }
+        </AmendmentCard>
+      }
+    </ol>
+    <div class="casting card">
+      <p role="status" class.success={@is_saved}>
+        if @is_saved {
+          <Icon name={icons.circle_check}/>
+          "Your ballot is in. You can change it until voting closes."
+        } else if cast.is_empty() {
+          "You've answered {@answers.size} of {listed.size}. Your ballot isn't cast yet."
+        } else {
+          "Your changes aren't cast yet."
+        }
+      </p>
+      if not @is_saved {
+        <button class="primary">
+          if cast.is_empty() { "Cast my ballot" } else { "Cast my changes" }
+        </button>
+      }
+    </div>
+  </form>
+}
+
+fn answer_to(budget_id: Str, number: Int, cast: [Answer]) -> Answer? {
+  if @pencilled.get((budget_id, number)) is some(is_yes) { return Answer { number, is_yes } }
+  cast.first_where(answer => answer.number == number)
+}
+
+view YesOrNo(number: Int, is_yes: Bool?, on.mark: Bool) {
+  <div class="yes-or-no" role="radiogroup" aria-label="Amendment {number}">
+    for choice in [true, false] key choice {
+      word = if choice { "Yes" } else { "No" }
+      <label>
+        <input
+          type="radio"
+          name="answer-{number}"
+          aria-label="{word} to amendment {number}"
+          checked={is_yes == choice}
+          on.change={on.mark(choice)}
+        />
+        {word}
+      </label>
+    }
+  </div>
+}
