@@ -4,17 +4,18 @@ import calls
 import server/backend { Tx, User }
 import server/private_rows { Private }
 import ./roles { Role }
-import ./rows { Amendment, Ballot, Budget }
+import ./rows { Amendment, Answer, Ballot, Budget }
 import ./state { State }
 
 // How far a budget has come. It's `counting` from its deadline until the result has been saved.
-pub type Phase = drafting | proposing | voting | counting
+pub type Phase = drafting | proposing | voting | counting | closed
 
 pub fn phase_of(budget: Budget, now: Moment) -> Phase {
   match budget.stage {
     :drafting => :drafting
     :proposing => :proposing
     :voting(poll) => if now < poll.closes_at { :voting } else { :counting }
+    :closed(_) => :closed
   }
 }
 
@@ -58,34 +59,46 @@ pub fn own_ballot(user: User, stored: Private<Ballot>) -> read Ballot? {
   stored.read(private_rows.read_as(user.id))
 }
 
+// How many of the ballots give one answer. main.stet lets only the count at closing call this.
+pub fn tally(ballots: [Private<Ballot>], number: Int, is_yes: Bool) -> Size {
+  ballots.count(stored => {
+    stored.read(private_rows.read_as(stored.owner)) is some(ballot)
+      and ballot.answers.has(Answer { number, is_yes })
+  })
+}
+
 // ## Doing
 
-pub table Action | needs_treasurer: Bool {
-  revise         | true
-  publish        | true
-  delete         | true
-  propose        | false
-  open_voting    | true
-  vote           | false
-  extend         | true
+pub table Action  | needs_treasurer: Bool {
+  revise          | true
+  publish         | true
+  delete          | true
+  propose         | false
+  close_unamended | true
+  open_voting     | true
+  vote            | false
+  extend          | true
+  close_early     | true
 }
 
 // Why it's too early or too late for an action, or none if it isn't. The first row that matches
 // wins.
-table bad_timing(action: Action, phase: Phase) -> Str? {
-  :revise or :publish or :delete | :drafting  => none
-  _                              | :drafting  => "This draft hasn't been published yet."
-  :publish                       | :proposing => "This budget has already been published."
-  :vote or :extend               | :proposing => "Voting hasn't opened yet."
-  _                              | :proposing => none
-  :vote or :extend               | :voting    => none
-  _                              | :voting    => "Voting has opened, so the draft and its amendments can't change."
-  _                              | :counting  => "Voting has closed."
+table bad_timing(phase: Phase, action: Action) -> Str? {
+  :drafting  | :revise or :publish or :delete   => none
+  :drafting  | _                                => "This draft hasn't been published yet."
+  :proposing | :publish                         => "This budget has already been published."
+  :proposing | :vote or :extend or :close_early => "Voting hasn't opened yet."
+  :proposing | _                                => none
+  :voting    | :vote or :extend or :close_early => none
+  :voting    | _                                => "Voting has opened, so the draft and its amendments can't change."
+  :counting  | _                                => "Voting has closed."
+  :closed    | :vote or :extend or :close_early => "Voting has closed."
+  :closed    | _                                => "This budget has been settled, and can't change."
 }
 
 fn refusal(rank: Int, action: Action, phase: Phase) -> Str? {
   if action.needs_treasurer and not is_treasurer(rank) { return "Only a treasurer can do that." }
-  bad_timing(action, phase)
+  bad_timing(phase, action)
 }
 
 // The page offers only these, so it agrees with the server.

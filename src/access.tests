@@ -11,6 +11,7 @@ import ./rows { Answer }
 import ./budgets
 import ./lines
 import ./ballots
+import ./closing
 
 // This fails if a user can see or change what's another's, or use what's only for staff. It finds
 // each export by itself, so keep it when you replace the example. If the app is meant to share
@@ -77,6 +78,7 @@ fn set_up_users(name: Str) -> Customer {
       "/_calls/lines/update",
       "/_calls/lines/remove",
       "/_calls/voting/*",
+      "/_calls/closing/*",
     ],
     refused: [
       (signed_out, "/_calls/account/my_name"),
@@ -90,6 +92,10 @@ fn set_up_users(name: Str) -> Customer {
 // The test copies these requests, since it couldn't make them up.
 fn use_every_route(church: Church) {
   Church { tess, ann, id, .. } = church
+  unamended_id = draft_by(tess)
+  tess.send(Server.budgets.publish(unamended_id))
+  tess.send(Server.closing.close_unamended(unamended_id))
+
   youth = church.line("Youth")
   _ = tess.send(Server.lines.update(id, youth.id, Edit.of(youth.details, line("Youth", 9, none))))
   tess.send(Server.budgets.publish(id))

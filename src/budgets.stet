@@ -3,7 +3,8 @@ import calls { Edit, Seen }
 import server/backend { Now, Staff, Tx, User }
 import ../share/money { Usd }
 import ./access { Action, Phase }
-import ./rows { Budget, Poll, Prose, Title }
+import ./account
+import ./rows { Budget, Closing, Poll, Prose, Title }
 import ./state { State }
 
 pub data Heading { title: Title, introduction: Prose }
@@ -14,12 +15,35 @@ pub data Overview {
   phase: Phase,
   allowed: List<Action>,
   poll: Poll?,  // while the vote is on
+  closed: Closed?,
   line_count: Int,
   amendment_count: Int,
   ballot_count: Int,
   has_voted: Bool,
   total: Usd,
   restricted: Usd,
+}
+
+// `by` is the name of the treasurer who closed it, or none if the deadline did.
+pub data Closed { at: Moment, by: Text?, outcome: Outcome }
+
+pub type Outcome =
+  | no_amendments
+  | no_quorum(quorum: Int)
+  | counted(applied: Int, left_out: Int, defeated: Int)
+
+fn closed_of(db: State, closing: Closing) -> Closed {
+  outcome: Outcome = match closing.ending {
+    :no_amendments => :no_amendments
+    :no_quorum(quorum) => :no_quorum(quorum)
+    :counted(settled) => :counted(
+      applied: settled.decisions.count(it => it.verdict is :applied),
+      left_out: settled.decisions.count(it => it.verdict is :would_overdraw(_)),
+      defeated: settled.decisions.count(it => it.verdict is :defeated),
+    )
+  }
+
+  Closed { at: closing.at, by: closing.by.map(id => account.name_of(db, id)), outcome }
 }
 
 fn heading_of(budget: Budget) -> Heading {
@@ -34,6 +58,7 @@ pub fn overview_of(db: State, user: User, now: Moment, id: Str, budget: Budget) 
     phase,
     allowed: access.allowed(user.role, phase),
     poll: if budget.stage is :voting(poll) { poll } else { none },
+    closed: if budget.stage is :closed(closing) { closed_of(db, closing) } else { none },
     line_count: lines.size,
     amendment_count: db.amendments_to(id).size,
     ballot_count: db.ballots.count_under(id),

@@ -54,6 +54,16 @@ pub fn with_open_vote() -> Church {
   church
 }
 
+// Amendment 2 gets four votes of four, 1 and 3 get three, and 4 gets two.
+pub fn with_ballots() -> Church {
+  church = with_open_vote()
+  church.vote(church.ann, "YYYY")
+  church.vote(church.bo, "NYYY")
+  church.vote(church.cy, "YYNN")
+  church.vote(church.tess, "YYYN")
+  church
+}
+
 // The call that opens voting for an hour, with a quorum of 3.
 pub fn Church.opening(self) -> ExportCall<()> {
   Server.voting.open(Seen.of(@overview(@tess)), Clock.now() + 1h, 3)

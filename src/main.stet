@@ -13,12 +13,14 @@ import server/http
 import server/private_rows
 import server/saved_state
 import ./access
+import ./closing
 import ./people
 import ./routes
 import ./state { database }
 
-// Nothing else can look inside a saved ballot.
-claim never uses private_rows.read_as except [access.own_ballot, state.State.rules]
+// Nothing else can look inside a saved ballot, and only the closing can add them up.
+claim never uses private_rows.read_as except [access.own_ballot, access.tally, state.State.rules]
+claim never uses access.tally except [closing.at_deadline, closing.close_early]
 
 fn main() {
   system.private_file_modes()  // so that this machine's other users can't read what it saves

@@ -1,11 +1,13 @@
 // The server's routes.
 import server/backend
 import server/http
+import server/jobs
 import ./account
 import ./account_mail
 import ./amendments
 import ./ballots
 import ./budgets
+import ./closing
 import ./lines
 import ./people
 import ./reset
@@ -25,6 +27,7 @@ pub fn add(edit router: backend.Router) {
   amendments.add_routes(edit router)
   ballots.add_routes(edit router)
   budgets.add_routes(edit router)
+  closing.add_routes(edit router)
   lines.add_routes(edit router)
   people.add_routes(edit router)
   reset.add_routes(edit router)
@@ -32,6 +35,9 @@ pub fn add(edit router: backend.Router) {
   backend.add_sign_out(edit router, database)
   router.background(() => account_mail.send_codes(database))
   router.background(() => account_mail.send_links(database))
+  router.background(() => {
+    jobs.when_due(database, db => db.budgets.times(it => it.deadlines), closing.at_deadline)
+  })
 }
 
 // Says who sent each request.

@@ -1,5 +1,6 @@
 // The rows that the server saves. A form shows the message that follows each `where`.
 import ../share/money { Amount, Sum, Usd }
+import ./settlement { Settlement }
 
 pub type UserName = Text
   where not it.is_blank() and it.char_count() <= 100, "Enter a name of up to 100 characters."
@@ -13,12 +14,18 @@ pub type Prose = Text where it.char_count() <= 2_000, "Keep this to 2,000 charac
 
 pub data Budget { title: Title, introduction: Prose, stage: Stage }
 
-pub type Stage = drafting | proposing | voting(Poll)
+pub type Stage = drafting | proposing | voting(Poll) | closed(Closing)
 
 // The totals of one or two ballots would show how people voted.
 pub type Quorum = Int where 3 <= it, "Enter a quorum of at least 3."
 
 pub data Poll { closes_at: Moment, quorum: Quorum }
+
+// `by` is the id of the treasurer who closed it, or none if the deadline did.
+pub data Closing { at: Moment, by: Text?, ending: Ending }
+
+// Unless the ballots were counted, the draft stands.
+pub type Ending = no_amendments | no_quorum(Quorum) | counted(Settlement)
 
 // ## Lines
 

@@ -11,13 +11,21 @@ import ./rules
 pub type State {
   // By user id. Show these to others, and not email addresses.
   pub names: store.Table<Text, UserName> = store.Table(),
-  pub budgets: store.Table<Text, Budget> = store.Table(),                   // by id
-  pub lines: store.Table<(Text, Text), Line> = store.Table(),               // by budget and id
-  pub amendments: store.Table<(Text, Int), Amendment> = store.Table(),      // by budget and number
+  pub budgets: store.Table<Text, Budget, store.InMemory, BudgetIndexes> = store.Table(),  // by id
+  pub lines: store.Table<(Text, Text), Line> = store.Table(),  // by budget and id
+  pub amendments: store.Table<(Text, Int), Amendment> = store.Table(),  // by budget and number
   pub ballots: store.Table<(Text, Text), Private<Ballot>> = store.Table(),  // by budget and voter
 }
 
 pub State is store.Tables
+
+pub data BudgetIndexes { deadlines: store.Due }
+
+pub BudgetIndexes is store.Indexes<Text, Budget> {
+  fn add_keys(edit self, _id: Text, budget: Budget) {
+    if budget.stage is :voting(poll) { @deadlines.add(poll.closes_at) }
+  }
+}
 
 // A budget's lines by id, in the order that they were entered.
 pub fn State.lines_of(self, budget_id: Str) -> Map<Text, Line> {
@@ -67,8 +75,10 @@ pub State is saved_state.Stored {
     only_own_name = names.all_changes(before.names, (member_id, _, _) => member_id == tx.user_id)
     tx.guard_rule("only a treasurer can set someone else's name", only_own_name or is_treasurer)
 
-    by_treasurer = budgets.all_changes(before.budgets, (_, _, _) => is_treasurer)
-      and lines.all_changes(before.lines, (_, _, _) => is_treasurer)
+    by_treasurer = budgets.all_changes(before.budgets, (_, old_row, new_row) => {
+      is_treasurer or rules.closes_at_deadline(old_row, new_row, tx.now)
+    }) and lines.all_changes(before.lines, (_, _, _) => is_treasurer)
+
     tx.guard_rule("only a treasurer can change a budget or its lines", by_treasurer)
 
     by_proposer = amendments.all_changes(before.amendments, (_, old_row, new_row) => {
@@ -117,7 +127,7 @@ pub State is saved_state.Stored {
 
   // These are true of all the rows, and a release tests them on the rows that it starts with.
   fn invariants(before: State, after: State, edit checks: saved_state.Checks) {
-    State { lines, amendments, .. } = after
+    State { budgets, lines, amendments, .. } = after
 
     names_real_lines = amendments.all_changes(before.amendments, (key, _, new_row) => {
       amendment = new_row else return true
@@ -133,5 +143,11 @@ pub State is saved_state.Stored {
       "an amendment's lines are in its budget",
       names_real_lines and keeps_named_lines,
     )
+
+    is_sound = budgets.all_changes(before.budgets, (id, _, new_row) => {
+      new_row?.stage is not some(:closed(closing)) or rules.is_sound(after, id, closing.ending)
+    })
+
+    checks.guard_rule("a result keeps the total and the restrictions, and omits nothing", is_sound)
   }
 }

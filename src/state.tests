@@ -1,7 +1,8 @@
 // These tests break each rule in `State.rules` on purpose. The mutations never do, so nothing else
 // would notice if a rule were weakened or removed.
-import ../share/money { Amount }
-import ./rows { Answer, Poll, Stage }
+import ../share/money { Amount, Sum, Usd }
+import ./rows { Answer, Closing, Ending, Poll, Restriction, Stage }
+import ./settlement { Decision, Motion, Settlement }
 
 const start = Moment.epoch()
 const poll = Poll { closes_at: start + 1h, quorum: 3 }
@@ -11,7 +12,8 @@ const poll = Poll { closes_at: start + 1h, quorum: 3 }
 fn sample_state(stage: Stage) -> State {
   var db = State {}
   db.budgets.insert("b", Budget { title: "2027", introduction: "", stage })
-  db.lines.insert(("b", "music"), plain_line(100))
+  organ = Restriction { amount: 30, purpose: "Organ" }
+  db.lines.insert(("b", "music"), Line { ..plain_line(100), restriction: organ })
   db.lines.insert(("b", "youth"), plain_line(50))
   db.amendments.insert(("b", 1), amendment_by("ann"))
   if stage is :voting(_) {
@@ -135,4 +137,39 @@ test "a ballot answers every amendment" {
     :voting(poll),
     db => put_ballot(edit db, "bo", "bo", numbers),
   )
+}
+
+// The right result moves $60 from Music's $100, of which $30 is restricted, to Youth's $50.
+fn closed_with(music: Usd, youth: Usd, decisions: List<Decision> = [decision(60, 3)]) -> Stage {
+  amounts = Map<Text, Usd>.of_pairs([("music", music), ("youth", youth)])
+  closed_by(:counted(Settlement { amounts, decisions }))
+}
+
+fn closed_by(ending: Ending) -> Stage { :closed(Closing { at: start, by: none, ending }) }
+
+fn decision(sum: Sum, yes: Size) -> Decision {
+  motion = Motion { number: 1, from_id: "music", to_id: "youth", sum, yes, no: 0 }
+  Decision { motion, verdict: :applied }
+}
+
+test "only a treasurer closes a vote before its deadline, and it stays closed" {
+  (voting, closed) = (Stage.voting(poll), closed_with(40, 110))
+  expect can_move(voting, closed)
+  expect not is_allowed("", :waiting, voting, start + 59m, db => set_stage(edit db, closed))
+  expect is_allowed("", :waiting, voting, start + 1h, db => set_stage(edit db, closed))
+  expect not can_move(closed_by(:no_quorum(3)), each(voting, closed_by(:no_quorum(4))))
+  expect not can_move(voting, closed_by(:no_quorum(4)))
+}
+
+test "a result keeps the total and the restrictions, and omits nothing" {
+  wrong = each(
+    closed_with(40, 110.01),
+    closed_with(29.99, 120.01),
+    closed_with(40, 110, []),
+    closed_with(40, 110, [decision(59, 3)]),
+    closed_with(40, 110, [decision(60, 2)]),
+    closed_by(:no_quorum(3)),
+    closed_by(:no_amendments),
+  )
+  expect not can_move(:voting(poll), wrong, now: start + 1h)
 }

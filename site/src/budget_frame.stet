@@ -50,6 +50,7 @@ table step_of(phase: Phase) -> Int {
   :drafting            => 0
   :proposing           => 1
   :voting or :counting => 2
+  :closed              => 3
 }
 
 pub view Progress(phase: Phase) {

@@ -71,7 +71,10 @@ fn invitation(overview: Overview) -> Invitation {
   id = overview.id
   match overview.phase {
     :drafting => Invitation { label: "Work on the draft", address: "/budgets/{id}" }
-    :proposing | :counting => Invitation { label: "Read the draft", address: "/budgets/{id}" }
+    :proposing | :counting | :closed => Invitation {
+      label: "Read the draft",
+      address: "/budgets/{id}",
+    }
     :voting if overview.has_voted => Invitation {
       label: "See your ballot",
       address: "/budgets/{id}/ballot",

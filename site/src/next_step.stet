@@ -1,7 +1,8 @@
 // The panel that says where a budget stands, with the treasurer's buttons for moving it on.
 import router
 import widgets/dialog
-import ../../src/budgets { Overview }
+import ../../src/budgets { Closed, Overview }
+import ../../src/closing
 import ../../src/rows { Poll }
 import ./voting_dialogs { ExtendDialog, OpenVotingDialog, deadline_text }
 
@@ -12,6 +13,9 @@ pub view NextStep(overview: Overview) {
       :proposing => <Proposing overview={overview}/>
       :voting => if overview.poll is some(poll) { <Voting overview={overview} poll={poll}/> }
       :counting => <p><b>"Voting has closed."</b> " The ballots are being counted."</p>
+      :closed => if overview.closed is some(closed) {
+        <Settled closed={closed} ballot_count={overview.ballot_count}/>
+      }
     }
   </div>
 }
@@ -32,12 +36,22 @@ view Drafting(overview: Overview) {
 view Proposing(overview: Overview) {
   var is_opening = false
 
+  fn close() {
+    detail = "The draft will stand as it is, and nobody will be able to propose an amendment."
+    if await dialog.confirm("Close with no amendments?", detail: detail, accept: "Close it") {
+      await Server.closing.close_unamended(overview.id)
+    }
+  }
+
   <p>
     <b>"Amendments are open."</b>
     " Any member may propose moving a sum from one line to another, until voting opens."
   </p>
   if overview.allowed.has(:open_voting) and overview.amendment_count > 0 {
     <button on.click={@is_opening = true}>"Open voting"</button>
+  }
+  if overview.allowed.has(:close_unamended) and overview.amendment_count == 0 {
+    <button on.click={await close()}>"Close with no amendments"</button>
   }
   if @is_opening {
     <OpenVotingDialog overview={overview} on.close={@is_opening = false}/>
@@ -47,12 +61,22 @@ view Proposing(overview: Overview) {
 view Voting(overview: Overview, poll: Poll) {
   var is_extending = false
 
+  fn close() {
+    detail = "Members who were waiting for the deadline will lose their vote. This can't be undone."
+    if await dialog.confirm("Close voting now?", detail: detail, accept: "Close and count") {
+      await Server.closing.close_early(overview.id)
+    }
+  }
+
   <div>
     <p><b>"Voting is open"</b> " until {deadline_text(poll.closes_at)}."</p>
     <p class="muted turnout">{turnout(overview.ballot_count, poll.quorum)}</p>
   </div>
   if overview.allowed.has(:extend) {
     <button on.click={@is_extending = true}>"Allow more time"</button>
+  }
+  if overview.allowed.has(:close_early) and overview.ballot_count >= poll.quorum {
+    <button on.click={await close()}>"Close early"</button>
   }
   if not overview.has_voted and router.segments().get(2) != "ballot" {
     <a class="button primary" href="/budgets/{overview.id}/ballot">"Vote now"</a>
@@ -70,4 +94,34 @@ fn turnout(ballot_count: Int, quorum: Int) -> Text {
   so_far = "{ballot_count.with_noun("ballot", "ballots")} so far"
   if ballot_count >= quorum { return "{so_far}. The quorum of {quorum} has been reached." }
   "{so_far}. The quorum of {quorum} needs {quorum - ballot_count} more."
+}
+
+view Settled(closed: Closed, ballot_count: Int) {
+  live ballots = ballot_count.with_noun("ballot", "ballots")
+
+  <div>
+    <p>
+      match closed.outcome {
+        :no_amendments => {
+          <b>"The draft stands."</b> " There were no amendments to vote on."
+        }
+        :no_quorum(quorum) => {
+          <b>"The draft stands."</b>
+          " With {@ballots}, the quorum of {quorum} wasn't reached, so nothing was counted."
+        }
+        :counted(applied, _, _) => {
+          <b>"The budget is settled."</b>
+          " {@ballots} were counted, and {applied.with_noun("amendment was", "amendments were")} applied."
+        }
+      }
+    </p>
+    <p class="muted">{closing_line(closed)}</p>
+  </div>
+}
+
+fn closing_line(closed: Closed) -> Text {
+  when = deadline_text(closed.at)
+  treasurer = closed.by else return "Voting closed at its deadline, on {when}."
+  if closed.outcome is :no_amendments { return "{treasurer} closed it on {when}." }
+  "{treasurer} closed voting early, on {when}."
 }

@@ -1,0 +1,121 @@
+import tasks
+import server/scenarios { kill, start, wait }
+import ./budgets { Outcome }
+import ./congregation { Church, with_ballots, with_open_vote, with_published_draft }
+import ./main { play }
+import ./voting
+
+with scenarios
+
+// This is what `with_ballots` comes to.
+const expected = Outcome.counted(applied: 2, left_out: 1, defeated: 1)
+
+fn outcome_of(church: Church) -> Outcome? { church.overview(church.ann).closed?.outcome }
+
+test "the ballots are counted at the deadline, and not before" {
+  play(() => {
+    church = with_ballots()
+    wait(59m)
+    expect outcome_of(church) is none
+    wait(2m)
+    expect outcome_of(church) == expected
+    expect church.overview(church.ann).closed is some(closed) and closed.by is none
+  })
+}
+
+test "a deadline that passes while the server is down is acted on when it starts" {
+  play(() => {
+    church = with_ballots()
+    kill()
+    wait(3h)
+    start([])
+    wait(5s)
+    expect outcome_of(church) == expected
+  })
+}
+
+test "a vote that has been extended stays open past its first deadline" {
+  play(() => {
+    church = with_ballots()
+    church.tess.send(Server.voting.extend(church.id, Clock.now() + 3h))
+    wait(2h)
+    church.vote(church.ann, "NNNN")
+    expect outcome_of(church) is none
+    wait(2h)
+    expect outcome_of(church) is some(:counted(_, _, _))
+  })
+}
+
+test "a treasurer can close early, but only with a quorum, and only once" {
+  play(() => {
+    church = with_open_vote()
+    closing = Server.closing.close_early(church.id)
+    for voter in [church.ann, church.bo] { church.vote(voter, "YNNN") }
+    expect church.tess.send(closing) fails e and e.message.contains("until 3 ballots")
+    church.vote(church.cy, "NNNN")
+    expect church.ann.send(closing) fails e and e.kind is :forbidden
+    church.tess.send(closing)
+    expect outcome_of(church) == Outcome.counted(applied: 1, left_out: 0, defeated: 3)
+    expect church.overview(church.ann).closed?.by == "tess"
+    expect church.tess.send(closing) fails e and e.message == "Voting has closed."
+    expect church.vote(church.ann, "YYYY") fails e and e.message == "Voting has closed."
+  })
+}
+
+test "with no quorum at the deadline, nothing is counted" {
+  play(() => {
+    church = with_open_vote()
+    for voter in [church.ann, church.bo] { church.vote(voter, "YYYY") }
+    wait(2h)
+    expect outcome_of(church) == Outcome.no_quorum(3)
+  })
+}
+
+test "a budget can be closed with no vote only if it has no amendments" {
+  play(() => {
+    church = with_published_draft()
+    closing = Server.closing.close_unamended(church.id)
+    expect church.ann.send(closing) fails e and e.kind is :forbidden
+    if each(true, false) {
+      _ = church.propose(church.ann, "Music", "Youth", 5)
+      expect church.tess.send(closing) fails e and e.message.contains("has to be a vote")
+    } else {
+      church.tess.send(closing)
+      expect outcome_of(church) == Outcome.no_amendments
+    }
+  })
+}
+
+test "a ballot that races the closing is counted just if it's accepted" {
+  play(() => {
+    church = with_open_vote()
+    for voter in [church.ann, church.bo] { church.vote(voter, "YNNN") }
+    church.vote(church.cy, "NNNN")
+    simulate(only: [], () => {
+      replies = tasks.map_index(2, i => {
+        call = if i == 0 {
+          church.first_ballot("NNNN")
+        } else {
+          Server.closing.close_early(church.id)
+        }
+
+        church.tess.post_call(call)
+      })
+
+      // Her no makes it a tie.
+      applied = if replies[0].status() == 200 { 0 } else { 1 }
+      expect outcome_of(church) == Outcome.counted(applied, 0, 4 - applied)
+    })
+  })
+}
+
+test "the result is saved whole, even if the server crashes or its disk fails" {
+  set_time_limit(3m)
+  play(() => {
+    church = with_ballots()
+    same_call = church.tess.with_header("idempotency-key", "k1")
+    _ = simulate(() => same_call.post_call(Server.closing.close_early(church.id)))
+    same_call.send(Server.closing.close_early(church.id))
+    expect outcome_of(church) == expected
+  })
+}
