@@ -26,6 +26,7 @@ test "each route keeps users apart" with scenarios {
     :shared("/_calls/lines/list"),
     :shared("/_calls/amendments/list"),
     :shared("/_calls/amendments/propose"),
+    :shared("/_calls/results/*"),
     :shared_input("/_calls/ballots/*", "budget_id"),
   ])
 }

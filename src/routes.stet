@@ -11,6 +11,7 @@ import ./closing
 import ./lines
 import ./people
 import ./reset
+import ./results
 import ./state { database }
 import ./voting
 
@@ -31,6 +32,7 @@ pub fn add(edit router: backend.Router) {
   lines.add_routes(edit router)
   people.add_routes(edit router)
   reset.add_routes(edit router)
+  results.add_routes(edit router)
   voting.add_routes(edit router)
   backend.add_sign_out(edit router, database)
   router.background(() => account_mail.send_codes(database))

@@ -10,6 +10,7 @@ import ./home_screen
 import ./lines_screen
 import ./people_screen
 import ./reset_screens
+import ./results_screen
 import ./welcome { Waiting, Welcome }
 
 // The page's settings, which an ordinary app leaves as they are.

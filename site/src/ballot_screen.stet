@@ -22,10 +22,30 @@ view BallotScreen(id: Text) at "/budgets/{id}/ballot" in Shell {
   <BudgetFrame overview={@overview}>
     if @overview.allowed.has(:vote) {
       <BallotForm budget_id={id} listed={@listed} cast={@cast}/>
+    } else if not @cast.is_empty() {
+      <CastBallot listed={@listed} cast={@cast}/>
+    } else if @overview.phase is :drafting | :proposing {
+      <p class="empty">"Voting hasn't opened yet."</p>
     } else {
-      <p class="empty">"Voting isn't open."</p>
+      <p class="empty">"You didn't cast a ballot on this budget."</p>
     }
   </BudgetFrame>
+}
+
+view CastBallot(listed: List<Listed>, cast: List<Answer>) {
+  <p class="privacy muted"><Icon name={icons.eye_off}/>"Only you can see your answers."</p>
+  <ol class="cards">
+    for amendment in listed {
+      answer = cast.first_where(it => it.number == amendment.number) else continue
+      <AmendmentCard amendment={amendment}>
+        view side() {
+          <span class="badge own-answer" class.primary={answer.is_yes}>
+            if answer.is_yes { "You said yes" } else { "You said no" }
+          </span>
+        }
+      </AmendmentCard>
+    }
+  </ol>
 }
 
 view BallotForm(budget_id: Text, listed: List<Listed>, cast: List<Answer>) {

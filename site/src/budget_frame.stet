@@ -26,23 +26,31 @@ pub view BudgetFrame(overview: Overview, children: view()) {
 
 view Sections(overview: Overview) {
   live id = overview.id
-  live open = router.segments().get(2) else "lines"
 
   <nav class="sections" aria-label="This budget">
-    <a href="/budgets/{@id}" aria-current={if @open == "lines" { "page" }}>
-      "Draft"
-    </a>
-    <a href="/budgets/{@id}/amendments" aria-current={if @open == "amendments" { "page" }}>
-      "Amendments "
-      <span class="badge">"{overview.amendment_count}"</span>
-    </a>
-    if overview.phase is :voting {
-      <a href="/budgets/{@id}/ballot" aria-current={if @open == "ballot" { "page" }}>
-        "Your ballot"
-      </a>
+    <SectionLink href="/budgets/{@id}" screen="">"Draft"</SectionLink>
+    if overview.closed?.outcome is some(:counted(_, _, _)) {
+      <SectionLink href="/budgets/{@id}/results" screen="results">"Results"</SectionLink>
+    } else {
+      <SectionLink href="/budgets/{@id}/amendments" screen="amendments">
+        "Amendments "
+        <span class="badge">"{overview.amendment_count}"</span>
+      </SectionLink>
+    }
+    if overview.phase is :voting or overview.has_voted {
+      <SectionLink href="/budgets/{@id}/ballot" screen="ballot">"Your ballot"</SectionLink>
     }
   </nav>
 }
+
+view SectionLink(screen: Str, children: view(), ...a) {
+  <a aria-current={if open_screen() == screen { "page" }} ...>
+    children()
+  </a>
+}
+
+// What follows the budget's id in the address.
+pub fn open_screen() -> Text { router.segments().get(2) else "" }
 
 const step_names: [Str] = ["Draft", "Amendments", "Vote", "Result"]
 

@@ -71,10 +71,12 @@ fn invitation(overview: Overview) -> Invitation {
   id = overview.id
   match overview.phase {
     :drafting => Invitation { label: "Work on the draft", address: "/budgets/{id}" }
-    :proposing | :counting | :closed => Invitation {
-      label: "Read the draft",
-      address: "/budgets/{id}",
+    :closed if overview.closed?.outcome is some(:counted(_, _, _)) => Invitation {
+      label: "See the results",
+      address: "/budgets/{id}/results",
     }
+    :closed => Invitation { label: "Read the budget", address: "/budgets/{id}" }
+    :proposing | :counting => Invitation { label: "Read the draft", address: "/budgets/{id}" }
     :voting if overview.has_voted => Invitation {
       label: "See your ballot",
       address: "/budgets/{id}/ballot",

@@ -1,9 +1,9 @@
 // The panel that says where a budget stands, with the treasurer's buttons for moving it on.
-import router
 import widgets/dialog
 import ../../src/budgets { Closed, Overview }
 import ../../src/closing
 import ../../src/rows { Poll }
+import ./budget_frame { open_screen }
 import ./voting_dialogs { ExtendDialog, OpenVotingDialog, deadline_text }
 
 pub view NextStep(overview: Overview) {
@@ -78,7 +78,7 @@ view Voting(overview: Overview, poll: Poll) {
   if overview.allowed.has(:close_early) and overview.ballot_count >= poll.quorum {
     <button on.click={await close()}>"Close early"</button>
   }
-  if not overview.has_voted and router.segments().get(2) != "ballot" {
+  if not overview.has_voted and open_screen() != "ballot" {
     <a class="button primary" href="/budgets/{overview.id}/ballot">"Vote now"</a>
   }
   if @is_extending {

@@ -1,0 +1,109 @@
+import test_tabs { css }
+import server/scenarios { wait }
+import server/two_worlds
+import ./account { signed_in }
+import ./congregation { with_ballots, with_open_vote }
+import ./main { play }
+import ./closing
+
+with scenarios
+
+test "the results show each amendment's votes and fate, in order of support" with test_tabs {
+  play(() => {
+    church = with_ballots()
+    office = church.tess.open_tab(church.at())
+    expect office.is_visible("4 ballots so far. The quorum of 3 has been reached.")
+    office.click("Close early")
+    office.click("Close and count")
+
+    tab = church.ann.open_tab("/")
+    tab.click("See the results")
+    expect tab.has_text(css(".next-step"), "4 ballots were counted, and 2 amendments were applied.")
+    expect tab.has_text(css(".next-step"), "tess closed voting early, on Monday, March 1, 2027")
+    expect tab.texts(css(".stats dd")) == ["2", "1", "1"]
+    expect tab.texts(css("h3")) == [
+      "Move $450.25 from Music to Roof",
+      "Move $300 from Music to Youth",
+      "Move $100 from Music to Youth",
+      "Move $50 from Youth to Music",
+    ]
+    expect tab.texts(css(".tally")) == ["4 yes, 0 no", "3 yes, 1 no", "3 yes, 1 no", "2 yes, 2 no"]
+    expect tab.attribute(css("#amendment-1 .bar span"), "style") == "width: 75%;"
+    expect tab.texts(css(".votes .badge"))
+      == ["Applied", "Passed, but left out", "Applied", "Tied, so didn't pass"]
+    expect tab.texts(css("#amendment-1 .reason")) == [
+      "When its turn came, Music had only $149.75 left to give, which is $150.25 short. Amendment 2 had more support, and took $450.25. Another $400 in the line is restricted (Organ), and can't move.",
+    ]
+  })
+}
+
+test "a reason says so if a tie in support decided it" {
+  play(() => {
+    church = congregation.with_published_draft()
+    _ = church.propose(church.ann, "Music", "Roof", 1)
+    _ = church.propose(church.ann, "Youth", "Roof", 500)
+    _ = church.propose(church.bo, "Youth", "Music", 20)
+    _ = church.propose(church.bo, "Youth", "Music", 30)
+    church.tess.send(church.opening())
+    for voter in [church.ann, church.bo, church.cy] { church.vote(voter, "YYYY") }
+    wait(2h)
+    expect church.cy.send(Server.results.decisions(church.id))[3].fate == :left_out(
+      "When its turn came, Youth had nothing left to give, which is $30 short. Amendment 2 tied but was proposed earlier, and took $500."
+    )
+  })
+}
+
+test "a ballot that's left open becomes a record of it, and leads to the results" with test_tabs {
+  play(() => {
+    church = with_ballots()
+    wait(59m)
+    tab = church.bo.open_tab(church.at("ballot"))
+    wait(2m)
+    expect tab.texts(css(".own-answer"))
+      == ["You said no", "You said yes", "You said yes", "You said yes"]
+    tab.click("Results")
+    expect tab.has_text(
+      css(".next-step"),
+      "Voting closed at its deadline, on Monday, March 1, 2027 at 10:00",
+    )
+
+    // The results may be shown on a big screen, so they leave out the reader's own answers.
+    expect not tab.has_text(css("body"), "You said")
+  })
+}
+
+test "once the ballots are counted, nobody can tell who cast which" {
+  set_time_limit(5m)
+  two_worlds.run(play, worlds => {
+    church = with_open_vote()
+    church.vote(church.cy, "YYYY")
+    _ = worlds.secretly_either(
+      owner: church.ann,
+      outsiders: [church.cy, church.tess, signed_in("admin")],
+      () => {
+        church.vote(church.bo, "NNYY")
+        church.ann.post_call(church.first_ballot("YYNN"))
+      },
+      () => {
+        church.vote(church.bo, "YYNN")
+        church.ann.post_call(church.first_ballot("NNYY"))
+      },
+    )
+    church.tess.send(Server.closing.close_early(church.id))
+  })
+}
+
+test "a lone ballot stays secret after the deadline, and so does who cast it" {
+  set_time_limit(5m)
+  two_worlds.run(play, worlds => {
+    church = with_open_vote()
+    _ = worlds.secretly_either(
+      owner: church.ann,
+      outsiders: [church.cy, church.tess, signed_in("admin")],
+      () => church.ann.post_call(church.first_ballot("YYNN")),
+      () => church.bo.post_call(church.first_ballot("NNNY")),
+    )
+    wait(2h)
+    expect church.tess.send(Server.results.decisions(church.id)).is_empty()
+  })
+}
