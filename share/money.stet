@@ -20,6 +20,11 @@ pub fn dollars(amount: Usd) -> Text {
   Text(figure.strip_suffix(".00") else figure)
 }
 
+// For a change to a figure, as in "+$20.00".
+pub fn signed(change: Usd) -> Text {
+  if change > 0 { "+{with_cents(change)}" } else { with_cents(change) }
+}
+
 expect with_cents(0) == "$0.00" and with_cents(1_234_567.05) == "$1,234,567.05"
 expect with_cents(-0.5) == "−$0.50"
 expect dollars(1_200) == "$1,200" and dollars(1_200.5) == "$1,200.50"

@@ -1,20 +1,58 @@
 // What a closed budget came to.
 import server/backend { User }
+import ../share/money { Usd }
 import ./access
 import ./explanations
-import ./rows { Budget }
-import ./settlement { Settlement }
+import ./rows { Budget, Line }
+import ./settlement { Decision, Motion, Settlement }
 import ./state { State }
 
 pub type Fate = applied | defeated | left_out(reason: Text)
 
 pub data Decided { key number: Int, yes: Int, no: Int, fate: Fate }
 
+// An amendment in a line's history. `change` is what it asked for, which is negative if it takes
+// from this line, and `balance` is what the line held after its turn.
+pub data Entry { key number: Int, other_line: Text, change: Usd, fate: Fate, balance: Usd }
+
+pub data AdoptedLine {
+  key id: Text,
+  name: Text,
+  drafted: Usd,
+  adopted: Usd,
+  restricted: Usd,
+  history: List<Entry>,
+}
+
 // The amendments in the order that they were taken. It's empty unless the ballots have been
 // counted.
 export query decisions(user: User, db: State, budget_id: Text) -> List<Decided> {
   settled = settlement_of(access.budget(db, user, budget_id)) else return []
-  explained(db, budget_id, settled)
+  lines = db.lines_of(budget_id)
+  List.filled_by(settled.decisions.size, turn => {
+    motion = settled.decisions[turn].motion
+    Decided {
+      number: motion.number,
+      yes: motion.yes,
+      no: motion.no,
+      fate: fate_at(lines, settled, turn),
+    }
+  })
+}
+
+// This is empty until the budget has closed.
+export query adopted(user: User, db: State, budget_id: Text) -> List<AdoptedLine> {
+  budget = access.budget(db, user, budget_id)
+  if budget.stage is not :closed(_) { return [] }
+  (lines, counted) = (db.lines_of(budget_id), settlement_of(budget))
+  lines.map((id, line) => AdoptedLine {
+    id,
+    name: line.name,
+    drafted: line.amount,
+    adopted: if counted is some(settled) { settled.amounts[id] } else { line.amount },
+    restricted: line.restricted(),
+    history: if counted is some(settled) { history_of(lines, settled, id) } else { [] },
+  })
 }
 
 fn settlement_of(budget: Budget) -> Settlement? {
@@ -22,26 +60,28 @@ fn settlement_of(budget: Budget) -> Settlement? {
   if closing.ending is :counted(settled) { settled } else { none }
 }
 
-fn explained(db: State, budget_id: Str, settled: Settlement) -> List<Decided> {
-  lines = db.lines_of(budget_id)
-  var decided = List<Decided>()
-  for turn, decision in settled.decisions {
-    motion = decision.motion
-    fate: Fate = match decision.verdict {
-      :applied => :applied
-      :defeated => :defeated
-      :would_overdraw(available) => :left_out(
-        explanations.why_left_out(
-          lines[motion.from_id],
-          motion,
-          available,
-          settled.decisions[..turn],
-        )
-      )
+fn fate_at(lines: Map<Text, Line>, settled: Settlement, turn: Int) -> Fate {
+  Decision { motion, verdict } = settled.decisions[turn]
+  match verdict {
+    :applied => :applied
+    :defeated => :defeated
+    :would_overdraw(available) => {
+      earlier = settled.decisions[..turn]
+      :left_out(explanations.why_left_out(lines[motion.from_id], motion, available, earlier))
     }
+  }
+}
 
-    decided.push(Decided { number: motion.number, yes: motion.yes, no: motion.no, fate })
+fn history_of(lines: Map<Text, Line>, settled: Settlement, id: Text) -> List<Entry> {
+  var balance: Usd = lines[id].amount, history = List<Entry>()
+  for turn, decision in settled.decisions {
+    Motion { number, from_id, to_id, sum, .. } = decision.motion
+    if from_id != id and to_id != id { continue }
+    change: Usd = if from_id == id { -sum } else { sum }
+    other_line = lines[if from_id == id { to_id } else { from_id }].name
+    if decision.verdict is :applied { balance += change }
+    history.push(Entry { number, other_line, change, fate: fate_at(lines, settled, turn), balance })
   }
 
-  decided
+  history
 }

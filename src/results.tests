@@ -107,3 +107,46 @@ test "a lone ballot stays secret after the deadline, and so does who cast it" {
     expect church.tess.send(Server.results.decisions(church.id)).is_empty()
   })
 }
+
+test "the final budget shows each line's change and history, and keeps its total" with test_tabs {
+  play(() => {
+    church = with_ballots()
+    expect church.ann.send(Server.results.adopted(church.id)).is_empty()
+    wait(2h)
+    tab = church.ann.open_tab(church.at("adopted"))
+    expect tab.texts(css(".stats dd")) == ["$3,500.50", "$3,500.50", "$550.25"]
+    expect tab.texts(css("tbody td:nth-child(2)")) == ["$1,000.00", "$500.00", "$2,000.50"]
+    expect tab.texts(css("tbody td:nth-child(3)")) == ["−$550.25", "+$100.00", "+$450.25"]
+    expect tab.texts(css("tbody td:nth-child(4)")) == ["$449.75", "$600.00", "$2,450.75"]
+
+    tab.click("History of Music")
+    expect tab.texts(css(".history .event")) == [
+      "In the draft",
+      "Amendment 2: $450.25 to Roof",
+      "Amendment 1: $300 to Youth",
+      "Amendment 3: $100 to Youth",
+      "Amendment 4: $50 from Youth",
+      "Final amount",
+    ]
+    expect tab.texts(css(".history .balance")) == ["$1,000.00", "$549.75", "$449.75", "$449.75"]
+    expect tab.texts(css(".history .badge"))
+      == ["Applied", "Passed, but left out", "Applied", "Didn't pass"]
+    expect tab.has_text(css(".history"), "Music had only $149.75 left to give")
+
+    tab.click("Close")
+    tab.click("History of Roof")
+    expect tab.texts(css(".history .balance")) == ["$2,000.50", "$2,450.75", "$2,450.75"]
+  })
+}
+
+test "with no quorum, the final budget is the draft" with test_tabs {
+  play(() => {
+    church = with_open_vote()
+    church.vote(church.ann, "YYYY")
+    wait(2h)
+    tab = church.bo.open_tab("/")
+    tab.click("Read the budget")
+    expect tab.has_text(css(".next-step"), "With 1 ballot, the quorum of 3 wasn't reached")
+    expect tab.texts(css("tbody td:nth-child(4)")) == ["$1,000.00", "$500.00", "$2,000.50"]
+  })
+}

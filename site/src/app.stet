@@ -4,6 +4,7 @@ import calls { CallError }
 import site
 import ./layout { Layout }
 import ./account_screen
+import ./adopted_screen
 import ./amendments_screen
 import ./ballot_screen
 import ./home_screen

@@ -37,6 +37,9 @@ view Sections(overview: Overview) {
         <span class="badge">"{overview.amendment_count}"</span>
       </SectionLink>
     }
+    if overview.phase is :closed {
+      <SectionLink href="/budgets/{@id}/adopted" screen="adopted">"Final budget"</SectionLink>
+    }
     if overview.phase is :voting or overview.has_voted {
       <SectionLink href="/budgets/{@id}/ballot" screen="ballot">"Your ballot"</SectionLink>
     }

@@ -75,7 +75,7 @@ fn invitation(overview: Overview) -> Invitation {
       label: "See the results",
       address: "/budgets/{id}/results",
     }
-    :closed => Invitation { label: "Read the budget", address: "/budgets/{id}" }
+    :closed => Invitation { label: "Read the budget", address: "/budgets/{id}/adopted" }
     :proposing | :counting => Invitation { label: "Read the draft", address: "/budgets/{id}" }
     :voting if overview.has_voted => Invitation {
       label: "See your ballot",

@@ -42,17 +42,24 @@ fn columns(may_edit: Bool) -> List<data_table.Column> {
   all
 }
 
+// A budget is read and printed whole, so its tables aren't split into pages.
+pub fn on_one_page(query: data_table.Query, row_count: Int) -> data_table.Query {
+  query.with_page_size(max(row_count, 1))
+}
+
 // `children` are the buttons above the table, and `on.edit` is given a line's id.
 pub view LinesTable(lines: List<DraftLine>, may_edit: Bool, children: view(), on.edit: Text) {
+  var query = data_table.Query {}
   live rows = lines.map(row_of)
   live largest: Usd = @rows.map(row => row.amount).max() else 0
   live shown_columns = columns(may_edit)
-  var query = data_table.Query {}
-
-  // A budget is read and printed whole, so it's all on one page.
-  live whole = @query.with_page_size(max(lines.size, 1))
-  live table =
-    data_table.table(@rows, row => row.id, @shown_columns, @whole, on.query: @query = value)
+  live table = data_table.table(
+    @rows,
+    row => row.id,
+    @shown_columns,
+    on_one_page(@query, lines.size),
+    on.query: @query = value,
+  )
 
   <div class="row toolbar">
     <data_table.Search table={@table} label="Search the lines"/>

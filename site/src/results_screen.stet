@@ -49,7 +49,7 @@ view ResultCard(amendment: Listed, decided: Decided) {
   </AmendmentCard>
 }
 
-view FateBadge(fate: Fate, is_tie: Bool) {
+pub view FateBadge(fate: Fate, is_tie: Bool = false) {
   match fate {
     :applied => <span class="badge success"><Icon name={icons.check}/>"Applied"</span>
     :left_out(_) => <span class="badge warning">"Passed, but left out"</span>
