@@ -10,7 +10,7 @@
 }
 
 h1 { font-size: clamp(1.75rem, 4vw, 2.3rem) }
-h2 { font-size: 1.4rem }
+h2 { font-family: var(--font-heading); font-size: 1.5rem }
 .brand { font-family: var(--font-heading); font-size: 1.2rem }
 .me { display: flex; align-items: center; gap: 0.5rem; color: inherit; text-decoration: none }
 .slim { max-width: 28rem }
@@ -40,4 +40,9 @@ fieldset[name=code] { display: contents }
 .size-bar .locked { background: var(--gold) }
 .size-bar .free { background: var(--primary) }
 .cards { display: grid; gap: 0.75rem; padding: 0; list-style: none }
-.preview { padding: 0.6rem 0.9rem; border-radius: var(--radius); background: var(--muted); list-style: none }
+.preview { margin: 0; font-size: 0.9rem; padding: 0.6rem 0.9rem; border-radius: var(--radius); background: var(--muted); list-style: none }
+.guide { margin-top: 1.5rem; border: 0 }
+.toolbar { margin-top: 1.25rem }
+.stats { margin-block: 0.5rem }
+.stats > div { padding-top: 0; border: 0 }
+.stats dd { font-size: clamp(1.4rem, 3vw, 2rem) }

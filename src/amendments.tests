@@ -129,7 +129,6 @@ test "a member proposes an amendment, corrects it and withdraws it" with test_ta
     church = with_published_draft()
     (tab, watcher) = (church.ann.open_tab(church.at()), church.bo.open_tab(church.at("amendments")))
     expect watcher.is_visible("Nobody has proposed an amendment.")
-    tab.click("Amendments 0")
     tab.click("Propose an amendment")
     tab.type("Take from", "Music ($600 to give)")
     tab.type("Give to", "Youth")

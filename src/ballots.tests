@@ -159,6 +159,16 @@ test "a member's marks don't stay on the device" with test_tabs {
   })
 }
 
+test "on a phone, nothing covers the button that casts a ballot" with test_tabs {
+  play(() => {
+    church = with_open_vote()
+    tab = church.tess.open_tab(church.at("ballot"))
+    tab.resize(390, 800)
+    expect not tab.bounding_box("Cast my ballot")
+      .overlaps(tab.bounding_box(css(".shell > header nav")))
+  })
+}
+
 test "a member whose ballot arrives after the deadline is told so" with test_tabs {
   play(() => {
     church = with_open_vote()

@@ -74,7 +74,10 @@ test "someone who joins sees no budget until a treasurer admits them" with scena
     expect ann.send(Server.account.rename(Edit.of("ann", "Pastor"))) fails e
       and e.kind is :forbidden
 
-    treasurer.open_tab("/people").click("Admit ann@example.com")
+    office = treasurer.open_tab("/people")
+    expect office.is_visible("1 waiting") and office.is_visible("2 members can vote.")
+    office.click("Admit ann@example.com")
+    expect office.is_visible("3 members can vote.") and not office.is_visible("1 waiting")
     expect becomes_true(15s, () => tab.texts(css("h1")) == ["Budgets"])
   })
 }

@@ -19,9 +19,10 @@
 
 .words { display: grid; gap: 0.35rem; padding-top: 0.2rem }
 h3 { font: 400 1.25rem/1.35 var(--font-heading); overflow-wrap: anywhere }
+.words > :global(p) { margin-block: 0 }
 .beside:empty { display: none }
 
-.contest { display: flex; gap: 0.5rem; margin-top: 0.25rem; font-size: 0.9rem }
+.contest { display: flex; gap: 0.5rem; max-width: none; font-size: 0.9rem }
 .contest :global(svg) { flex: none; width: 1.1em; height: 1.1em; margin-top: 0.2em }
 
 @media (width < 44rem) {

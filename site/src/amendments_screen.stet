@@ -10,11 +10,13 @@ import ./amendment_form { ChangeDialog, ProposeDialog }
 import ./budget_frame { BudgetFrame }
 import ./layout { Shell }
 
-view AmendmentsScreen(id: Text) at "/budgets/{id}/amendments" in Shell {
+view AmendmentsScreen(
+  id: Text,
+  edit proposing: Bool = false,
+) at "/budgets/{id}/amendments" in Shell {
   live overview = await Server.budgets.overview(id)
   live listed = await Server.amendments.list(id)
   live draft_lines = await Server.lines.list(id)
-  var is_proposing = false
   var changing: Int? = none
 
   <BudgetFrame overview={@overview}>
@@ -23,7 +25,7 @@ view AmendmentsScreen(id: Text) at "/budgets/{id}/amendments" in Shell {
         "Those that pass are applied in order of support, skipping any that would overdraw a line."
       </p>
       if @overview.allowed.has(:propose) {
-        <button class="primary end" on.click={@is_proposing = true}>
+        <button class="primary end" on.click={@proposing = true}>
           <Icon name={icons.plus}/>
           "Propose an amendment"
         </button>
@@ -47,8 +49,8 @@ view AmendmentsScreen(id: Text) at "/budgets/{id}/amendments" in Shell {
       }
     </ol>
   </BudgetFrame>
-  if @is_proposing {
-    <ProposeDialog budget_id={id} lines={@draft_lines} on.close={@is_proposing = false}/>
+  if @proposing {
+    <ProposeDialog budget_id={id} lines={@draft_lines} on.close={@proposing = false}/>
   }
   if @listed.first_where(it => it.number == @changing) is some(own) {
     <ChangeDialog budget_id={id} amendment={own} lines={@draft_lines} on.close={@changing = none}/>

@@ -32,7 +32,7 @@
 /* This stays in sight, so that nobody leaves thinking that marking a ballot has cast it. */
 .casting {
   position: sticky;
-  bottom: 0.75rem;
+  bottom: max(0.75rem, var(--look-bars) - 2.75rem); /* This clears the nav on a phone. */
   display: flex;
   align-items: center;
   justify-content: space-between;
@@ -41,4 +41,5 @@
   box-shadow: 0 0.25rem 1.5rem rgb(0 0 0 / 18%);
 }
 
+.casting p { margin: 0 }
 .casting button { flex: none }

@@ -27,5 +27,6 @@
   white-space: nowrap;
 }
 
+.sections .badge { margin-block: -0.25rem }
 .sections a:hover { color: var(--foreground) }
 .sections [aria-current] { border-color: var(--primary); color: var(--foreground) }

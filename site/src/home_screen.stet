@@ -6,6 +6,7 @@ import ../../share/money { dollars }
 import ../../src/account
 import ../../src/budgets { Overview }
 import ./budget_frame { Progress }
+import ./how_it_works { HowItWorks }
 import ./layout { Field, Shell }
 import ./voting_dialogs { deadline_text }
 
@@ -34,6 +35,7 @@ view HomeScreen() at "/" in Shell {
     </p>
   }
   for overview in @overviews { <BudgetCard overview={overview}/> }
+  <section class="guide" aria-label="How it works"><HowItWorks/></section>
   if @is_starting { <StartDialog on.close={@is_starting = false}/> }
 }
 

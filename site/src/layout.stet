@@ -5,6 +5,8 @@ import router
 import widgets/dialog
 import widgets/toasts
 import ../../src/account
+import ../../src/people
+import ./people_screen { is_newcomer }
 import ./sign_in { SignInAgain }
 
 // Goes around every screen, including the sign-in form.
@@ -25,25 +27,13 @@ pub view Layout(children: view()) {
 pub view Shell(children: view()) in Layout {
   live name = await Server.account.my_name()
   live is_staff = await Server.account.is_staff()
-  live area = router.segments().first() else "budgets"
 
   task live { await Server.follow_changes() }
 
   <div class="shell">
     <header>
       <a class="brand" href="/"><Icon name={icons.church}/>"Church Budget"</a>
-      <nav>
-        <a href="/" aria-current={if @area == "budgets" { "page" }}>
-          <Icon name={icons.book_open_text}/>
-          "Budgets"
-        </a>
-        if @is_staff {
-          <a href="/people" aria-current={if @area == "people" { "page" }}>
-            <Icon name={icons.users}/>
-            "People"
-          </a>
-        }
-      </nav>
+      if @is_staff { <TreasurersNav/> }
       <div class="row">
         <a class="me" href="/account" aria-label="Your account">
           <Avatar name={@name}/>
@@ -54,6 +44,27 @@ pub view Shell(children: view()) in Layout {
     </header>
     <main class="flow">children()</main>
   </div>
+}
+
+// A member has nowhere to go but the budgets, which the app's name leads to.
+view TreasurersNav() {
+  live area = router.segments().first() else "budgets"
+  live everyone = Server.people.list()
+  live waiting_count = @everyone?.count(is_newcomer) else 0
+
+  <nav>
+    <a href="/" aria-current={if @area == "budgets" { "page" }}>
+      <Icon name={icons.book_open_text}/>
+      "Budgets"
+    </a>
+    <a href="/people" aria-current={if @area == "people" { "page" }}>
+      <Icon name={icons.users}/>
+      "People"
+      if @waiting_count > 0 {
+        <span class="badge warning">"{@waiting_count} waiting"</span>
+      }
+    </a>
+  </nav>
 }
 
 // Goes around the screens for someone who isn't signed in.

@@ -8,7 +8,10 @@
   background: color-mix(in oklab, var(--primary) 8%, var(--background));
 }
 
-.next-step > :first-child { flex: 1 1 22rem; margin: 0 }
+.next-step > :first-child { flex: 1 1 22rem }
+.next-step p { max-width: none; margin: 0 }
+.next-step > button:not(.primary) { background: var(--card); box-shadow: inset 0 0 0 1px var(--input) }
+.next-step > button:not(.primary):hover { background: var(--muted) }
 
 @media print {
   .next-step button, .next-step .button { display: none }

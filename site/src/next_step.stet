@@ -53,6 +53,11 @@ view Proposing(overview: Overview) {
   if overview.allowed.has(:close_unamended) and overview.amendment_count == 0 {
     <button on.click={await close()}>"Close with no amendments"</button>
   }
+  if open_screen() != "amendments" {
+    <a class="button primary" href="/budgets/{overview.id}/amendments?proposing=true">
+      "Propose an amendment"
+    </a>
+  }
   if @is_opening {
     <OpenVotingDialog overview={overview} on.close={@is_opening = false}/>
   }

@@ -32,9 +32,9 @@ view PeopleScreen() at "/people" in Shell {
   }
 }
 
-fn is_newcomer(person: Person) -> Bool { person.role is :waiting and not person.is_disabled }
+pub fn is_newcomer(person: Person) -> Bool { person.role is :waiting and not person.is_disabled }
 
-pub fn can_vote(person: Person) -> Bool {
+fn can_vote(person: Person) -> Bool {
   person.role is not :waiting and not person.is_disabled and not person.is_invited
 }
 

@@ -11,7 +11,3 @@
 
 .emblem { width: 3.5rem; height: 3.5rem; stroke-width: 1.25; color: var(--primary-text) }
 h1 { font-size: clamp(2rem, 5vw, 3rem); line-height: 1.1 }
-ol { display: grid; gap: 0.75rem; margin: 0; padding-inline-start: 1.5rem; list-style: decimal }
-li { color: var(--muted-foreground) }
-li::marker { color: var(--primary-text); font-weight: 600 }
-b { color: var(--foreground) }

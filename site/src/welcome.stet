@@ -1,5 +1,6 @@
 // What a visitor sees, beside the form to sign in.
 import icons { Icon }
+import ./how_it_works { HowItWorks }
 import ./sign_in { SignInForm }
 
 pub view Welcome() {
@@ -7,12 +8,7 @@ pub view Welcome() {
     <div class="stack">
       <Icon name={icons.church} class="emblem"/>
       <h1>"Our budget, decided together"</h1>
-      <ol>
-        <li><b>"Read the draft."</b> " The treasurer sets out every line."</li>
-        <li><b>"Propose a change."</b> " Any member may ask to move a sum to another line."</li>
-        <li><b>"Vote from home."</b> " Say yes or no to each amendment, in private."</li>
-        <li><b>"See the result."</b> " Those that pass are applied in order of support."</li>
-      </ol>
+      <HowItWorks/>
     </div>
     <SignInForm/>
   </main>
