@@ -25,6 +25,20 @@ pub fn signed(change: Usd) -> Text {
   if change > 0 { "+{with_cents(change)}" } else { with_cents(change) }
 }
 
+// Reads an amount as a spreadsheet shows it, such as "$1,200.50". A comma has to mark thousands,
+// since "12,50" may mean twelve and a half.
+pub fn read_dollars(text: Str) -> Usd? {
+  figure = (text.strip_prefix("$") else text).trim()
+  (whole, cents) = figure.cut('.')
+  for i, group in whole.split(',').list() {
+    if group.parse_digits(10) is none or (i > 0 and group.size != 3) { return none }
+  }
+
+  Usd.read("{whole.replace(",", "")}.{cents else "0"}")
+}
+
+expect read_dollars("$1,200.5") == 1_200.50 and read_dollars("$ 7") == 7
+expect read_dollars(each("", "12,50", "-5", "1.005", "1.200,50", "(40)")) is none
 expect with_cents(0) == "$0.00" and with_cents(1_234_567.05) == "$1,234,567.05"
 expect with_cents(-0.5) == "−$0.50"
 expect dollars(1_200) == "$1,200" and dollars(1_200.5) == "$1,200.50"

@@ -76,6 +76,7 @@ fn set_up_users(name: Str) -> Customer {
       "/_calls/budgets/publish",
       "/_calls/budgets/delete",
       "/_calls/lines/add",
+      "/_calls/lines/add_all",
       "/_calls/lines/update",
       "/_calls/lines/remove",
       "/_calls/voting/*",

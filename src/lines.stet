@@ -7,6 +7,9 @@ import ./access
 import ./rows { Line, Prose, Restriction, Title }
 import ./state { State }
 
+// Every screen shows a budget whole, so pasting a ledger by mistake mustn't swamp it.
+const max_lines = 500
+
 // What the treasurer enters for a line.
 pub data Details { name: Title, note: Prose, amount: Amount, restriction: Restriction? }
 
@@ -24,6 +27,12 @@ export query list(user: User, db: State, budget_id: Text) -> List<DraftLine> {
 export mutation add(edit db: State, edit tx: Tx, budget_id: Text, details: Details) {
   _ = access.permit(db, tx, budget_id, :revise)
   save(edit db, budget_id, tx.new_id(), details)
+}
+
+// If one of them is refused, none is added.
+export mutation add_all(edit db: State, edit tx: Tx, budget_id: Text, many: List<Details>) {
+  _ = access.permit(db, tx, budget_id, :revise)
+  for details in many { save(edit db, budget_id, tx.new_id(), details) }
 }
 
 export mutation update(
@@ -58,9 +67,14 @@ fn save(edit db: State, budget_id: Str, id: Str, details: Details) {
     fail calls.invalid("The restricted part can't be more than the line's {dollars(amount)}.")
   }
 
+  others = db.lines_of(budget_id)
+  if others.size >= max_lines and not others.has(id) {
+    fail calls.invalid("A budget can have up to {max_lines} lines.")
+  }
+
   // A ballot calls each line by its name, so two can't share one.
   wanted = unicode.name_key(name)
-  for other_id, other in db.lines_of(budget_id) {
+  for other_id, other in others {
     if other_id != id and unicode.name_key(other.name) == wanted {
       fail calls.invalid("There's already a line called {other.name}.", field: "name")
     }

@@ -92,3 +92,34 @@ test "a screen that's out of date can't overwrite or remove a line" {
       and e.code == "changed_elsewhere"
   })
 }
+
+test "a treasurer pastes lines, which are added all together or not at all" {
+  play(() => {
+    church = with_draft()
+    tab = church.tess.open_tab(church.at())
+    tab.click("Paste lines")
+    tab.type("Rows", "Flowers\t100\nPantry\tlots")
+    expect tab.is_visible("Row 2 needs an amount in its second column.")
+    expect tab.is_disabled("Add these lines")
+    tab.type("Rows", "Flowers\t100\nMusic\t20")
+    tab.click("Add these lines")
+    expect tab.has_text(css("dialog"), "There's already a line called Music.")
+    expect church.overview(church.tess).line_count == 3
+
+    tab.type("Rows", "Flowers\t100\nPantry\t$1,200.25\t200\tHarvest gift")
+    expect tab.is_visible("That's $1,300.25 in 2 lines, of which $200 is restricted.")
+    tab.click("Add these lines")
+    expect tab.texts(css(".stats dd")) == ["$4,800.75", "$2,600.50", "$2,200.25"]
+  })
+}
+
+test "a budget can have 500 lines, and no more" {
+  set_time_limit(2m)
+  play(() => {
+    church = with_draft()
+    many = List.filled_by(497, i => line(Title.of("Line {i}") else never, 1, none))
+    church.tess.send(Server.lines.add_all(church.id, many))
+    expect church.tess.send(Server.lines.add(church.id, line("Boat", 1, none))) fails e
+      and e.message == "A budget can have up to 500 lines."
+  })
+}

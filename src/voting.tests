@@ -54,6 +54,7 @@ test "once voting opens, no amendment or line can change" {
       ann.post_call(Server.amendments.update(id, 1, change)),
       ann.post_call(Server.amendments.withdraw(id, Seen.of(Numbered { number: 1, proposal }))),
       tess.post_call(Server.lines.add(id, line("Boat", 1, none))),
+      tess.post_call(Server.lines.add_all(id, [line("Boat", 1, none)])),
       tess.post_call(Server.lines.update(id, youth.id, Edit.of(youth.details, line("Y", 1, none)))),
       tess.post_call(Server.lines.remove(id, Seen.of(youth))),
       tess.post_call(Server.budgets.delete(id, Seen.of(access.Phase.voting))),

@@ -7,12 +7,14 @@ import ../../src/lines
 import ./layout { Shell }
 import ./line_form { EditLineDialog, NewLineDialog }
 import ./lines_table { LinesTable }
+import ./paste_dialog { PasteDialog }
 
 view LinesScreen(id: Text) at "/budgets/{id}" in Shell {
   live overview = await Server.budgets.overview(id)
   live draft_lines = await Server.lines.list(id)
   live may_edit = @overview.allowed.has(:revise)
   var is_adding = false
+  var is_pasting = false
   var editing_id: Text? = none
 
   <BudgetFrame overview={@overview}>
@@ -22,12 +24,18 @@ view LinesScreen(id: Text) at "/budgets/{id}" in Shell {
     <Totals overview={@overview}/>
     <LinesTable lines={@draft_lines} may_edit={@may_edit} on.edit={@editing_id = value}>
       if @may_edit {
+        <button class="ghost" on.click={@is_pasting = true}>
+          <Icon name={icons.clipboard_paste}/>"Paste lines"
+        </button>
         <button on.click={@is_adding = true}><Icon name={icons.plus}/>"Add a line"</button>
       }
     </LinesTable>
   </BudgetFrame>
   if @is_adding {
     <NewLineDialog budget_id={id} on.close={@is_adding = false}/>
+  }
+  if @is_pasting {
+    <PasteDialog budget_id={id} on.close={@is_pasting = false}/>
   }
   if @draft_lines.first_where(line => line.id == @editing_id) is some(line) {
     <EditLineDialog budget_id={id} line={line} on.close={@editing_id = none}/>
