@@ -1,3 +1,4 @@
+import csv
 import test_tabs { css }
 import server/scenarios { wait }
 import server/two_worlds
@@ -136,6 +137,21 @@ test "the final budget shows each line's change and history, and keeps its total
     tab.click("Close")
     tab.click("History of Roof")
     expect tab.texts(css(".history .balance")) == ["$2,000.50", "$2,450.75", "$2,450.75"]
+  })
+}
+
+test "the final budget can be downloaded, with its history" with test_tabs {
+  play(() => {
+    church = with_ballots()
+    wait(2h)
+    tab = church.ann.open_tab(church.at("adopted"))
+    tab.click("Download")
+    file = tab.downloads()[0]
+    rows = csv.rows(file.text(), ',')
+    expect file.name == "2027.csv" and rows.size == 4
+    expect rows[1][..5] == ["Music", "1000.00", "-550.25", "449.75", "400.00"]
+    expect rows[2][5].starts_with("Amendment 1 (+$300.00) passed, but was left out. When its turn")
+    expect rows[2][5].ends_with("3 (+$100.00) was applied. Amendment 4 (−$50.00) didn't pass.")
   })
 }
 

@@ -1,11 +1,13 @@
 // The budget as it stands after the vote, line by line.
 import fields
 import icons { Icon }
+import browser
 import extra/data_table
 import ../../share/money { Usd, dollars, signed, with_cents }
 import ../../src/budgets
 import ../../src/results { AdoptedLine }
 import ./budget_frame { BudgetFrame }
+import ./budget_sheet
 import ./layout { Shell }
 import ./line_history { HistorySheet }
 import ./lines_table { on_one_page }
@@ -18,7 +20,7 @@ view AdoptedScreen(id: Text, edit history: Text = "") at "/budgets/{id}/adopted"
   <BudgetFrame overview={@overview}>
     if @overview.phase is :closed {
       <Totals lines={@adopted_lines}/>
-      <AdoptedTable lines={@adopted_lines} on.open={@history = value}/>
+      <AdoptedTable title={@overview.heading.title} lines={@adopted_lines} on.open={@history = value}/>
     } else {
       <p class="empty">"The final budget will be here once voting has closed."</p>
     }
@@ -51,7 +53,7 @@ fn row_of(line: AdoptedLine) -> Row {
 }
 
 // `on.open` is given a line's id.
-view AdoptedTable(lines: List<AdoptedLine>, on.open: Text) {
+view AdoptedTable(title: Str, lines: List<AdoptedLine>, on.open: Text) {
   var query = data_table.Query {}
   live rows = lines.map(row_of)
   live columns = [
@@ -71,6 +73,10 @@ view AdoptedTable(lines: List<AdoptedLine>, on.open: Text) {
 
   <div class="row toolbar">
     <data_table.Search table={@table} label="Search the lines"/>
+    <button class="end" on.click={Files.download(File([budget_sheet.text_of(lines)], "{title}.csv"))}>
+      <Icon name={icons.download}/>
+      "Download"
+    </button>
   </div>
   <data_table.Table table={@table} label="Final budget">
     view cell(row, field) {
