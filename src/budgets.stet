@@ -4,6 +4,7 @@ import server/backend { Now, Staff, Tx, User }
 import ../share/money { Usd }
 import ./access { Action, Phase }
 import ./account
+import ./announcements
 import ./rows { Budget, Closing, Poll, Prose, Title }
 import ./state { State }
 
@@ -98,6 +99,7 @@ export mutation publish(edit db: State, edit tx: Tx, id: Text) {
   }
 
   db.budgets.put(id, Budget { ..budget, stage: :proposing })
+  announcements.announce(edit tx, id, :published)
 }
 
 export mutation delete(edit db: State, edit tx: Tx, id: Text, seen: Seen<Phase>) {

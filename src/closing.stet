@@ -2,6 +2,7 @@
 import calls
 import server/backend { Tx }
 import ./access
+import ./announcements
 import ./rows { Budget, Closing, Ending, Poll }
 import ./settlement { Fund, Motion, Settlement }
 import ./state { State }
@@ -11,7 +12,7 @@ pub fn at_deadline(edit db: State, edit tx: Tx, id: Str) {
   budget = db.budgets.get(id) else panic("a row that's due is there")
   if budget.stage is :voting(poll) and poll.closes_at <= tx.now {
     closing = Closing { at: poll.closes_at, by: none, ending: ending_of(db, id, poll) }
-    db.budgets.put(id, Budget { ..budget, stage: :closed(closing) })
+    close(edit db, edit tx, id, budget, closing)
   }
 }
 
@@ -24,7 +25,7 @@ export mutation close_early(edit db: State, edit tx: Tx, id: Text) {
   }
 
   closing = Closing { at: tx.now, by: tx.user_id, ending: ending_of(db, id, poll) }
-  db.budgets.put(id, Budget { ..budget, stage: :closed(closing) })
+  close(edit db, edit tx, id, budget, closing)
 }
 
 // Closes a budget that nobody wants to amend, which leaves nothing to vote on.
@@ -35,7 +36,12 @@ export mutation close_unamended(edit db: State, edit tx: Tx, id: Text) {
   }
 
   closing = Closing { at: tx.now, by: tx.user_id, ending: :no_amendments }
+  close(edit db, edit tx, id, budget, closing)
+}
+
+fn close(edit db: State, edit tx: Tx, id: Str, budget: Budget, closing: Closing) {
   db.budgets.put(id, Budget { ..budget, stage: :closed(closing) })
+  announcements.announce(edit tx, id, :closed)
 }
 
 fn ending_of(db: State, id: Str, poll: Poll) -> Ending {

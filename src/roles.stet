@@ -1,6 +1,7 @@
 // Each account has one role, which is saved as its rank (`user.role`). An export that takes `Staff`
 // in place of `User` refuses anyone whose rank is below a treasurer's.
 import calls
+import server/members
 
 // Anyone can join, and then waits for a treasurer to admit them to the congregation.
 pub type Role = waiting | member | treasurer | admin
@@ -19,4 +20,9 @@ pub fn with_rank(rank: Int) -> Role {
 
 pub fn check_at_least(rank: Int, least: Role) {
   if rank < least.rank() { fail calls.forbidden("You aren't allowed to do that.") }
+}
+
+// Whether someone has a vote. One who is invited does, since they can accept in time to use it.
+pub fn is_on_roll(person: members.Member) -> Bool {
+  person.role >= Role.member.rank() and not person.disabled
 }

@@ -2,8 +2,9 @@
 import calls { Seen }
 import server/backend { Tx, User }
 import ./access
+import ./announcements
 import ./budgets { Overview }
-import ./roles { Role }
+import ./roles
 import ./rows { Budget, Poll, Quorum }
 import ./state { State }
 
@@ -27,7 +28,7 @@ export mutation open(
   if overview.amendment_count == 0 { fail calls.invalid("There are no amendments to vote on.") }
 
   check_deadline(tx.now, closes_at)
-  voter_count = count_voters(tx)
+  voter_count = tx.members.list().items.count(roles.is_on_roll)
   if quorum > voter_count {
     fail calls.invalid(
       "Only {voter_count.with_noun("member", "members")} can vote. Admit or invite more first.",
@@ -36,6 +37,7 @@ export mutation open(
   }
 
   db.budgets.put(id, Budget { ..budget, stage: :voting(Poll { closes_at, quorum }) })
+  announcements.announce(edit tx, id, :voting_opened)
 }
 
 export mutation extend(edit db: State, edit tx: Tx, id: Text, closes_at: Moment) {
@@ -57,9 +59,4 @@ fn check_deadline(now: Moment, closes_at: Moment) {
   if closes_at > now + 24h * longest_wait_days {
     fail calls.invalid("Choose a time in the next {longest_wait_days} days.", field: "closes_at")
   }
-}
-
-// Those who are invited count, since they can accept in time to vote.
-fn count_voters(tx: Tx) -> Int {
-  tx.members.list().items.count(person => person.role >= Role.member.rank() and not person.disabled)
 }

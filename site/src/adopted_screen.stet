@@ -1,7 +1,7 @@
 // The budget as it stands after the vote, line by line.
+import browser
 import fields
 import icons { Icon }
-import browser
 import extra/data_table
 import ../../share/money { Usd, dollars, signed, with_cents }
 import ../../src/budgets
@@ -20,7 +20,11 @@ view AdoptedScreen(id: Text, edit history: Text = "") at "/budgets/{id}/adopted"
   <BudgetFrame overview={@overview}>
     if @overview.phase is :closed {
       <Totals lines={@adopted_lines}/>
-      <AdoptedTable title={@overview.heading.title} lines={@adopted_lines} on.open={@history = value}/>
+      <AdoptedTable
+        title={@overview.heading.title}
+        lines={@adopted_lines}
+        on.open={@history = value}
+      />
     } else {
       <p class="empty">"The final budget will be here once voting has closed."</p>
     }
@@ -73,7 +77,10 @@ view AdoptedTable(title: Str, lines: List<AdoptedLine>, on.open: Text) {
 
   <div class="row toolbar">
     <data_table.Search table={@table} label="Search the lines"/>
-    <button class="end" on.click={Files.download(File([budget_sheet.text_of(lines)], "{title}.csv"))}>
+    <button
+      class="end"
+      on.click={Files.download(File([budget_sheet.text_of(lines)], "{title}.csv"))}
+    >
       <Icon name={icons.download}/>
       "Download"
     </button>

@@ -23,7 +23,7 @@ pub view NextStep(overview: Overview) {
 view Drafting(overview: Overview) {
   fn publish() {
     detail =
-      "Members will see it and can propose amendments. You can correct it until voting opens."
+      "Members will be emailed, and can propose amendments. You can correct it until voting opens."
     if await dialog.confirm("Publish this draft?", detail: detail, accept: "Publish") {
       await Server.budgets.publish(overview.id)
     }

@@ -34,9 +34,7 @@ view PeopleScreen() at "/people" in Shell {
 
 pub fn is_newcomer(person: Person) -> Bool { person.role is :waiting and not person.is_disabled }
 
-fn can_vote(person: Person) -> Bool {
-  person.role is not :waiting and not person.is_disabled and not person.is_invited
-}
+fn can_vote(person: Person) -> Bool { person.role is not :waiting and not person.is_disabled }
 
 view Newcomers(people: List<Person>) {
   <div class="card stack">

@@ -18,7 +18,7 @@ pub view OpenVotingDialog(overview: Overview, on.close) {
     >
       <h2>"Open voting"</h2>
       <p>
-        "The ballot will have {overview.amendment_count.with_noun("amendment", "amendments")}. Once voting opens, nobody can change the amendments or the lines."
+        "The ballot will have {overview.amendment_count.with_noun("amendment", "amendments")}. Members will be emailed, and from then on nobody can change the amendments or the lines."
       </p>
       <Field label="Voting closes" name="closes_at" type="datetime-local" required/>
       <Field label="Quorum" name="quorum" inputmode="numeric" value="3" required/>

@@ -1,0 +1,44 @@
+import server/scenarios { Checkpoint, checkpoint, last_as_reply, wait }
+import ./account { joined }
+import ./congregation { with_draft }
+import ./main { play }
+import ./people
+import ./budgets
+
+fn mail_count(since: Checkpoint, name: Str) -> Int {
+  since.outgoing_calls("MAIL {name}@example.com").size
+}
+
+fn last_mail(since: Checkpoint, name: Str) -> Text {
+  last_as_reply(since.outgoing_calls("MAIL {name}@example.com")).body
+}
+
+test "members are mailed once at each step, and nobody else is" with scenarios {
+  play(() => {
+    church = with_draft()
+    _ = joined("mal")
+    church.tess.send(Server.people.set_disabled(people.invited("di").1, true))
+    since = checkpoint()
+
+    church.tess.send(Server.budgets.publish(church.id))
+    wait(1m)
+    expect last_mail(since, "bo").starts_with("The treasurer has published 2027.")
+
+    _ = church.propose(church.ann, "Music", "Youth", 5)
+    church.tess.send(church.opening())
+    wait(1m)
+    expect last_mail(since, "bo").contains("https://app.example{church.at("ballot")}")
+
+    wait(1h)
+    expect last_mail(since, "bo").contains("https://app.example{church.at("adopted")}")
+    expect ["ann", "bo", "tess", "mal", "di"].map(name => mail_count(since, name))
+      == [3, 3, 3, 0, 0]
+  })
+}
+
+test "a call to vote isn't sent once it's too late" {
+  poll = rows.Poll { closes_at: Moment.epoch() + 1h, quorum: 3 }
+  budget = Budget { title: "2027", introduction: "", stage: :voting(poll) }
+  expect words(:voting_opened, budget, "/", Moment.epoch()) is not none
+  expect words(:voting_opened, budget, "/", poll.closes_at) is none
+}
