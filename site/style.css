@@ -47,4 +47,4 @@ fieldset[name=code] { display: contents }
 .stats > div { padding-top: 0; border: 0 }
 .stats dd { font-size: clamp(1.4rem, 3vw, 2rem) }
 .roomy { width: 42rem }
-.roomy textarea { min-height: 10rem; max-height: 40vh; tab-size: 12 }
+.roomy textarea { min-height: 10rem; max-height: 40vh; tab-size: 9rem }

@@ -1,5 +1,5 @@
 // Who may see and do what. Queries and mutations get their budget from these functions, and don't
-// test the user themselves. Whoever may see a budget may see its lines and amendments.
+// test the user themselves. Whoever may see a budget may see its lines, amendments and remarks.
 import calls
 import server/backend { Tx, User }
 import server/private_rows { Private }
@@ -74,6 +74,7 @@ pub table Action  | needs_treasurer: Bool {
   publish         | true
   delete          | true
   propose         | false
+  remark          | false
   close_unamended | true
   open_voting     | true
   vote            | false
@@ -89,7 +90,7 @@ table bad_timing(phase: Phase, action: Action) -> Str? {
   :proposing | :publish                         => "This budget has already been published."
   :proposing | :vote or :extend or :close_early => "Voting hasn't opened yet."
   :proposing | _                                => none
-  :voting    | :vote or :extend or :close_early => none
+  :voting    | :remark or :vote or :extend or :close_early => none
   :voting    | _                                => "Voting has opened, so the draft and its amendments can't change."
   :counting  | _                                => "Voting has closed."
   :closed    | :vote or :extend or :close_early => "Voting has closed."
@@ -123,12 +124,17 @@ pub fn may_change(user: User, phase: Phase, amendment: Amendment) -> Bool {
 // Returns the amendment if the caller may change it now.
 pub fn own_amendment(db: State, tx: Tx, budget_id: Str, number: Int) -> Amendment {
   _ = permit(db, tx, budget_id, :propose)
-  found =
-    db.amendments.get((budget_id, number)) else fail calls.not_found("There's no such amendment.")
-  if found.is_withdrawn { fail calls.not_found("That amendment has been withdrawn.") }
+  found = standing_amendment(db, budget_id, number)
   if found.proposer_id != tx.user_id {
     fail calls.forbidden("Only its proposer can change an amendment.")
   }
 
+  found
+}
+
+pub fn standing_amendment(db: State, budget_id: Str, number: Int) -> Amendment {
+  found =
+    db.amendments.get((budget_id, number)) else fail calls.not_found("There's no such amendment.")
+  if found.is_withdrawn { fail calls.not_found("That amendment has been withdrawn.") }
   found
 }

@@ -12,6 +12,7 @@ import ./budgets
 import ./lines
 import ./ballots
 import ./closing
+import ./remarks
 
 // This fails if a user can see or change what's another's, or use what's only for staff. It finds
 // each export by itself, so keep it when you replace the example. If the app is meant to share
@@ -26,6 +27,7 @@ test "each route keeps users apart" with scenarios {
     :shared("/_calls/lines/list"),
     :shared("/_calls/amendments/list"),
     :shared("/_calls/amendments/propose"),
+    :shared("/_calls/remarks/*"),
     :shared("/_calls/results/*"),
     :shared_input("/_calls/ballots/*", "budget_id"),
   ])
@@ -106,6 +108,7 @@ fn use_every_route(church: Church) {
   _ = ann.send(Server.amendments.update(id, number, Edit.of(first, proposal)))
   ann.send(Server.amendments.withdraw(id, Seen.of(Numbered { number, proposal })))
   _ = church.propose(ann, "Music", "Youth", 7)
+  ann.send(Server.remarks.add(id, 2, "Hear, hear."))
   tess.send(church.opening())
   ann.send(Server.ballots.cast(id, Seen.of(answers("")), [Answer { number: 2, is_yes: true }]))
 }

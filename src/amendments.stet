@@ -4,7 +4,7 @@ import server/backend { Now, Tx, User }
 import ../share/money { Sum, Usd, dollars }
 import ./access
 import ./account
-import ./rows { Amendment, Line, Reason }
+import ./rows { Amendment, Line, Move, Reason }
 import ./state { State }
 
 // Everyone has to answer every amendment, so one person mustn't be able to flood the ballot.
@@ -93,7 +93,7 @@ fn checked(db: State, tx: Tx, budget_id: Str, number: Int, proposal: Proposal) -
 
   // If two members proposed the same move and both passed, the sum would move twice.
   for other_number, other in db.amendments_to(budget_id) {
-    if other_number != number and (other.from_id, other.to_id, other.sum) == (from_id, to_id, sum) {
+    if other_number != number and other.move() == (Move { from_id, to_id, sum }) {
       fail calls.invalid("Amendment {other_number} already proposes exactly that.")
     }
   }

@@ -11,6 +11,7 @@ import ./budgets
 import ./closing
 import ./lines
 import ./people
+import ./remarks
 import ./reset
 import ./results
 import ./state { database }
@@ -32,6 +33,7 @@ pub fn add(edit router: backend.Router) {
   closing.add_routes(edit router)
   lines.add_routes(edit router)
   people.add_routes(edit router)
+  remarks.add_routes(edit router)
   reset.add_routes(edit router)
   results.add_routes(edit router)
   voting.add_routes(edit router)

@@ -54,6 +54,17 @@ pub data Amendment {
   is_withdrawn: Bool = false,
 } where from_id != to_id
 
+// What an amendment does, leaving aside who proposed it and why.
+pub data Move { from_id: Text, to_id: Text, sum: Sum }
+
+pub fn Amendment.move(self) -> Move { Move { from_id: @from_id, to_id: @to_id, sum: @sum } }
+
+pub type RemarkText = Text
+  where not it.is_blank() and it.char_count() <= 1_000, "Write a remark of up to 1,000 characters."
+
+// `about` is the amendment as it stood then.
+pub data Remark { text: RemarkText, at: Moment, about: Move }
+
 // ## Ballots
 
 pub data Answer { number: Int, is_yes: Bool }

@@ -5,16 +5,27 @@ import server/private_rows { Private }
 import server/saved_state
 import server/store
 import ./roles { Role }
-import ./rows { Amendment, Ballot, Budget, Line, UserName }
+import ./rows { Amendment, Ballot, Budget, Line, Remark, UserName }
 import ./rules
 
 pub type State {
   // By user id. Show these to others, and not email addresses.
   pub names: store.Table<Text, UserName> = store.Table(),
-  pub budgets: store.Table<Text, Budget, store.InMemory, BudgetIndexes> = store.Table(),  // by id
-  pub lines: store.Table<(Text, Text), Line> = store.Table(),  // by budget and id
-  pub amendments: store.Table<(Text, Int), Amendment> = store.Table(),  // by budget and number
-  pub ballots: store.Table<(Text, Text), Private<Ballot>> = store.Table(),  // by budget and voter
+
+  // By id.
+  pub budgets: store.Table<Text, Budget, store.InMemory, BudgetIndexes> = store.Table(),
+
+  // By budget and id.
+  pub lines: store.Table<(Text, Text), Line> = store.Table(),
+
+  // By budget and number.
+  pub amendments: store.Table<(Text, Int), Amendment> = store.Table(),
+
+  // By budget, amendment and author.
+  pub remarks: store.Table<(Text, Int, Text), Remark> = store.Table(),
+
+  // By budget and voter.
+  pub ballots: store.Table<(Text, Text), Private<Ballot>> = store.Table(),
 }
 
 pub State is store.Tables
@@ -68,7 +79,7 @@ pub State is saved_state.Stored {
   // This runs after every change, whichever mutation, job or sign-up made it. If a rule is broken,
   // nothing is saved.
   fn rules(before: State, after: State, edit tx: saved_state.Tx) {
-    State { names, budgets, lines, amendments, ballots } = after
+    State { names, budgets, lines, amendments, remarks, ballots } = after
     is_member = tx.role >= Role.member.rank()
     is_treasurer = tx.role >= Role.treasurer.rank()
 
@@ -88,6 +99,10 @@ pub State is saved_state.Stored {
     })
 
     tx.guard_rule("only a member proposes, and only they can change their amendment", by_proposer)
+
+    by_author =
+      remarks.all_changes(before.remarks, (key, _, _) => is_member and key.2 == tx.user_id)
+    tx.guard_rule("only its author can add or take back a remark", by_author)
 
     in_order = budgets.all_changes(before.budgets, (_, old_row, new_row) => {
       rules.goes_forward(old_row, new_row, tx.now)

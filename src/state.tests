@@ -65,6 +65,13 @@ test "only a member proposes, and only they can change their amendment" {
   expect not is_allowed(each("ann", "bo"), :admin, db => db.amendments.remove(("b", 1)))
 }
 
+test "only its author can add or take back a remark" {
+  remark = Remark { text: "Hear, hear.", at: start, about: amendment_by("ann").move() }
+  expect is_allowed("bo", :member, db => db.remarks.put(("b", 1, "bo"), remark))
+  expect not is_allowed("bo", :waiting, db => db.remarks.put(("b", 1, "bo"), remark))
+  expect not is_allowed("bo", :admin, db => db.remarks.put(("b", 1, "ann"), remark))
+}
+
 test "an amendment's lines are in its budget" {
   astray = Amendment { ..amendment_by("ann"), to_id: "boat" }
   expect not is_allowed("ann", :member, db => db.amendments.put(("b", 1), astray))

@@ -5,9 +5,11 @@ import widgets/dialog
 import ../../src/amendments { Listed, Numbered }
 import ../../src/budgets
 import ../../src/lines
+import ../../src/remarks
 import ./amendment_card { AmendmentCard, Contest }
 import ./amendment_form { ChangeDialog, ProposeDialog }
 import ./budget_frame { BudgetFrame }
+import ./discussion { Discussion }
 import ./layout { Shell }
 
 view AmendmentsScreen(
@@ -17,6 +19,7 @@ view AmendmentsScreen(
   live overview = await Server.budgets.overview(id)
   live listed = await Server.amendments.list(id)
   live draft_lines = await Server.lines.list(id)
+  live all_remarks = await Server.remarks.list(id)
   var changing: Int? = none
 
   <BudgetFrame overview={@overview}>
@@ -45,6 +48,7 @@ view AmendmentsScreen(
             }
           }
           <Contest amendment={amendment} others={@listed}/>
+          <Discussion overview={@overview} number={amendment.number} remarks={@all_remarks}/>
         </AmendmentCard>
       }
     </ol>

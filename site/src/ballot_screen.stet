@@ -5,9 +5,11 @@ import widgets/toasts
 import ../../src/amendments { Listed }
 import ../../src/ballots
 import ../../src/budgets
+import ../../src/remarks
 import ../../src/rows { Answer }
 import ./amendment_card { AmendmentCard, Contest }
 import ./budget_frame { BudgetFrame }
+import ./discussion { Discussion }
 import ./layout { Shell }
 
 // The marks that haven't been cast yet, by budget and amendment. They last while the member looks
@@ -18,10 +20,20 @@ view BallotScreen(id: Text) at "/budgets/{id}/ballot" in Shell {
   live overview = await Server.budgets.overview(id)
   live listed = await Server.amendments.list(id)
   live cast = await Server.ballots.mine(id)
+  live all_remarks = await Server.remarks.list(id)
 
   <BudgetFrame overview={@overview}>
     if @overview.allowed.has(:vote) {
-      <BallotForm budget_id={id} listed={@listed} cast={@cast}/>
+      <BallotForm budget_id={id} listed={@listed} cast={@cast}>
+        view discussion(number) {
+          <Discussion
+            overview={@overview}
+            number={number}
+            remarks={@all_remarks}
+            is_read_only={true}
+          />
+        }
+      </BallotForm>
     } else if not @cast.is_empty() {
       <CastBallot listed={@listed} cast={@cast}/>
     } else if @overview.phase is :drafting | :proposing {
@@ -48,7 +60,7 @@ view CastBallot(listed: List<Listed>, cast: List<Answer>) {
   </ol>
 }
 
-view BallotForm(budget_id: Text, listed: List<Listed>, cast: List<Answer>) {
+view BallotForm(budget_id: Text, listed: List<Listed>, cast: List<Answer>, discussion: view(Int)) {
   live decision = calls.deciding_on(cast)
   live answers = listed.filter_map(amendment => answer_to(budget_id, amendment.number, cast))
   live blanks = listed.filter(amendment => not @answers.any(it => it.number == amendment.number))
@@ -85,6 +97,7 @@ view BallotForm(budget_id: Text, listed: List<Listed>, cast: List<Answer>) {
             />
           }
           <Contest amendment={amendment} others={listed}/>
+          discussion(amendment.number)
           if is_missed {
             <p class="danger" role="alert">"Say yes or no to this one."</p>
           }

@@ -2,15 +2,18 @@
 import icons { Icon }
 import ../../src/amendments { Listed }
 import ../../src/budgets
+import ../../src/remarks
 import ../../src/results { Decided, Fate }
 import ./amendment_card { AmendmentCard }
 import ./budget_frame { BudgetFrame }
+import ./discussion { Discussion }
 import ./layout { Shell }
 
 view ResultsScreen(id: Text) at "/budgets/{id}/results" in Shell {
   live overview = await Server.budgets.overview(id)
   live listed = await Server.amendments.list(id)
   live decisions = await Server.results.decisions(id)
+  live all_remarks = await Server.remarks.list(id)
 
   <BudgetFrame overview={@overview}>
     if @overview.closed?.outcome is some(:counted(applied, left_out, defeated)) {
@@ -23,7 +26,9 @@ view ResultsScreen(id: Text) at "/budgets/{id}/results" in Shell {
       <ol class="cards">
         for decided in @decisions {
           amendment = @listed.first_where(it => it.number == decided.number) else continue
-          <ResultCard amendment={amendment} decided={decided}/>
+          <ResultCard amendment={amendment} decided={decided}>
+            <Discussion overview={@overview} number={decided.number} remarks={@all_remarks}/>
+          </ResultCard>
         }
       </ol>
     } else {
@@ -32,7 +37,7 @@ view ResultsScreen(id: Text) at "/budgets/{id}/results" in Shell {
   </BudgetFrame>
 }
 
-view ResultCard(amendment: Listed, decided: Decided) {
+view ResultCard(amendment: Listed, decided: Decided, children: view()) {
   live yes_percent = 100 * decided.yes / max(decided.yes + decided.no, 1)
 
   <AmendmentCard amendment={amendment}>
@@ -46,6 +51,7 @@ view ResultCard(amendment: Listed, decided: Decided) {
       </div>
     }
     if decided.fate is :left_out(reason) { <p class="alert warning reason">{reason}</p> }
+    children()
   </AmendmentCard>
 }
 

@@ -1,0 +1,48 @@
+import calls { Edit, Seen }
+import test_tabs { css }
+import server/scenarios { wait }
+import ./amendments
+import ./congregation { with_amendments, with_open_vote }
+import ./main { play }
+
+with scenarios
+
+test "a remark is shown under its own amendment, on the list and on the ballot" with test_tabs {
+  play(() => {
+    church = with_amendments()
+    church.cy.send(Server.remarks.add(church.id, 2, "The roof leaks."))
+    tab = church.ann.open_tab(church.at("amendments"))
+    tab.click("1 remark")
+    tab.type("Your remark on amendment 2", "The choir needs it.")
+    tab.click("Post your remark on amendment 2")
+    expect tab.texts(css("#amendment-2 blockquote p")) == ["The roof leaks.", "The choir needs it."]
+    expect tab.texts(css("summary"))
+      == ["Add a remark", "2 remarks", "Add a remark", "Add a remark"]
+    tab.click("Take back your remark on amendment 2")
+
+    change = Edit.of(church.proposal("Music", "Roof", 450.25), church.proposal("Music", "Roof", 9))
+    _ = church.bo.send(Server.amendments.update(church.id, 2, change))
+    church.tess.send(church.opening())
+    tab.visit(church.at("ballot"))
+    tab.click("1 remark")
+    expect tab.texts(css("blockquote small")) == ["cy, before the amendment was changed"]
+  })
+}
+
+test "a member speaks once, can't take back another's words, and can't speak after closing" {
+  play(() => {
+    church = with_open_vote()
+    (ann, id) = (church.ann, church.id)
+    ann.send(Server.remarks.add(id, 1, "Yes!"))
+    expect ann.send(Server.remarks.add(id, 1, "Again!")) fails e and e.message.contains("already")
+    expect ann.send(Server.remarks.add(id, 9, "Eh?")) fails e and e.kind is :not_found
+    church.tess.send(Server.remarks.take_back(id, 1, Seen.of("Yes!")))
+    expect church.tess.send(Server.remarks.list(id)).map(it => (it.text, it.is_own))
+      == [("Yes!", false)]
+
+    wait(2h)
+    expect ann.send(Server.remarks.add(id, 2, "Late.")) fails e and e.kind is :forbidden
+    expect ann.send(Server.remarks.take_back(id, 1, Seen.of("Yes!"))) fails e
+      and e.kind is :forbidden
+  })
+}
