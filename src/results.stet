@@ -61,6 +61,10 @@ fn settlement_of(budget: Budget) -> Settlement? {
 }
 
 fn fate_at(lines: Map<Text, Line>, settled: Settlement, turn: Int) -> Fate {
+  claim if settled.decisions[turn].verdict is :would_overdraw(_) {
+    result is :left_out(reason) and not reason.is_empty()
+  }
+
   Decision { motion, verdict } = settled.decisions[turn]
   match verdict {
     :applied => :applied

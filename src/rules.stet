@@ -1,11 +1,71 @@
-// The longer tests behind `State.rules`, in state.stet. The mutations don't call these, so that a
+// How the saved rows may change, for `State.rules`. The mutations don't call any of this, so that a
 // slip in one isn't repeated in the other.
-import ./rows { Budget, Ending }
-import ./settlement { Settlement }
+import ./roles { Role }
+import ./rows { Budget }
 import ./state { State }
 
+// A job's change has "" for its user, and a rank of 0.
+pub data Change { before: read State, after: read State, user_id: Text, rank: Int, now: Moment }
+
+// ## Who
+
+fn Change.is_by(self, role: Role) -> Bool { @rank >= role.rank() }
+
+pub fn Change.names_are_own(self) -> Bool {
+  @is_by(:treasurer) or @after.names.all_changes(@before.names, (id, _, _) => id == @user_id)
+}
+
+pub fn Change.drafts_are_treasurers(self) -> Bool {
+  budgets = @after.budgets.all_changes(@before.budgets, (_, old_row, new_row) => {
+    @is_by(:treasurer) or closes_at_deadline(old_row, new_row, @now)
+  })
+
+  budgets and @after.lines.all_changes(@before.lines, (_, _, _) => @is_by(:treasurer))
+}
+
+pub fn Change.amendments_are_own(self) -> Bool {
+  @after.amendments.all_changes(@before.amendments, (_, old_row, new_row) => {
+    @is_by(:member)
+      and new_row?.proposer_id == @user_id
+      and (old_row is none or old_row?.proposer_id == @user_id)
+  })
+}
+
+pub fn Change.remarks_are_own(self) -> Bool {
+  @after.remarks.all_changes(@before.remarks, (key, _, _) => @is_by(:member) and key.2 == @user_id)
+}
+
+pub fn Change.ballots_are_own(self) -> Bool {
+  @after.ballots.all_changes(@before.ballots, (key, _, new_row) => {
+    @is_by(:member) and key.1 == @user_id and new_row?.owner == @user_id
+  })
+}
+
+// ## When
+
+pub fn Change.budgets_go_forward(self) -> Bool {
+  @after.budgets.all_changes(
+    @before.budgets,
+    (_, old_row, new_row) => goes_forward(old_row, new_row, @now),
+  )
+}
+
+pub fn Change.leaves_the_question_alone(self) -> Bool {
+  lines =
+    @after.lines.all_changes(@before.lines, (key, _, _) => not has_voting_begun(@before, key.0))
+  amendments = @after.amendments.all_changes(@before.amendments, (key, _, _) => {
+    not has_voting_begun(@before, key.0)
+  })
+
+  lines and amendments
+}
+
+pub fn Change.ballots_are_in_time(self) -> Bool {
+  @after.ballots.all_changes(@before.ballots, (key, _, _) => is_voting_open(@before, key.0, @now))
+}
+
 // A budget is none before it's started, and after it's deleted.
-pub fn goes_forward(old_budget: Budget?, new_budget: Budget?, now: Moment) -> Bool {
+fn goes_forward(old_budget: Budget?, new_budget: Budget?, now: Moment) -> Bool {
   match (old_budget?.stage, new_budget?.stage) {
     (none, some(:drafting)) => true
     (some(:drafting), none | some(:drafting | :proposing)) => true
@@ -19,48 +79,16 @@ pub fn goes_forward(old_budget: Budget?, new_budget: Budget?, now: Moment) -> Bo
   }
 }
 
-pub fn closes_at_deadline(old_budget: Budget?, new_budget: Budget?, now: Moment) -> Bool {
+fn closes_at_deadline(old_budget: Budget?, new_budget: Budget?, now: Moment) -> Bool {
   old_budget?.stage is some(:voting(poll))
     and new_budget?.stage is some(:closed(_))
     and now >= poll.closes_at
 }
 
-pub fn has_voting_begun(db: State, budget_id: Str) -> Bool {
+fn has_voting_begun(db: State, budget_id: Str) -> Bool {
   db.budgets.get(budget_id) is some(budget) and budget.stage is not (:drafting | :proposing)
 }
 
-pub fn is_voting_open(db: State, budget_id: Str, now: Moment) -> Bool {
+fn is_voting_open(db: State, budget_id: Str, now: Moment) -> Bool {
   db.budgets.get(budget_id)?.stage is some(:voting(poll)) and now < poll.closes_at
-}
-
-// `settle` is proved, so this is here to catch a slip in what it was given.
-pub fn is_sound(db: State, budget_id: Str, ending: Ending) -> Bool {
-  ballot_count = db.ballots.count_under(budget_id)
-  match ending {
-    :no_amendments => db.amendments_to(budget_id).is_empty()
-    :no_quorum(quorum) => ballot_count < quorum
-    :counted(settled) => ballot_count >= 3
-      and keeps_the_money(db, budget_id, settled)
-      and decides_everything(db, budget_id, settled)
-  }
-}
-
-fn keeps_the_money(db: State, budget_id: Str, settled: Settlement) -> Bool {
-  lines = db.lines_of(budget_id)
-  settled.amounts.values().sum() == lines.values().sum(line => line.amount)
-    and lines.all((id, line) => {
-      settled.amounts.get(id) is some(amount) and amount >= (line.restriction?.amount else 0)
-    })
-}
-
-// Each amendment has a decision that's about its own move, and that counts every ballot.
-fn decides_everything(db: State, budget_id: Str, settled: Settlement) -> Bool {
-  amendments = db.amendments_to(budget_id)
-  motions = settled.decisions.map(decision => decision.motion)
-  motions.size == amendments.size and amendments.all((number, amendment) => {
-    motions.first_where(it => it.number == number) is some(motion)
-      and (motion.from_id, motion.to_id) == (amendment.from_id, amendment.to_id)
-      and motion.sum == amendment.sum
-      and motion.yes + motion.no == db.ballots.count_under(budget_id)
-  })
 }

@@ -4,6 +4,7 @@ import server/members
 import server/private_rows { Private }
 import server/saved_state
 import server/store
+import ./invariants
 import ./roles { Role }
 import ./rows { Amendment, Ballot, Budget, Line, Remark, UserName }
 import ./rules
@@ -77,60 +78,49 @@ pub State is saved_state.Stored {
   staff_role = Role.treasurer.rank()  // The lowest rank for an export that takes `Staff`.
 
   // This runs after every change, whichever mutation, job or sign-up made it. If a rule is broken,
-  // nothing is saved.
+  // nothing is saved. Each `proved require` also has `stet prove` show that no change can break it.
   fn rules(before: State, after: State, edit tx: saved_state.Tx) {
-    State { names, budgets, lines, amendments, remarks, ballots } = after
-    is_member = tx.role >= Role.member.rank()
-    is_treasurer = tx.role >= Role.treasurer.rank()
+    // A new table won't compile until it's listed here.
+    State { names: _, budgets: _, lines: _, amendments: _, remarks: _, ballots } = after
+    change = rules.Change { before, after, user_id: copy tx.user_id, rank: tx.role, now: tx.now }
 
-    only_own_name = names.all_changes(before.names, (member_id, _, _) => member_id == tx.user_id)
-    tx.guard_rule("only a treasurer can set someone else's name", only_own_name or is_treasurer)
+    tx.guard_rule("only a treasurer can set someone else's name", change.names_are_own())
 
-    by_treasurer = budgets.all_changes(before.budgets, (_, old_row, new_row) => {
-      is_treasurer or rules.closes_at_deadline(old_row, new_row, tx.now)
-    }) and lines.all_changes(before.lines, (_, _, _) => is_treasurer)
+    by_treasurer = tx.keeps_rule(
+      "only a treasurer can change a budget or its lines",
+      change.drafts_are_treasurers(),
+    )
+    proved require by_treasurer
 
-    tx.guard_rule("only a treasurer can change a budget or its lines", by_treasurer)
+    by_proposer =
+      tx.keeps_rule("a member changes only their own amendments", change.amendments_are_own())
+    proved require by_proposer
 
-    by_proposer = amendments.all_changes(before.amendments, (_, old_row, new_row) => {
-      is_member
-        and new_row?.proposer_id == tx.user_id
-        and (old_row is none or old_row?.proposer_id == tx.user_id)
-    })
+    by_author = tx.keeps_rule("a member changes only their own remarks", change.remarks_are_own())
+    proved require by_author
 
-    tx.guard_rule("only a member proposes, and only they can change their amendment", by_proposer)
+    by_voter = tx.keeps_rule(
+      "a member has one ballot, which nobody else can touch",
+      change.ballots_are_own(),
+    )
+    proved require by_voter
 
-    by_author =
-      remarks.all_changes(before.remarks, (key, _, _) => is_member and key.2 == tx.user_id)
-    tx.guard_rule("only its author can add or take back a remark", by_author)
+    in_order = tx.keeps_rule("a budget only goes forward", change.budgets_go_forward())
+    proved require in_order
 
-    in_order = budgets.all_changes(before.budgets, (_, old_row, new_row) => {
-      rules.goes_forward(old_row, new_row, tx.now)
-    })
+    is_fixed = tx.keeps_rule(
+      "no line or amendment changes once voting opens",
+      change.leaves_the_question_alone(),
+    )
+    proved require is_fixed
 
-    tx.guard_rule("a budget only goes forward", in_order)
+    in_time = tx.keeps_rule(
+      "a ballot is only cast or changed while voting is open",
+      change.ballots_are_in_time(),
+    )
+    proved require in_time
 
-    is_fixed = lines.all_changes(before.lines, (key, _, _) => {
-      not rules.has_voting_begun(before, key.0)
-    })
-      and amendments.all_changes(before.amendments, (key, _, _) => {
-        not rules.has_voting_begun(before, key.0)
-      })
-
-    tx.guard_rule("no line or amendment changes once voting opens", is_fixed)
-
-    by_voter = ballots.all_changes(before.ballots, (key, _, new_row) => {
-      is_member and key.1 == tx.user_id and new_row?.owner == tx.user_id
-    })
-
-    tx.guard_rule("a member has one ballot, which nobody else can touch", by_voter)
-
-    in_time = ballots.all_changes(before.ballots, (key, _, _) => {
-      rules.is_voting_open(before, key.0, tx.now)
-    })
-
-    tx.guard_rule("a ballot is only cast or changed while voting is open", in_time)
-
+    // This one is written here because it has to look inside the ballots (main.stet).
     is_complete = ballots.all_changes(before.ballots, (key, _, new_row) => {
       stored = new_row else return true
       ballot = stored.read(private_rows.read_as(stored.owner)) else return false
@@ -142,27 +132,13 @@ pub State is saved_state.Stored {
 
   // These are true of all the rows, and a release tests them on the rows that it starts with.
   fn invariants(before: State, after: State, edit checks: saved_state.Checks) {
-    State { budgets, lines, amendments, .. } = after
-
-    names_real_lines = amendments.all_changes(before.amendments, (key, _, new_row) => {
-      amendment = new_row else return true
-      amendment.is_withdrawn
-        or (lines.has((key.0, amendment.from_id)) and lines.has((key.0, amendment.to_id)))
-    })
-
-    keeps_named_lines = lines.all_changes(before.lines, (key, _, new_line) => {
-      new_line is not none or after.amendment_naming(key.0, key.1) is none
-    })
-
     checks.guard_rule(
       "an amendment's lines are in its budget",
-      names_real_lines and keeps_named_lines,
+      invariants.lines_exist(before, after),
     )
-
-    is_sound = budgets.all_changes(before.budgets, (id, _, new_row) => {
-      new_row?.stage is not some(:closed(closing)) or rules.is_sound(after, id, closing.ending)
-    })
-
-    checks.guard_rule("a result keeps the total and the restrictions, and omits nothing", is_sound)
+    checks.guard_rule(
+      "a result keeps the total and the restrictions, and omits nothing",
+      invariants.results_are_sound(before, after),
+    )
   }
 }

@@ -57,7 +57,7 @@ test "only a treasurer can change a budget or its lines" {
     == (role is :treasurer)
 }
 
-test "only a member proposes, and only they can change their amendment" {
+test "a member changes only their own amendments" {
   expect is_allowed("bo", :member, db => db.amendments.put(("b", 2), amendment_by("bo")))
   expect not is_allowed("bo", :waiting, db => db.amendments.put(("b", 2), amendment_by("bo")))
   expect not is_allowed("bo", :admin, db => db.amendments.put(("b", 2), amendment_by("ann")))
@@ -65,7 +65,7 @@ test "only a member proposes, and only they can change their amendment" {
   expect not is_allowed(each("ann", "bo"), :admin, db => db.amendments.remove(("b", 1)))
 }
 
-test "only its author can add or take back a remark" {
+test "a member changes only their own remarks" {
   remark = Remark { text: "Hear, hear.", at: start, about: amendment_by("ann").move() }
   expect is_allowed("bo", :member, db => db.remarks.put(("b", 1, "bo"), remark))
   expect not is_allowed("bo", :waiting, db => db.remarks.put(("b", 1, "bo"), remark))

@@ -33,6 +33,8 @@ pub view Discussion(
 }
 
 view Remark(budget_id: Text, remark: ListedRemark, may_speak: Bool) {
+  live decision = calls.deciding_on(remark.text)
+
   <blockquote>
     <p class="prose">{remark.text}</p>
     <small class="muted">
@@ -43,9 +45,7 @@ view Remark(budget_id: Text, remark: ListedRemark, may_speak: Bool) {
       <button
         class="link"
         aria-label="Take back your remark on amendment {remark.number}"
-        on.click={
-          await Server.remarks.take_back(budget_id, remark.number, calls.Seen.of(remark.text))
-        }
+        on.click={await Server.remarks.take_back(budget_id, remark.number, @decision.seen)}
       >
         "Take back"
       </button>
