@@ -1,17 +1,16 @@
 import calls { Edit, Seen }
 import server/access_test { Customer }
+import server/request_search
 import server/scenarios { anonymous }
 import server/two_worlds
-import ./amendments { Numbered }
 import ./account { joined, signed_in }
-import ./congregation { Church, answers, draft_by, line }
+import ./amendments { Numbered }
+import ./budgets { Heading }
+import ./closing
+import ./congregation { Church, draft_by, line }
+import ./lines
 import ./main { play }
 import ./people { invited }
-import ./rows { Answer }
-import ./budgets
-import ./lines
-import ./ballots
-import ./closing
 import ./remarks
 
 // This fails if a user can see or change what's another's, or use what's only for staff. It finds
@@ -49,6 +48,11 @@ test "only staff can tell what a member's email address is" with scenarios {
   })
 }
 
+test "no request breaks a rule, or panics" (seed: request_search.Seed) with scenarios {
+  set_time_limit(5m)
+  request_search.run(play, seed, set_up_users)
+}
+
 // List what a lower role may use after `except`, so that a route that's added later is refused too.
 const only_for_admins = """
   /_calls/people/* except /_calls/people/list /_calls/people/invite /_calls/people/withdraw
@@ -67,7 +71,12 @@ fn set_up_users(name: Str) -> Customer {
   ((clerk, _), (leaver, leaver_id)) =
     (invited("clerk-{name}", :treasurer), invited("left-{name}", :treasurer))
   newcomer = joined("new-{name}")
-  use_every_route(Church { tess: admin, ann: user, bo: clerk, cy: leaver, id: draft_by(admin) })
+  church = Church { tess: admin, ann: user, bo: clerk, cy: leaver, id: draft_by(admin) }
+  amend_and_vote(church)
+  admin.send(Server.closing.close_early(church.id))
+  revise_and_delete(Church { ..church, id: draft_by(admin) })
+  close_unamended(Church { ..church, id: draft_by(admin) })
+  amend_and_vote(Church { ..church, id: draft_by(admin) })
   Customer {
     people: [user],
     staff: [copy admin, copy clerk],  // They may see every user's data.
@@ -93,22 +102,34 @@ fn set_up_users(name: Str) -> Customer {
   }
 }
 
-// The test copies these requests, since it couldn't make them up.
-fn use_every_route(church: Church) {
-  Church { tess, ann, id, .. } = church
-  unamended_id = draft_by(tess)
-  tess.send(Server.budgets.publish(unamended_id))
-  tess.send(Server.closing.close_unamended(unamended_id))
+// The tests copy the requests below, since they couldn't make them up.
 
-  youth = church.line("Youth")
+fn revise_and_delete(church: Church) {
+  (tess, id, youth) = (church.tess, church.id, church.line("Youth"))
+  heading = church.overview(tess).heading
+  _ = tess.send(Server.budgets.describe(id, Edit.of(heading, Heading { ..heading, title: "2028" })))
   _ = tess.send(Server.lines.update(id, youth.id, Edit.of(youth.details, line("Youth", 9, none))))
+  tess.send(Server.lines.add_all(id, [line("Boat", 1, none)]))
+  tess.send(Server.lines.remove(id, Seen.of(church.line("Roof"))))
+  tess.send(Server.budgets.delete(Seen.of(church.overview(tess))))
+}
+
+fn close_unamended(church: Church) {
+  church.tess.send(Server.budgets.publish(church.id))
+  church.tess.send(Server.closing.close_unamended(church.id))
+}
+
+fn amend_and_vote(church: Church) {
+  Church { tess, ann, id, .. } = church
   tess.send(Server.budgets.publish(id))
+  _ = church.propose(ann, "Music", "Youth", 7)
   number = church.propose(ann, "Music", "Youth", 5)
   (first, proposal) = (church.proposal("Music", "Youth", 5), church.proposal("Music", "Youth", 6))
   _ = ann.send(Server.amendments.update(id, number, Edit.of(first, proposal)))
   ann.send(Server.amendments.withdraw(id, Seen.of(Numbered { number, proposal })))
-  _ = church.propose(ann, "Music", "Youth", 7)
-  ann.send(Server.remarks.add(id, 2, "Hear, hear."))
+  ann.send(Server.remarks.add(id, 1, "Hear, hear."))
+  ann.send(Server.remarks.take_back(id, 1, Seen.of("Hear, hear.")))
+  ann.send(Server.remarks.add(id, 1, "Well said."))
   tess.send(church.opening())
-  ann.send(Server.ballots.cast(id, Seen.of(answers("")), [Answer { number: 2, is_yes: true }]))
+  for voter in [ann, church.bo, church.cy] { church.vote(voter, "Y") }
 }

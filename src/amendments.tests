@@ -2,10 +2,10 @@ import calls { Edit, Seen }
 import tasks
 import test_tabs { css }
 import server/scenarios { becomes_true, kill, start }
-import ./congregation { with_draft, with_published_draft }
-import ./main { play }
-import ./lines
 import ./budgets
+import ./congregation { with_draft, with_published_draft }
+import ./lines
+import ./main { play }
 
 with scenarios
 
@@ -92,9 +92,8 @@ test "a line or a budget that an amendment depends on can't be removed" {
     }
 
     church.tess.send(Server.lines.remove(church.id, Seen.of(church.line("Roof"))))
-    expect church.tess.send(
-      Server.budgets.delete(church.id, Seen.of(access.Phase.proposing))
-    ) fails e and e.message.contains("can't be deleted")
+    expect church.tess.send(Server.budgets.delete(Seen.of(church.overview(church.tess)))) fails e
+      and e.message.contains("can't be deleted")
   })
 }
 

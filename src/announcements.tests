@@ -1,9 +1,9 @@
 import server/scenarios { Checkpoint, checkpoint, last_as_reply, wait }
 import ./account { joined }
+import ./budgets
 import ./congregation { with_draft }
 import ./main { play }
 import ./people
-import ./budgets
 
 fn mail_count(since: Checkpoint, name: Str) -> Int {
   since.outgoing_calls("MAIL {name}@example.com").size

@@ -102,9 +102,10 @@ export mutation publish(edit db: State, edit tx: Tx, id: Text) {
   announcements.announce(edit tx, id, :published)
 }
 
-export mutation delete(edit db: State, edit tx: Tx, id: Text, seen: Seen<Phase>) {
+export mutation delete(user: User, edit db: State, edit tx: Tx, seen: Seen<Overview>) {
+  id = seen.value.id
   budget = access.permit(db, tx, id, :delete)
-  seen.check_unchanged(access.phase_of(budget, tx.now))
+  seen.check_unchanged(overview_of(db, user, tx.now, id, budget))
   if db.amendments.count_under(id) > 0 {
     fail calls.invalid("Members have proposed amendments to this budget, so it can't be deleted.")
   }

@@ -1,6 +1,9 @@
-import calls { Seen }
+import calls { Edit, Seen }
 import test_tabs { css }
 import server/scenarios
+import ./account { signed_in }
+import ./congregation { line, with_draft, with_published_draft }
+import ./lines
 import ./main { play }
 import ./people { invited }
 
@@ -47,7 +50,41 @@ test "a member can't start a budget, or see or touch one that isn't published" {
     expect ann.send(Server.budgets.start("Mine")) fails e and e.kind is :forbidden
     expect ann.send(Server.budgets.overview(id)) fails e and e.kind is :not_found
     expect ann.send(Server.budgets.publish(id)) fails e and e.kind is :not_found
-    expect ann.send(Server.budgets.delete(id, Seen.of(Phase.drafting))) fails e
+    expect ann.send(Server.budgets.delete(Seen.of(tess.send(Server.budgets.overview(id))))) fails e
       and e.kind is :not_found
+  })
+}
+
+test "a budget isn't deleted if lines have been added since the treasurer saw it" {
+  play(() => {
+    church = with_draft()
+    seen = Seen.of(church.overview(church.tess))
+    signed_in("admin").send(Server.lines.add(church.id, line("Boat", 1, none)))
+    expect church.tess.send(Server.budgets.delete(seen)) fails e and e.code == "changed_elsewhere"
+  })
+}
+
+test "a member can't retitle or delete a published budget" {
+  play(() => {
+    church = with_published_draft()
+    overview = church.overview(church.ann)
+    change = Edit.of(overview.heading, Heading { title: "Mine", introduction: "" })
+    expect church.ann.send(Server.budgets.describe(church.id, change)) fails e
+      and e.kind is :forbidden
+    expect church.ann.send(Server.budgets.delete(Seen.of(overview))) fails e
+      and e.kind is :forbidden
+    tab = church.ann.open_tab(church.at())
+    expect not tab.is_visible("Budget options") and not tab.is_visible("Close with no amendments")
+  })
+}
+
+test "a treasurer closes a budget that nobody wants to amend" {
+  play(() => {
+    church = with_published_draft()
+    tab = church.tess.open_tab(church.at())
+    tab.click("Close with no amendments")
+    tab.click("Close it")
+    expect tab.is_visible("The draft stands. There were no amendments to vote on.")
+    expect tab.texts(css("[aria-current=step]")) == ["Result"]
   })
 }

@@ -1,13 +1,13 @@
 // The people and the budget that most scenes begin with.
 import calls { ExportCall, Seen }
 import server/scenarios { TestClient }
-import ./lines { Details, DraftLine }
-import ./people { invited }
-import ./rows { Answer, Restriction, Title }
+import ../share/money { Amount, Sum }
 import ./amendments { Proposal }
 import ./ballots
 import ./budgets { Overview }
-import ../share/money { Amount, Sum }
+import ./lines { Details, DraftLine }
+import ./people { invited }
+import ./rows { Answer, Restriction, Title }
 import ./voting
 
 // Tess is the treasurer, and `id` is her budget's.

@@ -2,11 +2,11 @@ import calls { Edit }
 import test_tabs { css, open_tab }
 import server/scenarios { TestClient, anonymous, becomes_true, checkpoint }
 import ./account { joined, mailed_code, signed_in }
+import ./budgets
 import ./main { play }
 import ./people
 import ./reset
 import ./roles { Role }
-import ./budgets
 
 // Returns someone whom the admin has invited, and their account's id.
 pub fn invited(name: Str, role: Role = :member) -> (TestClient, Text) {

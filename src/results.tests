@@ -3,9 +3,11 @@ import test_tabs { css }
 import server/scenarios { wait }
 import server/two_worlds
 import ./account { signed_in }
-import ./congregation { with_ballots, with_open_vote }
-import ./main { play }
+import ./budgets
 import ./closing
+import ./congregation { Church, with_ballots, with_open_vote }
+import ./main { play }
+import ./settlement { Fund }
 
 with scenarios
 
@@ -164,5 +166,47 @@ test "with no quorum, the final budget is the draft" with test_tabs {
     tab.click("Read the budget")
     expect tab.has_text(css(".next-step"), "With 1 ballot, the quorum of 3 wasn't reached")
     expect tab.texts(css("tbody td:nth-child(4)")) == ["$1,000.00", "$500.00", "$2,000.50"]
+  })
+}
+
+test "a line's history always ends at its final amount" (moves: List<(u8, u8, u8, Bool)>) {
+  var lines = Map<Text, Line>(), funds = Map<Text, Fund>()
+  for id in ["0", "1", "2"] {
+    lines[id] = Line { name: "Line", note: "", amount: 2, restriction: none }
+    funds[id] = Fund { amount: 2, restricted: 0 }
+  }
+
+  var motions = List<Motion>()
+  for number, (from, step, cents, has_passed) in moves {
+    (from_id, to_id) = ("{from % 3}", "{(from % 3 + 1 + step % 2) % 3}")
+    yes = if has_passed { 3 } else { 0 }
+    motions.push(Motion {
+      number,
+      from_id,
+      to_id,
+      sum: Usd.units(Int(cents) + 1),
+      yes,
+      no: 3 - yes,
+    })
+  }
+
+  settled = settlement.settle(funds, motions)
+  for id, amount in settled.amounts {
+    expect (history_of(lines, settled, id).last()?.balance else 2) == amount
+  }
+}
+
+test "two budgets that are voted on together are kept apart" {
+  play(() => {
+    first = with_ballots()
+    second = Church { ..first, id: congregation.draft_by(first.tess) }
+    second.tess.send(Server.budgets.publish(second.id))
+    expect second.propose(second.ann, "Youth", "Roof", 20) == 1
+    second.tess.send(second.opening())
+    for voter in [second.ann, second.bo, second.cy] { second.vote(voter, "N") }
+    wait(2h)
+    expect first.ann.send(Server.results.decisions(second.id))
+      == [Decided { number: 1, yes: 0, no: 3, fate: :defeated }]
+    expect first.ann.send(Server.results.adopted(first.id))[0].adopted == 449.75
   })
 }

@@ -11,8 +11,8 @@ import ./state { State }
 // A vote that has no quorum can't be closed early, so a mistyped year would leave it open for good.
 const longest_wait_days = 90
 
-// This fixes the lines and the amendments for good, so it's refused if the treasurer's screen is
-// out of date.
+// This fixes the lines and the amendments for good, so it's refused if the treasurer saw other
+// totals, or another number of amendments.
 export mutation open(
   user: User,
   edit db: State,

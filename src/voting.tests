@@ -57,7 +57,7 @@ test "once voting opens, no amendment or line can change" {
       tess.post_call(Server.lines.add_all(id, [line("Boat", 1, none)])),
       tess.post_call(Server.lines.update(id, youth.id, Edit.of(youth.details, line("Y", 1, none)))),
       tess.post_call(Server.lines.remove(id, Seen.of(youth))),
-      tess.post_call(Server.budgets.delete(id, Seen.of(access.Phase.voting))),
+      tess.post_call(Server.budgets.delete(Seen.of(church.overview(tess)))),
       tess.post_call(Server.budgets.publish(id)),
       tess.post_call(church.opening()),
     ]
@@ -103,5 +103,23 @@ test "a deadline that has passed can't be moved" {
     wait(2h)
     expect church.tess.send(Server.voting.extend(church.id, Clock.now() + 48h)) fails e
       and e.message == "Voting has closed."
+  })
+}
+
+test "a member who is still writing when voting opens is told, and keeps their words"
+    with test_tabs {
+  play(() => {
+    church = with_amendments()
+    tab = church.ann.open_tab(church.at("amendments"))
+    tab.click("Change amendment 1")
+    tab.type("Why?", "Second thoughts.")
+    church.tess.send(church.opening())
+    wait(10s)
+    tab.click("Save")
+    expect tab.has_text(
+      css("dialog"),
+      "Voting has opened, so the draft and its amendments can't change.",
+    )
+    expect tab.value("Why?") == "Second thoughts."
   })
 }

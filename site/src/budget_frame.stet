@@ -77,13 +77,13 @@ pub view Progress(phase: Phase) {
 }
 
 view BudgetMenu(overview: Overview) {
-  live decision = calls.deciding_on(overview.phase)
+  live decision = calls.deciding_on(overview)
   var is_describing = false
 
   fn delete() {
     question = "Delete {overview.heading.title} and all its lines?"
     if await dialog.confirm(question, accept: "Delete", is_destructive: true) {
-      await Server.budgets.delete(overview.id, @decision.seen)
+      await Server.budgets.delete(@decision.seen)
       router.push("/")
     }
   }
@@ -91,7 +91,7 @@ view BudgetMenu(overview: Overview) {
   <menus.Menu class="ghost icon" aria-label="Budget options">
     view label() { <Icon name={icons.ellipsis}/> }
     <menus.MenuItem on.click={@is_describing = true}>"Edit title and introduction"</menus.MenuItem>
-    if overview.allowed.has(:delete) {
+    if overview.allowed.has(:delete) and overview.amendment_count == 0 {
       <menus.MenuItem on.click={await delete()}>"Delete this budget"</menus.MenuItem>
     }
   </menus.Menu>

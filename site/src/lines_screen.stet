@@ -2,8 +2,8 @@
 import icons { Icon }
 import ../../share/money { dollars }
 import ../../src/budgets { Overview }
-import ./budget_frame { BudgetFrame }
 import ../../src/lines
+import ./budget_frame { BudgetFrame }
 import ./layout { Shell }
 import ./line_form { EditLineDialog, NewLineDialog }
 import ./lines_table { LinesTable }
