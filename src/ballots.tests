@@ -131,6 +131,10 @@ test "a member is led to the amendment that they missed, casts, and changes thei
     tab.click("Cast my changes")
     expect church.ann.send(Server.ballots.mine(church.id)) == answers("YYYN")
     expect church.ann.open_tab("/").is_visible("See your ballot")
+
+    // The marks that were cast here mustn't hide a later ballot from another device.
+    church.vote(church.ann, "NNNN")
+    expect becomes_true(15s, () => tab.is_checked("No to amendment 2"))
   })
 }
 

@@ -16,6 +16,7 @@ test "a member reads each line, what can be moved from it, and the totals" {
     expect tab.texts(css("small.restricted"))
       == ["$400 restricted: Organ", "$2,000.50 restricted: Roof appeal"]
     expect tab.attribute(css("tbody tr:has(td):nth-of-type(1) .locked"), "style") == "width: 19.9%;"
+    expect tab.attribute(css("tbody tr:has(td):nth-of-type(1) .free"), "style") == "width: 29.9%;"
     expect not tab.is_visible("Add a line") and not tab.is_visible("Edit Music")
     expect church.ann.open_tab("/").is_visible("$3,500.50 in 3 lines")
   })

@@ -40,7 +40,7 @@ test "the results show each amendment's votes and fate, in order of support" wit
   })
 }
 
-test "a reason says so if a tie in support decided it" {
+test "a reason says so if a tie in support decided it" with test_tabs {
   play(() => {
     church = congregation.with_published_draft()
     _ = church.propose(church.ann, "Music", "Roof", 1)
@@ -50,6 +50,7 @@ test "a reason says so if a tie in support decided it" {
     church.tess.send(church.opening())
     for voter in [church.ann, church.bo, church.cy] { church.vote(voter, "YYYY") }
     wait(2h)
+    expect church.cy.open_tab(church.at("results")).texts(css(".stats dd")) == ["2", "2", "0"]
     expect church.cy.send(Server.results.decisions(church.id))[3].fate == :left_out(
       "When its turn came, Youth had nothing left to give, which is $30 short. Amendment 2 tied but was proposed earlier, and took $500."
     )
