@@ -110,6 +110,6 @@ export mutation delete(user: User, edit db: State, edit tx: Tx, seen: Seen<Overv
     fail calls.invalid("Members have proposed amendments to this budget, so it can't be deleted.")
   }
 
-  for key in db.lines.all().under(id).keys() { db.lines.remove(key) }
+  for line_id in db.lines_of(id).keys() { db.lines.remove((id, line_id)) }
   db.budgets.remove(id)
 }
