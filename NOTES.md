@@ -5,9 +5,10 @@ The brief is silent on these. Each says what the app does today.
 
 - **Does a skipped amendment get a second turn** if a later one refills its line? No. Each has one turn, in order of support.
 - **What passes?** More yes than no. A tie fails.
-- **Which of two amendments with equal support goes first?** The one that was proposed first.
+- **Which of two amendments with equal support goes first?** The one that was proposed first, even if its proposer has changed it since.
 - **Is there a quorum?** Yes. The treasurer sets it when voting opens, and it's at least 3, because the totals of one or two ballots would show how people voted. If it isn't reached, nothing is counted and the draft stands.
 - **Can part of a line be restricted?** Yes. The rest of that line can be moved, and money that's moved into it isn't restricted.
+- **Is the amended budget put to a final vote?** No. It stands as settled.
 - **Who is a member?** Whoever a treasurer has admitted or invited. Someone who is admitted during a vote may vote in it, and a ballot still counts if its voter is disabled afterward.
 
 ## Rules that always hold
@@ -15,8 +16,8 @@ The brief is silent on these. Each says what the app does today.
 ### Who may see and do what
 - **A visitor** sees only the forms to sign in and to join.
 - **Someone who has joined** sees no budget until a treasurer admits them.
-- **A member** reads every published budget, proposes amendments, changes or withdraws their own, and casts one ballot on each budget.
-- **A treasurer** is a member who also writes the draft, publishes it, opens and closes voting, and admits people. Only treasurers see a draft before it's published. They can't touch another member's amendment.
+- **A member** reads every published budget, proposes amendments, changes or withdraws their own, remarks on any, and casts one ballot on each budget.
+- **A treasurer** is a member who also writes the draft, publishes it, opens and closes voting, and admits people. Only treasurers see a draft before it's published. They can't touch another member's amendment or remark.
 - **An admin** is a treasurer who also gives out roles.
 
 ### Ballots
@@ -34,3 +35,17 @@ The brief is silent on these. Each says what the app does today.
 - Money given for a restricted purpose never moves elsewhere, and no line goes below zero.
 - The budget's total stays the same to the cent.
 - Every passing amendment that is left out has a stated reason, and the reason is true.
+
+## Other rules that a user would notice
+- Amounts are in US dollars, and a line has at most $1,000,000,000. A budget has up to 500 lines, no two with the same name, and needs two to be published.
+- A treasurer can correct the draft until voting opens, but can't remove a line that an amendment names. If a correction leaves too little for an amendment, it stays on the ballot with a warning.
+- A budget can be deleted until someone proposes an amendment to it. One with no amendments can be closed without a vote.
+- An amendment needs a reason, and can't ask for more than its line can give in the draft. Two can't propose the same sum between the same lines, since it would move twice.
+- A member has up to 10 amendments to a budget at a time. A withdrawn amendment's number isn't used again.
+- A member has one remark on each amendment, under their name, and can post it or take it back until voting ends.
+- Voting closes by itself at its deadline, which is at most 90 days away. Until then, a treasurer can put it off, but can't bring it forward or change the quorum. The quorum can't be more than the number of members.
+- A treasurer can close early once there's a quorum, and the result says who did.
+- A member can change their ballot until voting ends, and read it afterward. Marks that haven't been cast are lost on a reload, since they aren't stored on the device.
+- Members are mailed when a budget is published, when voting opens and when it closes.
+- Pasted lines are added all together or not at all, and a row called "Total" or "Subtotal" is refused.
+- An admitted member can change their own name.
