@@ -15,6 +15,7 @@ test "a treasurer opens the vote, and then allows more time" with test_tabs {
     tab = church.tess.open_tab(church.at())
     tab.click("Open voting")
     expect tab.has_text(css("dialog"), "The ballot will have 4 amendments.")
+    expect tab.value("Voting closes") == "2027-03-08T21:00"
     tab.type("Voting closes", "2027-02-28T12:00")
     tab.click("Open the vote")
     expect tab.is_visible("That time has already passed.")

@@ -27,7 +27,9 @@ view LinesScreen(id: Text) at "/budgets/{id}" in Shell {
         <button class="ghost" on.click={@is_pasting = true}>
           <Icon name={icons.clipboard_paste}/>"Paste lines"
         </button>
-        <button on.click={@is_adding = true}><Icon name={icons.plus}/>"Add a line"</button>
+        <button class.primary={@draft_lines.size < 2} on.click={@is_adding = true}>
+          <Icon name={icons.plus}/>"Add a line"
+        </button>
       }
     </LinesTable>
   </BudgetFrame>

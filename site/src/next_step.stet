@@ -30,7 +30,9 @@ view Drafting(overview: Overview) {
   }
 
   <p><b>"Only treasurers can see this draft."</b> " Enter its lines, and then publish it."</p>
-  <button class="primary" on.click={await publish()}>"Publish the draft"</button>
+  <button class.primary={overview.line_count >= 2} on.click={await publish()}>
+    "Publish the draft"
+  </button>
 }
 
 view Proposing(overview: Overview) {

@@ -8,6 +8,7 @@ import ./layout { Field }
 
 pub view OpenVotingDialog(overview: Overview, on.close) {
   live decision = calls.deciding_on(overview)
+  var suggestion = a_week_on(Clock.now())
 
   <dialog.Dialog aria-label="Opening the vote" on.close={on.close()}>
     <form
@@ -20,7 +21,13 @@ pub view OpenVotingDialog(overview: Overview, on.close) {
       <p>
         "The ballot will have {overview.amendment_count.with_noun("amendment", "amendments")}. Members will be emailed, and from then on nobody can change the amendments or the lines."
       </p>
-      <Field label="Voting closes" name="closes_at" type="datetime-local" required/>
+      <Field
+        label="Voting closes"
+        name="closes_at"
+        type="datetime-local"
+        value={@suggestion}
+        required
+      />
       <Field label="Quorum" name="quorum" inputmode="numeric" value="3" required/>
       <p class="muted">
         "With fewer ballots than the quorum, nothing is counted and the draft stands. It's at least 3, so that the totals don't show how one person voted."
@@ -31,6 +38,12 @@ pub view OpenVotingDialog(overview: Overview, on.close) {
       </footer>
     </form>
   </dialog.Dialog>
+}
+
+// Nine in the evening a week from now, as a datetime-local field has it.
+fn a_week_on(now: Moment) -> Text {
+  day = locale.local_date(now + 168h) else return ""
+  "{day}T21:00"
 }
 
 pub view ExtendDialog(budget_id: Text, closes_at: Moment, on.close) {

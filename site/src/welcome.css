@@ -11,3 +11,9 @@
 
 .emblem { width: 3.5rem; height: 3.5rem; stroke-width: 1.25; color: var(--primary-text) }
 h1 { font-size: clamp(2rem, 5vw, 3rem); line-height: 1.1 }
+/* On a phone, the form comes before the explanation. */
+@media (width < 46rem) {
+  .welcome { grid-template-columns: minmax(0, 1fr); align-content: start; gap: 1.25rem }
+  .welcome > :first-child { display: contents }
+  .welcome :global(ol) { order: 1 }
+}
