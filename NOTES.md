@@ -27,7 +27,8 @@ The brief is silent on these. Each says what the app does today.
 - No ballot is cast or changed before voting opens, or after it ends.
 
 ### Amendments and the draft
-- Once voting opens, no amendment and no line is added, changed or removed.
+- Once voting opens, no amendment and no line is added, changed or removed, and the budget's title and introduction stay as they are. Opening the vote changes none of them either.
+- Once voting ends, no remark is added, changed or taken back.
 - A budget only goes forward: draft, amendments, voting, closed. A closed budget never changes.
 
 ### The result

@@ -51,17 +51,35 @@ pub fn Change.budgets_go_forward(self) -> Bool {
 }
 
 pub fn Change.leaves_the_question_alone(self) -> Bool {
-  lines =
-    @after.lines.all_changes(@before.lines, (key, _, _) => not has_voting_begun(@before, key.0))
-  amendments = @after.amendments.all_changes(@before.amendments, (key, _, _) => {
-    not has_voting_begun(@before, key.0)
-  })
+  lines = @after.lines.all_changes(@before.lines, (key, _, _) => @precedes_the_vote(key.0))
+  amendments =
+    @after.amendments.all_changes(@before.amendments, (key, _, _) => @precedes_the_vote(key.0))
 
   lines and amendments
 }
 
+pub fn Change.leaves_the_heading_alone(self) -> Bool {
+  @after.budgets.all_changes(@before.budgets, (id, old_row, new_row) => {
+    @precedes_the_vote(id)
+      or (old_row?.title == new_row?.title and old_row?.introduction == new_row?.introduction)
+  })
+}
+
+// The change that opens voting doesn't precede it, so that can't slip in an edit.
+fn Change.precedes_the_vote(self, budget_id: Str) -> Bool {
+  not has_voting_begun(@before, budget_id) and not has_voting_begun(@after, budget_id)
+}
+
 pub fn Change.ballots_are_in_time(self) -> Bool {
-  @after.ballots.all_changes(@before.ballots, (key, _, _) => is_voting_open(@before, key.0, @now))
+  @after.ballots.all_changes(@before.ballots, (key, _, _) => {
+    is_voting_open(@before, key.0, @now) and is_voting_open(@after, key.0, @now)
+  })
+}
+
+pub fn Change.remarks_are_in_time(self) -> Bool {
+  @after.remarks.all_changes(@before.remarks, (key, _, _) => {
+    is_debate_open(@before, key.0, @now) and is_debate_open(@after, key.0, @now)
+  })
 }
 
 // A budget is none before it's started, and after it's deleted.
@@ -91,4 +109,8 @@ fn has_voting_begun(db: State, budget_id: Str) -> Bool {
 
 fn is_voting_open(db: State, budget_id: Str, now: Moment) -> Bool {
   db.budgets.get(budget_id)?.stage is some(:voting(poll)) and now < poll.closes_at
+}
+
+fn is_debate_open(db: State, budget_id: Str, now: Moment) -> Bool {
+  db.budgets.get(budget_id)?.stage is some(:proposing) or is_voting_open(db, budget_id, now)
 }

@@ -114,11 +114,20 @@ pub State is saved_state.Stored {
     )
     proved require is_fixed
 
+    keeps_heading = tx.keeps_rule(
+      "no title or introduction changes once voting opens",
+      change.leaves_the_heading_alone(),
+    )
+    proved require keeps_heading
+
     in_time = tx.keeps_rule(
       "a ballot is only cast or changed while voting is open",
       change.ballots_are_in_time(),
     )
     proved require in_time
+
+    in_debate = tx.keeps_rule("no remark changes once voting ends", change.remarks_are_in_time())
+    proved require in_debate
 
     // This one is written here because it has to look inside the ballots (main.stet).
     is_complete = ballots.all_changes(before.ballots, (key, _, new_row) => {

@@ -1,14 +1,14 @@
 // These tests break each rule in `State.rules` on purpose. The mutations never do, so nothing else
 // would notice if a rule were weakened or removed.
 import ../share/money { Amount, Sum, Usd }
-import ./rows { Answer, Closing, Ending, Poll, Restriction, Stage }
+import ./rows { Answer, Closing, Ending, Poll, Prose, RemarkText, Restriction, Stage, Title }
 import ./settlement { Decision, Motion, Settlement }
 
 const start = Moment.epoch()
 const poll = Poll { closes_at: start + 1h, quorum: 3 }
 
-// The budget "b" has two lines, and Ann proposes moving $60 from one to the other. If voting is
-// open, three members have said yes.
+// The budget "b" has two lines, and Ann proposes moving $60 from one to the other, which Cy has
+// remarked on. If voting is open, three members have said yes.
 fn sample_state(stage: Stage) -> State {
   var db = State {}
   db.budgets.insert("b", Budget { title: "2027", introduction: "", stage })
@@ -16,6 +16,7 @@ fn sample_state(stage: Stage) -> State {
   db.lines.insert(("b", "music"), Line { ..plain_line(100), restriction: organ })
   db.lines.insert(("b", "youth"), plain_line(50))
   db.amendments.insert(("b", 1), amendment_by("ann"))
+  db.remarks.insert(("b", 1, "cy"), remark_saying("Hear, hear."))
   if stage is :voting(_) {
     for i in 0..3 { put_ballot(edit db, "v{i}", "v{i}") }
   }
@@ -29,6 +30,25 @@ fn amendment_by(proposer_id: Str) -> Amendment {
   Amendment { proposer_id, from_id: "music", to_id: "youth", sum: 60, reason: "Camp" }
 }
 
+fn remark_saying(text: RemarkText) -> Remark {
+  Remark { text, at: start, about: amendment_by("ann").move() }
+}
+
+// The name of the first rule that refuses an edit to the sample, or none if it's allowed.
+fn broken_rule(
+  user_id: Str,
+  role: Role,
+  stage: Stage = :proposing,
+  now: Moment = start,
+  make_edit: fn(edit State),
+) -> Text? {
+  before = sample_state(stage)
+  var after = copy before, tx = saved_state.fake_tx(user_id, now, role.rank())
+  make_edit(edit after)
+  saved_state.run_rules(before, after, edit tx)
+  tx.broken_rule.map(rule => Text(rule.text()))
+}
+
 fn is_allowed(
   user_id: Str,
   role: Role,
@@ -36,11 +56,7 @@ fn is_allowed(
   now: Moment = start,
   make_edit: fn(edit State),
 ) -> Bool {
-  before = sample_state(stage)
-  var after = copy before, tx = saved_state.fake_tx(user_id, now, role.rank())
-  make_edit(edit after)
-  saved_state.run_rules(before, after, edit tx)
-  tx.broken_rule is none
+  broken_rule(user_id, role, stage, now, make_edit) is none
 }
 
 test "only a treasurer can set someone else's name" {
@@ -66,7 +82,7 @@ test "a member changes only their own amendments" {
 }
 
 test "a member changes only their own remarks" {
-  remark = Remark { text: "Hear, hear.", at: start, about: amendment_by("ann").move() }
+  remark = remark_saying("Hear, hear.")
   expect is_allowed("bo", :member, db => db.remarks.put(("b", 1, "bo"), remark))
   expect not is_allowed("bo", :waiting, db => db.remarks.put(("b", 1, "bo"), remark))
   expect not is_allowed("bo", :admin, db => db.remarks.put(("b", 1, "ann"), remark))
@@ -110,6 +126,56 @@ test "no line or amendment changes once voting opens" {
     == is_early
 }
 
+test "the change that opens voting can't also change a line or an amendment" {
+  is_line = each(true, false)
+  broken = broken_rule("ann", :admin, db => {
+    set_stage(edit db, :voting(poll))
+    if is_line {
+      db.lines.put(("b", "youth"), plain_line(7))
+    } else {
+      db.amendments.put(("b", 1), Amendment { ..amendment_by("ann"), sum: 61 })
+    }
+  })
+
+  expect broken == "no line or amendment changes once voting opens"
+}
+
+test "no title or introduction changes as voting opens, during it or as it closes" {
+  (title, introduction): (Title, Prose) = each(("2028", ""), ("2027", "Giving is up."))
+  revised = Budget { title, introduction, stage: :proposing }
+  expect is_allowed("tess", :treasurer, db => db.budgets.put("b", revised))
+
+  voting = Stage.voting(poll)
+  for (from, to) in [(Stage.proposing, voting), (voting, voting), (voting, closed_with(40, 110))] {
+    expect broken_rule("tess", :treasurer, from, db => db.budgets.put("b", Budget {
+      ..revised,
+      stage: to,
+    })) == "no title or introduction changes once voting opens"
+  }
+}
+
+// Cy rewords a remark, or with none, takes it back.
+fn set_remark(edit db: State, remark: Remark?) {
+  key = ("b", 1, "cy")
+  if remark is some(reworded) { db.remarks.put(key, reworded) } else { db.remarks.remove(key) }
+}
+
+test "no remark changes once voting ends" {
+  remark: Remark? = each(none, remark_saying("On second thoughts, no."))
+  (voting, closed, too_late) =
+    (Stage.voting(poll), closed_with(40, 110), "no remark changes once voting ends")
+  expect is_allowed("cy", :member, each(Stage.proposing, voting), db => set_remark(edit db, remark))
+  expect broken_rule("cy", :member, voting, start + 1h, db => set_remark(edit db, remark))
+    == too_late
+  expect broken_rule("cy", :member, closed, db => set_remark(edit db, remark)) == too_late
+  while_closing = broken_rule("cy", :treasurer, voting, db => {
+    set_remark(edit db, remark)
+    set_stage(edit db, closed)
+  })
+
+  expect while_closing == too_late
+}
+
 // Saves a ballot under the key of `voter`, with a yes for each of `numbers`.
 fn put_ballot(edit db: State, voter: Str, owner: Str, numbers: [Int] = [1]) {
   answers = numbers.map(number => Answer { number, is_yes: true })
@@ -134,6 +200,15 @@ test "a ballot is only cast or changed while voting is open" {
     start + 1h,
     db => put_ballot(edit db, "bo", "bo"),
   )
+}
+
+test "the change that closes voting can't also cast a ballot" {
+  broken = broken_rule("tess", :treasurer, :voting(poll), db => {
+    put_ballot(edit db, "tess", "tess")
+    set_stage(edit db, closed_with(40, 110, [decision(60, 4)]))
+  })
+
+  expect broken == "a ballot is only cast or changed while voting is open"
 }
 
 test "a ballot answers every amendment" {

@@ -44,13 +44,18 @@ test "a treasurer opens the vote, and then allows more time" with test_tabs {
   })
 }
 
-test "once voting opens, no amendment or line can change" {
+test "once voting opens, no amendment, line or title can change" {
   play(() => {
     church = with_open_vote()
     (tess, ann, id, youth) = (church.tess, church.ann, church.id, church.line("Youth"))
     proposal = ann.send(Server.amendments.list(id))[0].proposal
     change = Edit.of(proposal, church.proposal("Music", "Youth", 1))
+    heading = church.overview(tess).heading
     replies = [
+      tess.post_call(Server.budgets.describe(id, Edit.of(heading, budgets.Heading {
+        ..heading,
+        title: "2028",
+      }))),
       ann.post_call(Server.amendments.propose(id, church.proposal("Music", "Youth", 1))),
       ann.post_call(Server.amendments.update(id, 1, change)),
       ann.post_call(Server.amendments.withdraw(id, Seen.of(Numbered { number: 1, proposal }))),
