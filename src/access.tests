@@ -1,7 +1,7 @@
 import calls { Edit, Seen }
 import server/access_test { Customer }
 import server/request_search
-import server/scenarios { anonymous }
+import server/scenarios { TestClient, anonymous }
 import server/two_worlds
 import ./account { joined, signed_in }
 import ./amendments { Numbered }
@@ -12,6 +12,7 @@ import ./lines
 import ./main { play }
 import ./people { invited }
 import ./remarks
+import ./voting
 
 // This fails if a user can see or change what's another's, or use what's only for staff. It finds
 // each export by itself, so a new one is covered too. What the whole congregation shares is listed
@@ -71,6 +72,8 @@ fn set_up_users(name: Str) -> Customer {
   ((clerk, _), (leaver, leaver_id)) =
     (invited("clerk-{name}", :treasurer), invited("left-{name}", :treasurer))
   newcomer = joined("new-{name}")
+  admin.send(Server.people.withdraw(invite(admin, "gone-{name}")))
+  admin.send(Server.people.set_role(invite(admin, "guest-{name}"), :treasurer))
   church = Church { tess: admin, ann: user, bo: clerk, cy: leaver, id: draft_by(admin) }
   amend_and_vote(church)
   admin.send(Server.closing.close_early(church.id))
@@ -102,6 +105,12 @@ fn set_up_users(name: Str) -> Customer {
   }
 }
 
+// Returns the id of someone who never accepts.
+fn invite(admin: TestClient, name: Str) -> Text {
+  admin.send(Server.people.invite(name, "{name}@example.com", :member))
+  people.id_of(admin, name)
+}
+
 // The tests copy the requests below, since they couldn't make them up.
 
 fn revise_and_delete(church: Church) {
@@ -131,5 +140,6 @@ fn amend_and_vote(church: Church) {
   ann.send(Server.remarks.take_back(id, 1, Seen.of("Hear, hear.")))
   ann.send(Server.remarks.add(id, 1, "Well said."))
   tess.send(church.opening())
+  tess.send(Server.voting.extend(id, Clock.now() + 2h))
   for voter in [ann, church.bo, church.cy] { church.vote(voter, "Y") }
 }

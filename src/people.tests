@@ -1,4 +1,5 @@
 import calls { Edit }
+import tasks
 import test_tabs { css, open_tab }
 import server/scenarios { TestClient, anonymous, becomes_true, checkpoint }
 import ./account { joined, mailed_code, signed_in }
@@ -16,7 +17,7 @@ pub fn invited(name: Str, role: Role = :member) -> (TestClient, Text) {
   (signed_in(name), id_of(admin, name))
 }
 
-fn id_of(staff: TestClient, name: Str) -> Text {
+pub fn id_of(staff: TestClient, name: Str) -> Text {
   everyone = staff.send(Server.people.list())
   copy (everyone.first_where(it => it.email == "{name}@example.com") else panic("not listed")).id
 }
@@ -87,6 +88,61 @@ test "a late press of Admit doesn't demote someone" with scenarios {
     ((tess, tess_id), admin) = (invited("tess", :treasurer), signed_in("admin"))
     admin.send(Server.people.admit(tess_id))
     expect tess.send(Server.account.is_staff())
+  })
+}
+
+test "a treasurer withdraws an invitation, which ends its link and frees its address"
+    with scenarios, test_tabs {
+  play(() => {
+    (tess, since) = (invited("tess", :treasurer).0, checkpoint())
+    tess.send(Server.people.invite("Ann", "ann@example.com", :member))
+    code = mailed_code("ann", since)
+    office = tess.open_tab("/people")
+    expect office.is_visible("3 members can vote.")
+    office.click("Change ann@example.com")
+    office.click("Withdraw invitation")
+    expect office.is_visible("2 members can vote.")
+    expect tess.send(Server.people.list()).map(person => person.name).sorted() == ["Admin", "tess"]
+    expect anonymous().send(Server.reset.set_password(code, "a-password")) fails _
+
+    // The vote that came with the invitation has gone with it.
+    expect joined("ann").send(Server.budgets.list()) fails e and e.code == "waiting"
+  })
+}
+
+test "only someone who outranks an invitation withdraws it, and only until it's accepted"
+    with scenarios {
+  play(() => {
+    (admin, tess, (ann, ann_id)) =
+      (signed_in("admin"), invited("tess", :treasurer).0, invited("ann"))
+    admin.send(Server.people.invite("Bo", "bo@example.com", :treasurer))
+    withdrawing = Server.people.withdraw(id_of(admin, "bo"))
+    for other in [ann, tess] {
+      expect other.send(withdrawing) fails e and e.kind is :forbidden
+    }
+
+    admin.send(withdrawing)
+
+    expect tess.send(Server.people.withdraw(ann_id)) fails e and e.code == "in_use"
+    expect ann.send(Server.account.my_name()) == "ann"
+  })
+}
+
+test "an invitation that's accepted and withdrawn at once is one or the other" with scenarios {
+  play(() => {
+    (admin, since) = (signed_in("admin"), checkpoint())
+    admin.send(Server.people.invite("Ann", "ann@example.com", :member))
+    accepting = Server.reset.set_password(mailed_code("ann", since), "a-password")
+    withdrawing = Server.people.withdraw(id_of(admin, "ann"))
+    simulate(only: [], () => {
+      replies = tasks.map_index(2, i => {
+        if i == 0 { anonymous().post_call(accepting) } else { admin.post_call(withdrawing) }
+      })
+
+      expect replies.count(reply => reply.status() == 200) == 1
+      is_listed = admin.send(Server.people.list()).any(person => person.name == "Ann")
+      expect is_listed == (replies[0].status() == 200)
+    })
   })
 }
 
