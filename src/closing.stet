@@ -1,9 +1,11 @@
 // Ending the vote, at its deadline or by the treasurer's hand, and saving the result.
 import calls
 import server/backend { Tx }
+import server/private_rows { Private }
 import ./access
 import ./announcements
-import ./rows { Budget, Closing, Ending, Poll }
+import ./audit
+import ./rows { Amendment, Ballot, Budget, Closing, Ending, Line, Poll }
 import ./settlement { Fund, Motion, Settlement }
 import ./state { State }
 
@@ -47,14 +49,20 @@ fn close(edit db: State, edit tx: Tx, id: Str, budget: Budget, closing: Closing)
 fn ending_of(db: State, id: Str, poll: Poll) -> Ending {
   // Too few ballots are never counted, since their totals would give them away.
   claim (result is :counted(_)) == (db.ballots.count_under(id) >= poll.quorum)
+  claim audit.is_sound(db, id, result)
 
   if db.ballots.count_under(id) < poll.quorum { return :no_quorum(poll.quorum) }
-  :counted(count(db, id))
+  :counted(count(db.lines_of(id), db.amendments_to(id), db.ballots_on(id)))
 }
 
-fn count(db: State, id: Str) -> Settlement {
-  ballots = db.ballots.all().under(id).values()
-  motions = db.amendments_to(id).map((number, amendment) => Motion {
+fn count(
+  lines: Map<Text, Line>,
+  amendments: Map<Int, Amendment>,
+  ballots: [Private<Ballot>],
+) -> Settlement {
+  claim audit.is_settlement_of(lines, amendments, ballots, result)
+
+  motions = amendments.map((number, amendment) => Motion {
     number,
     from_id: amendment.from_id,
     to_id: amendment.to_id,
@@ -63,10 +71,37 @@ fn count(db: State, id: Str) -> Settlement {
     no: access.tally(ballots, number, is_yes: false),
   })
 
-  var funds = Map<Text, Fund>()
-  for line_id, line in db.lines_of(id) {
-    funds[line_id] = Fund { amount: line.amount, restricted: line.restricted() }
+  funds = funds_of(lines)
+  settled = settlement.settle(funds, motions)
+  prove every motion in motions { audit.has_right_totals(ballots, motion) }
+  prove every decision in settled.decisions { motions.has(decision.motion) }
+  prove every decision in settled.decisions { audit.has_right_totals(ballots, decision.motion) }
+  settled
+}
+
+fn funds_of(lines: Map<Text, Line>) -> Map<Text, Fund> {
+  claim result.values().sum(fund => fund.amount) == lines.values().sum(line => line.amount)
+  claim every id, line in lines {
+    result.get(id) is some(fund)
+      and fund.amount == line.amount
+      and fund.restricted == line.restricted()
   }
 
-  settlement.settle(funds, motions)
+  claim every id, _ in result { lines.has(id) }
+
+  var funds = Map<Text, Fund>()
+  for id, line in lines {
+    invariant every done, fund in funds {
+      not _rest.has(done)
+        and lines.get(done) is some(source)
+        and fund.amount == source.amount
+        and fund.restricted == source.restricted()
+    }
+
+    invariant every other, _ in lines { _rest.has(other) or funds.has(other) }
+
+    funds[id] = Fund { amount: line.amount, restricted: line.restricted() }
+  }
+
+  funds
 }

@@ -19,7 +19,13 @@ import ./routes
 import ./state { database }
 
 // Nothing else can look inside a saved ballot, and only the closing can add them up.
-claim never uses private_rows.read_as except [access.own_ballot, access.tally, state.State.rules]
+claim never uses private_rows.read_as except [
+  access.own_ballot,
+  access.tally,
+  state.State.rules,
+  state.State.invariants,
+]
+
 claim never uses access.tally except [closing.at_deadline, closing.close_early]
 
 fn main() {

@@ -87,7 +87,7 @@ spec fn may_go_before(a: Motion, b: Motion) -> Bool {
 }
 
 // How much a line has gained by these decisions, which is negative if it has lost.
-spec fn gain(decisions: [Decision], id: Text) -> Usd {
+pub spec fn gain(decisions: [Decision], id: Text) -> Usd {
   decisions.sum(decision => gain_by(decision, id))
 }
 

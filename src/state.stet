@@ -5,6 +5,7 @@ import server/private_rows { Private }
 import server/saved_state
 import server/store
 import ./invariants
+import ./lookups
 import ./roles { Role }
 import ./rows { Amendment, Ballot, Budget, Line, Remark, UserName }
 import ./rules
@@ -40,14 +41,15 @@ pub BudgetIndexes is store.Indexes<Text, Budget> {
 }
 
 // A budget's lines by id, in the order that they were entered.
-pub fn State.lines_of(self, budget_id: Str) -> Map<Text, Line> {
-  Map.of(@lines.all().under(budget_id).to_list(), ((key, line)) => (key.1, line))
-}
+pub fn State.lines_of(self, budget_id: Str) -> Map<Text, Line> { lookups.lines(@lines, budget_id) }
 
 // A budget's amendments by number, in order, without those that were withdrawn.
 pub fn State.amendments_to(self, budget_id: Str) -> Map<Int, Amendment> {
-  all = Map.of(@amendments.all().under(budget_id).to_list(), ((key, row)) => (key.1, row))
-  all.filter((_, amendment) => not amendment.is_withdrawn)
+  lookups.standing_amendments(@amendments, budget_id)
+}
+
+pub fn State.ballots_on(self, budget_id: Str) -> List<Private<Ballot>> {
+  lookups.ballots(@ballots, budget_id)
 }
 
 // The number of an amendment that moves money to or from a line, if there is one.
@@ -145,9 +147,16 @@ pub State is saved_state.Stored {
       "an amendment's lines are in its budget",
       invariants.lines_exist(before, after),
     )
-    checks.guard_rule(
-      "a result keeps the total and the restrictions, and omits nothing",
+
+    is_sound = checks.keeps_rule(
+      "a result follows from its budget's lines, amendments and ballots",
       invariants.results_are_sound(before, after),
+    )
+    proved require is_sound
+
+    checks.guard_rule(
+      "a count has three ballots or more, and omits none",
+      invariants.counts_are_whole(before, after),
     )
   }
 }

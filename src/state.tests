@@ -243,6 +243,16 @@ test "only a treasurer closes a vote before its deadline, and it stays closed" {
   expect not can_move(voting, closed_by(:no_quorum(4)))
 }
 
+test "a count has three ballots or more, and omits none" {
+  (is_short, start_of_store) = (each(true, false), State {})
+  var db = sample_state(closed_with(40, 110, [decision(60, 2)]))
+  for voter in ["ann", "bo"] { put_ballot(edit db, voter, voter) }
+  if not is_short { put_ballot(edit db, "cy", "cy", numbers: []) }
+  expect invariants.results_are_sound(start_of_store, db)
+  expect not invariants.counts_are_whole(start_of_store, db)
+}
+
+// audit.tests has more ways to be wrong.
 test "a result keeps the total and the restrictions, and omits nothing" {
   wrong = each(
     closed_with(40, 110.01),

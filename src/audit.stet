@@ -1,0 +1,118 @@
+// What makes a closed budget's result the right one. The closing calls none of this, and this calls
+// none of its counting or settling, so that a slip in one isn't repeated in the other.
+import server/private_rows { Private }
+import ./rows { Amendment, Answer, Ballot, Ending, Line }
+import ./settlement { Decision, Motion, Settlement }
+import ./state { State }
+
+pub fn is_sound(db: State, budget_id: Str, ending: Ending) -> Bool {
+  match ending {
+    :no_amendments => db.amendments_to(budget_id).is_empty()
+    :no_quorum(quorum) => db.ballots.count_under(budget_id) < quorum
+    :counted(settled) => is_settlement_of(
+      db.lines_of(budget_id),
+      db.amendments_to(budget_id),
+      db.ballots_on(budget_id),
+      settled,
+    )
+  }
+}
+
+pub fn is_settlement_of(
+  lines: Map<Text, Line>,
+  amendments: Map<Int, Amendment>,
+  ballots: [Private<Ballot>],
+  settled: Settlement,
+) -> Bool {
+  decides_everything(amendments, settled.decisions)
+    and counts_the_ballots(ballots, settled.decisions)
+    and goes_by_support(settled.decisions)
+    and has_fair_verdicts(lines, settled.decisions)
+    and follows_the_decisions(lines, settled)
+    and keeps_the_money(lines, settled)
+}
+
+// Each amendment has one decision, which is about its own move, and there are no others.
+fn decides_everything(amendments: Map<Int, Amendment>, decisions: [Decision]) -> Bool {
+  decisions.size == amendments.size and amendments.all((number, amendment) => {
+    decisions.any(decision => is_about(decision.motion, number, amendment))
+  })
+}
+
+fn is_about(motion: Motion, number: Int, amendment: Amendment) -> Bool {
+  motion.number == number
+    and motion.from_id == amendment.from_id
+    and motion.to_id == amendment.to_id
+    and motion.sum == amendment.sum
+}
+
+fn counts_the_ballots(ballots: [Private<Ballot>], decisions: [Decision]) -> Bool {
+  decisions.all(decision => has_right_totals(ballots, decision.motion))
+}
+
+pub fn has_right_totals(ballots: [Private<Ballot>], motion: Motion) -> Bool {
+  Motion { number, yes, no, .. } = motion
+  yes == ballots.count(stored => says(stored, Answer { number, is_yes: true }))
+    and no == ballots.count(stored => says(stored, Answer { number, is_yes: false }))
+}
+
+fn says(stored: Private<Ballot>, answer: Answer) -> Bool {
+  stored.read(private_rows.read_as(stored.owner)) is some(ballot) and ballot.answers.has(answer)
+}
+
+fn goes_by_support(decisions: [Decision]) -> Bool {
+  every turn in 1..decisions.size {
+    (first, next) = (decisions[turn - 1].motion, decisions[turn].motion)
+    first.yes > next.yes or (first.yes == next.yes and first.number <= next.number)
+  }
+}
+
+fn has_fair_verdicts(lines: Map<Text, Line>, decisions: [Decision]) -> Bool {
+  every turn in 0..decisions.size { is_fair(lines, decisions[..turn], decisions[turn]) }
+}
+
+fn is_fair(lines: Map<Text, Line>, earlier: [Decision], decision: Decision) -> Bool {
+  Decision { motion, verdict } = decision
+  source = lines.get(motion.from_id) else return false
+  held = cents_after(earlier, motion.from_id, source)
+  restricted = i128(source.restriction?.amount.units else 0)
+  (has_passed, can_afford) = (motion.yes > motion.no, restricted + motion.sum.units <= held)
+  match verdict {
+    :defeated => not has_passed
+    :applied => has_passed and can_afford
+    :would_overdraw(available) =>
+      has_passed and not can_afford and restricted + available.units == held
+  }
+}
+
+fn follows_the_decisions(lines: Map<Text, Line>, settled: Settlement) -> Bool {
+  lines.all((id, line) => {
+    settled.amounts.get(id) is some(amount)
+      and amount.units == cents_after(settled.decisions, id, line)
+  })
+}
+
+// The harm that must never be done, whatever the decisions are.
+fn keeps_the_money(lines: Map<Text, Line>, settled: Settlement) -> Bool {
+  settled.amounts.values().sum() == lines.values().sum(line => line.amount)
+    and lines.all((id, line) => {
+      settled.amounts.get(id) is some(amount) and amount >= (line.restriction?.amount else 0)
+    })
+}
+
+// What a line holds after these decisions. It's in cents, and wide enough that no audit overflows.
+fn cents_after(decisions: [Decision], id: Text, line: Line) -> i128 {
+  claim result == (line.amount + settlement.gain(decisions, id)).units
+  claim never panics
+
+  var cents = i128(line.amount.units)
+  for turn, decision in decisions {
+    invariant -(turn + 1) * (1 << 63) <= cents <= (turn + 1) * (1 << 63)
+
+    if decision.verdict is not :applied { continue }
+    if decision.motion.to_id == id { cents += decision.motion.sum.units }
+    if decision.motion.from_id == id { cents -= decision.motion.sum.units }
+  }
+
+  cents
+}
