@@ -110,6 +110,13 @@ export mutation delete(user: User, edit db: State, edit tx: Tx, seen: Seen<Overv
     fail calls.invalid("Members have proposed amendments to this budget, so it can't be deleted.")
   }
 
-  for line_id in db.lines_of(id).keys() { db.lines.remove((id, line_id)) }
+  for line_id in db.lines_of(id).keys() {
+    invariant every key: (Text, Text) {
+      key.0 == id or identical(db.lines.row(key), (old db).lines.row(key))
+    }
+
+    db.lines.remove((id, line_id))
+  }
+
   db.budgets.remove(id)
 }

@@ -32,7 +32,13 @@ export mutation add(edit db: State, edit tx: Tx, budget_id: Text, details: Detai
 // If one of them is refused, none is added.
 export mutation add_all(edit db: State, edit tx: Tx, budget_id: Text, many: List<Details>) {
   _ = access.permit(db, tx, budget_id, :revise)
-  for details in many { save(edit db, budget_id, tx.new_id(), details) }
+  for details in many {
+    invariant every key: (Text, Text) {
+      if (old db).lines.row(key) is not none { db.lines.row(key) is not none }
+    }
+
+    save(edit db, budget_id, tx.new_id(), details)
+  }
 }
 
 export mutation update(

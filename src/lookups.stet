@@ -22,11 +22,14 @@ pub fn standing_amendments(
     saved.row((budget_id, number)) == amendment and not amendment.is_withdrawn
   }
 
+  claim result.size <= saved.count_under(budget_id)
+
   amendments(saved, budget_id).filter((_, amendment) => not amendment.is_withdrawn)
 }
 
 fn amendments(saved: Table<(Text, Int), Amendment>, budget_id: Str) -> Map<Int, Amendment> {
   claim every number: Int { result.get(number) == saved.row((budget_id, number)) }
+  claim result.size <= saved.count_under(budget_id)
 
   Map.of(saved.all().under(budget_id).to_list(), ((key, row)) => (key.1, row))
 }

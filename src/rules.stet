@@ -50,6 +50,30 @@ pub fn Change.budgets_go_forward(self) -> Bool {
   )
 }
 
+// The ballots are counted just if they reach the quorum that was set for this vote.
+pub fn Change.closings_heed_the_quorum(self) -> Bool {
+  @after.budgets.all_changes(@before.budgets, (id, old_row, new_row) => {
+    (some(:voting(poll)), some(:closed(closing))) =
+      (old_row?.stage, new_row?.stage) else return true
+    if @before.ballots.count_under(id) >= poll.quorum {
+      closing.ending is :counted(_)
+    } else {
+      closing.ending is :no_quorum(quorum) and quorum == poll.quorum
+    }
+  })
+}
+
+pub fn Change.closings_say_who_and_when(self) -> Bool {
+  @after.budgets.all_changes(@before.budgets, (_, old_row, new_row) => {
+    some(:closed(closing)) = new_row?.stage else return true
+    if old_row?.stage is some(:voting(poll)) and @now >= poll.closes_at {
+      closing.by is none and closing.at == poll.closes_at
+    } else {
+      closing.by == @user_id and closing.at == @now
+    }
+  })
+}
+
 pub fn Change.leaves_the_question_alone(self) -> Bool {
   lines = @after.lines.all_changes(@before.lines, (key, _, _) => @precedes_the_vote(key.0))
   amendments =

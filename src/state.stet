@@ -54,6 +54,10 @@ pub fn State.ballots_on(self, budget_id: Str) -> List<Private<Ballot>> {
 
 // The number of an amendment that moves money to or from a line, if there is one.
 pub fn State.amendment_naming(self, budget_id: Str, line_id: Str) -> Int? {
+  claim (result is none) == every _, amendment in @amendments_to(budget_id) {
+    amendment.from_id != line_id and amendment.to_id != line_id
+  }
+
   for number, amendment in @amendments_to(budget_id) {
     if amendment.from_id == line_id or amendment.to_id == line_id { return number }
   }
@@ -110,6 +114,18 @@ pub State is saved_state.Stored {
     in_order = tx.keeps_rule("a budget only goes forward", change.budgets_go_forward())
     proved require in_order
 
+    heeds_quorum = tx.keeps_rule(
+      "ballots are counted just if they reach the quorum",
+      change.closings_heed_the_quorum(),
+    )
+    proved require heeds_quorum
+
+    is_signed = tx.keeps_rule(
+      "a result says who closed the budget, and when",
+      change.closings_say_who_and_when(),
+    )
+    proved require is_signed
+
     is_fixed = tx.keeps_rule(
       "no line or amendment changes once voting opens",
       change.leaves_the_question_alone(),
@@ -138,15 +154,17 @@ pub State is saved_state.Stored {
       ballot.answers.map(answer => answer.number) == after.amendments_to(key.0).keys()
     })
 
-    tx.guard_rule("a ballot answers every amendment", is_complete)
+    answers_all = tx.keeps_rule("a ballot answers every amendment", is_complete)
+    proved require answers_all
   }
 
   // These are true of all the rows, and a release tests them on the rows that it starts with.
   fn invariants(before: State, after: State, edit checks: saved_state.Checks) {
-    checks.guard_rule(
+    has_lines = checks.keeps_rule(
       "an amendment's lines are in its budget",
       invariants.lines_exist(before, after),
     )
+    proved require has_lines
 
     is_sound = checks.keeps_rule(
       "a result follows from its budget's lines, amendments and ballots",

@@ -170,7 +170,7 @@ test "no remark changes once voting ends" {
   expect broken_rule("cy", :member, closed, db => set_remark(edit db, remark)) == too_late
   while_closing = broken_rule("cy", :treasurer, voting, db => {
     set_remark(edit db, remark)
-    set_stage(edit db, closed)
+    set_stage(edit db, signed(closed, "cy", start))
   })
 
   expect while_closing == too_late
@@ -227,7 +227,15 @@ fn closed_with(music: Usd, youth: Usd, decisions: List<Decision> = [decision(60,
   closed_by(:counted(Settlement { amounts, decisions }))
 }
 
-fn closed_by(ending: Ending) -> Stage { :closed(Closing { at: start, by: none, ending }) }
+// Tess has closed it early.
+fn closed_by(ending: Ending) -> Stage { :closed(Closing { at: start, by: "tess", ending }) }
+
+fn signed(stage: Stage, by: Text?, at: Moment) -> Stage {
+  :closed(closing) = stage else panic("only a closed budget is signed")
+  :closed(Closing { ..closing, by, at })
+}
+
+fn at_deadline(stage: Stage) -> Stage { signed(stage, none, poll.closes_at) }
 
 fn decision(sum: Sum, yes: Size) -> Decision {
   motion = Motion { number: 1, from_id: "music", to_id: "youth", sum, yes, no: 0 }
@@ -237,10 +245,38 @@ fn decision(sum: Sum, yes: Size) -> Decision {
 test "only a treasurer closes a vote before its deadline, and it stays closed" {
   (voting, closed) = (Stage.voting(poll), closed_with(40, 110))
   expect can_move(voting, closed)
-  expect not is_allowed("", :waiting, voting, start + 59m, db => set_stage(edit db, closed))
-  expect is_allowed("", :waiting, voting, start + 1h, db => set_stage(edit db, closed))
+  expect not is_allowed(
+    "",
+    :waiting,
+    voting,
+    start + 59m,
+    db => set_stage(edit db, at_deadline(closed)),
+  )
+  expect is_allowed("", :waiting, voting, start + 1h, db => set_stage(edit db, at_deadline(closed)))
   expect not can_move(closed_by(:no_quorum(3)), each(voting, closed_by(:no_quorum(4))))
   expect not can_move(voting, closed_by(:no_quorum(4)))
+}
+
+test "ballots are counted just if they reach the quorum" {
+  needs_four = Stage.voting(Poll { ..poll, quorum: 4 })
+  expect can_move(needs_four, at_deadline(closed_by(:no_quorum(4))), now: start + 1h)
+  wrong =
+    at_deadline(each(closed_with(40, 110), closed_by(:no_quorum(5)), closed_by(:no_amendments)))
+  expect broken_rule("", :waiting, needs_four, start + 1h, db => set_stage(edit db, wrong))
+    == "ballots are counted just if they reach the quorum"
+}
+
+test "a result says who closed the budget, and when" {
+  (by, at, now): (Text?, Moment, Moment) = each(
+    (none, start, start),
+    ("ann", start, start),
+    ("tess", start + 1m, start),
+    ("tess", start + 1h, start + 1h),
+    (none, start + 2h, start + 2h),
+  )
+  wrong = signed(closed_with(40, 110), by, at)
+  expect broken_rule("tess", :treasurer, :voting(poll), now, db => set_stage(edit db, wrong))
+    == "a result says who closed the budget, and when"
 }
 
 test "a count has three ballots or more, and omits none" {
@@ -263,5 +299,6 @@ test "a result keeps the total and the restrictions, and omits nothing" {
     closed_by(:no_quorum(3)),
     closed_by(:no_amendments),
   )
-  expect not can_move(:voting(poll), wrong, now: start + 1h)
+  expect can_move(:voting(poll), at_deadline(closed_with(40, 110)), now: start + 1h)
+  expect not can_move(:voting(poll), at_deadline(wrong), now: start + 1h)
 }
