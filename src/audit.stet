@@ -60,14 +60,22 @@ fn says(stored: Private<Ballot>, answer: Answer) -> Bool {
   stored.read(private_rows.read_as(stored.owner)) is some(ballot) and ballot.answers.has(answer)
 }
 
-fn goes_by_support(decisions: [Decision]) -> Bool {
-  every turn in 1..decisions.size {
-    (first, next) = (decisions[turn - 1].motion, decisions[turn].motion)
-    first.yes > next.yes or (first.yes == next.yes and first.number <= next.number)
-  }
+pub fn goes_by_support(decisions: [Decision]) -> Bool {
+  every turn in 1..decisions.size { outranks(decisions[turn - 1].motion, decisions[turn].motion) }
 }
 
-fn has_fair_verdicts(lines: Map<Text, Line>, decisions: [Decision]) -> Bool {
+pub fn outranks(a: Motion, b: Motion) -> Bool {
+  a.yes > b.yes or (a.yes == b.yes and a.number < b.number)
+}
+
+pub proof fn earlier_ones_outrank(decisions: [Decision], turn: Int) {
+  require 0 <= turn < decisions.size and goes_by_support(decisions)
+  claim every i in 0..turn { outranks(decisions[i].motion, decisions[turn].motion) }
+
+  if turn > 0 { earlier_ones_outrank(decisions, turn - 1) }
+}
+
+pub fn has_fair_verdicts(lines: Map<Text, Line>, decisions: [Decision]) -> Bool {
   every turn in 0..decisions.size { is_fair(lines, decisions[..turn], decisions[turn]) }
 }
 

@@ -76,6 +76,13 @@ fn count(
   prove every motion in motions { audit.has_right_totals(ballots, motion) }
   prove every decision in settled.decisions { motions.has(decision.motion) }
   prove every decision in settled.decisions { audit.has_right_totals(ballots, decision.motion) }
+  prove motions.all_distinct(motion => motion.number)
+  proof permutation_distinct(
+    settled.decisions.map(decision => decision.motion),
+    motions,
+    motion => motion.number,
+  )
+  prove audit.goes_by_support(settled.decisions)
   settled
 }
 

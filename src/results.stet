@@ -2,7 +2,8 @@
 import server/backend { User }
 import ../share/money { Usd }
 import ./access
-import ./explanations
+import ./audit
+import ./explanations { Explanation }
 import ./rows { Budget, Line }
 import ./settlement { Decision, Motion, Settlement }
 import ./state { State }
@@ -65,13 +66,21 @@ fn fate_at(lines: Map<Text, Line>, settled: Settlement, turn: Int) -> Fate {
     result is :left_out(reason) and not reason.is_empty()
   }
 
+  claim if is_audited(lines, settled) { is_true_fate(lines, settled, turn, result) }
+
   Decision { motion, verdict } = settled.decisions[turn]
   match verdict {
     :applied => :applied
     :defeated => :defeated
     :would_overdraw(available) => {
       earlier = settled.decisions[..turn]
-      :left_out(explanations.why_left_out(lines[motion.from_id], motion, available, earlier))
+      proof if is_audited(lines, settled) {
+        audit.earlier_ones_outrank(settled.decisions, turn)
+        prove explanations.was_rightly_left_out(lines[motion.from_id], motion, available, earlier)
+      }
+
+      why = explanations.why_left_out(lines[motion.from_id], motion, available, earlier)
+      :left_out(why.in_words())
     }
   }
 }
@@ -88,4 +97,27 @@ fn history_of(lines: Map<Text, Line>, settled: Settlement, id: Text) -> List<Ent
   }
 
   history
+}
+
+// ## What the claims mean
+
+// Every saved result is, by `State.invariants`.
+spec fn is_audited(lines: Map<Text, Line>, settled: Settlement) -> Bool {
+  audit.goes_by_support(settled.decisions) and audit.has_fair_verdicts(lines, settled.decisions)
+}
+
+spec fn is_true_fate(lines: Map<Text, Line>, settled: Settlement, turn: Int, fate: Fate) -> Bool {
+  Decision { motion, verdict } = settled.decisions.get(turn) else return false
+  source = lines.get(motion.from_id) else return false
+  match fate {
+    :applied => motion.yes > motion.no and verdict is :applied
+    :defeated => motion.yes <= motion.no and verdict is :defeated
+    :left_out(reason) => motion.yes > motion.no
+      and verdict is :would_overdraw(_)
+      and any why: Explanation {
+        why.is_true_of(source, motion, settled.decisions[..turn])
+          and why.in_words() returns _
+          and reason == why.in_words()
+      }
+  }
 }
