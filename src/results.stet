@@ -4,7 +4,8 @@ import ../share/money { Usd }
 import ./access
 import ./audit
 import ./explanations { Explanation }
-import ./rows { Budget, Line }
+import ./roles { Role }
+import ./rows { Budget, Ending, Line }
 import ./settlement { Decision, Motion, Settlement }
 import ./state { State }
 
@@ -28,8 +29,22 @@ pub data AdoptedLine {
 // The amendments in the order that they were taken. It's empty unless the ballots have been
 // counted.
 export query decisions(user: User, db: State, budget_id: Text) -> List<Decided> {
+  claim if user.role >= Role.member.rank() and saved_ending(db, budget_id) is not none { succeeds }
+  claim if succeeds {
+    if saved_ending(db, budget_id) is some(:counted(settled)) {
+      shows_decisions(db.lines_of(budget_id), settled, result)
+    } else {
+      result.is_empty()
+    }
+  }
+
   settled = settlement_of(access.budget(db, user, budget_id)) else return []
-  lines = db.lines_of(budget_id)
+  decided(db.lines_of(budget_id), settled)
+}
+
+fn decided(lines: Map<Text, Line>, settled: Settlement) -> List<Decided> {
+  claim shows_decisions(lines, settled, result)
+
   List.filled_by(settled.decisions.size, turn => {
     motion = settled.decisions[turn].motion
     Decided {
@@ -43,9 +58,23 @@ export query decisions(user: User, db: State, budget_id: Text) -> List<Decided> 
 
 // This is empty until the budget has closed.
 export query adopted(user: User, db: State, budget_id: Text) -> List<AdoptedLine> {
+  claim if user.role >= Role.member.rank() and saved_ending(db, budget_id) is not none { succeeds }
+  claim if succeeds {
+    match saved_ending(db, budget_id) {
+      none => result.is_empty()
+      some(:counted(settled)) => shows_lines(db.lines_of(budget_id), settled, result)
+      some(_) => shows_lines(db.lines_of(budget_id), none, result)
+    }
+  }
+
   budget = access.budget(db, user, budget_id)
   if budget.stage is not :closed(_) { return [] }
-  (lines, counted) = (db.lines_of(budget_id), settlement_of(budget))
+  adopted_lines(db.lines_of(budget_id), settlement_of(budget))
+}
+
+fn adopted_lines(lines: Map<Text, Line>, counted: Settlement?) -> List<AdoptedLine> {
+  claim shows_lines(lines, counted, result)
+
   lines.map((id, line) => AdoptedLine {
     id,
     name: line.name,
@@ -101,7 +130,36 @@ fn history_of(lines: Map<Text, Line>, settled: Settlement, id: Text) -> List<Ent
 
 // ## What the claims mean
 
-// Every saved result is, by `State.invariants`.
+spec fn saved_ending(db: State, budget_id: Text) -> Ending? {
+  if db.budgets.row(budget_id)?.stage is some(:closed(closing)) { closing.ending } else { none }
+}
+
+spec fn shows_decisions(lines: Map<Text, Line>, settled: Settlement, shown: [Decided]) -> Bool {
+  shown.size == settled.decisions.size and every turn, it in shown {
+    motion = settled.decisions[turn].motion
+    it.number == motion.number
+      and it.yes == motion.yes
+      and it.no == motion.no
+      and if is_audited(lines, settled) { is_true_fate(lines, settled, turn, it.fate) }
+  }
+}
+
+// If nothing was counted, the draft stands.
+spec fn shows_lines(lines: Map<Text, Line>, counted: Settlement?, shown: [AdoptedLine]) -> Bool {
+  shown.map(it => it.id) == lines.keys() and every it in shown {
+    lines.get(it.id) is some(line)
+      and it.name == line.name
+      and it.drafted == line.amount
+      and it.restricted == (line.restriction?.amount else 0)
+      and if counted is some(settled) {
+        settled.amounts.get(it.id) == it.adopted
+      } else {
+        it.adopted == line.amount
+      }
+  }
+}
+
+// `State.invariants` holds every saved result to this.
 spec fn is_audited(lines: Map<Text, Line>, settled: Settlement) -> Bool {
   audit.goes_by_support(settled.decisions) and audit.has_fair_verdicts(lines, settled.decisions)
 }
