@@ -25,6 +25,7 @@ pub fn is_settlement_of(
   settled: Settlement,
 ) -> Bool {
   decides_everything(amendments, settled.decisions)
+    and joins_two_lines(settled.decisions)
     and counts_the_ballots(ballots, settled.decisions)
     and goes_by_support(settled.decisions)
     and has_fair_verdicts(lines, settled.decisions)
@@ -44,6 +45,10 @@ fn is_about(motion: Motion, number: Int, amendment: Amendment) -> Bool {
     and motion.from_id == amendment.from_id
     and motion.to_id == amendment.to_id
     and motion.sum == amendment.sum
+}
+
+pub fn joins_two_lines(decisions: [Decision]) -> Bool {
+  decisions.all(decision => decision.motion.from_id != decision.motion.to_id)
 }
 
 fn counts_the_ballots(ballots: [Private<Ballot>], decisions: [Decision]) -> Bool {
@@ -101,7 +106,7 @@ fn follows_the_decisions(lines: Map<Text, Line>, settled: Settlement) -> Bool {
 }
 
 // The harm that must never be done, whatever the decisions are.
-fn keeps_the_money(lines: Map<Text, Line>, settled: Settlement) -> Bool {
+pub fn keeps_the_money(lines: Map<Text, Line>, settled: Settlement) -> Bool {
   settled.amounts.values().sum() == lines.values().sum(line => line.amount)
     and lines.all((id, line) => {
       settled.amounts.get(id) is some(amount) and amount >= (line.restriction?.amount else 0)

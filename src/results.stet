@@ -75,6 +75,11 @@ export query adopted(user: User, db: State, budget_id: Text) -> List<AdoptedLine
 fn adopted_lines(lines: Map<Text, Line>, counted: Settlement?) -> List<AdoptedLine> {
   claim shows_lines(lines, counted, result)
 
+  // Nobody is shown a budget that has spent restricted money.
+  claim if counted is not some(settled) or audit.keeps_the_money(lines, settled) {
+    every it in result { it.adopted >= it.restricted }
+  }
+
   lines.map((id, line) => AdoptedLine {
     id,
     name: line.name,
@@ -115,14 +120,30 @@ fn fate_at(lines: Map<Text, Line>, settled: Settlement, turn: Int) -> Fate {
 }
 
 fn history_of(lines: Map<Text, Line>, settled: Settlement, id: Text) -> List<Entry> {
+  claim if is_audited(lines, settled) { shows_history(lines, settled, id, result) }
+
   var balance: Usd = lines[id].amount, history = List<Entry>()
   for turn, decision in settled.decisions {
+    invariant if is_audited(lines, settled) {
+      balance == lines[id].amount + settlement.gain(settled.decisions[..turn], id)
+    }
+
+    invariant history.map(entry => entry.number) == numbers_naming(settled.decisions[..turn], id)
+    invariant every entry in history {
+      if is_audited(lines, settled) {
+        any at in 0..turn { shows_turn(lines, settled, id, at, entry) }
+      }
+    }
+
     Motion { number, from_id, to_id, sum, .. } = decision.motion
     if from_id != id and to_id != id { continue }
     change: Usd = if from_id == id { -sum } else { sum }
     other_line = lines[if from_id == id { to_id } else { from_id }].name
     if decision.verdict is :applied { balance += change }
     history.push(Entry { number, other_line, change, fate: fate_at(lines, settled, turn), balance })
+    prove if is_audited(lines, settled) {
+      shows_turn(lines, settled, id, turn, history[history.size - 1])
+    }
   }
 
   history
@@ -153,15 +174,51 @@ spec fn shows_lines(lines: Map<Text, Line>, counted: Settlement?, shown: [Adopte
       and it.restricted == (line.restriction?.amount else 0)
       and if counted is some(settled) {
         settled.amounts.get(it.id) == it.adopted
+          and if is_audited(lines, settled) { shows_history(lines, settled, it.id, it.history) }
       } else {
-        it.adopted == line.amount
+        it.adopted == line.amount and it.history.is_empty()
       }
   }
 }
 
+spec fn shows_history(
+  lines: Map<Text, Line>,
+  settled: Settlement,
+  id: Text,
+  shown: [Entry],
+) -> Bool {
+  shown.map(entry => entry.number) == numbers_naming(settled.decisions, id)
+    and every entry in shown {
+      any turn in 0..settled.decisions.size { shows_turn(lines, settled, id, turn, entry) }
+    }
+}
+
+spec fn numbers_naming(taken: [Decision], id: Text) -> [Int] {
+  taken.filter(it => it.motion.from_id == id or it.motion.to_id == id).map(it => it.motion.number)
+}
+
+spec fn shows_turn(
+  lines: Map<Text, Line>,
+  settled: Settlement,
+  id: Text,
+  turn: Int,
+  entry: Entry,
+) -> Bool {
+  motion = settled.decisions.get(turn)?.motion else return false
+  line = lines.get(id) else return false
+  gives = motion.from_id == id
+  entry.number == motion.number
+    and entry.change == (if gives { -motion.sum } else { motion.sum })
+    and lines.get(if gives { motion.to_id } else { motion.from_id })?.name == entry.other_line
+    and entry.balance == line.amount + settlement.gain(settled.decisions[..turn + 1], id)
+    and is_true_fate(lines, settled, turn, entry.fate)
+}
+
 // `State.invariants` holds every saved result to this.
 spec fn is_audited(lines: Map<Text, Line>, settled: Settlement) -> Bool {
-  audit.goes_by_support(settled.decisions) and audit.has_fair_verdicts(lines, settled.decisions)
+  audit.joins_two_lines(settled.decisions)
+    and audit.goes_by_support(settled.decisions)
+    and audit.has_fair_verdicts(lines, settled.decisions)
 }
 
 spec fn is_true_fate(lines: Map<Text, Line>, settled: Settlement, turn: Int, fate: Fate) -> Bool {
