@@ -1,16 +1,25 @@
 // Ending the vote, at its deadline or by the treasurer's hand, and saving the result.
 import calls
 import server/backend { Tx }
+import server/jobs
 import server/private_rows { Private }
 import ./access
 import ./announcements
 import ./audit
+import ./roles { Role }
 import ./rows { Amendment, Ballot, Budget, Closing, Ending, Line, Poll }
 import ./settlement { Fund, Motion, Settlement }
 import ./state { State }
 
 // The server runs this when a deadline comes, or when it next starts if it was down then.
 pub fn at_deadline(edit db: State, edit tx: Tx, id: Str) {
+  spec is_due = poll_of(old db, id) is some(poll) and poll.closes_at <= old tx.now
+  claim if is_due and succeeds { has_closed(db, id) and announcements.announce called }
+  claim changes_only_budget(old db, db, id)
+  claim announcements.announce.calls.size <= 1
+  claim before announcements.announce(_, about, news) { about == id and news is :closed }
+  claim never uses jobs.Queue.add except [announcements.announce]
+
   budget = db.budgets.get(id) else panic("a row that's due is there")
   if budget.stage is :voting(poll) and poll.closes_at <= tx.now {
     closing = Closing { at: poll.closes_at, by: none, ending: ending_of(db, id, poll) }
@@ -20,6 +29,16 @@ pub fn at_deadline(edit db: State, edit tx: Tx, id: Str) {
 
 // Nobody knows the totals yet, so a treasurer can't pick a moment that suits them.
 export mutation close_early(edit db: State, edit tx: Tx, id: Text) {
+  spec may_close = old tx.role >= Role.treasurer.rank()
+    and poll_of(old db, id) is some(poll)
+    and old tx.now < poll.closes_at
+    and (old db).ballots.count_under(id) >= poll.quorum
+  claim if may_close { has_closed(db, id) and announcements.announce called } else { fails }
+  claim changes_only_budget(old db, db, id)
+  claim announcements.announce.calls.size <= 1
+  claim before announcements.announce(_, about, news) { about == id and news is :closed }
+  claim never uses jobs.Queue.add except [announcements.announce]
+
   budget = access.permit(db, tx, id, :close_early)
   :voting(poll) = budget.stage else panic("only an open vote can be closed")
   if db.ballots.count_under(id) < poll.quorum {
@@ -46,9 +65,10 @@ fn close(edit db: State, edit tx: Tx, id: Str, budget: Budget, closing: Closing)
   announcements.announce(edit tx, id, :closed)
 }
 
-fn ending_of(db: State, id: Str, poll: Poll) -> Ending {
+fn ending_of(db: State, id: Str, poll: Poll) -> Ending fails nothing {
   // Too few ballots are never counted, since their totals would give them away.
   claim (result is :counted(_)) == (db.ballots.count_under(id) >= poll.quorum)
+  claim before count(_, _, _) { db.ballots.count_under(id) >= poll.quorum }
   claim audit.is_sound(db, id, result)
 
   if db.ballots.count_under(id) < poll.quorum { return :no_quorum(poll.quorum) }
@@ -111,4 +131,19 @@ fn funds_of(lines: Map<Text, Line>) -> Map<Text, Fund> {
   }
 
   funds
+}
+
+// ## What the claims mean
+
+spec fn poll_of(db: State, id: Str) -> Poll? {
+  if db.budgets.row(id)?.stage is some(:voting(poll)) { poll } else { none }
+}
+
+spec fn has_closed(db: State, id: Str) -> Bool { db.budgets.row(id)?.stage is some(:closed(_)) }
+
+// `State.rules` says what that row becomes, so there's nowhere else to put a tally.
+spec fn changes_only_budget(before: State, after: State, id: Str) -> Bool {
+  identical(after, State { ..before, budgets: after.budgets }) and every other: Text {
+    other == id or identical(after.budgets.row(other), before.budgets.row(other))
+  }
 }

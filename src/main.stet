@@ -15,6 +15,7 @@ import server/saved_state
 import ./access
 import ./closing
 import ./people
+import ./privacy
 import ./routes
 import ./state { database }
 
@@ -27,6 +28,11 @@ claim never uses private_rows.read_as except [
 ]
 
 claim never uses access.tally except [closing.at_deadline, closing.close_early]
+claim never uses access.tally except [closing.count]
+claim never uses closing.count except [closing.ending_of]
+
+// An index would show any code what's in a ballot.
+claim never uses private_rows.Private.read_for_index
 
 fn main() {
   system.private_file_modes()  // so that this machine's other users can't read what it saves
