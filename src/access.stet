@@ -45,9 +45,16 @@ pub fn budget(db: State, user: User, id: Str) -> Budget { visible_budget(db, use
 
 // A member can't tell an unpublished draft from one that doesn't exist.
 fn visible_budget(db: State, rank: Int, id: Str) -> Budget {
+  claim succeeds == (db.budgets.row(id) is some(saved) and is_reader(rank, saved))
+  claim if succeeds { identical(db.budgets.row(id), some(result)) }
+
   check_member(rank)
   if db.budgets.get(id) is some(found) and may_see(rank, found) { return found }
   fail calls.not_found("There's no such budget.")
+}
+
+spec fn is_reader(rank: Int, saved: Budget) -> Bool {
+  rank >= if saved.stage is :drafting { Role.treasurer.rank() } else { Role.member.rank() }
 }
 
 // Returns none if the ballot is someone else's, whatever the user's role.

@@ -14,6 +14,10 @@ pub table Role.rank(self) -> Int {
   :admin     => 5
 }
 
+// The rules compare ranks, so they rely on this. A new account and a job both have the rank 0.
+claim 0 == Role.waiting.rank()
+claim Role.waiting.rank() < Role.member.rank() < Role.treasurer.rank() < Role.admin.rank()
+
 pub fn with_rank(rank: Int) -> Role {
   Role.all.filter(role => role.rank() <= rank).max_by(role => role.rank()) else :waiting
 }
