@@ -1,0 +1,56 @@
+// The proofs cover only the exports that they name, and not a mail's words. These scenes cover
+// every route, and the mail.
+import server/scenarios { checkpoint, last_as_reply, wait }
+import server/two_worlds
+import ./account { signed_in }
+import ./congregation { Church, with_amendments }
+import ./main { play }
+import ./voting
+
+with scenarios
+
+// Bo and Cy have voted, and the quorum is 4, so a third ballot is still one short.
+fn with_two_of_four() -> Church {
+  church = with_amendments()
+  church.tess.send(Server.voting.open(Seen.of(church.overview(church.tess)), Clock.now() + 1h, 4))
+  for voter in [church.bo, church.cy] { church.vote(voter, "YNYN") }
+  church
+}
+
+test "a vote that's one short of its quorum gives nothing away, however it's closed" {
+  set_time_limit(5m)
+  two_worlds.run(play, worlds => {
+    church = with_two_of_four()
+    _ = worlds.secretly_either(
+      owner: church.ann,
+      outsiders: [church.tess, signed_in("admin")],
+      () => church.ann.post_call(church.first_ballot("YYYY")),
+      () => church.ann.post_call(church.first_ballot("NNNN")),
+    )
+    expect church.tess.post_call(Server.closing.close_early(church.id)).contains("until 4 ballots")
+    wait(2h)
+    expect church.overview(church.tess).closed?.outcome == budgets.Outcome.no_quorum(4)
+  })
+}
+
+test "the closing mail is the same whatever the ballots say, with or without a quorum" {
+  (marks, has_quorum) = (each("YYYY", "NNNN"), each(true, false))
+  play(() => {
+    church = with_two_of_four()
+    wait(1m)
+    since = checkpoint()
+    church.vote(church.ann, marks)
+    if has_quorum { church.vote(church.tess, marks) }
+    _ = church.tess.post_call(Server.closing.close_early(church.id))
+    wait(2h)
+    for name in ["tess", "admin", "bo"] {
+      mails = since.outgoing_calls("MAIL {name}@example.com")
+      expect mails.size == 1
+      expect last_as_reply(mails).body.lines() == [
+        "2027 has closed. See what each line came to, and why.",
+        "",
+        "https://app.example{church.at("adopted")}",
+      ]
+    }
+  })
+}
