@@ -32,6 +32,8 @@ The brief is silent on these. Each says what the app does today.
 - A budget only goes forward: draft, amendments, voting, closed. A closed budget never changes.
 
 ### The result
+- A result follows from its own budget's lines, amendments and ballots. The ballots are counted just if they reach that vote's quorum.
+- A result says which treasurer closed the budget and when, or else that its deadline did.
 - The amendments that passed are applied in order of support, and one is skipped only if it would overdraw its line at its turn. None is applied in part.
 - Money given for a restricted purpose never moves elsewhere, and no line goes below zero.
 - The budget's total stays the same to the cent.

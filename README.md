@@ -11,22 +11,37 @@ Open the address that it prints, and sign in as that admin, who can do all that 
 `stet test` runs the tests, and `stet prove` the proofs. They need Node 22.15 or later, and `stet test --scripts` also needs Python 3.9 and Chromium.
 
 ## What's proved
-Given the lines and each amendment's totals, the settlement (src/settlement.stet):
-- keeps the budget's total to the cent, and leaves every line with at least its restricted money;
-- decides each amendment once, in order of support, and changes a line only by those that it applies;
-- applies an amendment exactly when it passed and its line can afford it at its turn. For one that passed and is left out, it records what the line really had to give.
+The proofs are about the server. They take Stet's store and sign-in on trust, and say nothing of a call that panics.
 
-No mutation or job can (src/rules.stet):
-- change a line or an amendment once voting opens, move a budget back a stage, or change a closed one;
-- cast or change a ballot for someone else, for someone who hasn't been admitted, or while voting isn't open, or remove a ballot;
-- change another member's amendment or remark, or let anyone but a treasurer change a draft.
+**The result.** Whichever mutation or job closes a budget, the result that it saves follows from that budget's own lines, amendments and ballots (src/audit.stet, src/rules.stet):
+- The ballots are counted just if they reach the quorum that was set for that vote, and each amendment's totals are the number of ballots that said yes and no to it.
+- Each amendment that wasn't withdrawn is decided once, in order of support, and is applied exactly when it passed and its line can afford it at its turn.
+- A line changes only by the amendments that were applied, and keeps its restricted money. The total stays the same to the cent.
+- It says who closed the budget, and when.
 
-It's also proved that ballots aren't counted without a quorum, and that a decision to leave an amendment out is given a reason in words. The compiler checks that only three functions can look inside a saved ballot: one that's proved to show it only to its voter, the count at closing, and the rule that a ballot is complete.
+**What members are sent** (src/results.stet). Any member who asks gets those decisions, totals and amounts, or the draft if nothing was counted. A line's history has each amendment that names it, with the balance after its turn. A passing amendment that's left out has a reason, which is made from true facts: what the line had left, how far short that was, which amendments had taken from it and why they went first, and what's restricted. Putting those facts into words is only tested.
+
+**What can't change.** No mutation or job can (src/rules.stet, src/state.stet):
+- change a line, an amendment, a title or an introduction once voting opens, or as it opens;
+- move a budget back a stage, change a closed one, or change a remark once voting ends;
+- cast or change a ballot for someone else, for someone who hasn't been admitted, or while voting isn't open, or remove a ballot, or save one that doesn't answer every amendment;
+- change another member's amendment or remark, or let anyone but a treasurer change a draft;
+- leave an amendment naming a line that isn't in its budget, unless it has been withdrawn.
+
+**What has to work.** A member's first ballot is accepted if it's complete and in time, and any ballot that's accepted is saved as it was cast. A treasurer can close early just when there's a quorum. The deadline's job closes a vote that's due, though that it runs on time is only tested.
+
+**Privacy.** What someone else's ballot says makes no difference to the reply or the refusal of any query about budgets, of casting a ballot, or of closing early, apart from the result that's saved (src/privacy.stet). That covers the exports that are named there, so a new one needs its own proof. It doesn't cover timing, or who has voted. No tally is even made without a quorum, and closing a vote changes none of the app's rows but that budget's. The only mail that it queues is the news that this budget has closed.
+
+The compiler checks what can open a saved ballot: one function that's proved to show it only to its voter, the count at closing, and the rules and invariants that check a change. Other code could still test an exact guess at a ballot, which is what the privacy proofs and scenes are there to catch.
+
+## What's checked at run time
+The rules above about saved rows are also checked at each change, and a release with new invariants audits the results that it starts with. Two more are checked at each change, and aren't proved: that a count has at least three ballots, with each amendment's yes and no adding up to their number, and that only a treasurer sets someone else's name.
 
 ## What's only tested
-- **Counting the ballots, and handing the right lines to the settlement.** As a result is saved, the server also checks it against the saved lines and amendments, for its total, its restricted money and the number of votes (src/invariants.stet). It checks on every call that a ballot answers every amendment.
-- **That no reply gives a ballot away.** Scenes are played twice with different ballots, and everything that the others are sent is compared.
-- **The wording of each reason,** each line's history, who may read a draft, closing on time, the mail, and everything on the page.
+- **That the other routes give no ballot away, and that none says who voted.** Scenes are played twice with different ballots, and everything that the others are sent is compared. The closing mail's text is compared too.
+- **That the rules and the audit refuse a bad change,** since one that allowed too much would still be proved.
+- **Who may read a draft.** The function that opens a budget is proved, but not that every query calls it, or the list of budgets.
+- The wording of each reason, the figures in a budget's overview, that lines, amendments and remarks are saved as they were typed, the limits in NOTES.md, accounts, roles and invitations, the mail, and everything on the page.
 
 Scenes also cover races, stale screens, lost replies and crashes. test/large_budget.py takes 500 lines and 200 amendments through the built server.
 
@@ -35,7 +50,7 @@ Scenes also cover races, stale screens, lost replies and crashes. test/large_bud
 - A unanimous total shows how everyone voted, and voters who compare notes can work out the rest of a small vote. So could a treasurer who admitted false accounts.
 
 ## Finding your way
-- src/ is the server. rows.stet and state.stet have what's saved, access.stet says who may see and do what, and routes.stet lists the rest. congregation.tests has the people and the budget that most scenes use.
+- src/ is the server. rows.stet and state.stet have what's saved, access.stet says who may see and do what, audit.stet says what a right result is, and routes.stet lists the rest. congregation.tests has the people and the budget that most scenes use.
 - site/ is the page, which starts in site/src/app.stet. share/ is for both.
 - The page uses Stet's look, data_table, dialog, menus, toasts, icons and avatar. It leaves widgets/tabs, since a budget's sections are links with their own addresses. It leaves combobox, since a plain select is easier on a phone for someone who doesn't know the lines' names. It leaves data_table's grid, which edits existing rows, where a treasurer pastes new ones.
 

@@ -19,7 +19,7 @@ import ./privacy
 import ./routes
 import ./state { database }
 
-// Nothing else can look inside a saved ballot, and only the closing can add them up.
+// Nothing else can look inside a saved ballot.
 claim never uses private_rows.read_as except [
   access.own_ballot,
   access.tally,
@@ -27,6 +27,7 @@ claim never uses private_rows.read_as except [
   state.State.invariants,
 ]
 
+// Only a closing can add them up, and only by way of `ending_of`, which needs a quorum.
 claim never uses access.tally except [closing.at_deadline, closing.close_early]
 claim never uses access.tally except [closing.count]
 claim never uses closing.count except [closing.ending_of]
