@@ -14,7 +14,11 @@ import ./state { State }
 // The server runs this when a deadline comes, or when it next starts if it was down then.
 pub fn at_deadline(edit db: State, edit tx: Tx, id: Str) {
   spec is_due = poll_of(old db, id) is some(poll) and poll.closes_at <= old tx.now
-  claim if is_due and succeeds { has_closed(db, id) and announcements.announce called }
+  claim if is_due {
+    succeeds and has_closed(db, id) and announcements.announce called
+  }
+
+  // A tally gets into no other row, and no mail.
   claim changes_only_budget(old db, db, id)
   claim announcements.announce.calls.size <= 1
   claim before announcements.announce(_, about, news) { about == id and news is :closed }
@@ -33,7 +37,13 @@ export mutation close_early(edit db: State, edit tx: Tx, id: Text) {
     and poll_of(old db, id) is some(poll)
     and old tx.now < poll.closes_at
     and (old db).ballots.count_under(id) >= poll.quorum
-  claim if may_close { has_closed(db, id) and announcements.announce called } else { fails }
+  claim if may_close {
+    succeeds and has_closed(db, id) and announcements.announce called
+  } else {
+    fails
+  }
+
+  // A tally gets into no other row, and no mail.
   claim changes_only_budget(old db, db, id)
   claim announcements.announce.calls.size <= 1
   claim before announcements.announce(_, about, news) { about == id and news is :closed }
@@ -93,9 +103,13 @@ fn count(
 
   funds = funds_of(lines)
   settled = settlement.settle(funds, motions)
+
+  // The decisions are these motions in another order, so they keep their totals.
   prove every motion in motions { audit.has_right_totals(ballots, motion) }
   prove every decision in settled.decisions { motions.has(decision.motion) }
   prove every decision in settled.decisions { audit.has_right_totals(ballots, decision.motion) }
+
+  // No two have the same number, so that order is strict.
   prove motions.all_distinct(motion => motion.number)
   proof permutation_distinct(
     settled.decisions.map(decision => decision.motion),
