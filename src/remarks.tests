@@ -46,3 +46,24 @@ test "a member speaks once, can't take back another's words, and can't speak aft
       and e.kind is :forbidden
   })
 }
+
+test "a remark isn't put under an amendment that changed while it was being written"
+    with test_tabs {
+  play(() => {
+    church = with_amendments()
+    church.cy.send(Server.remarks.add(church.id, 2, "The roof leaks."))
+    tab = church.ann.open_tab(church.at("amendments"))
+    tab.click("1 remark")
+    tab.type("Your remark on amendment 2", "I back this.")
+    change = Edit.of(church.proposal("Music", "Roof", 450.25), church.proposal("Youth", "Music", 9))
+    _ = church.bo.send(Server.amendments.update(church.id, 2, change))
+    wait(10s)
+    tab.click("Post your remark on amendment 2")
+    expect tab.texts(css("blockquote small")) == ["cy, before the amendment was changed"]
+    expect tab.value("Your remark on amendment 2") == "I back this."
+
+    // She has been told, so now it's her choice.
+    tab.click("Post your remark on amendment 2")
+    expect tab.texts(css("blockquote small")) == ["cy, before the amendment was changed", "ann"]
+  })
+}
