@@ -1,6 +1,7 @@
 import calls { Edit, Seen }
 import test_tabs { css }
 import server/scenarios { wait }
+import ../share/money { Sum }
 import ./amendments
 import ./congregation { with_amendments, with_open_vote }
 import ./main { play }
@@ -65,5 +66,33 @@ test "a remark isn't put under an amendment that changed while it was being writ
     // She has been told, so now it's her choice.
     tab.click("Post your remark on amendment 2")
     expect tab.texts(css("blockquote small")) == ["cy, before the amendment was changed", "ann"]
+  })
+}
+
+type Timing = while_she_types | while_it_travels | after_it_arrives
+
+test "a remark that isn't marked as outdated is about the move that's shown" with test_tabs {
+  (from, to, sum): (Str, Str, Sum) =
+    each(("Youth", "Roof", 450.25), ("Music", "Youth", 450.25), ("Music", "Roof", 9))
+  timing = each(Timing.all)
+  play(() => {
+    church = with_amendments()
+    change = Edit.of(church.proposal("Music", "Roof", 450.25), church.proposal(from, to, sum))
+    changing = Server.amendments.update(church.id, 2, change)
+    church.cy.send(Server.remarks.add(church.id, 2, "The roof leaks."))
+    tab = church.ann.open_tab(church.at("amendments"))
+    tab.click("1 remark")
+    tab.type("Your remark on amendment 2", "I back this.")
+
+    if timing is :while_she_types { _ = church.bo.send(changing) }
+    wait(10s)
+    if timing is :while_it_travels { tab.set_network(:late_request(5s)) }
+    tab.click("Post your remark on amendment 2")
+    if timing is not :while_she_types { _ = church.bo.send(changing) }
+    wait(30s)
+
+    shown = church.tess.send(Server.remarks.list(church.id))
+    expect shown.all(remark => remark.is_outdated)
+    expect shown.size == if timing is :after_it_arrives { 2 } else { 1 }
   })
 }
