@@ -136,9 +136,9 @@ fn amend_and_vote(church: Church) {
   (first, proposal) = (church.proposal("Music", "Youth", 5), church.proposal("Music", "Youth", 6))
   _ = ann.send(Server.amendments.update(id, number, Edit.of(first, proposal)))
   ann.send(Server.amendments.withdraw(id, Seen.of(Numbered { number, proposal })))
-  ann.send(Server.remarks.add(id, 1, "Hear, hear."))
+  church.remark(ann, 1, "Hear, hear.")
   ann.send(Server.remarks.take_back(id, 1, Seen.of("Hear, hear.")))
-  ann.send(Server.remarks.add(id, 1, "Well said."))
+  church.remark(ann, 1, "Well said.")
   tess.send(church.opening())
   tess.send(Server.voting.extend(id, Clock.now() + 2h))
   for voter in [ann, church.bo, church.cy] { church.vote(voter, "Y") }

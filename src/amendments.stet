@@ -30,6 +30,10 @@ fn proposal_of(amendment: Amendment) -> Proposal {
   Proposal { from_id, to_id, sum, reason }
 }
 
+pub fn numbered(number: Int, amendment: Amendment) -> Numbered {
+  Numbered { number, proposal: proposal_of(amendment) }
+}
+
 export query list(user: User, db: State, now: Now, budget_id: Text) -> List<Listed> {
   phase = access.phase_of(access.budget(db, user, budget_id), now)
   lines = db.lines_of(budget_id)
@@ -72,7 +76,7 @@ export mutation update(
 export mutation withdraw(edit db: State, edit tx: Tx, budget_id: Text, seen: Seen<Numbered>) {
   number = seen.value.number
   saved = access.own_amendment(db, tx, budget_id, number)
-  seen.check_unchanged(Numbered { number, proposal: proposal_of(saved) })
+  seen.check_unchanged(numbered(number, saved))
   db.amendments.put((budget_id, number), Amendment { ..saved, is_withdrawn: true })
 }
 

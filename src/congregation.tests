@@ -2,12 +2,13 @@
 import calls { ExportCall, Seen }
 import server/scenarios { TestClient }
 import ../share/money { Amount, Sum }
-import ./amendments { Proposal }
+import ./amendments { Numbered, Proposal }
 import ./ballots
 import ./budgets { Overview }
 import ./lines { Details, DraftLine }
 import ./people { invited }
-import ./rows { Answer, Restriction, Title }
+import ./remarks
+import ./rows { Answer, RemarkText, Restriction, Title }
 import ./voting
 
 // Tess is the treasurer, and `id` is her budget's.
@@ -86,6 +87,12 @@ pub fn Church.proposal(self, from: Str, to: Str, sum: Sum) -> Proposal {
 
 pub fn Church.propose(self, member: TestClient, from: Str, to: Str, sum: Sum) -> Int {
   member.send(Server.amendments.propose(@id, @proposal(from, to, sum)))
+}
+
+pub fn Church.remark(self, member: TestClient, number: Int, text: RemarkText) {
+  listed = member.send(Server.amendments.list(@id))
+  proposal = (listed.first_where(it => it.number == number) else panic("no such amendment")).proposal
+  member.send(Server.remarks.add(@id, Seen.of(Numbered { number, proposal }), text))
 }
 
 pub fn Church.overview(self, reader: TestClient) -> Overview {

@@ -4,6 +4,7 @@ import calls { Seen }
 import server/backend { Tx, User }
 import ./access
 import ./account
+import ./amendments { Numbered }
 import ./rows { Remark, RemarkText }
 import ./state { State }
 
@@ -13,20 +14,29 @@ pub data ListedRemark { number: Int, author: Text, text: Text, is_own: Bool, is_
 // A budget's remarks, oldest first.
 export query list(user: User, db: State, budget_id: Text) -> List<ListedRemark> {
   _ = access.budget(db, user, budget_id)
-  amendments = db.amendments_to(budget_id)
+  standing = db.amendments_to(budget_id)
   oldest_first = db.remarks.all().under(budget_id).to_list().sorted_by(((_, remark)) => remark.at)
   oldest_first.filter_map((((_, number, author_id), remark)) => ListedRemark {
     number,
     author: account.name_of(db, author_id),
     text: remark.text,
     is_own: author_id == user.id,
-    is_outdated: remark.about != (try amendments.get(number)).move(),
+    is_outdated: remark.about != (try standing.get(number)).move(),
   })
 }
 
-export mutation add(edit db: State, edit tx: Tx, budget_id: Text, number: Int, text: RemarkText) {
+// `seen` is the amendment as the author read it, so that their words can't land under another.
+export mutation add(
+  edit db: State,
+  edit tx: Tx,
+  budget_id: Text,
+  seen: Seen<Numbered>,
+  text: RemarkText,
+) {
   _ = access.permit(db, tx, budget_id, :remark)
+  number = seen.value.number
   amendment = access.standing_amendment(db, budget_id, number)
+  seen.check_unchanged(amendments.numbered(number, amendment))
   key = (budget_id, number, tx.user_id)
   if db.remarks.has(key) {
     fail calls.invalid("You've already spoken to this amendment. Take that back first.")

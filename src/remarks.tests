@@ -2,7 +2,7 @@ import calls { Edit, Seen }
 import test_tabs { css }
 import server/scenarios { wait }
 import ../share/money { Sum }
-import ./amendments
+import ./amendments { Numbered }
 import ./congregation { with_amendments, with_open_vote }
 import ./main { play }
 
@@ -11,7 +11,7 @@ with scenarios
 test "a remark is shown under its own amendment, on the list and on the ballot" with test_tabs {
   play(() => {
     church = with_amendments()
-    church.cy.send(Server.remarks.add(church.id, 2, "The roof leaks."))
+    church.remark(church.cy, 2, "The roof leaks.")
     tab = church.ann.open_tab(church.at("amendments"))
     tab.click("1 remark")
     tab.type("Your remark on amendment 2", "The choir needs it.")
@@ -34,15 +34,16 @@ test "a member speaks once, can't take back another's words, and can't speak aft
   play(() => {
     church = with_open_vote()
     (ann, id) = (church.ann, church.id)
-    ann.send(Server.remarks.add(id, 1, "Yes!"))
-    expect ann.send(Server.remarks.add(id, 1, "Again!")) fails e and e.message.contains("already")
-    expect ann.send(Server.remarks.add(id, 9, "Eh?")) fails e and e.kind is :not_found
+    church.remark(ann, 1, "Yes!")
+    expect church.remark(ann, 1, "Again!") fails e and e.message.contains("already")
+    absent = Seen.of(Numbered { number: 9, proposal: church.proposal("Music", "Youth", 9) })
+    expect ann.send(Server.remarks.add(id, absent, "Eh?")) fails e and e.kind is :not_found
     church.tess.send(Server.remarks.take_back(id, 1, Seen.of("Yes!")))
     expect church.tess.send(Server.remarks.list(id)).map(it => (it.text, it.is_own))
       == [("Yes!", false)]
 
     wait(2h)
-    expect ann.send(Server.remarks.add(id, 2, "Late.")) fails e and e.kind is :forbidden
+    expect church.remark(ann, 2, "Late.") fails e and e.kind is :forbidden
     expect ann.send(Server.remarks.take_back(id, 1, Seen.of("Yes!"))) fails e
       and e.kind is :forbidden
   })
@@ -52,7 +53,7 @@ test "a remark isn't put under an amendment that changed while it was being writ
     with test_tabs {
   play(() => {
     church = with_amendments()
-    church.cy.send(Server.remarks.add(church.id, 2, "The roof leaks."))
+    church.remark(church.cy, 2, "The roof leaks.")
     tab = church.ann.open_tab(church.at("amendments"))
     tab.click("1 remark")
     tab.type("Your remark on amendment 2", "I back this.")
@@ -79,7 +80,7 @@ test "a remark that isn't marked as outdated is about the move that's shown" wit
     church = with_amendments()
     change = Edit.of(church.proposal("Music", "Roof", 450.25), church.proposal(from, to, sum))
     changing = Server.amendments.update(church.id, 2, change)
-    church.cy.send(Server.remarks.add(church.id, 2, "The roof leaks."))
+    church.remark(church.cy, 2, "The roof leaks.")
     tab = church.ann.open_tab(church.at("amendments"))
     tab.click("1 remark")
     tab.type("Your remark on amendment 2", "I back this.")

@@ -48,7 +48,7 @@ view AmendmentsScreen(
             }
           }
           <Contest amendment={amendment} others={@listed}/>
-          <Discussion overview={@overview} number={amendment.number} remarks={@all_remarks}/>
+          <Discussion overview={@overview} amendment={amendment} remarks={@all_remarks}/>
         </AmendmentCard>
       }
     </ol>

@@ -25,10 +25,10 @@ view BallotScreen(id: Text) at "/budgets/{id}/ballot" in Shell {
   <BudgetFrame overview={@overview}>
     if @overview.allowed.has(:vote) {
       <BallotForm budget_id={id} listed={@listed} cast={@cast}>
-        view discussion(number) {
+        view discussion(amendment) {
           <Discussion
             overview={@overview}
-            number={number}
+            amendment={amendment}
             remarks={@all_remarks}
             is_read_only={true}
           />
@@ -60,7 +60,7 @@ view CastBallot(listed: List<Listed>, cast: List<Answer>) {
   </ol>
 }
 
-view BallotForm(budget_id: Text, listed: List<Listed>, cast: List<Answer>, discussion: view(Int)) {
+view BallotForm(budget_id: Text, listed: List<Listed>, cast: List<Answer>, discussion: view(Listed)) {
   live decision = calls.deciding_on(cast)
   live answers = listed.filter_map(amendment => answer_to(budget_id, amendment.number, cast))
   live blanks = listed.filter(amendment => not @answers.any(it => it.number == amendment.number))
@@ -97,7 +97,7 @@ view BallotForm(budget_id: Text, listed: List<Listed>, cast: List<Answer>, discu
             />
           }
           <Contest amendment={amendment} others={listed}/>
-          discussion(amendment.number)
+          discussion(amendment)
           if is_missed {
             <p class="danger" role="alert">"Say yes or no to this one."</p>
           }

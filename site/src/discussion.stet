@@ -1,16 +1,17 @@
 // The members' remarks on one amendment, folded away beneath it.
 import calls
+import ../../src/amendments { Listed, Numbered }
 import ../../src/budgets { Overview }
 import ../../src/remarks { ListedRemark }
 
 // `remarks` are the whole budget's.
 pub view Discussion(
   overview: Overview,
-  number: Int,
+  amendment: Listed,
   remarks: List<ListedRemark>,
   is_read_only: Bool = false,
 ) {
-  live on_this = remarks.filter(remark => remark.number == number)
+  live on_this = remarks.filter(remark => remark.number == amendment.number)
   live may_speak = overview.allowed.has(:remark) and not is_read_only
 
   if @may_speak or not @on_this.is_empty() {
@@ -26,7 +27,7 @@ pub view Discussion(
         <Remark budget_id={overview.id} remark={remark} may_speak={@may_speak}/>
       }
       if @may_speak and not @on_this.any(remark => remark.is_own) {
-        <RemarkForm budget_id={overview.id} number={number}/>
+        <RemarkForm budget_id={overview.id} amendment={amendment}/>
       }
     </details>
   }
@@ -53,16 +54,19 @@ view Remark(budget_id: Text, remark: ListedRemark, may_speak: Bool) {
   </blockquote>
 }
 
-view RemarkForm(budget_id: Text, number: Int) {
-  <form on.submit={await Server.remarks.add(budget_id, number, form)}>
+view RemarkForm(budget_id: Text, amendment: Listed) {
+  live number = amendment.number
+  live decision = calls.deciding_on(Numbered { number: @number, proposal: amendment.proposal })
+
+  <form on.submit={await Server.remarks.add(budget_id, @decision.seen, form)}>
     <textarea
       name="text"
-      aria-label="Your remark on amendment {number}"
+      aria-label="Your remark on amendment {@number}"
       placeholder="Every member will see this, with your name. It isn't a vote."
       required
     ></textarea>
     <div>
-      <button class="small" aria-label="Post your remark on amendment {number}">"Post"</button>
+      <button class="small" aria-label="Post your remark on amendment {@number}">"Post"</button>
     </div>
   </form>
 }

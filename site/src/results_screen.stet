@@ -27,7 +27,7 @@ view ResultsScreen(id: Text) at "/budgets/{id}/results" in Shell {
         for decided in @decisions {
           amendment = @listed.first_where(it => it.number == decided.number) else continue
           <ResultCard amendment={amendment} decided={decided}>
-            <Discussion overview={@overview} number={decided.number} remarks={@all_remarks}/>
+            <Discussion overview={@overview} amendment={amendment} remarks={@all_remarks}/>
           </ResultCard>
         }
       </ol>
