@@ -1,12 +1,15 @@
 // Opening the vote, closing with no vote and deleting can't be undone, so each has to act on the
 // draft that the treasurer saw.
-import calls { Edit }
+import calls { Edit, Seen }
 import test_tabs
 import server/scenarios { wait }
 import ./account { signed_in }
-import ./congregation { line, with_published_draft }
-import ./lines
+import ./amendments { Numbered, Proposal }
+import ./budgets { Heading }
+import ./congregation { Church, line, with_published_draft }
+import ./lines { Details }
 import ./main { play }
+import ./rows { Restriction }
 
 with scenarios, test_tabs
 
@@ -25,5 +28,82 @@ test "a treasurer who closes a draft at $500 doesn't adopt it at $9,000" {
     tab.click("Close with no amendments")
     tab.click("Close it")
     expect church.overview(church.tess).phase is :closed
+  })
+}
+
+table Decision | first_presses: [Str]                     | last_press: Str {
+  open         | ["Open voting"]                          | "Open the vote"
+  close        | ["Close with no amendments"]             | "Close it"
+  delete       | ["Budget options", "Delete this budget"] | "Delete"
+}
+
+// None of these alters a total or a count.
+type Change =
+  | retitle
+  | rename_line
+  | reword_note
+  | reword_purpose
+  | swap_amounts
+  | move_restriction
+  | change_amendment
+  | replace_amendment
+
+fn revise(church: Church, name: Str, details: Details) {
+  saved = church.line(name)
+  _ = church.tess.send(Server.lines.update(church.id, saved.id, Edit.of(saved.details, details)))
+}
+
+fn make(church: Church, change: Change) {
+  Church { tess, ann, id, .. } = church
+  organ = Restriction { amount: 400, purpose: "Organ" }
+  (first, second) = (church.proposal("Music", "Youth", 5), church.proposal("Youth", "Music", 500))
+  match change {
+    :retitle => {
+      heading = church.overview(tess).heading
+      _ = tess.send(Server.budgets.describe(id, Edit.of(heading, Heading {
+        ..heading,
+        title: "X",
+      })))
+    }
+    :rename_line => revise(church, "Youth", line("Boat", 500, none))
+    :reword_note => revise(church, "Youth", Details { ..line("Youth", 500, none), note: "A boat" })
+    :reword_purpose =>
+      revise(church, "Music", line("Music", 1_000, Restriction { ..organ, purpose: "Drums" }))
+    :swap_amounts => {
+      revise(church, "Music", line("Music", 500, organ))
+      revise(church, "Youth", line("Youth", 1_000, none))
+    }
+    :move_restriction => {
+      revise(church, "Music", line("Music", 1_000, none))
+      revise(church, "Youth", line("Youth", 500, organ))
+    }
+    :change_amendment => {
+      _ = ann.send(Server.amendments.update(id, 1, Edit.of(first, second)))
+    }
+    :replace_amendment => {
+      ann.send(Server.amendments.withdraw(id, Seen.of(Numbered { number: 1, proposal: first })))
+      _ = ann.send(Server.amendments.propose(id, second))
+    }
+  }
+}
+
+test "no decision goes through after any change that the treasurer may not have seen" {
+  set_time_limit(5m)
+  (decision, change, is_call_late) = (each(Decision.all), each(Change.all), each(true, false))
+  if decision is not :open and change is :change_amendment | :replace_amendment { return }
+  play(() => {
+    church = with_published_draft()
+    if decision is :open { _ = church.propose(church.ann, "Music", "Youth", 5) }
+    others = Church { ..church, tess: signed_in("admin") }
+    tab = church.tess.open_tab(church.at())
+
+    if not is_call_late { make(others, change) }
+    wait(10s)
+    for label in decision.first_presses { tab.click(label) }
+    if is_call_late { tab.set_network(:late_request(5s)) }
+    tab.click(decision.last_press)
+    if is_call_late { make(others, change) }
+    wait(30s)
+    expect church.tess.send(Server.budgets.list()).map(it => it.phase) == [:proposing]
   })
 }
