@@ -125,7 +125,7 @@ fn revise_and_delete(church: Church) {
 
 fn close_unamended(church: Church) {
   church.tess.send(Server.budgets.publish(church.id))
-  church.tess.send(Server.closing.close_unamended(church.id))
+  church.tess.send(Server.closing.close_unamended(Seen.of(church.overview(church.tess))))
 }
 
 fn amend_and_vote(church: Church) {

@@ -1,5 +1,7 @@
 // A budget as a whole: starting it, describing it and publishing it.
 import calls { Edit, Seen }
+import codec
+import sha256
 import server/backend { Now, Staff, Tx, User }
 import ../share/money { Usd }
 import ./access { Action, Phase }
@@ -23,6 +25,7 @@ pub data Overview {
   has_voted: Bool,
   total: Usd,
   restricted: Usd,
+  fingerprint: Text?,  // for a treasurer, until voting opens
 }
 
 // `by` is the name of the treasurer who closed it, or none if the deadline did.
@@ -51,13 +54,19 @@ fn heading_of(budget: Budget) -> Heading {
   Heading { title: budget.title, introduction: budget.introduction }
 }
 
-pub fn overview_of(db: State, user: User, now: Moment, id: Str, budget: Budget) -> Overview {
+// This changes whenever a line or an amendment does, even if the totals don't.
+fn fingerprint_of(db: State, id: Str) -> Text {
+  codec.hex(sha256.sha256("{db.lines_of(id)} {db.amendments_to(id)}"))
+}
+
+fn overview_of(db: State, user: User, now: Moment, id: Str, budget: Budget) -> Overview {
   (phase, lines) = (access.phase_of(budget, now), db.lines_of(id).values())
+  allowed = access.allowed(user.role, phase)
   Overview {
     id,
     heading: heading_of(budget),
     phase,
-    allowed: access.allowed(user.role, phase),
+    allowed,
     poll: if budget.stage is :voting(poll) { poll } else { none },
     closed: if budget.stage is :closed(closing) { closed_of(db, closing) } else { none },
     line_count: lines.size,
@@ -66,7 +75,22 @@ pub fn overview_of(db: State, user: User, now: Moment, id: Str, budget: Budget) 
     has_voted: db.ballots.has((id, user.id)),
     total: lines.sum(line => line.amount),
     restricted: lines.sum(line => line.restricted()),
+    fingerprint: if allowed.has(:revise) { fingerprint_of(db, id) } else { none },
   }
+}
+
+// For an action that fixes or destroys the draft for good. Returns the budget if the caller may
+// take it, and the heading, the lines and the amendments are still as they saw them.
+pub fn permit_as_seen(
+  db: State,
+  user: User,
+  tx: Tx,
+  seen: Seen<Overview>,
+  action: Action,
+) -> Budget {
+  budget = access.permit(db, tx, seen.value.id, action)
+  seen.check_unchanged(overview_of(db, user, tx.now, seen.value.id, budget))
+  budget
 }
 
 export query list(user: User, db: State, now: Now) -> List<Overview> {
@@ -104,8 +128,7 @@ export mutation publish(edit db: State, edit tx: Tx, id: Text) {
 
 export mutation delete(user: User, edit db: State, edit tx: Tx, seen: Seen<Overview>) {
   id = seen.value.id
-  budget = access.permit(db, tx, id, :delete)
-  seen.check_unchanged(overview_of(db, user, tx.now, id, budget))
+  _ = permit_as_seen(db, user, tx, seen, :delete)
   if db.amendments.count_under(id) > 0 {
     fail calls.invalid("Members have proposed amendments to this budget, so it can't be deleted.")
   }

@@ -1,11 +1,12 @@
 // Ending the vote, at its deadline or by the treasurer's hand, and saving the result.
-import calls
-import server/backend { Tx }
+import calls { Seen }
+import server/backend { Tx, User }
 import server/jobs
 import server/private_rows { Private }
 import ./access
 import ./announcements
 import ./audit
+import ./budgets { Overview }
 import ./roles { Role }
 import ./rows { Amendment, Ballot, Budget, Closing, Ending, Line, Poll }
 import ./settlement { Fund, Motion, Settlement }
@@ -60,8 +61,9 @@ export mutation close_early(edit db: State, edit tx: Tx, id: Text) {
 }
 
 // Closes a budget that nobody wants to amend, which leaves nothing to vote on.
-export mutation close_unamended(edit db: State, edit tx: Tx, id: Text) {
-  budget = access.permit(db, tx, id, :close_unamended)
+export mutation close_unamended(user: User, edit db: State, edit tx: Tx, seen: Seen<Overview>) {
+  id = seen.value.id
+  budget = budgets.permit_as_seen(db, user, tx, seen, :close_unamended)
   if not db.amendments_to(id).is_empty() {
     fail calls.invalid("An amendment has been proposed, so there has to be a vote.")
   }

@@ -74,10 +74,11 @@ test "with no quorum at the deadline, nothing is counted" {
 test "a budget can be closed with no vote only if it has no amendments" {
   play(() => {
     church = with_published_draft()
-    closing = Server.closing.close_unamended(church.id)
+    is_amended = each(true, false)
+    if is_amended { _ = church.propose(church.ann, "Music", "Youth", 5) }
+    closing = Server.closing.close_unamended(Seen.of(church.overview(church.tess)))
     expect church.ann.send(closing) fails e and e.kind is :forbidden
-    if each(true, false) {
-      _ = church.propose(church.ann, "Music", "Youth", 5)
+    if is_amended {
       expect church.tess.send(closing) fails e and e.message.contains("has to be a vote")
     } else {
       church.tess.send(closing)

@@ -105,5 +105,13 @@ test "no decision goes through after any change that the treasurer may not have 
     if is_call_late { make(others, change) }
     wait(30s)
     expect church.tess.send(Server.budgets.list()).map(it => it.phase) == [:proposing]
+
+    // She has been told, so now it's her choice. Only the dialog for opening the vote stays.
+    if decision is not :open {
+      for label in decision.first_presses { tab.click(label) }
+    }
+
+    tab.click(decision.last_press)
+    expect church.tess.send(Server.budgets.list()).map(it => it.phase) != [:proposing]
   })
 }

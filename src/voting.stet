@@ -11,8 +11,6 @@ import ./state { State }
 // A vote that has no quorum can't be closed early, so a mistyped year would leave it open for good.
 const longest_wait_days = 90
 
-// This fixes the lines and the amendments for good, so it's refused if the treasurer saw other
-// totals, or another number of amendments.
 export mutation open(
   user: User,
   edit db: State,
@@ -22,10 +20,8 @@ export mutation open(
   quorum: Quorum,
 ) {
   id = seen.value.id
-  budget = access.permit(db, tx, id, :open_voting)
-  overview = budgets.overview_of(db, user, tx.now, id, budget)
-  seen.check_unchanged(overview)
-  if overview.amendment_count == 0 { fail calls.invalid("There are no amendments to vote on.") }
+  budget = budgets.permit_as_seen(db, user, tx, seen, :open_voting)
+  if db.amendments_to(id).is_empty() { fail calls.invalid("There are no amendments to vote on.") }
 
   check_deadline(tx.now, closes_at)
   voter_count = tx.members.list().items.count(roles.is_on_roll)

@@ -1,4 +1,5 @@
 // The panel that says where a budget stands, with the treasurer's buttons for moving it on.
+import calls
 import widgets/dialog
 import ../../src/budgets { Closed, Overview }
 import ../../src/closing
@@ -36,12 +37,13 @@ view Drafting(overview: Overview) {
 }
 
 view Proposing(overview: Overview) {
+  live decision = calls.deciding_on(overview)
   var is_opening = false
 
   fn close() {
     detail = "The draft will stand as it is, and nobody will be able to propose an amendment."
     if await dialog.confirm("Close with no amendments?", detail: detail, accept: "Close it") {
-      await Server.closing.close_unamended(overview.id)
+      await Server.closing.close_unamended(@decision.seen)
     }
   }
 
@@ -61,7 +63,7 @@ view Proposing(overview: Overview) {
     </a>
   }
   if @is_opening {
-    <OpenVotingDialog overview={overview} on.close={@is_opening = false}/>
+    <OpenVotingDialog seen={@decision.seen} on.close={@is_opening = false}/>
   }
 }
 

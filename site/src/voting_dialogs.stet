@@ -1,25 +1,24 @@
 // The treasurer's dialogs for opening the vote, and for giving it more time.
-import calls
+import calls { Seen }
 import locale
 import widgets/dialog
 import ../../src/budgets { Overview }
 import ../../src/voting
 import ./layout { Field }
 
-pub view OpenVotingDialog(overview: Overview, on.close) {
-  live decision = calls.deciding_on(overview)
+pub view OpenVotingDialog(seen: Seen<Overview>, on.close) {
   var suggestion = a_week_on(Clock.now())
 
   <dialog.Dialog aria-label="Opening the vote" on.close={on.close()}>
     <form
       on.submit={
-        await Server.voting.open(@decision.seen, form)
+        await Server.voting.open(seen, form)
         await on.close()
       }
     >
       <h2>"Open voting"</h2>
       <p>
-        "The ballot will have {overview.amendment_count.with_noun("amendment", "amendments")}. Members will be emailed, and from then on nobody can change the amendments or the lines."
+        "The ballot will have {seen.value.amendment_count.with_noun("amendment", "amendments")}. Members will be emailed, and from then on nobody can change the amendments or the lines."
       </p>
       <Field
         label="Voting closes"
