@@ -82,6 +82,27 @@ test "a member can have ten amendments at a time" {
   })
 }
 
+test "a member can't pile up withdrawn amendments without end" {
+  set_time_limit(2m)
+  play(() => {
+    church = with_published_draft()
+    proposal = church.proposal("Music", "Youth", 5)
+    proposing = Server.amendments.propose(church.id, proposal)
+    for _ in 0..50 {
+      number = church.ann.send(proposing)
+      church.ann.send(Server.amendments.withdraw(church.id, Seen.of(Numbered { number, proposal })))
+    }
+
+    expect church.ann.send(proposing) fails e and e.message.contains("50 amendments")
+
+    // That takes nothing from another member, or from her on another budget.
+    expect church.bo.send(proposing) == 51
+    next_year = congregation.Church { ..church, id: congregation.draft_by(church.tess) }
+    church.tess.send(Server.budgets.publish(next_year.id))
+    expect next_year.propose(church.ann, "Music", "Youth", 5) == 1
+  })
+}
+
 test "a line or a budget that an amendment depends on can't be removed" {
   play(() => {
     church = with_published_draft()
