@@ -3,6 +3,7 @@
 import server/private_rows { Private }
 import server/store { Table }
 import ./rows { Amendment, Ballot, Line }
+import ./state { Amendments }
 
 pub fn lines(saved: Table<(Text, Text), Line>, budget_id: Str) -> Map<Text, Line> {
   claim every id: Text { result.get(id) == saved.row((budget_id, id)) }
@@ -11,7 +12,7 @@ pub fn lines(saved: Table<(Text, Text), Line>, budget_id: Str) -> Map<Text, Line
 }
 
 pub fn standing_amendments(
-  saved: Table<(Text, Int), Amendment>,
+  saved: Amendments,
   budget_id: Str,
 ) -> Map<Int, Amendment> {
   claim every number: Int {
@@ -27,7 +28,7 @@ pub fn standing_amendments(
   amendments(saved, budget_id).filter((_, amendment) => not amendment.is_withdrawn)
 }
 
-fn amendments(saved: Table<(Text, Int), Amendment>, budget_id: Str) -> Map<Int, Amendment> {
+fn amendments(saved: Amendments, budget_id: Str) -> Map<Int, Amendment> {
   claim every number: Int { result.get(number) == saved.row((budget_id, number)) }
   claim result.size <= saved.count_under(budget_id)
 

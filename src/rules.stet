@@ -31,6 +31,13 @@ pub fn Change.amendments_are_own(self) -> Bool {
   })
 }
 
+// An amendment's row is never removed, so without this one member could slow every screen for good.
+pub fn Change.amendments_are_rationed(self) -> Bool {
+  @after.amendments.all_changes(@before.amendments, (key, old_row, _) => {
+    old_row is not none or @after.amendments.count_by(it => it.proposers, (key.0, @user_id)) <= 50
+  })
+}
+
 pub fn Change.remarks_are_own(self) -> Bool {
   @after.remarks.all_changes(@before.remarks, (key, _, _) => @is_by(:member) and key.2 == @user_id)
 }

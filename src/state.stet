@@ -21,7 +21,7 @@ pub type State {
   pub lines: store.Table<(Text, Text), Line> = store.Table(),
 
   // By budget and number.
-  pub amendments: store.Table<(Text, Int), Amendment> = store.Table(),
+  pub amendments: Amendments = store.Table(),
 
   // By budget, amendment and author.
   pub remarks: store.Table<(Text, Int, Text), Remark> = store.Table(),
@@ -37,6 +37,17 @@ pub data BudgetIndexes { deadlines: store.Due }
 pub BudgetIndexes is store.Indexes<Text, Budget> {
   fn add_keys(edit self, _id: Text, budget: Budget) {
     if budget.stage is :voting(poll) { @deadlines.add(poll.closes_at) }
+  }
+}
+
+pub type Amendments = store.Table<(Text, Int), Amendment, store.InMemory, AmendmentIndexes>
+
+// `proposers` is by budget and proposer, and includes those that were withdrawn.
+pub data AmendmentIndexes { proposers: store.Index<(Text, Text)> }
+
+pub AmendmentIndexes is store.Indexes<(Text, Int), Amendment> {
+  fn add_keys(edit self, key: (Text, Int), amendment: Amendment) {
+    @proposers.add((key.0, amendment.proposer_id))
   }
 }
 
@@ -101,6 +112,12 @@ pub State is saved_state.Stored {
     by_proposer =
       tx.keeps_rule("a member changes only their own amendments", change.amendments_are_own())
     proved require by_proposer
+
+    is_rationed = tx.keeps_rule(
+      "a member proposes at most 50 amendments to a budget",
+      change.amendments_are_rationed(),
+    )
+    proved require is_rationed
 
     by_author = tx.keeps_rule("a member changes only their own remarks", change.remarks_are_own())
     proved require by_author

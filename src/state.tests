@@ -81,6 +81,16 @@ test "a member changes only their own amendments" {
   expect not is_allowed(each("ann", "bo"), :admin, db => db.amendments.remove(("b", 1)))
 }
 
+test "a member proposes at most 50 amendments to a budget, counting those withdrawn" {
+  (withdrawn, count) = (Amendment { ..amendment_by("bo"), is_withdrawn: true }, each(50, 51))
+  broken = broken_rule("bo", :member, db => {
+    for i in 0..count { db.amendments.put(("b", 2 + i), withdrawn) }
+  })
+
+  expect broken
+    == if count > 50 { "a member proposes at most 50 amendments to a budget" } else { none }
+}
+
 test "a member changes only their own remarks" {
   remark = remark_saying("Hear, hear.")
   expect is_allowed("bo", :member, db => db.remarks.put(("b", 1, "bo"), remark))
