@@ -10,6 +10,9 @@ import ./state { State }
 // Everyone has to answer every amendment, so one person mustn't be able to flood the ballot.
 const max_per_member = 10
 
+// Those that are withdrawn keep their rows, so they need a limit too.
+const max_with_withdrawn = 50
+
 // What a member enters. `from_id` and `to_id` are lines.
 pub data Proposal { from_id: Text, to_id: Text, sum: Sum, reason: Reason }
 
@@ -51,6 +54,12 @@ export query list(user: User, db: State, now: Now, budget_id: Text) -> List<List
 // Returns the amendment's number.
 export mutation propose(edit db: State, edit tx: Tx, budget_id: Text, proposal: Proposal) -> Int {
   _ = access.permit(db, tx, budget_id, :propose)
+  if db.amendments.count_by(it => it.proposers, (budget_id, tx.user_id)) >= max_with_withdrawn {
+    fail calls.invalid(
+      "You've proposed {max_with_withdrawn} amendments to this budget, counting those withdrawn, and can't add more."
+    )
+  }
+
   own_count = db.amendments_to(budget_id).count((_, other) => other.proposer_id == tx.user_id)
   if own_count >= max_per_member {
     fail calls.invalid("You can have {max_per_member} amendments at a time. Withdraw one first.")
