@@ -17,6 +17,10 @@ test "a row that's in doubt is named, and nothing is guessed" {
     "Music\t100\t\tOrgan",
     "Music\t100\tall",
     "Music\t100\t101\tOrgan",
+    "Total expenses\t100",
+    "Music\t1.200",
+    "Music\t1.23E+05",
+    "Music\t100\t\t\t\t40\tOrgan",
   )
   expect read("Youth\t500\n{row}") fails bad and bad.message.starts_with("Row 2 ")
 }
