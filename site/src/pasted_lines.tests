@@ -24,3 +24,50 @@ test "a row that's in doubt is named, and nothing is guessed" {
   )
   expect read("Youth\t500\n{row}") fails bad and bad.message.starts_with("Row 2 ")
 }
+
+type Mark = zero | one | three_zeros | comma | point | exponent
+
+table Mark.text(self) -> Str {
+  :zero        => "0"
+  :one         => "1"
+  :three_zeros => "000"
+  :comma       => ","
+  :point       => "."
+  :exponent    => "e"
+}
+
+// The ways that a spreadsheet shows an amount in full.
+fn spellings(amount: Amount) -> List<Text> {
+  (whole, cents) = (amount.units / 100, amount.units % 100)
+  var endings: List<Text> = [".{cents.zero_pad(2)}"]
+  if cents % 10 == 0 { endings.push(".{cents / 10}") }
+  if cents == 0 { endings.push("") }
+  endings.flat_map(ending => ["{whole}{ending}", "{whole.with_commas()}{ending}"])
+}
+
+test "a figure is read only if it's a plain way of writing its amount" (marks: List<Mark>) {
+  figure = marks.map(mark => mark.text()).join("")
+  found = read("Music\t{figure}") catch _ { return }
+  expect spellings(found[0].amount).has(figure)
+}
+
+test "each plain way of writing an amount is read" (amount: Amount) {
+  for figure in spellings(amount) {
+    expect read("Music\t{each("", "$")}{figure}")[0].amount == amount
+  }
+}
+
+test "no cell of a row is dropped" {
+  var cells: List<Text> = ["Music", "100"]
+  cells.grow_by(each(0..7), "")
+  cells.push("Organ")
+  found = read(cells.join("\t")) catch _ { return }
+  expect found[0].note == "Organ"
+}
+
+test "a row is taken for a total if its name begins or ends with that word" {
+  word = each("Total", "TOTALS", "Subtotal", "sub-total")
+  name = each("{word}", "{word}:", "{word}\u{a0}expenses", "Worship {word}", "Staff ({word})")
+  expect read("{name}\t100") fails bad and bad.message.contains("is a total")
+  expect read("{each("Teetotal society", "Totally Kids")}\t100").size == 1
+}
