@@ -51,5 +51,5 @@ The brief is silent on these. Each says what the app does today.
 - A treasurer can close early once there's a quorum, and the result says who did.
 - A member can change their ballot until voting ends, and read it afterward. Marks that haven't been cast are lost on a reload, since they aren't stored on the device.
 - Members are mailed when a budget is published, when voting opens and when it closes.
-- Pasted lines are added all together or not at all, and a row called "Total" or "Subtotal" is refused.
+- Pasted lines are added all together or not at all, and a row in doubt is refused: one whose name begins or ends with "Total" or "Subtotal", one with a sixth column, or one whose figure isn't written as in 1200, 1,200.5 or $1,200.50. A real line with such a name can be added by itself.
 - An admitted member can change their own name.

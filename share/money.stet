@@ -25,16 +25,15 @@ pub fn signed(change: Usd) -> Text {
   if change > 0 { "+{with_cents(change)}" } else { with_cents(change) }
 }
 
-// Reads an amount as a spreadsheet shows it, such as "$1,200.50". A comma has to mark thousands,
-// since "12,50" may mean twelve and a half.
+// Reads an amount as a spreadsheet shows it, such as "$1,200.50". A comma has to mark thousands
+// and a point cents, since elsewhere "12,50" is twelve and a half, and "1.200" is twelve hundred.
 pub fn read_dollars(text: Str) -> Usd? {
   figure = (text.strip_prefix("$") else text).trim()
   (whole, cents) = figure.cut('.')
-  for i, group in whole.split(',').list() {
-    if group.parse_digits(10) is none or (i > 0 and group.size != 3) { return none }
-  }
-
-  Usd.read("{whole.replace(",", "")}.{cents else "0"}")
+  number = try whole.replace(",", "").parse_digits(10)
+  if whole != "{number}" and whole != number.with_commas() { return none }
+  if cents is some(digits) and (digits.size > 2 or digits.parse_digits(10) is none) { return none }
+  Usd.read("{number}.{cents else "0"}")
 }
 
 expect read_dollars("$1,200.5") == 1_200.50 and read_dollars("$ 7") == 7

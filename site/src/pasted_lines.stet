@@ -1,5 +1,6 @@
 // Reads the rows that a treasurer has copied from a spreadsheet. The columns are the name, the
 // amount, the restricted amount, its purpose and a note, and the last three may be left out.
+import unicode
 import extra/data_table/clipboard_text
 import ../../share/money { Amount, Sum, read_dollars }
 import ../../src/lines { Details }
@@ -23,11 +24,25 @@ fn is_heading(cells: [Text]) -> Bool { cell(cells, 1).lower_ascii() == "amount" 
 
 fn cell(cells: [Text], column: Int) -> Text { cells.get(column)?.trim() else "" }
 
+// As in "Total staff", "Worship subtotal" or "Sub-total:".
+fn is_total(name: Str) -> Bool {
+  lowered = name.lower_ascii().replace("sub-total", "total").replace("subtotal", "total")
+  words =
+    unicode.split_where(lowered, c => not unicode.is_letter(c)).filter(it => not it.is_empty())
+  [words.first(), words.last()].any(word => word is some("total" | "totals"))
+}
+
 fn read_row(cells: [Text]) -> Details {
   name = Title.of(cell(cells, 0))
     else fail BadRow { message: "needs a name of up to 80 characters." }
-  if name.lower_ascii() is "total" | "subtotal" {
-    fail BadRow { message: "is a total, which would count the money twice. Leave it out." }
+  if is_total(name) {
+    fail BadRow {
+      message: "is a total, which would count the money twice. Leave it out, or if it's a real line, add it by itself.",
+    }
+  }
+
+  if cells.size > 5 and not cells[5..].all(it => it.is_blank()) {
+    fail BadRow { message: "has more than five columns." }
   }
 
   figure = read_dollars(cell(cells, 1))
