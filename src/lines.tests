@@ -70,6 +70,15 @@ test "a mistake in a line is explained" {
   })
 }
 
+test "an extra space doesn't make a second line of the same name" {
+  play(() => {
+    church = with_draft()
+    church.tess.send(Server.lines.add(church.id, line("Youth camp", 100, none)))
+    expect church.tess.send(Server.lines.add(church.id, line("Youth  camp", 9, none))) fails e
+      and e.message == "There's already a line called Youth camp."
+  })
+}
+
 test "a member can't change a line" {
   play(() => {
     church = with_published_draft()
