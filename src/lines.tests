@@ -79,6 +79,36 @@ test "an extra space doesn't make a second line of the same name" {
   })
 }
 
+type Gap = space | tab | newline | no_break_space
+type Unseen = zero_width_space | soft_hyphen | direction_mark | byte_order_mark
+
+table Gap.text(self) -> Str {
+  :space          => " "
+  :tab            => "\t"
+  :newline        => "\n"
+  :no_break_space => "\u{a0}"
+}
+
+table Unseen.text(self) -> Str {
+  :zero_width_space => "\u{200b}"
+  :soft_hyphen      => "\u{ad}"
+  :direction_mark   => "\u{200e}"
+  :byte_order_mark  => "\u{feff}"
+}
+
+test "each line has a name that a voter can see, and can tell from the others" {
+  gap = "{each(Gap.all).text()}{each("", " ")}"
+  unseen = each("", each(Unseen.all).text())
+  var db = State {}
+  save(edit db, "b", "first", line("Youth camp", 1, none))
+  for name in ["{unseen}Youth{gap}camp", "You{unseen}th camp{gap}{unseen}", "{unseen}{gap}"] {
+    title = Title.of(name) else continue
+    expect save(edit db, "b", "second", line(title, 1, none)) fails _
+  }
+
+  save(edit db, "b", "second", line("Youthcamp", 1, none))
+}
+
 test "a member can't change a line" {
   play(() => {
     church = with_published_draft()
