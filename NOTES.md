@@ -40,7 +40,7 @@ The brief is silent on these. Each says what the app does today.
 - Every passing amendment that is left out has a stated reason, and the reason is true.
 
 ## Other rules that a user would notice
-- Amounts are in US dollars, and a line has at most $1,000,000,000. A budget has up to 500 lines, no two with the same name, and needs two to be published.
+- Amounts are in US dollars, and a line has at most $1,000,000,000. A budget has up to 500 lines, no two with the same name (ignoring case, extra spaces and invisible characters), and needs two to be published.
 - A treasurer can correct the draft until voting opens, but can't remove a line that an amendment names. If a correction leaves too little for an amendment, it stays on the ballot with a warning.
 - Opening the vote, closing with no vote and deleting are stopped if the heading, a line or an amendment has changed since the treasurer looked. They're told, and can press again.
 - A budget can be deleted until someone proposes an amendment to it. One with no amendments can be closed without a vote.

@@ -79,12 +79,23 @@ fn save(edit db: State, budget_id: Str, id: Str, details: Details) {
   }
 
   // A ballot calls each line by its name, so two can't share one.
-  wanted = unicode.name_key(name)
+  wanted = as_seen(name)
+  if wanted.is_empty() {
+    fail calls.invalid("Enter a name that can be seen.", field: "name")
+  }
+
   for other_id, other in others {
-    if other_id != id and unicode.name_key(other.name) == wanted {
+    if other_id != id and as_seen(other.name) == wanted {
       fail calls.invalid("There's already a line called {other.name}.", field: "name")
     }
   }
 
   db.lines.put((budget_id, id), Line { name, note, amount, restriction })
+}
+
+// A key for comparing names. A browser shows a run of spaces as one, and some characters not at
+// all.
+fn as_seen(name: Str) -> Text {
+  visible = unicode.split_where(name, unicode.is_default_ignorable).join("")
+  unicode.name_key(unicode.words(visible).join(" "))
 }
