@@ -2,7 +2,8 @@ import calls { Edit, Seen }
 import test_tabs { css }
 import server/scenarios
 import ./account { signed_in }
-import ./congregation { line, with_draft, with_published_draft }
+import ./amendments { Numbered }
+import ./congregation { Church, line, with_draft, with_published_draft }
 import ./lines
 import ./main { play }
 import ./people { invited }
@@ -61,6 +62,23 @@ test "a budget isn't deleted if lines have been added since the treasurer saw it
     seen = Seen.of(church.overview(church.tess))
     signed_in("admin").send(Server.lines.add(church.id, line("Boat", 1, none)))
     expect church.tess.send(Server.budgets.delete(seen)) fails e and e.code == "changed_elsewhere"
+  })
+}
+
+fn propose_and_withdraw(church: Church) {
+  proposal = church.proposal("Music", "Youth", 5)
+  number = church.ann.send(Server.amendments.propose(church.id, proposal))
+  church.ann.send(Server.amendments.withdraw(church.id, Seen.of(Numbered { number, proposal })))
+}
+
+test "deleting isn't offered once an amendment has been proposed, even if it was withdrawn" {
+  play(() => {
+    church = with_published_draft()
+    propose_and_withdraw(church)
+    tab = church.tess.open_tab(church.at())
+    tab.click("Budget options")
+    expect tab.is_visible("Edit title and introduction")
+    expect not tab.is_visible("Delete this budget")
   })
 }
 
