@@ -82,6 +82,20 @@ test "deleting isn't offered once an amendment has been proposed, even if it was
   })
 }
 
+test "an overview allows deleting just when the server would delete" {
+  (has_standing, has_withdrawn) = (each(false, true), each(false, true))
+  play(() => {
+    church = with_published_draft()
+    if has_withdrawn { propose_and_withdraw(church) }
+    if has_standing { _ = church.propose(church.bo, "Music", "Youth", 6) }
+    for person in [church.ann, church.tess] {
+      overview = church.overview(person)
+      reply = person.post_call(Server.budgets.delete(Seen.of(overview)))
+      expect overview.allowed.has(:delete) == (reply.status() == 200)
+    }
+  })
+}
+
 test "a member can't retitle or delete a published budget" {
   play(() => {
     church = with_published_draft()
