@@ -43,7 +43,7 @@ The brief is silent on these. Each says what the app does today.
 - Amounts are in US dollars, and a line has at most $1,000,000,000. A budget has up to 500 lines, no two with the same name (ignoring case, extra spaces and invisible characters), and needs two to be published.
 - A treasurer can correct the draft until voting opens, but can't remove a line that an amendment names. If a correction leaves too little for an amendment, it stays on the ballot with a warning.
 - Opening the vote, closing with no vote and deleting are stopped if the heading, a line or an amendment has changed since the treasurer looked. They're told, and can press again.
-- A budget can be deleted until someone proposes an amendment to it. One with no amendments can be closed without a vote.
+- A budget can be deleted until someone proposes an amendment to it, even one that's later withdrawn. One with no amendments can be closed without a vote.
 - An amendment needs a reason, and can't ask for more than its line can give in the draft. Two can't propose the same sum between the same lines, since it would move twice.
 - A member has up to 10 amendments to a budget at a time, and can propose 50 in all, counting those withdrawn. A withdrawn amendment's number isn't used again.
 - A member has one remark on each amendment, under their name, and can post it or take it back until voting ends. If the amendment changes while they write, they're told, and have to post again.

@@ -54,6 +54,9 @@ fn heading_of(budget: Budget) -> Heading {
   Heading { title: budget.title, introduction: budget.introduction }
 }
 
+// An amendment that has been withdrawn counts too.
+fn was_amended(db: State, id: Str) -> Bool { db.amendments.count_under(id) > 0 }
+
 // This changes whenever a line or an amendment does, even if the totals don't.
 fn fingerprint_of(db: State, id: Str) -> Text {
   codec.hex(sha256.sha256("{db.lines_of(id)} {db.amendments_to(id)}"))
@@ -61,7 +64,8 @@ fn fingerprint_of(db: State, id: Str) -> Text {
 
 fn overview_of(db: State, user: User, now: Moment, id: Str, budget: Budget) -> Overview {
   (phase, lines) = (access.phase_of(budget, now), db.lines_of(id).values())
-  allowed = access.allowed(user.role, phase)
+  var allowed = access.allowed(user.role, phase)
+  if was_amended(db, id) { allowed.retain(action => action is not :delete) }
   Overview {
     id,
     heading: heading_of(budget),
@@ -129,7 +133,7 @@ export mutation publish(edit db: State, edit tx: Tx, id: Text) {
 export mutation delete(user: User, edit db: State, edit tx: Tx, seen: Seen<Overview>) {
   id = seen.value.id
   _ = permit_as_seen(db, user, tx, seen, :delete)
-  if db.amendments.count_under(id) > 0 {
+  if was_amended(db, id) {
     fail calls.invalid("Members have proposed amendments to this budget, so it can't be deleted.")
   }
 

@@ -91,7 +91,7 @@ view BudgetMenu(overview: Overview) {
   <menus.Menu class="ghost icon" aria-label="Budget options">
     view label() { <Icon name={icons.ellipsis}/> }
     <menus.MenuItem on.click={@is_describing = true}>"Edit title and introduction"</menus.MenuItem>
-    if overview.allowed.has(:delete) and overview.amendment_count == 0 {
+    if overview.allowed.has(:delete) {
       <menus.MenuItem on.click={await delete()}>"Delete this budget"</menus.MenuItem>
     }
   </menus.Menu>
