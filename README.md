@@ -32,7 +32,7 @@ The proofs are about the server. They take Stet's store and sign-in on trust, an
 
 **Privacy.** What someone else's ballot says makes no difference to the reply or the refusal of any query about budgets, of casting a ballot, or of closing early, apart from the result that's saved (src/privacy.stet). That covers the exports that are named there, so a new one needs its own proof. It doesn't cover timing, or who has voted. No tally is even made without a quorum, and closing a vote changes none of the app's rows but that budget's. The only mail that it queues is the news that this budget has closed.
 
-The compiler checks what can open a saved ballot: one function that's proved to show it only to its voter, the count at closing, and the rules and invariants that check a change. Other code could still test an exact guess at a ballot, which is what the privacy proofs and scenes are there to catch.
+The compiler checks what can open a saved ballot: one function that's proved to show it only to its voter, the count at closing, and the rules and invariants that check a change. It also checks that only casting can make a ballot, so no other code can make one up to test a guess. Code could still list who has voted, or see whether someone gave the same answers on two budgets, and in a new export only the scenes could catch that.
 
 ## What's checked at run time
 The rules above about saved rows are also checked at each change, and a release with new invariants audits the results that it starts with. Two more are checked at each change, and aren't proved: that a count has at least three ballots, with each amendment's yes and no adding up to their number, and that only a treasurer sets someone else's name.

@@ -91,7 +91,8 @@ pub fn Church.propose(self, member: TestClient, from: Str, to: Str, sum: Sum) ->
 
 pub fn Church.remark(self, member: TestClient, number: Int, text: RemarkText) {
   listed = member.send(Server.amendments.list(@id))
-  proposal = (listed.first_where(it => it.number == number) else panic("no such amendment")).proposal
+  proposal =
+    (listed.first_where(it => it.number == number) else panic("no such amendment")).proposal
   member.send(Server.remarks.add(@id, Seen.of(Numbered { number, proposal }), text))
 }
 

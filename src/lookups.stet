@@ -11,10 +11,7 @@ pub fn lines(saved: Table<(Text, Text), Line>, budget_id: Str) -> Map<Text, Line
   Map.of(saved.all().under(budget_id).to_list(), ((key, line)) => (key.1, line))
 }
 
-pub fn standing_amendments(
-  saved: Amendments,
-  budget_id: Str,
-) -> Map<Int, Amendment> {
+pub fn standing_amendments(saved: Amendments, budget_id: Str) -> Map<Int, Amendment> {
   claim every number: Int {
     if saved.row((budget_id, number)) is some(row) { row.is_withdrawn or result.has(number) }
   }

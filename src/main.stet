@@ -13,6 +13,7 @@ import server/http
 import server/private_rows
 import server/saved_state
 import ./access
+import ./ballots
 import ./closing
 import ./people
 import ./privacy
@@ -31,6 +32,9 @@ claim never uses private_rows.read_as except [
 claim never uses access.tally except [closing.at_deadline, closing.close_early]
 claim never uses access.tally except [closing.count]
 claim never uses closing.count except [closing.ending_of]
+
+// Ballots can be compared without being opened, so nothing else may make one up to test a guess.
+claim never uses private_rows.Private.new except [ballots.cast]
 
 // An index would show any code what's in a ballot.
 claim never uses private_rows.Private.read_for_index

@@ -60,7 +60,12 @@ view CastBallot(listed: List<Listed>, cast: List<Answer>) {
   </ol>
 }
 
-view BallotForm(budget_id: Text, listed: List<Listed>, cast: List<Answer>, discussion: view(Listed)) {
+view BallotForm(
+  budget_id: Text,
+  listed: List<Listed>,
+  cast: List<Answer>,
+  discussion: view(Listed),
+) {
   live decision = calls.deciding_on(cast)
   live answers = listed.filter_map(amendment => answer_to(budget_id, amendment.number, cast))
   live blanks = listed.filter(amendment => not @answers.any(it => it.number == amendment.number))
