@@ -25,7 +25,8 @@ The proofs are about the server. They take Stet's store and sign-in on trust, an
 - change a line, an amendment, a title or an introduction once voting opens, or as it opens;
 - move a budget back a stage, change a closed one, or change a remark once voting ends;
 - cast or change a ballot for someone else, for someone who hasn't been admitted, or while voting isn't open, or remove a ballot, or save one that doesn't answer every amendment;
-- change another member's amendment or remark, or let anyone but a treasurer change a draft;
+- change another member's amendment or remark, or let anyone but a treasurer change a draft (though a treasurer can rename the lines that an amendment names, until voting opens);
+- delete a budget once it has had an amendment, or add a member's fifty-first amendment to one;
 - leave an amendment naming a line that isn't in its budget, unless it has been withdrawn.
 
 **What has to work.** A member's first ballot is accepted if it's complete and in time, and any ballot that's accepted is saved as it was cast. A treasurer can close early just when there's a quorum. The deadline's job closes a vote that's due, though that it runs on time is only tested.

@@ -57,6 +57,13 @@ pub fn Change.budgets_go_forward(self) -> Bool {
   )
 }
 
+// Otherwise a treasurer could be rid of the members' amendments by starting over.
+pub fn Change.keeps_amended_budgets(self) -> Bool {
+  @after.budgets.all_changes(@before.budgets, (id, _, new_row) => {
+    new_row is not none or @before.amendments.count_under(id) == 0
+  })
+}
+
 // The ballots are counted just if they reach the quorum that was set for this vote.
 pub fn Change.closings_heed_the_quorum(self) -> Bool {
   @after.budgets.all_changes(@before.budgets, (id, old_row, new_row) => {

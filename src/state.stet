@@ -131,6 +131,10 @@ pub State is saved_state.Stored {
     in_order = tx.keeps_rule("a budget only goes forward", change.budgets_go_forward())
     proved require in_order
 
+    is_kept =
+      tx.keeps_rule("a budget that has an amendment isn't deleted", change.keeps_amended_budgets())
+    proved require is_kept
+
     heeds_quorum = tx.keeps_rule(
       "ballots are counted just if they reach the quorum",
       change.closings_heed_the_quorum(),

@@ -125,6 +125,11 @@ test "a budget only goes forward" {
   expect not can_move(voting, :voting(Poll { ..poll, quorum: 4 }))
 }
 
+test "a budget that has an amendment isn't deleted" {
+  expect broken_rule("tess", :admin, db => db.budgets.remove("b"))
+    == "a budget that has an amendment isn't deleted"
+}
+
 test "no line or amendment changes once voting opens" {
   stage = each(Stage.proposing, Stage.voting(poll))
   is_early = stage is :proposing
