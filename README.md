@@ -26,6 +26,7 @@ The proofs are about the server. They take Stet's store and sign-in on trust, an
 - move a budget back a stage, change a closed one, or change a remark once voting ends;
 - cast or change a ballot for someone else, for someone who hasn't been admitted, or while voting isn't open, or remove a ballot, or save one that doesn't answer every amendment;
 - change another member's amendment or remark, or let anyone but a treasurer change a draft (though a treasurer can rename the lines that an amendment names, until voting opens);
+- let anyone but a treasurer set someone else's name;
 - delete a budget once it has had an amendment, or add a member's fifty-first amendment to one;
 - leave an amendment naming a line that isn't in its budget, unless it has been withdrawn.
 
@@ -36,7 +37,7 @@ The proofs are about the server. They take Stet's store and sign-in on trust, an
 The compiler checks what can open a saved ballot: one function that's proved to show it only to its voter, the count at closing, and the rules and invariants that check a change. It also checks that only casting can make a ballot, so no other code can make one up to test a guess. Code could still list who has voted, or see whether someone gave the same answers on two budgets, and in a new export only the scenes could catch that.
 
 ## What's checked at run time
-The rules above about saved rows are also checked at each change, and a release with new invariants audits the results that it starts with. Two more are checked at each change, and aren't proved: that a count has at least three ballots, with each amendment's yes and no adding up to their number, and that only a treasurer sets someone else's name.
+The rules above about saved rows are also checked at each change, and a release with new invariants audits the results that it starts with. One more is checked at each change, and isn't proved: that a count has at least three ballots, with each amendment's yes and no adding up to their number.
 
 ## What's only tested
 - **That the other routes give no ballot away, and that none says who voted.** Scenes are played twice with different ballots, and everything that the others are sent is compared. The closing mail's text is compared too.

@@ -101,7 +101,9 @@ pub State is saved_state.Stored {
     State { names: _, budgets: _, lines: _, amendments: _, remarks: _, ballots } = after
     change = rules.Change { before, after, user_id: copy tx.user_id, rank: tx.role, now: tx.now }
 
-    tx.guard_rule("only a treasurer can set someone else's name", change.names_are_own())
+    by_bearer =
+      tx.keeps_rule("only a treasurer can set someone else's name", change.names_are_own())
+    proved require by_bearer
 
     by_treasurer = tx.keeps_rule(
       "only a treasurer can change a budget or its lines",
