@@ -3,6 +3,16 @@
 ## Open questions
 The brief is silent on these. Each says what the app does today.
 
+The first five let someone do harm, so they need the owner's answer before a real vote.
+
+- **May a treasurer end a vote before members have had time to take part?** Yes. With the smallest quorum, a treasurer and two friends can vote, close early at once, and so settle the budget, though the mail named a later deadline. A deadline one second away, or a quorum of every member, makes the draft stand. The alternative is a shortest voting period, with early closing only once everyone has voted.
+- **Should the exact totals be shown?** They are. So a unanimous total shows how each voter voted, and a treasurer who knows all the ballots but one can close early and read that one. Inviting two more addresses of their own is enough, since nobody else has to approve a member. The alternative is to show only what passed and in what order, which gives away less, or to have a second person approve each member.
+- **May a treasurer rewrite a line that an amendment names?** Yes, until voting opens. Renaming Youth turns a member's "Move $300 to Youth" into a move to something else, under that member's name, and a restriction can be lifted too. Nothing tells the members. Remarks aren't marked as outdated by that, or by a proposer's rewriting their reason. The alternative is to fix a line's name and restriction once an amendment names it, or to show each correction.
+- **May a member take any name?** Yes, even another member's, and the new name shows on all that they've done. So "Proposed by" can change during a vote, and a treasurer who closed early can make the result name someone else. The alternative is for a treasurer to approve each change of name, and for a result to keep the names of its day.
+- **May a treasurer disable members during a vote?** Yes, and those who haven't voted then can't. Other members aren't told. The alternative is to fix the roll when voting opens.
+
+These are choices of procedure.
+
 - **Does a skipped amendment get a second turn** if a later one refills its line? No. Each has one turn, in order of support.
 - **What passes?** More yes than no. A tie fails.
 - **Which of two amendments with equal support goes first?** The one that was proposed first, even if its proposer has changed it since.
@@ -33,14 +43,14 @@ The brief is silent on these. Each says what the app does today.
 
 ### The result
 - A result follows from its own budget's lines, amendments and ballots. The ballots are counted just if they reach that vote's quorum.
-- A result says which treasurer closed the budget and when, or else that its deadline did.
+- A result records which treasurer's account closed the budget and when, or else that its deadline did.
 - The amendments that passed are applied in order of support, and one is skipped only if it would overdraw its line at its turn. None is applied in part.
 - Money given for a restricted purpose never moves elsewhere, and no line goes below zero.
 - The budget's total stays the same to the cent.
 - Every passing amendment that is left out has a stated reason, and the reason is true.
 
 ## Other rules that a user would notice
-- Amounts are in US dollars, and a line has at most $1,000,000,000. A budget has up to 500 lines, no two with the same name (ignoring case, extra spaces and invisible characters), and needs two to be published.
+- Amounts are in US dollars, and a line has at most $1,000,000,000. A budget has up to 500 lines, no two with the same name (ignoring case, extra spaces and invisible characters), and needs two to be published, though they can be removed afterward.
 - A treasurer can correct the draft until voting opens, but can't remove a line that an amendment names. If a correction leaves too little for an amendment, it stays on the ballot with a warning.
 - Opening the vote, closing with no vote and deleting are stopped if the heading, a line or an amendment has changed since the treasurer looked. They're told, and can press again.
 - A budget can be deleted until someone proposes an amendment to it, even one that's later withdrawn. One with no amendments can be closed without a vote.

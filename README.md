@@ -17,7 +17,7 @@ The proofs are about the server. They take Stet's store and sign-in on trust, an
 - The ballots are counted just if they reach the quorum that was set for that vote, and each amendment's totals are the number of ballots that said yes and no to it.
 - Each amendment that wasn't withdrawn is decided once, in order of support, and is applied exactly when it passed and its line can afford it at its turn.
 - A line changes only by the amendments that were applied, and keeps its restricted money. The total stays the same to the cent.
-- It says who closed the budget, and when.
+- It records whose account closed the budget, and when. The page shows that account's present name, which its owner can change.
 
 **What members are sent** (src/results.stet). Any member who asks gets those decisions, totals and amounts, or the draft if nothing was counted. A line's history has each amendment that names it, with the balance after its turn. A passing amendment that's left out has a reason, which is made from true facts: what the line had left, how far short that was, which amendments had taken from it and why they went first, and what's restricted. Putting those facts into words is only tested.
 
@@ -43,13 +43,13 @@ The rules above about saved rows are also checked at each change, and a release 
 - **That the other routes give no ballot away, and that none says who voted.** Scenes are played twice with different ballots, and everything that the others are sent is compared. The closing mail's text is compared too.
 - **That the rules and the audit refuse a bad change,** since one that allowed too much would still be proved.
 - **Who may read a draft.** The function that opens a budget is proved, but not that every query calls it, or the list of budgets.
-- The wording of each reason, the figures in a budget's overview, that lines, amendments and remarks are saved as they were typed, the limits in NOTES.md, accounts, roles and invitations, the mail, and everything on the page.
+- The wording of each reason, the figures in a budget's overview, that lines, amendments and remarks are saved and listed as they were typed, that a vote opens with the deadline and quorum that were asked for, that a remark or a treasurer's final decision is stopped if what they saw has changed, the other limits in NOTES.md, accounts, roles and invitations, the mail, and everything on the page.
 
 Scenes also cover races, stale screens, lost replies and crashes. test/large_budget.py takes 500 lines and 200 amendments through the built server.
 
 ## What privacy can't cover
 - Whoever runs the server can read the ballots in its data folder and its backups, and see in its log who voted. Choose someone whom the congregation trusts.
-- A unanimous total shows how everyone voted, and voters who compare notes can work out the rest of a small vote. So could a treasurer who admitted false accounts.
+- A unanimous total shows how everyone voted, and voters who compare notes can work out the rest of a small vote. So could a treasurer who admitted false accounts, or who closed early after one unknown ballot. NOTES.md puts that to the owner.
 
 ## Finding your way
 - src/ is the server. rows.stet and state.stet have what's saved, access.stet says who may see and do what, audit.stet says what a right result is, and routes.stet lists the rest. congregation.tests has the people and the budget that most scenes use.

@@ -32,7 +32,7 @@ pub fn at_deadline(edit db: State, edit tx: Tx, id: Str) {
   }
 }
 
-// Nobody knows the totals yet, so a treasurer can't pick a moment that suits them.
+// A treasurer can't see the totals, but may know who has voted so far (NOTES.md, Open questions).
 export mutation close_early(edit db: State, edit tx: Tx, id: Text) {
   spec may_close = old tx.role >= Role.treasurer.rank()
     and poll_of(old db, id) is some(poll)
