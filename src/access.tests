@@ -46,6 +46,13 @@ test "only staff can tell what a member's email address is" with scenarios {
       () => admin.post_call(Server.people.invite("Ann", "ann@example.com", :member)),
       () => admin.post_call(Server.people.invite("Ann", "amy@example.com", :member)),
     )
+
+    // The test can't make up these calls.
+    church = Church { tess: admin, ann: bo, bo, cy: bo, id: draft_by(admin) }
+    publishing = Server.budgets.publish(church.id)
+    for outsider in [bo, anonymous()] { expect outsider.send(publishing) fails _ }
+    admin.send(publishing)
+    _ = church.propose(bo, "Music", "Youth", 5)
   })
 }
 
