@@ -3,30 +3,19 @@
 ## Open questions
 The brief is silent on these. Each says what the app does today.
 
-The first five let someone do harm, so they need the owner's answer before a real vote.
+The owner has ruled that these are faults, and TICKET.md says how to mend them.
 
 - **May a treasurer end a vote before members have had time to take part?** Yes. With the smallest quorum, a treasurer and two friends can vote, close early at once, and so settle the budget, though the mail named a later deadline. A deadline one second away, or a quorum of every member, makes the draft stand. The alternative is a shortest voting period, with early closing only once everyone has voted.
-- **Should the exact totals be shown?** They are. So a unanimous total shows how each voter voted, and a treasurer who knows all the ballots but one can close early and read that one. Inviting two more addresses of their own is enough, since nobody else has to approve a member. The alternative is to show only what passed and in what order, which gives away less, or to have a second person approve each member.
 - **May a treasurer rewrite a line that an amendment names?** Yes, until voting opens. Renaming Youth turns a member's "Move $300 to Youth" into a move to something else, under that member's name, and a restriction can be lifted too. Nothing tells the members. Remarks aren't marked as outdated by that, or by a proposer's rewriting their reason. The alternative is to fix a line's name and restriction once an amendment names it, or to show each correction.
 - **May a member take any name?** Yes, even another member's, and the new name shows on all that they've done. So "Proposed by" can change during a vote, and a treasurer who closed early can make the result name someone else. The alternative is for a treasurer to approve each change of name, and for a result to keep the names of its day.
 - **May a treasurer disable members during a vote?** Yes, and those who haven't voted then can't. Other members aren't told. The alternative is to fix the roll when voting opens.
-
-These are choices of procedure.
-
-- **Does a skipped amendment get a second turn** if a later one refills its line? No. Each has one turn, in order of support.
-- **What passes?** More yes than no. A tie fails.
-- **Which of two amendments with equal support goes first?** The one that was proposed first, even if its proposer has changed it since.
-- **Is there a quorum?** Yes. The treasurer sets it when voting opens, and it's at least 3, because the totals of one or two ballots would show how people voted. If it isn't reached, nothing is counted and the draft stands.
-- **Can part of a line be restricted?** Yes. The rest of that line can be moved, and money that's moved into it isn't restricted.
-- **Is the amended budget put to a final vote?** No. It stands as settled.
-- **Who is a member?** Whoever a treasurer has admitted or invited. Someone who is admitted during a vote may vote in it, and a ballot still counts if its voter is disabled afterward.
 
 ## Rules that always hold
 
 ### Who may see and do what
 - **A visitor** sees only the forms to sign in and to join.
 - **Someone who has joined** sees no budget until a treasurer admits them.
-- **A member** reads every published budget, proposes amendments, changes or withdraws their own, remarks on any, and casts one ballot on each budget.
+- **A member** is whoever a treasurer has admitted or invited. A member reads every published budget, proposes amendments, changes or withdraws their own, remarks on any, and casts one ballot on each budget.
 - **A treasurer** is a member who also writes the draft, publishes it, opens and closes voting, and admits people. Only treasurers see a draft before it's published. They can't touch another member's amendment or remark.
 - **An admin** is a treasurer who also gives out roles.
 
@@ -44,21 +33,28 @@ These are choices of procedure.
 ### The result
 - A result follows from its own budget's lines, amendments and ballots. The ballots are counted just if they reach that vote's quorum.
 - A result records which treasurer's account closed the budget and when, or else that its deadline did.
-- The amendments that passed are applied in order of support, and one is skipped only if it would overdraw its line at its turn. None is applied in part.
+- An amendment passes with more yes than no, so a tie fails.
+- The amendments that passed are applied in order of support, and one is skipped only if it would overdraw its line at its turn. None is applied in part, and none gets a second turn.
+- Of two with equal support, the one that was proposed first goes first, even if its proposer has changed it since.
 - Money given for a restricted purpose never moves elsewhere, and no line goes below zero.
 - The budget's total stays the same to the cent.
 - Every passing amendment that is left out has a stated reason, and the reason is true.
 
 ## Other rules that a user would notice
 - Amounts are in US dollars, and a line has at most $1,000,000,000. A budget has up to 500 lines, no two with the same name (ignoring case, extra spaces and invisible characters), and needs two to be published, though they can be removed afterward.
+- Part of a line can be restricted. The rest of it can be moved, and money that's moved into it isn't restricted.
 - A treasurer can correct the draft until voting opens, but can't remove a line that an amendment names. If a correction leaves too little for an amendment, it stays on the ballot with a warning.
 - Opening the vote, closing with no vote and deleting are stopped if the heading, a line or an amendment has changed since the treasurer looked. They're told, and can press again.
 - A budget can be deleted until someone proposes an amendment to it, even one that's later withdrawn. One with no amendments can be closed without a vote.
 - An amendment needs a reason, and can't ask for more than its line can give in the draft. Two can't propose the same sum between the same lines, since it would move twice.
 - A member has up to 10 amendments to a budget at a time, and can propose 50 in all, counting those withdrawn. A withdrawn amendment's number isn't used again.
 - A member has one remark on each amendment, under their name, and can post it or take it back until voting ends. If the amendment changes while they write, they're told, and have to post again.
+- The treasurer chooses when the time for amendments ends, and sets the quorum as voting opens. It's at least 3, because the totals of one or two ballots would show how people voted. If it isn't reached, nothing is counted and the draft stands.
+- Someone who is admitted during a vote may vote in it, and a ballot still counts if its voter is disabled afterward.
 - Voting closes by itself at its deadline, which is at most 90 days away. Until then, a treasurer can put it off, but can't bring it forward or change the quorum. The quorum can't be more than the number of members.
 - A treasurer can close early once there's a quorum, and the result says who did.
+- A result shows each amendment's exact totals, since members need them to check the order of support. README.md says what they can give away.
+- The amended budget stands as settled, with no final vote.
 - A member can change their ballot until voting ends, and read it afterward. Marks that haven't been cast are lost on a reload, since they aren't stored on the device.
 - Members are mailed when a budget is published, when voting opens and when it closes.
 - Pasted lines are added all together or not at all, and a row in doubt is refused: one whose name begins or ends with "Total" or "Subtotal", one with a sixth column, or one whose figure isn't written as in 1200, 1,200.5 or $1,200.50. A real line with such a name can be added by itself.

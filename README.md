@@ -49,7 +49,7 @@ Scenes also cover races, stale screens, lost replies and crashes. test/large_bud
 
 ## What privacy can't cover
 - Whoever runs the server can read the ballots in its data folder and its backups, and see in its log who voted. Choose someone whom the congregation trusts.
-- A unanimous total shows how everyone voted, and voters who compare notes can work out the rest of a small vote. So could a treasurer who admitted false accounts, or who closed early after one unknown ballot. NOTES.md puts that to the owner.
+- A unanimous total shows how everyone voted, and voters who compare notes can work out the rest of a small vote. So could a treasurer who admitted false accounts, or who closed early after one unknown ballot. The totals are shown anyway, since members need them to check the order of support.
 
 ## Finding your way
 - src/ is the server. rows.stet and state.stet have what's saved, access.stet says who may see and do what, audit.stet says what a right result is, and routes.stet lists the rest. congregation.tests has the people and the budget that most scenes use.
