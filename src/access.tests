@@ -7,7 +7,7 @@ import ./account { joined, signed_in }
 import ./amendments { Numbered }
 import ./budgets { Heading }
 import ./closing
-import ./congregation { Church, draft_by, line }
+import ./congregation { Church, draft_by, line, voting_time }
 import ./lines
 import ./main { play }
 import ./people { invited }
@@ -147,6 +147,6 @@ fn amend_and_vote(church: Church) {
   ann.send(Server.remarks.take_back(id, 1, Seen.of("Hear, hear.")))
   church.remark(ann, 1, "Well said.")
   tess.send(church.opening())
-  tess.send(Server.voting.extend(id, Clock.now() + 2h))
+  tess.send(Server.voting.extend(id, Clock.now() + voting_time + 1h))
   for voter in [ann, church.bo, church.cy] { church.vote(voter, "Y") }
 }

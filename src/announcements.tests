@@ -1,7 +1,7 @@
 import server/scenarios { Checkpoint, checkpoint, last_as_reply, wait }
 import ./account { joined }
 import ./budgets
-import ./congregation { with_draft }
+import ./congregation { voting_time, with_draft }
 import ./main { play }
 import ./people
 
@@ -29,7 +29,7 @@ test "members are mailed once at each step, and nobody else is" with scenarios {
     wait(1m)
     expect last_mail(since, "bo").contains("https://app.example{church.at("ballot")}")
 
-    wait(1h)
+    wait(voting_time)
     expect last_mail(since, "bo").contains("https://app.example{church.at("adopted")}")
     expect ["ann", "bo", "tess", "mal", "di"].map(name => mail_count(since, name))
       == [3, 3, 3, 0, 0]

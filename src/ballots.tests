@@ -4,7 +4,7 @@ import test_tabs { BrowserTab, css }
 import server/scenarios { anonymous, becomes_true, wait }
 import server/two_worlds
 import ./account { joined, signed_in }
-import ./congregation { answers, with_amendments, with_open_vote }
+import ./congregation { answers, voting_time, with_amendments, with_open_vote }
 import ./main { play }
 
 with scenarios
@@ -40,7 +40,7 @@ test "only a member votes, and only while voting is open" {
     church.tess.send(church.opening())
     expect anonymous().send(casting) fails e and e.kind is :signed_out
     expect joined("mal").send(casting) fails e and e.code == "waiting"
-    wait(59m)
+    wait(voting_time - 1m)
     church.bo.send(casting)
     wait(1m)
     expect church.ann.send(casting) fails e and e.message == "Voting has closed."
@@ -176,7 +176,7 @@ test "on a phone, nothing covers the button that casts a ballot" with test_tabs 
 test "a member whose ballot arrives after the deadline is told so" with test_tabs {
   play(() => {
     church = with_open_vote()
-    wait(59m + 50s)
+    wait(voting_time - 10s)
     tab = church.ann.open_tab(church.at("ballot"))
     mark(tab, "YYYY")
     tab.set_network(:offline)

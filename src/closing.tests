@@ -1,7 +1,7 @@
 import tasks
 import server/scenarios { kill, start, wait }
 import ./budgets { Outcome }
-import ./congregation { Church, with_ballots, with_open_vote, with_published_draft }
+import ./congregation { Church, voting_time, with_ballots, with_open_vote, with_published_draft }
 import ./main { play }
 import ./voting
 
@@ -15,7 +15,7 @@ fn outcome_of(church: Church) -> Outcome? { church.overview(church.ann).closed?.
 test "the ballots are counted at the deadline, and not before" {
   play(() => {
     church = with_ballots()
-    wait(59m)
+    wait(voting_time - 1m)
     expect outcome_of(church) is none
     wait(2m)
     expect outcome_of(church) == expected
@@ -27,7 +27,7 @@ test "a deadline that passes while the server is down is acted on when it starts
   play(() => {
     church = with_ballots()
     kill()
-    wait(3h)
+    wait(voting_time + 2h)
     start([])
     wait(5s)
     expect outcome_of(church) == expected
@@ -37,8 +37,8 @@ test "a deadline that passes while the server is down is acted on when it starts
 test "a vote that has been extended stays open past its first deadline" {
   play(() => {
     church = with_ballots()
-    church.tess.send(Server.voting.extend(church.id, Clock.now() + 3h))
-    wait(2h)
+    church.tess.send(Server.voting.extend(church.id, Clock.now() + voting_time + 2h))
+    wait(voting_time + 1h)
     church.vote(church.ann, "NNNN")
     expect outcome_of(church) is none
     wait(2h)
@@ -66,7 +66,7 @@ test "with no quorum at the deadline, nothing is counted" {
   play(() => {
     church = with_open_vote()
     for voter in [church.ann, church.bo] { church.vote(voter, "YYYY") }
-    wait(2h)
+    wait(voting_time + 1h)
     expect outcome_of(church) == Outcome.no_quorum(3)
   })
 }

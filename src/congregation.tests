@@ -65,9 +65,11 @@ pub fn with_ballots() -> Church {
   church
 }
 
-// The call that opens voting for an hour, with a quorum of 3.
+pub const voting_time = 72h
+
+// The call that opens voting for that long, with a quorum of 3.
 pub fn Church.opening(self) -> ExportCall<()> {
-  Server.voting.open(Seen.of(@overview(@tess)), Clock.now() + 1h, 3)
+  Server.voting.open(Seen.of(@overview(@tess)), Clock.now() + voting_time, 3)
 }
 
 pub fn line(name: Title, amount: Amount, restriction: Restriction?) -> Details {

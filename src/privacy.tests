@@ -3,7 +3,7 @@
 import server/scenarios { checkpoint, last_as_reply, wait }
 import server/two_worlds
 import ./account { signed_in }
-import ./congregation { Church, with_amendments }
+import ./congregation { Church, voting_time, with_amendments }
 import ./main { play }
 import ./voting
 
@@ -12,7 +12,9 @@ with scenarios
 // Bo and Cy have voted, and the quorum is 4, so a third ballot is still one short.
 fn with_two_of_four() -> Church {
   church = with_amendments()
-  church.tess.send(Server.voting.open(Seen.of(church.overview(church.tess)), Clock.now() + 1h, 4))
+  church.tess.send(
+    Server.voting.open(Seen.of(church.overview(church.tess)), Clock.now() + voting_time, 4)
+  )
   for voter in [church.bo, church.cy] { church.vote(voter, "YNYN") }
   church
 }
@@ -28,7 +30,7 @@ test "a vote that's one short of its quorum gives nothing away, however it's clo
       () => church.ann.post_call(church.first_ballot("NNNN")),
     )
     expect church.tess.post_call(Server.closing.close_early(church.id)).contains("until 4 ballots")
-    wait(2h)
+    wait(voting_time + 1h)
     expect church.overview(church.tess).closed?.outcome == budgets.Outcome.no_quorum(4)
   })
 }
@@ -42,7 +44,7 @@ test "the closing mail is the same whatever the ballots say, with or without a q
     church.vote(church.ann, marks)
     if has_quorum { church.vote(church.tess, marks) }
     _ = church.tess.post_call(Server.closing.close_early(church.id))
-    wait(2h)
+    wait(voting_time + 1h)
     for name in ["tess", "admin", "bo"] {
       mails = since.outgoing_calls("MAIL {name}@example.com")
       expect mails.size == 1

@@ -3,7 +3,7 @@ import test_tabs { css }
 import server/scenarios { wait }
 import ../share/money { Sum }
 import ./amendments { Numbered }
-import ./congregation { with_amendments, with_open_vote }
+import ./congregation { voting_time, with_amendments, with_open_vote }
 import ./main { play }
 
 with scenarios
@@ -42,7 +42,7 @@ test "a member speaks once, can't take back another's words, and can't speak aft
     expect church.tess.send(Server.remarks.list(id)).map(it => (it.text, it.is_own))
       == [("Yes!", false)]
 
-    wait(2h)
+    wait(voting_time + 1h)
     expect church.remark(ann, 2, "Late.") fails e and e.kind is :forbidden
     expect ann.send(Server.remarks.take_back(id, 1, Seen.of("Yes!"))) fails e
       and e.kind is :forbidden

@@ -5,7 +5,7 @@ import server/two_worlds
 import ./account { signed_in }
 import ./budgets
 import ./closing
-import ./congregation { Church, with_ballots, with_open_vote }
+import ./congregation { Church, voting_time, with_ballots, with_open_vote }
 import ./main { play }
 import ./settlement { Fund }
 
@@ -49,7 +49,7 @@ test "a reason says so if a tie in support decided it" with test_tabs {
     _ = church.propose(church.bo, "Youth", "Music", 30)
     church.tess.send(church.opening())
     for voter in [church.ann, church.bo, church.cy] { church.vote(voter, "YYYY") }
-    wait(2h)
+    wait(voting_time + 1h)
     expect church.cy.open_tab(church.at("results")).texts(css(".stats dd")) == ["2", "2", "0"]
     expect church.cy.send(Server.results.decisions(church.id))[3].fate == :left_out(
       "When its turn came, Youth had nothing left to give, which is $30 short. Amendment 2 tied but was proposed earlier, and took $500."
@@ -60,7 +60,7 @@ test "a reason says so if a tie in support decided it" with test_tabs {
 test "a ballot that's left open becomes a record of it, and leads to the results" with test_tabs {
   play(() => {
     church = with_ballots()
-    wait(59m)
+    wait(voting_time - 1m)
     tab = church.bo.open_tab(church.at("ballot"))
     wait(2m)
     expect tab.texts(css(".own-answer"))
@@ -68,7 +68,7 @@ test "a ballot that's left open becomes a record of it, and leads to the results
     tab.click("Results")
     expect tab.has_text(
       css(".next-step"),
-      "Voting closed at its deadline, on Monday, March 1, 2027 at 10:00",
+      "Voting closed at its deadline, on Thursday, March 4, 2027 at 9:00",
     )
 
     // The results may be shown on a big screen, so they leave out the reader's own answers.
@@ -107,7 +107,7 @@ test "a lone ballot stays secret after the deadline, and so does who cast it" {
       () => church.ann.post_call(church.first_ballot("YYNN")),
       () => church.bo.post_call(church.first_ballot("NNNY")),
     )
-    wait(2h)
+    wait(voting_time + 1h)
     expect church.tess.send(Server.results.decisions(church.id)).is_empty()
   })
 }
@@ -116,7 +116,7 @@ test "the final budget shows each line's change and history, and keeps its total
   play(() => {
     church = with_ballots()
     expect church.ann.send(Server.results.adopted(church.id)).is_empty()
-    wait(2h)
+    wait(voting_time + 1h)
     tab = church.ann.open_tab(church.at("adopted"))
     expect tab.texts(css(".stats dd")) == ["$3,500.50", "$3,500.50", "$550.25"]
     expect tab.texts(css("tbody td:nth-child(2)")) == ["$1,000.00", "$500.00", "$2,000.50"]
@@ -146,7 +146,7 @@ test "the final budget shows each line's change and history, and keeps its total
 test "the final budget can be downloaded, with its history" with test_tabs {
   play(() => {
     church = with_ballots()
-    wait(2h)
+    wait(voting_time + 1h)
     tab = church.ann.open_tab(church.at("adopted"))
     tab.click("Download")
     file = tab.downloads()[0]
@@ -162,7 +162,7 @@ test "with no quorum, the final budget is the draft" with test_tabs {
   play(() => {
     church = with_open_vote()
     church.vote(church.ann, "YYYY")
-    wait(2h)
+    wait(voting_time + 1h)
     tab = church.bo.open_tab("/")
     tab.click("Read the budget")
     expect tab.has_text(css(".next-step"), "With 1 ballot, the quorum of 3 wasn't reached")
@@ -205,7 +205,7 @@ test "two budgets that are voted on together are kept apart" {
     expect second.propose(second.ann, "Youth", "Roof", 20) == 1
     second.tess.send(second.opening())
     for voter in [second.ann, second.bo, second.cy] { second.vote(voter, "N") }
-    wait(2h)
+    wait(voting_time + 1h)
     expect first.ann.send(Server.results.decisions(second.id))
       == [Decided { number: 1, yes: 0, no: 3, fate: :defeated }]
     expect first.ann.send(Server.results.adopted(first.id))[0].adopted == 449.75

@@ -3,7 +3,7 @@ import tasks
 import test_tabs { css }
 import server/scenarios { wait }
 import ./amendments { Numbered }
-import ./congregation { line, with_amendments, with_open_vote, with_published_draft }
+import ./congregation { line, voting_time, with_amendments, with_open_vote, with_published_draft }
 import ./lines
 import ./main { play }
 
@@ -83,7 +83,7 @@ test "a member can't open or extend a vote, and nobody can open one with no amen
     _ = church.propose(church.ann, "Music", "Youth", 5)
     expect church.ann.send(church.opening()) fails e and e.kind is :forbidden
     church.tess.send(church.opening())
-    expect church.ann.send(Server.voting.extend(church.id, Clock.now() + 48h)) fails e
+    expect church.ann.send(Server.voting.extend(church.id, Clock.now() + voting_time + 48h)) fails e
       and e.kind is :forbidden
   })
 }
@@ -106,7 +106,7 @@ test "an amendment that races the opening is either refused, or stops the openin
 test "a deadline that has passed can't be moved" {
   play(() => {
     church = with_open_vote()
-    wait(2h)
+    wait(voting_time + 1h)
     expect church.tess.send(Server.voting.extend(church.id, Clock.now() + 48h)) fails e
       and e.message == "Voting has closed."
   })
