@@ -2,6 +2,7 @@
 import calls { ExportCall, Seen }
 import server/scenarios { TestClient }
 import ../share/money { Amount, Sum }
+import ./account { signed_in }
 import ./amendments { Numbered, Proposal }
 import ./ballots
 import ./budgets { Overview }
@@ -63,6 +64,27 @@ pub fn with_ballots() -> Church {
   church.vote(church.cy, "YYNN")
   church.vote(church.tess, "YYYN")
   church
+}
+
+// A congregation of any size from five up. `church.bo` is Bob, and `everyone` begins with
+// Admin, Tess, Ann, Bob and Cy.
+pub data Parish { church: Church, admin: TestClient, everyone: List<TestClient> }
+
+// The published draft has $12,000 for Music, $5,000 for Youth and $9,000 for Roof. Ann's amendment
+// moves $300 from Music to Youth.
+pub fn parish_of(size: Int) -> Parish {
+  (admin, tess) = (signed_in("admin"), invited("Tess", :treasurer).0)
+  id = tess.send(Server.budgets.start("2027"))
+  church = Church { tess, ann: invited("Ann").0, bo: invited("Bob").0, cy: invited("Cy").0, id }
+  var everyone: List<TestClient> = [admin, tess, church.ann, church.bo, church.cy]
+  for i in everyone.size..size { everyone.push(invited("member{i}").0) }
+
+  draft: List<Details> =
+    [line("Music", 12_000, none), line("Youth", 5_000, none), line("Roof", 9_000, none)]
+  tess.send(Server.lines.add_all(id, draft))
+  tess.send(Server.budgets.publish(id))
+  _ = church.propose(church.ann, "Music", "Youth", 300)
+  Parish { church, admin, everyone }
 }
 
 pub const voting_time = 72h

@@ -3,7 +3,9 @@ import tasks
 import test_tabs { css }
 import server/scenarios { wait }
 import ./amendments { Numbered }
-import ./congregation { line, voting_time, with_amendments, with_open_vote, with_published_draft }
+import ./congregation {
+  line, parish_of, voting_time, with_amendments, with_open_vote, with_published_draft,
+}
 import ./lines
 import ./main { play }
 
@@ -41,6 +43,24 @@ test "a treasurer opens the vote, and then allows more time" with test_tabs {
     tab.type("New deadline", "2027-03-14T12:00")
     tab.click("Move the deadline")
     expect tab.has_text(css(".next-step"), "Sunday, March 14, 2027 at 12:00")
+  })
+}
+
+test "at noon on Monday, a vote can't be set to close before noon on Wednesday" with test_tabs {
+  play(() => {
+    church = parish_of(10).church
+    wait(3h)
+    tab = church.tess.open_tab(church.at())
+    tab.click("Open voting")
+    tab.type("Voting closes", "2027-03-03T11:59")
+    tab.click("Open the vote")
+    expect church.overview(church.ann).phase is :proposing
+    expect tab.is_visible("Choose a time at least 48 hours from now.")
+    expect tab.is_visible("That has to be at least 48 hours away, so that everyone can take part.")
+
+    tab.type("Voting closes", "2027-03-03T12:00")
+    tab.click("Open the vote")
+    expect church.overview(church.ann).phase is :voting
   })
 }
 
