@@ -64,6 +64,14 @@ pub fn Change.keeps_amended_budgets(self) -> Bool {
   })
 }
 
+// A deadline is chosen to the minute, so the hours run from the start of the opening's minute.
+pub fn Change.openings_leave_time(self) -> Bool {
+  @after.budgets.all_changes(@before.budgets, (_, old_row, new_row) => {
+    some(:voting(poll)) = new_row?.stage else return true
+    old_row?.stage is some(:voting(_)) or poll.closes_at >= @now.round_down(1m) + 48h
+  })
+}
+
 // The ballots are counted just if they reach the quorum that was set for this vote.
 pub fn Change.closings_heed_the_quorum(self) -> Bool {
   @after.budgets.all_changes(@before.budgets, (id, old_row, new_row) => {

@@ -137,6 +137,9 @@ pub State is saved_state.Stored {
       tx.keeps_rule("a budget that has an amendment isn't deleted", change.keeps_amended_budgets())
     proved require is_kept
 
+    leaves_time = tx.keeps_rule("a vote opens with 48 hours to run", change.openings_leave_time())
+    proved require leaves_time
+
     heeds_quorum = tx.keeps_rule(
       "ballots are counted just if they reach the quorum",
       change.closings_heed_the_quorum(),

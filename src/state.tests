@@ -5,7 +5,8 @@ import ./rows { Answer, Closing, Ending, Poll, Prose, RemarkText, Restriction, S
 import ./settlement { Decision, Motion, Settlement }
 
 const start = Moment.epoch()
-const poll = Poll { closes_at: start + 1h, quorum: 3 }
+const deadline = start + 48h
+const poll = Poll { closes_at: deadline, quorum: 3 }
 
 // The budget "b" has two lines, and Ann proposes moving $60 from one to the other, which Cy has
 // remarked on. If voting is open, three members have said yes.
@@ -119,10 +120,19 @@ test "a budget only goes forward" {
   expect not can_move(voting, :proposing)
   expect not is_allowed("tess", :treasurer, voting, db => db.budgets.remove("b"))
 
-  extended = Stage.voting(Poll { ..poll, closes_at: start + 2h })
+  extended = Stage.voting(Poll { ..poll, closes_at: deadline + 1h })
   expect can_move(voting, extended) and not can_move(extended, voting)
-  expect not can_move(voting, extended, now: start + 1h)
+  expect not can_move(voting, extended, now: deadline)
   expect not can_move(voting, :voting(Poll { ..poll, quorum: 4 }))
+}
+
+test "a vote opens with 48 hours to run, though it can be extended by less" {
+  expect can_move(:proposing, :voting(poll), now: start + 59s)
+  late = each(start + 1m, deadline - 2s, deadline + 1h)
+  expect broken_rule("tess", :admin, :proposing, late, db => set_stage(edit db, :voting(poll)))
+    == "a vote opens with 48 hours to run"
+  extended = Poll { ..poll, closes_at: deadline + 1m }
+  expect can_move(:voting(poll), :voting(extended), now: deadline - 1m)
 }
 
 test "a budget that has an amendment isn't deleted" {
@@ -180,8 +190,7 @@ test "no remark changes once voting ends" {
   (voting, closed, too_late) =
     (Stage.voting(poll), closed_with(40, 110), "no remark changes once voting ends")
   expect is_allowed("cy", :member, each(Stage.proposing, voting), db => set_remark(edit db, remark))
-  expect broken_rule("cy", :member, voting, start + 1h, db => set_remark(edit db, remark))
-    == too_late
+  expect broken_rule("cy", :member, voting, deadline, db => set_remark(edit db, remark)) == too_late
   expect broken_rule("cy", :member, closed, db => set_remark(edit db, remark)) == too_late
   while_closing = broken_rule("cy", :treasurer, voting, db => {
     set_remark(edit db, remark)
@@ -212,7 +221,7 @@ test "a ballot is only cast or changed while voting is open" {
     "bo",
     :member,
     :voting(poll),
-    start + 1h,
+    deadline,
     db => put_ballot(edit db, "bo", "bo"),
   )
 }
@@ -264,20 +273,20 @@ test "only a treasurer closes a vote before its deadline, and it stays closed" {
     "",
     :waiting,
     voting,
-    start + 59m,
+    deadline - 1m,
     db => set_stage(edit db, at_deadline(closed)),
   )
-  expect is_allowed("", :waiting, voting, start + 1h, db => set_stage(edit db, at_deadline(closed)))
+  expect is_allowed("", :waiting, voting, deadline, db => set_stage(edit db, at_deadline(closed)))
   expect not can_move(closed_by(:no_quorum(3)), each(voting, closed_by(:no_quorum(4))))
   expect not can_move(voting, closed_by(:no_quorum(4)))
 }
 
 test "ballots are counted just if they reach the quorum" {
   needs_four = Stage.voting(Poll { ..poll, quorum: 4 })
-  expect can_move(needs_four, at_deadline(closed_by(:no_quorum(4))), now: start + 1h)
+  expect can_move(needs_four, at_deadline(closed_by(:no_quorum(4))), now: deadline)
   wrong =
     at_deadline(each(closed_with(40, 110), closed_by(:no_quorum(5)), closed_by(:no_amendments)))
-  expect broken_rule("", :waiting, needs_four, start + 1h, db => set_stage(edit db, wrong))
+  expect broken_rule("", :waiting, needs_four, deadline, db => set_stage(edit db, wrong))
     == "ballots are counted just if they reach the quorum"
 }
 
@@ -286,8 +295,8 @@ test "a result says who closed the budget, and when" {
     (none, start, start),
     ("ann", start, start),
     ("tess", start + 1m, start),
-    ("tess", start + 1h, start + 1h),
-    (none, start + 2h, start + 2h),
+    ("tess", deadline, deadline),
+    (none, deadline + 1h, deadline + 1h),
   )
   wrong = signed(closed_with(40, 110), by, at)
   expect broken_rule("tess", :treasurer, :voting(poll), now, db => set_stage(edit db, wrong))
@@ -314,6 +323,6 @@ test "a result keeps the total and the restrictions, and omits nothing" {
     closed_by(:no_quorum(3)),
     closed_by(:no_amendments),
   )
-  expect can_move(:voting(poll), at_deadline(closed_with(40, 110)), now: start + 1h)
-  expect not can_move(:voting(poll), at_deadline(wrong), now: start + 1h)
+  expect can_move(:voting(poll), at_deadline(closed_with(40, 110)), now: deadline)
+  expect not can_move(:voting(poll), at_deadline(wrong), now: deadline)
 }
