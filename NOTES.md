@@ -25,6 +25,9 @@ The owner has ruled that these are faults, and TICKET.md says how to mend them.
 - A ballot says yes or no to every amendment.
 - No ballot is cast or changed before voting opens, or after it ends.
 
+### The vote
+- When voting opens, its deadline is at least 48 hours away. That's counted in whole minutes, as the form is, so while the clock shows 12:00 on Monday, noon on Wednesday will do. A vote that was opened before this rule keeps its deadline.
+
 ### Amendments and the draft
 - Once voting opens, no amendment and no line is added, changed or removed, and the budget's title and introduction stay as they are. Opening the vote changes none of them either.
 - Once voting ends, no remark is added, changed or taken back.

@@ -8,6 +8,8 @@ import ./roles
 import ./rows { Budget, Poll, Quorum }
 import ./state { State }
 
+const shortest_wait_hours = 48
+
 // A vote that has no quorum can't be closed early, so a mistyped year would leave it open for good.
 const longest_wait_days = 90
 
@@ -24,6 +26,15 @@ export mutation open(
   if db.amendments_to(id).is_empty() { fail calls.invalid("There are no amendments to vote on.") }
 
   check_deadline(tx.now, closes_at)
+
+  // The form has no seconds, so while the clock shows noon, noon in two days will do.
+  if closes_at < tx.now.round_down(1m) + 1h * shortest_wait_hours {
+    fail calls.invalid(
+      "Choose a time at least {shortest_wait_hours} hours from now.",
+      field: "closes_at",
+    )
+  }
+
   voter_count = tx.members.list().items.count(roles.is_on_roll)
   if quorum > voter_count {
     fail calls.invalid(

@@ -107,9 +107,9 @@ def run():
     budget_id, line_ids = publish_draft(treasurer)
     moves = propose(members, budget_id, line_ids)
 
-    tomorrow = time.strftime("%Y-%m-%dT%H:%M:%SZ", time.gmtime(time.time() + 86_400))
+    deadline = time.strftime("%Y-%m-%dT%H:%M:%SZ", time.gmtime(time.time() + 3 * 86_400))
     seen = json.loads(json.dumps(treasurer.call("budgets/overview", id=budget_id), default=float))
-    treasurer.call("voting/open", seen=seen, closes_at=tomorrow, quorum=MEMBERS)
+    treasurer.call("voting/open", seen=seen, closes_at=deadline, quorum=MEMBERS)
     support = vote(members, budget_id, moves)
     treasurer.call("closing/close_early", id=budget_id)
 

@@ -27,6 +27,7 @@ pub view OpenVotingDialog(seen: Seen<Overview>, on.close) {
         value={@suggestion}
         required
       />
+      <p class="muted">"That has to be at least 48 hours away, so that everyone can take part."</p>
       <Field label="Quorum" name="quorum" inputmode="numeric" value="3" required/>
       <p class="muted">
         "With fewer ballots than the quorum, nothing is counted and the draft stands. It's at least 3, so that the totals don't show how one person voted."
