@@ -1,7 +1,7 @@
 import calls { Edit }
 import tasks
 import test_tabs { css, open_tab }
-import server/scenarios { TestClient, anonymous, becomes_true, checkpoint }
+import server/scenarios { Checkpoint, TestClient, anonymous, becomes_true, checkpoint }
 import ./account { joined, mailed_code, signed_in }
 import ./budgets
 import ./main { play }
@@ -12,14 +12,19 @@ import ./roles { Role }
 // Returns someone whom the admin has invited, and their account's id.
 pub fn invited(name: Str, role: Role = :member) -> (TestClient, Text) {
   (admin, since) = (signed_in("admin"), checkpoint())
-  admin.send(Server.people.invite(name, "{name}@example.com", role))
+  admin.send(Server.people.invite(name, "{name.lower_ascii()}@example.com", role))
+  (accepted(name, since), id_of(admin, name))
+}
+
+// Follows the link in their invitation, and signs them in.
+pub fn accepted(name: Str, since: Checkpoint) -> TestClient {
   anonymous().send(Server.reset.set_password(mailed_code(name, since), "a-password"))
-  (signed_in(name), id_of(admin, name))
+  signed_in(name)
 }
 
 pub fn id_of(staff: TestClient, name: Str) -> Text {
-  everyone = staff.send(Server.people.list())
-  copy (everyone.first_where(it => it.email == "{name}@example.com") else panic("not listed")).id
+  (everyone, email) = (staff.send(Server.people.list()), "{name}@example.com")
+  copy (everyone.first_where(it => it.email.equals_no_case_ascii(email)) else panic("not listed")).id
 }
 
 test "an admin invites someone as a treasurer, demotes them, and disables them"

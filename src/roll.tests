@@ -1,0 +1,77 @@
+import test_tabs { css }
+import server/scenarios { checkpoint, wait }
+import ./account { joined }
+import ./closing
+import ./congregation { Church, parish_of, voting_time }
+import ./main { play }
+import ./people { accepted, id_of }
+import ./results
+
+with scenarios, test_tabs
+
+// Ann sees `turnout`. Tess isn't offered an early close, and is refused one if she asks.
+fn expect_open(church: Church, turnout: Str, needed: Int) {
+  expect church.tess.send(Server.closing.close_early(church.id)) fails e
+    and e.message.ends_with("It needs {needed} more.")
+  (tab, office) = (church.ann.open_tab(church.at()), church.tess.open_tab(church.at()))
+  expect tab.texts(css(".turnout"))[0].starts_with("{turnout} ballots so far.")
+  expect office.is_visible("Allow more time") and not office.is_visible("Close early")
+  tab.close()
+  office.close()
+}
+
+fn close_by_page(church: Church) {
+  office = church.tess.open_tab(church.at())
+  office.click("Close early")
+  office.click("Close and count")
+  expect church.overview(church.ann).phase is :closed
+}
+
+test "three ballots of ten can't end a vote early, but are counted at its deadline" {
+  play(() => {
+    church = parish_of(10).church
+    church.tess.send(church.opening())
+    for voter in [church.tess, church.bo] { church.vote(voter, "Y") }
+    church.vote(church.cy, "N")
+    expect_open(church, "3 of 10", needed: 7)
+
+    wait(voting_time + 1m)
+    expect church.ann.send(Server.results.adopted(church.id)).map(it => it.adopted)
+      == [11_700, 5_300, 9_000]
+  })
+}
+
+test "an early close waits for someone who was admitted during the vote" {
+  play(() => {
+    parish = parish_of(10)
+    church = parish.church
+    church.tess.send(church.opening())
+    for voter in parish.everyone[..9] { church.vote(voter, "Y") }
+    eve = joined("Eve")
+    expect_open(church, "9 of 10", needed: 1)
+    church.tess.send(Server.people.admit(id_of(church.tess, "Eve")))
+    expect_open(church, "9 of 11", needed: 2)
+    church.vote(parish.everyone[9], "Y")
+    expect_open(church, "10 of 11", needed: 1)
+    church.vote(eve, "N")
+    close_by_page(church)
+  })
+}
+
+test "withdrawing an invitation doesn't shrink the roll, and sending it again doesn't grow it" {
+  play(() => {
+    parish = parish_of(9)
+    church = parish.church
+    church.tess.send(Server.people.invite("Dee", "wrong@example.com", :member))
+    church.tess.send(church.opening())
+    church.tess.send(Server.people.withdraw(id_of(church.tess, "wrong")))
+    for voter in parish.everyone { church.vote(voter, "Y") }
+    expect_open(church, "9 of 10", needed: 1)
+
+    since = checkpoint()
+    church.tess.send(Server.people.invite("Dee", "dee@example.com", :member))
+    expect_open(church, "9 of 10", needed: 1)
+    church.vote(accepted("Dee", since), "N")
+    close_by_page(church)
+  })
+}
