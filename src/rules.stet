@@ -1,5 +1,6 @@
 // How the saved rows may change, for `State.rules`. The mutations don't call any of this, so that a
 // slip in one isn't repeated in the other.
+import server/members { Members }
 import ./roles { Role }
 import ./rows { Budget }
 import ./state { State }
@@ -69,6 +70,17 @@ pub fn Change.openings_leave_time(self) -> Bool {
   @after.budgets.all_changes(@before.budgets, (_, old_row, new_row) => {
     some(:voting(poll)) = new_row?.stage else return true
     old_row?.stage is some(:voting(_)) or poll.closes_at >= @now.round_down(1m) + 48h
+  })
+}
+
+// `people` are the accounts as the change leaves them.
+pub fn Change.closings_wait_for_everyone(self, people: Members) -> Bool {
+  @after.budgets.all_changes(@before.budgets, (id, old_row, new_row) => {
+    some(:voting(poll)) = old_row?.stage else return true
+    if new_row?.stage is some(:voting(_)) or @now >= poll.closes_at { return true }
+    people.list().items.all(person => {
+      person.disabled or person.role < Role.member.rank() or @before.ballots.has((id, person.id))
+    })
   })
 }
 

@@ -140,6 +140,12 @@ pub State is saved_state.Stored {
     leaves_time = tx.keeps_rule("a vote opens with 48 hours to run", change.openings_leave_time())
     proved require leaves_time
 
+    has_waited = tx.keeps_rule(
+      "no vote ends early while a member who may vote hasn't",
+      change.closings_wait_for_everyone(tx.members),
+    )
+    proved require has_waited
+
     heeds_quorum = tx.keeps_rule(
       "ballots are counted just if they reach the quorum",
       change.closings_heed_the_quorum(),

@@ -1,6 +1,7 @@
 // These tests break each rule in `State.rules` on purpose. The mutations never do, so nothing else
 // would notice if a rule were weakened or removed.
 import ../share/money { Amount, Sum, Usd }
+import ./people
 import ./rows { Answer, Closing, Ending, Poll, Prose, RemarkText, Restriction, Stage, Title }
 import ./settlement { Decision, Motion, Settlement }
 
@@ -279,6 +280,22 @@ test "only a treasurer closes a vote before its deadline, and it stays closed" {
   expect is_allowed("", :waiting, voting, deadline, db => set_stage(edit db, at_deadline(closed)))
   expect not can_move(closed_by(:no_quorum(3)), each(voting, closed_by(:no_quorum(4))))
   expect not can_move(voting, closed_by(:no_quorum(4)))
+}
+
+test "no vote ends early while a member who may vote hasn't" {
+  (role, is_disabled, has_voted) = (each(Role.all), each(true, false), each(true, false))
+  var tx = saved_state.fake_tx("tess", start, Role.admin.rank())
+  id = people.add_person(edit tx, "dee", role, is_disabled)
+  var before = sample_state(:voting(poll))
+  if has_voted { put_ballot(edit before, id, id) }
+  var after = copy before
+  set_stage(edit after, closed_with(40, 110, [decision(60, if has_voted { 4 } else { 3 })]))
+  saved_state.run_rules(before, after, edit tx)
+  if has_voted or is_disabled or role is :waiting {
+    expect tx.broken_rule is none
+  } else {
+    expect tx.broken_rule?.text() == "no vote ends early while a member who may vote hasn't"
+  }
 }
 
 test "ballots are counted just if they reach the quorum" {
