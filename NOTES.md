@@ -5,7 +5,6 @@ The brief is silent on these. Each says what the app does today.
 
 The owner has ruled that these are faults, and TICKET.md says how to mend them.
 
-- **May a treasurer end a vote before members have had time to take part?** Yes. With the smallest quorum, a treasurer and two friends can vote, close early at once, and so settle the budget, though the mail named a later deadline. A deadline one second away, or a quorum of every member, makes the draft stand. The alternative is a shortest voting period, with early closing only once everyone has voted.
 - **May a treasurer rewrite a line that an amendment names?** Yes, until voting opens. Renaming Youth turns a member's "Move $300 to Youth" into a move to something else, under that member's name, and a restriction can be lifted too. Nothing tells the members. Remarks aren't marked as outdated by that, or by a proposer's rewriting their reason. The alternative is to fix a line's name and restriction once an amendment names it, or to show each correction.
 - **May a member take any name?** Yes, even another member's, and the new name shows on all that they've done. So "Proposed by" can change during a vote, and a treasurer who closed early can make the result name someone else. The alternative is for a treasurer to approve each change of name, and for a result to keep the names of its day.
 - **May a treasurer disable members during a vote?** Yes, and those who haven't voted then can't. Other members aren't told. The alternative is to fix the roll when voting opens.
@@ -27,6 +26,9 @@ The owner has ruled that these are faults, and TICKET.md says how to mend them.
 
 ### The vote
 - When voting opens, its deadline is at least 48 hours away. That's counted in whole minutes, as the form is, so while the clock shows 12:00 on Monday, noon on Wednesday will do. A vote that was opened before this rule keeps its deadline.
+- No vote ends before its deadline while a member who may vote hasn't voted.
+- A vote's roll is the number of members who may vote, now or at its opening, whichever is larger. It counts those who are invited, and not those who are disabled. For a vote whose opening wasn't counted, it's those who may vote now.
+- Closing early needs the ballots to reach both the roll and the quorum. Until then it isn't offered, and is refused with the number still needed. At the deadline, the quorum is enough.
 
 ### Amendments and the draft
 - Once voting opens, no amendment and no line is added, changed or removed, and the budget's title and introduction stay as they are. Opening the vote changes none of them either.
@@ -55,7 +57,8 @@ The owner has ruled that these are faults, and TICKET.md says how to mend them.
 - The treasurer chooses when the time for amendments ends, and sets the quorum as voting opens. It's at least 3, because the totals of one or two ballots would show how people voted. If it isn't reached, nothing is counted and the draft stands.
 - Someone who is admitted during a vote may vote in it, and a ballot still counts if its voter is disabled afterward.
 - Voting closes by itself at its deadline, which is at most 90 days away. Until then, a treasurer can put it off, but can't bring it forward or change the quorum. The quorum can't be more than the number of members.
-- A treasurer can close early once there's a quorum, and the result says who did.
+- While voting is open, every member sees the number of ballots beside the roll, as in "3 of 10".
+- If an earlier release let someone be disabled after voting, the ballots can reach the roll while a member hasn't voted. Closing early is still refused then, with no number.
 - A result shows each amendment's exact totals, since members need them to check the order of support. README.md says what they can give away.
 - The amended budget stands as settled, with no final vote.
 - A member can change their ballot until voting ends, and read it afterward. Marks that haven't been cast are lost on a reload, since they aren't stored on the device.

@@ -1,7 +1,7 @@
 import calls { Edit, Seen }
 import server/access_test { Customer }
 import server/request_search
-import server/scenarios { TestClient, anonymous }
+import server/scenarios { TestClient, anonymous, wait }
 import server/two_worlds
 import ./account { joined, signed_in }
 import ./amendments { Numbered }
@@ -19,7 +19,7 @@ import ./voting
 // here.
 test "each route keeps users apart" with scenarios {
   set_time_limit(5m)
-  access_test.run(play, set_up_users, [
+  access_test.run(play, name => set_up_users(name, run_out_of_time), [
     :shared("/_calls/account/join"),
     :shared("/_calls/reset/*"),
     :shared("/_calls/budgets/list"),
@@ -29,6 +29,7 @@ test "each route keeps users apart" with scenarios {
     :shared("/_calls/amendments/propose"),
     :shared("/_calls/remarks/*"),
     :shared("/_calls/results/*"),
+    :shared("/_calls/roll/turnout"),
     :shared_input("/_calls/ballots/*", "budget_id"),
   ])
 }
@@ -58,7 +59,7 @@ test "only staff can tell what a member's email address is" with scenarios {
 
 test "no request breaks a rule, or panics" (seed: request_search.Seed) with scenarios {
   set_time_limit(5m)
-  request_search.run(play, seed, set_up_users)
+  request_search.run(play, seed, name => set_up_users(name, close_early))
 }
 
 // List what a lower role may use after `except`, so that a route that's added later is refused too.
@@ -73,20 +74,25 @@ const only_for_members = """
 
 // This is called for each of two users, on one server. If the test can't make an export work, it
 // prints a line to add here, and a release waits for that.
-fn set_up_users(name: Str) -> Customer {
+fn set_up_users(name: Str, end_vote: fn(Church) fails calls.CallError) -> Customer {
   (user, signed_out, admin) = (invited(name).0, joined("old-{name}"), signed_in("admin"))
   expect signed_out.post("/_calls/sign_out", "").status() == 204
   ((clerk, _), (leaver, leaver_id)) =
     (invited("clerk-{name}", :treasurer), invited("left-{name}", :treasurer))
   newcomer = joined("new-{name}")
   admin.send(Server.people.withdraw(invite(admin, "gone-{name}")))
-  admin.send(Server.people.set_role(invite(admin, "guest-{name}"), :treasurer))
+  guest_id = invite(admin, "guest-{name}")
+  admin.send(Server.people.set_role(guest_id, :treasurer))
+  admin.send(Server.people.set_role(guest_id, :waiting))
+  admin.send(Server.people.set_disabled(people.id_of(admin, "old-{name}"), false))
   church = Church { tess: admin, ann: user, bo: clerk, cy: leaver, id: draft_by(admin) }
-  amend_and_vote(church)
-  admin.send(Server.closing.close_early(church.id))
+  amend_and_vote(church, lasting: voting_time + 1h)
+  end_vote(church)
   revise_and_delete(Church { ..church, id: draft_by(admin) })
   close_unamended(Church { ..church, id: draft_by(admin) })
-  amend_and_vote(Church { ..church, id: draft_by(admin) })
+
+  // This outlasts the other user's set-up.
+  amend_and_vote(Church { ..church, id: draft_by(admin) }, lasting: voting_time + 3h)
   Customer {
     people: [user],
     staff: [copy admin, copy clerk],  // They may see every user's data.
@@ -130,12 +136,21 @@ fn revise_and_delete(church: Church) {
   tess.send(Server.budgets.delete(Seen.of(church.overview(tess))))
 }
 
+fn run_out_of_time(_church: Church) { wait(voting_time + 2h) }
+
+// This only works for the first user, whose people are then all that may vote. So the access test
+// can't use it, since that needs both users' set-ups to go alike.
+fn close_early(church: Church) {
+  church.vote(church.tess, "Y")
+  _ = church.tess.post_call(Server.closing.close_early(church.id))
+}
+
 fn close_unamended(church: Church) {
   church.tess.send(Server.budgets.publish(church.id))
   church.tess.send(Server.closing.close_unamended(Seen.of(church.overview(church.tess))))
 }
 
-fn amend_and_vote(church: Church) {
+fn amend_and_vote(church: Church, lasting: Duration) {
   Church { tess, ann, id, .. } = church
   tess.send(Server.budgets.publish(id))
   _ = church.propose(ann, "Music", "Youth", 7)
@@ -147,6 +162,6 @@ fn amend_and_vote(church: Church) {
   ann.send(Server.remarks.take_back(id, 1, Seen.of("Hear, hear.")))
   church.remark(ann, 1, "Well said.")
   tess.send(church.opening())
-  tess.send(Server.voting.extend(id, Clock.now() + voting_time + 1h))
+  tess.send(Server.voting.extend(id, Clock.now() + lasting))
   for voter in [ann, church.bo, church.cy] { church.vote(voter, "Y") }
 }

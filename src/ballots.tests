@@ -110,7 +110,7 @@ test "a member is led to the amendment that they missed, casts, and changes thei
     church = with_open_vote()
     tab = church.ann.open_tab("/")
     tab.click("Vote now")
-    expect tab.is_visible("0 ballots so far. The quorum of 3 needs 3 more.")
+    expect tab.is_visible("0 of 5 ballots so far. The quorum of 3 needs 3 more.")
     mark(tab, "YNY")
     tab.click("Cast my ballot")
     expect tab.is_visible("You've answered 3 of 4. Your ballot isn't cast yet.")
@@ -121,7 +121,7 @@ test "a member is led to the amendment that they missed, casts, and changes thei
     tab.click("No to amendment 4")
     tab.click("Cast my ballot")
     expect church.ann.send(Server.ballots.mine(church.id)) == answers("YNYN")
-    expect tab.is_visible("1 ballot so far. The quorum of 3 needs 2 more.")
+    expect tab.is_visible("1 of 5 ballots so far. The quorum of 3 needs 2 more.")
 
     tab.reload()
     expect tab.is_checked("No to amendment 2") and tab.is_checked("Yes to amendment 3")

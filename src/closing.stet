@@ -1,6 +1,6 @@
 // Ending the vote, at its deadline or by the treasurer's hand, and saving the result.
 import calls { Seen }
-import server/backend { Tx, User }
+import server/backend { Staff, Tx, User }
 import server/jobs
 import server/private_rows { Private }
 import ./access
@@ -8,6 +8,7 @@ import ./announcements
 import ./audit
 import ./budgets { Overview }
 import ./roles { Role }
+import ./roll
 import ./rows { Amendment, Ballot, Budget, Closing, Ending, Line, Poll }
 import ./settlement { Fund, Motion, Settlement }
 import ./state { State }
@@ -32,12 +33,15 @@ pub fn at_deadline(edit db: State, edit tx: Tx, id: Str) {
   }
 }
 
-// A treasurer can't see the totals, but may know who has voted so far (NOTES.md, Open questions).
-export mutation close_early(edit db: State, edit tx: Tx, id: Text) {
+export mutation close_early(_: Staff, edit db: State, edit tx: Tx, id: Text) {
+  spec voters =
+    (old tx).members.list().items.filter(it => it.role >= Role.member.rank() and not it.disabled)
   spec may_close = old tx.role >= Role.treasurer.rank()
     and poll_of(old db, id) is some(poll)
     and old tx.now < poll.closes_at
     and (old db).ballots.count_under(id) >= poll.quorum
+    and (old db).ballots.count_under(id) >= max(voters.size, poll.opening_roll)
+    and every voter in voters { (old db).ballots.row((id, voter.id)) is not none }
   claim if may_close {
     succeeds and has_closed(db, id) and announcements.announce called
   } else {
@@ -52,9 +56,7 @@ export mutation close_early(edit db: State, edit tx: Tx, id: Text) {
 
   budget = access.permit(db, tx, id, :close_early)
   :voting(poll) = budget.stage else panic("only an open vote can be closed")
-  if db.ballots.count_under(id) < poll.quorum {
-    fail calls.invalid("Voting can't close early until {poll.quorum} ballots have been cast.")
-  }
+  if roll.reason_to_wait(db, tx.members, id, poll) is some(reason) { fail calls.invalid(reason) }
 
   closing = Closing { at: tx.now, by: tx.user_id, ending: ending_of(db, id, poll) }
   close(edit db, edit tx, id, budget, closing)

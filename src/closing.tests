@@ -1,9 +1,14 @@
 import tasks
 import server/scenarios { kill, start, wait }
+import ./account { joined, signed_in }
 import ./budgets { Outcome }
-import ./congregation { Church, voting_time, with_ballots, with_open_vote, with_published_draft }
+import ./congregation {
+  Church, answers, voting_time, with_ballots, with_open_vote, with_published_draft,
+}
 import ./main { play }
+import ./people
 import ./voting
+import ./ballots
 
 with scenarios
 
@@ -46,13 +51,15 @@ test "a vote that has been extended stays open past its first deadline" {
   })
 }
 
-test "a treasurer can close early, but only with a quorum, and only once" {
+test "a treasurer can close early, but only once everyone has voted, and only once" {
   play(() => {
     church = with_open_vote()
     closing = Server.closing.close_early(church.id)
     for voter in [church.ann, church.bo] { church.vote(voter, "YNNN") }
-    expect church.tess.send(closing) fails e and e.message.contains("until 3 ballots")
-    church.vote(church.cy, "NNNN")
+    expect church.tess.send(closing) fails e
+      and e.message == "Voting can't close early until 5 ballots have been cast. It needs 3 more."
+    church.vote(church.cy, "YNNN")
+    for voter in [church.tess, signed_in("admin")] { church.vote(voter, "NNNN") }
     expect church.ann.send(closing) fails e and e.kind is :forbidden
     church.tess.send(closing)
     expect outcome_of(church) == Outcome.counted(applied: 1, left_out: 0, defeated: 3)
@@ -90,12 +97,12 @@ test "a budget can be closed with no vote only if it has no amendments" {
 test "a ballot that races the closing is counted just if it's accepted" {
   play(() => {
     church = with_open_vote()
-    for voter in [church.ann, church.bo] { church.vote(voter, "YNNN") }
-    church.vote(church.cy, "NNNN")
+    for voter in [church.ann, church.bo, church.tess] { church.vote(voter, "YNNN") }
+    for voter in [church.cy, signed_in("admin")] { church.vote(voter, "NNNN") }
     simulate(only: [], () => {
       replies = tasks.map_index(2, i => {
         call = if i == 0 {
-          church.first_ballot("NNNN")
+          Server.ballots.cast(church.id, Seen.of(answers("YNNN")), answers("NNNN"))
         } else {
           Server.closing.close_early(church.id)
         }
@@ -103,9 +110,28 @@ test "a ballot that races the closing is counted just if it's accepted" {
         church.tess.post_call(call)
       })
 
-      // Her no makes it a tie.
+      // Her change of mind defeats the first amendment.
       applied = if replies[0].status() == 200 { 0 } else { 1 }
       expect outcome_of(church) == Outcome.counted(applied, 0, 4 - applied)
+    })
+  })
+}
+
+test "a newcomer's admission that races the closing stops it, or comes too late for a vote" {
+  play(() => {
+    church = with_ballots()
+    (admin, eve) = (signed_in("admin"), joined("eve"))
+    church.vote(admin, "YYYN")
+    racing = [
+      Server.closing.close_early(church.id),
+      Server.people.admit(people.id_of(admin, "eve")),
+    ]
+    simulate(only: [], () => {
+      replies = tasks.map_index(2, i => admin.post_call(racing[i]))
+      expect replies[1].status() == 200
+      has_closed = replies[0].status() == 200
+      expect has_closed or replies[0].contains("It needs 1 more.")
+      expect (eve.post_call(church.first_ballot("NNNN")).status() == 200) == not has_closed
     })
   })
 }
@@ -114,6 +140,7 @@ test "the result is saved whole, even if the server crashes or its disk fails" {
   set_time_limit(3m)
   play(() => {
     church = with_ballots()
+    church.vote(signed_in("admin"), "YYYN")
     same_call = church.tess.with_header("idempotency-key", "k1")
     _ = simulate(() => same_call.post_call(Server.closing.close_early(church.id)))
     same_call.send(Server.closing.close_early(church.id))

@@ -79,8 +79,9 @@ pub fn parish_of(size: Int) -> Parish {
   var everyone: List<TestClient> = [admin, tess, church.ann, church.bo, church.cy]
   for i in everyone.size..size { everyone.push(invited("member{i}").0) }
 
-  draft: List<Details> =
-    [line("Music", 12_000, none), line("Youth", 5_000, none), line("Roof", 9_000, none)]
+  draft: List<Details> = [
+    line("Music", 12_000, none), line("Youth", 5_000, none), line("Roof", 9_000, none),
+  ]
   tess.send(Server.lines.add_all(id, draft))
   tess.send(Server.budgets.publish(id))
   _ = church.propose(church.ann, "Music", "Youth", 300)

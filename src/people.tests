@@ -26,13 +26,17 @@ pub fn accepted(name: Str, since: Checkpoint) -> TestClient {
 pub fn add_person(edit tx: Tx, name: Str, role: Role, is_disabled: Bool = false) -> Text {
   id = members.add_account(edit tx, "{name}@example.com", members.no_password(), database).id
   members.set_role(edit tx, id, role.rank(), members.allowed_by_app(), database)
-  if is_disabled { members.disable(edit tx, id, members.allowed_by_app(), database) }
+  if is_disabled {
+    members.disable(edit tx, id, members.allowed_by_app(), database)
+  }
+
   id
 }
 
 pub fn id_of(staff: TestClient, name: Str) -> Text {
   (everyone, email) = (staff.send(Server.people.list()), "{name}@example.com")
-  copy (everyone.first_where(it => it.email.equals_no_case_ascii(email)) else panic("not listed")).id
+  copy (everyone.first_where(it => it.email.equals_no_case_ascii(email))
+    else panic("not listed")).id
 }
 
 test "an admin invites someone as a treasurer, demotes them, and disables them"

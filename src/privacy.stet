@@ -3,7 +3,8 @@
 // others, and compares the replies or the refusals.
 import calls { CallError, Seen }
 import error
-import server/backend { Now, Tx, User }
+import server/backend { Now, Staff, Tx, User }
+import server/members { Members }
 import server/private_rows { Private }
 import ./account
 import ./amendments
@@ -13,6 +14,7 @@ import ./closing
 import ./lines
 import ./remarks
 import ./results
+import ./roll
 import ./rows { Answer, Ballot }
 import ./state { State }
 
@@ -69,6 +71,18 @@ pub fn overview_is_blind(db: State, user: User, swap: Swap, now: Now, id: Text) 
   claim result
 
   is_blind(db, user, swap, it => budgets.overview(user, it, now, id))
+}
+
+pub fn turnout_is_blind(
+  db: State,
+  user: User,
+  swap: Swap,
+  people: Members,
+  id: Text,
+) -> ProofOnly<Bool> fails nothing {
+  claim result
+
+  is_blind(db, user, swap, it => roll.turnout_of(user, it, people, id))
 }
 
 pub fn line_list_is_blind(db: State, user: User, swap: Swap, id: Text) -> ProofOnly<Bool>
@@ -144,6 +158,7 @@ pub fn casting_is_blind(
 pub fn early_closing_is_blind(
   db: State,
   user: User,
+  staff: Staff,
   tx: Tx,
   swap: Swap,
   id: Text,
@@ -154,6 +169,6 @@ pub fn early_closing_is_blind(
     var after = copy it, own_tx = copy tx
 
     // allow(lost-edit): only the reply is compared.
-    closing.close_early(edit after, edit own_tx, id)
+    closing.close_early(staff, edit after, edit own_tx, id)
   })
 }

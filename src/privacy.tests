@@ -29,20 +29,21 @@ test "a vote that's one short of its quorum gives nothing away, however it's clo
       () => church.ann.post_call(church.first_ballot("YYYY")),
       () => church.ann.post_call(church.first_ballot("NNNN")),
     )
-    expect church.tess.post_call(Server.closing.close_early(church.id)).contains("until 4 ballots")
+    expect church.tess.post_call(Server.closing.close_early(church.id)).contains("until 5 ballots")
     wait(voting_time + 1h)
     expect church.overview(church.tess).closed?.outcome == budgets.Outcome.no_quorum(4)
   })
 }
 
-test "the closing mail is the same whatever the ballots say, with or without a quorum" {
-  (marks, has_quorum) = (each("YYYY", "NNNN"), each(true, false))
+test "the closing mail is the same whatever the ballots say, however the vote ends" {
+  (marks, ballot_count) = (each("YYYY", "NNNN"), each(3, 4, 5))
   play(() => {
     church = with_two_of_four()
     wait(1m)
     since = checkpoint()
     church.vote(church.ann, marks)
-    if has_quorum { church.vote(church.tess, marks) }
+    if ballot_count >= 4 { church.vote(church.tess, marks) }
+    if ballot_count == 5 { church.vote(signed_in("admin"), marks) }
     _ = church.tess.post_call(Server.closing.close_early(church.id))
     wait(voting_time + 1h)
     for name in ["tess", "admin", "bo"] {

@@ -1,6 +1,6 @@
 import csv
 import test_tabs { css }
-import server/scenarios { wait }
+import server/scenarios { becomes_true, wait }
 import server/two_worlds
 import ./account { signed_in }
 import ./budgets
@@ -11,18 +11,29 @@ import ./settlement { Fund }
 
 with scenarios
 
-test "the results show each amendment's votes and fate, in order of support" with test_tabs {
+test "a treasurer closes early, and the results say so" with test_tabs {
   play(() => {
     church = with_ballots()
     office = church.tess.open_tab(church.at())
-    expect office.is_visible("4 ballots so far. The quorum of 3 has been reached.")
+    expect office.is_visible("4 of 5 ballots so far. The quorum of 3 has been reached.")
+    church.vote(signed_in("admin"), "YYYN")
+    expect becomes_true(15s, () => office.is_visible("Close early"))
     office.click("Close early")
     office.click("Close and count")
 
+    tab = church.ann.open_tab(church.at("results"))
+    expect tab.has_text(css(".next-step"), "5 ballots were counted, and 2 amendments were applied.")
+    expect tab.has_text(css(".next-step"), "tess closed voting early, on Monday, March 1, 2027")
+  })
+}
+
+test "the results show each amendment's votes and fate, in order of support" with test_tabs {
+  play(() => {
+    church = with_ballots()
+    wait(voting_time + 1h)
     tab = church.ann.open_tab("/")
     tab.click("See the results")
     expect tab.has_text(css(".next-step"), "4 ballots were counted, and 2 amendments were applied.")
-    expect tab.has_text(css(".next-step"), "tess closed voting early, on Monday, March 1, 2027")
     expect tab.texts(css(".stats dd")) == ["2", "1", "1"]
     expect tab.texts(css("h3")) == [
       "Move $450.25 from Music to Roof",
@@ -80,7 +91,7 @@ test "once the ballots are counted, nobody can tell who cast which" {
   set_time_limit(5m)
   two_worlds.run(play, worlds => {
     church = with_open_vote()
-    church.vote(church.cy, "YYYY")
+    for voter in [church.cy, church.tess, signed_in("admin")] { church.vote(voter, "YYYY") }
     _ = worlds.secretly_either(
       owner: church.ann,
       outsiders: [church.cy, church.tess, signed_in("admin")],

@@ -1,11 +1,14 @@
 import test_tabs { css }
+import server/private_rows { Private }
+import server/saved_state
 import server/scenarios { checkpoint, wait }
 import ./account { joined }
 import ./closing
 import ./congregation { Church, parish_of, voting_time }
 import ./main { play }
-import ./people { accepted, id_of }
+import ./people { accepted, add_person, id_of }
 import ./results
+import ./rows { Ballot }
 
 with scenarios, test_tabs
 
@@ -74,4 +77,27 @@ test "withdrawing an invitation doesn't shrink the roll, and sending it again do
     church.vote(accepted("Dee", since), "N")
     close_by_page(church)
   })
+}
+
+fn put_ballot(edit db: State, voter_id: Str) {
+  db.ballots.put(("b", voter_id), Private(voter_id, Ballot { answers: [] }))
+}
+
+test "in a vote from an earlier release, a disabled member's ballot stands in for nobody's" {
+  poll = Poll { closes_at: Moment.epoch() + 1h, quorum: 3 }
+  var db = State {}, tx = saved_state.fake_tx("admin", Moment.epoch())
+  for name in ["ann", "bo", "cy"] {
+    put_ballot(edit db, add_person(edit tx, name, :member, is_disabled: name == "cy"))
+  }
+
+  dee = add_person(edit tx, "dee", :member)
+  expect roll_of(tx.members, poll) == 3
+  expect reason_to_wait(db, tx.members, "b", poll)
+    == "Voting can't close early until every member has voted."
+  put_ballot(edit db, dee)
+  expect reason_to_wait(db, tx.members, "b", poll) is none
+
+  // Its quorum can be more than its roll, too.
+  expect reason_to_wait(db, tx.members, "b", Poll { ..poll, quorum: 5 })
+    == "Voting can't close early until 5 ballots have been cast. It needs 1 more."
 }

@@ -14,6 +14,7 @@ import ./people
 import ./remarks
 import ./reset
 import ./results
+import ./roll
 import ./state { database }
 import ./voting
 
@@ -36,6 +37,7 @@ pub fn add(edit router: backend.Router) {
   remarks.add_routes(edit router)
   reset.add_routes(edit router)
   results.add_routes(edit router)
+  roll.add_routes(edit router)
   voting.add_routes(edit router)
   backend.add_sign_out(edit router, database)
   router.background(() => account_mail.send_codes(database))

@@ -19,7 +19,9 @@ pub type Stage = drafting | proposing | voting(Poll) | closed(Closing)
 // The totals of one or two ballots would show how people voted.
 pub type Quorum = Int where 3 <= it, "Enter a quorum of at least 3."
 
-pub data Poll { closes_at: Moment, quorum: Quorum }
+// `opening_roll` is how many could vote as it opened, or 0 if the release that opened it didn't
+// say.
+pub data Poll { closes_at: Moment, quorum: Quorum, opening_roll: Size = 0 }
 
 // `by` is the id of the treasurer who closed it, or none if the deadline did.
 pub data Closing { at: Moment, by: Text?, ending: Ending }

@@ -1,6 +1,6 @@
 // How the saved rows may change, for `State.rules`. The mutations don't call any of this, so that a
 // slip in one isn't repeated in the other.
-import server/members { Members }
+import server/members { Member, Members }
 import ./roles { Role }
 import ./rows { Budget }
 import ./state { State }
@@ -74,13 +74,20 @@ pub fn Change.openings_leave_time(self) -> Bool {
 }
 
 // `people` are the accounts as the change leaves them.
+pub fn Change.votes_keep_their_roll(self, people: Members) -> Bool {
+  @after.budgets.all_changes(@before.budgets, (_, old_row, new_row) => {
+    some(:voting(poll)) = new_row?.stage else return true
+    if old_row?.stage is some(:voting(was)) { return poll.opening_roll == was.opening_roll }
+    poll.opening_roll == people.list().items.count(may_vote)
+  })
+}
+
 pub fn Change.closings_wait_for_everyone(self, people: Members) -> Bool {
   @after.budgets.all_changes(@before.budgets, (id, old_row, new_row) => {
     some(:voting(poll)) = old_row?.stage else return true
     if new_row?.stage is some(:voting(_)) or @now >= poll.closes_at { return true }
-    people.list().items.all(person => {
-      person.disabled or person.role < Role.member.rank() or @before.ballots.has((id, person.id))
-    })
+    @before.ballots.count_under(id) >= poll.opening_roll
+      and people.list().items.all(it => not may_vote(it) or @before.ballots.has((id, it.id)))
   })
 }
 
@@ -160,6 +167,8 @@ fn closes_at_deadline(old_budget: Budget?, new_budget: Budget?, now: Moment) -> 
     and new_budget?.stage is some(:closed(_))
     and now >= poll.closes_at
 }
+
+fn may_vote(person: Member) -> Bool { person.role >= Role.member.rank() and not person.disabled }
 
 fn has_voting_begun(db: State, budget_id: Str) -> Bool {
   db.budgets.get(budget_id) is some(budget) and budget.stage is not (:drafting | :proposing)

@@ -140,6 +140,12 @@ pub State is saved_state.Stored {
     leaves_time = tx.keeps_rule("a vote opens with 48 hours to run", change.openings_leave_time())
     proved require leaves_time
 
+    keeps_roll = tx.keeps_rule(
+      "a vote keeps the roll that it opened with",
+      change.votes_keep_their_roll(tx.members),
+    )
+    proved require keeps_roll
+
     has_waited = tx.keeps_rule(
       "no vote ends early while a member who may vote hasn't",
       change.closings_wait_for_everyone(tx.members),

@@ -282,6 +282,17 @@ test "only a treasurer closes a vote before its deadline, and it stays closed" {
   expect not can_move(voting, closed_by(:no_quorum(4)))
 }
 
+test "a vote keeps the roll that it opened with, and doesn't end early short of it" {
+  of_four = Stage.voting(Poll { ..poll, opening_roll: 4 })
+  for (from, to) in [(Stage.proposing, of_four), (of_four, Stage.voting(poll))] {
+    expect broken_rule("tess", :treasurer, from, db => set_stage(edit db, to))
+      == "a vote keeps the roll that it opened with"
+  }
+
+  expect not can_move(of_four, closed_with(40, 110))
+  expect can_move(of_four, at_deadline(closed_with(40, 110)), now: deadline)
+}
+
 test "no vote ends early while a member who may vote hasn't" {
   (role, is_disabled, has_voted) = (each(Role.all), each(true, false), each(true, false))
   var tx = saved_state.fake_tx("tess", start, Role.admin.rank())

@@ -4,13 +4,13 @@ import server/backend { Tx, User }
 import ./access
 import ./announcements
 import ./budgets { Overview }
-import ./roles
+import ./roll
 import ./rows { Budget, Poll, Quorum }
 import ./state { State }
 
 const shortest_wait_hours = 48
 
-// A vote that has no quorum can't be closed early, so a mistyped year would leave it open for good.
+// A vote can seldom be closed early, so a mistyped year would leave it open for good.
 const longest_wait_days = 90
 
 export mutation open(
@@ -35,7 +35,7 @@ export mutation open(
     )
   }
 
-  voter_count = tx.members.list().items.count(roles.is_on_roll)
+  voter_count = roll.voter_count(tx.members)
   if quorum > voter_count {
     fail calls.invalid(
       "Only {voter_count.with_noun("member", "members")} can vote. Admit or invite more first.",
@@ -43,7 +43,8 @@ export mutation open(
     )
   }
 
-  db.budgets.put(id, Budget { ..budget, stage: :voting(Poll { closes_at, quorum }) })
+  poll = Poll { closes_at, quorum, opening_roll: voter_count }
+  db.budgets.put(id, Budget { ..budget, stage: :voting(poll) })
   announcements.announce(edit tx, id, :voting_opened)
 }
 

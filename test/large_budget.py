@@ -90,7 +90,7 @@ def work_out(line_ids, moves, support):
     cents, left_out = dict.fromkeys(line_ids, 100_00), []
     for number in sorted(moves, key=lambda n: -support[n]):
         from_id, to_id, moved = moves[number]
-        if support[number] * 2 <= MEMBERS:
+        if support[number] * 2 <= MEMBERS + 1:  # The treasurer votes too.
             continue
         if cents[from_id] - moved < 40_00:
             left_out.append(number)
@@ -110,7 +110,7 @@ def run():
     deadline = time.strftime("%Y-%m-%dT%H:%M:%SZ", time.gmtime(time.time() + 3 * 86_400))
     seen = json.loads(json.dumps(treasurer.call("budgets/overview", id=budget_id), default=float))
     treasurer.call("voting/open", seen=seen, closes_at=deadline, quorum=MEMBERS)
-    support = vote(members, budget_id, moves)
+    support = vote(members + [treasurer], budget_id, moves)
     treasurer.call("closing/close_early", id=budget_id)
 
     cents, left_out = work_out(line_ids, moves, support)

@@ -10,6 +10,7 @@
 
 .next-step > :first-child { flex: 1 1 22rem }
 .next-step p { max-width: none; margin: 0 }
+.next-step .turnout { min-height: 1lh }
 .next-step > button:not(.primary) { background: var(--card); box-shadow: inset 0 0 0 1px var(--input) }
 .next-step > button:not(.primary):hover { background: var(--muted) }
 

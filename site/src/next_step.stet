@@ -3,6 +3,7 @@ import calls
 import widgets/dialog
 import ../../src/budgets { Closed, Overview }
 import ../../src/closing
+import ../../src/roll { Turnout }
 import ../../src/rows { Poll }
 import ./budget_frame { open_screen }
 import ./voting_dialogs { ExtendDialog, OpenVotingDialog, deadline_text }
@@ -68,10 +69,12 @@ view Proposing(overview: Overview) {
 }
 
 view Voting(overview: Overview, poll: Poll) {
+  live turnout = Server.roll.turnout(overview.id)
   var is_extending = false
 
   fn close() {
-    detail = "Members who were waiting for the deadline will lose their vote. This can't be undone."
+    detail =
+      "Everyone has voted, but nobody will be able to change their ballot. This can't be undone."
     if await dialog.confirm("Close voting now?", detail: detail, accept: "Close and count") {
       await Server.closing.close_early(overview.id)
     }
@@ -79,12 +82,16 @@ view Voting(overview: Overview, poll: Poll) {
 
   <div>
     <p><b>"Voting is open"</b> " until {deadline_text(poll.closes_at)}."</p>
-    <p class="muted turnout">{turnout(overview.ballot_count, poll.quorum)}</p>
+    <p class="muted turnout">
+      if @turnout is some(some(turnout)) { {turnout_text(turnout, poll.quorum)} }
+    </p>
   </div>
   if overview.allowed.has(:extend) {
     <button on.click={@is_extending = true}>"Allow more time"</button>
   }
-  if overview.allowed.has(:close_early) and overview.ballot_count >= poll.quorum {
+  if overview.allowed.has(:close_early)
+      and @turnout is some(some(turnout))
+      and turnout.is_complete {
     <button on.click={await close()}>"Close early"</button>
   }
   if not overview.has_voted and open_screen() != "ballot" {
@@ -99,8 +106,9 @@ view Voting(overview: Overview, poll: Poll) {
   }
 }
 
-fn turnout(ballot_count: Int, quorum: Int) -> Text {
-  so_far = "{ballot_count.with_noun("ballot", "ballots")} so far"
+fn turnout_text(turnout: Turnout, quorum: Int) -> Text {
+  ballot_count = turnout.ballot_count
+  so_far = "{ballot_count} of {turnout.roll.with_noun("ballot", "ballots")} so far"
   if ballot_count >= quorum { return "{so_far}. The quorum of {quorum} has been reached." }
   "{so_far}. The quorum of {quorum} needs {quorum - ballot_count} more."
 }
