@@ -4,7 +4,7 @@ import server/saved_state
 import server/scenarios { checkpoint, wait }
 import ./account { joined }
 import ./closing
-import ./congregation { Church, parish_of, voting_time }
+import ./congregation { Church, Parish, parish_of, voting_time }
 import ./main { play }
 import ./people { accepted, add_person, id_of }
 import ./results
@@ -100,4 +100,35 @@ test "in a vote from an earlier release, a disabled member's ballot stands in fo
   // Its quorum can be more than its roll, too.
   expect reason_to_wait(db, tx.members, "b", Poll { ..poll, quorum: 5 })
     == "Voting can't close early until 5 ballots have been cast. It needs 1 more."
+}
+
+// ## Keeping one's vote
+
+const keeps_vote =
+  "A vote is open, so nobody who may vote can be disabled or put back to waiting until it closes."
+
+test "Bob can't be disabled or put back to waiting until the vote has closed" {
+  play(() => {
+    Parish { church, admin, .. } = parish_of(10)
+    (tess, bob_id, _) = (church.tess, id_of(admin, "Bob"), joined("Mal"))
+    tess.send(church.opening())
+    if each(false, true) { church.vote(church.bo, "N") }
+    disabling = Server.people.set_disabled(bob_id, true)
+    for staff in [tess, admin] {
+      expect staff.send(disabling) fails e and e.message == keeps_vote
+    }
+
+    expect admin.send(Server.people.set_role(bob_id, :waiting)) fails e and e.message == keeps_vote
+
+    office = tess.open_tab("/people")
+    office.click("Change bob@example.com")
+    office.click("Disable")
+    expect office.has_text(css("#notices"), keeps_vote)
+    office.close()
+
+    tess.send(Server.people.set_disabled(id_of(tess, "Mal"), true))
+    admin.send(Server.people.set_role(id_of(admin, "Tess"), :member))
+    wait(voting_time + 1m)
+    admin.send(disabling)
+  })
 }
