@@ -1,14 +1,17 @@
+import calls { ExportCall }
 import test_tabs { css }
 import server/private_rows { Private }
 import server/saved_state
-import server/scenarios { checkpoint, wait }
-import ./account { joined }
+import server/scenarios { TestClient, checkpoint, wait }
+import ./account { joined, signed_in }
 import ./closing
 import ./congregation { Church, Parish, parish_of, voting_time }
 import ./main { play }
-import ./people { accepted, add_person, id_of }
+import ./people { Person, accepted, add_person, id_of }
 import ./results
+import ./roles { Role }
 import ./rows { Ballot }
+import ./budgets
 
 with scenarios, test_tabs
 
@@ -130,5 +133,61 @@ test "Bob can't be disabled or put back to waiting until the vote has closed" {
     admin.send(Server.people.set_role(id_of(admin, "Tess"), :member))
     wait(voting_time + 1m)
     admin.send(disabling)
+  })
+}
+
+// Each thing that staff can do to an account, apart from withdrawing an invitation.
+type Step = set_role(Role) | invite_again(Role) | set_disabled(Bool) | admit
+
+fn Step.call(self, person: Person) -> ExportCall<()> {
+  match self {
+    :set_role(role) => Server.people.set_role(person.id, role)
+    :invite_again(role) => Server.people.invite("Dee", person.email, role)
+    :set_disabled(is_disabled) => Server.people.set_disabled(person.id, is_disabled)
+    :admit => Server.people.admit(person.id)
+  }
+}
+
+// What the step asks for, or none if it would be refused with no vote open.
+fn Step.outcome(self, person: Person) -> Person? {
+  match self {
+    :invite_again(_) if person.is_disabled or not person.is_invited => none
+    :set_role(role) | :invite_again(role) => Person { ..person, role }
+    :set_disabled(is_disabled) => Person { ..person, is_disabled }
+    :admit => if person.role is :waiting { Person { ..person, role: :member } } else { person }
+  }
+}
+
+fn has_vote(person: Person) -> Bool { person.role is not :waiting and not person.is_disabled }
+
+fn newest_account(admin: TestClient) -> Person {
+  admin.send(Server.people.list()).last() else panic("the admin is listed")
+}
+
+test "during a vote, a change to an account is refused just if it would take a vote away" {
+  set_time_limit(5m)
+  (role, is_disabled, has_accepted) = (each(Role.all), each(false, true), each(false, true))
+  play(() => {
+    church = congregation.with_amendments()
+    (admin, since) = (signed_in("admin"), checkpoint())
+    admin.send(Server.people.invite("Dee", "dee@example.com", role))
+    if has_accepted { _ = accepted("Dee", since) }
+    admin.send(Server.people.set_disabled(id_of(admin, "Dee"), is_disabled))
+    church.tess.send(church.opening())
+    _ = admin.send(Server.budgets.start("A later budget"))
+
+    before = newest_account(admin)
+    step = each(
+      Step.set_role(each(Role.all)),
+      :invite_again(each(Role.all)),
+      :set_disabled(each(false, true)),
+      :admit,
+    )
+    reply = admin.post_call(step.call(before))
+    expect (reply.status(), newest_account(admin)) == match step.outcome(before) {
+      none => (409, before)
+      some(after) if has_vote(before) and not has_vote(after) => (403, before)
+      some(after) => (200, after)
+    }
   })
 }
