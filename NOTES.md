@@ -7,7 +7,6 @@ The owner has ruled that these are faults, and TICKET.md says how to mend them.
 
 - **May a treasurer rewrite a line that an amendment names?** Yes, until voting opens. Renaming Youth turns a member's "Move $300 to Youth" into a move to something else, under that member's name, and a restriction can be lifted too. Nothing tells the members. Remarks aren't marked as outdated by that, or by a proposer's rewriting their reason. The alternative is to fix a line's name and restriction once an amendment names it, or to show each correction.
 - **May a member take any name?** Yes, even another member's, and the new name shows on all that they've done. So "Proposed by" can change during a vote, and a treasurer who closed early can make the result name someone else. The alternative is for a treasurer to approve each change of name, and for a result to keep the names of its day.
-- **May a treasurer disable members during a vote?** Yes, and those who haven't voted then can't. Other members aren't told. The alternative is to fix the roll when voting opens.
 
 ## Rules that always hold
 
@@ -29,6 +28,7 @@ The owner has ruled that these are faults, and TICKET.md says how to mend them.
 - No vote ends before its deadline while a member who may vote hasn't voted.
 - A vote's roll is the number of members who may vote, now or at its opening, whichever is larger. It counts those who are invited, and not those who are disabled. For a vote whose opening wasn't counted, it's those who may vote now.
 - Closing early needs the ballots to reach both the roll and the quorum. Until then it isn't offered, and is refused with the number still needed. At the deadline, the quorum is enough.
+- While any vote is open, nobody who may vote can be disabled or put back to waiting, whoever asks, and whether or not they've voted. An invitation that hasn't been accepted can still be withdrawn.
 
 ### Amendments and the draft
 - Once voting opens, no amendment and no line is added, changed or removed, and the budget's title and introduction stay as they are. Opening the vote changes none of them either.

@@ -19,7 +19,8 @@ import ./voting
 // here.
 test "each route keeps users apart" with scenarios {
   set_time_limit(5m)
-  access_test.run(play, name => set_up_users(name, run_out_of_time), [
+  has_leaver = each(false, true)
+  access_test.run(play, name => set_up_alike(name, has_leaver), [
     :shared("/_calls/account/join"),
     :shared("/_calls/reset/*"),
     :shared("/_calls/budgets/list"),
@@ -77,13 +78,11 @@ const only_for_members = """
 fn set_up_users(name: Str, end_vote: fn(Church) fails calls.CallError) -> Customer {
   (user, signed_out, admin) = (invited(name).0, joined("old-{name}"), signed_in("admin"))
   expect signed_out.post("/_calls/sign_out", "").status() == 204
-  ((clerk, _), (leaver, leaver_id)) =
-    (invited("clerk-{name}", :treasurer), invited("left-{name}", :treasurer))
+  ((clerk, _), (leaver, leaver_id)) = (invited("clerk-{name}", :treasurer), invited("left-{name}"))
   newcomer = joined("new-{name}")
   admin.send(Server.people.withdraw(invite(admin, "gone-{name}")))
-  guest_id = invite(admin, "guest-{name}")
-  admin.send(Server.people.set_role(guest_id, :treasurer))
-  admin.send(Server.people.set_role(guest_id, :waiting))
+  _ = invite(admin, "guest-{name}")
+  admin.send(Server.people.set_role(leaver_id, :treasurer))
   admin.send(Server.people.set_disabled(people.id_of(admin, "old-{name}"), false))
   church = Church { tess: admin, ann: user, bo: clerk, cy: leaver, id: draft_by(admin) }
   amend_and_vote(church, lasting: voting_time + 1h)
@@ -118,9 +117,17 @@ fn set_up_users(name: Str, end_vote: fn(Church) fails calls.CallError) -> Custom
   }
 }
 
-// Returns the id of someone who never accepts.
+// Casting a ballot needs the last vote to be open, and disabling someone needs it to have ended.
+fn set_up_alike(name: Str, has_leaver: Bool) -> Customer {
+  customer = set_up_users(name, run_out_of_time)
+  if not has_leaver { return Customer { ..customer, leavers: [] } }
+  wait(voting_time + 4h)
+  customer
+}
+
+// Returns the id of someone who never accepts. They have no vote, or an early close would wait.
 fn invite(admin: TestClient, name: Str) -> Text {
-  admin.send(Server.people.invite(name, "{name}@example.com", :member))
+  admin.send(Server.people.invite(name, "{name}@example.com", :waiting))
   people.id_of(admin, name)
 }
 

@@ -10,6 +10,7 @@ import server/compression
 import server/config
 import server/earlier_pages
 import server/http
+import server/members
 import server/private_rows
 import server/saved_state
 import ./access
@@ -38,6 +39,11 @@ claim never uses private_rows.Private.new except [ballots.cast]
 
 // An index would show any code what's in a ballot.
 claim never uses private_rows.Private.read_for_index
+
+// `State.rules` can't see what an account was, so these keep other code from taking a vote away.
+claim never uses members.disable except [people.set_disabled]
+claim never uses members.set_role except [people.give_role]
+claim never uses members.remove_account
 
 fn main() {
   system.private_file_modes()  // so that this machine's other users can't read what it saves

@@ -14,6 +14,7 @@ import ./account { UserName }
 import ./account_mail
 import ./roles
 import ./roles { Role }
+import ./roll
 import ./state { database, State }
 
 // If the role went to whoever joined first, a stranger could take over a new server. If no admin
@@ -67,7 +68,7 @@ Invitation is backend.Change {
   fn save(self, staff: Staff, edit db: State, edit tx: Tx) {
     if @role is not :member { roles.check_at_least(staff.role, :admin) }
     member = password_reset.invite(edit tx, @email, members.as_staff(staff), database)
-    members.set_role(edit tx, member.id, @role.rank(), members.as_staff(staff), database)
+    give_role(staff, db, edit tx, member.id, @role)
     db.names.put(member.id, @name)
   }
 }
@@ -79,28 +80,42 @@ export mutation withdraw(staff: Staff, edit db: State, edit tx: Tx, id: Text) {
 }
 
 // Lets someone who has joined read the budgets and vote.
-export mutation admit(staff: Staff, edit _db: State, edit tx: Tx, id: Text) {
+export mutation admit(staff: Staff, edit db: State, edit tx: Tx, id: Text) {
   person = tx.members.get(id) else fail calls.not_found("That person has no account.")
 
   // Someone else may have admitted them already, and even promoted them.
   if person.role >= Role.member.rank() { return }
-  members.set_role(edit tx, id, Role.member.rank(), members.as_staff(staff), database)
+  give_role(staff, db, edit tx, id, :member)
 }
 
-export mutation set_role(staff: Staff, edit _db: State, edit tx: Tx, id: Text, role: Role) {
+export mutation set_role(staff: Staff, edit db: State, edit tx: Tx, id: Text, role: Role) {
   roles.check_at_least(staff.role, :admin)
+  give_role(staff, db, edit tx, id, role)
+}
+
+fn give_role(staff: Staff, db: State, edit tx: Tx, id: Str, role: Role) {
+  claim before members.set_role(_, changed, rank, _, _) {
+    rank >= Role.member.rank() or roll.check_may_lose_vote(person_id: changed) returned _
+  }
+
+  if role is :waiting { roll.check_may_lose_vote(db, tx, id) }
   members.set_role(edit tx, id, role.rank(), members.as_staff(staff), database)
 }
 
 // For someone who has left. They're signed out and can't sign in, and their rows stay.
 export mutation set_disabled(
   staff: Staff,
-  edit _db: State,
+  edit db: State,
   edit tx: Tx,
   id: Text,
   is_disabled: Bool,
 ) {
+  claim before members.disable(_, changed, _, _) {
+    roll.check_may_lose_vote(person_id: changed) returned _
+  }
+
   if is_disabled {
+    roll.check_may_lose_vote(db, tx, id)
     members.disable(edit tx, id, members.as_staff(staff), database)
   } else {
     members.enable(edit tx, id, members.as_staff(staff), database)

@@ -1,8 +1,9 @@
 // The members who may vote, and what an open vote owes them.
-import server/backend { Request, User }
+import calls
+import server/backend { Request, Tx, User }
 import server/members { Members }
 import ./access
-import ./roles
+import ./roles { Role }
 import ./rows { Poll }
 import ./state { database, State }
 
@@ -26,6 +27,29 @@ pub fn reason_to_wait(db: State, people: Members, id: Str, poll: Poll) -> Text? 
   }
 
   none
+}
+
+// Refuses if that person may vote and any vote is open. Whether they've voted makes no difference,
+// or the refusal would show it.
+pub fn check_may_lose_vote(db: State, tx: Tx, person_id: Str) {
+  claim fails == is_owed_a_vote(db, tx.members, tx.now, person_id)
+
+  person = tx.members.get(person_id) else return
+  if roles.is_on_roll(person)
+      and db.budgets.all().values().any(budget => access.phase_of(budget, tx.now) is :voting) {
+    fail calls.forbidden(
+      "A vote is open, so nobody who may vote can be disabled or put back to waiting until it closes."
+    )
+  }
+}
+
+spec fn is_owed_a_vote(db: State, people: Members, now: Moment, person_id: Str) -> Bool {
+  people.get(person_id) is some(person)
+    and person.role >= Role.member.rank()
+    and not person.disabled
+    and any id: Text {
+      db.budgets.row(id)?.stage is some(:voting(poll)) and now < poll.closes_at
+    }
 }
 
 // `is_complete` says that a treasurer can close the vote early.
