@@ -1,5 +1,5 @@
 // The people and the budget that most scenes begin with.
-import calls { ExportCall, Seen }
+import calls { Edit, ExportCall, Seen }
 import server/scenarios { TestClient }
 import ../share/money { Amount, Sum }
 import ./account { signed_in }
@@ -105,6 +105,11 @@ pub fn line_called(reader: TestClient, budget_id: Str, name: Str) -> DraftLine {
 }
 
 pub fn Church.line(self, name: Str) -> DraftLine { line_called(@tess, @id, name) }
+
+pub fn Church.revise(self, name: Str, details: Details) {
+  saved = @line(name)
+  _ = @tess.send(Server.lines.update(@id, saved.id, Edit.of(saved.details, details)))
+}
 
 pub fn Church.proposal(self, from: Str, to: Str, sum: Sum) -> Proposal {
   Proposal { from_id: @line(from).id, to_id: @line(to).id, sum, reason: "{to} needs it." }

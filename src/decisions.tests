@@ -48,11 +48,6 @@ type Change =
   | change_amendment
   | replace_amendment
 
-fn revise(church: Church, name: Str, details: Details) {
-  saved = church.line(name)
-  _ = church.tess.send(Server.lines.update(church.id, saved.id, Edit.of(saved.details, details)))
-}
-
 fn make(church: Church, change: Change) {
   Church { tess, ann, id, .. } = church
   organ = Restriction { amount: 400, purpose: "Organ" }
@@ -65,17 +60,17 @@ fn make(church: Church, change: Change) {
         title: "X",
       })))
     }
-    :rename_line => revise(church, "Youth", line("Boat", 500, none))
-    :reword_note => revise(church, "Youth", Details { ..line("Youth", 500, none), note: "A boat" })
+    :rename_line => church.revise("Youth", line("Boat", 500, none))
+    :reword_note => church.revise("Youth", Details { ..line("Youth", 500, none), note: "A boat" })
     :reword_purpose =>
-      revise(church, "Music", line("Music", 1_000, Restriction { ..organ, purpose: "Drums" }))
+      church.revise("Music", line("Music", 1_000, Restriction { ..organ, purpose: "Drums" }))
     :swap_amounts => {
-      revise(church, "Music", line("Music", 500, organ))
-      revise(church, "Youth", line("Youth", 1_000, none))
+      church.revise("Music", line("Music", 500, organ))
+      church.revise("Youth", line("Youth", 1_000, none))
     }
     :move_restriction => {
-      revise(church, "Music", line("Music", 1_000, none))
-      revise(church, "Youth", line("Youth", 500, organ))
+      church.revise("Music", line("Music", 1_000, none))
+      church.revise("Youth", line("Youth", 500, organ))
     }
     :change_amendment => {
       _ = ann.send(Server.amendments.update(id, 1, Edit.of(first, second)))

@@ -1,7 +1,8 @@
 import calls { Edit, Seen }
 import test_tabs { css }
 import server/scenarios
-import ./congregation { line, with_draft, with_published_draft }
+import ./amendments { Numbered }
+import ./congregation { line, parish_of, with_draft, with_published_draft }
 import ./main { play }
 
 with scenarios, test_tabs
@@ -107,6 +108,40 @@ test "each line has a name that a voter can see, and can tell from the others" {
   }
 
   save(edit db, "b", "second", line("Youthcamp", 1, none))
+}
+
+test "a line keeps its name until the amendments that name it are withdrawn" {
+  play(() => {
+    church = parish_of(10).church
+    refusal = "Amendment 1 names this line, so its name can't change."
+    tab = church.tess.open_tab(church.at())
+    tab.click("Edit Youth")
+    tab.type("Name", "Pastor's car")
+    tab.type("Amount", "5,500")
+    tab.click("Save")
+    expect church.ann.send(Server.amendments.list(church.id))[0].to_name == "Youth"
+    expect tab.texts(css(".field-error")) == [refusal]
+    expect church.line("Youth").details.amount == 5_000
+    expect church.revise("Music", line("music", 12_000, none)) fails e and e.message == refusal
+
+    church.revise("Youth", line("Youth", 5_500, none))
+    camp = Details {
+      ..line("Youth", 5_500, Restriction { amount: 9, purpose: "Camp" }),
+      note: "Trips",
+    }
+
+    church.revise("Youth", camp)
+    expect church.line("Youth").details == camp
+    church.revise("Roof", line("Building", 9_000, none))
+
+    _ = church.propose(church.bo, "Building", "Music", 5)
+    expect church.revise("Music", line("Choir", 12_000, none)) fails e and e.message == refusal
+    first = Numbered { number: 1, proposal: church.proposal("Music", "Youth", 300) }
+    church.ann.send(Server.amendments.withdraw(church.id, Seen.of(first)))
+    church.revise("Youth", line("Pastor's car", 5_500, none))
+    expect church.revise("Music", line("Choir", 12_000, none)) fails e
+      and e.message.starts_with("Amendment 2 names")
+  })
 }
 
 test "a member can't change a line" {
