@@ -32,6 +32,14 @@ pub fn Change.amendments_are_own(self) -> Bool {
   })
 }
 
+// An amendment is worded with its lines' names, so renaming one would change it for its proposer.
+pub fn Change.keeps_amended_names(self) -> Bool {
+  @after.lines.all_changes(@before.lines, (key, old_row, new_row) => {
+    (some(was), some(line)) = (old_row, new_row) else return true
+    line.name == was.name or @after.amendment_naming(key.0, key.1) is none
+  })
+}
+
 // An amendment's row is never removed, so without this one member could slow every screen for good.
 pub fn Change.amendments_are_rationed(self) -> Bool {
   @after.amendments.all_changes(@before.amendments, (key, old_row, _) => {

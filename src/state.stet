@@ -115,6 +115,12 @@ pub State is saved_state.Stored {
       tx.keeps_rule("a member changes only their own amendments", change.amendments_are_own())
     proved require by_proposer
 
+    keeps_wording = tx.keeps_rule(
+      "a line keeps its name while an amendment names it",
+      change.keeps_amended_names(),
+    )
+    proved require keeps_wording
+
     is_rationed = tx.keeps_rule(
       "a member proposes at most 50 amendments to a budget",
       change.amendments_are_rationed(),

@@ -83,6 +83,17 @@ test "a member changes only their own amendments" {
   expect not is_allowed(each("ann", "bo"), :admin, db => db.amendments.remove(("b", 1)))
 }
 
+test "a line keeps its name while an amendment names it" {
+  (id, is_withdrawn) = (each("music", "youth"), each(false, true))
+  broken = broken_rule("ann", :admin, db => {
+    db.amendments.put(("b", 1), Amendment { ..amendment_by("ann"), is_withdrawn })
+    db.lines.put(("b", id), Line { ..plain_line(50), name: "Boat" })
+  })
+
+  expect broken
+    == if is_withdrawn { none } else { "a line keeps its name while an amendment names it" }
+}
+
 test "a member proposes at most 50 amendments to a budget, counting those withdrawn" {
   (withdrawn, count) = (Amendment { ..amendment_by("bo"), is_withdrawn: true }, each(50, 51))
   broken = broken_rule("bo", :member, db => {
