@@ -5,7 +5,6 @@ The brief is silent on these. Each says what the app does today.
 
 The owner has ruled that these are faults, and TICKET.md says how to mend them.
 
-- **May a treasurer rewrite a line that an amendment names?** Yes, until voting opens. Renaming Youth turns a member's "Move $300 to Youth" into a move to something else, under that member's name, and a restriction can be lifted too. Nothing tells the members. Remarks aren't marked as outdated by that, or by a proposer's rewriting their reason. The alternative is to fix a line's name and restriction once an amendment names it, or to show each correction.
 - **May a member take any name?** Yes, even another member's, and the new name shows on all that they've done. So "Proposed by" can change during a vote, and a treasurer who closed early can make the result name someone else. The alternative is for a treasurer to approve each change of name, and for a result to keep the names of its day.
 
 ## Rules that always hold
@@ -32,6 +31,7 @@ The owner has ruled that these are faults, and TICKET.md says how to mend them.
 
 ### Amendments and the draft
 - Once voting opens, no amendment and no line is added, changed or removed, and the budget's title and introduction stay as they are. Opening the vote changes none of them either.
+- A line's name can't change at all, even in its case, while an amendment that hasn't been withdrawn names it. The refusal gives the first such amendment, and saves no part of the edit.
 - Once voting ends, no remark is added, changed or taken back.
 - A budget only goes forward: draft, amendments, voting, closed. A closed budget never changes.
 
@@ -48,7 +48,7 @@ The owner has ruled that these are faults, and TICKET.md says how to mend them.
 ## Other rules that a user would notice
 - Amounts are in US dollars, and a line has at most $1,000,000,000. A budget has up to 500 lines, no two with the same name (ignoring case, extra spaces and invisible characters), and needs two to be published, though they can be removed afterward.
 - Part of a line can be restricted. The rest of it can be moved, and money that's moved into it isn't restricted.
-- A treasurer can correct the draft until voting opens, but can't remove a line that an amendment names. If a correction leaves too little for an amendment, it stays on the ballot with a warning.
+- A treasurer can correct the draft until voting opens, even the amount, note and restriction of a line that an amendment names, but can't remove such a line. If a correction leaves too little for an amendment, it stays on the ballot with a warning.
 - Opening the vote, closing with no vote and deleting are stopped if the heading, a line or an amendment has changed since the treasurer looked. They're told, and can press again.
 - A budget can be deleted until someone proposes an amendment to it, even one that's later withdrawn. One with no amendments can be closed without a vote.
 - An amendment needs a reason, and can't ask for more than its line can give in the draft. Two can't propose the same sum between the same lines, since it would move twice.

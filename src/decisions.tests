@@ -60,7 +60,7 @@ fn make(church: Church, change: Change) {
         title: "X",
       })))
     }
-    :rename_line => church.revise("Youth", line("Boat", 500, none))
+    :rename_line => church.revise("Roof", Details { ..church.line("Roof").details, name: "Boat" })
     :reword_note => church.revise("Youth", Details { ..line("Youth", 500, none), note: "A boat" })
     :reword_purpose =>
       church.revise("Music", line("Music", 1_000, Restriction { ..organ, purpose: "Drums" }))

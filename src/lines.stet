@@ -69,6 +69,15 @@ export mutation remove(edit db: State, edit tx: Tx, budget_id: Text, seen: Seen<
 
 fn save(edit db: State, budget_id: Str, id: Str, details: Details) {
   Details { name, note, amount, restriction } = details
+  if db.lines.get((budget_id, id)) is some(saved)
+      and saved.name != name
+      and db.amendment_naming(budget_id, id) is some(number) {
+    fail calls.invalid(
+      "Amendment {number} names this line, so its name can't change.",
+      field: "name",
+    )
+  }
+
   if restriction is some(restricted) and restricted.amount > amount {
     fail calls.invalid("The restricted part can't be more than the line's {dollars(amount)}.")
   }
