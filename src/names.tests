@@ -1,9 +1,12 @@
 import calls { Edit }
+import tasks
 import test_tabs { css }
-import server/scenarios { TestClient }
-import ./account { UserName }
+import server/scenarios { TestClient, checkpoint }
+import ./account { UserName, joined, signed_in }
 import ./congregation { parish_of }
 import ./main { play }
+import ./people { accepted, id_of, invited }
+import ./roles { Role }
 
 with scenarios
 
@@ -21,5 +24,53 @@ test "Ann can't take Bob's name" with test_tabs {
     expect ann.send(Server.account.my_name()) == "Ann"
     expect tab.is_visible("Another member has that name.")
     rename(ann, "Ann Lee")
+  })
+}
+
+test "a name is taken, however it's typed, just if its bearer has been admitted or invited" {
+  set_time_limit(2m)
+  (role, has_accepted, is_disabled) = (each(Role.all), each(false, true), each(false, true))
+  play(() => {
+    (admin, ann, since) = (signed_in("admin"), invited("Ann").0, checkpoint())
+    admin.send(Server.people.invite("Dee Ngozi", "dee@example.com", role))
+    if has_accepted { _ = accepted("dee", since) }
+    admin.send(Server.people.set_disabled(id_of(admin, "dee"), is_disabled))
+
+    taker = each(ann, admin)
+    alike: List<UserName> = ["Dee Ngozi", " dEE  NGOZI ", "Dee\u{a0}Ngo\u{ad}zi\u{200b}"]
+    for name in alike {
+      if role is :waiting {
+        rename(taker, name)
+      } else {
+        expect rename(taker, name) fails e and e.message == "Another member has that name."
+      }
+    }
+
+    rename(taker, "Dee Ngozi Jr")
+  })
+}
+
+test "two people of one name can be invited or admitted, and each can keep it" {
+  play(() => {
+    (tess, first, second) = (invited("Tess", :treasurer).0, invited("Bob").0, joined("Cy"))
+    tess.send(Server.people.invite("Bob", "another@example.com", :member))
+    rename(first, "Bob")
+    rename(first, "Cy")
+    tess.send(Server.people.admit(id_of(tess, "Cy")))
+    rename(second, "Cy")
+  })
+}
+
+test "of two members who take one name at once, one gets it" {
+  play(() => {
+    members = [invited("Ann").0, invited("Bob").0]
+    present: List<UserName> = ["Ann", "Bob"]
+    simulate(only: [], () => {
+      replies = tasks.map_index(
+        2,
+        i => members[i].post_call(Server.account.rename(Edit.of(present[i], "Cy"))),
+      )
+      expect replies.count(reply => reply.status() == 200) == 1
+    })
   })
 }
