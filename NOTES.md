@@ -64,4 +64,4 @@ The owner has ruled that these are faults, and TICKET.md says how to mend them.
 - A member can change their ballot until voting ends, and read it afterward. Marks that haven't been cast are lost on a reload, since they aren't stored on the device.
 - Members are mailed when a budget is published, when voting opens and when it closes.
 - Pasted lines are added all together or not at all, and a row in doubt is refused: one whose name begins or ends with "Total" or "Subtotal", one with a sixth column, or one whose figure isn't written as in 1200, 1,200.5 or $1,200.50. A real line with such a name can be added by itself.
-- An admitted member can change their own name.
+- An admitted member can change their own name, but not to that of another member, even one who is invited or disabled. Names are compared as lines' are. Someone who is waiting has no claim to a name. A treasurer can still admit or invite two people of one name, and each can keep it, but can't respell it.

@@ -1,9 +1,10 @@
 // Joining, signing in, and a user's own account.
 import calls { Edit }
-import server/backend { Password, Session, User }
+import server/backend { Password, Session, Tx, User }
 import ../share/joining { anyone_may_join }
 import ./access
 import ./account_mail
+import ./names
 import ./roles { Role }
 import ./rows
 import ./state { database, State }
@@ -14,10 +15,15 @@ pub fn name_of(db: State, user_id: Str) -> Text { db.names.get(user_id) else "" 
 
 export query my_name(user: User, db: State) -> Text { name_of(db, user.id) }
 
-export mutation rename(user: User, edit db: State, name: Edit<UserName>) -> UserName {
+export mutation rename(user: User, edit db: State, edit tx: Tx, name: Edit<UserName>) -> UserName {
   // A treasurer admits people by name, so it can't change while they wait.
   access.check_member(user.role)
-  new_name = name.over(db.names.get(user.id) else fail calls.not_found())
+  old_name = db.names.get(user.id) else fail calls.not_found()
+  new_name = name.over(old_name)
+  if new_name != old_name and names.is_another_members(db, tx.members, user.id, new_name) {
+    fail calls.invalid("Another member has that name.")
+  }
+
   db.names.put(user.id, new_name)
   new_name
 }

@@ -1,9 +1,9 @@
 // The lines of a budget's draft.
 import calls { Edit, Seen }
-import unicode
 import server/backend { Tx, User }
 import ../share/money { Amount, dollars }
 import ./access
+import ./names { as_seen }
 import ./rows { Line, Prose, Restriction, Title }
 import ./state { State }
 
@@ -100,11 +100,4 @@ fn save(edit db: State, budget_id: Str, id: Str, details: Details) {
   }
 
   db.lines.put((budget_id, id), Line { name, note, amount, restriction })
-}
-
-// A key for comparing names. A browser shows a run of spaces as one, and some characters not at
-// all.
-fn as_seen(name: Str) -> Text {
-  visible = unicode.split_where(name, unicode.is_default_ignorable).join("")
-  unicode.name_key(unicode.words(visible).join(" "))
 }

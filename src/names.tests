@@ -6,7 +6,6 @@ import ./account { UserName, joined, signed_in }
 import ./congregation { parish_of }
 import ./main { play }
 import ./people { accepted, id_of, invited }
-import ./roles { Role }
 
 with scenarios
 
