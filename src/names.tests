@@ -1,11 +1,14 @@
-import calls { Edit }
+import calls { Edit, Seen }
 import tasks
 import test_tabs { css }
-import server/scenarios { TestClient, checkpoint }
+import server/scenarios { TestClient, checkpoint, kill, start }
 import ./account { UserName, joined, signed_in }
-import ./congregation { parish_of }
+import ./amendments { Numbered }
+import ./closing
+import ./congregation { Church, parish_of }
 import ./main { play }
 import ./people { accepted, id_of, invited }
+import ./remarks
 
 with scenarios
 
@@ -72,4 +75,57 @@ test "of two members who take one name at once, one gets it" {
       expect replies.count(reply => reply.status() == 200) == 1
     })
   })
+}
+
+// ## The names that a budget keeps
+
+// The names on the amendments, and then those on the remarks.
+fn bylines(church: Church) -> List<Text> {
+  proposers = church.bo.send(Server.amendments.list(church.id)).map(it => it.proposer)
+  proposers + church.bo.send(Server.remarks.list(church.id)).map(it => it.author)
+}
+
+test "a budget keeps its proposers' names from the opening, and the rest from the closing"
+    with test_tabs {
+  play(() => {
+    parish = parish_of(10)
+    church = parish.church
+    Church { tess, ann, id, .. } = church
+    rename(ann, "Ann Lee")
+    expect bylines(church) == ["Ann Lee"]
+    tess.send(church.opening())
+    church.remark(ann, 1, "For the camp.")
+    rename(ann, "Ann Cole")
+    expect bylines(church) == ["Ann Lee", "Ann Cole"]
+
+    for voter in parish.everyone { church.vote(voter, "Y") }
+    tess.send(Server.closing.close_early(id))
+    rename(ann, "Ann Day")
+    rename(tess, "Teresa")
+    if each(false, true) {
+      kill()
+      start([])
+    }
+
+    tab = church.bo.open_tab(church.at("results"))
+    tab.click("1 remark")
+    expect tab.is_visible("Proposed by Ann Lee")
+    expect tab.texts(css("blockquote small")) == ["Ann Cole"]
+    expect tab.has_text(css(".next-step"), "Tess closed voting early")
+  })
+}
+
+test "a budget that had no vote keeps the name of whoever closed it" with test_tabs {
+  play(() => {
+    church = parish_of(10).church
+    close_unamended(church)
+    rename(church.tess, "Teresa")
+    expect church.bo.open_tab(church.at()).has_text(css(".next-step"), "Tess closed it on")
+  })
+}
+
+fn close_unamended(church: Church) {
+  first = Numbered { number: 1, proposal: church.proposal("Music", "Youth", 300) }
+  church.ann.send(Server.amendments.withdraw(church.id, Seen.of(first)))
+  church.tess.send(Server.closing.close_unamended(Seen.of(church.overview(church.tess))))
 }
