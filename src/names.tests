@@ -1,14 +1,18 @@
 import calls { Edit, Seen }
 import tasks
 import test_tabs { css }
-import server/scenarios { TestClient, checkpoint, kill, start }
+import server/scenarios { TestClient, checkpoint, kill, start, wait }
 import ./account { UserName, joined, signed_in }
 import ./amendments { Numbered }
 import ./closing
-import ./congregation { Church, parish_of }
+import ./congregation { Church, Parish, parish_of, voting_time }
 import ./main { play }
 import ./people { accepted, id_of, invited }
 import ./remarks
+import ./budgets
+import ./roll
+import ./lines
+import ./results
 
 with scenarios
 
@@ -128,4 +132,63 @@ fn close_unamended(church: Church) {
   first = Numbered { number: 1, proposal: church.proposal("Music", "Youth", 300) }
   church.ann.send(Server.amendments.withdraw(church.id, Seen.of(first)))
   church.tess.send(Server.closing.close_unamended(Seen.of(church.overview(church.tess))))
+}
+
+// All that Cy is sent about the budget.
+fn reading(church: Church) -> List<Text> {
+  Church { cy, id, .. } = church
+  [
+    cy.post_call(Server.budgets.list()).body,
+    cy.post_call(Server.budgets.overview(id)).body,
+    cy.post_call(Server.roll.turnout(id)).body,
+    cy.post_call(Server.lines.list(id)).body,
+    cy.post_call(Server.amendments.list(id)).body,
+    cy.post_call(Server.remarks.list(id)).body,
+    cy.post_call(Server.results.decisions(id)).body,
+    cy.post_call(Server.results.adopted(id)).body,
+  ]
+}
+
+fn rename_everyone(parish: Parish, surname: Str) {
+  for i, member in parish.everyone {
+    rename(member, UserName.of("{i} {surname}") else panic("too long"))
+  }
+}
+
+type End = unamended | no_quorum | at_deadline | early
+
+test "however a budget closes, it reads the same whatever then becomes of the people in it" {
+  end = each(End.all)
+  play(() => {
+    parish = parish_of(5)
+    Parish { church, admin, everyone } = parish
+    church.remark(church.bo, 1, "Hear, hear.")
+    if end is :unamended {
+      close_unamended(church)
+    } else {
+      church.tess.send(church.opening())
+      ballot_paper = church.cy.send(Server.amendments.list(church.id))
+      rename_everyone(parish, "During")
+      expect church.cy.send(Server.amendments.list(church.id)) == ballot_paper
+
+      if end is not :no_quorum {
+        for voter in everyone { church.vote(voter, "Y") }
+      }
+
+      if end is :early {
+        church.tess.send(Server.closing.close_early(church.id))
+      } else {
+        wait(voting_time + 1m)
+      }
+
+      expect bylines(church) == ["Ann", "3 During"]
+    }
+
+    at_closing = reading(church)
+    rename_everyone(parish, "After")
+    admin.send(Server.people.set_disabled(id_of(admin, "Ann"), true))
+    admin.send(Server.people.set_role(id_of(admin, "Tess"), :waiting))
+    _ = invited("Eve")
+    expect reading(church) == at_closing
+  })
 }
