@@ -1,11 +1,7 @@
 # Notes
 
 ## Open questions
-The brief is silent on these. Each says what the app does today.
-
-The owner has ruled that these are faults, and TICKET.md says how to mend them.
-
-- **May a member take any name?** Yes, even another member's, and the new name shows on all that they've done. So "Proposed by" can change during a vote, and a treasurer who closed early can make the result name someone else. The alternative is for a treasurer to approve each change of name, and for a result to keep the names of its day.
+There are none.
 
 ## Rules that always hold
 
@@ -32,8 +28,9 @@ The owner has ruled that these are faults, and TICKET.md says how to mend them.
 ### Amendments and the draft
 - Once voting opens, no amendment and no line is added, changed or removed, and the budget's title and introduction stay as they are. Opening the vote changes none of them either.
 - A line's name can't change at all, even in its case, while an amendment that hasn't been withdrawn names it. The refusal gives the first such amendment, and saves no part of the edit.
+- From the opening of the vote, each amendment keeps the name that its proposer had then.
 - Once voting ends, no remark is added, changed or taken back.
-- A budget only goes forward: draft, amendments, voting, closed. A closed budget never changes.
+- A budget only goes forward: draft, amendments, voting, closed. A closed budget never changes, and always reads the same: it keeps the names that it showed at closing, of proposers, authors of remarks and whoever closed it. Where an earlier release kept no name, the present one is shown.
 
 ### The result
 - A result follows from its own budget's lines, amendments and ballots. The ballots are counted just if they reach that vote's quorum.

@@ -3,7 +3,7 @@ import calls { Edit, Seen }
 import server/backend { Now, Tx, User }
 import ../share/money { Sum, Usd, dollars }
 import ./access
-import ./account
+import ./names
 import ./rows { Amendment, Line, Move, Reason }
 import ./state { State }
 
@@ -38,12 +38,13 @@ pub fn numbered(number: Int, amendment: Amendment) -> Numbered {
 }
 
 export query list(user: User, db: State, now: Now, budget_id: Text) -> List<Listed> {
-  phase = access.phase_of(access.budget(db, user, budget_id), now)
+  budget = access.budget(db, user, budget_id)
+  phase = access.phase_of(budget, now)
   lines = db.lines_of(budget_id)
   db.amendments_to(budget_id).map((number, amendment) => Listed {
     number,
     proposal: proposal_of(amendment),
-    proposer: account.name_of(db, amendment.proposer_id),
+    proposer: names.of_proposer(db, budget, amendment.proposer_id),
     from_name: lines[amendment.from_id].name,
     to_name: lines[amendment.to_id].name,
     movable: lines[amendment.from_id].movable(),

@@ -5,8 +5,8 @@ import sha256
 import server/backend { Now, Staff, Tx, User }
 import ../share/money { Usd }
 import ./access { Action, Phase }
-import ./account
 import ./announcements
+import ./names
 import ./rows { Budget, Closing, Poll, Prose, Title }
 import ./state { State }
 
@@ -36,7 +36,7 @@ pub type Outcome =
   | no_quorum(quorum: Int)
   | counted(applied: Int, left_out: Int, defeated: Int)
 
-fn closed_of(db: State, closing: Closing) -> Closed {
+fn closed_of(db: State, budget: Budget, closing: Closing) -> Closed {
   outcome: Outcome = match closing.ending {
     :no_amendments => :no_amendments
     :no_quorum(quorum) => :no_quorum(quorum)
@@ -47,7 +47,7 @@ fn closed_of(db: State, closing: Closing) -> Closed {
     )
   }
 
-  Closed { at: closing.at, by: closing.by.map(id => account.name_of(db, id)), outcome }
+  Closed { at: closing.at, by: closing.by.map(id => names.in_budget(db, budget, id)), outcome }
 }
 
 fn heading_of(budget: Budget) -> Heading {
@@ -72,7 +72,7 @@ fn overview_of(db: State, user: User, now: Moment, id: Str, budget: Budget) -> O
     phase,
     allowed,
     poll: if budget.stage is :voting(poll) { poll } else { none },
-    closed: if budget.stage is :closed(closing) { closed_of(db, closing) } else { none },
+    closed: if budget.stage is :closed(closing) { closed_of(db, budget, closing) } else { none },
     line_count: lines.size,
     amendment_count: db.amendments_to(id).size,
     ballot_count: db.ballots.count_under(id),

@@ -7,6 +7,7 @@ import ./access
 import ./announcements
 import ./audit
 import ./budgets { Overview }
+import ./names
 import ./roles { Role }
 import ./roll
 import ./rows { Amendment, Ballot, Budget, Closing, Ending, Line, Poll }
@@ -75,7 +76,8 @@ export mutation close_unamended(user: User, edit db: State, edit tx: Tx, seen: S
 }
 
 fn close(edit db: State, edit tx: Tx, id: Str, budget: Budget, closing: Closing) {
-  db.budgets.put(id, Budget { ..budget, stage: :closed(closing) })
+  with_names = Closing { ..closing, names: names.of(db, db.ids_on_record(id, closing.by)) }
+  db.budgets.put(id, Budget { ..budget, stage: :closed(with_names) })
   announcements.announce(edit tx, id, :closed)
 }
 

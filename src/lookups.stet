@@ -2,7 +2,7 @@
 // proof knows that a change to another table leaves its answer alone.
 import server/private_rows { Private }
 import server/store { Table }
-import ./rows { Amendment, Ballot, Line }
+import ./rows { Amendment, Ballot, Line, Remark }
 import ./state { Amendments }
 
 pub fn lines(saved: Table<(Text, Text), Line>, budget_id: Str) -> Map<Text, Line> {
@@ -30,6 +30,14 @@ fn amendments(saved: Amendments, budget_id: Str) -> Map<Int, Amendment> {
   claim result.size <= saved.count_under(budget_id)
 
   Map.of(saved.all().under(budget_id).to_list(), ((key, row)) => (key.1, row))
+}
+
+pub fn author_ids(saved: Table<(Text, Int, Text), Remark>, budget_id: Str) -> List<Text> {
+  claim every key: (Text, Int, Text) {
+    if key.0 == budget_id and saved.row(key) is not none { result.has(key.2) }
+  }
+
+  saved.all().under(budget_id).keys().map(key => key.2)
 }
 
 pub fn ballots(

@@ -1,8 +1,9 @@
-// Telling names apart.
+// Telling names apart, and keeping those that a budget shows.
 import unicode
 import server/members { Members }
 import ./account { name_of }
 import ./roles { Role }
+import ./rows { Budget, Names }
 import ./state { State }
 
 // A key for comparing names. A browser shows a run of spaces as one, and some characters not at
@@ -20,4 +21,28 @@ pub fn is_another_members(db: State, people: Members, user_id: Str, name: Str) -
       and other.role >= Role.member.rank()
       and as_seen(name_of(db, other.id)) == wanted
   })
+}
+
+// What these people are called now.
+pub fn of(db: State, user_ids: [Text]) -> Names {
+  claim every id in user_ids { result.get(id) == db.names.row(id) }
+  claim every id, _ in result { user_ids.has(id) }
+
+  var found: Names = Map()
+  for id in user_ids {
+    if db.names.get(id) is some(name) { found[id] = name }
+  }
+
+  found
+}
+
+// What a budget calls the author of a remark, or the treasurer who closed it.
+pub fn in_budget(db: State, budget: Budget, user_id: Str) -> Text {
+  if budget.stage is :closed(closing) and closing.names.get(user_id) is some(kept) { return kept }
+  name_of(db, user_id)
+}
+
+pub fn of_proposer(db: State, budget: Budget, user_id: Str) -> Text {
+  if budget.proposer_names.get(user_id) is some(kept) { return kept }
+  in_budget(db, budget, user_id)
 }

@@ -1,6 +1,7 @@
 import calls { Edit, Seen }
 import tasks
 import test_tabs { css }
+import server/saved_state
 import server/scenarios { TestClient, checkpoint, kill, start, wait }
 import ./account { UserName, joined, signed_in }
 import ./amendments { Numbered }
@@ -11,6 +12,7 @@ import ./people { accepted, id_of, invited }
 import ./remarks
 import ./budgets
 import ./roll
+import ./rows { Amendment, Poll }
 import ./lines
 import ./results
 
@@ -191,4 +193,22 @@ test "however a budget closes, it reads the same whatever then becomes of the pe
     _ = invited("Eve")
     expect reading(church) == at_closing
   })
+}
+
+fn anns_byline(db: State) -> Text {
+  of_proposer(db, db.budgets.get("b") else panic("no budget"), "ann")
+}
+
+test "a vote from an earlier release shows present names, and keeps them when it closes" {
+  poll = Poll { closes_at: Moment.epoch(), quorum: 3 }
+  var db = State {}, tx = saved_state.fake_tx("", poll.closes_at)
+  db.budgets.put("b", Budget { title: "2027", introduction: "", stage: :voting(poll) })
+  amendment = Amendment { proposer_id: "ann", from_id: "x", to_id: "y", sum: 5, reason: "Camp" }
+  db.amendments.put(("b", 1), amendment)
+  db.names.put("ann", "Ann Lee")
+  expect anns_byline(db) == "Ann Lee"
+
+  closing.at_deadline(edit db, edit tx, "b")
+  db.names.put("ann", "Ann Day")
+  expect anns_byline(db) == "Ann Lee"
 }

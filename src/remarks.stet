@@ -3,8 +3,8 @@
 import calls { Seen }
 import server/backend { Tx, User }
 import ./access
-import ./account
 import ./amendments { Numbered }
+import ./names
 import ./rows { Remark, RemarkText }
 import ./state { State }
 
@@ -13,12 +13,12 @@ pub data ListedRemark { number: Int, author: Text, text: Text, is_own: Bool, is_
 
 // A budget's remarks, oldest first.
 export query list(user: User, db: State, budget_id: Text) -> List<ListedRemark> {
-  _ = access.budget(db, user, budget_id)
+  budget = access.budget(db, user, budget_id)
   standing = db.amendments_to(budget_id)
   oldest_first = db.remarks.all().under(budget_id).to_list().sorted_by(((_, remark)) => remark.at)
   oldest_first.filter_map((((_, number, author_id), remark)) => ListedRemark {
     number,
-    author: account.name_of(db, author_id),
+    author: names.in_budget(db, budget, author_id),
     text: remark.text,
     is_own: author_id == user.id,
     is_outdated: remark.about != (try standing.get(number)).move(),

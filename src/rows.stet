@@ -12,7 +12,11 @@ pub type Prose = Text where it.char_count() <= 2_000, "Keep this to 2,000 charac
 
 // ## Budgets
 
-pub data Budget { title: Title, introduction: Prose, stage: Stage }
+// What some people were called at one time, by user id. An earlier release kept none.
+pub type Names = Map<Text, UserName>
+
+// `proposer_names` are from the opening of the vote.
+pub data Budget { title: Title, introduction: Prose, stage: Stage, proposer_names: Names = Map() }
 
 pub type Stage = drafting | proposing | voting(Poll) | closed(Closing)
 
@@ -23,8 +27,9 @@ pub type Quorum = Int where 3 <= it, "Enter a quorum of at least 3."
 // say.
 pub data Poll { closes_at: Moment, quorum: Quorum, opening_roll: Size = 0 }
 
-// `by` is the id of the treasurer who closed it, or none if the deadline did.
-pub data Closing { at: Moment, by: Text?, ending: Ending }
+// `by` is the id of the treasurer who closed it, or none if the deadline did. `names` has theirs,
+// the proposers' and those of the remarks' authors.
+pub data Closing { at: Moment, by: Text?, ending: Ending, names: Names = Map() }
 
 // Unless the ballots were counted, the draft stands.
 pub type Ending = no_amendments | no_quorum(Quorum) | counted(Settlement)

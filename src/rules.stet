@@ -2,7 +2,7 @@
 // slip in one isn't repeated in the other.
 import server/members { Member, Members }
 import ./roles { Role }
-import ./rows { Budget }
+import ./rows { Budget, Names }
 import ./state { State }
 
 // A job's change has "" for its user, and a rank of 0.
@@ -121,6 +121,31 @@ pub fn Change.closings_say_who_and_when(self) -> Bool {
       closing.by == @user_id and closing.at == @now
     }
   })
+}
+
+pub fn Change.openings_keep_names(self) -> Bool {
+  @after.budgets.all_changes(@before.budgets, (id, old_row, new_row) => {
+    budget = new_row else return true
+    was = old_row else return budget.proposer_names.is_empty()
+    if was.stage is :proposing and budget.stage is :voting(_) {
+      are_names_of(@before, budget.proposer_names, @before.proposer_ids(id))
+    } else {
+      budget.proposer_names == was.proposer_names
+    }
+  })
+}
+
+pub fn Change.closings_keep_names(self) -> Bool {
+  @after.budgets.all_changes(@before.budgets, (id, _, new_row) => {
+    some(:closed(closing)) = new_row?.stage else return true
+    are_names_of(@before, closing.names, @before.ids_on_record(id, closing.by))
+  })
+}
+
+// It has each of these people's present names, and nobody else's.
+fn are_names_of(db: State, kept: Names, user_ids: [Text]) -> Bool {
+  wanted = Set.of(user_ids)
+  user_ids.all(id => kept.get(id) == db.names.get(id)) and kept.all((id, _) => wanted.has(id))
 }
 
 pub fn Change.leaves_the_question_alone(self) -> Bool {

@@ -59,6 +59,27 @@ pub fn State.amendments_to(self, budget_id: Str) -> Map<Int, Amendment> {
   lookups.standing_amendments(@amendments, budget_id)
 }
 
+// The proposer of each amendment that hasn't been withdrawn.
+pub fn State.proposer_ids(self, budget_id: Str) -> List<Text> {
+  claim every _, amendment in @amendments_to(budget_id) { result.has(amendment.proposer_id) }
+
+  @amendments_to(budget_id).map((_, amendment) => amendment.proposer_id)
+}
+
+// Everyone whom a closed budget names, some of them more than once.
+pub fn State.ids_on_record(self, budget_id: Str, closer_id: Text?) -> List<Text> {
+  claim every _, amendment in @amendments_to(budget_id) { result.has(amendment.proposer_id) }
+  claim every key: (Text, Int, Text) {
+    if key.0 == budget_id and @remarks.row(key) is not none { result.has(key.2) }
+  }
+
+  claim if closer_id is some(id) { result.has(id) }
+
+  var ids = @proposer_ids(budget_id) + lookups.author_ids(@remarks, budget_id)
+  if closer_id is some(id) { ids.push(id) }
+  ids
+}
+
 pub fn State.ballots_on(self, budget_id: Str) -> List<Private<Ballot>> {
   lookups.ballots(@ballots, budget_id)
 }
@@ -169,6 +190,16 @@ pub State is saved_state.Stored {
       change.closings_say_who_and_when(),
     )
     proved require is_signed
+
+    keeps_proposers = tx.keeps_rule(
+      "a budget keeps its proposers' names from the opening of its vote",
+      change.openings_keep_names(),
+    )
+    proved require keeps_proposers
+
+    keeps_names =
+      tx.keeps_rule("a closed budget keeps the names of its day", change.closings_keep_names())
+    proved require keeps_names
 
     is_fixed = tx.keeps_rule(
       "no line or amendment changes once voting opens",

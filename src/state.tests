@@ -2,7 +2,7 @@
 // would notice if a rule were weakened or removed.
 import ../share/money { Amount, Sum, Usd }
 import ./people
-import ./rows { Answer, Closing, Ending, Poll, Prose, RemarkText, Restriction, Stage, Title }
+import ./rows { Answer, Closing, Ending, Names, Poll, Prose, RemarkText, Restriction, Stage, Title }
 import ./settlement { Decision, Motion, Settlement }
 
 const start = Moment.epoch()
@@ -340,6 +340,47 @@ test "a result says who closed the budget, and when" {
   wrong = signed(closed_with(40, 110), by, at)
   expect broken_rule("tess", :treasurer, :voting(poll), now, db => set_stage(edit db, wrong))
     == "a result says who closed the budget, and when"
+}
+
+// Like `broken_rule`, for a change by Tess to a budget whose people have names.
+fn broken_with_names(was: Budget, budget: Budget) -> Text? {
+  var before = sample_state(was.stage)
+  before.budgets.put("b", was)
+  for id, name in names_of(["ann", "bo", "cy", "tess"]) { before.names.put(id, name) }
+  var after = copy before, tx = saved_state.fake_tx("tess", start, Role.treasurer.rank())
+  after.budgets.put("b", budget)
+  saved_state.run_rules(before, after, edit tx)
+  tx.broken_rule.map(rule => Text(rule.text()))
+}
+
+fn names_of(ids: List<UserName>) -> Names { Map.of(ids, id => (Text(id), id)) }
+
+test "a budget keeps its proposers' names from the opening of its vote" {
+  draft = Budget { title: "2027", introduction: "", stage: :proposing }
+  open = Budget { ..draft, stage: :voting(poll), proposer_names: names_of(["ann"]) }
+  expect broken_with_names(draft, open) is none
+
+  proposer_names =
+    each(names_of([]), names_of(["ann", "bo"]), Map<Text, UserName>.of_pairs([("ann", "bo")]))
+  expect broken_with_names(each(draft, open), Budget { ..open, proposer_names })
+    == "a budget keeps its proposers' names from the opening of its vote"
+}
+
+test "a closed budget keeps the names of its day" {
+  open = Budget { title: "2027", introduction: "", stage: :voting(poll) }
+  :closed(closing) = closed_with(40, 110) else panic("that's closed")
+  var names = names_of(["ann", "cy", "tess"])
+  expect broken_with_names(open, Budget { ..open, stage: :closed(Closing { ..closing, names }) })
+    is none
+
+  if each(true, false) {
+    _ = names.swap_remove(each("ann", "cy", "tess"))
+  } else {
+    names[each("bo", "tess")] = "bo"
+  }
+
+  expect broken_with_names(open, Budget { ..open, stage: :closed(Closing { ..closing, names }) })
+    == "a closed budget keeps the names of its day"
 }
 
 test "a count has three ballots or more, and omits none" {

@@ -4,6 +4,7 @@ import server/backend { Tx, User }
 import ./access
 import ./announcements
 import ./budgets { Overview }
+import ./names
 import ./roll
 import ./rows { Budget, Poll, Quorum }
 import ./state { State }
@@ -44,7 +45,8 @@ export mutation open(
   }
 
   poll = Poll { closes_at, quorum, opening_roll: voter_count }
-  db.budgets.put(id, Budget { ..budget, stage: :voting(poll) })
+  proposer_names = names.of(db, db.proposer_ids(id))
+  db.budgets.put(id, Budget { ..budget, stage: :voting(poll), proposer_names })
   announcements.announce(edit tx, id, :voting_opened)
 }
 
