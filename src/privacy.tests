@@ -3,8 +3,9 @@
 import server/scenarios { checkpoint, last_as_reply, wait }
 import server/two_worlds
 import ./account { signed_in }
-import ./congregation { Church, voting_time, with_amendments }
+import ./congregation { Church, voting_time, with_amendments, with_open_vote }
 import ./main { play }
+import ./people
 import ./voting
 
 with scenarios
@@ -32,6 +33,23 @@ test "a vote that's one short of its quorum gives nothing away, however it's clo
     expect church.tess.post_call(Server.closing.close_early(church.id)).contains("until 5 ballots")
     wait(voting_time + 1h)
     expect church.overview(church.tess).closed?.outcome == budgets.Outcome.no_quorum(4)
+  })
+}
+
+test "while voting is open, neither the turnout nor a refusal says who has voted" {
+  set_time_limit(5m)
+  two_worlds.run(play, worlds => {
+    (church, admin) = (with_open_vote(), signed_in("admin"))
+    _ = worlds.secretly_either(
+      owner: church.ann,
+      outsiders: [church.cy, church.tess, admin],
+      () => church.ann.post_call(church.first_ballot("YYYY")),
+      () => church.bo.post_call(church.first_ballot("YYYY")),
+    )
+    ann_id = people.id_of(admin, "ann")
+    expect admin.send(Server.people.set_disabled(ann_id, true)) fails _
+    expect admin.send(Server.people.set_role(ann_id, :waiting)) fails _
+    expect admin.send(Server.closing.close_early(church.id)) fails _
   })
 }
 
