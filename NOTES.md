@@ -1,7 +1,12 @@
 # Notes
 
 ## Open questions
-There are none.
+Each says what the app does today.
+
+- **May a treasurer choose who is on the roll?** Yes. She can disable members just before opening the vote, close early once her two friends have voted, and enable the rest again. During a vote, she can withdraw a real invitation and fill its place from an address of her own. The alternative is for the roll to count everyone who could vote at any time since the draft was published, or for a second person to approve each such change.
+- **Should a proposal be stopped if one of its lines was renamed while it was being written?** It isn't, since a line's name is only fixed once an amendment names it. The proposer sees the new name on their amendment, and can withdraw it until voting opens. The alternative is to tell them, and have them press again.
+- **May someone take a name that another member has given up?** Yes, even while a budget still shows it for its old bearer. Look-alike letters from other alphabets pass too, as they do for lines. The alternative is for a treasurer to approve each change of name.
+
 
 ## Rules that always hold
 
@@ -52,7 +57,7 @@ There are none.
 - A member has up to 10 amendments to a budget at a time, and can propose 50 in all, counting those withdrawn. A withdrawn amendment's number isn't used again.
 - A member has one remark on each amendment, under their name, and can post it or take it back until voting ends. If the amendment changes while they write, they're told, and have to post again.
 - The treasurer chooses when the time for amendments ends, and sets the quorum as voting opens. It's at least 3, because the totals of one or two ballots would show how people voted. If it isn't reached, nothing is counted and the draft stands.
-- Someone who is admitted during a vote may vote in it, and a ballot still counts if its voter is disabled afterward.
+- Someone who is admitted, invited or enabled during a vote may vote in it, and a ballot still counts if its voter is disabled afterward.
 - Voting closes by itself at its deadline, which is at most 90 days away. Until then, a treasurer can put it off, but can't bring it forward or change the quorum. The quorum can't be more than the number of members.
 - While voting is open, every member sees the number of ballots beside the roll, as in "3 of 10".
 - If an earlier release let someone be disabled after voting, the ballots can reach the roll while a member hasn't voted. Closing early is still refused then, with no number.

@@ -17,22 +17,27 @@ The proofs are about the server. They take Stet's store and sign-in on trust, an
 - The ballots are counted just if they reach the quorum that was set for that vote, and each amendment's totals are the number of ballots that said yes and no to it.
 - Each amendment that wasn't withdrawn is decided once, in order of support, and is applied exactly when it passed and its line can afford it at its turn.
 - A line changes only by the amendments that were applied, and keeps its restricted money. The total stays the same to the cent.
-- It records whose account closed the budget, and when. The page shows that account's present name, which its owner can change.
+- It records whose account closed the budget, and when, with the names that they, the proposers and the authors of remarks had then.
 
 **What members are sent** (src/results.stet). Any member who asks gets those decisions, totals and amounts, or the draft if nothing was counted. A line's history has each amendment that names it, with the balance after its turn. A passing amendment that's left out has a reason, which is made from true facts: what the line had left, how far short that was, which amendments had taken from it and why they went first, and what's restricted. Putting those facts into words is only tested.
 
 **What can't change.** No mutation or job can (src/rules.stet, src/state.stet):
 - change a line, an amendment, a title or an introduction once voting opens, or as it opens;
+- open a vote with less than 48 hours to run, counting in whole minutes, or without recording how many may vote and what each proposer is called, or change that record afterward;
+- end a vote before its deadline while someone who may vote has no ballot, or with fewer ballots than could vote at its opening;
 - move a budget back a stage, change a closed one, or change a remark once voting ends;
 - cast or change a ballot for someone else, for someone who hasn't been admitted, or while voting isn't open, or remove a ballot, or save one that doesn't answer every amendment;
-- change another member's amendment or remark, or let anyone but a treasurer change a draft (though a treasurer can rename the lines that an amendment names, until voting opens);
+- change another member's amendment or remark, or let anyone but a treasurer change a draft;
+- rename a line while an amendment that hasn't been withdrawn names it;
 - let anyone but a treasurer set someone else's name;
 - delete a budget once it has had an amendment, or add a member's fifty-first amendment to one;
 - leave an amendment naming a line that isn't in its budget, unless it has been withdrawn.
 
-**What has to work.** A member's first ballot is accepted if it's complete and in time, and any ballot that's accepted is saved as it was cast. A treasurer can close early just when there's a quorum. The deadline's job closes a vote that's due, though that it runs on time is only tested.
+**Nobody loses their vote** (src/roll.stet, src/people.stet). Before anyone is disabled or put back to waiting, a check has passed, which refuses just if they may vote and a vote is open. The compiler checks that no other code of the app's disables an account, sets a role or removes an account, apart from withdrawing an invitation.
 
-**Privacy.** What someone else's ballot says makes no difference to the reply or the refusal of any query about budgets, of casting a ballot, or of closing early, apart from the result that's saved (src/privacy.stet). That covers the exports that are named there, so a new one needs its own proof. It doesn't cover timing, or who has voted. No tally is even made without a quorum, and closing a vote changes none of the app's rows but that budget's. The only mail that it queues is the news that this budget has closed.
+**What has to work.** A member's first ballot is accepted if it's complete and in time, and any ballot that's accepted is saved as it was cast. A treasurer can close early just when everyone who may vote has voted, and the ballots reach both the roll and the quorum. The deadline's job closes a vote that's due, though that it runs on time is only tested.
+
+**Privacy.** What someone else's ballot says makes no difference to the reply or the refusal of any query about budgets, of casting a ballot, or of closing early, apart from the result that's saved (src/privacy.stet). That covers the exports that are named there, so a new one needs its own proof. For the turnout, it covers the function that makes the reply, and not the two lines that fetch the data for it. It doesn't cover timing, or who has voted. No tally is even made without a quorum, and closing a vote changes none of the app's rows but that budget's. The only mail that it queues is the news that this budget has closed.
 
 The compiler checks what can open a saved ballot: one function that's proved to show it only to its voter, the count at closing, and the rules and invariants that check a change. It also checks that only casting can make a ballot, so no other code can make one up to test a guess. Code could still list who has voted, or see whether someone gave the same answers on two budgets, and in a new export only the scenes could catch that.
 
@@ -43,13 +48,15 @@ The rules above about saved rows are also checked at each change, and a release 
 - **That the other routes give no ballot away, and that none says who voted.** Scenes are played twice with different ballots, and everything that the others are sent is compared. The closing mail's text is compared too.
 - **That the rules and the audit refuse a bad change,** since one that allowed too much would still be proved.
 - **Who may read a draft.** The function that opens a budget is proved, but not that every query calls it, or the list of budgets.
-- The wording of each reason, the figures in a budget's overview, that lines, amendments and remarks are saved and listed as they were typed, that a vote opens with the deadline and quorum that were asked for, that a remark or a treasurer's final decision is stopped if what they saw has changed, the other limits in NOTES.md, accounts, roles and invitations, the mail, and everything on the page.
+- **That members are shown the names that were kept,** so that a closed budget reads the same, and that nobody can take another member's name.
+- The wording of each reason, the roll that members see, the figures in a budget's overview, that lines, amendments and remarks are saved and listed as they were typed, that a vote opens with the deadline and quorum that were asked for, that a remark or a treasurer's final decision is stopped if what they saw has changed, the other limits in NOTES.md, accounts, roles and invitations, the mail, and everything on the page.
 
 Scenes also cover races, stale screens, lost replies and crashes. test/large_budget.py takes 500 lines and 200 amendments through the built server.
 
 ## What privacy can't cover
 - Whoever runs the server can read the ballots in its data folder and its backups, and see in its log who voted. Choose someone whom the congregation trusts.
-- A unanimous total shows how everyone voted, and voters who compare notes can work out the rest of a small vote. So could a treasurer who admitted false accounts, or who closed early after one unknown ballot. The totals are shown anyway, since members need them to check the order of support.
+- A unanimous total shows how everyone voted, and voters who compare notes can work out the rest of a small vote. So could a treasurer who admitted false accounts. The totals are shown anyway, since members need them to check the order of support.
+- Once the ballots reach the roll, everyone can tell that every member has voted.
 
 ## Finding your way
 - src/ is the server. rows.stet and state.stet have what's saved, access.stet says who may see and do what, audit.stet says what a right result is, and routes.stet lists the rest. congregation.tests has the people and the budget that most scenes use.
@@ -64,5 +71,5 @@ For a hosting service, run `stet release --verify --target x86_64-linux-gnu` and
 - STET_BEHIND_PROXY=https says that a proxy in front of it handles TLS. With no proxy, as on a local network, set it to `none`. Passwords and cookies then travel unencrypted.
 - DATA is the folder that it saves in, which has to be on a disk that lasts. After the first start, set DATA_THERE=1, so that it won't start empty if that disk is missing. Back it up with `out/backup --from FOLDER --to NEW_FOLDER`, and never with cp.
 - ADMIN_EMAIL and ADMIN_PASSWORD add an admin. Use an address that's yours, since its mail can reset the password. If no admin can sign in, a new address adds another.
-- Admins give roles, and can demote or disable each other. Treasurers admit, invite and disable members.
+- Admins give roles, and can demote or disable each other. Treasurers admit, invite and disable members. While a vote is open, nobody who may vote can be disabled, even if their account has been stolen, though an admin can still make them a plain member.
 - SMTP is the mail relay's HOST:PORT, and SMTP_LOGIN is user:password@HOST if it needs a login. MAIL_FROM is the sender's address, and SITE_URL is where a mail's links lead. Without mail, nobody can join, be invited or reset a password.
