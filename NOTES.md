@@ -3,10 +3,8 @@
 ## Open questions
 Each says what the app does today.
 
-- **May a treasurer choose who is on the roll?** Yes. She can disable members just before opening the vote, close early once her two friends have voted, and enable the rest again. During a vote, she can withdraw a real invitation and fill its place from an address of her own. The alternative is for the roll to count everyone who could vote at any time since the draft was published, or for a second person to approve each such change.
-- **Should a proposal be stopped if one of its lines was renamed while it was being written?** It isn't, since a line's name is only fixed once an amendment names it. The proposer sees the new name on their amendment, and can withdraw it until voting opens. The alternative is to tell them, and have them press again.
-- **May someone take a name that another member has given up?** Yes, even while a budget still shows it for its old bearer. Look-alike letters from other alphabets pass too, as they do for lines. The alternative is for a treasurer to approve each change of name.
-
+- **What should happen to a hidden mark when its proposer needs the room?** A mark that doesn't count for now is kept, and counts again if the two amendments come to share a line. But it can't be seen or unticked, so if a change would leave more than 20 marks, the hidden ones give way, from the highest number down. The alternative is to keep them all, which could later leave an amendment with more than 20 that count.
+- **Which start ticked if more than 20 amendments have both lines the same?** The first 20, so that the form can be sent as it's offered. The alternative is to tick them all, and refuse the proposal until enough are unticked.
 
 ## Rules that always hold
 
@@ -37,26 +35,38 @@ Each says what the app does today.
 - Once voting ends, no remark is added, changed or taken back.
 - A budget only goes forward: draft, amendments, voting, closed. A closed budget never changes, and always reads the same: it keeps the names that it showed at closing, of proposers, authors of remarks and whoever closed it. Where an earlier release kept no name, the present one is shown.
 
+### Alternatives
+- An amendment's proposer, and nobody else, can mark up to 20 others as its alternatives. A new mark has to name another standing amendment of that budget that takes from the same line, or gives to the same line. Any other is refused by its number, and nothing is saved.
+- Two amendments are alternatives if either marks the other, while both stand and share such a line. That doesn't chain.
+- A mark that doesn't count isn't shown, and never stops either proposer from changing or withdrawing.
+- Which amendments are alternatives never changes once voting opens. Those that an earlier release saved have no marks.
+- Two amendments that are alternatives are never both applied.
+
 ### The result
 - A result follows from its own budget's lines, amendments and ballots. The ballots are counted just if they reach that vote's quorum.
 - A result records which treasurer's account closed the budget and when, or else that its deadline did.
 - An amendment passes with more yes than no, so a tie fails.
-- The amendments that passed are applied in order of support, and one is skipped only if it would overdraw its line at its turn. None is applied in part, and none gets a second turn.
+- The amendments that passed are applied in order of support, and one is left out only if an alternative to it has already been applied, or it would overdraw its line at its turn. An alternative that was defeated or left out blocks nothing. None is applied in part, and none gets a second turn.
 - Of two with equal support, the one that was proposed first goes first, even if its proposer has changed it since.
 - Money given for a restricted purpose never moves elsewhere, and no line goes below zero.
 - The budget's total stays the same to the cent.
-- Every passing amendment that is left out has a stated reason, and the reason is true.
+- Every passing amendment that is left out has a stated reason, and the reason is true. If alternatives were applied before its turn, the reason names each and says why it went first, with no word of a shortfall.
 
 ## Other rules that a user would notice
 - Amounts are in US dollars, and a line has at most $1,000,000,000. A budget has up to 500 lines, no two with the same name (ignoring case, extra spaces and invisible characters), and needs two to be published, though they can be removed afterward.
 - Part of a line can be restricted. The rest of it can be moved, and money that's moved into it isn't restricted.
-- A treasurer can correct the draft until voting opens, even the amount, note and restriction of a line that an amendment names, but can't remove such a line. If a correction leaves too little for an amendment, it stays on the ballot with a warning.
-- Opening the vote, closing with no vote and deleting are stopped if the heading, a line or an amendment has changed since the treasurer looked. They're told, and can press again.
+- A treasurer can correct the draft until voting opens, even the amount, note and restriction of a line that an amendment names, but can't remove such a line. A line can be renamed until an amendment names it, even while a member is writing one. If a correction leaves too little for an amendment, it stays on the ballot with a warning.
+- Opening the vote, closing with no vote and deleting are stopped if the heading, a line, an amendment or its marks have changed since the treasurer looked. They're told, and can press again.
 - A budget can be deleted until someone proposes an amendment to it, even one that's later withdrawn. One with no amendments can be closed without a vote.
 - An amendment needs a reason, and can't ask for more than its line can give in the draft. Two can't propose the same sum between the same lines, since it would move twice.
+- The form for an amendment lists those that it may mark. For a new one, those with both lines the same start ticked, even one that's proposed while the form is open.
+- Each amendment names its alternatives, in the list, on the ballot and in the result. Where there are any, the ballot explains that members may say yes to several.
+- Until voting closes, amendments with both lines the same that aren't alternatives each say that they add to the other.
+- The warning that a line can't pay for everything leaves the amendment's own alternatives out of its list and its sum.
 - A member has up to 10 amendments to a budget at a time, and can propose 50 in all, counting those withdrawn. A withdrawn amendment's number isn't used again.
 - A member has one remark on each amendment, under their name, and can post it or take it back until voting ends. If the amendment changes while they write, they're told, and have to post again.
 - The treasurer chooses when the time for amendments ends, and sets the quorum as voting opens. It's at least 3, because the totals of one or two ballots would show how people voted. If it isn't reached, nothing is counted and the draft stands.
+- The treasurer is trusted with the membership, and so with who is on the roll.
 - Someone who is admitted, invited or enabled during a vote may vote in it, and a ballot still counts if its voter is disabled afterward.
 - Voting closes by itself at its deadline, which is at most 90 days away. Until then, a treasurer can put it off, but can't bring it forward or change the quorum. The quorum can't be more than the number of members.
 - While voting is open, every member sees the number of ballots beside the roll, as in "3 of 10".
@@ -66,4 +76,4 @@ Each says what the app does today.
 - A member can change their ballot until voting ends, and read it afterward. Marks that haven't been cast are lost on a reload, since they aren't stored on the device.
 - Members are mailed when a budget is published, when voting opens and when it closes.
 - Pasted lines are added all together or not at all, and a row in doubt is refused: one whose name begins or ends with "Total" or "Subtotal", one with a sixth column, or one whose figure isn't written as in 1200, 1,200.5 or $1,200.50. A real line with such a name can be added by itself.
-- An admitted member can change their own name, but not to that of another member, even one who is invited or disabled. Names are compared as lines' are. Someone who is waiting has no claim to a name. A treasurer can still admit or invite two people of one name, and each can keep it, but can't respell it.
+- An admitted member can change their own name, but not to that of another member, even one who is invited or disabled. Names are compared as lines' are. Someone who is waiting has no claim to a name, and one that's been given up is free, even while a budget still shows it. A treasurer can still admit or invite two people of one name, and each can keep it, but can't respell it.
