@@ -3,6 +3,7 @@ import calls { Edit, Seen }
 import server/backend { Now, Tx, User }
 import ../share/money { Sum, Usd, dollars }
 import ./access
+import ./alternatives
 import ./names
 import ./rows { Amendment, Line, Move, Reason }
 import ./state { State }
@@ -13,8 +14,8 @@ const max_per_member = 10
 // Those that are withdrawn keep their rows, so they need a limit too.
 const max_with_withdrawn = 50
 
-// What a member enters. `from_id` and `to_id` are lines.
-pub data Proposal { from_id: Text, to_id: Text, sum: Sum, reason: Reason }
+// What a member enters. `from_id` and `to_id` are lines, and `marks` are other amendments' numbers.
+pub data Proposal { from_id: Text, to_id: Text, sum: Sum, reason: Reason, marks: List<Int> = [] }
 
 pub data Numbered { key number: Int, proposal: Proposal }
 
@@ -29,8 +30,8 @@ pub data Listed {
 }
 
 fn proposal_of(amendment: Amendment) -> Proposal {
-  Amendment { from_id, to_id, sum, reason, .. } = amendment
-  Proposal { from_id, to_id, sum, reason }
+  Amendment { from_id, to_id, sum, reason, marks, .. } = amendment
+  Proposal { from_id, to_id, sum, reason, marks }
 }
 
 pub fn numbered(number: Int, amendment: Amendment) -> Numbered {
@@ -79,8 +80,9 @@ export mutation update(
   change: Edit<Proposal>,
 ) -> Proposal {
   proposal = change.over(proposal_of(access.own_amendment(db, tx, budget_id, number)))
-  db.amendments.put((budget_id, number), checked(db, tx, budget_id, number, proposal))
-  proposal
+  amendment = checked(db, tx, budget_id, number, proposal)
+  db.amendments.put((budget_id, number), amendment)
+  proposal_of(amendment)
 }
 
 export mutation withdraw(edit db: State, edit tx: Tx, budget_id: Text, seen: Seen<Numbered>) {
@@ -92,7 +94,7 @@ export mutation withdraw(edit db: State, edit tx: Tx, budget_id: Text, seen: See
 
 // Returns the row to save, or says what's wrong with the proposal.
 fn checked(db: State, tx: Tx, budget_id: Str, number: Int, proposal: Proposal) -> Amendment {
-  Proposal { from_id, to_id, sum, reason } = proposal
+  Proposal { from_id, to_id, sum, reason, .. } = proposal
   source = db.lines.get((budget_id, from_id))
     else fail calls.invalid("That line isn't in the draft.", field: "from_id")
   if not db.lines.has((budget_id, to_id)) {
@@ -106,13 +108,16 @@ fn checked(db: State, tx: Tx, budget_id: Str, number: Int, proposal: Proposal) -
   if sum > source.movable() { fail calls.invalid(why_too_much(source), field: "sum") }
 
   // If two members proposed the same move and both passed, the sum would move twice.
-  for other_number, other in db.amendments_to(budget_id) {
-    if other_number != number and other.move() == (Move { from_id, to_id, sum }) {
+  (standing, move) = (db.amendments_to(budget_id), Move { from_id, to_id, sum })
+  for other_number, other in standing {
+    if other_number != number and other.move() == move {
       fail calls.invalid("Amendment {other_number} already proposes exactly that.")
     }
   }
 
-  Amendment { proposer_id: tx.user_id, from_id, to_id, sum, reason }
+  had: List<Int> = standing.get(number)?.marks else []
+  marks = alternatives.checked_marks(standing, number, move, had, proposal.marks)
+  Amendment { proposer_id: tx.user_id, from_id, to_id, sum, reason, marks }
 }
 
 fn why_too_much(line: Line) -> Text {

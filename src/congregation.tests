@@ -1,9 +1,9 @@
 // The people and the budget that most scenes begin with.
 import calls { Edit, ExportCall, Seen }
 import server/scenarios { TestClient }
-import ../share/money { Amount, Sum }
+import ../share/money { Amount, Sum, Usd }
 import ./account { signed_in }
-import ./amendments { Numbered, Proposal }
+import ./amendments { Listed, Numbered, Proposal }
 import ./ballots
 import ./budgets { Overview }
 import ./lines { Details, DraftLine }
@@ -73,19 +73,44 @@ pub data Parish { church: Church, admin: TestClient, everyone: List<TestClient> 
 // The published draft has $12,000 for Music, $5,000 for Youth and $9,000 for Roof. Ann's amendment
 // moves $300 from Music to Youth.
 pub fn parish_of(size: Int) -> Parish {
+  parish = parish_with(size, [
+    line("Music", 12_000, none), line("Youth", 5_000, none), line("Roof", 9_000, none),
+  ])
+  _ = parish.church.propose(parish.church.ann, "Music", "Youth", 300)
+  parish
+}
+
+// The published draft has $12,000 for Music, of which $2,000 is restricted, $5,000 for Youth,
+// $9,000 for Roof and $4,000 for Outreach. It has no amendments yet.
+pub fn parish_of_nine() -> Parish {
+  parish_with(9, [
+    line("Music", 12_000, Restriction { amount: 2_000, purpose: "Organ" }),
+    line("Youth", 5_000, none),
+    line("Roof", 9_000, none),
+    line("Outreach", 4_000, none),
+  ])
+}
+
+fn parish_with(size: Int, draft: List<Details>) -> Parish {
   (admin, tess) = (signed_in("admin"), invited("Tess", :treasurer).0)
   id = tess.send(Server.budgets.start("2027"))
   church = Church { tess, ann: invited("Ann").0, bo: invited("Bob").0, cy: invited("Cy").0, id }
   var everyone: List<TestClient> = [admin, tess, church.ann, church.bo, church.cy]
   for i in everyone.size..size { everyone.push(invited("member{i}").0) }
 
-  draft: List<Details> = [
-    line("Music", 12_000, none), line("Youth", 5_000, none), line("Roof", 9_000, none),
-  ]
   tess.send(Server.lines.add_all(id, draft))
   tess.send(Server.budgets.publish(id))
-  _ = church.propose(church.ann, "Music", "Youth", 300)
   Parish { church, admin, everyone }
+}
+
+// Admin proposes the first ten, Tess the next ten, and so on. Each moves as many cents as its
+// number.
+pub fn Parish.propose_many(self, count: Int, from: Str, to: Str) {
+  proposal = @church.proposal(from, to, 1)
+  for i in 0..count {
+    proposing = Proposal { ..proposal, sum: Usd.units(i + 1) }
+    _ = @everyone[i / 10].send(Server.amendments.propose(@church.id, proposing))
+  }
 }
 
 pub const voting_time = 72h
@@ -111,12 +136,31 @@ pub fn Church.revise(self, name: Str, details: Details) {
   _ = @tess.send(Server.lines.update(@id, saved.id, Edit.of(saved.details, details)))
 }
 
-pub fn Church.proposal(self, from: Str, to: Str, sum: Sum) -> Proposal {
-  Proposal { from_id: @line(from).id, to_id: @line(to).id, sum, reason: "{to} needs it." }
+pub fn Church.proposal(self, from: Str, to: Str, sum: Sum, marks: List<Int> = []) -> Proposal {
+  Proposal { from_id: @line(from).id, to_id: @line(to).id, sum, reason: "{to} needs it.", marks }
 }
 
-pub fn Church.propose(self, member: TestClient, from: Str, to: Str, sum: Sum) -> Int {
-  member.send(Server.amendments.propose(@id, @proposal(from, to, sum)))
+pub fn Church.propose(self, member: TestClient, from: Str, to: Str, sum: Sum, marks: List<Int> = []) -> Int {
+  member.send(Server.amendments.propose(@id, @proposal(from, to, sum, marks: marks)))
+}
+
+pub fn Church.listed(self, number: Int) -> Listed {
+  everything = @tess.send(Server.amendments.list(@id))
+  copy (everything.first_where(it => it.number == number) else panic("no such amendment"))
+}
+
+pub fn Church.change(self, member: TestClient, number: Int, proposal: Proposal) {
+  change = Edit.of(@listed(number).proposal, proposal)
+  _ = member.send(Server.amendments.update(@id, number, change))
+}
+
+pub fn Church.mark(self, member: TestClient, number: Int, marks: List<Int>) {
+  @change(member, number, Proposal { ..@listed(number).proposal, marks })
+}
+
+pub fn Church.withdraw(self, member: TestClient, number: Int) {
+  seen = Seen.of(Numbered { number, proposal: @listed(number).proposal })
+  member.send(Server.amendments.withdraw(@id, seen))
 }
 
 pub fn Church.remark(self, member: TestClient, number: Int, text: RemarkText) {

@@ -47,6 +47,7 @@ type Change =
   | move_restriction
   | change_amendment
   | replace_amendment
+  | change_marks
 
 fn make(church: Church, change: Change) {
   Church { tess, ann, id, .. } = church
@@ -79,16 +80,21 @@ fn make(church: Church, change: Change) {
       ann.send(Server.amendments.withdraw(id, Seen.of(Numbered { number: 1, proposal: first })))
       _ = ann.send(Server.amendments.propose(id, second))
     }
+    :change_marks => church.mark(ann, 1, [2])
   }
 }
 
 test "no decision goes through after any change that the treasurer may not have seen" {
   set_time_limit(5m)
   (decision, change, is_call_late) = (each(Decision.all), each(Change.all), each(true, false))
-  if decision is not :open and change is :change_amendment | :replace_amendment { return }
+  if decision is not :open and change is :change_amendment | :replace_amendment | :change_marks {
+    return
+  }
+
   play(() => {
     church = with_published_draft()
     if decision is :open { _ = church.propose(church.ann, "Music", "Youth", 5) }
+    if change is :change_marks { _ = church.propose(church.bo, "Music", "Youth", 6) }
     others = Church { ..church, tess: signed_in("admin") }
     tab = church.tess.open_tab(church.at())
 

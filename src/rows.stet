@@ -1,4 +1,5 @@
 // The rows that the server saves. A form shows the message that follows each `where`.
+import ../share/marking { max_marks }
 import ../share/money { Amount, Sum, Usd }
 import ./settlement { Settlement }
 
@@ -51,6 +52,10 @@ pub fn Line.movable(self) -> Usd { @amount - @restricted() }
 pub type Reason = Text
   where not it.is_blank() and it.char_count() <= 1_000, "Say why, in up to 1,000 characters."
 
+// The numbers of the amendments that a proposer has marked as alternatives. Not all of them need
+// count at present (alternatives.stet).
+pub type Marks = List<Int> where it.size <= max_marks
+
 // One that's withdrawn keeps its row, so that its number never comes to mean another.
 pub data Amendment {
   proposer_id: Text,
@@ -59,6 +64,7 @@ pub data Amendment {
   sum: Sum,
   reason: Reason,
   is_withdrawn: Bool = false,
+  marks: Marks = [],
 } where from_id != to_id
 
 // What an amendment does, leaving aside who proposed it and why.

@@ -32,6 +32,20 @@ pub fn Change.amendments_are_own(self) -> Bool {
   })
 }
 
+// An old mark may stay, whatever has become of the amendment that it names.
+pub fn Change.new_marks_qualify(self) -> Bool {
+  @after.amendments.all_changes(@before.amendments, (key, old_row, new_row) => {
+    amendment = new_row else return true
+    amendment.marks.all(mark => {
+      if old_row is some(was) and was.marks.has(mark) { return true }
+      other = @before.amendments.get((key.0, mark)) else return false
+      mark != key.1
+        and not other.is_withdrawn
+        and (other.from_id == amendment.from_id or other.to_id == amendment.to_id)
+    })
+  })
+}
+
 // An amendment is worded with its lines' names, so renaming one would change it for its proposer.
 pub fn Change.keeps_amended_names(self) -> Bool {
   @after.lines.all_changes(@before.lines, (key, old_row, new_row) => {

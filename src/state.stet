@@ -136,6 +136,12 @@ pub State is saved_state.Stored {
       tx.keeps_rule("a member changes only their own amendments", change.amendments_are_own())
     proved require by_proposer
 
+    marks_qualify = tx.keeps_rule(
+      "a new mark names another standing amendment that shares a line",
+      change.new_marks_qualify(),
+    )
+    proved require marks_qualify
+
     keeps_wording = tx.keeps_rule(
       "a line keeps its name while an amendment names it",
       change.keeps_amended_names(),

@@ -83,6 +83,35 @@ test "a member changes only their own amendments" {
   expect not is_allowed(each("ann", "bo"), :admin, db => db.amendments.remove(("b", 1)))
 }
 
+test "a new mark names another standing amendment that shares a line" {
+  (from_id, to_id, mark, qualifies) = each(
+    ("music", "roof", 1, true),
+    ("roof", "youth", 1, true),
+    ("youth", "music", 1, false),
+    ("music", "youth", 2, false),
+    ("music", "youth", 3, false),
+    ("music", "youth", 4, false),
+  )
+  var before = sample_state(:proposing)
+  before.amendments.put(("b", 2), amendment_by("bo"))
+  before.amendments.put(("b", 3), Amendment { ..amendment_by("cy"), is_withdrawn: true })
+  before.lines.put(("b", "roof"), plain_line(5))
+  is_old = each(true, false)
+  if is_old {
+    before.amendments.put(("b", 2), Amendment { ..amendment_by("bo"), marks: [mark] })
+  }
+
+  var after = copy before, tx = saved_state.fake_tx("bo", start, Role.member.rank())
+  after.amendments.put(("b", 2), Amendment { ..amendment_by("bo"), from_id, to_id, marks: [mark] })
+  saved_state.run_rules(before, after, edit tx)
+  if qualifies or is_old {
+    expect tx.broken_rule is none
+  } else {
+    expect tx.broken_rule?.text()
+      == "a new mark names another standing amendment that shares a line"
+  }
+}
+
 test "a line keeps its name while an amendment names it" {
   (id, is_withdrawn) = (each("music", "youth"), each(false, true))
   broken = broken_rule("ann", :admin, db => {

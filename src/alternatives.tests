@@ -1,0 +1,127 @@
+import calls { Edit, Seen }
+import tasks
+import server/scenarios { TestClient }
+import ../share/money { Sum, Usd }
+import ./amendments { Numbered, Proposal }
+import ./congregation { Church, parish_of_nine }
+import ./main { play }
+import ./budgets
+
+with scenarios
+
+fn marks_of(church: Church, number: Int) -> List<Int> { church.listed(number).proposal.marks }
+
+test "a mark that doesn't qualify is refused by its number, and nothing is saved" {
+  play(() => {
+    church = parish_of_nine().church
+    Church { ann, bo, id, .. } = church
+    _ = church.propose(ann, "Music", "Youth", 1_000)
+    unrelated = "Amendment 1 can't be an alternative, since it neither takes from the same line nor gives to the same line."
+    expect church.propose(bo, "Youth", "Music", 100, marks: [1]) fails e and e.message == unrelated
+    expect church.propose(bo, "Roof", "Outreach", 100, marks: [1]) fails e
+      and e.message == unrelated
+    for mark in [-1, 0, 2, 99] {
+      expect church.propose(bo, "Music", "Youth", 100, marks: [1, mark]) fails e
+        and e.message.starts_with("Amendment {mark} can't be an alternative")
+    }
+
+    expect church.propose(bo, "Music", "Youth", 1_000, marks: [1]) fails e
+      and e.message == "Amendment 1 already proposes exactly that."
+
+    first = church.listed(1).proposal
+    expect church.change(ann, 1, Proposal { ..first, sum: 900, marks: [1] }) fails e
+      and e.message == "Amendment 1 can't be an alternative to itself."
+    expect bo.send(Server.amendments.list(id)).map(it => it.proposal) == [first]
+
+    church.withdraw(ann, 1)
+    expect church.propose(bo, "Music", "Youth", 100, marks: [1]) fails e
+      and e.message
+        == "Amendment 1 can't be an alternative, since it has been withdrawn or doesn't exist."
+    expect church.propose(bo, "Music", "Youth", 100) == 2
+  })
+}
+
+test "an amendment to another budget can't be marked" {
+  play(() => {
+    church = congregation.with_amendments()
+    next_year = Church { ..church, id: congregation.draft_by(church.tess) }
+    church.tess.send(Server.budgets.publish(next_year.id))
+    expect next_year.propose(church.bo, "Music", "Youth", 5, marks: [3]) fails e
+      and e.message.starts_with("Amendment 3 can't be an alternative")
+  })
+}
+
+test "only its proposer changes an amendment's marks, and only until voting opens" {
+  play(() => {
+    church = congregation.with_amendments()
+    church.mark(church.ann, 1, [3, 2, 3])
+    for other in [church.cy, church.tess] {
+      expect church.mark(other, 1, []) fails e
+        and e.message == "Only its proposer can change an amendment."
+    }
+
+    church.tess.send(church.opening())
+    expect church.mark(church.ann, 1, []) fails e and e.message.starts_with("Voting has opened")
+    expect marks_of(church, 1) == [2, 3]
+  })
+}
+
+test "a mark that no longer counts stops neither proposer from changing or withdrawing" {
+  play(() => {
+    church = parish_of_nine().church
+    Church { ann, bo, .. } = church
+    _ = church.propose(ann, "Music", "Youth", 1_000)
+    _ = church.propose(bo, "Roof", "Youth", 800, marks: [1])
+    church.change(bo, 2, church.proposal("Roof", "Outreach", 800, marks: [1]))
+    church.change(ann, 1, church.proposal("Music", "Roof", 1_000))
+    church.change(bo, 2, church.proposal("Roof", "Outreach", 700, marks: [1]))
+    expect marks_of(church, 2) == [1]
+
+    church.withdraw(ann, 1)
+    if each(true, false) {
+      church.change(bo, 2, church.proposal("Roof", "Outreach", 600, marks: [1]))
+      expect marks_of(church, 2).is_empty()
+    }
+
+    church.withdraw(bo, 2)
+  })
+}
+
+test "up to 20 can be marked, and hidden marks give way to new ones" {
+  set_time_limit(2m)
+  play(() => {
+    parish = parish_of_nine()
+    (church, admin) = (parish.church, parish.admin)
+    parish.propose_many(21, "Music", "Youth")
+    expect church.propose(church.cy, "Music", "Roof", 5, marks: numbers(21)) fails e
+      and e.message == "You can mark up to 20 amendments as alternatives."
+    expect church.propose(church.cy, "Music", "Roof", 5, marks: numbers(20)) == 22
+
+    for number in [1, 2] {
+      church.change(admin, number, church.proposal("Youth", "Music", Usd.units(number)))
+    }
+
+    church.mark(church.cy, 22, numbers(21))
+    expect marks_of(church, 22).sorted() == numbers(21).filter(it => it != 2)
+  })
+}
+
+fn numbers(count: Size) -> List<Int> { List.filled_by(count, i => i + 1) }
+
+test "of a change of marks and the opening of the vote at once, just one goes through" {
+  play(() => {
+    church = congregation.with_amendments()
+    first = church.listed(1).proposal
+    marking =
+      Server.amendments.update(church.id, 1, Edit.of(first, Proposal { ..first, marks: [3] }))
+    opening = church.opening()
+    simulate(only: [], () => {
+      replies = tasks.map_index(2, i => {
+        if i == 0 { church.ann.post_call(marking) } else { church.tess.post_call(opening) }
+      })
+
+      expect replies.count(reply => reply.status() == 200) == 1
+      expect marks_of(church, 1).is_empty() == (church.overview(church.tess).phase is :voting)
+    })
+  })
+}
