@@ -3,11 +3,14 @@ import tasks
 import server/scenarios { TestClient }
 import ../share/money { Sum, Usd }
 import ./amendments { Numbered, Proposal }
-import ./congregation { Church, parish_of_nine }
+import ./congregation { Church, Parish, parish_of_nine }
 import ./main { play }
+import ./results { Fate }
 import ./budgets
 
 with scenarios
+
+// ## Marking
 
 fn marks_of(church: Church, number: Int) -> List<Int> { church.listed(number).proposal.marks }
 
@@ -123,5 +126,102 @@ test "of a change of marks and the opening of the vote at once, just one goes th
       expect replies.count(reply => reply.status() == 200) == 1
       expect marks_of(church, 1).is_empty() == (church.overview(church.tess).phase is :voting)
     })
+  })
+}
+
+// ## Counting
+
+// Each amendment's fate by its number, once the vote has been held with this support.
+fn fates_with(parish: Parish, support: [Int]) -> List<Fate> {
+  parish.church.tess.send(parish.church.opening())
+  parish.vote_and_close(support)
+  decisions = parish.church.ann.send(Server.results.decisions(parish.church.id))
+  decisions.sorted_by(it => it.number).map(it => it.fate)
+}
+
+// Music, Youth, Roof and Outreach.
+fn final_amounts(church: Church) -> List<Usd> {
+  church.ann.send(Server.results.adopted(church.id)).map(line => line.adopted)
+}
+
+fn shut_out(because: Str) -> Fate {
+  :left_out("When its turn came, an alternative to it had already been applied. {because}")
+}
+
+test "of two alternatives with equal support, the earlier is applied" {
+  play(() => {
+    parish = parish_of_nine()
+    church = parish.church
+    _ = church.propose(church.ann, "Music", "Youth", 2_000)
+    _ = church.propose(church.bo, "Music", "Youth", 2_500, marks: [1])
+    _ = church.propose(church.cy, "Music", "Youth", 3_000, marks: [1, 2])
+    expect fates_with(parish, [6, 6, 4])
+      == [:applied, shut_out("Amendment 1 tied but was proposed earlier."), :defeated]
+    expect final_amounts(church) == [10_000, 7_000, 9_000, 4_000]
+  })
+}
+
+// Amendment 1 takes most of what Music can give, and 2, 3 and 4 are alternatives.
+fn with_three_versions_and_a_rival() -> Parish {
+  parish = parish_of_nine()
+  church = parish.church
+  _ = church.propose(church.tess, "Music", "Roof", 7_200)
+  _ = church.propose(church.ann, "Music", "Youth", 3_000)
+  _ = church.propose(church.bo, "Music", "Youth", 2_500, marks: [2])
+  _ = church.propose(church.cy, "Music", "Youth", 2_000, marks: [2, 3])
+  parish
+}
+
+test "a smaller version gets its turn, and then shuts out the next with no word of a shortfall" {
+  play(() => {
+    parish = with_three_versions_and_a_rival()
+    expect fates_with(parish, [8, 7, 6, 5]) == [
+      :applied,
+      :left_out(
+        "When its turn came, Music had only $2,800 left to give, which is $200 short. Amendment 1 had more support, and took $7,200. Another $2,000 in the line is restricted (Organ), and can't move."
+      ),
+      :applied,
+      shut_out("Amendment 3 had more support."),
+    ]
+    expect final_amounts(parish.church) == [2_300, 7_500, 16_200, 4_000]
+  })
+}
+
+test "two alternatives of a third can both be applied, and its reason names both" {
+  play(() => {
+    parish = parish_of_nine()
+    church = parish.church
+    _ = church.propose(church.ann, "Music", "Youth", 1_000)
+    _ = church.propose(church.bo, "Roof", "Outreach", 500)
+    _ = church.propose(church.cy, "Roof", "Youth", 800, marks: [1, 2])
+    (support, second_lead) =
+      each(([8, 7, 6], "had more support"), ([8, 7, 7], "tied but was proposed earlier"))
+    reason = "When its turn came, 2 alternatives to it had already been applied. Amendment 1 had more support. Amendment 2 {second_lead}."
+    expect fates_with(parish, support) == [:applied, :applied, :left_out(reason)]
+    expect final_amounts(church) == [11_000, 6_000, 8_500, 4_500]
+  })
+}
+
+test "one amendment can shut out two" {
+  play(() => {
+    parish = parish_of_nine()
+    church = parish.church
+    _ = church.propose(church.ann, "Music", "Youth", 1_000)
+    _ = church.propose(church.bo, "Roof", "Outreach", 500)
+    _ = church.propose(church.cy, "Roof", "Youth", 800, marks: [1, 2])
+    beaten = shut_out("Amendment 3 had more support.")
+    expect fates_with(parish, [6, 7, 8]) == [beaten, beaten, :applied]
+    expect final_amounts(church) == [12_000, 5_800, 8_200, 4_000]
+  })
+}
+
+test "a mark that didn't count as voting opened shuts nothing out" {
+  play(() => {
+    parish = parish_of_nine()
+    church = parish.church
+    _ = church.propose(church.ann, "Music", "Youth", 1_000)
+    _ = church.propose(church.bo, "Roof", "Youth", 800, marks: [1])
+    church.change(church.ann, 1, church.proposal("Music", "Outreach", 1_000))
+    expect fates_with(parish, [7, 6]) == [:applied, :applied]
   })
 }

@@ -31,6 +31,7 @@ pub fn is_settlement_of(
     and has_fair_verdicts(lines, settled.decisions)
     and follows_the_decisions(lines, settled)
     and keeps_the_money(lines, settled)
+    and keeps_alternatives_apart(amendments, settled.decisions)
 }
 
 // Each amendment has one decision, which is about its own move, and there are no others.
@@ -45,6 +46,7 @@ fn is_about(motion: Motion, number: Int, amendment: Amendment) -> Bool {
     and motion.from_id == amendment.from_id
     and motion.to_id == amendment.to_id
     and motion.sum == amendment.sum
+    and motion.marks == amendment.marks
 }
 
 pub fn joins_two_lines(decisions: [Decision]) -> Bool {
@@ -90,12 +92,21 @@ fn is_fair(lines: Map<Text, Line>, earlier: [Decision], decision: Decision) -> B
   held = cents_after(earlier, motion.from_id, source)
   restricted = i128(source.restriction?.amount.units else 0)
   (has_passed, can_afford) = (motion.yes > motion.no, restricted + motion.sum.units <= held)
+  is_blocked = earlier.any(it => is_applied_alternative(it, motion))
   match verdict {
     :defeated => not has_passed
-    :applied => has_passed and can_afford
+    :shut_out => has_passed and is_blocked
+    :applied => has_passed and not is_blocked and can_afford
     :would_overdraw(available) =>
-      has_passed and not can_afford and restricted + available.units == held
+      has_passed and not is_blocked and not can_afford and restricted + available.units == held
   }
+}
+
+pub fn is_applied_alternative(decision: Decision, to: Motion) -> Bool {
+  other = decision.motion
+  if decision.verdict is not :applied { return false }
+  if not to.marks.has(other.number) and not other.marks.has(to.number) { return false }
+  to.from_id == other.from_id or to.to_id == other.to_id
 }
 
 fn follows_the_decisions(lines: Map<Text, Line>, settled: Settlement) -> Bool {
@@ -111,6 +122,21 @@ pub fn keeps_the_money(lines: Map<Text, Line>, settled: Settlement) -> Bool {
     and lines.all((id, line) => {
       settled.amounts.get(id) is some(amount) and amount >= (line.restriction?.amount else 0)
     })
+}
+
+// The other harm: one idea is paid for twice. This goes by the saved amendments, and not by the
+// order of the decisions or their copies of the marks.
+fn keeps_alternatives_apart(amendments: Map<Int, Amendment>, decisions: [Decision]) -> Bool {
+  amendments.all((number, amendment) => amendment.marks.all(mark => {
+    other = amendments.get(mark) else return true
+    mark == number
+      or (other.from_id != amendment.from_id and other.to_id != amendment.to_id)
+      or not (was_applied(decisions, number) and was_applied(decisions, mark))
+  }))
+}
+
+fn was_applied(decisions: [Decision], number: Int) -> Bool {
+  decisions.any(decision => decision.motion.number == number and decision.verdict is :applied)
 }
 
 // What a line holds after these decisions. It's in cents, and wide enough that no audit overflows.

@@ -96,3 +96,41 @@ test "each standing amendment has to be decided once, as it was proposed" {
   )
   expect not passes([first, second, third, Decision { ..fourth, motion: altered }], moved: 70)
 }
+
+// Amendment 3 marks 2, so it's shut out, and only $60 moves.
+fn passes_with_mark(last_but_one: Decision, moved: Usd) -> Bool {
+  var db = sample_state()
+  _ = db.amendments.update(("b", 3), amendment => { amendment.marks = [2] })
+  amounts = Map<Text, Usd>.of_pairs([("music", 100 - moved), ("youth", 50 + moved)])
+  is_sound(db, "b", :counted(Settlement {
+    amounts,
+    decisions: [first, second, last_but_one, fourth],
+  }))
+}
+
+test "an amendment is shut out just if an alternative was applied before it" {
+  motion = Motion { ..third.motion, marks: [2] }
+  expect passes_with_mark(Decision { motion, verdict: :shut_out }, moved: 60)
+  expect not passes_with_mark(Decision { motion, verdict: :applied }, moved: 70)
+
+  // Its decision has lost the mark, or has made one up.
+  expect not passes_with_mark(third, moved: 70)
+  expect not passes([first, second, Decision { motion, verdict: :shut_out }, fourth], moved: 60)
+  expect not passes([first, second, Decision { ..third, verdict: :shut_out }, fourth], moved: 60)
+}
+
+test "a shortfall isn't the verdict if an alternative was applied, and nor is a loser shut out" {
+  lines = sample_state().lines_of("b")
+  winner = Decision { ..first, motion: Motion { ..first.motion, marks: [1, 4] } }
+  expect is_fair(lines, [winner], Decision { ..second, verdict: :shut_out })
+  expect not is_fair(lines, [winner], second)
+  expect not is_fair(lines, [winner], Decision { ..fourth, verdict: :shut_out })
+}
+
+test "two alternatives are never both applied, whatever the decisions say of their marks" {
+  var amendments = sample_state().amendments_to("b")
+  expect keeps_alternatives_apart(amendments, [first, second, third])
+  amendments[2].marks = [1, 3]
+  expect keeps_alternatives_apart(amendments, [first, second])
+  expect not keeps_alternatives_apart(amendments, [first, second, third])
+}

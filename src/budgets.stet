@@ -42,7 +42,7 @@ fn closed_of(db: State, budget: Budget, closing: Closing) -> Closed {
     :no_quorum(quorum) => :no_quorum(quorum)
     :counted(settled) => :counted(
       applied: settled.decisions.count(it => it.verdict is :applied),
-      left_out: settled.decisions.count(it => it.verdict is :would_overdraw(_)),
+      left_out: settled.decisions.count(it => it.verdict is :would_overdraw(_) | :shut_out),
       defeated: settled.decisions.count(it => it.verdict is :defeated),
     )
   }

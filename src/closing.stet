@@ -105,6 +105,7 @@ fn count(
     sum: amendment.sum,
     yes: access.tally(ballots, number, is_yes: true),
     no: access.tally(ballots, number, is_yes: false),
+    marks: amendment.marks,
   })
 
   funds = funds_of(lines)

@@ -11,6 +11,7 @@ import ./people { invited }
 import ./remarks
 import ./rows { Answer, RemarkText, Restriction, Title }
 import ./voting
+import ./closing
 
 // Tess is the treasurer, and `id` is her budget's.
 pub data Church { tess: TestClient, ann: TestClient, bo: TestClient, cy: TestClient, id: Text }
@@ -113,6 +114,15 @@ pub fn Parish.propose_many(self, count: Int, from: Str, to: Str) {
   }
 }
 
+// Everyone votes, so that each amendment gets this many yes, and Tess closes the vote.
+pub fn Parish.vote_and_close(self, support: [Int]) {
+  for i, voter in @everyone {
+    @church.vote(voter, support.map(yes => if i < yes { "Y" } else { "N" }).join(""))
+  }
+
+  @church.tess.send(Server.closing.close_early(@church.id))
+}
+
 pub const voting_time = 72h
 
 // The call that opens voting for that long, with a quorum of 3.
@@ -140,7 +150,14 @@ pub fn Church.proposal(self, from: Str, to: Str, sum: Sum, marks: List<Int> = []
   Proposal { from_id: @line(from).id, to_id: @line(to).id, sum, reason: "{to} needs it.", marks }
 }
 
-pub fn Church.propose(self, member: TestClient, from: Str, to: Str, sum: Sum, marks: List<Int> = []) -> Int {
+pub fn Church.propose(
+  self,
+  member: TestClient,
+  from: Str,
+  to: Str,
+  sum: Sum,
+  marks: List<Int> = [],
+) -> Int {
   member.send(Server.amendments.propose(@id, @proposal(from, to, sum, marks: marks)))
 }
 

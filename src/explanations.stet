@@ -4,8 +4,10 @@ import ./audit
 import ./rows { Line, Restriction }
 import ./settlement { Decision, Motion }
 
+pub type Explanation = shortfall(Shortfall) | shut_out_by(List<Rival>)
+
 // `line` is the name of the one that it takes from, and `available` is what that had left to give.
-pub data Explanation {
+pub data Shortfall {
   line: Text,
   available: Usd,
   short_by: Usd,
@@ -13,7 +15,7 @@ pub data Explanation {
   restriction: Restriction?,
 }
 
-// An amendment that had already taken from the same line.
+// An amendment that had already been applied, and took from the same line or was an alternative.
 pub data Rival { number: Int, took: Usd, lead: Lead }
 
 pub table Lead     | words: Str {
@@ -22,31 +24,59 @@ pub table Lead     | words: Str {
 }
 
 // `source` is the line that the motion takes from, and `earlier` are the decisions before its turn.
-pub fn why_left_out(
+pub fn why_short(
   source: Line,
   motion: Motion,
   available: Usd,
   earlier: [Decision],
 ) -> Explanation {
-  claim if was_rightly_left_out(source, motion, available, earlier) {
+  claim if was_rightly_short(source, motion, available, earlier) {
     result.is_true_of(source, motion, earlier)
   }
 
   takers = earlier.filter(it => it.verdict is :applied and it.motion.from_id == motion.from_id)
-  Explanation {
+  :shortfall(Shortfall {
     line: source.name,
     available,
     short_by: motion.sum - available,
-    rivals: takers.map(taker => Rival {
-      number: taker.motion.number,
-      took: taker.motion.sum,
-      lead: if taker.motion.yes > motion.yes { :more_support } else { :proposed_earlier },
-    }),
+    rivals: takers.map(taker => rival_of(taker.motion, motion)),
     restriction: source.restriction,
+  })
+}
+
+pub fn why_shut_out(motion: Motion, earlier: [Decision]) -> Explanation {
+  claim if was_rightly_shut_out(motion, earlier) {
+    every source: Line { result.is_true_of(source, motion, earlier) }
+  }
+
+  winners = earlier.filter(it => it.shuts_out(motion))
+  :shut_out_by(winners.map(winner => rival_of(winner.motion, motion)))
+}
+
+fn rival_of(winner: Motion, loser: Motion) -> Rival {
+  Rival {
+    number: winner.number,
+    took: winner.sum,
+    lead: if winner.yes > loser.yes { :more_support } else { :proposed_earlier },
   }
 }
 
 pub fn Explanation.in_words(self) -> Text {
+  claim not result.is_empty()
+
+  match self {
+    :shortfall(shortfall) => shortfall.in_words()
+    :shut_out_by(winners) => {
+      subject = if winners.size == 1 { "an alternative" } else { "{winners.size} alternatives" }
+      var words = "When its turn came, {subject} to it had already been applied."
+      for winner in winners { words.add(" Amendment {winner.number} {winner.lead.words}.") }
+
+      words
+    }
+  }
+}
+
+fn Shortfall.in_words(self) -> Text {
   claim not result.is_empty()
 
   left = if @available == 0 { "nothing" } else { "only {dollars(@available)}" }
@@ -65,12 +95,23 @@ pub fn Explanation.in_words(self) -> Text {
 
 // ## What the claims mean
 
+// A shortfall is only the reason if no alternative had been applied.
 pub spec fn Explanation.is_true_of(
   self,
   source: Line,
   motion: Motion,
   earlier: [Decision],
 ) -> Bool {
+  winners = earlier.filter(it => audit.is_applied_alternative(it, motion))
+  match self {
+    :shortfall(shortfall) => winners.is_empty() and shortfall.is_true_of(source, motion, earlier)
+    :shut_out_by(rivals) => not winners.is_empty()
+      and rivals.size == winners.size
+      and every i, winner in winners { rivals[i].is_true_of(winner.motion, motion) }
+  }
+}
+
+spec fn Shortfall.is_true_of(self, source: Line, motion: Motion, earlier: [Decision]) -> Bool {
   takers = earlier.filter(it => it.verdict is :applied and it.motion.from_id == motion.from_id)
   @line == source.name
     and @restriction == source.restriction
@@ -92,7 +133,7 @@ spec fn left_to_give(source: Line, motion: Motion, earlier: [Decision]) -> Usd {
   source.amount - (source.restriction?.amount else 0) + settlement.gain(earlier, motion.from_id)
 }
 
-pub spec fn was_rightly_left_out(
+pub spec fn was_rightly_short(
   source: Line,
   motion: Motion,
   available: Usd,
@@ -100,5 +141,11 @@ pub spec fn was_rightly_left_out(
 ) -> Bool {
   available == left_to_give(source, motion, earlier)
     and available < motion.sum
+    and not earlier.any(it => audit.is_applied_alternative(it, motion))
+    and every decision in earlier { audit.outranks(decision.motion, motion) }
+}
+
+pub spec fn was_rightly_shut_out(motion: Motion, earlier: [Decision]) -> Bool {
+  earlier.any(it => audit.is_applied_alternative(it, motion))
     and every decision in earlier { audit.outranks(decision.motion, motion) }
 }

@@ -96,24 +96,29 @@ fn settlement_of(budget: Budget) -> Settlement? {
 }
 
 fn fate_at(lines: Map<Text, Line>, settled: Settlement, turn: Int) -> Fate {
-  claim if settled.decisions[turn].verdict is :would_overdraw(_) {
+  claim if settled.decisions[turn].verdict is (:would_overdraw(_) | :shut_out) {
     result is :left_out(reason) and not reason.is_empty()
   }
 
   claim if is_audited(lines, settled) { is_true_fate(lines, settled, turn, result) }
 
   Decision { motion, verdict } = settled.decisions[turn]
+  earlier = settled.decisions[..turn]
+  proof if is_audited(lines, settled) { audit.earlier_ones_outrank(settled.decisions, turn) }
   match verdict {
     :applied => :applied
     :defeated => :defeated
     :would_overdraw(available) => {
-      earlier = settled.decisions[..turn]
-      proof if is_audited(lines, settled) {
-        audit.earlier_ones_outrank(settled.decisions, turn)
-        prove explanations.was_rightly_left_out(lines[motion.from_id], motion, available, earlier)
+      prove if is_audited(lines, settled) {
+        explanations.was_rightly_short(lines[motion.from_id], motion, available, earlier)
       }
 
-      why = explanations.why_left_out(lines[motion.from_id], motion, available, earlier)
+      why = explanations.why_short(lines[motion.from_id], motion, available, earlier)
+      :left_out(why.in_words())
+    }
+    :shut_out => {
+      prove if is_audited(lines, settled) { explanations.was_rightly_shut_out(motion, earlier) }
+      why = explanations.why_shut_out(motion, earlier)
       :left_out(why.in_words())
     }
   }
@@ -228,7 +233,7 @@ spec fn is_true_fate(lines: Map<Text, Line>, settled: Settlement, turn: Int, fat
     :applied => motion.yes > motion.no and verdict is :applied
     :defeated => motion.yes <= motion.no and verdict is :defeated
     :left_out(reason) => motion.yes > motion.no
-      and verdict is :would_overdraw(_)
+      and verdict is (:would_overdraw(_) | :shut_out)
       and any why: Explanation {
         why.is_true_of(source, motion, settled.decisions[..turn])
           and why.in_words() returns _

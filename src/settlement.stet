@@ -5,13 +5,30 @@ import ../share/money { Sum, Usd }
 // A line's money in the draft. `restricted` is the part that has to stay there.
 pub data Fund { amount: Usd, restricted: Usd } where 0 <= restricted <= amount
 
-// An amendment and its votes. `from_id` and `to_id` are lines.
-pub data Motion { number: Int, from_id: Text, to_id: Text, sum: Sum, yes: Size, no: Size }
+// An amendment and its votes. `from_id` and `to_id` are lines, and `marks` are the numbers that its
+// proposer marked as alternatives.
+pub data Motion {
+  number: Int,
+  from_id: Text,
+  to_id: Text,
+  sum: Sum,
+  yes: Size,
+  no: Size,
+  marks: List<Int> = [],
+}
 
-// `available` is what the line had left to give when the motion's turn came.
-pub type Verdict = applied | defeated | would_overdraw(available: Usd)
+// `available` is what the line had left to give when the motion's turn came. It's `shut_out` if an
+// alternative had been applied by then, whether or not the line could have paid.
+pub type Verdict = applied | defeated | would_overdraw(available: Usd) | shut_out
 
 pub data Decision { motion: Motion, verdict: Verdict }
+
+// Whether this decision applied an alternative to a motion whose turn comes later.
+pub fn Decision.shuts_out(self, later: Motion) -> Bool {
+  @verdict is :applied
+    and (@motion.marks.has(later.number) or later.marks.has(@motion.number))
+    and (@motion.from_id == later.from_id or @motion.to_id == later.to_id)
+}
 
 // `amounts` has each line's final amount, and `decisions` are in the order that they were made.
 pub data Settlement { amounts: Map<Text, Usd>, decisions: List<Decision> }
@@ -54,7 +71,7 @@ pub fn settle(funds: Map<Text, Fund>, motions: [Motion]) -> Settlement {
     invariant every i in 0..decisions.size { is_fair(funds, decisions[..i], decisions[i]) }
 
     available = amounts[motion.from_id] - funds[motion.from_id].restricted
-    verdict = verdict_on(motion, available)
+    verdict = verdict_on(motion, available, decisions)
     if verdict is :applied {
       amounts[motion.from_id] -= motion.sum
       amounts[motion.to_id] += motion.sum
@@ -75,8 +92,9 @@ fn draft_amounts(funds: Map<Text, Fund>) -> Map<Text, Usd> {
   amounts
 }
 
-fn verdict_on(motion: Motion, available: Usd) -> Verdict {
+fn verdict_on(motion: Motion, available: Usd, earlier: [Decision]) -> Verdict {
   if motion.yes <= motion.no { return :defeated }
+  if earlier.any(decision => decision.shuts_out(motion)) { return :shut_out }
   if motion.sum > available { :would_overdraw(available) } else { :applied }
 }
 
@@ -104,9 +122,20 @@ spec fn is_fair(funds: Map<Text, Fund>, earlier: [Decision], decision: Decision)
   fund = funds.get(motion.from_id) else return false
   left = fund.amount - fund.restricted + gain(earlier, motion.from_id)
   has_passed = motion.yes > motion.no
+  is_blocked = any it in earlier {
+    it.verdict is :applied and are_alternatives(it.motion, motion)
+  }
+
   match verdict {
     :defeated => not has_passed
-    :applied => has_passed and motion.sum <= left
-    :would_overdraw(available) => has_passed and available == left and motion.sum > left
+    :shut_out => has_passed and is_blocked
+    :applied => has_passed and not is_blocked and motion.sum <= left
+    :would_overdraw(available) =>
+      has_passed and not is_blocked and available == left and motion.sum > left
   }
+}
+
+spec fn are_alternatives(a: Motion, b: Motion) -> Bool {
+  (a.from_id == b.from_id or a.to_id == b.to_id)
+    and (a.marks.has(b.number) or b.marks.has(a.number))
 }

@@ -51,3 +51,40 @@ test "a motion can pass on money that arrived before its turn, but not after" {
   expect verdicts([motion(1, "youth", "roof", 700, 9), refill])
     == [(1, :would_overdraw(500)), (2, :applied)]
 }
+
+fn marking(marks: List<Int>, unmarked: Motion) -> Motion { Motion { ..unmarked, marks } }
+
+test "an applied motion shuts out its alternative, whichever of them made the mark" {
+  (first, second) = (motion(1, "music", "youth", 10, 7), motion(2, "music", "roof", 20, 8))
+  motions = each([marking([2], first), second], [first, marking([1], second)])
+  expect verdicts(motions) == [(2, :applied), (1, :shut_out)]
+}
+
+test "a mark counts for nothing unless the two take from one line or give to one" {
+  motions = [motion(1, "music", "youth", 10, 7), marking([1, 9], motion(2, "youth", "music", 5, 6))]
+  expect verdicts(motions) == [(1, :applied), (2, :applied)]
+}
+
+test "alternatives don't chain, and one that was shut out blocks nothing" {
+  motions = [
+    motion(1, "music", "youth", 10, 9),
+    marking([1, 3], motion(2, "music", "youth", 20, 8)),
+    motion(3, "music", "youth", 30, 7),
+  ]
+
+  expect verdicts(motions) == [(1, :applied), (2, :shut_out), (3, :applied)]
+}
+
+test "an alternative that would overdraw or was defeated blocks nothing" {
+  too_large = marking([2], motion(1, "music", "youth", 601, 9))
+  smaller = motion(2, "music", "youth", 600, 6)
+  expect verdicts([too_large, smaller]) == [(1, :would_overdraw(600)), (2, :applied)]
+  expect verdicts([Motion { ..too_large, sum: 5, no: 9 }, smaller])
+    == [(1, :defeated), (2, :applied)]
+}
+
+test "an alternative that's defeated or would overdraw as well has just one verdict" {
+  winner = marking([2, 3], motion(1, "music", "youth", 600, 9))
+  motions = [winner, motion(2, "music", "youth", 1, 6), motion(3, "music", "youth", 2, 5)]
+  expect verdicts(motions) == [(1, :applied), (2, :shut_out), (3, :defeated)]
+}
