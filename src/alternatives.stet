@@ -4,6 +4,30 @@ import calls
 import ../share/marking { max_marks }
 import ./rows { Amendment, Marks, Move }
 
+// Each amendment's alternatives, by number. One that has none is left out.
+pub fn by_number(standing: Map<Int, Amendment>) -> Map<Int, Set<Int>> {
+  claim every a: Int {
+    every b: Int { names(result, a, b) == are_alternatives(standing, a, b) }
+  }
+
+  var found = Map<Int, Set<Int>>()
+  for number, amendment in standing {
+    for mark in amendment.marks {
+      if not qualifies(standing, number, amendment.move(), mark) { continue }
+      found.get_or_insert(number, Set()).add(mark)
+      found.get_or_insert(mark, Set()).add(number)
+    }
+  }
+
+  found
+}
+
+// Whether a mark by amendment `number`, which makes this move, counts.
+fn qualifies(standing: Map<Int, Amendment>, number: Int, move: Move, mark: Int) -> Bool {
+  other = standing.get(mark) else return false
+  mark != number and (other.from_id == move.from_id or other.to_id == move.to_id)
+}
+
 // The marks to save for amendment `number`, which makes this move. `had` are those that it has now.
 pub fn checked_marks(
   standing: Map<Int, Amendment>,
@@ -12,20 +36,14 @@ pub fn checked_marks(
   had: [Int],
   wanted: [Int],
 ) -> Marks {
-  claim if succeeds {
-    every mark in result {
-      wanted.has(mark) and (had.has(mark) or may_mark(standing, number, move, mark))
-    }
-  }
-
   var counting = List<Int>(), hidden = List<Int>()
   for mark in Set.of(wanted).into_list().sorted() {
-    match refusal(standing, number, move, mark) {
-      none => counting.push(mark)
-      some(reason) if not had.has(mark) => fail calls.invalid(reason)
-
-      // It may come to count again, unless that amendment has been withdrawn.
-      some(_) => if standing.has(mark) { hidden.push(mark) }
+    if qualifies(standing, number, move, mark) {
+      counting.push(mark)
+    } else if not had.has(mark) {
+      fail calls.invalid(refusal(standing, number, mark))
+    } else if standing.has(mark) {
+      hidden.push(mark)  // It may come to count again.
     }
   }
 
@@ -38,21 +56,26 @@ pub fn checked_marks(
   counting + hidden
 }
 
-// Why a mark wouldn't count, or none if it would.
-fn refusal(standing: Map<Int, Amendment>, number: Int, move: Move, mark: Int) -> Text? {
-  claim (result is none) == may_mark(standing, number, move, mark)
+// Says why a mark doesn't qualify.
+fn refusal(standing: Map<Int, Amendment>, number: Int, mark: Int) -> Text {
+  opening = "Amendment {mark} can't be an alternative"
+  if not standing.has(mark) {
+    return "{opening}, since it has been withdrawn or doesn't exist."
+  }
 
-  other = standing.get(mark)
-    else return "Amendment {mark} can't be an alternative, since it has been withdrawn or doesn't exist."
-  if mark == number { return "Amendment {mark} can't be an alternative to itself." }
-  if other.from_id == move.from_id or other.to_id == move.to_id { return none }
-  "Amendment {mark} can't be an alternative, since it neither takes from the same line nor gives to the same line."
+  if mark == number { return "{opening} to itself." }
+  "{opening}, since it neither takes from the same line nor gives to the same line."
 }
 
 // ## What the claims mean
 
-spec fn may_mark(standing: Map<Int, Amendment>, number: Int, move: Move, mark: Int) -> Bool {
-  mark != number
-    and standing.get(mark) is some(other)
-    and (other.from_id == move.from_id or other.to_id == move.to_id)
+pub spec fn are_alternatives(standing: Map<Int, Amendment>, a: Int, b: Int) -> Bool {
+  (some(first), some(second)) = (standing.get(a), standing.get(b)) else return false
+  a != b
+    and (first.marks.has(b) or second.marks.has(a))
+    and (first.from_id == second.from_id or first.to_id == second.to_id)
+}
+
+spec fn names(found: Map<Int, Set<Int>>, number: Int, other: Int) -> Bool {
+  found.get(number) is some(others) and others.has(other)
 }

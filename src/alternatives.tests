@@ -1,5 +1,6 @@
 import calls { Edit, Seen }
 import tasks
+import test_tabs { css }
 import server/scenarios { TestClient }
 import ../share/money { Sum, Usd }
 import ./amendments { Numbered, Proposal }
@@ -223,5 +224,94 @@ test "a mark that didn't count as voting opened shuts nothing out" {
     _ = church.propose(church.bo, "Roof", "Youth", 800, marks: [1])
     church.change(church.ann, 1, church.proposal("Music", "Outreach", 1_000))
     expect fates_with(parish, [7, 6]) == [:applied, :applied]
+  })
+}
+
+// ## What members see
+
+fn alternatives_of(church: Church) -> List<List<Int>> {
+  church.cy.send(Server.amendments.list(church.id)).map(it => it.alternatives)
+}
+
+test "a mark counts for both sides, and only while both stand and share a line" {
+  play(() => {
+    church = parish_of_nine().church
+    Church { ann, bo, cy, .. } = church
+    _ = church.propose(ann, "Music", "Youth", 1_000)
+    _ = church.propose(bo, "Roof", "Youth", 800, marks: [1])
+    _ = church.propose(cy, "Roof", "Outreach", 500, marks: [2])
+    church.mark(bo, 2, [3, 1])
+    expect alternatives_of(church) == [[2], [1, 3], [2]]
+
+    church.change(ann, 1, church.proposal("Music", "Outreach", 1_000))
+    expect alternatives_of(church) == [[], [3], [2]]
+    church.change(ann, 1, church.proposal("Music", "Youth", 1_000))
+    expect alternatives_of(church) == [[2], [1, 3], [2]]
+
+    // Cy's mark is enough without Bob's.
+    church.mark(bo, 2, [1])
+    expect alternatives_of(church) == [[2], [1, 3], [2]]
+    church.withdraw(bo, 2)
+    expect alternatives_of(church) == [[], []]
+  })
+}
+
+test "the ballot explains alternatives, and leaves them out of each other's warnings"
+    with test_tabs {
+  play(() => {
+    church = with_three_versions_and_a_rival().church
+    church.tess.send(church.opening())
+    tab = church.ann.open_tab(church.at("ballot"))
+    expect tab.has_text(css(".about-alternatives"), "You may say yes to several.")
+    expect tab.has_text(
+      css(".about-alternatives"),
+      "the best supported one that can be paid for shuts out its alternatives.",
+    )
+    expect tab.count(css(".yes-or-no")) == 4
+    for screen in ["ballot", "amendments"] {
+      tab.visit(church.at(screen))
+      expect tab.texts(css(".alternatives")) == [
+        "An alternative to amendments 3 and 4.",
+        "An alternative to amendments 2 and 4.",
+        "An alternative to amendments 2 and 3.",
+      ]
+      expect tab.texts(css(".contest")) == [
+        "Competes with amendments 2, 3, and 4. Together they ask for $14,700, and Music has $10,000 to give.",
+        "Competes with amendment 1. Together they ask for $10,200, and Music has $10,000 to give.",
+      ]
+      expect tab.count(css("#amendment-2 .contest")) == 1 and tab.count(css(".adds-to")) == 0
+    }
+  })
+}
+
+test "until closing, amendments between the same lines say that they add up" with test_tabs {
+  play(() => {
+    parish = parish_of_nine()
+    church = parish.church
+    _ = church.propose(church.ann, "Music", "Youth", 500)
+    _ = church.propose(church.bo, "Music", "Youth", 300)
+    for (from, to) in [("Music", "Roof"), ("Roof", "Youth"), ("Youth", "Music")] {
+      _ = church.propose(church.cy, from, to, 1)
+    }
+
+    notes = [2, 1].map(other => {
+      "Adds to amendment {other}, between the same lines. Each that's applied moves its own sum."
+    })
+
+    tab = church.cy.open_tab(church.at("amendments"))
+    expect tab.texts(css(".adds-to")) == notes
+    church.tess.send(church.opening())
+    for screen in ["amendments", "ballot"] {
+      tab.visit(church.at(screen))
+      expect tab.texts(css(".adds-to")) == notes
+      expect not tab.has_text(css("main"), "alternative")
+    }
+
+    parish.vote_and_close([6, 7, 0, 0, 0])
+    expect final_amounts(church)[1] == 5_800
+    for screen in ["results", "amendments", "ballot"] {
+      tab.visit(church.at(screen))
+      expect tab.count(css(".amendment")) == 5 and tab.count(css(".adds-to")) == 0
+    }
   })
 }

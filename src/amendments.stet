@@ -25,7 +25,8 @@ pub data Listed {
   proposer: Text,
   from_name: Text,
   to_name: Text,
-  movable: Usd,  // what the line that it takes from has to give in the draft
+  movable: Usd,             // what the line that it takes from has to give in the draft
+  alternatives: List<Int>,  // by the marks that count, whichever side made them
   may_change: Bool,
 }
 
@@ -39,16 +40,27 @@ pub fn numbered(number: Int, amendment: Amendment) -> Numbered {
 }
 
 export query list(user: User, db: State, now: Now, budget_id: Text) -> List<Listed> {
+  claim if succeeds {
+    every it in result {
+      every other: Int {
+        it.alternatives.has(other)
+          == alternatives.are_alternatives(db.amendments_to(budget_id), it.number, other)
+      }
+    }
+  }
+
   budget = access.budget(db, user, budget_id)
   phase = access.phase_of(budget, now)
-  lines = db.lines_of(budget_id)
-  db.amendments_to(budget_id).map((number, amendment) => Listed {
+  (lines, standing) = (db.lines_of(budget_id), db.amendments_to(budget_id))
+  alternatives_by_number = alternatives.by_number(standing)
+  standing.map((number, amendment) => Listed {
     number,
     proposal: proposal_of(amendment),
     proposer: names.of_proposer(db, budget, amendment.proposer_id),
     from_name: lines[amendment.from_id].name,
     to_name: lines[amendment.to_id].name,
     movable: lines[amendment.from_id].movable(),
+    alternatives: alternatives_by_number.get(number)?.keys().sorted() else [],
     may_change: access.may_change(user, phase, amendment),
   })
 }

@@ -22,8 +22,9 @@ h3 { font: 400 1.25rem/1.35 var(--font-heading); overflow-wrap: anywhere }
 .words > :global(p) { margin-block: 0 }
 .beside:empty { display: none }
 
-.contest { display: flex; gap: 0.5rem; max-width: none; font-size: 0.9rem }
-.contest :global(svg) { flex: none; width: 1.1em; height: 1.1em; margin-top: 0.2em }
+.contest, .relation { display: flex; gap: 0.5rem; max-width: none; font-size: 0.9rem }
+.contest :global(svg), .relation :global(svg) { flex: none; width: 1.1em; height: 1.1em; margin-top: 0.2em }
+.alternatives { color: var(--primary-text) }
 
 @media (width < 44rem) {
   .amendment { grid-template-columns: auto minmax(0, 1fr) }

@@ -19,10 +19,28 @@ pub view AmendmentCard(amendment: Listed, side: view(), children: view(), ...li)
       </h3>
       <p class="prose">{amendment.proposal.reason}</p>
       <small class="muted">"Proposed by {amendment.proposer}"</small>
+      if not amendment.alternatives.is_empty() {
+        <p class="relation alternatives">
+          <Icon name={icons.split}/>
+          "An alternative to {amendments_called(amendment.alternatives)}."
+        </p>
+      }
       children()
     </div>
     <div class="beside">side()</div>
   </li>
+}
+
+// Says which of `others` would move money between the same lines as well as this one.
+pub view AddsTo(amendment: Listed, others: List<Listed>) {
+  live twins = rivals_of(amendment, others).filter(it => it.proposal.to_id == amendment.proposal.to_id)
+
+  if not @twins.is_empty() {
+    <p class="relation adds-to">
+      <Icon name={icons.plus}/>
+      "Adds to {amendments_called(@twins.map(it => it.number))}, between the same lines. Each that's applied moves its own sum."
+    </p>
+  }
 }
 
 // Warns that the line which `amendment` takes from can't pay for all of `others` as well.
@@ -40,14 +58,24 @@ fn contest(amendment: Listed, others: [Listed]) -> Text? {
     return "{line} now has only {dollars(movable)} to give, so this can be applied only if other amendments add to it first."
   }
 
-  rivals = others.filter(other => {
-    other.number != amendment.number and other.proposal.from_id == amendment.proposal.from_id
-  })
-
+  rivals = rivals_of(amendment, others)
   asked = amendment.proposal.sum + rivals.sum(rival => rival.proposal.sum)
   if asked <= movable { return none }
 
-  noun = if rivals.size == 1 { "amendment" } else { "amendments" }
-  numbers = locale.list(rivals.map(rival => "{rival.number}"))
-  "Competes with {noun} {numbers}. Together they ask for {dollars(asked)}, and {line} has {dollars(movable)} to give."
+  "Competes with {amendments_called(rivals.map(rival => rival.number))}. Together they ask for {dollars(asked)}, and {line} has {dollars(movable)} to give."
+}
+
+// Those that take from the same line, and could be applied as well as `amendment`.
+fn rivals_of(amendment: Listed, others: [Listed]) -> List<Listed> {
+  others.filter(other => {
+    other.number != amendment.number
+      and other.proposal.from_id == amendment.proposal.from_id
+      and not amendment.alternatives.has(other.number)
+  })
+}
+
+// As in "amendments 1, 2, and 3".
+fn amendments_called(numbers: [Int]) -> Text {
+  noun = if numbers.size == 1 { "amendment" } else { "amendments" }
+  "{noun} {locale.list(numbers.map(number => "{number}"))}"
 }

@@ -6,7 +6,7 @@ import ../../src/amendments { Listed, Numbered }
 import ../../src/budgets
 import ../../src/lines
 import ../../src/remarks
-import ./amendment_card { AmendmentCard, Contest }
+import ./amendment_card { AddsTo, AmendmentCard, Contest }
 import ./amendment_form { ChangeDialog, ProposeDialog }
 import ./budget_frame { BudgetFrame }
 import ./discussion { Discussion }
@@ -26,6 +26,9 @@ view AmendmentsScreen(
     <div class="row">
       <p class="muted">
         "Those that pass are applied in order of support, skipping any that would overdraw a line."
+        if @listed.any(it => not it.alternatives.is_empty()) {
+          " One that's applied shuts out its alternatives."
+        }
       </p>
       if @overview.allowed.has(:propose) {
         <button class="primary end" on.click={@proposing = true}>
@@ -46,6 +49,9 @@ view AmendmentsScreen(
                 on.edit={@changing = amendment.number}
               />
             }
+          }
+          if @overview.phase is :proposing | :voting {
+            <AddsTo amendment={amendment} others={@listed}/>
           }
           <Contest amendment={amendment} others={@listed}/>
           <Discussion overview={@overview} amendment={amendment} remarks={@all_remarks}/>

@@ -7,7 +7,7 @@ import ../../src/ballots
 import ../../src/budgets
 import ../../src/remarks
 import ../../src/rows { Answer }
-import ./amendment_card { AmendmentCard, Contest }
+import ./amendment_card { AddsTo, AmendmentCard, Contest }
 import ./budget_frame { BudgetFrame }
 import ./discussion { Discussion }
 import ./layout { Shell }
@@ -88,6 +88,11 @@ view BallotForm(
     <Icon name={icons.eye_off}/>
     "Only you can see your answers. Not even the treasurer can, and there are no totals until voting closes."
   </p>
+  if listed.any(it => not it.alternatives.is_empty()) {
+    <p class="alert about-alternatives">
+      "Some of these are alternatives to each other. You may say yes to several. Of those that pass, the best supported one that can be paid for shuts out its alternatives."
+    </p>
+  }
   <form class="ballot" data-never-store="" on.submit={await send()}>
     <ol class="cards">
       for amendment in listed {
@@ -101,6 +106,7 @@ view BallotForm(
               on.mark={@pencilled[(budget_id, amendment.number)] = value}
             />
           }
+          <AddsTo amendment={amendment} others={listed}/>
           <Contest amendment={amendment} others={listed}/>
           discussion(amendment)
           if is_missed {
