@@ -133,7 +133,7 @@ test "of a change of marks and the opening of the vote at once, just one goes th
 // ## Counting
 
 // Each amendment's fate by its number, once the vote has been held with this support.
-fn fates_with(parish: Parish, support: [Int]) -> List<Fate> {
+pub fn fates_with(parish: Parish, support: [Int]) -> List<Fate> {
   parish.church.tess.send(parish.church.opening())
   parish.vote_and_close(support)
   decisions = parish.church.ann.send(Server.results.decisions(parish.church.id))
@@ -141,7 +141,7 @@ fn fates_with(parish: Parish, support: [Int]) -> List<Fate> {
 }
 
 // Music, Youth, Roof and Outreach.
-fn final_amounts(church: Church) -> List<Usd> {
+pub fn final_amounts(church: Church) -> List<Usd> {
   church.ann.send(Server.results.adopted(church.id)).map(line => line.adopted)
 }
 
@@ -229,7 +229,7 @@ test "a mark that didn't count as voting opened shuts nothing out" {
 
 // ## What members see
 
-fn alternatives_of(church: Church) -> List<List<Int>> {
+pub fn alternatives_of(church: Church) -> List<List<Int>> {
   church.cy.send(Server.amendments.list(church.id)).map(it => it.alternatives)
 }
 

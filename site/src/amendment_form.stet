@@ -6,8 +6,9 @@ import ../../share/money { Usd, dollars }
 import ../../src/amendments { Listed, Proposal }
 import ../../src/lines { DraftLine }
 import ./layout { MoneyField }
+import ./mark_fields { MarkFields }
 
-pub view ProposeDialog(budget_id: Text, lines: List<DraftLine>, on.close) {
+pub view ProposeDialog(budget_id: Text, lines: List<DraftLine>, listed: List<Listed>, on.close) {
   var draft = Draft<Proposal>.blank()
 
   <dialog.Dialog aria-label="New amendment" on.close={on.close()}>
@@ -22,6 +23,7 @@ pub view ProposeDialog(budget_id: Text, lines: List<DraftLine>, on.close) {
     >
       <h2>"Propose an amendment"</h2>
       <ProposalFields draft={edit @draft} lines={lines}/>
+      <MarkFields draft={edit @draft} listed={listed} saved={none}/>
       <footer>
         <button type="button" on.click={on.close()}>"Cancel"</button>
         <button class="primary">"Propose"</button>
@@ -30,7 +32,7 @@ pub view ProposeDialog(budget_id: Text, lines: List<DraftLine>, on.close) {
   </dialog.Dialog>
 }
 
-pub view ChangeDialog(budget_id: Text, amendment: Listed, lines: List<DraftLine>, on.close) {
+pub view ChangeDialog(budget_id: Text, amendment: Listed, lines: List<DraftLine>, listed: List<Listed>, on.close) {
   var draft = Draft.of(amendment.proposal)
 
   <dialog.Dialog aria-label="Your amendment" on.close={on.close()}>
@@ -44,6 +46,7 @@ pub view ChangeDialog(budget_id: Text, amendment: Listed, lines: List<DraftLine>
     >
       <h2>"Change amendment {amendment.number}"</h2>
       <ProposalFields draft={edit @draft} lines={lines}/>
+      <MarkFields draft={edit @draft} listed={listed} saved={amendment}/>
       <footer>
         <button type="button" on.click={on.close()}>"Cancel"</button>
         <button class="primary">"Save"</button>
