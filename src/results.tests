@@ -222,3 +222,23 @@ test "two budgets that are voted on together are kept apart" {
     expect first.ann.send(Server.results.adopted(first.id))[0].adopted == 449.75
   })
 }
+
+test "on a phone, the final budget's search and Download share a row, above its sort"
+    with test_tabs {
+  play(() => {
+    church = with_ballots()
+    wait(voting_time + 1h)
+    tab = church.ann.open_tab(church.at("adopted"))
+    for width in [320, 390, 430] {
+      tab.resize(width, 900)
+      (search, download) = (tab.bounding_box("Search the lines"), tab.bounding_box("Download"))
+      (bar, sort) = (tab.bounding_box(css(".toolbar")), tab.bounding_box(css("select")))
+      expect search.y == download.y and search.height == download.height
+      expect bar.height == search.height and sort.y > bar.y + bar.height
+
+      // Together they fill the row.
+      expect search.x == bar.x and download.x + download.width == bar.x + bar.width
+      expect 0.0 < download.x - (search.x + search.width) <= 12.0
+    }
+  })
+}

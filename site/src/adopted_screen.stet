@@ -75,7 +75,7 @@ view AdoptedTable(title: Str, lines: List<AdoptedLine>, on.open: Text) {
     on.query: @query = value,
   )
 
-  <div class="row toolbar">
+  <div class="row toolbar one-row">
     <data_table.Search table={@table} label="Search the lines"/>
     <button
       class="end"
