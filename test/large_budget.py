@@ -9,10 +9,11 @@ import re
 import subprocess
 import time
 import urllib.request
+from collections import defaultdict
 from concurrent.futures import ThreadPoolExecutor
 from decimal import Decimal
 
-LINES, MEMBERS, AMENDMENTS = 500, 20, 200
+LINES, MEMBERS, AMENDMENTS, MARKS = 500, 20, 200, 20
 URL, PASSWORD = os.environ["URL"], "a-password"
 chance = random.Random(1)
 
@@ -63,14 +64,20 @@ def publish_draft(treasurer):
 
 
 def propose(members, budget_id, line_ids):
-    """The amendments crowd onto a few lines, so that many compete. Returns them by number."""
-    moves = {}
+    """The amendments crowd onto a few lines, so that many compete. One in four marks as many as it
+    can. Returns them by number, and each one's alternatives."""
+    moves, alternatives = {}, defaultdict(set)
     for i, cents in enumerate(chance.sample(range(1, 6001), AMENDMENTS)):
         from_id, to_id = chance.sample(line_ids[:12], 2)
-        proposal = {"from_id": from_id, "to_id": to_id, "sum": cents / 100, "reason": "Why not?"}
+        related = [n for n, move in moves.items() if move[0] == from_id or move[1] == to_id]
+        marks = chance.sample(related, min(len(related), MARKS)) if i % 4 == 0 else []
+        proposal = {"from_id": from_id, "to_id": to_id, "sum": cents / 100, "reason": "Why not?", "marks": marks}
         number = members[i % MEMBERS].call("amendments/propose", budget_id=budget_id, proposal=proposal)
         moves[number] = (from_id, to_id, cents)
-    return moves
+        for mark in marks:
+            alternatives[number].add(mark)
+            alternatives[mark].add(number)
+    return moves, alternatives
 
 
 def vote(members, budget_id, moves):
@@ -85,19 +92,27 @@ def vote(members, budget_id, moves):
     return {n: sum(ballot[n - 1]["is_yes"] for ballot in ballots) for n in moves}
 
 
-def work_out(line_ids, moves, support):
-    """Returns each line's cents, and the amendments that pass but are left out."""
-    cents, left_out = dict.fromkeys(line_ids, 100_00), []
+def work_out(line_ids, moves, alternatives, support):
+    """Returns each line's cents, and the amendments that pass but are left out, each with the
+    alternatives that were applied before it."""
+    cents, applied, left_out = dict.fromkeys(line_ids, 100_00), [], []
     for number in sorted(moves, key=lambda n: -support[n]):
         from_id, to_id, moved = moves[number]
         if support[number] * 2 <= MEMBERS + 1:  # The treasurer votes too.
             continue
-        if cents[from_id] - moved < 40_00:
-            left_out.append(number)
+        winners = [n for n in applied if n in alternatives[number]]
+        if winners or cents[from_id] - moved < 40_00:
+            left_out.append((number, winners))
         else:
+            applied.append(number)
             cents[from_id] -= moved
             cents[to_id] += moved
     return cents, left_out
+
+
+def winners_named(fate):
+    reason = json.dumps(fate)
+    return [] if " short." in reason else [int(n) for n in re.findall(r"Amendment (\d+)", reason)]
 
 
 def run():
@@ -105,7 +120,10 @@ def run():
     treasurer = Person().sign_in("admin@example.com")
     members = invite_members(treasurer)
     budget_id, line_ids = publish_draft(treasurer)
-    moves = propose(members, budget_id, line_ids)
+    moves, alternatives = propose(members, budget_id, line_ids)
+    listed = members[0].call("amendments/list", budget_id=budget_id)
+    assert [it["alternatives"] for it in listed] == [sorted(alternatives[n]) for n in moves]
+    assert max(len(it["proposal"]["marks"]) for it in listed) == MARKS
 
     deadline = time.strftime("%Y-%m-%dT%H:%M:%SZ", time.gmtime(time.time() + 3 * 86_400))
     seen = json.loads(json.dumps(treasurer.call("budgets/overview", id=budget_id), default=float))
@@ -113,11 +131,12 @@ def run():
     support = vote(members + [treasurer], budget_id, moves)
     treasurer.call("closing/close_early", id=budget_id)
 
-    cents, left_out = work_out(line_ids, moves, support)
+    cents, left_out = work_out(line_ids, moves, alternatives, support)
     adopted = members[0].call("results/adopted", budget_id=budget_id)
     decisions = members[0].call("results/decisions", budget_id=budget_id)
     assert {line["id"]: line["adopted"] * 100 for line in adopted} == cents
-    assert left_out and [it["number"] for it in decisions if "left_out" in it["fate"]] == left_out
+    assert [(it["number"], winners_named(it["fate"])) for it in decisions if "left_out" in it["fate"]] == left_out
+    assert {bool(winners) for _, winners in left_out} == {True, False}  # It has both grounds.
 
 
 settings = {"DATA": "data", "SMTP": "log", "ADMIN_EMAIL": "admin@example.com", "ADMIN_PASSWORD": PASSWORD}
