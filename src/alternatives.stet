@@ -10,16 +10,46 @@ pub fn by_number(standing: Map<Int, Amendment>) -> Map<Int, Set<Int>> {
     every b: Int { names(result, a, b) == are_alternatives(standing, a, b) }
   }
 
+  pairs = counting_marks(standing)
   var found = Map<Int, Set<Int>>()
-  for number, amendment in standing {
-    for mark in amendment.marks {
-      if not qualifies(standing, number, amendment.move(), mark) { continue }
-      found.get_or_insert(number, Set()).add(mark)
-      found.get_or_insert(mark, Set()).add(number)
+  for at, (number, mark) in pairs {
+    invariant every a: Int {
+      every b: Int {
+        names(found, a, b) == (pairs[..at].has((a, b)) or pairs[..at].has((b, a)))
+      }
     }
+
+    found.get_or_insert(number, Set()).add(mark)
+    found.get_or_insert(mark, Set()).add(number)
   }
 
   found
+}
+
+// One amendment's alternatives, in order. `found` is from `by_number`.
+pub fn of(found: Map<Int, Set<Int>>, number: Int) -> List<Int> {
+  claim every other: Int { result.has(other) == names(found, number, other) }
+
+  others = found.get(number) else return []
+  others.keys().sorted()
+}
+
+// Each mark that counts, after the number of the amendment that made it.
+fn counting_marks(standing: Map<Int, Amendment>) -> List<(Int, Int)> {
+  claim every a: Int {
+    every b: Int {
+      result.has((a, b))
+        == (standing.get(a) is some(it)
+          and it.marks.has(b)
+          and qualifies(standing, a, it.move(), b))
+    }
+  }
+
+  standing.keys().flat_map(number => {
+    amendment = standing[number]
+    counting = amendment.marks.filter(mark => qualifies(standing, number, amendment.move(), mark))
+    counting.map(mark => (number, mark))
+  })
 }
 
 // Whether a mark by amendment `number`, which makes this move, counts.
@@ -36,8 +66,15 @@ pub fn checked_marks(
   had: [Int],
   wanted: [Int],
 ) -> Marks {
+  claim if succeeds {
+    every mark in result { had.has(mark) or qualifies(standing, number, move, mark) }
+  }
+
   var counting = List<Int>(), hidden = List<Int>()
   for mark in Set.of(wanted).into_list().sorted() {
+    invariant every it in counting { qualifies(standing, number, move, it) }
+    invariant every it in hidden { had.has(it) }
+
     if qualifies(standing, number, move, mark) {
       counting.push(mark)
     } else if not had.has(mark) {

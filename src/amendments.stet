@@ -60,7 +60,7 @@ export query list(user: User, db: State, now: Now, budget_id: Text) -> List<List
     from_name: lines[amendment.from_id].name,
     to_name: lines[amendment.to_id].name,
     movable: lines[amendment.from_id].movable(),
-    alternatives: alternatives_by_number.get(number)?.keys().sorted() else [],
+    alternatives: alternatives.of(alternatives_by_number, number),
     may_change: access.may_change(user, phase, amendment),
   })
 }

@@ -41,7 +41,7 @@ fn decides_everything(amendments: Map<Int, Amendment>, decisions: [Decision]) ->
   })
 }
 
-fn is_about(motion: Motion, number: Int, amendment: Amendment) -> Bool {
+pub fn is_about(motion: Motion, number: Int, amendment: Amendment) -> Bool {
   motion.number == number
     and motion.from_id == amendment.from_id
     and motion.to_id == amendment.to_id
@@ -126,7 +126,7 @@ pub fn keeps_the_money(lines: Map<Text, Line>, settled: Settlement) -> Bool {
 
 // The other harm: one idea is paid for twice. This goes by the saved amendments, and not by the
 // order of the decisions or their copies of the marks.
-fn keeps_alternatives_apart(amendments: Map<Int, Amendment>, decisions: [Decision]) -> Bool {
+pub fn keeps_alternatives_apart(amendments: Map<Int, Amendment>, decisions: [Decision]) -> Bool {
   amendments.all((number, amendment) => amendment.marks.all(mark => {
     other = amendments.get(mark) else return true
     mark == number

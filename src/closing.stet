@@ -98,16 +98,7 @@ fn count(
 ) -> Settlement {
   claim audit.is_settlement_of(lines, amendments, ballots, result)
 
-  motions = amendments.map((number, amendment) => Motion {
-    number,
-    from_id: amendment.from_id,
-    to_id: amendment.to_id,
-    sum: amendment.sum,
-    yes: access.tally(ballots, number, is_yes: true),
-    no: access.tally(ballots, number, is_yes: false),
-    marks: amendment.marks,
-  })
-
+  motions = amendments.map((number, amendment) => motion_of(number, amendment, ballots))
   funds = funds_of(lines)
   settled = settlement.settle(funds, motions)
 
@@ -124,7 +115,30 @@ fn count(
     motion => motion.number,
   )
   prove audit.goes_by_support(settled.decisions)
+  prove audit.has_fair_verdicts(lines, settled.decisions)
+
+  // Each has its amendment's lines and marks, so no two alternatives were applied.
+  prove every decision in settled.decisions {
+    amendments.get(decision.motion.number) is some(amendment)
+      and audit.is_about(decision.motion, decision.motion.number, amendment)
+  }
+
+  prove audit.keeps_alternatives_apart(amendments, settled.decisions)
   settled
+}
+
+fn motion_of(number: Int, amendment: Amendment, ballots: [Private<Ballot>]) -> Motion {
+  claim audit.is_about(result, number, amendment) and audit.has_right_totals(ballots, result)
+
+  Motion {
+    number,
+    from_id: amendment.from_id,
+    to_id: amendment.to_id,
+    sum: amendment.sum,
+    yes: access.tally(ballots, number, is_yes: true),
+    no: access.tally(ballots, number, is_yes: false),
+    marks: amendment.marks,
+  }
 }
 
 fn funds_of(lines: Map<Text, Line>) -> Map<Text, Fund> {

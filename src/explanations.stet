@@ -24,12 +24,7 @@ pub table Lead     | words: Str {
 }
 
 // `source` is the line that the motion takes from, and `earlier` are the decisions before its turn.
-pub fn why_short(
-  source: Line,
-  motion: Motion,
-  available: Usd,
-  earlier: [Decision],
-) -> Explanation {
+pub fn why_short(source: Line, motion: Motion, available: Usd, earlier: [Decision]) -> Explanation {
   claim if was_rightly_short(source, motion, available, earlier) {
     result.is_true_of(source, motion, earlier)
   }

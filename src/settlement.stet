@@ -52,6 +52,13 @@ pub fn settle(funds: Map<Text, Fund>, motions: [Motion]) -> Settlement {
     is_fair(funds, result.decisions[..i], result.decisions[i])
   }
 
+  // Two alternatives are never both applied.
+  claim every j in 0..result.decisions.size {
+    every i in 0..j {
+      not are_applied_alternatives(result.decisions[i], result.decisions[j])
+    }
+  }
+
   // Nothing but the motions that were applied changes a line.
   claim every id, fund in funds {
     result.amounts.get(id) is some(amount) and amount == fund.amount + gain(result.decisions, id)
@@ -133,6 +140,10 @@ spec fn is_fair(funds: Map<Text, Fund>, earlier: [Decision], decision: Decision)
     :would_overdraw(available) =>
       has_passed and not is_blocked and available == left and motion.sum > left
   }
+}
+
+spec fn are_applied_alternatives(a: Decision, b: Decision) -> Bool {
+  a.verdict is :applied and b.verdict is :applied and are_alternatives(a.motion, b.motion)
 }
 
 spec fn are_alternatives(a: Motion, b: Motion) -> Bool {

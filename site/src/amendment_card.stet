@@ -33,7 +33,8 @@ pub view AmendmentCard(amendment: Listed, side: view(), children: view(), ...li)
 
 // Says which of `others` would move money between the same lines as well as this one.
 pub view AddsTo(amendment: Listed, others: List<Listed>) {
-  live twins = rivals_of(amendment, others).filter(it => it.proposal.to_id == amendment.proposal.to_id)
+  live twins =
+    rivals_of(amendment, others).filter(it => it.proposal.to_id == amendment.proposal.to_id)
 
   if not @twins.is_empty() {
     <p class="relation adds-to">

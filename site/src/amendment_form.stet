@@ -32,7 +32,13 @@ pub view ProposeDialog(budget_id: Text, lines: List<DraftLine>, listed: List<Lis
   </dialog.Dialog>
 }
 
-pub view ChangeDialog(budget_id: Text, amendment: Listed, lines: List<DraftLine>, listed: List<Listed>, on.close) {
+pub view ChangeDialog(
+  budget_id: Text,
+  amendment: Listed,
+  lines: List<DraftLine>,
+  listed: List<Listed>,
+  on.close,
+) {
   var draft = Draft.of(amendment.proposal)
 
   <dialog.Dialog aria-label="Your amendment" on.close={on.close()}>

@@ -60,10 +60,21 @@ view AmendmentsScreen(
     </ol>
   </BudgetFrame>
   if @proposing {
-    <ProposeDialog budget_id={id} lines={@draft_lines} listed={@listed} on.close={@proposing = false}/>
+    <ProposeDialog
+      budget_id={id}
+      lines={@draft_lines}
+      listed={@listed}
+      on.close={@proposing = false}
+    />
   }
   if @listed.first_where(it => it.number == @changing) is some(own) {
-    <ChangeDialog budget_id={id} amendment={own} lines={@draft_lines} listed={@listed} on.close={@changing = none}/>
+    <ChangeDialog
+      budget_id={id}
+      amendment={own}
+      lines={@draft_lines}
+      listed={@listed}
+      on.close={@changing = none}
+    />
   }
 }
 

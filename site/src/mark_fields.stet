@@ -5,7 +5,7 @@ import ../../share/money { dollars }
 import ../../src/amendments { Listed, Proposal }
 
 // `saved` is the amendment that's being changed, or none for a new one.
-pub view MarkFields(edit draft: Draft<Proposal>, listed: List<Listed>, saved: Listed?) {
+pub view MarkFields(edit draft: Draft<Proposal>, listed: List<Listed>, saved: read Listed?) {
   live from_id = Text(@draft.from_id.text())
   live to_id = Text(@draft.to_id.text())
   live offered = listed.filter(other => {
