@@ -3,7 +3,7 @@ import server/access_test { Customer }
 import server/request_search
 import server/scenarios { TestClient, anonymous, wait }
 import server/two_worlds
-import ./account { joined, signed_in }
+import ./account { UserName, joined, signed_in }
 import ./amendments { Numbered }
 import ./budgets { Heading }
 import ./closing
@@ -60,7 +60,46 @@ test "only staff can tell what a member's email address is" with scenarios {
 
 test "no request breaks a rule, or panics" (seed: request_search.Seed) with scenarios {
   set_time_limit(5m)
-  request_search.run(play, seed, name => set_up_users(name, close_early))
+  request_search.run(play, seed, name => set_up_users(name, close_early), except: [
+    "POST /_calls/closing/close_early",  // The next test covers it.
+  ])
+}
+
+// A search can only replay an early close if it can vote as everyone on the roll.
+test "no request around an early close breaks a rule, or panics" with scenarios {
+  set_time_limit(5m)
+  seed: request_search.Seed = each(0, 1, 2, 3, 4, 5, 6, 7)
+
+  // These are left to the test above.
+  request_search.run(play, seed, set_up_three_voters, except: [
+    "POST /_calls/amendments/update",
+    "POST /_calls/amendments/withdraw",
+    "POST /_calls/budgets/delete",
+    "POST /_calls/budgets/describe",
+    "POST /_calls/closing/close_unamended",
+    "POST /_calls/lines/remove",
+    "POST /_calls/lines/update",
+    "POST /_calls/people/set_role",
+    "POST /_calls/people/withdraw",
+    "POST /_calls/remarks/add",
+    "POST /_calls/remarks/take_back",
+    "POST /_calls/reset/set_password",
+    "POST /_calls/voting/extend",
+  ])
+}
+
+// The second user is left waiting, so that the roll stays at three.
+fn set_up_three_voters(name: Str) -> Customer {
+  if name != access_test.names[0] { return Customer { people: [joined(name)] } }
+  (admin, ann, bo) = (signed_in("admin"), invited(name).0, invited("bo").0)
+  church = Church { tess: admin, ann, bo, cy: bo, id: draft_by(admin) }
+  admin.send(Server.budgets.publish(church.id))
+  _ = church.propose(ann, "Music", "Youth", 7)
+  _ = church.propose(bo, "Music", "Youth", 5, marks: [1])
+  admin.send(church.opening())
+  for voter in [admin, ann, bo] { church.vote(voter, "YY") }
+  admin.send(Server.closing.close_early(church.id))
+  Customer { people: [ann, bo], staff: [admin] }
 }
 
 // List what a lower role may use after `except`, so that a route that's added later is refused too.
@@ -80,10 +119,13 @@ fn set_up_users(name: Str, end_vote: fn(Church) fails calls.CallError) -> Custom
   expect signed_out.post("/_calls/sign_out", "").status() == 204
   ((clerk, _), (leaver, leaver_id)) = (invited("clerk-{name}", :treasurer), invited("left-{name}"))
   newcomer = joined("new-{name}")
-  admin.send(Server.people.withdraw(invite(admin, "gone-{name}")))
+  rename_and_back(user, name)
   _ = invite(admin, "guest-{name}")
   admin.send(Server.people.set_role(leaver_id, :treasurer))
   admin.send(Server.people.set_disabled(people.id_of(admin, "old-{name}"), false))
+
+  // Outsiders only get to try this if no other change to an account comes after it.
+  admin.send(Server.people.withdraw(invite(admin, "gone-{name}")))
   church = Church { tess: admin, ann: user, bo: clerk, cy: leaver, id: draft_by(admin) }
   amend_and_vote(church, lasting: voting_time + 1h)
   end_vote(church)
@@ -133,6 +175,13 @@ fn invite(admin: TestClient, name: Str) -> Text {
 
 // The tests copy the requests below, since they couldn't make them up.
 
+// Changing back frees the new name, so that the first request works again.
+fn rename_and_back(member: TestClient, name: UserName) {
+  other: UserName = "{name} Lee"
+  _ = member.send(Server.account.rename(Edit.of(name, other)))
+  _ = member.send(Server.account.rename(Edit.of(other, name)))
+}
+
 fn revise_and_delete(church: Church) {
   (tess, id, youth) = (church.tess, church.id, church.line("Youth"))
   heading = church.overview(tess).heading
@@ -161,8 +210,9 @@ fn amend_and_vote(church: Church, lasting: Duration) {
   Church { tess, ann, id, .. } = church
   tess.send(Server.budgets.publish(id))
   _ = church.propose(ann, "Music", "Youth", 7)
-  number = church.propose(ann, "Music", "Youth", 5)
-  (first, proposal) = (church.proposal("Music", "Youth", 5), church.proposal("Music", "Youth", 6))
+  number = church.propose(ann, "Music", "Youth", 5, marks: [1])
+  first = church.proposal("Music", "Youth", 5, marks: [1])
+  proposal = church.proposal("Music", "Youth", 6, marks: [1])
   _ = ann.send(Server.amendments.update(id, number, Edit.of(first, proposal)))
   ann.send(Server.amendments.withdraw(id, Seen.of(Numbered { number, proposal })))
   church.remark(ann, 1, "Hear, hear.")

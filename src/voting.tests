@@ -1,13 +1,15 @@
 import calls { Edit, Seen }
 import tasks
 import test_tabs { css }
-import server/scenarios { wait }
+import server/scenarios { anonymous, wait }
+import ./account { signed_in }
 import ./amendments { Numbered }
 import ./congregation {
   line, parish_of, voting_time, with_amendments, with_open_vote, with_published_draft,
 }
 import ./lines
 import ./main { play }
+import ./people { invited }
 
 with scenarios
 
@@ -105,6 +107,26 @@ test "a member can't open or extend a vote, and nobody can open one with no amen
     church.tess.send(church.opening())
     expect church.ann.send(Server.voting.extend(church.id, Clock.now() + voting_time + 48h)) fails e
       and e.kind is :forbidden
+  })
+}
+
+// The access test can't try this, since nobody can be disabled while a vote is open.
+test "a disabled treasurer can't put off a deadline" {
+  play(() => {
+    (church, admin) = (with_amendments(), signed_in("admin"))
+    (leaver, leaver_id) = invited("lee", :treasurer)
+    admin.send(Server.people.set_disabled(leaver_id, true))
+    church.tess.send(church.opening())
+    poll = church.overview(admin).poll
+    extending = Server.voting.extend(church.id, Clock.now() + voting_time + 48h)
+    expect leaver.send(extending) fails e and e.kind is :signed_out
+    expect anonymous().send(Server.account.sign_in("lee@example.com", "a-password")) fails _
+    expect church.overview(admin).poll == poll
+
+    // Nothing else was wrong with the call.
+    admin.send(Server.people.set_disabled(leaver_id, false))
+    signed_in("lee").send(extending)
+    expect church.overview(admin).poll != poll
   })
 }
 
