@@ -11,7 +11,7 @@ pub view HowItWorks() {
     </li>
     <li>
       <b>"See what stands"</b>
-      "Those that pass are applied in order of support, while the money lasts."
+      "Those that pass are applied in order of support, while the money lasts. One that's applied shuts out its alternatives."
     </li>
   </ol>
 }
