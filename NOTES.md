@@ -64,7 +64,7 @@ Each says what the app does today.
 - Until voting closes, amendments with both lines the same that aren't alternatives each say that they add to the other.
 - The warning that a line can't pay for everything leaves the amendment's own alternatives out of its list and its sum.
 - A member has up to 10 amendments to a budget at a time, and can propose 50 in all, counting those withdrawn. A withdrawn amendment's number isn't used again.
-- A member has one remark on each amendment, under their name, and can post it or take it back until voting ends. If the amendment changes while they write, they're told, and have to post again.
+- A member has one remark on each amendment, under their name, and can post it or take it back until voting ends. If the amendment or its own marks change while they write, they're told, and have to post again.
 - The treasurer chooses when the time for amendments ends, and sets the quorum as voting opens. It's at least 3, because the totals of one or two ballots would show how people voted. If it isn't reached, nothing is counted and the draft stands.
 - The treasurer is trusted with the membership, and so with who is on the roll.
 - Someone who is admitted, invited or enabled during a vote may vote in it, and a ballot still counts if its voter is disabled afterward.

@@ -1,6 +1,6 @@
 # Church Budget
 
-A congregation amends its budget from home. The treasurer publishes a draft, members propose moving sums between its lines and remark on each other's proposals, and then everyone privately says yes or no to every amendment. At closing, the app applies those that passed in order of support, says why any was left out, and shows each line's history. NOTES.md has the rules.
+A congregation amends its budget from home. The treasurer publishes a draft, members propose moving sums between its lines and remark on each other's proposals, and then everyone privately says yes or no to every amendment. At closing, the app applies those that passed in order of support, says why any was left out, and shows each line's history. A proposer can mark other amendments as alternatives, and two alternatives are never both applied. NOTES.md has the rules.
 
 ## Starting it
 
@@ -15,19 +15,21 @@ The proofs are about the server. They take Stet's store and sign-in on trust, an
 
 **The result.** Whichever mutation or job closes a budget, the result that it saves follows from that budget's own lines, amendments and ballots (src/audit.stet, src/rules.stet):
 - The ballots are counted just if they reach the quorum that was set for that vote, and each amendment's totals are the number of ballots that said yes and no to it.
-- Each amendment that wasn't withdrawn is decided once, in order of support, and is applied exactly when it passed and its line can afford it at its turn.
+- Each amendment that wasn't withdrawn is decided once, in order of support, and is applied exactly when it passed, no alternative to it has been applied, and its line can afford it at its turn.
+- Two amendments that are alternatives are never both applied.
 - A line changes only by the amendments that were applied, and keeps its restricted money. The total stays the same to the cent.
 - It records whose account closed the budget, and when, with the names that they, the proposers and the authors of remarks had then.
 
-**What members are sent** (src/results.stet). Any member who asks gets those decisions, totals and amounts, or the draft if nothing was counted. A line's history has each amendment that names it, with the balance after its turn. A passing amendment that's left out has a reason, which is made from true facts: what the line had left, how far short that was, which amendments had taken from it and why they went first, and what's restricted. Putting those facts into words is only tested.
+**What members are sent** (src/results.stet). Any member who asks gets those decisions, totals and amounts, or the draft if nothing was counted. A line's history has each amendment that names it, with the balance after its turn. A passing amendment that's left out has a reason, which is made from true facts. If alternatives were applied before it, those are all named, each with why it went first. Otherwise the facts are what the line had left, how far short that was, which amendments had taken from it and why they went first, and what's restricted. Putting those facts into words is only tested. Each amendment is listed with exactly its alternatives: the standing amendments that take from its line or give to its line, and that it marks or is marked by (src/amendments.stet).
 
 **What can't change.** No mutation or job can (src/rules.stet, src/state.stet):
-- change a line, an amendment, a title or an introduction once voting opens, or as it opens;
+- change a line, an amendment, its marks, a title or an introduction once voting opens, or as it opens, so which amendments are alternatives is fixed too;
 - open a vote with less than 48 hours to run, counting in whole minutes, or without recording how many may vote and what each proposer is called, or change that record afterward;
 - end a vote before its deadline while someone who may vote has no ballot, or with fewer ballots than could vote at its opening;
 - move a budget back a stage, change a closed one, or change a remark once voting ends;
 - cast or change a ballot for someone else, for someone who hasn't been admitted, or while voting isn't open, or remove a ballot, or save one that doesn't answer every amendment;
-- change another member's amendment or remark, or let anyone but a treasurer change a draft;
+- add a mark unless it names another standing amendment of that budget that takes from the same line or gives to the same line;
+- change another member's amendment, marks or remark, or let anyone but a treasurer change a draft;
 - rename a line while an amendment that hasn't been withdrawn names it;
 - let anyone but a treasurer set someone else's name;
 - delete a budget once it has had an amendment, or add a member's fifty-first amendment to one;
@@ -49,9 +51,14 @@ The rules above about saved rows are also checked at each change, and a release 
 - **That the rules and the audit refuse a bad change,** since one that allowed too much would still be proved.
 - **Who may read a draft.** The function that opens a budget is proved, but not that every query calls it, or the list of budgets.
 - **That members are shown the names that were kept,** so that a closed budget reads the same, and that nobody can take another member's name.
+- **That marks are saved as they were ticked,** that a good one is accepted, and that one which has stopped counting stops nobody.
+- **That the last release's data opens with no marks.** src/upgrade.tests starts on a folder that it wrote.
 - The wording of each reason, the roll that members see, the figures in a budget's overview, that lines, amendments and remarks are saved and listed as they were typed, that a vote opens with the deadline and quorum that were asked for, that a remark or a treasurer's final decision is stopped if what they saw has changed, the other limits in NOTES.md, accounts, roles and invitations, the mail, and everything on the page.
 
-Scenes also cover races, stale screens, lost replies and crashes. test/large_budget.py takes 500 lines and 200 amendments through the built server.
+Scenes also cover races, stale screens, lost replies and crashes. test/large_budget.py takes 500 lines and 200 amendments, with up to 20 marks each, through the built server.
+
+## The treasurer is trusted with the membership
+Treasurers admit, invite and disable members, so they decide who is on the roll. One could disable members just before a vote and close it early with a few friends, or admit false accounts, and the app wouldn't stop that. So check the roll, which every member sees while voting is open, against the church's own register. If a vote was closed early, check its number of ballots in the same way.
 
 ## What privacy can't cover
 - Whoever runs the server can read the ballots in its data folder and its backups, and see in its log who voted. Choose someone whom the congregation trusts.
@@ -59,9 +66,9 @@ Scenes also cover races, stale screens, lost replies and crashes. test/large_bud
 - Once the ballots reach the roll, everyone can tell that every member has voted.
 
 ## Finding your way
-- src/ is the server. rows.stet and state.stet have what's saved, access.stet says who may see and do what, audit.stet says what a right result is, and routes.stet lists the rest. congregation.tests has the people and the budget that most scenes use.
+- src/ is the server. rows.stet and state.stet have what's saved, access.stet says who may see and do what, alternatives.stet says which marks count, audit.stet says what a right result is, and routes.stet lists the rest. congregation.tests has the people and the budget that most scenes use.
 - site/ is the page, which starts in site/src/app.stet. share/ is for both.
-- The page uses Stet's look, data_table, dialog, menus, toasts, icons and avatar. It leaves widgets/tabs, since a budget's sections are links with their own addresses. It leaves combobox, since a plain select is easier on a phone for someone who doesn't know the lines' names. It leaves data_table's grid, which edits existing rows, where a treasurer pastes new ones.
+- The page uses Stet's look, data_table, dialog, menus, toasts, icons and avatar. It leaves widgets/tabs, since a budget's sections are links with their own addresses. It leaves combobox, since a plain select is easier on a phone for someone who doesn't know the lines' names, and its MultiSelect, since a proposer has to see each alternative's wording beside its tick. It leaves data_table's grid, which edits existing rows, where a treasurer pastes new ones.
 
 ## Putting it online
 Stet's pages are experimental, and `stet doc KNOWN.pages` lists their known bugs.
@@ -69,7 +76,7 @@ Stet's pages are experimental, and `stet doc KNOWN.pages` lists their known bugs
 For a hosting service, run `stet release --verify --target x86_64-linux-gnu` and then `stet deploy docker`, which adds a Dockerfile and out/backup. Ship everything in out/, and give it these settings. `stet doc DEPLOY BACKUPS` has the rest.
 - HOST=0.0.0.0 serves other machines, and PORT is 8080 by default. HOSTS lists the names that people call it by, separated by commas, such as notes.example.com or a router's nas.lan or nas.fritz.box. The server refuses any other, apart from an address or a local name such as localhost.
 - STET_BEHIND_PROXY=https says that a proxy in front of it handles TLS. With no proxy, as on a local network, set it to `none`. Passwords and cookies then travel unencrypted.
-- DATA is the folder that it saves in, which has to be on a disk that lasts. After the first start, set DATA_THERE=1, so that it won't start empty if that disk is missing. Back it up with `out/backup --from FOLDER --to NEW_FOLDER`, and never with cp.
+- DATA is the folder that it saves in, which has to be on a disk that lasts. After the first start, set DATA_THERE=1, so that it won't start empty if that disk is missing. Back it up with `out/backup --from FOLDER --to NEW_FOLDER`, and never with cp. Do that before an upgrade too, since an earlier release refuses data that has been saved with a later one's fields.
 - ADMIN_EMAIL and ADMIN_PASSWORD add an admin. Use an address that's yours, since its mail can reset the password. If no admin can sign in, a new address adds another.
 - Admins give roles, and can demote or disable each other. Treasurers admit, invite and disable members. While a vote is open, nobody who may vote can be disabled, even if their account has been stolen, though an admin can still make them a plain member.
 - SMTP is the mail relay's HOST:PORT, and SMTP_LOGIN is user:password@HOST if it needs a login. MAIL_FROM is the sender's address, and SITE_URL is where a mail's links lead. Without mail, nobody can join, be invited or reset a password.
