@@ -3,8 +3,8 @@
 ## Open questions
 Each says what the app does today.
 
-- **What should happen to a hidden mark when its proposer needs the room?** A mark that doesn't count for now is kept, and counts again if the two amendments come to share a line. But it can't be seen or unticked, so if a change would leave more than 20 marks, the hidden ones give way, from the highest number down. The alternative is to keep them all, which could later leave an amendment with more than 20 that count.
-- **Which start ticked if more than 20 amendments have both lines the same?** The first 20, so that the form can be sent as it's offered. The alternative is to tick them all, and refuse the proposal until enough are unticked.
+- **Should someone who has already voted count as reminded?** They get no mail, but are counted, dated and held for 24 hours like anyone else. Otherwise a treasurer could tick one name and learn whether that member has voted, and others may learn only how many ballots have been cast. So the number that she's told can be more than the number of mails. The alternative is to count only the mails, and let treasurers know who has voted.
+- **Should a reminder that was held up for a day still go, once a newer one has been sent?** It's dropped, so that the member doesn't get two together. The alternative is to deliver both.
 
 ## Rules that always hold
 
@@ -12,7 +12,7 @@ Each says what the app does today.
 - **A visitor** sees only the forms to sign in and to join.
 - **Someone who has joined** sees no budget until a treasurer admits them.
 - **A member** is whoever a treasurer has admitted or invited. A member reads every published budget, proposes amendments, changes or withdraws their own, remarks on any, and casts one ballot on each budget.
-- **A treasurer** is a member who also writes the draft, publishes it, opens and closes voting, and admits people. Only treasurers see a draft before it's published. They can't touch another member's amendment or remark.
+- **A treasurer** is a member who also writes the draft, publishes it, opens and closes voting, sends reminders, and admits people. Only treasurers see a draft before it's published, or the list of who was reminded. They can't touch another member's amendment or remark.
 - **An admin** is a treasurer who also gives out roles.
 
 ### Ballots
@@ -27,6 +27,12 @@ Each says what the app does today.
 - A vote's roll is the number of members who may vote, now or at its opening, whichever is larger. It counts those who are invited, and not those who are disabled. For a vote whose opening wasn't counted, it's those who may vote now.
 - Closing early needs the ballots to reach both the roll and the quorum. Until then it isn't offered, and is refused with the number still needed. At the deadline, the quorum is enough.
 - While any vote is open, nobody who may vote can be disabled or put back to waiting, whoever asks, and whether or not they've voted. An invitation that hasn't been accepted can still be withdrawn.
+
+### Reminders
+- Only a treasurer can send a reminder, and only while that vote is open. It goes only to someone who may vote.
+- Nobody is reminded of one vote twice within 24 hours, going by when Send was pressed. Exactly 24 hours is enough. Putting off the deadline doesn't reset that, and each budget's vote is separate.
+- A reminder changes no ballot, deadline, quorum or result.
+- Nothing that a treasurer is shown or told about reminders depends on who has voted.
 
 ### Amendments and the draft
 - Once voting opens, no amendment and no line is added, changed or removed, and the budget's title and introduction stay as they are. Opening the vote changes none of them either.
@@ -59,7 +65,8 @@ Each says what the app does today.
 - Opening the vote, closing with no vote and deleting are stopped if the heading, a line, an amendment or its marks have changed since the treasurer looked. They're told, and can press again.
 - A budget can be deleted until someone proposes an amendment to it, even one that's later withdrawn. One with no amendments can be closed without a vote.
 - An amendment needs a reason, and can't ask for more than its line can give in the draft. Two can't propose the same sum between the same lines, since it would move twice.
-- The form for an amendment lists those that it may mark. For a new one, those with both lines the same start ticked, even one that's proposed while the form is open.
+- The form for an amendment lists those that it may mark. For a new one, those with both lines the same start ticked, up to the first 20, even one that's proposed while the form is open.
+- A mark that doesn't count for now is kept, and counts again if the two amendments come to share a line. If a change would leave more than 20 marks, the hidden ones give way, from the highest number down.
 - Each amendment names its alternatives, in the list, on the ballot and in the result. Where there are any, the ballot explains that members may say yes to several.
 - Until voting closes, amendments with both lines the same that aren't alternatives each say that they add to the other.
 - The warning that a line can't pay for everything leaves the amendment's own alternatives out of its list and its sum.
@@ -75,5 +82,8 @@ Each says what the app does today.
 - The amended budget stands as settled, with no final vote.
 - A member can change their ballot until voting ends, and read it afterward. Marks that haven't been cast are lost on a reload, since they aren't stored on the device.
 - Members are mailed when a budget is published, when voting opens and when it closes.
+- "Send a reminder" lists everyone who may vote, even if they're only invited, with their address and when they were last reminded of that vote. All who can be reminded start ticked. Someone who is admitted, or whose 24 hours run out, while the list is open starts unticked.
+- Sending with nobody ticked is refused. A request skips anyone who may not vote or was reminded in the last 24 hours, and the treasurer is told how many were reminded, even if that's none.
+- A reminder's mail has the budget's title, the time left as it goes out, and a link to the ballot. It's dropped if by then the member has voted, voting has ended, or they've been reminded again.
 - Pasted lines are added all together or not at all, and a row in doubt is refused: one whose name begins or ends with "Total" or "Subtotal", one with a sixth column, or one whose figure isn't written as in 1200, 1,200.5 or $1,200.50. A real line with such a name can be added by itself.
 - An admitted member can change their own name, but not to that of another member, even one who is invited or disabled. Names are compared as lines' are. Someone who is waiting has no claim to a name, and one that's been given up is free, even while a budget still shows it. A treasurer can still admit or invite two people of one name, and each can keep it, but can't respell it.
