@@ -194,6 +194,23 @@ pub fn Change.remarks_are_in_time(self) -> Bool {
   })
 }
 
+// `people` are the accounts as the change leaves them.
+pub fn Change.reminders_are_permitted(self, people: Members) -> Bool {
+  @after.reminders.all_changes(@before.reminders, (key, _, _) => {
+    @is_by(:treasurer)
+      and is_voting_open(@before, key.0, @now)
+      and people.get(key.1) is some(person)
+      and may_vote(person)
+  })
+}
+
+// A reminder can't be backdated or forgotten either, since that would let the next come sooner.
+pub fn Change.reminders_are_a_day_apart(self) -> Bool {
+  @after.reminders.all_changes(@before.reminders, (_, old_row, new_row) => {
+    new_row == @now and (old_row is not some(last) or @now - last >= 24h)
+  })
+}
+
 // A budget is none before it's started, and after it's deleted.
 fn goes_forward(old_budget: Budget?, new_budget: Budget?, now: Moment) -> Bool {
   match (old_budget?.stage, new_budget?.stage) {

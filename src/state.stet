@@ -28,6 +28,9 @@ pub type State {
 
   // By budget and voter.
   pub ballots: store.Table<(Text, Text), Private<Ballot>> = store.Table(),
+
+  // When each member was last reminded to vote, by budget and member.
+  pub reminders: Reminders = store.Table(),
 }
 
 pub State is store.Tables
@@ -50,6 +53,8 @@ pub AmendmentIndexes is store.Indexes<(Text, Int), Amendment> {
     @proposers.add((key.0, amendment.proposer_id))
   }
 }
+
+pub type Reminders = store.Table<(Text, Text), Moment>
 
 // A budget's lines by id, in the order that they were entered.
 pub fn State.lines_of(self, budget_id: Str) -> Map<Text, Line> { lookups.lines(@lines, budget_id) }
@@ -119,7 +124,8 @@ pub State is saved_state.Stored {
   // nothing is saved. Each `proved require` also has `stet prove` show that no change can break it.
   fn rules(before: State, after: State, edit tx: saved_state.Tx) {
     // A new table won't compile until it's listed here.
-    State { names: _, budgets: _, lines: _, amendments: _, remarks: _, ballots } = after
+    State { names: _, budgets: _, lines: _, amendments: _, remarks: _, ballots, reminders: _ } =
+      after
     change = rules.Change { before, after, user_id: copy tx.user_id, rank: tx.role, now: tx.now }
 
     by_bearer =
@@ -227,6 +233,18 @@ pub State is saved_state.Stored {
 
     in_debate = tx.keeps_rule("no remark changes once voting ends", change.remarks_are_in_time())
     proved require in_debate
+
+    may_remind = tx.keeps_rule(
+      "only a treasurer reminds, and only a voter in an open vote",
+      change.reminders_are_permitted(tx.members),
+    )
+    proved require may_remind
+
+    is_spaced = tx.keeps_rule(
+      "nobody is reminded of one vote twice within 24 hours",
+      change.reminders_are_a_day_apart(),
+    )
+    proved require is_spaced
 
     // This one is written here because it has to look inside the ballots (main.stet).
     is_complete = ballots.all_changes(before.ballots, (key, _, new_row) => {

@@ -412,6 +412,47 @@ test "a closed budget keeps the names of its day" {
     == "a closed budget keeps the names of its day"
 }
 
+test "only a treasurer reminds, and only a voter in an open vote" {
+  voting = Stage.voting(poll)
+  (sender, stage, now, role, is_disabled, is_permitted) = each(
+    (Role.treasurer, voting, deadline - 1ms, Role.member, false, true),
+    (Role.member, voting, start, Role.member, false, false),
+    (Role.admin, Stage.proposing, start, Role.member, false, false),
+    (Role.admin, voting, deadline, Role.member, false, false),
+    (Role.admin, closed_with(40, 110), start, Role.member, false, false),
+    (Role.admin, voting, start, Role.waiting, false, false),
+    (Role.admin, voting, start, Role.member, true, false),
+  )
+  before = sample_state(stage)
+  var after = copy before, tx = saved_state.fake_tx("tess", now, sender.rank())
+  after.reminders.put(("b", people.add_person(edit tx, "ann", role, is_disabled)), now)
+  saved_state.run_rules(before, after, edit tx)
+  expect tx.broken_rule?.text()
+    == if is_permitted {
+      none
+    } else {
+      "only a treasurer reminds, and only a voter in an open vote"
+    }
+}
+
+test "nobody is reminded of one vote twice within 24 hours" {
+  (now, saved, is_permitted) = each<(Moment, Moment?, Bool)>(
+    (start + 24h, start + 24h, true),
+    (start + 24h - 1ms, start + 24h - 1ms, false),
+    (start + 1h, start + 24h, false),
+    (start + 25h, start + 24h, false),
+    (start + 25h, none, false),
+  )
+  var before = sample_state(:voting(poll)), tx = saved_state.fake_tx("tess", now, Role.admin.rank())
+  key = ("b", people.add_person(edit tx, "ann", :member))
+  before.reminders.put(key, start)
+  var after = copy before
+  if saved is some(at) { after.reminders.put(key, at) } else { after.reminders.remove(key) }
+  saved_state.run_rules(before, after, edit tx)
+  expect tx.broken_rule?.text()
+    == if is_permitted { none } else { "nobody is reminded of one vote twice within 24 hours" }
+}
+
 test "a count has three ballots or more, and omits none" {
   (is_short, start_of_store) = (each(true, false), State {})
   var db = sample_state(closed_with(40, 110, [decision(60, 2)]))
