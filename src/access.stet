@@ -86,22 +86,23 @@ pub table Action  | needs_treasurer: Bool {
   open_voting     | true
   vote            | false
   extend          | true
+  remind          | true
   close_early     | true
 }
 
 // Why it's too early or too late for an action, or none if it isn't. The first row that matches
 // wins.
 table bad_timing(phase: Phase, action: Action) -> Str? {
-  :drafting  | :revise or :publish or :delete   => none
-  :drafting  | _                                => "This draft hasn't been published yet."
-  :proposing | :publish                         => "This budget has already been published."
-  :proposing | :vote or :extend or :close_early => "Voting hasn't opened yet."
-  :proposing | _                                => none
-  :voting    | :remark or :vote or :extend or :close_early => none
-  :voting    | _                                => "Voting has opened, so the draft and its amendments can't change."
-  :counting  | _                                => "Voting has closed."
-  :closed    | :vote or :extend or :close_early => "Voting has closed."
-  :closed    | _                                => "This budget has been settled, and can't change."
+  :drafting  | :revise or :publish or :delete => none
+  :drafting  | _                              => "This draft hasn't been published yet."
+  :proposing | :publish                       => "This budget has already been published."
+  :proposing | :vote or :extend or :remind or :close_early => "Voting hasn't opened yet."
+  :proposing | _                              => none
+  :voting    | :remark or :vote or :extend or :remind or :close_early => none
+  :voting    | _                              => "Voting has opened, so the draft and its amendments can't change."
+  :counting  | _                              => "Voting has closed."
+  :closed    | :vote or :extend or :remind or :close_early => "Voting has closed."
+  :closed    | _                              => "This budget has been settled, and can't change."
 }
 
 fn refusal(rank: Int, action: Action, phase: Phase) -> Str? {

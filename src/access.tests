@@ -12,6 +12,7 @@ import ./lines
 import ./main { play }
 import ./people { invited }
 import ./remarks
+import ./reminders
 import ./voting
 
 // This fails if a user can see or change what's another's, or use what's only for staff. It finds
@@ -97,6 +98,7 @@ fn set_up_three_voters(name: Str) -> Customer {
   _ = church.propose(ann, "Music", "Youth", 7)
   _ = church.propose(bo, "Music", "Youth", 5, marks: [1])
   admin.send(church.opening())
+  remind_newest(church)
   for voter in [admin, ann, bo] { church.vote(voter, "YY") }
   admin.send(Server.closing.close_early(church.id))
   Customer { people: [ann, bo], staff: [admin] }
@@ -148,6 +150,7 @@ fn set_up_users(name: Str, end_vote: fn(Church) fails calls.CallError) -> Custom
       "/_calls/lines/update",
       "/_calls/lines/remove",
       "/_calls/voting/*",
+      "/_calls/reminders/*",
       "/_calls/closing/*",
     ],
     refused: [
@@ -192,6 +195,12 @@ fn revise_and_delete(church: Church) {
   tess.send(Server.budgets.delete(Seen.of(church.overview(tess))))
 }
 
+fn remind_newest(church: Church) {
+  voters = church.tess.send(Server.reminders.list(church.id))
+  newest = voters.last() else panic("someone may vote")
+  expect church.tess.send(Server.reminders.send(church.id, [newest.id])) == 1
+}
+
 fn run_out_of_time(_church: Church) { wait(voting_time + 2h) }
 
 // This only works for the first user, whose people are then all that may vote. So the access test
@@ -220,5 +229,6 @@ fn amend_and_vote(church: Church, lasting: Duration) {
   church.remark(ann, 1, "Well said.")
   tess.send(church.opening())
   tess.send(Server.voting.extend(id, Clock.now() + lasting))
+  remind_newest(church)
   for voter in [ann, church.bo, church.cy] { church.vote(voter, "Y") }
 }

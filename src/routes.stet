@@ -12,6 +12,7 @@ import ./closing
 import ./lines
 import ./people
 import ./remarks
+import ./reminders
 import ./reset
 import ./results
 import ./roll
@@ -35,6 +36,7 @@ pub fn add(edit router: backend.Router) {
   lines.add_routes(edit router)
   people.add_routes(edit router)
   remarks.add_routes(edit router)
+  reminders.add_routes(edit router)
   reset.add_routes(edit router)
   results.add_routes(edit router)
   roll.add_routes(edit router)

@@ -1,0 +1,213 @@
+import calls { ExportCall }
+import tasks
+import time
+import server/saved_state
+import server/scenarios { TestClient, anonymous, kill, start, wait }
+import ./account { joined }
+import ./budgets
+import ./closing
+import ./congregation { Church, Parish, draft_by, parish_of }
+import ./main { play }
+import ./people { add_person, id_of, invited }
+import ./reminders
+import ./roll
+import ./voting
+import ./lines
+
+with scenarios
+
+// A scene starts on Monday, March 1.
+pub type Day = monday | tuesday | wednesday | thursday | friday | saturday
+
+pub fn Day.at(self, hour: Int, minute: Int = 0) -> Moment {
+  first = time.parse("2027-03-01T00:00:00Z") else panic("that's a time")
+  first + 24h * Int(self) + 1h * hour + 1m * minute
+}
+
+pub fn wait_until(at: Moment) { wait(at - Clock.now()) }
+
+// Voting opens on Monday at noon, and closes on Friday at noon. It's now Tuesday at 9:00.
+pub fn in_voting(take parish: Parish) -> Parish {
+  wait_until(Day.monday.at(12))
+  open_until_friday(parish.church)
+  wait_until(Day.tuesday.at(9))
+  parish
+}
+
+fn open_until_friday(church: Church) {
+  seen = calls.Seen.of(church.overview(church.tess))
+  church.tess.send(Server.voting.open(seen, Day.friday.at(12), 3))
+}
+
+pub const ten: [Str] = [
+  "Admin", "Tess", "Ann", "Bob", "Cy", "member5", "member6", "member7", "member8", "member9",
+]
+
+pub fn reminding(church: Church, names: [Str]) -> ExportCall<Int> {
+  Server.reminders.send(church.id, names.map(name => id_of(church.tess, name)))
+}
+
+pub fn remind(church: Church, names: [Str]) -> Int { church.tess.send(reminding(church, names)) }
+
+fn listed(church: Church) -> List<Voter> { church.tess.send(Server.reminders.list(church.id)) }
+
+fn names_due(church: Church) -> List<Text> {
+  listed(church).filter(it => it.is_due).map(it => it.name)
+}
+
+// To the minute.
+fn last_reminded(church: Church, name: Str) -> Moment? {
+  voter = listed(church).first_where(it => it.name == name) else panic("not listed")
+  voter.reminded_at.map(at => at.round_down(1m))
+}
+
+test "all ten are reminded, which outlasts a restart and leaves the vote as it was" {
+  play(() => {
+    church = in_voting(parish_of(10)).church
+    expect names_due(church) == ten.map(name => Text(name))
+    before = church.overview(church.ann)
+    expect remind(church, ten) == 10
+
+    kill()
+    start([])
+    for name in ten { expect last_reminded(church, name) == Day.tuesday.at(9) }
+    expect names_due(church).is_empty()
+    expect church.overview(church.ann) == before
+    expect church.ann.send(Server.roll.turnout(church.id))
+      == roll.Turnout { ballot_count: 0, roll: 10, is_complete: false }
+  })
+}
+
+test "sending to nobody is refused, and someone who is left out can still be reminded" {
+  play(() => {
+    church = in_voting(parish_of(10)).church
+    expect remind(church, []) fails e and e.message == "Tick at least one member."
+    expect remind(church, ten.filter(name => name != "Bob")) == 9
+    expect last_reminded(church, "Bob") is none and names_due(church) == ["Bob"]
+  })
+}
+
+test "Ann can be reminded again after 24 hours, even if the deadline is put off meanwhile" {
+  play(() => {
+    Parish { church, admin, .. } = in_voting(parish_of(10))
+    expect remind(church, ["Ann"]) == 1
+    church.tess.send(Server.voting.extend(church.id, Day.saturday.at(12)))
+
+    wait_until(Day.wednesday.at(8, 59))
+    for treasurer in [church.tess, admin] {
+      voters = treasurer.send(Server.reminders.list(church.id))
+      expect voters.filter(it => not it.is_due).map(it => it.name) == ["Ann"]
+      expect treasurer.send(reminding(church, ["Ann"])) == 0
+    }
+
+    expect last_reminded(church, "Ann") == Day.tuesday.at(9)
+    wait(1m + 5s)
+    expect names_due(church).has("Ann") and remind(church, ["Ann"]) == 1
+    expect last_reminded(church, "Ann") == Day.wednesday.at(9)
+  })
+}
+
+test "exactly 24 hours is enough, and a clock that was set back isn't" {
+  (passed, count) = each((24h, 1), (24h - 1ms, 0), (0s, 0), (-25h, 0))
+  first = Day.tuesday.at(9)
+  var db = State {}, tx = saved_state.fake_tx("tess", Moment.epoch())
+  ids: List<Text> = [add_person(edit tx, "ann", :member)]
+  expect record(edit db.reminders, tx.members, first, "b", ids + ids) == ids
+  expect record(edit db.reminders, tx.members, first + passed, "b", ids).size == count
+}
+
+test "two treasurers who send at once remind each member once" {
+  play(() => {
+    Parish { church, admin, .. } = in_voting(parish_of(10))
+    senders = [church.tess, admin]
+    sending = [reminding(church, ["Ann", "Bob"]), reminding(church, ["Bob", "Cy"])]
+    simulate(only: [], () => {
+      replies = tasks.map_index(2, i => senders[i].post_call(sending[i]))
+      expect replies.map(reply => reply.body).sorted() == ["1", "2"]
+    })
+
+    expect names_due(church).size == 7
+  })
+}
+
+test "someone who may not vote isn't listed, and is skipped until they're admitted" {
+  play(() => {
+    parish = parish_of(10)
+    parish.admin.send(Server.people.set_disabled(invited("Eve").1, true))
+    church = in_voting(parish).church
+    _ = joined("Dee")
+    expect listed(church).map(it => it.name) == ten.map(name => Text(name))
+    expect remind(church, ["Dee", "Eve", "Cy"]) == 1
+    expect church.tess.send(Server.reminders.send(church.id, ["nobody"])) == 0
+
+    church.tess.send(Server.people.admit(id_of(church.tess, "Dee")))
+    church.tess.send(Server.people.invite("Fay", "fay@example.com", :member))
+    expect names_due(church).ends_with(["Dee", "Fay"]) and remind(church, ["Dee", "Fay"]) == 2
+  })
+}
+
+test "only a treasurer can see the list or send a reminder" {
+  play(() => {
+    parish = parish_of(10)
+    ((disabled, eve_id), (demoted, tom_id)) =
+      (invited("Eve", :treasurer), invited("Tom", :treasurer))
+    parish.admin.send(Server.people.set_disabled(eve_id, true))
+    church = in_voting(parish).church
+    parish.admin.send(Server.people.set_role(tom_id, :member))
+    for outsider in [church.ann, joined("Dee"), anonymous(), disabled, demoted] {
+      expect outsider.send(Server.reminders.list(church.id)) fails e
+        and e.kind is :forbidden | :signed_out
+      expect outsider.send(reminding(church, ["Bob"])) fails e
+        and e.kind is :forbidden | :signed_out
+    }
+
+    expect last_reminded(church, "Bob") is none
+  })
+}
+
+test "a reminder is refused before voting opens, and once it has ended" {
+  play(() => {
+    parish = parish_of(10)
+    church = parish.church
+    expect remind(church, ["Ann"]) fails e and e.message == "Voting hasn't opened yet."
+    expect remind(Church { ..church, id: draft_by(church.tess) }, ["Ann"]) fails e
+      and e.message == "This draft hasn't been published yet."
+    expect listed(church).is_empty()
+
+    _ = in_voting(parish)
+    if each(true, false) {
+      parish.vote_and_close([10])
+    } else {
+      wait_until(Day.friday.at(11, 59))
+      expect remind(church, ["Bob"]) == 1
+      wait_until(Day.friday.at(12))
+    }
+
+    expect remind(church, ["Ann"]) fails e and e.message == "Voting has closed."
+    expect listed(church).is_empty()
+  })
+}
+
+// Opens a vote on a second budget.
+fn building_fund(church: Church) -> Church {
+  fund = Church { ..church, id: church.tess.send(Server.budgets.start("Building fund")) }
+  draft = [congregation.line("Roof", 900, none), congregation.line("Porch", 100, none)]
+  church.tess.send(Server.lines.add_all(fund.id, draft))
+  church.tess.send(Server.budgets.publish(fund.id))
+  _ = fund.propose(fund.ann, "Roof", "Porch", 50)
+  open_until_friday(fund)
+  fund
+}
+
+test "each budget's vote is separate" {
+  play(() => {
+    church = in_voting(parish_of(10)).church
+    fund = building_fund(church)
+    wait_until(Day.tuesday.at(10))
+    expect remind(church, ["Ann"]) == 1
+    wait(1m)
+    expect remind(fund, ["Ann"]) == 1
+    expect last_reminded(church, "Ann") == Day.tuesday.at(10)
+    expect last_reminded(fund, "Ann") == Day.tuesday.at(10, 1)
+  })
+}
