@@ -1,4 +1,5 @@
-// The mail that tells each member when a budget moves on, since they're at home and may not look.
+// The mail that tells each member when a budget moves on, since they're at home and may not look,
+// and the mail that reminds one of them to vote.
 import error
 import json { Json }
 import smtp
@@ -8,9 +9,10 @@ import server/mail
 import ./mail_settings { Mailer }
 import ./roles
 import ./rows { Budget }
-import ./state { database }
+import ./state { database, State }
 
-pub type News = published | voting_opened | closed
+// A reminder has the time at which Send was pressed.
+pub type News = published | voting_opened | closed | reminder(Moment)
 
 News is Json
 
@@ -32,6 +34,11 @@ pub fn announce(edit tx: Tx, budget_id: Str, news: News) {
   }
 }
 
+// This queues a letter even if they've voted, so that what's saved doesn't depend on that.
+pub fn remind(edit tx: Tx, budget_id: Str, member_id: Str) {
+  Letters {}.add(edit tx, "congregation", Letter { member_id, budget_id, news: :reminder(tx.now) })
+}
+
 // Runs until the server stops. account_mail.stet logs what's wrong with the settings.
 pub fn send_all() {
   mailer = mail_settings.mailer() catch _ { return }
@@ -42,6 +49,7 @@ pub fn send_all() {
 fn send(mailer: Mailer, site_url: Href, letter: Letter) {
   person = database.members().get(letter.member_id) else return
   if not roles.is_on_roll(person) { return }
+  if is_needless(database.state(), letter) { return }
   budget = database.state().budgets.get(letter.budget_id) else return
   link: Href = "{site_url}/budgets/{letter.budget_id}"
   (subject, text) = words(letter.news, budget, link, Clock.now()) else return
@@ -58,6 +66,14 @@ fn send(mailer: Mailer, site_url: Href, letter: Letter) {
   jobs.require_sent(mail.try_send_smtp(mailer.relay, "", message))
 }
 
+// A reminder that has been overtaken is dropped too, or after a long outage two would come
+// together.
+fn is_needless(db: State, letter: Letter) -> Bool {
+  :reminder(pressed_at) = letter.news else return false
+  key = (letter.budget_id, letter.member_id)
+  db.ballots.has(key) or db.reminders.get(key) != pressed_at
+}
+
 // The subject and the text, or none if the news is stale.
 fn words(news: News, budget: Budget, link: Href, now: Moment) -> (Text, Text)? {
   title = budget.title
@@ -69,6 +85,10 @@ fn words(news: News, budget: Budget, link: Href, now: Moment) -> (Text, Text)? {
     (:voting_opened, :voting(poll)) if now < poll.closes_at => (
       "Voting on the budget is open",
       "Please say yes or no to each amendment to {title}. Your ballot is private. Voting closes in {time_left(poll.closes_at - now)}.\n\n{link}/ballot\n",
+    )
+    (:reminder(_), :voting(poll)) if now < poll.closes_at => (
+      "A reminder to vote on the budget",
+      "Please remember to vote on {title}. Your ballot is private. Voting closes in {time_left(poll.closes_at - now)}.\n\n{link}/ballot\n",
     )
     (:closed, :closed(_)) => (
       "The budget is settled",

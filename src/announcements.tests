@@ -39,6 +39,7 @@ test "members are mailed once at each step, and nobody else is" with scenarios {
 test "a call to vote isn't sent once it's too late" {
   poll = rows.Poll { closes_at: Moment.epoch() + 1h, quorum: 3 }
   budget = Budget { title: "2027", introduction: "", stage: :voting(poll) }
-  expect words(:voting_opened, budget, "/", Moment.epoch()) is not none
-  expect words(:voting_opened, budget, "/", poll.closes_at) is none
+  news = each(News.voting_opened, :reminder(Moment.epoch()))
+  expect words(news, budget, "/", Moment.epoch()) is not none
+  expect words(news, budget, "/", poll.closes_at) is none
 }

@@ -1,12 +1,13 @@
 // Reminding members to vote. Nothing here looks at the ballots: someone who has voted is listed,
 // dated and counted like anyone else, or a treasurer could tick one name and learn whether they
-// had.
+// had. Their mail is dropped on its way out (announcements.stet).
 import calls
 import fields
 import server/backend { Now, Request, Staff, Tx, User }
 import server/members { Members }
 import ./access
 import ./account { name_of }
+import ./announcements
 import ./roles
 import ./state { database, Reminders, State }
 
@@ -54,7 +55,9 @@ export mutation send(edit db: State, edit tx: Tx, budget_id: Text, member_ids: L
   _ = access.permit(db, tx, budget_id, :remind)
   if member_ids.is_empty() { fail calls.invalid("Tick at least one member.") }
 
-  record(edit db.reminders, tx.members, tx.now, budget_id, member_ids).size
+  reminded = record(edit db.reminders, tx.members, tx.now, budget_id, member_ids)
+  for id in reminded { announcements.remind(edit tx, budget_id, id) }
+  reminded.size
 }
 
 // Returns those whom it didn't skip.

@@ -2,7 +2,7 @@ import calls { ExportCall }
 import tasks
 import time
 import server/saved_state
-import server/scenarios { TestClient, anonymous, kill, start, wait }
+import server/scenarios { Checkpoint, anonymous, checkpoint, kill, set_peer, start, wait }
 import ./account { joined }
 import ./budgets
 import ./closing
@@ -49,6 +49,23 @@ pub fn reminding(church: Church, names: [Str]) -> ExportCall<Int> {
 
 pub fn remind(church: Church, names: [Str]) -> Int { church.tess.send(reminding(church, names)) }
 
+// The text of each reminder that has reached someone.
+pub fn mails_to(since: Checkpoint, name: Str) -> List<Text> {
+  to_them: Text = "mail {name.lower_ascii()}@"
+  mails = since.outgoing_calls("MAIL ").filter(it => it.text.lower_ascii().starts_with(to_them))
+  mails.filter(it => it.contains("A reminder to vote")).map(it => it.body.lines().join("\n"))
+}
+
+// Gives the mail a moment to go, and then counts each person's reminders.
+pub fn mail_counts(since: Checkpoint, names: [Str]) -> List<Int> {
+  wait(5s)
+  names.map(name => mails_to(since, name).size)
+}
+
+fn mail_about(church: Church, title: Str, time_left: Str) -> Text {
+  "Please remember to vote on {title}. Your ballot is private. Voting closes in {time_left}.\n\nhttps://app.example{church.at("ballot")}"
+}
+
 fn listed(church: Church) -> List<Voter> { church.tess.send(Server.reminders.list(church.id)) }
 
 fn names_due(church: Church) -> List<Text> {
@@ -65,12 +82,18 @@ test "all ten are reminded, which outlasts a restart and leaves the vote as it w
   play(() => {
     church = in_voting(parish_of(10)).church
     expect names_due(church) == ten.map(name => Text(name))
-    before = church.overview(church.ann)
+    (before, since) = (church.overview(church.ann), checkpoint())
     expect remind(church, ten) == 10
 
+    wait(1m)
     kill()
     start([])
-    for name in ten { expect last_reminded(church, name) == Day.tuesday.at(9) }
+    wait(1m)
+    for name in ten {
+      expect mails_to(since, name) == [mail_about(church, "2027", "3 days")]
+      expect last_reminded(church, name) == Day.tuesday.at(9)
+    }
+
     expect names_due(church).is_empty()
     expect church.overview(church.ann) == before
     expect church.ann.send(Server.roll.turnout(church.id))
@@ -80,9 +103,11 @@ test "all ten are reminded, which outlasts a restart and leaves the vote as it w
 
 test "sending to nobody is refused, and someone who is left out can still be reminded" {
   play(() => {
-    church = in_voting(parish_of(10)).church
+    (church, since) = (in_voting(parish_of(10)).church, checkpoint())
     expect remind(church, []) fails e and e.message == "Tick at least one member."
+    expect mail_counts(since, ten).sum() == 0
     expect remind(church, ten.filter(name => name != "Bob")) == 9
+    expect mail_counts(since, ten) == [1, 1, 1, 0, 1, 1, 1, 1, 1, 1]
     expect last_reminded(church, "Bob") is none and names_due(church) == ["Bob"]
   })
 }
@@ -90,6 +115,7 @@ test "sending to nobody is refused, and someone who is left out can still be rem
 test "Ann can be reminded again after 24 hours, even if the deadline is put off meanwhile" {
   play(() => {
     Parish { church, admin, .. } = in_voting(parish_of(10))
+    since = checkpoint()
     expect remind(church, ["Ann"]) == 1
     church.tess.send(Server.voting.extend(church.id, Day.saturday.at(12)))
 
@@ -101,9 +127,11 @@ test "Ann can be reminded again after 24 hours, even if the deadline is put off 
     }
 
     expect last_reminded(church, "Ann") == Day.tuesday.at(9)
-    wait(1m + 5s)
+    expect mail_counts(since, ["Ann"]) == [1]
+    wait(1m)
     expect names_due(church).has("Ann") and remind(church, ["Ann"]) == 1
     expect last_reminded(church, "Ann") == Day.wednesday.at(9)
+    expect mail_counts(since, ["Ann"]) == [2]
   })
 }
 
@@ -119,14 +147,14 @@ test "exactly 24 hours is enough, and a clock that was set back isn't" {
 test "two treasurers who send at once remind each member once" {
   play(() => {
     Parish { church, admin, .. } = in_voting(parish_of(10))
-    senders = [church.tess, admin]
+    (senders, since) = ([church.tess, admin], checkpoint())
     sending = [reminding(church, ["Ann", "Bob"]), reminding(church, ["Bob", "Cy"])]
     simulate(only: [], () => {
       replies = tasks.map_index(2, i => senders[i].post_call(sending[i]))
       expect replies.map(reply => reply.body).sorted() == ["1", "2"]
     })
 
-    expect names_due(church).size == 7
+    expect mail_counts(since, ten) == [0, 0, 1, 1, 1, 0, 0, 0, 0, 0]
   })
 }
 
@@ -135,14 +163,16 @@ test "someone who may not vote isn't listed, and is skipped until they're admitt
     parish = parish_of(10)
     parish.admin.send(Server.people.set_disabled(invited("Eve").1, true))
     church = in_voting(parish).church
-    _ = joined("Dee")
+    (_, since) = (joined("Dee"), checkpoint())
     expect listed(church).map(it => it.name) == ten.map(name => Text(name))
     expect remind(church, ["Dee", "Eve", "Cy"]) == 1
     expect church.tess.send(Server.reminders.send(church.id, ["nobody"])) == 0
+    expect mail_counts(since, ["Dee", "Eve", "Cy"]) == [0, 0, 1]
 
     church.tess.send(Server.people.admit(id_of(church.tess, "Dee")))
     church.tess.send(Server.people.invite("Fay", "fay@example.com", :member))
     expect names_due(church).ends_with(["Dee", "Fay"]) and remind(church, ["Dee", "Fay"]) == 2
+    expect mail_counts(since, ["Dee", "Fay"]) == [1, 1]
   })
 }
 
@@ -204,10 +234,65 @@ test "each budget's vote is separate" {
     church = in_voting(parish_of(10)).church
     fund = building_fund(church)
     wait_until(Day.tuesday.at(10))
+    since = checkpoint()
     expect remind(church, ["Ann"]) == 1
     wait(1m)
     expect remind(fund, ["Ann"]) == 1
     expect last_reminded(church, "Ann") == Day.tuesday.at(10)
     expect last_reminded(fund, "Ann") == Day.tuesday.at(10, 1)
+    wait(1m)
+    expect mails_to(since, "Ann")
+      == [mail_about(church, "2027", "3 days"), mail_about(fund, "Building fund", "3 days")]
+  })
+}
+
+test "someone who has voted gets no mail about that vote, but is counted and dated like the rest" {
+  play(() => {
+    church = in_voting(parish_of(10)).church
+    (fund, since) = (building_fund(church), checkpoint())
+    church.vote(church.ann, "Y")
+    wait_until(Day.tuesday.at(10))
+    expect names_due(church).size == 10 and remind(church, ["Ann", "Bob"]) == 2
+    expect last_reminded(church, "Ann") == Day.tuesday.at(10) and names_due(church).size == 8
+    expect mail_counts(since, ["Ann", "Bob"]) == [0, 1]
+    expect remind(fund, ["Ann"]) == 1 and mail_counts(since, ["Ann"]) == [1]
+  })
+}
+
+// ## When mail can't get through
+
+test "a reminder that's still waiting when voting ends is dropped" {
+  is_put_off = each(false, true)
+  play(() => {
+    (church, since) = (in_voting(parish_of(10)).church, checkpoint())
+    wait_until(Day.friday.at(11))
+    set_peer("smtp", :down)
+    wait_until(Day.friday.at(11, 30))
+    expect remind(church, ["Bob"]) == 1
+    if is_put_off {
+      church.tess.send(Server.voting.extend(church.id, Day.saturday.at(12, 30)))
+    }
+
+    wait_until(Day.friday.at(13))
+    set_peer("smtp", :ok)
+    wait(3h)
+    expect mails_to(since, "Bob")
+      == if is_put_off { [mail_about(church, "2027", "23 hours")] } else { [] }
+  })
+}
+
+test "a waiting reminder outlasts a crash, but not its member's ballot or a newer reminder" {
+  play(() => {
+    (church, since) = (in_voting(parish_of(10)).church, checkpoint())
+    set_peer("smtp", :down)
+    expect remind(church, ["Ann", "Bob", "Cy"]) == 3
+    church.vote(church.ann, "Y")
+    wait(25h)
+    expect remind(church, ["Bob"]) == 1
+    kill()
+    start([])
+    set_peer("smtp", :ok)
+    wait(1h)
+    expect mail_counts(since, ["Ann", "Bob", "Cy"]) == [0, 1, 1]
   })
 }

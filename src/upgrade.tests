@@ -9,6 +9,7 @@ import ./budgets
 import ./closing
 import ./congregation { Church }
 import ./main { play_on }
+import ./reminders { mail_counts }
 import ./reset
 import ./people
 import ./results
@@ -68,5 +69,14 @@ test "a vote that opened before there were marks has no alternatives" {
     expect church.tess.send(Server.results.decisions(church.id)).map(it => (it.yes, it.fate))
       == [(7, :applied), (6, :applied), (5, :applied)]
     expect final_amounts(church) == [4_500, 12_500, 9_000, 4_000]
+  })
+}
+
+test "in a vote that opened before there were reminders, nobody has been reminded" {
+  play_on_old_data("2027", church => {
+    (voters, since) = (church.tess.send(Server.reminders.list(church.id)), checkpoint())
+    expect voters.size == 9 and voters.all(it => it.reminded_at is none and it.is_due)
+    expect church.tess.send(Server.reminders.send(church.id, voters.map(it => it.id))) == 9
+    expect mail_counts(since, ["Tess", "Ann"]) == [1, 0]
   })
 }
