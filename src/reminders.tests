@@ -5,7 +5,6 @@ import server/saved_state
 import server/scenarios { Checkpoint, anonymous, checkpoint, kill, set_peer, start, wait }
 import ./account { joined }
 import ./budgets
-import ./closing
 import ./congregation { Church, Parish, draft_by, parish_of }
 import ./main { play }
 import ./people { add_person, id_of, invited }

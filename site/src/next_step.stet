@@ -6,6 +6,7 @@ import ../../src/closing
 import ../../src/roll { Turnout }
 import ../../src/rows { Poll }
 import ./budget_frame { open_screen }
+import ./reminder_dialog { ReminderDialog }
 import ./voting_dialogs { ExtendDialog, OpenVotingDialog, deadline_text }
 
 pub view NextStep(overview: Overview) {
@@ -71,6 +72,7 @@ view Proposing(overview: Overview) {
 view Voting(overview: Overview, poll: Poll) {
   live turnout = Server.roll.turnout(overview.id)
   var is_extending = false
+  var is_reminding = false
 
   fn close() {
     detail =
@@ -86,6 +88,9 @@ view Voting(overview: Overview, poll: Poll) {
       if @turnout is some(some(turnout)) { {turnout_text(turnout, poll.quorum)} }
     </p>
   </div>
+  if overview.allowed.has(:remind) {
+    <button on.click={@is_reminding = true}>"Send a reminder"</button>
+  }
   if overview.allowed.has(:extend) {
     <button on.click={@is_extending = true}>"Allow more time"</button>
   }
@@ -96,6 +101,9 @@ view Voting(overview: Overview, poll: Poll) {
   }
   if not overview.has_voted and open_screen() != "ballot" {
     <a class="button primary" href="/budgets/{overview.id}/ballot">"Vote now"</a>
+  }
+  if @is_reminding {
+    <ReminderDialog budget_id={overview.id} on.close={@is_reminding = false}/>
   }
   if @is_extending {
     <ExtendDialog
