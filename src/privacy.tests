@@ -6,6 +6,7 @@ import ./account { signed_in }
 import ./congregation { Church, voting_time, with_amendments, with_open_vote }
 import ./main { play }
 import ./people
+import ./reminders
 import ./voting
 
 with scenarios
@@ -50,6 +51,24 @@ test "while voting is open, neither the turnout nor a refusal says who has voted
     expect admin.send(Server.people.set_disabled(ann_id, true)) fails _
     expect admin.send(Server.people.set_role(ann_id, :waiting)) fails _
     expect admin.send(Server.closing.close_early(church.id)) fails _
+  })
+}
+
+test "reminding one member doesn't tell a treasurer whether they have voted" {
+  set_time_limit(5m)
+  two_worlds.run(play, worlds => {
+    (church, admin) = (with_open_vote(), signed_in("admin"))
+    _ = worlds.secretly_either(
+      owner: church.ann,
+      outsiders: [church.tess, admin],
+      () => church.ann.post_call(church.first_ballot("YYYY")),
+      () => church.bo.post_call(church.first_ballot("YYYY")),
+    )
+    for count in [1, 0] {
+      expect reminders.remind(church, ["ann"]) == count
+      _ = admin.send(Server.reminders.list(church.id))
+      wait(1m)
+    }
   })
 }
 

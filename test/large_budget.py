@@ -9,7 +9,7 @@ import re
 import subprocess
 import time
 import urllib.request
-from collections import defaultdict
+from collections import Counter, defaultdict
 from concurrent.futures import ThreadPoolExecutor
 from decimal import Decimal
 
@@ -89,7 +89,19 @@ def vote(members, budget_id, moves):
 
     with ThreadPoolExecutor(MEMBERS) as pool:
         list(pool.map(cast, members, ballots))
-    return {n: sum(ballot[n - 1]["is_yes"] for ballot in ballots) for n in moves}
+    return Counter({n: sum(ballot[n - 1]["is_yes"] for ballot in ballots) for n in moves})
+
+
+def remind(treasurer, budget_id):
+    """The treasurer votes last, so she's the only one who is mailed, though all are counted."""
+    ids = [voter["id"] for voter in treasurer.call("reminders/list", budget_id=budget_id)]
+
+    def send(_):
+        return treasurer.call("reminders/send", budget_id=budget_id, member_ids=ids * 10)
+
+    with ThreadPoolExecutor(4) as pool:
+        assert sorted(pool.map(send, range(4))) == [0, 0, 0, MEMBERS + 1]
+    wait_for_log("Please remember to vote on Large")
 
 
 def work_out(line_ids, moves, alternatives, support):
@@ -128,7 +140,9 @@ def run():
     deadline = time.strftime("%Y-%m-%dT%H:%M:%SZ", time.gmtime(time.time() + 3 * 86_400))
     seen = json.loads(json.dumps(treasurer.call("budgets/overview", id=budget_id), default=float))
     treasurer.call("voting/open", seen=seen, closes_at=deadline, quorum=MEMBERS)
-    support = vote(members + [treasurer], budget_id, moves)
+    support = vote(members, budget_id, moves)
+    remind(treasurer, budget_id)
+    support.update(vote([treasurer], budget_id, moves))
     treasurer.call("closing/close_early", id=budget_id)
 
     cents, left_out = work_out(line_ids, moves, alternatives, support)
@@ -137,6 +151,7 @@ def run():
     assert {line["id"]: line["adopted"] * 100 for line in adopted} == cents
     assert [(it["number"], winners_named(it["fate"])) for it in decisions if "left_out" in it["fate"]] == left_out
     assert {bool(winners) for _, winners in left_out} == {True, False}  # It has both grounds.
+    assert len(wait_for_log("Please remember to vote")) == 1
 
 
 settings = {"DATA": "data", "SMTP": "log", "ADMIN_EMAIL": "admin@example.com", "ADMIN_PASSWORD": PASSWORD}
