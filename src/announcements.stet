@@ -29,6 +29,8 @@ Letters is jobs.Queue {
 }
 
 pub fn announce(edit tx: Tx, budget_id: Str, news: News) {
+  proved require news is not :reminder(_)
+
   for person in tx.members.list().items.filter(roles.is_on_roll) {
     Letters {}.add(edit tx, "congregation", Letter { member_id: person.id, budget_id, news })
   }

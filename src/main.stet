@@ -14,10 +14,12 @@ import server/members
 import server/private_rows
 import server/saved_state
 import ./access
+import ./announcements
 import ./ballots
 import ./closing
 import ./people
 import ./privacy
+import ./reminders
 import ./routes
 import ./state { database }
 
@@ -44,6 +46,9 @@ claim never uses private_rows.Private.read_for_index
 claim never uses members.disable except [people.set_disabled]
 claim never uses members.set_role except [people.give_role]
 claim never uses members.remove_account
+
+// `State.rules` can't see the mail, so this keeps other code from reminding anyone off the record.
+claim never uses announcements.remind except [reminders.send]
 
 fn main() {
   system.private_file_modes()  // so that this machine's other users can't read what it saves

@@ -13,10 +13,11 @@ import ./budgets
 import ./closing
 import ./lines
 import ./remarks
+import ./reminders
 import ./results
 import ./roll
 import ./rows { Answer, Ballot }
-import ./state { State }
+import ./state { Reminders, State }
 
 // Another way that someone might have voted.
 pub data Swap { budget_id: Text, voter_id: Text, other: Ballot }
@@ -171,4 +172,52 @@ pub fn early_closing_is_blind(
     // allow(lost-edit): only the reply is compared.
     closing.close_early(staff, edit after, edit own_tx, id)
   })
+}
+
+// ## Reminders. These replace all the ballots, so they also cover who has voted.
+
+fn with_ballots_of(other: State, db: State) -> State {
+  var swapped = copy db
+  swapped.ballots = copy other.ballots
+  swapped
+}
+
+pub fn reminder_list_is_blind(
+  db: State,
+  other: State,
+  user: User,
+  people: Members,
+  now: Now,
+  id: Text,
+) -> ProofOnly<Bool> fails nothing {
+  claim result
+
+  swapped = with_ballots_of(other, db)
+  first = outcome(() => reminders.voters_of(user, db, people, now, id))
+  second = outcome(() => reminders.voters_of(user, swapped, people, now, id))
+  proof_only(identical(first, second))
+}
+
+// The dates that it saves are compared too, since the list shows them.
+pub fn reminding_is_blind(
+  db: State,
+  other: State,
+  tx: Tx,
+  id: Text,
+  member_ids: List<Text>,
+) -> ProofOnly<Bool> fails nothing {
+  claim result
+
+  swapped = with_ballots_of(other, db)
+  first = outcome(() => after_reminding(db, tx, id, member_ids))
+  second = outcome(() => after_reminding(swapped, tx, id, member_ids))
+  proof_only(identical(first, second))
+}
+
+fn after_reminding(db: State, tx: Tx, id: Text, member_ids: List<Text>) -> (Int, Reminders) {
+  var after = copy db, own_tx = copy tx
+
+  // allow(lost-edit): the mail isn't compared, since a treasurer can't see it.
+  count = reminders.send(edit after, edit own_tx, id, member_ids)
+  (count, copy after.reminders)
 }

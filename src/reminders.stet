@@ -8,7 +8,7 @@ import server/members { Members }
 import ./access
 import ./account { name_of }
 import ./announcements
-import ./roles
+import ./roles { Role }
 import ./state { database, Reminders, State }
 
 const time_between = 24h
@@ -52,6 +52,43 @@ pub fn voters_of(
 
 // Returns how many were reminded. A list may be out of date, so this skips anyone who can't be.
 export mutation send(edit db: State, edit tx: Tx, budget_id: Text, member_ids: List<Text>) -> Int {
+  spec is_open =
+    (old db).budgets.row(budget_id)?.stage is some(:voting(poll)) and old tx.now < poll.closes_at
+  claim succeeds == (old tx.role >= Role.treasurer.rank() and is_open and not member_ids.is_empty())
+
+  // It changes no ballot, deadline, quorum or result, and no account.
+  claim identical(db, State { ..old db, reminders: db.reminders })
+  claim identical(tx.members, (old tx).members)
+
+  // Just those who are named and may be reminded get a letter, one each, and that's the number.
+  claim before announcements.remind(_, about, id) {
+    about == budget_id
+      and member_ids.has(id)
+      and may_be_reminded((old tx).members, id, (old db).reminders.row((about, id)), old tx.now)
+      and not announcements.remind(member_id: id) called
+  }
+
+  claim if succeeds {
+    announcements.remind.calls.size == result and every id: Text {
+      last = (old db).reminders.row((budget_id, id))
+      is_reminded = member_ids.has(id) and may_be_reminded((old tx).members, id, last, old tx.now)
+      db.reminders.row((budget_id, id)) == if is_reminded { some(old tx.now) } else { last }
+    }
+  }
+
+  claim if succeeds {
+    every id in member_ids {
+      if may_be_reminded(
+        (old tx).members,
+        id,
+        (old db).reminders.row((budget_id, id)),
+        old tx.now,
+      ) {
+        announcements.remind(member_id: id) called
+      }
+    }
+  }
+
   _ = access.permit(db, tx, budget_id, :remind)
   if member_ids.is_empty() { fail calls.invalid("Tick at least one member.") }
 
@@ -68,6 +105,17 @@ fn record(
   budget_id: Str,
   member_ids: [Text],
 ) -> List<Text> {
+  claim result.all_distinct(id => id)
+  claim every id: Text {
+    result.has(id)
+      == (member_ids.has(id) and may_be_reminded(people, id, (old saved).row((budget_id, id)), now))
+  }
+
+  claim every key: (Text, Text) {
+    saved.row(key)
+      == if key.0 == budget_id and result.has(key.1) { some(now) } else { (old saved).row(key) }
+  }
+
   var reminded = List<Text>()
   for id in member_ids {
     person = people.get(id) else continue
@@ -78,4 +126,11 @@ fn record(
   }
 
   reminded
+}
+
+spec fn may_be_reminded(people: Members, id: Str, reminded_at: Moment?, now: Moment) -> Bool {
+  people.get(id) is some(person)
+    and person.role >= Role.member.rank()
+    and not person.disabled
+    and (reminded_at is not some(last) or now - last >= 24h)
 }
