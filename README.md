@@ -1,6 +1,6 @@
 # Church Budget
 
-A congregation amends its budget from home. The treasurer publishes a draft, members propose moving sums between its lines and remark on each other's proposals, and then everyone privately says yes or no to every amendment. At closing, the app applies those that passed in order of support, says why any was left out, and shows each line's history. A proposer can mark other amendments as alternatives, and two alternatives are never both applied. NOTES.md has the rules.
+A congregation amends its budget from home. The treasurer publishes a draft, members propose moving sums between its lines and remark on each other's proposals, and then everyone privately says yes or no to every amendment. At closing, the app applies those that passed in order of support, says why any was left out, and shows each line's history. A proposer can mark other amendments as alternatives, and two alternatives are never both applied. While voting is open, a treasurer can remind members by mail. NOTES.md has the rules.
 
 ## Starting it
 
@@ -37,9 +37,11 @@ The proofs are about the server. They take Stet's store and sign-in on trust, an
 
 **Nobody loses their vote** (src/roll.stet, src/people.stet). Before anyone is disabled or put back to waiting, a check has passed, which refuses just if they may vote and a vote is open. The compiler checks that no other code of the app's disables an account, sets a role or removes an account, apart from withdrawing an invitation.
 
+**Reminders** (src/rules.stet, src/reminders.stet). No mutation or job can record a reminder unless a treasurer sends it, while that vote is open, to someone who may vote and whose last reminder of it was sent at least 24 hours ago. None can backdate one or erase it. A treasurer's request during the vote is accepted unless it names nobody. It records a reminder and queues one letter for exactly those named who qualify, and replies with their number. It changes no other row of the app's and no account, so no ballot, deadline, quorum or result. The compiler checks that no other export calls the function that queues a reminder. Delivering the letters, and dropping those that aren't needed, is only tested.
+
 **What has to work.** A member's first ballot is accepted if it's complete and in time, and any ballot that's accepted is saved as it was cast. A treasurer can close early just when everyone who may vote has voted, and the ballots reach both the roll and the quorum. The deadline's job closes a vote that's due, though that it runs on time is only tested.
 
-**Privacy.** What someone else's ballot says makes no difference to the reply or the refusal of any query about budgets, of casting a ballot, or of closing early, apart from the result that's saved (src/privacy.stet). That covers the exports that are named there, so a new one needs its own proof. For the turnout, it covers the function that makes the reply, and not the two lines that fetch the data for it. It doesn't cover timing, or who has voted. No tally is even made without a quorum, and closing a vote changes none of the app's rows but that budget's. The only mail that it queues is the news that this budget has closed.
+**Privacy.** What someone else's ballot says makes no difference to the reply or the refusal of any query about budgets, of casting a ballot, or of closing early, apart from the result that's saved (src/privacy.stet). That covers the exports that are named there, so a new one needs its own proof. For the turnout, it covers the function that makes the reply, and not the two lines that fetch the data for it. It doesn't cover timing, or who has voted. For reminders it covers who has voted too: the list, the reply to Send and the dates that it saves are the same whatever ballots there are. As with the turnout, that leaves out the two lines that fetch the list's data. No tally is even made without a quorum, and closing a vote changes none of the app's rows but that budget's. The only mail that it queues is the news that this budget has closed.
 
 The compiler checks what can open a saved ballot: one function that's proved to show it only to its voter, the count at closing, and the rules and invariants that check a change. It also checks that only casting can make a ballot, so no other code can make one up to test a guess. Code could still list who has voted, or see whether someone gave the same answers on two budgets, and in a new export only the scenes could catch that.
 
@@ -52,23 +54,25 @@ The rules above about saved rows are also checked at each change, and a release 
 - **Who may read a draft.** The function that opens a budget is proved, but not that every query calls it, or the list of budgets.
 - **That members are shown the names that were kept,** so that a closed budget reads the same, and that nobody can take another member's name.
 - **That marks are saved as they were ticked,** that a good one is accepted, and that one which has stopped counting stops nobody.
-- **That the last release's data opens with no marks.** src/upgrade.tests starts on a folder that it wrote.
+- **That earlier data opens with no marks, and with nobody reminded.** src/upgrade.tests starts on a folder that was written before there were either.
+- **That only treasurers see the list for reminders,** what it shows, and that a reminder is dropped if its member has voted, voting has ended or a newer one was sent.
 - The wording of each reason, the roll that members see, the figures in a budget's overview, that lines, amendments and remarks are saved and listed as they were typed, that a vote opens with the deadline and quorum that were asked for, that a remark or a treasurer's final decision is stopped if what they saw has changed, the other limits in NOTES.md, accounts, roles and invitations, the mail, and everything on the page.
 
-Scenes also cover races, stale screens, lost replies and crashes. test/large_budget.py takes 500 lines and 200 amendments, with up to 20 marks each, through the built server.
+Scenes also cover races, stale screens, lost replies and crashes. test/large_budget.py takes 500 lines and 200 amendments, with up to 20 marks each, and a round of reminders through the built server.
 
 ## The treasurer is trusted with the membership
 Treasurers admit, invite and disable members, so they decide who is on the roll. One could disable members just before a vote and close it early with a few friends, or admit false accounts, and the app wouldn't stop that. So check the roll, which every member sees while voting is open, against the church's own register. If a vote was closed early, check its number of ballots in the same way.
 
 ## What privacy can't cover
 - Whoever runs the server can read the ballots in its data folder and its backups, and see in its log who voted. Choose someone whom the congregation trusts.
+- Someone who has voted gets no reminder, so whoever can see the outgoing mail can tell who had voted. That includes the relay's log, a Sent folder, and the bounces and automatic replies that reach MAIL_FROM. So don't use a treasurer's own mailbox for either.
 - A unanimous total shows how everyone voted, and voters who compare notes can work out the rest of a small vote. So could a treasurer who admitted false accounts. The totals are shown anyway, since members need them to check the order of support.
 - Once the ballots reach the roll, everyone can tell that every member has voted.
 
 ## Finding your way
 - src/ is the server. rows.stet and state.stet have what's saved, access.stet says who may see and do what, alternatives.stet says which marks count, audit.stet says what a right result is, and routes.stet lists the rest. congregation.tests has the people and the budget that most scenes use.
 - site/ is the page, which starts in site/src/app.stet. share/ is for both.
-- The page uses Stet's look, data_table, dialog, menus, toasts, icons and avatar. It leaves widgets/tabs, since a budget's sections are links with their own addresses. It leaves combobox, since a plain select is easier on a phone for someone who doesn't know the lines' names, and its MultiSelect, since a proposer has to see each alternative's wording beside its tick. It leaves data_table's grid, which edits existing rows, where a treasurer pastes new ones.
+- The page uses Stet's look, data_table, dialog, menus, toasts, icons and avatar. It leaves widgets/tabs, since a budget's sections are links with their own addresses. It leaves combobox, since a plain select is easier on a phone for someone who doesn't know the lines' names, and its MultiSelect, since a proposer has to see each alternative's wording beside its tick. It leaves data_table's grid, which edits existing rows, where a treasurer pastes new ones. The list for reminders is a data_table with ticks of its own, since the table's selection can't keep a row from being ticked.
 
 ## Putting it online
 Stet's pages are experimental, and `stet doc KNOWN.pages` lists their known bugs.
@@ -79,4 +83,4 @@ For a hosting service, run `stet release --verify --target x86_64-linux-gnu` and
 - DATA is the folder that it saves in, which has to be on a disk that lasts. After the first start, set DATA_THERE=1, so that it won't start empty if that disk is missing. Back it up with `out/backup --from FOLDER --to NEW_FOLDER`, and never with cp. Do that before an upgrade too, since an earlier release refuses data that has been saved with a later one's fields.
 - ADMIN_EMAIL and ADMIN_PASSWORD add an admin. Use an address that's yours, since its mail can reset the password. If no admin can sign in, a new address adds another.
 - Admins give roles, and can demote or disable each other. Treasurers admit, invite and disable members. While a vote is open, nobody who may vote can be disabled, even if their account has been stolen, though an admin can still make them a plain member.
-- SMTP is the mail relay's HOST:PORT, and SMTP_LOGIN is user:password@HOST if it needs a login. MAIL_FROM is the sender's address, and SITE_URL is where a mail's links lead. Without mail, nobody can join, be invited or reset a password.
+- SMTP is the mail relay's HOST:PORT, and SMTP_LOGIN is user:password@HOST if it needs a login. MAIL_FROM is the sender's address, and SITE_URL is where a mail's links lead. Without mail, nobody can join, be invited or reset a password. If the server dies just as the relay takes a mail, that mail can arrive twice.
