@@ -61,7 +61,7 @@ test "only staff can tell what a member's email address is" with scenarios {
 
 test "no request breaks a rule, or panics" (seed: request_search.Seed) with scenarios {
   set_time_limit(5m)
-  request_search.run(play, seed, name => set_up_users(name, close_early), except: [
+  request_search.run(play, seed, name => set_up_users(name, remind_and_close), except: [
     "POST /_calls/closing/close_early",  // The next test covers it.
   ])
 }
@@ -203,9 +203,10 @@ fn remind_newest(church: Church) {
 
 fn run_out_of_time(_church: Church) { wait(voting_time + 2h) }
 
-// This only works for the first user, whose people are then all that may vote. So the access test
-// can't use it, since that needs both users' set-ups to go alike.
-fn close_early(church: Church) {
+// Closing only works for the first user, whose people are then all that may vote. So the access
+// test can't use it, since that needs both users' set-ups to go alike.
+fn remind_and_close(church: Church) {
+  remind_newest(church)
   church.vote(church.tess, "Y")
   _ = church.tess.post_call(Server.closing.close_early(church.id))
 }
@@ -229,6 +230,8 @@ fn amend_and_vote(church: Church, lasting: Duration) {
   church.remark(ann, 1, "Well said.")
   tess.send(church.opening())
   tess.send(Server.voting.extend(id, Clock.now() + lasting))
-  remind_newest(church)
+
+  // If this named someone, outsiders wouldn't get to try the requests before it that work once.
+  _ = tess.send(Server.reminders.send(id, ["nobody"]))
   for voter in [ann, church.bo, church.cy] { church.vote(voter, "Y") }
 }

@@ -69,6 +69,10 @@ test "reminding one member doesn't tell a treasurer whether they have voted" {
       _ = admin.send(Server.reminders.list(church.id))
       wait(1m)
     }
+
+    // The test can't make up this call.
+    closing = Server.closing.close_unamended(Seen.of(church.overview(admin)))
+    for outsider in [church.tess, admin] { expect outsider.send(closing) fails _ }
   })
 }
 
