@@ -11,39 +11,63 @@ Open the address that it prints, and sign in as that admin, who can do all that 
 `stet test` runs the tests, and `stet prove` the proofs. They need Node 22.15 or later, and `stet test --scripts` also needs Python 3.9 and Chromium.
 
 ## What's proved
-The proofs are about the server. They take Stet's store and sign-in on trust, and say nothing of a call that panics.
+The proofs are about the server, and not the page or the mail. They take Stet's store and sign-in on trust, and say nothing of a call that crashes. "A treasurer" includes an admin.
 
-**The result.** Whichever mutation or job closes a budget, the result that it saves follows from that budget's own lines, amendments and ballots (src/audit.stet, src/rules.stet):
-- The ballots are counted just if they reach the quorum that was set for that vote, and each amendment's totals are the number of ballots that said yes and no to it.
-- Each amendment that wasn't withdrawn is decided once, in order of support, and is applied exactly when it passed, no alternative to it has been applied, and its line can afford it at its turn.
+**The result** (src/audit.stet, src/rules.stet). However a budget closes, its result follows from its own lines, amendments and ballots:
+- The ballots are counted if they reach that vote's quorum, and not otherwise. Each amendment's totals are the numbers of ballots that said yes and no to it.
+- Each amendment that wasn't withdrawn is decided once, in order of support. It's applied exactly when it passed, no alternative to it has been applied, and its line can afford it at its turn.
 - Two amendments that are alternatives are never both applied.
-- A line changes only by the amendments that were applied, and keeps its restricted money. The total stays the same to the cent.
-- It records whose account closed the budget, and when, with the names that they, the proposers and the authors of remarks had then.
+- A line changes only by the amendments that were applied, and keeps its restricted money. The total stays the same to the cent. This goes by the draft as it stood when voting opened. Until then, a treasurer can change an amount or lift a restriction.
+- The result records when the budget closed, and which treasurer closed it, unless the deadline did. It keeps the names that this treasurer, the proposers and the authors of remarks had then.
 
-**What members are sent** (src/results.stet). Any member who asks gets those decisions, totals and amounts, or the draft if nothing was counted. A line's history has each amendment that names it, with the balance after its turn. A passing amendment that's left out has a reason, which is made from true facts. If alternatives were applied before it, those are all named, each with why it went first. Otherwise the facts are what the line had left, how far short that was, which amendments had taken from it and why they went first, and what's restricted. Putting those facts into words is only tested. Each amendment is listed with exactly its alternatives: the standing amendments that take from its line or give to its line, and that it marks or is marked by (src/amendments.stet).
+**What members are sent** (src/results.stet, src/amendments.stet).
+- Any member who asks gets those decisions, totals and amounts, or the draft if nothing was counted.
+- A line's history has each amendment that names it, with the balance after its turn.
+- An amendment that passed but was left out has a reason, made from true facts. If alternatives to it were applied first, the facts are which ones, and why each went first. Otherwise they're what its line had left, how far short that was, what's restricted, and which amendments took from the line first and why. Putting the facts into words is only tested.
+- An amendment is listed with all of its alternatives, and no others. Two are alternatives if either marks the other, neither is withdrawn, and they take from the same line or give to the same line.
 
-**What can't change.** No mutation or job can (src/rules.stet, src/state.stet):
-- change a line, an amendment, its marks, a title or an introduction once voting opens, or as it opens, so which amendments are alternatives is fixed too;
-- open a vote with less than 48 hours to run, counting in whole minutes, or without recording how many may vote and what each proposer is called, or change that record afterward;
-- end a vote before its deadline while someone who may vote has no ballot, or with fewer ballots than could vote at its opening;
+**What can't happen** (src/rules.stet, src/state.stet). No request or background job can:
+- change a line, an amendment, its marks, a title or an introduction once voting opens, or as it opens;
+- open a vote with less than 48 hours to run, counting in whole minutes;
+- open a vote without recording how many may vote and what each proposer is called, or change that record during the vote;
+- end a vote before its deadline while someone who may vote has no ballot, or with fewer ballots than there were voters at its opening;
 - move a budget back a stage, change a closed one, or change a remark once voting ends;
-- cast or change a ballot for someone else, for someone who hasn't been admitted, or while voting isn't open, or remove a ballot, or save one that doesn't answer every amendment;
-- add a mark unless it names another standing amendment of that budget that takes from the same line or gives to the same line;
-- change another member's amendment, marks or remark, or let anyone but a treasurer change a draft;
-- rename a line while an amendment that hasn't been withdrawn names it;
-- let anyone but a treasurer set someone else's name;
-- delete a budget once it has had an amendment, or add a member's fifty-first amendment to one;
-- leave an amendment naming a line that isn't in its budget, unless it has been withdrawn.
+- cast or change a ballot for someone else, for someone who hasn't been admitted, or while voting isn't open;
+- remove a ballot, or save one that doesn't answer every amendment;
+- add a mark, unless it would make the two amendments alternatives;
+- change another member's amendment, marks or remark;
+- let anyone but a treasurer change a draft, or set someone else's name;
+- rename or remove a line that an amendment names, unless that amendment has been withdrawn, or save an amendment whose lines aren't in its budget;
+- delete a budget once it has had an amendment, or add a member's fifty-first amendment to one.
 
-**Nobody loses their vote** (src/roll.stet, src/people.stet). Before anyone is disabled or put back to waiting, a check has passed, which refuses just if they may vote and a vote is open. The compiler checks that no other code of the app's disables an account, sets a role or removes an account, apart from withdrawing an invitation.
+**No voter is disabled during a vote** (src/roll.stet, src/people.stet). Disabling someone, or putting them back to waiting, is refused if they may vote and a vote is open. The compiler checks that the app has no other way to disable an account or set a role. Nor can it remove an account, except by withdrawing an invitation that hasn't been accepted. That's allowed during a vote, and does take that person's vote away.
 
-**Reminders** (src/rules.stet, src/reminders.stet). No mutation or job can record a reminder unless a treasurer sends it, while that vote is open, to someone who may vote and whose last reminder of it was sent at least 24 hours ago. None can backdate one or erase it. A treasurer's request during the vote is accepted unless it names nobody. It records a reminder and queues one letter for exactly those named who qualify, and replies with their number. It changes no other row of the app's and no account, so no ballot, deadline, quorum or result. The compiler checks that no other export calls the function that queues a reminder. Delivering the letters, and dropping those that aren't needed, is only tested.
+**Reminders** (src/rules.stet, src/reminders.stet).
+- Only a treasurer can record a reminder, only while that vote is open, and only for someone who may vote.
+- No account is recorded as reminded of one vote twice within 24 hours, and no record can be backdated or erased. Someone whose invitation is withdrawn and sent afresh has a new account, so their 24 hours start over.
+- During the vote, a treasurer's Send is accepted unless it names nobody. It records a reminder for each person named who can be reminded, and for nobody else, and tells her how many that was.
+- It changes no ballot, deadline, quorum, result or account.
 
-**What has to work.** A member's first ballot is accepted if it's complete and in time, and any ballot that's accepted is saved as it was cast. A treasurer can close early just when everyone who may vote has voted, and the ballots reach both the roll and the quorum. The deadline's job closes a vote that's due, though that it runs on time is only tested.
+That's all about the record. That the right mail is queued, and then delivered or dropped, is only tested.
 
-**Privacy.** What someone else's ballot says makes no difference to the reply or the refusal of any query about budgets, of casting a ballot, or of closing early, apart from the result that's saved (src/privacy.stet). That covers the exports that are named there, so a new one needs its own proof. For the turnout, it covers the function that makes the reply, and not the two lines that fetch the data for it. It doesn't cover timing, or who has voted. For reminders it covers who has voted too: the list, the reply to Send and the dates that it saves are the same whatever ballots there are. As with the turnout, that leaves out the two lines that fetch the list's data. No tally is even made without a quorum, and closing a vote changes none of the app's rows but that budget's. The only mail that it queues is the news that this budget has closed.
+**What has to work** (src/ballots.stet, src/closing.stet).
+- A member's first ballot is accepted if it's complete and in time. That a changed ballot is accepted is only tested.
+- Any ballot that's accepted is saved as it was cast.
+- A treasurer can close early exactly when everyone who may vote has voted, and the ballots reach both the roll and the quorum.
+- The deadline's job closes a vote that's due. That it runs on time is only tested.
 
-The compiler checks what can open a saved ballot: one function that's proved to show it only to its voter, the count at closing, and the rules and invariants that check a change. It also checks that only casting can make a ballot, so no other code can make one up to test a guess. Code could still list who has voted, or see whether someone gave the same answers on two budgets, and in a new export only the scenes could catch that.
+**Privacy** (src/privacy.stet, src/closing.stet, src/main.stet).
+- The answers on someone else's saved ballot make no difference to what you're told when you read a budget, cast a ballot or close early. They show only in the result's totals.
+- The list for reminders, the reply to Send and the dates that it saves are the same whoever has voted.
+- No totals are worked out without a quorum. Closing a vote saves them only in that budget's result, and announces only that it has closed.
+- Only three things can open a saved ballot: a function that shows it to its own voter, the count at closing, and the checks on each change. Only casting can make a ballot, so no other code can make one up to test a guess.
+
+These proofs have limits:
+- That casting a ballot doesn't also copy its answers to somewhere that others can read is only tested.
+- Apart from reminders, so is that nobody learns who has voted.
+- They cover just the requests that src/privacy.stet names. A new one could list who has voted, or tell whether someone gave the same answers on two budgets, so it needs its own proof and scenes.
+- For the turnout and the list for reminders, they cover making the reply, and not the two lines of code that fetch its data.
+- They say nothing of how long a reply takes.
 
 ## What's checked at run time
 The rules above about saved rows are also checked at each change, and a release with new invariants audits the results that it starts with. One more is checked at each change, and isn't proved: that a count has at least three ballots, with each amendment's yes and no adding up to their number.
@@ -51,8 +75,8 @@ The rules above about saved rows are also checked at each change, and a release 
 ## What's only tested
 - **That the other routes give no ballot away, and that none says who voted.** Scenes are played twice with different ballots, and everything that the others are sent is compared. The closing mail's text is compared too.
 - **That the rules and the audit refuse a bad change,** since one that allowed too much would still be proved.
-- **Who may read a draft.** The function that opens a budget is proved, but not that every query calls it, or the list of budgets.
-- **That members are shown the names that were kept,** so that a closed budget reads the same, and that nobody can take another member's name.
+- **That only members can read a budget, and only treasurers an unpublished one.** The function that decides this is proved, but not that every query calls it, and the list of budgets isn't.
+- **That members are shown the names that were kept,** so that a closed budget reads the same, and that nobody can take another member's name. A name that only looks the same can still be taken (REVIEWS.md).
 - **That marks are saved as they were ticked,** that a good one is accepted, and that one which has stopped counting stops nobody.
 - **That earlier data opens with no marks, and with nobody reminded.** src/upgrade.tests starts on a folder that was written before there were either.
 - **That only treasurers see the list for reminders,** what it shows, and that a reminder is dropped if its member has voted, voting has ended or a newer one was sent.
