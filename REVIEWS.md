@@ -52,3 +52,48 @@ In a scratch copy I made four slips together, and `stet prove` still passed:
 - The list of amendments gave every sum as $1.
 
 The program has none of these slips. README.md read as if the first and third were ruled out by proof, and now says that all four are left to the tests.
+
+## 2027-01-09, a second review, at 5e3229b
+I found three small bugs, all on the page. None is in the count, in moving the money or in the privacy of ballots. The code hasn't changed since the review above, so its three bugs still stand, and I don't repeat them.
+
+### What I tried
+I used the built server, with Chromium for the page, and scenes where days had to pass.
+- **A shared computer:** Back after signing out, signing out in another tab, someone else signing in when a session has ended, and what the browser stores while a ballot is being cast. Nobody saw or cast another's answers.
+- **Slow or interrupted use:** ticking before the script has come and while a ballot is being sent, double presses, and reloading or closing the tab with a form half filled.
+- **Other readers:** six locales with seven ways of writing an amount, other time zones, a narrow phone, sorting and searching, and printing the draft, the ballot, the results, the final budget and a line's history.
+- **Accounts:** joining, odd spellings of an address, inviting again, ADMIN_EMAIL set to a member's address, and a treasurer who is demoted with a draft open.
+- **An upgrade from 54f38ee,** before any of the tickets, with one budget closed, one in voting and a half-marked ballot open in a tab. Nothing was lost.
+- **Large input:** 500 lines with the longest notes, and 400 amendments that all pass and take from one line. Their results opened in under two seconds.
+
+I couldn't try out/backup or the Dockerfile, since this copy of Stet lacks the tool behind `stet deploy docker`.
+
+### Bugs, worst first
+**1. A link in one line's note cuts digits off the printed draft.**
+- *Input:* a draft has Music at $12,000 with $2,000 restricted, Youth at $5,000, Roof at $9,000.50 and Camp at $765. Camp has the note below. A member prints the Draft screen from Chromium, with the default settings.
+
+      https://docs.example.com/spreadsheets/d/1BxiMVs0XRA5nFMdKvBdBZjgmUUqptlbs74OgvE2upms/edit?usp=sharing
+
+- *Right:* every figure is printed whole, as it is without that note. A budget is meant to be printed (site/src/lines_table.stet), and the paper shouldn't give other amounts than the screen.
+- *It did:* cut off "Can be moved" in every row, so that Music's $10,000.00 reads "$10,0", and Camp's $765.00 reads "$7", each with half of the next digit. In a longer draft with a similar link, the cut fell between digits on every page, so $765.00 read "$76" and $49.50 read "$4".
+
+**2. A tick that marks an alternative is cleared when the proposer changes lines, though its box stays.**
+- *Input:* the lines are Music, Youth, Roof and Outreach, and Ann's amendment 1 moves $300 from Music to Roof. Cy opens "Propose an amendment", chooses Music and Youth, and ticks amendment 1 by hand. He then presses the down arrow twice in "Give to", which passes Roof and reaches Outreach, and presses Propose.
+- *Right:* the two are alternatives. He ticked the box, never unticked it, and both still take from Music. src/marking_form.tests says that a tick that was set by hand "lasts as long as its box".
+- *It did:* cleared the box with no message, and saved his amendment with no mark, so both could be applied. Choosing Roof and then Youth again clears it too.
+
+**3. On a printed ballot, the status bar covers part of an amendment.**
+- *Input:* a member prints "Your ballot" from Chromium while voting is open, with 12 amendments.
+- *Right:* each amendment can be read whole.
+- *It did:* printed "Your ballot is in…" across amendment 5, on the second page, hiding its reason and its proposer. On a ballot of 34 that hadn't been cast, the bar hid most of amendment 5's sum and lines.
+
+### For the owner to decide
+The rules allow each of these, and none is in the list above. I tried them all.
+1. **Whoever can read the outgoing mail can read and change anyone's ballot.** I asked for a link to reset Ann's password, took it from the outgoing mail, signed in as her, read her ballot and reversed it. Her only mail was that link, though she would find her password changed. README.md warns only that this mail shows who has voted.
+2. **A treasurer can leave no time for amendments.** Tess published a draft and at once closed it with no amendments. That settled it for good, and Ann's proposal was refused. A vote has to run for 48 hours, but the time for amendments has no minimum.
+3. **A treasurer can defeat an amendment by adding a restriction.** After Ann proposed taking $300 from Music, Tess restricted all of Music and opened the vote. The amendment passed by 5 to 0, and was left out. Its reason doesn't say that the restriction came later.
+4. **A quorum can be put out of reach.** With five members, Tess invited a sixth, opened the vote with a quorum of 6, and withdrew the invitation. All five voted, and the page said "needs 1 more". Unless someone else is admitted, nothing will be counted.
+5. **A remark can come to endorse words that its author never read.** Bob wrote "I agree with every word." Ann then changed only her reason, to "The organist is a thief." His remark stayed under it, without the note "before the amendment was changed". She can also be rid of every remark, by withdrawing and proposing the same move again.
+6. **The ballot can warn of a shortfall that can't happen.** Three alternatives of each other asked Music for $6,000, $5,000 and $4,000, and a fourth amendment asked for $1,000. The fourth said "Together they ask for $16,000, and Music has $10,000 to give", though at most $7,000 could move. That could cost it votes.
+7. **A second tap on Admit admits the next person too.** The next row moves up under the finger, so two taps half a second apart admitted two people. A quick double click admitted one. Nothing asks first, and during a vote the rules don't let it be undone.
+8. **Mail that's held up for three days is never sent.** In a week's vote, the relay was down for the first 80 hours. Nobody ever got "Voting on the budget is open", and Bob never got his reminder. After 70 hours they all went. NOTES.md doesn't give that as a reason for dropping a mail.
+9. **A pasted total can become a line, and double the budget.** Rows named "Grand Total Expenses", "Grand total for 2027" and "Sum" were each read as a line, since they don't begin or end with "Total". The summary then said $600 for a budget of $300.
