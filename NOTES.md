@@ -1,10 +1,7 @@
 # Notes
 
 ## Open questions
-Each says what the app does today.
-
-- **Should someone who has already voted count as reminded?** They get no mail, but are counted, dated and held for 24 hours like anyone else. Otherwise a treasurer could tick one name and learn whether that member has voted, and others may learn only how many ballots have been cast. So the number that she's told can be more than the number of mails. The alternative is to count only the mails, and let treasurers know who has voted.
-- **Should a reminder that was held up for a day still go, once a newer one has been sent?** It's dropped, so that the member doesn't get two together. The alternative is to deliver both.
+There are none.
 
 ## Rules that always hold
 
@@ -30,7 +27,10 @@ Each says what the app does today.
 
 ### Reminders
 - Only a treasurer can send a reminder, and only while that vote is open. It goes only to someone who may vote.
-- Nobody is reminded of one vote twice within 24 hours, going by when Send was pressed. Exactly 24 hours is enough. Putting off the deadline doesn't reset that, and each budget's vote is separate.
+- No account is reminded of one vote twice within 24 hours, going by when Send was pressed. Exactly 24 hours is enough. Putting off the deadline doesn't reset that, and each budget's vote is separate.
+- The 24 hours go by account, so withdrawing an invitation and sending a fresh one starts them over.
+- Someone who has voted counts as reminded. They get no mail, but are counted, dated and held for 24 hours like anyone else, so a treasurer can be told of more reminders than there were mails.
+- A reminder that's held up is dropped once a newer one is sent.
 - A reminder changes no ballot, deadline, quorum or result.
 - Nothing that a treasurer is shown or told about reminders depends on who has voted.
 
@@ -84,6 +84,6 @@ Each says what the app does today.
 - Members are mailed when a budget is published, when voting opens and when it closes.
 - "Send a reminder" lists everyone who may vote, even if they're only invited, with their address and when they were last reminded of that vote. All who can be reminded start ticked. Someone who is admitted, or whose 24 hours run out, while the list is open starts unticked.
 - Sending with nobody ticked is refused. A request skips anyone who may not vote or was reminded in the last 24 hours, and the treasurer is told how many were reminded, even if that's none.
-- A reminder's mail has the budget's title, the time left as it goes out, and a link to the ballot. It's dropped if by then the member has voted, voting has ended, or they've been reminded again.
+- A reminder's mail has the budget's title, the time left as it goes out, and a link to the ballot. It's dropped if by then the member has voted, or voting has ended.
 - Pasted lines are added all together or not at all, and a row in doubt is refused: one whose name begins or ends with "Total" or "Subtotal", one with a sixth column, or one whose figure isn't written as in 1200, 1,200.5 or $1,200.50. A real line with such a name can be added by itself.
 - An admitted member can change their own name, but not to that of another member, even one who is invited or disabled. Names are compared as lines' are. Someone who is waiting has no claim to a name, and one that's been given up is free, even while a budget still shows it. A treasurer can still admit or invite two people of one name, and each can keep it, but can't respell it.
