@@ -188,6 +188,23 @@ test "a treasurer pastes lines, which are added all together or not at all" {
   })
 }
 
+test "a paste with ditto marks is refused by its row, and adds nothing" {
+  play(() => {
+    church = with_draft()
+    tab = church.tess.open_tab(church.at())
+    tab.click("Paste lines")
+    rows = "Bells\t1000\t400\tSmith bequest\nChoir\t500\t200\t\"\nOrgan\t300\t100\t\"\nCamp\t700"
+    tab.paste("Rows", rows)
+    expect tab.has_text(css("dialog"), "Row 2 has a quotation mark")
+    expect tab.is_disabled("Add these lines")
+
+    tab.type("Rows", rows.replace("\"", "Smith bequest"))
+    expect tab.is_visible("That's $2,500 in 4 lines, of which $700 is restricted.")
+    tab.click("Add these lines")
+    expect tab.texts(css(".stats dd")) == ["$6,000.50", "$3,100.50", "$2,900"]
+  })
+}
+
 test "a budget can have 500 lines, and no more" {
   set_time_limit(2m)
   play(() => {

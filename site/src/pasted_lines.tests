@@ -71,3 +71,36 @@ test "a row is taken for a total if its name begins or ends with that word" {
   expect read("{name}\t100") fails bad and bad.message.contains("is a total")
   expect read("{each("Teetotal society", "Totally Kids")}\t100").size == 1
 }
+
+// ## Quotation marks
+
+fn quote_is_refused(text: Str, row: Int) -> Bool {
+  _ = read(text) catch bad {
+    return bad.message.starts_with("Row {row} has a quotation mark")
+  }
+
+  false
+}
+
+// `mark` goes in the last cell of the two middle rows.
+fn bequests(mark: Str) -> Text {
+  "Bells\t1000\t400\tSmith bequest\nChoir\t500\t200\t{mark}\nOrgan\t300\t100\t{mark}\nCamp\t700"
+}
+
+test "ditto marks are refused, and the same rows are read once they're written out" {
+  expect quote_is_refused(bequests(each("\"", "Smith bequest\t\"")), 2)
+  found = read(bequests("Smith bequest"))
+  expect found.map(it => (it.name[..], it.amount, it.restriction?.amount else 0))
+    == [("Bells", 1_000, 400), ("Choir", 500, 200), ("Organ", 300, 100), ("Camp", 700, 0)]
+}
+
+test "a quoted note of several lines is read, even if another row has an inch mark" {
+  expect read("Bells\t1000\t\t\t\"Two\nlines\"\nCamp\t700\t\t\t12\" tents") == [
+    Details { name: "Bells", note: "Two\nlines", amount: 1_000, restriction: none },
+    Details { name: "Camp", note: "12\" tents", amount: 700, restriction: none },
+  ]
+}
+
+test "a quoted note may not run on into other rows" {
+  expect quote_is_refused("Bells\t1000\t\t\t\"Big bells\nChoir\t500\nCamp\t700\t\t\t12\"", 1)
+}
