@@ -104,3 +104,66 @@ test "a quoted note of several lines is read, even if another row has an inch ma
 test "a quoted note may not run on into other rows" {
   expect quote_is_refused("Bells\t1000\t\t\t\"Big bells\nChoir\t500\nCamp\t700\t\t\t12\"", 1)
 }
+
+type Quoting = plain | alone | in_front | behind | inside | around
+
+table Quoting.of(self, words: Str) -> Text {
+  :plain    | _ => "{words}"
+  :alone    | _ => "\""
+  :in_front | _ => "\"{words}"
+  :behind   | _ => "{words}\""
+  :inside   | _ => "12\" {words}"
+  :around   | _ => "\"{words}\""
+}
+
+// A row as someone might type it. Without a purpose or a note, it has only two cells.
+data Typed { name: Quoting, purpose: Quoting?, note: Quoting? }
+
+fn Typed.text(self, amount: Int) -> Text {
+  var cells: List<Text> = [@name.of("Bells"), "{amount}"]
+  if @purpose is some(purpose) { cells += ["1", purpose.of("Bequest")] }
+  if @note is some(note) {
+    cells.grow_by(4 - cells.size, "")
+    cells.push(note.of("Brass"))
+  }
+
+  cells.join("\t")
+}
+
+fn expect_all_or_none(rows: [Typed]) {
+  text = List.filled_by(rows.size, i => rows[i].text(i + 1)).join("\n")
+  found = read(text) catch _ {
+    // Only a mark at the start of a cell can be taken to quote it.
+    expect text.starts_with("\"") or text.contains("\t\"") or text.contains("\n\"")
+    return
+  }
+
+  expect found.map(it => it.amount.units) == List.filled_by(rows.size, i => (i + 1) * 100)
+  expect found.map(it => it.restriction is none) == rows.map(it => it.purpose is none)
+}
+
+test "wherever two rows have quotation marks, each row is a line of its own or none is" {
+  ends: List<Quoting?> = [none, :plain, :alone, :in_front, :behind]
+  first = Typed {
+    name: each(Quoting.plain, Quoting.in_front),
+    purpose: each(ends),
+    note: each(ends),
+  }
+
+  between = List.filled(each(0, 1), Typed { name: :plain, purpose: none, note: none })
+  for name in Quoting.all {
+    for purpose in ends {
+      for note in ends {
+        expect_all_or_none([first] + between + [Typed { name, purpose, note }])
+      }
+    }
+  }
+}
+
+test "notes of several lines are read among any others" (have_two_lines: List<Bool>) {
+  other = each("Tents", "12\" tents", "12\"", "\"Big\" tents")
+  notes = have_two_lines.map(has_two => if has_two { "\"Two\n\"\"long\"\" lines\"" } else { other })
+  found = read(notes.map(note => "Bells\t1\t\t\t{note}").join("\n"))
+  expect found.map(it => it.note[..])
+    == have_two_lines.map(has_two => if has_two { "Two\n\"long\" lines" } else { other })
+}
