@@ -38,6 +38,7 @@ There are none.
 - Once voting opens, no amendment and no line is added, changed or removed, and the budget's title and introduction stay as they are. Opening the vote changes none of them either.
 - A line's name can't change at all, even in its case, while an amendment that hasn't been withdrawn names it. The refusal gives the first such amendment, and saves no part of the edit.
 - From the opening of the vote, each amendment keeps the name that its proposer had then.
+- Every pasted row that gives a line's name and amount becomes a line of its own, or nothing is added.
 - Once voting ends, no remark is added, changed or taken back.
 - A budget only goes forward: draft, amendments, voting, closed. A closed budget never changes, and always reads the same: it keeps the names that it showed at closing, of proposers, authors of remarks and whoever closed it. Where an earlier release kept no name, the present one is shown.
 
@@ -86,4 +87,5 @@ There are none.
 - Sending with nobody ticked is refused. A request skips anyone who may not vote or was reminded in the last 24 hours, and the treasurer is told how many were reminded, even if that's none.
 - A reminder's mail has the budget's title, the time left as it goes out, and a link to the ballot. It's dropped if by then the member has voted, or voting has ended.
 - Pasted lines are added all together or not at all, and a row in doubt is refused: one whose name begins or ends with "Total" or "Subtotal", one with a sixth column, or one whose figure isn't written as in 1200, 1,200.5 or $1,200.50. A real line with such a name can be added by itself.
+- A pasted cell in quotation marks can have several lines, and its row counts as one. The paste is refused, naming the row where the marks begin, if they would draw a tab into a cell. So it is if a cell of several lines, other than the name, is followed by a figure, which may be another row's amount. A mark that has no partner is read as it's typed.
 - An admitted member can change their own name, but not to that of another member, even one who is invited or disabled. Names are compared as lines' are. Someone who is waiting has no claim to a name, and one that's been given up is free, even while a budget still shows it. A treasurer can still admit or invite two people of one name, and each can keep it, but can't respell it.

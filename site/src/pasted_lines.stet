@@ -1,16 +1,23 @@
 // Reads the rows that a treasurer has copied from a spreadsheet. The columns are the name, the
 // amount, the restricted amount, its purpose and a note, and the last three may be left out.
 import unicode
-import extra/data_table/clipboard_text
 import ../../share/money { Amount, Sum, read_dollars }
 import ../../src/lines { Details }
 import ../../src/rows { Prose, Restriction, Title }
+import ./pasted_cells
 
 pub data BadRow { message: Text }
 
 pub fn read(text: Str) -> List<Details> {
+  rows = pasted_cells.read(text)
+  if rows.find_where(cells => runs_together(cells)) is some(index) {
+    fail BadRow {
+      message: "Row {index + 1} has a quotation mark that would run several cells together. Take it out, or if it's a ditto mark, write out what it stands for.",
+    }
+  }
+
   var found = List<Details>()
-  for index, cells in clipboard_text.read(text) {
+  for index, cells in rows {
     if cells.all(it => it.is_blank()) or (index == 0 and is_heading(cells)) { continue }
     found.push(read_row(cells) catch bad {
       fail BadRow { message: "Row {index + 1} {bad.message}" }
@@ -18,6 +25,17 @@ pub fn read(text: Str) -> List<Details> {
   }
 
   found
+}
+
+// Whether quotation marks have drawn in a tab, or what may be the next row's name, as they do if
+// its amount follows them.
+fn runs_together(cells: [Text]) -> Bool {
+  for column, text in cells {
+    is_before_amount = column > 0 and read_dollars(cell(cells, column + 1)) is not none
+    if text.has('\t') or (text.has('\n') and is_before_amount) { return true }
+  }
+
+  false
 }
 
 fn is_heading(cells: [Text]) -> Bool { cell(cells, 1).lower_ascii() == "amount" }

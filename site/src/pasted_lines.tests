@@ -103,6 +103,11 @@ test "a quoted note of several lines is read, even if another row has an inch ma
 
 test "a quoted note may not run on into other rows" {
   expect quote_is_refused("Bells\t1000\t\t\t\"Big bells\nChoir\t500\nCamp\t700\t\t\t12\"", 1)
+  expect quote_is_refused("Bells\t1000\t400\t\"Smith bequest\nPipes 12\"\t500", 1)
+}
+
+test "a tab is refused in quotation marks, even in a row that would be skipped" {
+  expect quote_is_refused(each("Line\tAmount\t\"\nBells\t100\t\"", "\"\t\"\nBells\t100"), 1)
 }
 
 type Quoting = plain | alone | in_front | behind | inside | around
