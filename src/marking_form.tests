@@ -140,6 +140,39 @@ test "a new amendment's ticks follow its lines, and one that was set by hand las
   })
 }
 
+test "a tick that was set by hand stays while Give to passes through that amendment's line" {
+  play(() => {
+    church = parish_of_nine().church
+    _ = church.propose(church.ann, "Music", "Roof", 300)
+    tab = writing(church, church.cy, "Music", "Youth", "7")
+    toggle(tab, 1)
+    for to in ["Roof", "Outreach"] {
+      tab.type("Give to", to)
+      expect boxes(tab) == [(1, true)]
+    }
+
+    tab.click("Propose")
+    expect alternatives_of(church) == [[2], [1]]
+  })
+}
+
+test "an untick stays when Give to leaves that line and comes back, and an untouched box follows" {
+  is_touched = each(true, false)
+  play(() => {
+    church = parish_of_nine().church
+    _ = church.propose(church.ann, "Music", "Roof", 300)
+    tab = writing(church, church.bo, "Music", "Roof", "7")
+    expect boxes(tab) == [(1, true)]
+    if is_touched { toggle(tab, 1) }
+    tab.type("Give to", "Youth")
+    expect boxes(tab) == [(1, false)]
+    tab.type("Give to", "Roof")
+    expect boxes(tab) == [(1, not is_touched)]
+    tab.click("Propose")
+    expect church.listed(2).proposal.marks.has(1) != is_touched
+  })
+}
+
 test "an open form follows what others propose and withdraw, and keeps an untick" {
   play(() => {
     church = parish_of_nine().church
