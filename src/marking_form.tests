@@ -173,6 +173,66 @@ test "an untick stays when Give to leaves that line and comes back, and an untou
   })
 }
 
+type Source = music | roof
+type Target = youth | outreach
+type Number = Int where 1 <= it <= 4
+type Step = take_from(Source) | give_to(Target) | toggle(Number)
+
+// The lines of amendments 1 to 4.
+const moves: [(Source, Target)] = [
+  (:music, :youth), (:music, :outreach), (:roof, :youth), (:roof, :outreach),
+]
+
+table Source.option(self) -> Str {
+  :music => "Music ($10,000 to give)"
+  :roof  => "Roof ($9,000 to give)"
+}
+
+table Target.option(self) -> Str {
+  :youth    => "Youth"
+  :outreach => "Outreach"
+}
+
+test "after any steps, a box is as it was left by hand, or else follows the lines" (
+  steps: [Step; 16],
+) {
+  set_time_limit(3m)
+  play(() => {
+    church = parish_of_nine().church
+    for (source, target) in moves {
+      _ = church.propose(church.ann, source.option().cut(' ').0, target.option(), 5)
+    }
+
+    tab = writing(church, church.bo, "Music", "Youth", "7")
+    var from = Source.music, to = Target.youth, by_hand = Map<Int, Bool>(), shown = boxes(tab)
+    for step in steps {
+      match step {
+        :take_from(source) => {
+          from = source
+          tab.type("Take from", source.option())
+        }
+        :give_to(target) => {
+          to = target
+          tab.type("Give to", target.option())
+        }
+        :toggle(number) => {
+          (_, was_ticked) = shown.first_where(it => it.0 == number) else continue
+          by_hand[number] = not was_ticked
+          toggle(tab, number)
+        }
+      }
+
+      listed = [1, 2, 3, 4].filter(n => moves[n - 1].0 == from or moves[n - 1].1 == to)
+      by_hand.retain((n, _) => listed.has(n))
+      shown = boxes(tab)
+      expect shown == listed.map(n => (n, by_hand.get(n) else (moves[n - 1] == (from, to))))
+    }
+
+    tab.click("Propose")
+    expect church.listed(5).proposal.marks == shown.filter(it => it.1).map(it => it.0)
+  })
+}
+
 test "an open form follows what others propose and withdraw, and keeps an untick" {
   play(() => {
     church = parish_of_nine().church
