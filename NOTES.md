@@ -45,6 +45,7 @@ There are none.
 ### Alternatives
 - An amendment's proposer, and nobody else, can mark up to 20 others as its alternatives. A new mark has to name another standing amendment of that budget that takes from the same line, or gives to the same line. Any other is refused by its number, and nothing is saved.
 - Two amendments are alternatives if either marks the other, while both stand and share such a line. That doesn't chain.
+- On an amendment's form, a box that the proposer has ticked or unticked stays that way for as long as it's listed.
 - A mark that doesn't count isn't shown, and never stops either proposer from changing or withdrawing.
 - Which amendments are alternatives never changes once voting opens. Those that an earlier release saved have no marks.
 - Two amendments that are alternatives are never both applied.
@@ -66,7 +67,7 @@ There are none.
 - Opening the vote, closing with no vote and deleting are stopped if the heading, a line, an amendment or its marks have changed since the treasurer looked. They're told, and can press again.
 - A budget can be deleted until someone proposes an amendment to it, even one that's later withdrawn. One with no amendments can be closed without a vote.
 - An amendment needs a reason, and can't ask for more than its line can give in the draft. Two can't propose the same sum between the same lines, since it would move twice.
-- The form for an amendment lists those that it may mark. For a new one, those with both lines the same start ticked, up to the first 20, even one that's proposed while the form is open.
+- The form for an amendment lists those that it may mark. For a new one, a box that hasn't been touched is ticked just while both lines are the same, up to the first 20, even one that's proposed while the form is open. A box that leaves the list and comes back counts as untouched.
 - A mark that doesn't count for now is kept, and counts again if the two amendments come to share a line. If a change would leave more than 20 marks, the hidden ones give way, from the highest number down.
 - Each amendment names its alternatives, in the list, on the ballot and in the result. Where there are any, the ballot explains that members may say yes to several.
 - Until voting closes, amendments with both lines the same that aren't alternatives each say that they add to the other.

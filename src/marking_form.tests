@@ -277,6 +277,23 @@ test "a reload keeps what was typed, and an untick" {
   })
 }
 
+test "after a reload, a box that was set by hand still doesn't follow the lines" {
+  (first, is_ticked) = each(("Youth", true), ("Roof", false))
+  at_reload = each("Youth", "Roof")
+  play(() => {
+    church = parish_of_nine().church
+    _ = church.propose(church.ann, "Music", "Roof", 300)
+    tab = writing(church, church.bo, "Music", first, "7")
+    toggle(tab, 1)
+    tab.type("Give to", at_reload)
+    tab.reload()
+    for to in [at_reload, "Roof", "Outreach", "Roof"] {
+      tab.type("Give to", to)
+      expect boxes(tab) == [(1, is_ticked)]
+    }
+  })
+}
+
 test "if more than 20 have both lines the same, the first 20 start ticked" {
   set_time_limit(2m)
   play(() => {

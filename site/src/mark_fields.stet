@@ -18,25 +18,17 @@ pub view MarkFields(edit draft: Draft<Proposal>, listed: List<Listed>, saved: re
     .filter(other => other.proposal.from_id == @from_id and other.proposal.to_id == @to_id)
     .map(other => other.number)
 
-  live suggested: List<Int> = if saved is none { @twins[..min(@twins.size, max_marks)] } else { [] }
-  var last_suggested = List<Int>()
+  live suggested: List<Int> = @twins[..min(@twins.size, max_marks)]
 
-  // A suggestion is ticked as it comes and unticked as it goes, so in between the choice is theirs.
-  // A new tick also goes when its box does, or it would be refused and couldn't be unticked.
+  // A new tick goes when its box does, or it would be refused and couldn't be unticked.
   task follow_the_offer {
-    restart on @numbers, @suggested
+    restart on @numbers
 
     ticked = @draft.marks.value() else return
-    var marks = ticked.filter(number => {
-      if @last_suggested.has(number) { return @suggested.has(number) }
+    marks = ticked.filter(number => {
       @numbers.has(number) or (saved is some(own) and own.proposal.marks.has(number))
     })
 
-    for number in @suggested {
-      if not @last_suggested.has(number) and not marks.has(number) { marks.push(number) }
-    }
-
-    @last_suggested = @suggested
     if marks != ticked { @draft.marks.set(marks) }
   }
 
@@ -48,7 +40,11 @@ pub view MarkFields(edit draft: Draft<Proposal>, listed: List<Listed>, saved: re
       </small>
       for other in @offered {
         <label>
-          <input type="checkbox" value={other.number} checked={edit @draft.marks}/>
+          <MarkBox
+            draft={edit @draft}
+            number={other.number}
+            suggestion={if saved is none { @suggested.has(other.number) } else { none }}
+          />
           <span>
             <span class="move">
               "Amendment {other.number}: Move {dollars(other.proposal.sum)} from {other.from_name} to {other.to_name}"
@@ -64,4 +60,25 @@ pub view MarkFields(edit draft: Draft<Proposal>, listed: List<Listed>, saved: re
       }
     </fieldset>
   }
+}
+
+// The tick follows `suggestion`, if there is one, until the proposer sets it. It's then theirs for
+// as long as the box is listed.
+view MarkBox(edit draft: Draft<Proposal>, number: Int, suggestion: Bool?) {
+  var is_set_by_hand = false
+
+  task follow_the_suggestion {
+    restart on suggestion
+
+    (some(is_wanted), some(ticked)) = (suggestion, @draft.marks.value()) else return
+    if @is_set_by_hand or is_wanted == ticked.has(number) { return }
+    @draft.marks.set(if is_wanted { ticked + [number] } else { ticked.filter(it => it != number) })
+  }
+
+  <input
+    type="checkbox"
+    value={number}
+    checked={edit @draft.marks}
+    on.change={@is_set_by_hand = true}
+  />
 }
