@@ -2,17 +2,17 @@ import calls { Edit, Seen }
 import tasks
 import test_tabs { css }
 import server/saved_state
-import server/scenarios { TestClient, checkpoint, kill, start, wait }
-import ./account { UserName, joined, signed_in }
+import server/scenarios { TestClient, anonymous, checkpoint, kill, start, wait }
+import ./account { UserName, joined, mailed_code, signed_in }
 import ./amendments { Numbered }
 import ./closing
-import ./congregation { Church, Parish, parish_of, voting_time }
+import ./congregation { Church, Parish, line, parish_of, voting_time }
 import ./main { play }
 import ./people { accepted, id_of, invited }
 import ./remarks
 import ./budgets
 import ./roll
-import ./rows { Amendment, Poll }
+import ./rows { Amendment, Poll, Title }
 import ./lines
 import ./results
 
@@ -80,6 +80,120 @@ test "of two members who take one name at once, one gets it" {
       )
       expect replies.count(reply => reply.status() == 200) == 1
     })
+  })
+}
+
+// ## Disguises
+
+// Each is followed by some words of its refusal.
+const disguised_people: [(UserName, Str)] = [
+  ("Ann\u{2800}", "U+2800"),
+  ("\u{202e}nnA", "direction"),
+  ("\u{410}nn", "mixes Latin letters with Cyrillic or Greek"),
+  ("\u{2800}", "U+2800"),
+]
+
+const disguised_lines: [(Title, Str)] = [
+  ("Music\u{2800}", "U+2800"),
+  ("Musi\u{441}", "mixes Latin letters with Cyrillic or Greek"),
+]
+
+test "nobody can take a disguised name, or join or be invited under one" {
+  play(() => {
+    Church { tess, bo, .. } = parish_of(5).church
+    (everyone, since) = (tess.send(Server.people.list()), checkpoint())
+    for (name, why) in disguised_people {
+      expect rename(bo, name) fails e and e.message.contains(why)
+      expect tess.send(Server.people.invite(name, "dee@example.com", :member)) fails e
+        and e.message.contains(why)
+      joining = Server.account.join(name, "dee@example.com", "a-password", none)
+      expect anonymous().send(joining) fails e and e.message.contains(why)
+    }
+
+    wait(1m)
+    expect since.outgoing_calls("MAIL dee@example.com").is_empty()
+    expect tess.send(Server.people.list()) == everyone
+  })
+}
+
+test "a disguised name can't be brought in with the code for joining, or by inviting again" {
+  (name, why) = disguised_people[0]
+  play(() => {
+    (admin, since) = (signed_in("admin"), checkpoint())
+    anonymous().send(Server.account.join("Dee", "dee@example.com", "a-password", none))
+    joining = Server.account.join(name, "dee@example.com", "a-password", mailed_code("dee", since))
+    expect anonymous().send(joining) fails e and e.message.contains(why)
+
+    admin.send(Server.people.invite("Eve", "eve@example.com", :member))
+    expect admin.send(Server.people.invite(name, "eve@example.com", :member)) fails e
+      and e.message.contains(why)
+    expect admin.send(Server.people.list()).map(it => it.name) == ["Admin", "Eve"]
+  })
+}
+
+test "no line can be added, pasted or renamed under a disguised name" {
+  play(() => {
+    church = parish_of(5).church
+    Church { tess, id, .. } = church
+    for (name, why) in disguised_lines {
+      details = line(name, 5, none)
+      expect tess.send(Server.lines.add(id, details)) fails e and e.message.contains(why)
+      expect tess.send(Server.lines.add_all(id, [line("Camp", 5, none), details])) fails e
+        and e.message.contains(why)
+      expect church.revise("Roof", details) fails e and e.message.contains(why)
+    }
+
+    expect tess.send(Server.lines.list(id)).map(it => it.details.name) == ["Music", "Youth", "Roof"]
+  })
+}
+
+test "each form says why a disguised name is refused" with test_tabs {
+  (name, why) = ("\u{410}nn", "mixes Latin letters with Cyrillic or Greek")
+  play(() => {
+    church = parish_of(5).church
+    tab = church.tess.open_tab("/account")
+    tab.type("Your name", name)
+    tab.click("Change name")
+    expect tab.has_text(css("form"), why)
+
+    tab.visit("/people")
+    tab.click("Invite someone")
+    tab.type("Their name", name)
+    tab.type("Their email", "dee@example.com")
+    tab.click("Invite")
+    expect tab.has_text(css(".field-error"), why)
+
+    tab.visit(church.at())
+    tab.click("Edit Roof")
+    tab.type("Name", name)
+    tab.click("Save")
+    expect tab.has_text(css(".field-error"), why)
+    tab.click("Cancel")
+    tab.click("Paste lines")
+    tab.type("Rows", "Camp\t5\n{name}\t5")
+    expect tab.has_text(css("dialog .danger"), "Row 2 ") and tab.has_text(css("dialog"), why)
+
+    visitors = anonymous().open_tab("/")
+    visitors.click("Create an account")
+    visitors.type("Email", "dee@example.com")
+    visitors.type("Name", name)
+    visitors.type("Password", "a-password")
+    visitors.click("Join")
+    expect visitors.has_text(css(".field-error"), why)
+  })
+}
+
+test "names in other alphabets are accepted, for a person and for a line" {
+  play(() => {
+    Church { tess, bo, id, .. } = parish_of(5).church
+    accepted_names: List<Title> = ["José", "Анна", "Анна Lee", "Σοφία", "김민수"]
+    for i, title in accepted_names {
+      name = UserName.of(title) else never
+      tess.send(Server.lines.add(id, line(title, 5, none)))
+      rename(bo, name)
+      tess.send(Server.people.invite(name, "guest{i}@example.com", :member))
+      anonymous().send(Server.account.join(name, "new{i}@example.com", "a-password", none))
+    }
   })
 }
 

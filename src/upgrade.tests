@@ -1,44 +1,53 @@
-// Starts on a data folder that the built server wrote before amendments had marks, with the nine
-// members and the draft of `parish_of_nine`. The 2026 budget has closed. The vote on 2027 is open
-// until March 8, and everyone but Tess has voted.
+// Starts on data folders that earlier releases of the built server wrote.
 import calls
 import test_tabs { css }
-import server/scenarios { anonymous, checkpoint }
+import server/scenarios { TestClient, anonymous, checkpoint, wait }
 import ./alternatives { alternatives_of, final_amounts }
 import ./budgets
 import ./closing
-import ./congregation { Church }
+import ./congregation { Church, line, voting_time }
 import ./main { play_on }
 import ./reminders { mail_counts }
 import ./reset
 import ./people
 import ./results
+import ./account
 
 with scenarios, test_tabs
 
-const first_log: [u8] = embed "../test/data_before_marks/state.0"
-const second_log: [u8] = embed "../test/data_before_marks/state.1"
-const end_of_log: [u8] = embed "../test/data_before_marks/state.end"
+// A scene can't check a real hash, so each person resets their password.
+fn signed_in_afresh(name: Str) -> TestClient {
+  since = checkpoint()
+  anonymous().send(Server.reset.send_link("{name}@example.com"))
+  people.accepted(name, since)
+}
 
-// Tess stands in for everyone. A scene can't check a real hash, so she resets her password.
-fn play_on_old_data(title: Str, scene: fn(Church) fails calls.CallError) {
-  files: [(Str, [u8])] = [
-    ("data/state.0", first_log),
-    ("data/state.1", second_log),
-    ("data/state.end", end_of_log),
-  ]
+// Tess stands in for everyone.
+fn play_on_old_data(files: [(Str, [u8])], title: Str, scene: fn(Church) fails calls.CallError) {
   play_on(files, () => {
-    since = checkpoint()
-    anonymous().send(Server.reset.send_link("tess@example.com"))
-    tess = people.accepted("tess", since)
+    tess = signed_in_afresh("tess")
     everything = tess.send(Server.budgets.list())
     id = (everything.first_where(it => it.heading.title == title) else panic("no budget")).id
     scene(Church { tess, ann: tess, bo: tess, cy: tess, id })
   })
 }
 
+// ## Before amendments had marks
+
+// This has the nine members and the draft of `parish_of_nine`. The 2026 budget has closed. The vote
+// on 2027 is open until March 8, and everyone but Tess has voted.
+const before_marks: [(Str, [u8])] = [
+  ("data/state.0", unmarked_0),
+  ("data/state.1", unmarked_1),
+  ("data/state.end", unmarked_end),
+]
+
+const unmarked_0: [u8] = embed "../test/data_before_marks/state.0"
+const unmarked_1: [u8] = embed "../test/data_before_marks/state.1"
+const unmarked_end: [u8] = embed "../test/data_before_marks/state.end"
+
 test "a budget that closed before there were marks reads as it did" {
-  play_on_old_data("2026", church => {
+  play_on_old_data(before_marks, "2026", church => {
     tab = church.tess.open_tab(church.at("results"))
     expect tab.texts(css(".stats dd")) == ["2", "1", "1"]
     expect tab.texts(css("h3")) == [
@@ -61,7 +70,7 @@ test "a budget that closed before there were marks reads as it did" {
 }
 
 test "a vote that opened before there were marks has no alternatives" {
-  play_on_old_data("2027", church => {
+  play_on_old_data(before_marks, "2027", church => {
     expect alternatives_of(church) == [[], [], []]
     expect church.tess.open_tab(church.at("ballot")).count(css(".adds-to")) == 3
     church.vote(church.tess, "YYY")
@@ -73,10 +82,56 @@ test "a vote that opened before there were marks has no alternatives" {
 }
 
 test "in a vote that opened before there were reminders, nobody has been reminded" {
-  play_on_old_data("2027", church => {
+  play_on_old_data(before_marks, "2027", church => {
     (voters, since) = (church.tess.send(Server.reminders.list(church.id)), checkpoint())
     expect voters.size == 9 and voters.all(it => it.reminded_at is none and it.is_due)
     expect church.tess.send(Server.reminders.send(church.id, voters.map(it => it.id))) == 9
     expect mail_counts(since, ["Tess", "Ann"]) == [1, 0]
+  })
+}
+
+// ## Before names were checked for disguises
+
+// The draft is that of `parish_of_nine`, but its first line is `music`. Bob is called `ann`, and
+// `eve` hasn't accepted her invitation.
+const with_disguises: [(Str, [u8])] = [
+  ("data/state.0", disguised_0),
+  ("data/state.1", disguised_1),
+  ("data/state.end", disguised_end),
+]
+
+const disguised_0: [u8] = embed "../test/data_with_disguised_names/state.0"
+const disguised_1: [u8] = embed "../test/data_with_disguised_names/state.1"
+const disguised_end: [u8] = embed "../test/data_with_disguised_names/state.end"
+
+const ann = "Ann\u{2800}"
+const eve = "\u{415}ve"
+const music = "Musi\u{441}"
+
+test "names that would now be refused stay, and stop nothing" {
+  play_on_old_data(with_disguises, "2027", church => {
+    (tess, bob) = (church.tess, signed_in_afresh("bob"))
+    _ = church.propose(bob, music, "Youth", 300)
+    expect church.listed(1).proposer == ann and church.listed(1).from_name == music
+    tess.send(Server.people.invite(eve, "eve@example.com", :member))
+
+    office = tess.open_tab(church.at())
+    office.click("Edit {music}")
+    office.type("Amount", "13,000")
+    office.click("Save")
+    expect church.line(music).details.amount == 13_000
+    office.close()  // An open tab would keep asking for changes all through the three days.
+
+    tess.send(church.opening())
+    for voter in [tess, bob, signed_in_afresh("cy")] { church.vote(voter, "Y") }
+    wait(voting_time + 1m)
+    expect final_amounts(church) == [12_700, 5_300, 9_000, 4_000]
+
+    tab = bob.open_tab("/account")
+    tab.click("Change name")
+    expect tab.is_visible("Your name has been changed.")
+    tab.type("Your name", "Dee")
+    tab.click("Change name")
+    expect bob.send(Server.account.my_name()) == "Dee" and church.listed(1).proposer == ann
   })
 }
