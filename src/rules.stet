@@ -1,6 +1,7 @@
 // How the saved rows may change, for `State.rules`. The mutations don't call any of this, so that a
 // slip in one isn't repeated in the other.
 import server/members { Member, Members }
+import ../share/disguises
 import ./roles { Role }
 import ./rows { Budget, Names }
 import ./state { State }
@@ -14,6 +15,19 @@ fn Change.is_by(self, role: Role) -> Bool { @rank >= role.rank() }
 
 pub fn Change.names_are_own(self) -> Bool {
   @is_by(:treasurer) or @after.names.all_changes(@before.names, (id, _, _) => id == @user_id)
+}
+
+// A name that an earlier release saved may stay.
+pub fn Change.new_names_are_undisguised(self) -> Bool {
+  people = @after.names.all_changes(@before.names, (_, old_name, new_name) => {
+    name = new_name else return true
+    old_name == name or disguises.in_name(name) is none
+  })
+
+  people and @after.lines.all_changes(@before.lines, (_, old_row, new_row) => {
+    line = new_row else return true
+    old_row?.name == line.name or disguises.in_name(line.name) is none
+  })
 }
 
 pub fn Change.drafts_are_treasurers(self) -> Bool {

@@ -132,6 +132,12 @@ pub State is saved_state.Stored {
       tx.keeps_rule("only a treasurer can set someone else's name", change.names_are_own())
     proved require by_bearer
 
+    is_undisguised = tx.keeps_rule(
+      "a name that's entered or changed has no disguise",
+      change.new_names_are_undisguised(),
+    )
+    proved require is_undisguised
+
     by_treasurer = tx.keeps_rule(
       "only a treasurer can change a budget or its lines",
       change.drafts_are_treasurers(),

@@ -67,6 +67,29 @@ test "only a treasurer can set someone else's name" {
   expect is_allowed("bo", :treasurer, db => db.names.put("ann", "Ann"))
 }
 
+test "a name that's entered or changed has no disguise" {
+  (is_line, old_name) = (each(false, true), each("", "Ann", "Ann\u{2800}"))
+  var before = sample_state(:proposing)
+  if Title.of(old_name) is some(name) {
+    before.lines.put(("b", "roof"), Line { ..plain_line(5), name })
+    before.names.put("ann", name)
+  }
+
+  var after = copy before, tx = saved_state.fake_tx("ann", start, Role.treasurer.rank())
+  if is_line {
+    after.lines.put(("b", "roof"), Line { ..plain_line(7), name: "Ann\u{2800}" })
+  } else {
+    after.names.put("ann", "Ann\u{2800}")
+  }
+
+  saved_state.run_rules(before, after, edit tx)
+  if old_name == "Ann\u{2800}" {
+    expect tx.broken_rule is none
+  } else {
+    expect tx.broken_rule?.text() == "a name that's entered or changed has no disguise"
+  }
+}
+
 test "only a treasurer can change a budget or its lines" {
   role = each(Role.member, Role.treasurer)
   budget = Budget { title: "2027", introduction: "", stage: :drafting }
