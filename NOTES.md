@@ -1,7 +1,9 @@
 # Notes
 
 ## Open questions
-There are none.
+Each says what the app does today.
+
+- **Is "Петрова-Smith" one word or two?** It's two, and is accepted, as is a line called "Youth/Молодёжь". A word ends at a space, a symbol or any punctuation but an apostrophe. So "А-Team" passes with a Cyrillic А. The alternative is to end words only at spaces, which would refuse all three.
 
 ## Rules that always hold
 
@@ -11,6 +13,10 @@ There are none.
 - **A member** is whoever a treasurer has admitted or invited. A member reads every published budget, proposes amendments, changes or withdraws their own, remarks on any, and casts one ballot on each budget.
 - **A treasurer** is a member who also writes the draft, publishes it, opens and closes voting, sends reminders, and admits people. Only treasurers see a draft before it's published, or the list of who was reminded. They can't touch another member's amendment or remark.
 - **An admin** is a treasurer who also gives out roles.
+
+### Names
+- Wherever a person's or a line's name is entered or changed, it's refused, with the reason, if it has the blank U+2800, a direction control (U+202A to U+202E, or U+2066 to U+2069), or a word that mixes Latin letters with Cyrillic or Greek ones.
+- A name that's already saved stays, and stops nothing. Its line can be corrected, and its bearer can keep it, or be invited again under it.
 
 ### Ballots
 - Nobody sees my ballot but me, not even a treasurer or an admin. Others learn only how many ballots have been cast, and the totals after closing.

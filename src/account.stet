@@ -20,6 +20,7 @@ export mutation rename(user: User, edit db: State, edit tx: Tx, name: Edit<UserN
   access.check_member(user.role)
   old_name = db.names.get(user.id) else fail calls.not_found()
   new_name = name.over(old_name)
+  names.check_undisguised(new_name, old_name)
   if new_name != old_name and names.is_another_members(db, tx.members, user.id, new_name) {
     fail calls.invalid("Another member has that name.")
   }
@@ -45,6 +46,7 @@ export mutation join(
   safe to repeat
 
   if not anyone_may_join { fail calls.forbidden("You need an invitation to join.") }
+  names.check_undisguised(name, none)
   account_mail.check_can_send()
   backend.sign_up_with_code(edit session, email, password, code, database, (draft, user) => {
     draft.state.names.insert(user.id, name)

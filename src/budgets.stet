@@ -139,7 +139,8 @@ export mutation delete(user: User, edit db: State, edit tx: Tx, seen: Seen<Overv
 
   for line_id in db.lines_of(id).keys() {
     invariant every key: (Text, Text) {
-      key.0 == id or identical(db.lines.row(key), (old db).lines.row(key))
+      (key.0 == id and db.lines.row(key) is none)
+        or identical(db.lines.row(key), (old db).lines.row(key))
     }
 
     db.lines.remove((id, line_id))

@@ -1,9 +1,10 @@
 // The lines of a budget's draft.
 import calls { Edit, Seen }
 import server/backend { Tx, User }
+import ../share/disguises
 import ../share/money { Amount, dollars }
 import ./access
-import ./names { as_seen }
+import ./names { as_seen, check_undisguised }
 import ./rows { Line, Prose, Restriction, Title }
 import ./state { State }
 
@@ -35,6 +36,12 @@ export mutation add_all(edit db: State, edit tx: Tx, budget_id: Text, many: List
   for details in many {
     invariant every key: (Text, Text) {
       if (old db).lines.row(key) is not none { db.lines.row(key) is not none }
+    }
+
+    invariant every key: (Text, Text) {
+      if db.lines.row(key) is some(line) {
+        (old db).lines.row(key)?.name == line.name or disguises.in_name(line.name) is none
+      }
     }
 
     save(edit db, budget_id, tx.new_id(), details)
@@ -86,6 +93,8 @@ fn save(edit db: State, budget_id: Str, id: Str, details: Details) {
   if others.size >= max_lines and not others.has(id) {
     fail calls.invalid("A budget can have up to {max_lines} lines.")
   }
+
+  check_undisguised(name, db.lines.get((budget_id, id))?.name)
 
   // A ballot calls each line by its name, so two can't share one.
   wanted = as_seen(name)

@@ -1,6 +1,8 @@
 // Telling names apart, and keeping those that a budget shows.
+import calls
 import unicode
 import server/members { Members }
+import ../share/disguises
 import ./account { name_of }
 import ./roles { Role }
 import ./rows { Budget, Names }
@@ -11,6 +13,18 @@ import ./state { State }
 pub fn as_seen(name: Str) -> Text {
   visible = unicode.split_where(name, unicode.is_default_ignorable).join("")
   unicode.name_key(unicode.words(visible).join(" "))
+}
+
+// `saved` is the name that the person or the line has now, which they can always keep.
+pub fn check_undisguised(name: Str, saved: Text?) {
+  claim succeeds == (saved == name or disguises.in_name(name) is none)
+
+  if saved != name and disguises.in_name(name) is some(disguise) {
+    fail calls.invalid(
+      "That name has {disguise.wording}, so it could pass for another.",
+      field: "name",
+    )
+  }
 }
 
 // Someone who is waiting doesn't count, or any stranger could reserve a name by joining.

@@ -9,9 +9,11 @@ import fields
 import server/backend { After, Staff, Tx }
 import server/members
 import server/password_reset
+import ../share/disguises
 import ./account
 import ./account { UserName }
 import ./account_mail
+import ./names
 import ./roles
 import ./roles { Role }
 import ./roll
@@ -25,7 +27,11 @@ pub fn add_first_admin() {
     "ADMIN_PASSWORD",
     database,
     Role.admin.rank(),
-    (draft, admin) => { draft.state.names.insert(admin.id, "Admin") },
+    (draft, admin) => {
+      // The rule on names needs this, and the prover can't work it out from Unicode's tables.
+      if disguises.in_name("Admin") is not none { panic("Admin is a plain name") }
+      draft.state.names.insert(admin.id, "Admin")
+    },
   )
 }
 
@@ -68,6 +74,7 @@ Invitation is backend.Change {
   fn save(self, staff: Staff, edit db: State, edit tx: Tx) {
     if @role is not :member { roles.check_at_least(staff.role, :admin) }
     member = password_reset.invite(edit tx, @email, members.as_staff(staff), database)
+    names.check_undisguised(@name, db.names.get(member.id))
     give_role(staff, db, edit tx, member.id, @role)
     db.names.put(member.id, @name)
   }

@@ -1,6 +1,7 @@
 // Reads the rows that a treasurer has copied from a spreadsheet. The columns are the name, the
 // amount, the restricted amount, its purpose and a note, and the last three may be left out.
 import unicode
+import ../../share/disguises
 import ../../share/money { Amount, Sum, read_dollars }
 import ../../src/lines { Details }
 import ../../src/rows { Prose, Restriction, Title }
@@ -53,6 +54,10 @@ fn is_total(name: Str) -> Bool {
 fn read_row(cells: [Text]) -> Details {
   name = Title.of(cell(cells, 0))
     else fail BadRow { message: "needs a name of up to 80 characters." }
+  if disguises.in_name(name) is some(disguise) {
+    fail BadRow { message: "has a name with {disguise.wording}, so it could pass for another." }
+  }
+
   if is_total(name) {
     fail BadRow {
       message: "is a total, which would count the money twice. Leave it out, or if it's a real line, add it by itself.",
