@@ -66,6 +66,9 @@ Each says what the app does today.
 - The budget's total stays the same to the cent.
 - Every passing amendment that is left out has a stated reason, and the reason is true. If alternatives were applied before its turn, the reason names each and says why it went first, with no word of a shortfall.
 
+### On paper
+- With Chromium's default settings, every figure and every amendment prints whole, on each of a budget's screens.
+
 ## Other rules that a user would notice
 - Amounts are in US dollars, and a line has at most $1,000,000,000. A budget has up to 500 lines, no two with the same name (ignoring case, extra spaces and invisible characters), and needs two to be published, though they can be removed afterward.
 - Part of a line can be restricted. The rest of it can be moved, and money that's moved into it isn't restricted.
@@ -89,6 +92,7 @@ Each says what the app does today.
 - A result shows each amendment's exact totals, since members need them to check the order of support. README.md says what they can give away.
 - The amended budget stands as settled, with no final vote.
 - A member can change their ballot until voting ends, and read it afterward. Marks that haven't been cast are lost on a reload, since they aren't stored on the device.
+- The ballot's status bar stays in sight on screen, and is printed after the last amendment. On paper a long word is broken to fit, and an amendment or a line stays on one sheet if it can.
 - Members are mailed when a budget is published, when voting opens and when it closes.
 - "Send a reminder" lists everyone who may vote, even if they're only invited, with their address and when they were last reminded of that vote. All who can be reminded start ticked. Someone who is admitted, or whose 24 hours run out, while the list is open starts unticked.
 - Sending with nobody ticked is refused. A request skips anyone who may not vote or was reminded in the last 24 hours, and the treasurer is told how many were reminded, even if that's none.

@@ -48,3 +48,11 @@ fieldset[name=code] { display: contents }
 .stats dd { font-size: clamp(1.4rem, 3vw, 2rem) }
 .roomy { width: 42rem }
 .roomy textarea { min-height: 10rem; max-height: 40vh; tab-size: 9rem }
+
+/* Paper can't be scrolled, so a long word is broken to fit, and never a figure. */
+@media print {
+  main, dialog { overflow-wrap: anywhere }
+  th, td:not(.wrap), .stats { overflow-wrap: normal }
+  tr { break-inside: avoid }
+  .me .wide-only { max-width: 20rem; overflow: hidden; white-space: nowrap; text-overflow: ellipsis }
+}

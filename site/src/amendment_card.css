@@ -4,6 +4,7 @@
   align-items: start;
   gap: 0.75rem 1rem;
   scroll-margin-block: 6rem;
+  break-inside: avoid;
 }
 
 .medallion {

@@ -43,3 +43,7 @@
 
 .casting p { margin: 0 }
 .casting button { flex: none }
+
+@media print {
+  .casting { position: static; box-shadow: none }
+}
