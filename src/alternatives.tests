@@ -276,11 +276,64 @@ test "the ballot explains alternatives, and leaves them out of each other's warn
         "An alternative to amendments 2 and 3.",
       ]
       expect tab.texts(css(".contest")) == [
-        "Competes with amendments 2, 3, and 4. Together they ask for $14,700, and Music has $10,000 to give.",
+        "Competes with amendment 2. Together they ask for $10,200, and Music has $10,000 to give.",
         "Competes with amendment 1. Together they ask for $10,200, and Music has $10,000 to give.",
       ]
       expect tab.count(css("#amendment-2 .contest")) == 1 and tab.count(css(".adds-to")) == 0
     }
+  })
+}
+
+// Each amendment's warning, or "" if it has none. The list and the ballot have to agree.
+fn warnings_once_open(church: Church) -> List<Text> {
+  church.tess.send(church.opening())
+  on_list = warnings(church, "amendments")
+  expect warnings(church, "ballot") == on_list
+  on_list
+}
+
+fn warnings(church: Church, screen: Str) -> List<Text> {
+  tab = church.ann.open_tab(church.at(screen))
+  List.filled_by(
+    tab.count(css(".amendment")),
+    i => tab.texts(css("#amendment-{i + 1} .contest")).join(""),
+  )
+}
+
+const over_by_500 = "Together they ask for $10,500, and Music has $10,000 to give."
+
+test "a warning counts only the largest of rivals that are alternatives" with test_tabs {
+  play(() => {
+    church = parish_of_nine().church
+    _ = church.propose(church.tess, "Music", "Roof", 1_000)
+    _ = church.propose(church.ann, "Music", "Youth", 6_000)
+    _ = church.propose(church.bo, "Music", "Youth", 5_000, marks: [2])
+    _ = church.propose(church.cy, "Music", "Youth", 4_000, marks: [2, 3])
+    expect warnings(church, "amendments") == ["", "", "", ""]
+
+    church.change(church.tess, 1, church.proposal("Music", "Roof", 4_500))
+    expect warnings_once_open(church) == [
+      "Competes with amendment 2. {over_by_500}",
+      "Competes with amendment 1. {over_by_500}",
+      "",
+      "",
+    ]
+  })
+}
+
+test "a warning can miss a shortfall, if the largest rival shuts out two others" with test_tabs {
+  play(() => {
+    church = parish_of_nine().church
+    _ = church.propose(church.tess, "Music", "Roof", 3_000)
+    _ = church.propose(church.ann, "Music", "Youth", 5_000)
+    _ = church.propose(church.bo, "Music", "Youth", 4_000, marks: [2])
+    _ = church.propose(church.cy, "Music", "Youth", 3_500, marks: [2])
+    expect warnings_once_open(church) == [
+      "",
+      "",
+      "Competes with amendments 1 and 4. {over_by_500}",
+      "Competes with amendments 1 and 3. {over_by_500}",
+    ]
   })
 }
 
