@@ -59,11 +59,32 @@ fn contest(amendment: Listed, others: [Listed]) -> Text? {
     return "{line} now has only {dollars(movable)} to give, so this can be applied only if other amendments add to it first."
   }
 
-  rivals = rivals_of(amendment, others)
+  rivals = counted(rivals_of(amendment, others))
   asked = amendment.proposal.sum + rivals.sum(rival => rival.proposal.sum)
   if asked <= movable { return none }
 
   "Competes with {amendments_called(rivals.map(rival => rival.number))}. Together they ask for {dollars(asked)}, and {line} has {dollars(movable)} to give."
+}
+
+// The rivals that a warning adds up.
+fn counted(rivals: [Listed]) -> List<Listed> {
+  claim every it in result { rivals.has(it) }
+  claim if are_mutual(rivals) {
+    every a in result {
+      every b in result { not a.alternatives.has(b.number) }
+    }
+  }
+
+  rivals
+}
+
+// The server lists alternatives from both sides (src/amendments.stet).
+spec fn are_mutual(listed: [Listed]) -> Bool {
+  every a in listed {
+    every b in listed {
+      if a.alternatives.has(b.number) { a.number != b.number and b.alternatives.has(a.number) }
+    }
+  }
 }
 
 // Those that take from the same line, and could be applied as well as `amendment`.
