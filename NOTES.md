@@ -55,6 +55,7 @@ Each says what the app does today.
 - A mark that doesn't count isn't shown, and never stops either proposer from changing or withdrawing.
 - Which amendments are alternatives never changes once voting opens. Those that an earlier release saved have no marks.
 - Two amendments that are alternatives are never both applied.
+- A warning never adds up two amendments that are alternatives to each other.
 
 ### The result
 - A result follows from its own budget's lines, amendments and ballots. The ballots are counted just if they reach that vote's quorum.
@@ -80,7 +81,7 @@ Each says what the app does today.
 - A mark that doesn't count for now is kept, and counts again if the two amendments come to share a line. If a change would leave more than 20 marks, the hidden ones give way, from the highest number down.
 - Each amendment names its alternatives, in the list, on the ballot and in the result. Where there are any, the ballot explains that members may say yes to several.
 - Until voting closes, amendments with both lines the same that aren't alternatives each say that they add to the other.
-- The warning that a line can't pay for everything leaves the amendment's own alternatives out of its list and its sum.
+- An amendment's rivals are the others that take from its line, apart from its own alternatives. Its warning goes through them, largest sum first and lower number first in a tie, and counts each unless it's an alternative to one already counted. It names those in order of number, and appears only if they and the amendment ask for more than the line has to give.
 - A member has up to 10 amendments to a budget at a time, and can propose 50 in all, counting those withdrawn. A withdrawn amendment's number isn't used again.
 - A member has one remark on each amendment, under their name, and can post it or take it back until voting ends. If the amendment or its own marks change while they write, they're told, and have to post again.
 - The treasurer chooses when the time for amendments ends, and sets the quorum as voting opens. It's at least 3, because the totals of one or two ballots would show how people voted. If it isn't reached, nothing is counted and the draft stands.

@@ -66,16 +66,33 @@ fn contest(amendment: Listed, others: [Listed]) -> Text? {
   "Competes with {amendments_called(rivals.map(rival => rival.number))}. Together they ask for {dollars(asked)}, and {line} has {dollars(movable)} to give."
 }
 
-// The rivals that a warning adds up.
+// The rivals that a warning adds up, by number. Of two alternatives only one can move its sum, so
+// the larger is counted. That can miss a shortfall, if it shuts out several that come to more.
 fn counted(rivals: [Listed]) -> List<Listed> {
   claim every it in result { rivals.has(it) }
-  claim if are_mutual(rivals) {
-    every a in result {
-      every b in result { not a.alternatives.has(b.number) }
+  claim if are_mutual(rivals) { are_compatible(result) }
+
+  var found = List<Listed>(), shut_out = Set<Int>()
+  for rival in rivals.sorted_by(it => (-it.proposal.sum, it.number)) {
+    invariant every it in found { rivals.has(it) }
+    invariant every it in found {
+      every number in it.alternatives { shut_out.has(number) }
     }
+
+    invariant if are_mutual(rivals) { are_compatible(found) }
+
+    if shut_out.has(rival.number) { continue }
+    for number in rival.alternatives { _ = shut_out.add(number) }
+    found.push(rival)
   }
 
-  rivals
+  found.sorted_by(it => it.number)
+}
+
+spec fn are_compatible(listed: [Listed]) -> Bool {
+  every a in listed {
+    every b in listed { not a.alternatives.has(b.number) }
+  }
 }
 
 // The server lists alternatives from both sides (src/amendments.stet).
