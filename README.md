@@ -8,10 +8,10 @@ A congregation amends its budget from home. The treasurer publishes a draft, mem
 
 Open the address that it prints, and sign in as that admin, who can do all that a treasurer can. Others create an account and wait to be admitted on the People screen, or are invited from there. A vote needs at least three members. `stet run` prints the mail that it would send, with its codes and links.
 
-`stet test` runs the tests, and `stet prove` the proofs. They need Node 22.15 or later, and `stet test --scripts` also needs Python 3.9 and Chromium.
+`stet test` runs the tests, and `stet prove` the proofs. They need Node 22.15 or later. The tests also need Chromium, and `stet test --scripts` needs Python 3.9.
 
 ## What's proved
-The proofs are about the server, and not the page or the mail. They take Stet's store and sign-in on trust, and say nothing of a call that crashes. "A treasurer" includes an admin.
+Apart from one about warnings, the proofs are about the server, and not the page or the mail. They take Stet's store and sign-in on trust, and say nothing of a call that crashes. "A treasurer" includes an admin.
 
 **The result** (src/audit.stet, src/rules.stet). However a budget closes, its result follows from its own lines, amendments and ballots:
 - The ballots are counted if they reach that vote's quorum, and not otherwise. Each amendment's totals are the numbers of ballots that said yes and no to it.
@@ -26,6 +26,8 @@ The proofs are about the server, and not the page or the mail. They take Stet's 
 - An amendment that passed but was left out has a reason, made from true facts. If alternatives to it were applied first, the facts are which ones, and why each went first. Otherwise they're what its line had left, how far short that was, what's restricted, and which amendments took from the line first and why. Putting the facts into words is only tested.
 - An amendment is listed with all of its alternatives, and no others. Two are alternatives if either marks the other, neither is withdrawn, and they take from the same line or give to the same line.
 
+**Warnings** (site/src/amendment_card.stet). Of the rivals that are chosen for a warning, no two are alternatives to each other. That the right ones are chosen, that the amendment's own alternatives are left out, and the warning's sum and words are only tested.
+
 **What can't happen** (src/rules.stet, src/state.stet). No request or background job can:
 - change a line, an amendment, its marks, a title or an introduction once voting opens, or as it opens;
 - open a vote with less than 48 hours to run, counting in whole minutes;
@@ -37,6 +39,7 @@ The proofs are about the server, and not the page or the mail. They take Stet's 
 - add a mark, unless it would make the two amendments alternatives;
 - change another member's amendment, marks or remark;
 - let anyone but a treasurer change a draft, or set someone else's name;
+- give a person or a line a new name in which the app finds a disguise (see "Look-alike names"). Finding one is only tested;
 - rename or remove a line that an amendment names, unless that amendment has been withdrawn, or save an amendment whose lines aren't in its budget;
 - delete a budget once it has had an amendment, or add a member's fifty-first amendment to one.
 
@@ -76,13 +79,22 @@ The rules above about saved rows are also checked at each change, and a release 
 - **That the other routes give no ballot away, and that none says who voted.** Scenes are played twice with different ballots, and everything that the others are sent is compared. The closing mail's text is compared too.
 - **That the rules and the audit refuse a bad change,** since one that allowed too much would still be proved.
 - **That only members can read a budget, and only treasurers an unpublished one.** The function that decides this is proved, but not that every query calls it, and the list of budgets isn't.
-- **That members are shown the names that were kept,** so that a closed budget reads the same, and that nobody can take another member's name. A name that only looks the same can still be taken (REVIEWS.md).
+- **That members are shown the names that were kept,** so that a closed budget reads the same, and that nobody can take another member's name.
 - **That marks are saved as they were ticked,** that a good one is accepted, and that one which has stopped counting stops nobody.
-- **That earlier data opens with no marks, and with nobody reminded.** src/upgrade.tests starts on a folder that was written before there were either.
+- **That a tick set by hand stays as it was left,** after any run of steps on the form.
+- **That every pasted row becomes a line of its own, or nothing is added,** wherever two rows have quotation marks.
+- **That each of a budget's screens prints whole,** with the longest words and the largest figures. src/printing.tests measures them in Chromium at the width of A4, but doesn't split them into sheets.
+- **That earlier data opens with no marks, with nobody reminded, and with its names as they were.** src/upgrade.tests starts on folders that earlier releases wrote.
 - **That only treasurers see the list for reminders,** what it shows, and that a reminder is dropped if its member has voted, voting has ended or a newer one was sent.
 - The wording of each reason, the roll that members see, the figures in a budget's overview, that lines, amendments and remarks are saved and listed as they were typed, that a vote opens with the deadline and quorum that were asked for, that a remark or a treasurer's final decision is stopped if what they saw has changed, the other limits in NOTES.md, accounts, roles and invitations, the mail, and everything on the page.
 
 Scenes also cover races, stale screens, lost replies and crashes. test/large_budget.py takes 500 lines and 200 amendments, with up to 20 marks each, and a round of reminders through the built server.
+
+## Look-alike names
+A person's or a line's name is refused if it has one of three disguises: the blank U+2800, a character that controls the direction of text, or a word that mixes Latin letters with Cyrillic or Greek ones. Other look-alikes still pass, such as a capital I for a small l, or "Вера" written wholly in Cyrillic beside "Bepa" in Latin. Names that were saved before this check stay as they are. If in doubt, a treasurer can tell people apart by their addresses on the People screen.
+
+## A warning can miss a shortfall
+An amendment carries a warning if it and its rivals ask for more than their line has to give. Of rivals that are alternatives, the largest is counted first, and shuts out the others, though they may come to more. Say that Music has $10,000 to give, and amendment 1 asks for $3,000. Amendment 2 asks for $5,000, and is an alternative to 3 and to 4, which ask for $4,000 and $3,500. Amendment 1 has no warning, though 1, 3 and 4 together ask for $10,500. The count doesn't use the warnings, so no line is overdrawn.
 
 ## The treasurer is trusted with the membership
 Treasurers admit, invite and disable members, so they decide who is on the roll. One could disable members just before a vote and close it early with a few friends, or admit false accounts, and the app wouldn't stop that. So check the roll, which every member sees while voting is open, against the church's own register. If a vote was closed early, check its number of ballots in the same way.
@@ -96,7 +108,7 @@ Treasurers admit, invite and disable members, so they decide who is on the roll.
 ## Finding your way
 - src/ is the server. rows.stet and state.stet have what's saved, access.stet says who may see and do what, alternatives.stet says which marks count, audit.stet says what a right result is, and routes.stet lists the rest. congregation.tests has the people and the budget that most scenes use.
 - site/ is the page, which starts in site/src/app.stet. share/ is for both.
-- The page uses Stet's look, data_table, dialog, menus, toasts, icons and avatar. It leaves widgets/tabs, since a budget's sections are links with their own addresses. It leaves combobox, since a plain select is easier on a phone for someone who doesn't know the lines' names, and its MultiSelect, since a proposer has to see each alternative's wording beside its tick. It leaves data_table's grid, which edits existing rows, where a treasurer pastes new ones. The list for reminders is a data_table with ticks of its own, since the table's selection can't keep a row from being ticked.
+- The page uses Stet's look, data_table, dialog, menus, toasts, icons and avatar. It leaves widgets/tabs, since a budget's sections are links with their own addresses. It leaves combobox, since a plain select is easier on a phone for someone who doesn't know the lines' names, and its MultiSelect, since a proposer has to see each alternative's wording beside its tick. It leaves data_table's grid, which edits existing rows, where a treasurer pastes new ones. Its clipboard_text only unquotes each pasted cell, since given a whole paste it breaks up a note of several lines if another cell has a stray quotation mark. The list for reminders is a data_table with ticks of its own, since the table's selection can't keep a row from being ticked.
 
 ## Putting it online
 Stet's pages are experimental, and `stet doc KNOWN.pages` lists their known bugs.
