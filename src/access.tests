@@ -42,20 +42,20 @@ test "each route keeps users apart" with scenarios {
 test "only staff can tell what a member's email address is" with scenarios {
   set_time_limit(5m)
   two_worlds.run(play, worlds => {
-    (admin, (bo, _)) = (signed_in("admin"), invited("bo"))
+    (admin, (bob, _)) = (signed_in("admin"), invited("bob"))
     _ = worlds.secretly_either(
       owner: admin,
-      outsiders: [bo, anonymous()],
+      outsiders: [bob, anonymous()],
       () => admin.post_call(Server.people.invite("Ann", "ann@example.com", :member)),
       () => admin.post_call(Server.people.invite("Ann", "amy@example.com", :member)),
     )
 
     // The test can't make up these calls.
-    church = Church { tess: admin, ann: bo, bo, cy: bo, id: draft_by(admin) }
+    church = Church { tess: admin, ann: bob, bob, cy: bob, id: draft_by(admin) }
     publishing = Server.budgets.publish(church.id)
-    for outsider in [bo, anonymous()] { expect outsider.send(publishing) fails _ }
+    for outsider in [bob, anonymous()] { expect outsider.send(publishing) fails _ }
     admin.send(publishing)
-    _ = church.propose(bo, "Music", "Youth", 5)
+    _ = church.propose(bob, "Music", "Youth", 5)
   })
 }
 
@@ -92,16 +92,16 @@ test "no request around an early close breaks a rule, or panics" with scenarios 
 // The second user is left waiting, so that the roll stays at three.
 fn set_up_three_voters(name: Str) -> Customer {
   if name != access_test.names[0] { return Customer { people: [joined(name)] } }
-  (admin, ann, bo) = (signed_in("admin"), invited(name).0, invited("bo").0)
-  church = Church { tess: admin, ann, bo, cy: bo, id: draft_by(admin) }
+  (admin, ann, bob) = (signed_in("admin"), invited(name).0, invited("bob").0)
+  church = Church { tess: admin, ann, bob, cy: bob, id: draft_by(admin) }
   admin.send(Server.budgets.publish(church.id))
   _ = church.propose(ann, "Music", "Youth", 7)
-  _ = church.propose(bo, "Music", "Youth", 5, marks: [1])
+  _ = church.propose(bob, "Music", "Youth", 5, marks: [1])
   admin.send(church.opening())
   remind_newest(church)
-  for voter in [admin, ann, bo] { church.vote(voter, "YY") }
+  for voter in [admin, ann, bob] { church.vote(voter, "YY") }
   admin.send(Server.closing.close_early(church.id))
-  Customer { people: [ann, bo], staff: [admin] }
+  Customer { people: [ann, bob], staff: [admin] }
 }
 
 // List what a lower role may use after `except`, so that a route that's added later is refused too.
@@ -128,7 +128,7 @@ fn set_up_users(name: Str, end_vote: fn(Church) fails calls.CallError) -> Custom
 
   // Outsiders only get to try this if no other change to an account comes after it.
   admin.send(Server.people.withdraw(invite(admin, "gone-{name}")))
-  church = Church { tess: admin, ann: user, bo: clerk, cy: leaver, id: draft_by(admin) }
+  church = Church { tess: admin, ann: user, bob: clerk, cy: leaver, id: draft_by(admin) }
   amend_and_vote(church, lasting: voting_time + 1h)
   end_vote(church)
   revise_and_delete(Church { ..church, id: draft_by(admin) })
@@ -233,5 +233,5 @@ fn amend_and_vote(church: Church, lasting: Duration) {
 
   // If this named someone, outsiders wouldn't get to try the requests before it that work once.
   _ = tess.send(Server.reminders.send(id, ["nobody"]))
-  for voter in [ann, church.bo, church.cy] { church.vote(voter, "Y") }
+  for voter in [ann, church.bob, church.cy] { church.vote(voter, "Y") }
 }

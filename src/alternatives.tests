@@ -4,7 +4,7 @@ import test_tabs { css }
 import server/scenarios { TestClient }
 import ../share/money { Sum, Usd }
 import ./amendments { Numbered, Proposal }
-import ./congregation { Church, Parish, parish_of_nine }
+import ./congregation { Church, Parish, parish_of }
 import ./main { play }
 import ./results { Fate }
 import ./budgets
@@ -17,31 +17,31 @@ fn marks_of(church: Church, number: Int) -> List<Int> { church.listed(number).pr
 
 test "a mark that doesn't qualify is refused by its number, and nothing is saved" {
   play(() => {
-    church = parish_of_nine().church
-    Church { ann, bo, id, .. } = church
+    church = parish_of(9).church
+    Church { ann, bob, id, .. } = church
     _ = church.propose(ann, "Music", "Youth", 1_000)
     unrelated = "Amendment 1 can't be an alternative, since it neither takes from the same line nor gives to the same line."
-    expect church.propose(bo, "Youth", "Music", 100, marks: [1]) fails e and e.message == unrelated
-    expect church.propose(bo, "Roof", "Outreach", 100, marks: [1]) fails e
+    expect church.propose(bob, "Youth", "Music", 100, marks: [1]) fails e and e.message == unrelated
+    expect church.propose(bob, "Roof", "Outreach", 100, marks: [1]) fails e
       and e.message == unrelated
     for mark in [-1, 0, 2, 99] {
-      expect church.propose(bo, "Music", "Youth", 100, marks: [1, mark]) fails e
+      expect church.propose(bob, "Music", "Youth", 100, marks: [1, mark]) fails e
         and e.message.starts_with("Amendment {mark} can't be an alternative")
     }
 
-    expect church.propose(bo, "Music", "Youth", 1_000, marks: [1]) fails e
+    expect church.propose(bob, "Music", "Youth", 1_000, marks: [1]) fails e
       and e.message == "Amendment 1 already proposes exactly that."
 
     first = church.listed(1).proposal
     expect church.change(ann, 1, Proposal { ..first, sum: 900, marks: [1] }) fails e
       and e.message == "Amendment 1 can't be an alternative to itself."
-    expect bo.send(Server.amendments.list(id)).map(it => it.proposal) == [first]
+    expect bob.send(Server.amendments.list(id)).map(it => it.proposal) == [first]
 
     church.withdraw(ann, 1)
-    expect church.propose(bo, "Music", "Youth", 100, marks: [1]) fails e
+    expect church.propose(bob, "Music", "Youth", 100, marks: [1]) fails e
       and e.message
         == "Amendment 1 can't be an alternative, since it has been withdrawn or doesn't exist."
-    expect church.propose(bo, "Music", "Youth", 100) == 2
+    expect church.propose(bob, "Music", "Youth", 100) == 2
   })
 }
 
@@ -50,7 +50,7 @@ test "an amendment to another budget can't be marked" {
     church = congregation.with_amendments()
     next_year = Church { ..church, id: congregation.draft_by(church.tess) }
     church.tess.send(Server.budgets.publish(next_year.id))
-    expect next_year.propose(church.bo, "Music", "Youth", 5, marks: [3]) fails e
+    expect next_year.propose(church.bob, "Music", "Youth", 5, marks: [3]) fails e
       and e.message.starts_with("Amendment 3 can't be an alternative")
   })
 }
@@ -72,29 +72,29 @@ test "only its proposer changes an amendment's marks, and only until voting open
 
 test "a mark that no longer counts stops neither proposer from changing or withdrawing" {
   play(() => {
-    church = parish_of_nine().church
-    Church { ann, bo, .. } = church
+    church = parish_of(9).church
+    Church { ann, bob, .. } = church
     _ = church.propose(ann, "Music", "Youth", 1_000)
-    _ = church.propose(bo, "Roof", "Youth", 800, marks: [1])
-    church.change(bo, 2, church.proposal("Roof", "Outreach", 800, marks: [1]))
+    _ = church.propose(bob, "Roof", "Youth", 800, marks: [1])
+    church.change(bob, 2, church.proposal("Roof", "Outreach", 800, marks: [1]))
     church.change(ann, 1, church.proposal("Music", "Roof", 1_000))
-    church.change(bo, 2, church.proposal("Roof", "Outreach", 700, marks: [1]))
+    church.change(bob, 2, church.proposal("Roof", "Outreach", 700, marks: [1]))
     expect marks_of(church, 2) == [1]
 
     church.withdraw(ann, 1)
     if each(true, false) {
-      church.change(bo, 2, church.proposal("Roof", "Outreach", 600, marks: [1]))
+      church.change(bob, 2, church.proposal("Roof", "Outreach", 600, marks: [1]))
       expect marks_of(church, 2).is_empty()
     }
 
-    church.withdraw(bo, 2)
+    church.withdraw(bob, 2)
   })
 }
 
 test "up to 20 can be marked, and hidden marks give way to new ones" {
   set_time_limit(2m)
   play(() => {
-    parish = parish_of_nine()
+    parish = parish_of(9)
     (church, admin) = (parish.church, parish.admin)
     parish.propose_many(21, "Music", "Youth")
     expect church.propose(church.cy, "Music", "Roof", 5, marks: numbers(21)) fails e
@@ -151,10 +151,10 @@ fn shut_out(because: Str) -> Fate {
 
 test "of two alternatives with equal support, the earlier is applied" {
   play(() => {
-    parish = parish_of_nine()
+    parish = parish_of(9)
     church = parish.church
     _ = church.propose(church.ann, "Music", "Youth", 2_000)
-    _ = church.propose(church.bo, "Music", "Youth", 2_500, marks: [1])
+    _ = church.propose(church.bob, "Music", "Youth", 2_500, marks: [1])
     _ = church.propose(church.cy, "Music", "Youth", 3_000, marks: [1, 2])
     expect fates_with(parish, [6, 6, 4])
       == [:applied, shut_out("Amendment 1 tied but was proposed earlier."), :defeated]
@@ -164,11 +164,11 @@ test "of two alternatives with equal support, the earlier is applied" {
 
 // Amendment 1 takes most of what Music can give, and 2, 3 and 4 are alternatives.
 fn with_three_versions_and_a_rival() -> Parish {
-  parish = parish_of_nine()
+  parish = parish_of(9)
   church = parish.church
   _ = church.propose(church.tess, "Music", "Roof", 7_200)
   _ = church.propose(church.ann, "Music", "Youth", 3_000)
-  _ = church.propose(church.bo, "Music", "Youth", 2_500, marks: [2])
+  _ = church.propose(church.bob, "Music", "Youth", 2_500, marks: [2])
   _ = church.propose(church.cy, "Music", "Youth", 2_000, marks: [2, 3])
   parish
 }
@@ -190,10 +190,10 @@ test "a smaller version gets its turn, and then shuts out the next with no word 
 
 test "two alternatives of a third can both be applied, and its reason names both" {
   play(() => {
-    parish = parish_of_nine()
+    parish = parish_of(9)
     church = parish.church
     _ = church.propose(church.ann, "Music", "Youth", 1_000)
-    _ = church.propose(church.bo, "Roof", "Outreach", 500)
+    _ = church.propose(church.bob, "Roof", "Outreach", 500)
     _ = church.propose(church.cy, "Roof", "Youth", 800, marks: [1, 2])
     (support, second_lead) =
       each(([8, 7, 6], "had more support"), ([8, 7, 7], "tied but was proposed earlier"))
@@ -205,10 +205,10 @@ test "two alternatives of a third can both be applied, and its reason names both
 
 test "one amendment can shut out two" {
   play(() => {
-    parish = parish_of_nine()
+    parish = parish_of(9)
     church = parish.church
     _ = church.propose(church.ann, "Music", "Youth", 1_000)
-    _ = church.propose(church.bo, "Roof", "Outreach", 500)
+    _ = church.propose(church.bob, "Roof", "Outreach", 500)
     _ = church.propose(church.cy, "Roof", "Youth", 800, marks: [1, 2])
     beaten = shut_out("Amendment 3 had more support.")
     expect fates_with(parish, [6, 7, 8]) == [beaten, beaten, :applied]
@@ -218,10 +218,10 @@ test "one amendment can shut out two" {
 
 test "a mark that didn't count as voting opened shuts nothing out" {
   play(() => {
-    parish = parish_of_nine()
+    parish = parish_of(9)
     church = parish.church
     _ = church.propose(church.ann, "Music", "Youth", 1_000)
-    _ = church.propose(church.bo, "Roof", "Youth", 800, marks: [1])
+    _ = church.propose(church.bob, "Roof", "Youth", 800, marks: [1])
     church.change(church.ann, 1, church.proposal("Music", "Outreach", 1_000))
     expect fates_with(parish, [7, 6]) == [:applied, :applied]
   })
@@ -235,12 +235,12 @@ pub fn alternatives_of(church: Church) -> List<List<Int>> {
 
 test "a mark counts for both sides, and only while both stand and share a line" {
   play(() => {
-    church = parish_of_nine().church
-    Church { ann, bo, cy, .. } = church
+    church = parish_of(9).church
+    Church { ann, bob, cy, .. } = church
     _ = church.propose(ann, "Music", "Youth", 1_000)
-    _ = church.propose(bo, "Roof", "Youth", 800, marks: [1])
+    _ = church.propose(bob, "Roof", "Youth", 800, marks: [1])
     _ = church.propose(cy, "Roof", "Outreach", 500, marks: [2])
-    church.mark(bo, 2, [3, 1])
+    church.mark(bob, 2, [3, 1])
     expect alternatives_of(church) == [[2], [1, 3], [2]]
 
     church.change(ann, 1, church.proposal("Music", "Outreach", 1_000))
@@ -249,9 +249,9 @@ test "a mark counts for both sides, and only while both stand and share a line" 
     expect alternatives_of(church) == [[2], [1, 3], [2]]
 
     // Cy's mark is enough without Bob's.
-    church.mark(bo, 2, [1])
+    church.mark(bob, 2, [1])
     expect alternatives_of(church) == [[2], [1, 3], [2]]
-    church.withdraw(bo, 2)
+    church.withdraw(bob, 2)
     expect alternatives_of(church) == [[], []]
   })
 }
@@ -304,10 +304,10 @@ const over_by_500 = "Together they ask for $10,500, and Music has $10,000 to giv
 
 test "a warning counts only the largest of rivals that are alternatives" with test_tabs {
   play(() => {
-    church = parish_of_nine().church
+    church = parish_of(9).church
     _ = church.propose(church.tess, "Music", "Roof", 1_000)
     _ = church.propose(church.ann, "Music", "Youth", 6_000)
-    _ = church.propose(church.bo, "Music", "Youth", 5_000, marks: [2])
+    _ = church.propose(church.bob, "Music", "Youth", 5_000, marks: [2])
     _ = church.propose(church.cy, "Music", "Youth", 4_000, marks: [2, 3])
     expect warnings(church, "amendments") == ["", "", "", ""]
 
@@ -323,10 +323,10 @@ test "a warning counts only the largest of rivals that are alternatives" with te
 
 test "a warning can miss a shortfall, if the largest rival shuts out two others" with test_tabs {
   play(() => {
-    church = parish_of_nine().church
+    church = parish_of(9).church
     _ = church.propose(church.tess, "Music", "Roof", 3_000)
     _ = church.propose(church.ann, "Music", "Youth", 5_000)
-    _ = church.propose(church.bo, "Music", "Youth", 4_000, marks: [2])
+    _ = church.propose(church.bob, "Music", "Youth", 4_000, marks: [2])
     _ = church.propose(church.cy, "Music", "Youth", 3_500, marks: [2])
     expect warnings_once_open(church) == [
       "",
@@ -339,10 +339,10 @@ test "a warning can miss a shortfall, if the largest rival shuts out two others"
 
 test "until closing, amendments between the same lines say that they add up" with test_tabs {
   play(() => {
-    parish = parish_of_nine()
+    parish = parish_of(9)
     church = parish.church
     _ = church.propose(church.ann, "Music", "Youth", 500)
-    _ = church.propose(church.bo, "Music", "Youth", 300)
+    _ = church.propose(church.bob, "Music", "Youth", 300)
     for (from, to) in [("Music", "Roof"), ("Roof", "Youth"), ("Youth", "Music")] {
       _ = church.propose(church.cy, from, to, 1)
     }

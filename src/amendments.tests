@@ -12,7 +12,7 @@ with scenarios
 test "a proposal that can't work is refused, with the reason" {
   play(() => {
     church = with_published_draft()
-    _ = church.propose(church.bo, "Youth", "Roof", 50)
+    _ = church.propose(church.bob, "Youth", "Roof", 50)
     expect church.propose(church.ann, "Music", "Youth", 600.01) fails e
       and e.message == "Music has only $600 to give. Its other $400 is restricted: Organ."
     expect church.propose(church.ann, "Roof", "Youth", 0.01) fails e
@@ -53,7 +53,7 @@ test "only its proposer changes or withdraws an amendment, and its number isn't 
     update = Server.amendments.update(church.id, 1, Edit.of(first, second))
     withdraw =
       Server.amendments.withdraw(church.id, Seen.of(Numbered { number: 1, proposal: second }))
-    for other in [church.bo, church.tess] {
+    for other in [church.bob, church.tess] {
       expect not other.send(Server.amendments.list(church.id))[0].may_change
       expect other.send(update) fails e
         and e.message == "Only its proposer can change an amendment."
@@ -64,8 +64,8 @@ test "only its proposer changes or withdraws an amendment, and its number isn't 
     _ = church.ann.send(update)
     church.ann.send(withdraw)
     expect church.ann.send(update) fails e and e.message == "That amendment has been withdrawn."
-    expect church.propose(church.bo, "Music", "Youth", 6) == 2
-    expect church.bo.send(Server.amendments.list(church.id)).map(it => it.number) == [2]
+    expect church.propose(church.bob, "Music", "Youth", 6) == 2
+    expect church.bob.send(Server.amendments.list(church.id)).map(it => it.number) == [2]
   })
 }
 
@@ -78,7 +78,7 @@ test "a member can have ten amendments at a time" {
 
     expect church.propose(church.ann, "Music", "Youth", 11) fails e
       and e.message.contains("10 amendments at a time")
-    expect church.propose(church.bo, "Music", "Youth", 11) == 11
+    expect church.propose(church.bob, "Music", "Youth", 11) == 11
   })
 }
 
@@ -96,7 +96,7 @@ test "a member can't pile up withdrawn amendments without end" {
     expect church.ann.send(proposing) fails e and e.message.contains("50 amendments")
 
     // That takes nothing from another member, or from her on another budget.
-    expect church.bo.send(proposing) == 51
+    expect church.bob.send(proposing) == 51
     next_year = congregation.Church { ..church, id: congregation.draft_by(church.tess) }
     church.tess.send(Server.budgets.publish(next_year.id))
     expect next_year.propose(church.ann, "Music", "Youth", 5) == 1
@@ -122,7 +122,7 @@ test "of three members who propose the same move at once, one succeeds" {
   play(() => {
     church = with_published_draft()
     call = Server.amendments.propose(church.id, church.proposal("Music", "Youth", 5))
-    members = [church.ann, church.bo, church.cy]
+    members = [church.ann, church.bob, church.cy]
     simulate(only: [], () => {
       replies = tasks.map_index(members.size, i => members[i].post_call(call))
       expect replies.count(reply => reply.status() == 200) == 1
@@ -147,7 +147,8 @@ test "a proposal that's sent again after a restart is saved once" {
 test "a member proposes an amendment, corrects it and withdraws it" with test_tabs {
   play(() => {
     church = with_published_draft()
-    (tab, watcher) = (church.ann.open_tab(church.at()), church.bo.open_tab(church.at("amendments")))
+    (tab, watcher) =
+      (church.ann.open_tab(church.at()), church.bob.open_tab(church.at("amendments")))
     expect watcher.is_visible("Nobody has proposed an amendment.")
     tab.click("Propose an amendment")
     tab.type("Take from", "Music ($600 to give)")
@@ -161,7 +162,7 @@ test "a member proposes an amendment, corrects it and withdraws it" with test_ta
       == ["Music would go from $1,000 to $849.75", "Youth would go from $500 to $650.25"]
     tab.click("Propose")
     expect becomes_true(15s, () => watcher.is_visible("Move $150.25 from Music to Youth"))
-    expect watcher.is_visible("Summer camp.") and watcher.is_visible("Proposed by ann")
+    expect watcher.is_visible("Summer camp.") and watcher.is_visible("Proposed by Ann")
     expect watcher.is_visible("Amendments 1") and not watcher.is_visible("Change amendment 1")
 
     tab.click("Change amendment 1")
@@ -178,8 +179,8 @@ test "members are warned of amendments that their line can't all pay for" with t
   play(() => {
     church = with_published_draft()
     _ = church.propose(church.ann, "Music", "Youth", 400)
-    _ = church.propose(church.bo, "Youth", "Roof", 500)
-    _ = church.propose(church.bo, "Music", "Roof", 200)
+    _ = church.propose(church.bob, "Youth", "Roof", 500)
+    _ = church.propose(church.bob, "Music", "Roof", 200)
     tab = church.cy.open_tab(church.at("amendments"))
     expect tab.count(css(".contest")) == 0
 

@@ -22,16 +22,16 @@ test "members are mailed once at each step, and nobody else is" with scenarios {
 
     church.tess.send(Server.budgets.publish(church.id))
     wait(1m)
-    expect last_mail(since, "bo").starts_with("The treasurer has published 2027.")
+    expect last_mail(since, "bob").starts_with("The treasurer has published 2027.")
 
     _ = church.propose(church.ann, "Music", "Youth", 5)
     church.tess.send(church.opening())
     wait(1m)
-    expect last_mail(since, "bo").contains("https://app.example{church.at("ballot")}")
+    expect last_mail(since, "bob").contains("https://app.example{church.at("ballot")}")
 
     wait(voting_time)
-    expect last_mail(since, "bo").contains("https://app.example{church.at("adopted")}")
-    expect ["ann", "bo", "tess", "mal", "di"].map(name => mail_count(since, name))
+    expect last_mail(since, "bob").contains("https://app.example{church.at("adopted")}")
+    expect ["ann", "bob", "tess", "mal", "di"].map(name => mail_count(since, name))
       == [3, 3, 3, 0, 0]
   })
 }

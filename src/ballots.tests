@@ -15,9 +15,9 @@ test "a member who changes their mind still has one ballot" {
     church.vote(church.ann, "YYNN")
     church.vote(church.ann, "NYYN")
     expect church.ann.send(Server.ballots.mine(church.id)) == answers("NYYN")
-    expect church.bo.send(Server.ballots.mine(church.id)).is_empty()
-    expect church.overview(church.ann).has_voted and not church.overview(church.bo).has_voted
-    expect church.overview(church.bo).ballot_count == 1
+    expect church.bob.send(Server.ballots.mine(church.id)).is_empty()
+    expect church.overview(church.ann).has_voted and not church.overview(church.bob).has_voted
+    expect church.overview(church.bob).ballot_count == 1
   })
 }
 
@@ -41,7 +41,7 @@ test "only a member votes, and only while voting is open" {
     expect anonymous().send(casting) fails e and e.kind is :signed_out
     expect joined("mal").send(casting) fails e and e.code == "waiting"
     wait(voting_time - 1m)
-    church.bo.send(casting)
+    church.bob.send(casting)
     wait(1m)
     expect church.ann.send(casting) fails e and e.message == "Voting has closed."
   })
@@ -59,7 +59,7 @@ test "a ballot that arrives late doesn't replace a newer one" {
 test "members who vote at once, each from two devices, have one ballot each" {
   play(() => {
     church = with_open_vote()
-    voters = [church.ann, church.bo, church.cy]
+    voters = [church.ann, church.bob, church.cy]
     calls_to_send = [church.first_ballot("YYYY"), church.first_ballot("NNNN")]
     simulate(only: [], () => {
       replies = tasks.map_index(6, i => voters[i / 2].post_call(calls_to_send[i % 2]))
@@ -88,11 +88,11 @@ test "while voting is open, nobody else can tell how a member voted" {
     church = with_open_vote()
     _ = worlds.secretly_either(
       owner: church.ann,
-      outsiders: [church.bo, church.tess, signed_in("admin")],
+      outsiders: [church.bob, church.tess, signed_in("admin")],
       () => church.ann.post_call(church.first_ballot("YYNN")),
       () => church.ann.post_call(church.first_ballot("NNNY")),
     )
-    church.vote(church.bo, "YYYY")
+    church.vote(church.bob, "YYYY")
   })
 }
 

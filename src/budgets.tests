@@ -87,7 +87,7 @@ test "an overview allows deleting just when the server would delete" {
   play(() => {
     church = with_published_draft()
     if has_withdrawn { propose_and_withdraw(church) }
-    if has_standing { _ = church.propose(church.bo, "Music", "Youth", 6) }
+    if has_standing { _ = church.propose(church.bob, "Music", "Youth", 6) }
     for person in [church.ann, church.tess] {
       overview = church.overview(person)
       reply = person.post_call(Server.budgets.delete(Seen.of(overview)))

@@ -55,7 +55,7 @@ test "a treasurer can close early, but only once everyone has voted, and only on
   play(() => {
     church = with_open_vote()
     closing = Server.closing.close_early(church.id)
-    for voter in [church.ann, church.bo] { church.vote(voter, "YNNN") }
+    for voter in [church.ann, church.bob] { church.vote(voter, "YNNN") }
     expect church.tess.send(closing) fails e
       and e.message == "Voting can't close early until 5 ballots have been cast. It needs 3 more."
     church.vote(church.cy, "YNNN")
@@ -63,7 +63,7 @@ test "a treasurer can close early, but only once everyone has voted, and only on
     expect church.ann.send(closing) fails e and e.kind is :forbidden
     church.tess.send(closing)
     expect outcome_of(church) == Outcome.counted(applied: 1, left_out: 0, defeated: 3)
-    expect church.overview(church.ann).closed?.by == "tess"
+    expect church.overview(church.ann).closed?.by == "Tess"
     expect church.tess.send(closing) fails e and e.message == "Voting has closed."
     expect church.vote(church.ann, "YYYY") fails e and e.message == "Voting has closed."
   })
@@ -72,7 +72,7 @@ test "a treasurer can close early, but only once everyone has voted, and only on
 test "with no quorum at the deadline, nothing is counted" {
   play(() => {
     church = with_open_vote()
-    for voter in [church.ann, church.bo] { church.vote(voter, "YYYY") }
+    for voter in [church.ann, church.bob] { church.vote(voter, "YYYY") }
     wait(voting_time + 1h)
     expect outcome_of(church) == Outcome.no_quorum(3)
   })
@@ -97,7 +97,7 @@ test "a budget can be closed with no vote only if it has no amendments" {
 test "a ballot that races the closing is counted just if it's accepted" {
   play(() => {
     church = with_open_vote()
-    for voter in [church.ann, church.bo, church.tess] { church.vote(voter, "YNNN") }
+    for voter in [church.ann, church.bob, church.tess] { church.vote(voter, "YNNN") }
     for voter in [church.cy, signed_in("admin")] { church.vote(voter, "NNNN") }
     simulate(only: [], () => {
       replies = tasks.map_index(2, i => {

@@ -1,4 +1,5 @@
-// The people and the budget that most scenes begin with.
+// The people and the budgets that scenes begin with, and what those people do. The `with_`
+// functions give five members and a small draft, and `parish_of` gives more of both.
 import calls { Edit, ExportCall, Seen }
 import server/scenarios { TestClient }
 import ../share/money { Amount, Sum, Usd }
@@ -13,17 +14,22 @@ import ./rows { Answer, RemarkText, Restriction, Title }
 import ./voting
 import ./closing
 
-// Tess is the treasurer, and `id` is her budget's.
-pub data Church { tess: TestClient, ann: TestClient, bo: TestClient, cy: TestClient, id: Text }
+// Tess is the treasurer, and `id` is her budget's. Ann, Bob and Cy are members, and Admin may vote
+// too.
+pub data Church { tess: TestClient, ann: TestClient, bob: TestClient, cy: TestClient, id: Text }
 
-// The draft has $1,000 for Music, of which $400 is restricted, $500 for Youth, and $2,000.50 for
-// Roof, all of it restricted.
-pub fn with_draft() -> Church {
-  tess = invited("tess", :treasurer).0
-  id = draft_by(tess)
-  Church { tess, ann: invited("ann").0, bo: invited("bo").0, cy: invited("cy").0, id }
+fn church_with(start_budget: fn(TestClient) -> Text fails calls.CallError) -> Church {
+  tess = invited("Tess", :treasurer).0
+  id = start_budget(tess)
+  Church { tess, ann: invited("Ann").0, bob: invited("Bob").0, cy: invited("Cy").0, id }
 }
 
+// ## The small draft
+
+pub fn with_draft() -> Church { church_with(tess => draft_by(tess)) }
+
+// The draft has $1,000 for Music, of which $400 is restricted, $500 for Youth, and $2,000.50 for
+// Roof, all of it restricted. Returns the budget's id.
 pub fn draft_by(treasurer: TestClient) -> Text {
   id = treasurer.send(Server.budgets.start("2027"))
   lines = [
@@ -45,7 +51,7 @@ pub fn with_published_draft() -> Church {
 pub fn with_amendments() -> Church {
   church = with_published_draft()
   _ = church.propose(church.ann, "Music", "Youth", 300)
-  _ = church.propose(church.bo, "Music", "Roof", 450.25)
+  _ = church.propose(church.bob, "Music", "Roof", 450.25)
   _ = church.propose(church.cy, "Music", "Youth", 100)
   _ = church.propose(church.cy, "Youth", "Music", 50)
   church
@@ -61,46 +67,44 @@ pub fn with_open_vote() -> Church {
 pub fn with_ballots() -> Church {
   church = with_open_vote()
   church.vote(church.ann, "YYYY")
-  church.vote(church.bo, "NYYY")
+  church.vote(church.bob, "NYYY")
   church.vote(church.cy, "YYNN")
   church.vote(church.tess, "YYYN")
   church
 }
 
-// A congregation of any size from five up. `church.bo` is Bob, and `everyone` begins with
-// Admin, Tess, Ann, Bob and Cy.
+// ## The parish
+
+// A congregation of any size from five up. `everyone` begins with Admin, Tess, Ann, Bob and Cy.
 pub data Parish { church: Church, admin: TestClient, everyone: List<TestClient> }
 
-// The published draft has $12,000 for Music, $5,000 for Youth and $9,000 for Roof. Ann's amendment
-// moves $300 from Music to Youth.
+// The published draft has $12,000 for Music, of which $2,000 is restricted, $5,000 for Youth,
+// $9,000 for Roof and $4,000 for Outreach. It has no amendments yet.
 pub fn parish_of(size: Int) -> Parish {
-  parish = parish_with(size, [
-    line("Music", 12_000, none), line("Youth", 5_000, none), line("Roof", 9_000, none),
-  ])
+  parish = unpublished_parish_of(size)
+  parish.church.tess.send(Server.budgets.publish(parish.church.id))
+  parish
+}
+
+// The same, and Ann's amendment moves $300 from Music to Youth.
+pub fn amended_parish_of(size: Int) -> Parish {
+  parish = parish_of(size)
   _ = parish.church.propose(parish.church.ann, "Music", "Youth", 300)
   parish
 }
 
-// The published draft has $12,000 for Music, of which $2,000 is restricted, $5,000 for Youth,
-// $9,000 for Roof and $4,000 for Outreach. It has no amendments yet.
-pub fn parish_of_nine() -> Parish {
-  parish_with(9, [
+fn unpublished_parish_of(size: Int) -> Parish {
+  (admin, church) =
+    (signed_in("admin"), church_with(tess => tess.send(Server.budgets.start("2027"))))
+  var everyone: List<TestClient> = [admin, church.tess, church.ann, church.bob, church.cy]
+  for i in everyone.size..size { everyone.push(invited("member{i}").0) }
+
+  church.tess.send(Server.lines.add_all(church.id, [
     line("Music", 12_000, Restriction { amount: 2_000, purpose: "Organ" }),
     line("Youth", 5_000, none),
     line("Roof", 9_000, none),
     line("Outreach", 4_000, none),
-  ])
-}
-
-fn parish_with(size: Int, draft: List<Details>) -> Parish {
-  (admin, tess) = (signed_in("admin"), invited("Tess", :treasurer).0)
-  id = tess.send(Server.budgets.start("2027"))
-  church = Church { tess, ann: invited("Ann").0, bo: invited("Bob").0, cy: invited("Cy").0, id }
-  var everyone: List<TestClient> = [admin, tess, church.ann, church.bo, church.cy]
-  for i in everyone.size..size { everyone.push(invited("member{i}").0) }
-
-  tess.send(Server.lines.add_all(id, draft))
-  tess.send(Server.budgets.publish(id))
+  ]))
   Parish { church, admin, everyone }
 }
 
@@ -122,6 +126,8 @@ pub fn Parish.vote_and_close(self, support: [Int]) {
 
   @church.tess.send(Server.closing.close_early(@church.id))
 }
+
+// ## What people do
 
 pub const voting_time = 72h
 

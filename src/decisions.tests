@@ -94,7 +94,7 @@ test "no decision goes through after any change that the treasurer may not have 
   play(() => {
     church = with_published_draft()
     if decision is :open { _ = church.propose(church.ann, "Music", "Youth", 5) }
-    if change is :change_marks { _ = church.propose(church.bo, "Music", "Youth", 6) }
+    if change is :change_marks { _ = church.propose(church.bob, "Music", "Youth", 6) }
     others = Church { ..church, tess: signed_in("admin") }
     tab = church.tess.open_tab(church.at())
 

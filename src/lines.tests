@@ -2,7 +2,7 @@ import calls { Edit, Seen }
 import test_tabs { css }
 import server/scenarios
 import ./amendments { Numbered }
-import ./congregation { line, parish_of, with_draft, with_published_draft }
+import ./congregation { line, amended_parish_of, with_draft, with_published_draft }
 import ./main { play }
 
 with scenarios, test_tabs
@@ -112,7 +112,7 @@ test "each line has a name that a voter can see, and can tell from the others" {
 
 test "a line keeps its name until the amendments that name it are withdrawn" {
   play(() => {
-    church = parish_of(10).church
+    church = amended_parish_of(10).church
     refusal = "Amendment 1 names this line, so its name can't change."
     tab = church.tess.open_tab(church.at())
     tab.click("Edit Youth")
@@ -134,7 +134,7 @@ test "a line keeps its name until the amendments that name it are withdrawn" {
     expect church.line("Youth").details == camp
     church.revise("Roof", line("Building", 9_000, none))
 
-    _ = church.propose(church.bo, "Building", "Music", 5)
+    _ = church.propose(church.bob, "Building", "Music", 5)
     expect church.revise("Music", line("Choir", 12_000, none)) fails e and e.message == refusal
     first = Numbered { number: 1, proposal: church.proposal("Music", "Youth", 300) }
     church.ann.send(Server.amendments.withdraw(church.id, Seen.of(first)))

@@ -2,7 +2,7 @@
 import test_tabs { BrowserTab, css }
 import server/scenarios { TestClient, becomes_true, kill, start, wait }
 import ./alternatives { alternatives_of, fates_with, final_amounts }
-import ./congregation { Church, parish_of_nine }
+import ./congregation { Church, parish_of }
 import ./main { play }
 
 with scenarios, test_tabs
@@ -31,9 +31,9 @@ fn toggle(tab: BrowserTab, number: Int) { tab.click(css(".marks input[value='{nu
 
 test "three versions of one idea are alternatives as offered, and just one is applied" {
   play(() => {
-    parish = parish_of_nine()
+    parish = parish_of(9)
     church = parish.church
-    for (member, sum) in [(church.ann, "2000"), (church.bo, "2500"), (church.cy, "3000")] {
+    for (member, sum) in [(church.ann, "2000"), (church.bob, "2500"), (church.cy, "3000")] {
       writing(church, member, "Music", "Youth", sum).click("Propose")
     }
 
@@ -72,11 +72,11 @@ test "three versions of one idea are alternatives as offered, and just one is ap
 
 test "the form lists those that share a line, with their wording, and they can be ticked" {
   play(() => {
-    church = parish_of_nine().church
+    church = parish_of(9).church
     _ = church.propose(church.ann, "Music", "Youth", 1_000)
-    _ = church.propose(church.bo, "Roof", "Outreach", 500)
-    _ = church.propose(church.bo, "Youth", "Roof", 5)
-    church.withdraw(church.bo, church.propose(church.bo, "Roof", "Youth", 5))
+    _ = church.propose(church.bob, "Roof", "Outreach", 500)
+    _ = church.propose(church.bob, "Youth", "Roof", 5)
+    church.withdraw(church.bob, church.propose(church.bob, "Roof", "Youth", 5))
     tab = writing(church, church.cy, "Roof", "Youth", "800")
     expect tab.texts(css(".marks .move")) == [
       "Amendment 1: Move $1,000 from Music to Youth",
@@ -92,10 +92,10 @@ test "the form lists those that share a line, with their wording, and they can b
 
 test "a proposer can untick another's amendment, but can't undo its mark" {
   play(() => {
-    parish = parish_of_nine()
+    parish = parish_of(9)
     church = parish.church
     _ = church.propose(church.ann, "Music", "Youth", 500)
-    bobs = writing(church, church.bo, "Music", "Youth", "300")
+    bobs = writing(church, church.bob, "Music", "Youth", "300")
     expect boxes(bobs) == [(1, true)]
     toggle(bobs, 1)
     bobs.click("Propose")
@@ -121,12 +121,12 @@ test "a proposer can untick another's amendment, but can't undo its mark" {
 
 test "a new amendment's ticks follow its lines, and one that was set by hand lasts as long as its box" {
   play(() => {
-    church = parish_of_nine().church
+    church = parish_of(9).church
     for (from, to) in [("Music", "Youth"), ("Music", "Roof"), ("Roof", "Youth")] {
       _ = church.propose(church.ann, from, to, 5)
     }
 
-    tab = writing(church, church.bo, "Music", "Youth", "7")
+    tab = writing(church, church.bob, "Music", "Youth", "7")
     expect boxes(tab) == [(1, true), (2, false), (3, false)]
     tab.type("Give to", "Roof")
     expect boxes(tab) == [(1, false), (2, true)]
@@ -142,7 +142,7 @@ test "a new amendment's ticks follow its lines, and one that was set by hand las
 
 test "a tick that was set by hand stays while Give to passes through that amendment's line" {
   play(() => {
-    church = parish_of_nine().church
+    church = parish_of(9).church
     _ = church.propose(church.ann, "Music", "Roof", 300)
     tab = writing(church, church.cy, "Music", "Youth", "7")
     toggle(tab, 1)
@@ -159,9 +159,9 @@ test "a tick that was set by hand stays while Give to passes through that amendm
 test "an untick stays when Give to leaves that line and comes back, and an untouched box follows" {
   is_touched = each(true, false)
   play(() => {
-    church = parish_of_nine().church
+    church = parish_of(9).church
     _ = church.propose(church.ann, "Music", "Roof", 300)
-    tab = writing(church, church.bo, "Music", "Roof", "7")
+    tab = writing(church, church.bob, "Music", "Roof", "7")
     expect boxes(tab) == [(1, true)]
     if is_touched { toggle(tab, 1) }
     tab.type("Give to", "Youth")
@@ -198,12 +198,12 @@ test "after any steps, a box is as it was left by hand, or else follows the line
 ) {
   set_time_limit(3m)
   play(() => {
-    church = parish_of_nine().church
+    church = parish_of(9).church
     for (source, target) in moves {
       _ = church.propose(church.ann, source.option().cut(' ').0, target.option(), 5)
     }
 
-    tab = writing(church, church.bo, "Music", "Youth", "7")
+    tab = writing(church, church.bob, "Music", "Youth", "7")
     var from = Source.music, to = Target.youth, by_hand = Map<Int, Bool>(), shown = boxes(tab)
     for step in steps {
       match step {
@@ -235,10 +235,10 @@ test "after any steps, a box is as it was left by hand, or else follows the line
 
 test "an open form follows what others propose and withdraw, and keeps an untick" {
   play(() => {
-    church = parish_of_nine().church
+    church = parish_of(9).church
     _ = church.propose(church.ann, "Music", "Youth", 1)
     _ = church.propose(church.ann, "Music", "Youth", 2)
-    tab = writing(church, church.bo, "Music", "Youth", "7")
+    tab = writing(church, church.bob, "Music", "Youth", "7")
     toggle(tab, 1)
     church.withdraw(church.ann, 2)
     _ = church.propose(church.cy, "Music", "Youth", 3)
@@ -250,9 +250,9 @@ test "an open form follows what others propose and withdraw, and keeps an untick
 
 test "a proposal that crosses with a withdrawal is refused, and pressing again works" {
   play(() => {
-    church = parish_of_nine().church
+    church = parish_of(9).church
     _ = church.propose(church.ann, "Music", "Youth", 1)
-    tab = writing(church, church.bo, "Music", "Youth", "7")
+    tab = writing(church, church.bob, "Music", "Youth", "7")
     tab.set_network(:late_request(5s))
     tab.click("Propose")
     church.withdraw(church.ann, 1)
@@ -266,10 +266,10 @@ test "a proposal that crosses with a withdrawal is refused, and pressing again w
 
 test "a reload keeps what was typed, and an untick" {
   play(() => {
-    church = parish_of_nine().church
+    church = parish_of(9).church
     _ = church.propose(church.ann, "Music", "Youth", 1)
     _ = church.propose(church.ann, "Music", "Youth", 2)
-    tab = writing(church, church.bo, "Music", "Youth", "7")
+    tab = writing(church, church.bob, "Music", "Youth", "7")
     toggle(tab, 1)
     tab.reload()
     expect tab.value("Why?") == "For the young people."
@@ -281,9 +281,9 @@ test "after a reload, a box that was set by hand still doesn't follow the lines"
   (first, is_ticked) = each(("Youth", true), ("Roof", false))
   at_reload = each("Youth", "Roof")
   play(() => {
-    church = parish_of_nine().church
+    church = parish_of(9).church
     _ = church.propose(church.ann, "Music", "Roof", 300)
-    tab = writing(church, church.bo, "Music", first, "7")
+    tab = writing(church, church.bob, "Music", first, "7")
     toggle(tab, 1)
     tab.type("Give to", at_reload)
     tab.reload()
@@ -297,7 +297,7 @@ test "after a reload, a box that was set by hand still doesn't follow the lines"
 test "if more than 20 have both lines the same, the first 20 start ticked" {
   set_time_limit(2m)
   play(() => {
-    parish = parish_of_nine()
+    parish = parish_of(9)
     parish.propose_many(22, "Music", "Youth")
     tab = writing(parish.church, parish.church.cy, "Music", "Youth", "7")
     expect boxes(tab) == List.filled_by(22, i => (i + 1, i < 20))
@@ -312,11 +312,11 @@ test "if more than 20 have both lines the same, the first 20 start ticked" {
 
 test "changing an amendment keeps a hidden mark, and drops a new tick whose box has gone" {
   play(() => {
-    church = parish_of_nine().church
+    church = parish_of(9).church
     _ = church.propose(church.ann, "Music", "Youth", 1_000)
-    _ = church.propose(church.bo, "Roof", "Youth", 800, marks: [1])
+    _ = church.propose(church.bob, "Roof", "Youth", 800, marks: [1])
     _ = church.propose(church.cy, "Outreach", "Youth", 5)
-    tab = church.bo.open_tab(church.at("amendments"))
+    tab = church.bob.open_tab(church.at("amendments"))
     tab.click("Change amendment 2")
     expect boxes(tab) == [(1, true), (3, false)]
     toggle(tab, 3)
@@ -335,11 +335,11 @@ test "changing an amendment keeps a hidden mark, and drops a new tick whose box 
 
 test "a mark that's removed as the vote is being opened stops that, and can't be put back" {
   play(() => {
-    church = parish_of_nine().church
+    church = parish_of(9).church
     _ = church.propose(church.ann, "Music", "Youth", 1_000)
-    _ = church.propose(church.bo, "Roof", "Youth", 800, marks: [1])
+    _ = church.propose(church.bob, "Roof", "Youth", 800, marks: [1])
     (office, bobs) =
-      (church.tess.open_tab(church.at()), church.bo.open_tab(church.at("amendments")))
+      (church.tess.open_tab(church.at()), church.bob.open_tab(church.at("amendments")))
     office.click("Open voting")
     bobs.click("Change amendment 2")
     toggle(bobs, 1)

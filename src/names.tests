@@ -6,7 +6,7 @@ import server/scenarios { TestClient, anonymous, checkpoint, kill, start, wait }
 import ./account { UserName, joined, mailed_code, signed_in }
 import ./amendments { Numbered }
 import ./closing
-import ./congregation { Church, Parish, line, parish_of, voting_time }
+import ./congregation { Church, Parish, line, amended_parish_of, voting_time }
 import ./main { play }
 import ./people { accepted, id_of, invited }
 import ./remarks
@@ -25,7 +25,7 @@ fn rename(member: TestClient, name: UserName) {
 
 test "Ann can't take Bob's name" with test_tabs {
   play(() => {
-    ann = parish_of(10).church.ann
+    ann = amended_parish_of(10).church.ann
     tab = ann.open_tab("/account")
     tab.type("Your name", " bob ")
     tab.click("Change name")
@@ -100,10 +100,10 @@ const disguised_lines: [(Title, Str)] = [
 
 test "nobody can take a disguised name, or join or be invited under one" {
   play(() => {
-    Church { tess, bo, .. } = parish_of(5).church
+    Church { tess, bob, .. } = amended_parish_of(5).church
     (everyone, since) = (tess.send(Server.people.list()), checkpoint())
     for (name, why) in disguised_people {
-      expect rename(bo, name) fails e and e.message.contains(why)
+      expect rename(bob, name) fails e and e.message.contains(why)
       expect tess.send(Server.people.invite(name, "dee@example.com", :member)) fails e
         and e.message.contains(why)
       joining = Server.account.join(name, "dee@example.com", "a-password", none)
@@ -133,7 +133,7 @@ test "a disguised name can't be brought in with the code for joining, or by invi
 
 test "no line can be added, pasted or renamed under a disguised name" {
   play(() => {
-    church = parish_of(5).church
+    church = amended_parish_of(5).church
     Church { tess, id, .. } = church
     for (name, why) in disguised_lines {
       details = line(name, 5, none)
@@ -143,14 +143,15 @@ test "no line can be added, pasted or renamed under a disguised name" {
       expect church.revise("Roof", details) fails e and e.message.contains(why)
     }
 
-    expect tess.send(Server.lines.list(id)).map(it => it.details.name) == ["Music", "Youth", "Roof"]
+    expect tess.send(Server.lines.list(id)).map(it => it.details.name)
+      == ["Music", "Youth", "Roof", "Outreach"]
   })
 }
 
 test "each form says why a disguised name is refused" with test_tabs {
   (name, why) = ("\u{410}nn", "mixes Latin letters with Cyrillic or Greek")
   play(() => {
-    church = parish_of(5).church
+    church = amended_parish_of(5).church
     tab = church.tess.open_tab("/account")
     tab.type("Your name", name)
     tab.click("Change name")
@@ -185,12 +186,12 @@ test "each form says why a disguised name is refused" with test_tabs {
 
 test "names in other alphabets are accepted, for a person and for a line" {
   play(() => {
-    Church { tess, bo, id, .. } = parish_of(5).church
+    Church { tess, bob, id, .. } = amended_parish_of(5).church
     accepted_names: List<Title> = ["José", "Анна", "Анна Lee", "Σοφία", "김민수"]
     for i, title in accepted_names {
       name = UserName.of(title) else never
       tess.send(Server.lines.add(id, line(title, 5, none)))
-      rename(bo, name)
+      rename(bob, name)
       tess.send(Server.people.invite(name, "guest{i}@example.com", :member))
       anonymous().send(Server.account.join(name, "new{i}@example.com", "a-password", none))
     }
@@ -201,14 +202,14 @@ test "names in other alphabets are accepted, for a person and for a line" {
 
 // The names on the amendments, and then those on the remarks.
 fn bylines(church: Church) -> List<Text> {
-  proposers = church.bo.send(Server.amendments.list(church.id)).map(it => it.proposer)
-  proposers + church.bo.send(Server.remarks.list(church.id)).map(it => it.author)
+  proposers = church.bob.send(Server.amendments.list(church.id)).map(it => it.proposer)
+  proposers + church.bob.send(Server.remarks.list(church.id)).map(it => it.author)
 }
 
 test "a budget keeps its proposers' names from the opening, and the rest from the closing"
     with test_tabs {
   play(() => {
-    parish = parish_of(10)
+    parish = amended_parish_of(10)
     church = parish.church
     Church { tess, ann, id, .. } = church
     rename(ann, "Ann Lee")
@@ -227,7 +228,7 @@ test "a budget keeps its proposers' names from the opening, and the rest from th
       start([])
     }
 
-    tab = church.bo.open_tab(church.at("results"))
+    tab = church.bob.open_tab(church.at("results"))
     tab.click("1 remark")
     expect tab.is_visible("Proposed by Ann Lee")
     expect tab.texts(css("blockquote small")) == ["Ann Cole"]
@@ -237,10 +238,10 @@ test "a budget keeps its proposers' names from the opening, and the rest from th
 
 test "a budget that had no vote keeps the name of whoever closed it" with test_tabs {
   play(() => {
-    church = parish_of(10).church
+    church = amended_parish_of(10).church
     close_unamended(church)
     rename(church.tess, "Teresa")
-    expect church.bo.open_tab(church.at()).has_text(css(".next-step"), "Tess closed it on")
+    expect church.bob.open_tab(church.at()).has_text(css(".next-step"), "Tess closed it on")
   })
 }
 
@@ -276,9 +277,9 @@ type End = unamended | no_quorum | at_deadline | early
 test "however a budget closes, it reads the same whatever then becomes of the people in it" {
   end = each(End.all)
   play(() => {
-    parish = parish_of(5)
+    parish = amended_parish_of(5)
     Parish { church, admin, everyone } = parish
-    church.remark(church.bo, 1, "Hear, hear.")
+    church.remark(church.bob, 1, "Hear, hear.")
     if end is :unamended {
       close_unamended(church)
     } else {

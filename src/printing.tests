@@ -6,7 +6,7 @@ import server/scenarios { TestClient }
 import ../share/money { Sum }
 import ./amendments { Proposal }
 import ./budgets { Heading }
-import ./congregation { Church, line, parish_of_nine }
+import ./congregation { Church, line, parish_of }
 import ./lines { Details }
 import ./main { play }
 import ./rows { Prose, Reason, RemarkText, Restriction, Title, UserName }
@@ -36,7 +36,7 @@ fn covers_an_amendment(tab: BrowserTab, target: Str) -> Bool {
 
 test "a long link in a note leaves every figure of the draft on the paper" {
   play(() => {
-    church = parish_of_nine().church
+    church = parish_of(9).church
     church.tess.send(Server.lines.add(church.id, Details { ..line("Camp", 765, none), note: link }))
     tab = printing(church.ann, church.at())
     expect tab.texts(css("tbody td:nth-child(4)"))
@@ -48,7 +48,7 @@ test "a long link in a note leaves every figure of the draft on the paper" {
 test "a ballot's status bar stays in sight on screen, and covers no amendment on paper" {
   set_time_limit(2m)
   play(() => {
-    parish = parish_of_nine()
+    parish = parish_of(9)
     church = parish.church
     parish.propose_many(12, "Music", "Youth")
     church.tess.send(church.opening())
@@ -87,7 +87,7 @@ fn widest(size: Int, last: Str = "W") -> Text { "W".repeat(size - 1) + last }
 test "every screen of a budget prints whole, with the longest words and the largest figures" {
   set_time_limit(5m)
   play(() => {
-    parish = parish_of_nine()
+    parish = parish_of(9)
     church = parish.church
     Church { tess, ann, id, .. } = church
     (from, to) = (Title.of(widest(80, "A")) else never, Title.of(widest(80, "B")) else never)

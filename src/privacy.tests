@@ -11,13 +11,13 @@ import ./voting
 
 with scenarios
 
-// Bo and Cy have voted, and the quorum is 4, so a third ballot is still one short.
+// Bob and Cy have voted, and the quorum is 4, so a third ballot is still one short.
 fn with_two_of_four() -> Church {
   church = with_amendments()
   church.tess.send(
     Server.voting.open(Seen.of(church.overview(church.tess)), Clock.now() + voting_time, 4)
   )
-  for voter in [church.bo, church.cy] { church.vote(voter, "YNYN") }
+  for voter in [church.bob, church.cy] { church.vote(voter, "YNYN") }
   church
 }
 
@@ -45,7 +45,7 @@ test "while voting is open, neither the turnout nor a refusal says who has voted
       owner: church.ann,
       outsiders: [church.cy, church.tess, admin],
       () => church.ann.post_call(church.first_ballot("YYYY")),
-      () => church.bo.post_call(church.first_ballot("YYYY")),
+      () => church.bob.post_call(church.first_ballot("YYYY")),
     )
     ann_id = people.id_of(admin, "ann")
     expect admin.send(Server.people.set_disabled(ann_id, true)) fails _
@@ -62,7 +62,7 @@ test "reminding one member doesn't tell a treasurer whether they have voted" {
       owner: church.ann,
       outsiders: [church.tess, admin],
       () => church.ann.post_call(church.first_ballot("YYYY")),
-      () => church.bo.post_call(church.first_ballot("YYYY")),
+      () => church.bob.post_call(church.first_ballot("YYYY")),
     )
     for count in [1, 0] {
       expect reminders.remind(church, ["ann"]) == count
@@ -87,7 +87,7 @@ test "the closing mail is the same whatever the ballots say, however the vote en
     if ballot_count == 5 { church.vote(signed_in("admin"), marks) }
     _ = church.tess.post_call(Server.closing.close_early(church.id))
     wait(voting_time + 1h)
-    for name in ["tess", "admin", "bo"] {
+    for name in ["tess", "admin", "bob"] {
       mails = since.outgoing_calls("MAIL {name}@example.com")
       expect mails.size == 1
       expect last_as_reply(mails).body.lines() == [

@@ -22,11 +22,11 @@ test "a remark is shown under its own amendment, on the list and on the ballot" 
     tab.click("Take back your remark on amendment 2")
 
     change = Edit.of(church.proposal("Music", "Roof", 450.25), church.proposal("Music", "Roof", 9))
-    _ = church.bo.send(Server.amendments.update(church.id, 2, change))
+    _ = church.bob.send(Server.amendments.update(church.id, 2, change))
     church.tess.send(church.opening())
     tab.visit(church.at("ballot"))
     tab.click("1 remark")
-    expect tab.texts(css("blockquote small")) == ["cy, before the amendment was changed"]
+    expect tab.texts(css("blockquote small")) == ["Cy, before the amendment was changed"]
   })
 }
 
@@ -58,15 +58,15 @@ test "a remark isn't put under an amendment that changed while it was being writ
     tab.click("1 remark")
     tab.type("Your remark on amendment 2", "I back this.")
     change = Edit.of(church.proposal("Music", "Roof", 450.25), church.proposal("Youth", "Music", 9))
-    _ = church.bo.send(Server.amendments.update(church.id, 2, change))
+    _ = church.bob.send(Server.amendments.update(church.id, 2, change))
     wait(10s)
     tab.click("Post your remark on amendment 2")
-    expect tab.texts(css("blockquote small")) == ["cy, before the amendment was changed"]
+    expect tab.texts(css("blockquote small")) == ["Cy, before the amendment was changed"]
     expect tab.value("Your remark on amendment 2") == "I back this."
 
     // She has been told, so now it's her choice.
     tab.click("Post your remark on amendment 2")
-    expect tab.texts(css("blockquote small")) == ["cy, before the amendment was changed", "ann"]
+    expect tab.texts(css("blockquote small")) == ["Cy, before the amendment was changed", "Ann"]
   })
 }
 
@@ -85,11 +85,11 @@ test "a remark that isn't marked as outdated is about the move that's shown" wit
     tab.click("1 remark")
     tab.type("Your remark on amendment 2", "I back this.")
 
-    if timing is :while_she_types { _ = church.bo.send(changing) }
+    if timing is :while_she_types { _ = church.bob.send(changing) }
     wait(10s)
     if timing is :while_it_travels { tab.set_network(:late_request(5s)) }
     tab.click("Post your remark on amendment 2")
-    if timing is not :while_she_types { _ = church.bo.send(changing) }
+    if timing is not :while_she_types { _ = church.bob.send(changing) }
     wait(30s)
 
     shown = church.tess.send(Server.remarks.list(church.id))

@@ -1,7 +1,7 @@
 import test_tabs { BrowserTab, css }
 import server/scenarios { TestClient, becomes_true, checkpoint, wait }
 import ./account { joined }
-import ./congregation { Church, Parish, parish_of }
+import ./congregation { Church, Parish, amended_parish_of }
 import ./main { play }
 import ./people { id_of }
 import ./reminders { Day, in_voting, mail_counts, remind, ten, wait_until }
@@ -32,7 +32,7 @@ const tuesday_at_nine = "Tuesday, March 2, 2027 at 9:00 AM"
 
 test "everyone starts ticked, and afterward the list says when they were reminded" {
   play(() => {
-    (church, since) = (in_voting(parish_of(10)).church, checkpoint())
+    (church, since) = (in_voting(amended_parish_of(10)).church, checkpoint())
     tab = open_list(church.tess, church)
     expect ticked(tab) == [
       "Admin", "Ann", "Bob", "Cy", "member5", "member6", "member7", "member8", "member9", "Tess",
@@ -53,7 +53,7 @@ test "everyone starts ticked, and afterward the list says when they were reminde
 
 test "Tess can't send with every tick cleared, and then sends to everyone but Bob" {
   play(() => {
-    (church, since) = (in_voting(parish_of(10)).church, checkpoint())
+    (church, since) = (in_voting(amended_parish_of(10)).church, checkpoint())
     tab = open_list(church.tess, church)
     send_to(tab, [])
     expect tab.has_text(css("dialog"), "Tick at least one member.")
@@ -74,7 +74,7 @@ test "Tess can't send with every tick cleared, and then sends to everyone but Bo
 
 test "a list that's left open follows the clock and the roll, and ticks nobody by itself" {
   play(() => {
-    Parish { church, admin, .. } = in_voting(parish_of(10))
+    Parish { church, admin, .. } = in_voting(amended_parish_of(10))
     expect remind(church, ["Ann"]) == 1
     _ = joined("Dee")
     wait_until(Day.wednesday.at(8, 59))
@@ -95,7 +95,7 @@ test "a list that's left open follows the clock and the roll, and ticks nobody b
 test "the admin's list is out of date, so of Bob and Cy only Cy is reminded" {
   has_caught_up = each(false, true)
   play(() => {
-    Parish { church, admin, .. } = in_voting(parish_of(10))
+    Parish { church, admin, .. } = in_voting(amended_parish_of(10))
     (office, tab, since) = (open_list(church.tess, church), open_list(admin, church), checkpoint())
     tab.click("Clear all")
     for name in ["Bob", "Cy"] { tab.click("Remind {name}") }
@@ -113,7 +113,7 @@ test "the admin's list is out of date, so of Bob and Cy only Cy is reminded" {
 
 test "if the reply is lost, Tess is still told the right number, and nobody is mailed twice" {
   play(() => {
-    (church, since) = (in_voting(parish_of(10)).church, checkpoint())
+    (church, since) = (in_voting(amended_parish_of(10)).church, checkpoint())
     tab = open_list(church.tess, church)
     tab.set_network(:lost_reply(1))
     tab.click("Send")
@@ -131,7 +131,7 @@ fn is_offered(person: TestClient, church: Church) -> Bool {
 
 test "a reminder is offered only to a treasurer, and only while voting is open" {
   play(() => {
-    parish = parish_of(10)
+    parish = amended_parish_of(10)
     church = parish.church
     expect not is_offered(church.tess, church)
     _ = in_voting(parish)

@@ -5,7 +5,7 @@ import server/saved_state
 import server/scenarios { Checkpoint, anonymous, checkpoint, kill, set_peer, start, wait }
 import ./account { joined }
 import ./budgets
-import ./congregation { Church, Parish, draft_by, parish_of }
+import ./congregation { Church, Parish, draft_by, amended_parish_of }
 import ./main { play }
 import ./people { add_person, id_of, invited }
 import ./reminders
@@ -79,7 +79,7 @@ fn last_reminded(church: Church, name: Str) -> Moment? {
 
 test "all ten are reminded, which outlasts a restart and leaves the vote as it was" {
   play(() => {
-    church = in_voting(parish_of(10)).church
+    church = in_voting(amended_parish_of(10)).church
     expect names_due(church) == ten.map(name => Text(name))
     (before, since) = (church.overview(church.ann), checkpoint())
     expect remind(church, ten) == 10
@@ -102,7 +102,7 @@ test "all ten are reminded, which outlasts a restart and leaves the vote as it w
 
 test "sending to nobody is refused, and someone who is left out can still be reminded" {
   play(() => {
-    (church, since) = (in_voting(parish_of(10)).church, checkpoint())
+    (church, since) = (in_voting(amended_parish_of(10)).church, checkpoint())
     expect remind(church, []) fails e and e.message == "Tick at least one member."
     expect mail_counts(since, ten).sum() == 0
     expect remind(church, ten.filter(name => name != "Bob")) == 9
@@ -113,7 +113,7 @@ test "sending to nobody is refused, and someone who is left out can still be rem
 
 test "Ann can be reminded again after 24 hours, even if the deadline is put off meanwhile" {
   play(() => {
-    Parish { church, admin, .. } = in_voting(parish_of(10))
+    Parish { church, admin, .. } = in_voting(amended_parish_of(10))
     since = checkpoint()
     expect remind(church, ["Ann"]) == 1
     church.tess.send(Server.voting.extend(church.id, Day.saturday.at(12)))
@@ -145,7 +145,7 @@ test "exactly 24 hours is enough, and a clock that was set back isn't" {
 
 test "two treasurers who send at once remind each member once" {
   play(() => {
-    Parish { church, admin, .. } = in_voting(parish_of(10))
+    Parish { church, admin, .. } = in_voting(amended_parish_of(10))
     (senders, since) = ([church.tess, admin], checkpoint())
     sending = [reminding(church, ["Ann", "Bob"]), reminding(church, ["Bob", "Cy"])]
     simulate(only: [], () => {
@@ -159,7 +159,7 @@ test "two treasurers who send at once remind each member once" {
 
 test "someone who may not vote isn't listed, and is skipped until they're admitted" {
   play(() => {
-    parish = parish_of(10)
+    parish = amended_parish_of(10)
     parish.admin.send(Server.people.set_disabled(invited("Eve").1, true))
     church = in_voting(parish).church
     (_, since) = (joined("Dee"), checkpoint())
@@ -177,7 +177,7 @@ test "someone who may not vote isn't listed, and is skipped until they're admitt
 
 test "only a treasurer can see the list or send a reminder" {
   play(() => {
-    parish = parish_of(10)
+    parish = amended_parish_of(10)
     ((disabled, eve_id), (demoted, tom_id)) =
       (invited("Eve", :treasurer), invited("Tom", :treasurer))
     parish.admin.send(Server.people.set_disabled(eve_id, true))
@@ -196,7 +196,7 @@ test "only a treasurer can see the list or send a reminder" {
 
 test "a reminder is refused before voting opens, and once it has ended" {
   play(() => {
-    parish = parish_of(10)
+    parish = amended_parish_of(10)
     church = parish.church
     expect remind(church, ["Ann"]) fails e and e.message == "Voting hasn't opened yet."
     expect remind(Church { ..church, id: draft_by(church.tess) }, ["Ann"]) fails e
@@ -230,7 +230,7 @@ fn building_fund(church: Church) -> Church {
 
 test "each budget's vote is separate" {
   play(() => {
-    church = in_voting(parish_of(10)).church
+    church = in_voting(amended_parish_of(10)).church
     fund = building_fund(church)
     wait_until(Day.tuesday.at(10))
     since = checkpoint()
@@ -247,7 +247,7 @@ test "each budget's vote is separate" {
 
 test "someone who has voted gets no mail about that vote, but is counted and dated like the rest" {
   play(() => {
-    church = in_voting(parish_of(10)).church
+    church = in_voting(amended_parish_of(10)).church
     (fund, since) = (building_fund(church), checkpoint())
     church.vote(church.ann, "Y")
     wait_until(Day.tuesday.at(10))
@@ -263,7 +263,7 @@ test "someone who has voted gets no mail about that vote, but is counted and dat
 test "a reminder that's still waiting when voting ends is dropped" {
   is_put_off = each(false, true)
   play(() => {
-    (church, since) = (in_voting(parish_of(10)).church, checkpoint())
+    (church, since) = (in_voting(amended_parish_of(10)).church, checkpoint())
     wait_until(Day.friday.at(11))
     set_peer("smtp", :down)
     wait_until(Day.friday.at(11, 30))
@@ -282,7 +282,7 @@ test "a reminder that's still waiting when voting ends is dropped" {
 
 test "a waiting reminder outlasts a crash, but not its member's ballot or a newer reminder" {
   play(() => {
-    (church, since) = (in_voting(parish_of(10)).church, checkpoint())
+    (church, since) = (in_voting(amended_parish_of(10)).church, checkpoint())
     set_peer("smtp", :down)
     expect remind(church, ["Ann", "Bob", "Cy"]) == 3
     church.vote(church.ann, "Y")

@@ -23,7 +23,7 @@ test "a treasurer closes early, and the results say so" with test_tabs {
 
     tab = church.ann.open_tab(church.at("results"))
     expect tab.has_text(css(".next-step"), "5 ballots were counted, and 2 amendments were applied.")
-    expect tab.has_text(css(".next-step"), "tess closed voting early, on Monday, March 1, 2027")
+    expect tab.has_text(css(".next-step"), "Tess closed voting early, on Monday, March 1, 2027")
   })
 }
 
@@ -56,10 +56,10 @@ test "a reason says so if a tie in support decided it" with test_tabs {
     church = congregation.with_published_draft()
     _ = church.propose(church.ann, "Music", "Roof", 1)
     _ = church.propose(church.ann, "Youth", "Roof", 500)
-    _ = church.propose(church.bo, "Youth", "Music", 20)
-    _ = church.propose(church.bo, "Youth", "Music", 30)
+    _ = church.propose(church.bob, "Youth", "Music", 20)
+    _ = church.propose(church.bob, "Youth", "Music", 30)
     church.tess.send(church.opening())
-    for voter in [church.ann, church.bo, church.cy] { church.vote(voter, "YYYY") }
+    for voter in [church.ann, church.bob, church.cy] { church.vote(voter, "YYYY") }
     wait(voting_time + 1h)
     expect church.cy.open_tab(church.at("results")).texts(css(".stats dd")) == ["2", "2", "0"]
     expect church.cy.send(Server.results.decisions(church.id))[3].fate == :left_out(
@@ -72,7 +72,7 @@ test "a ballot that's left open becomes a record of it, and leads to the results
   play(() => {
     church = with_ballots()
     wait(voting_time - 1m)
-    tab = church.bo.open_tab(church.at("ballot"))
+    tab = church.bob.open_tab(church.at("ballot"))
     wait(2m)
     expect tab.texts(css(".own-answer"))
       == ["You said no", "You said yes", "You said yes", "You said yes"]
@@ -96,11 +96,11 @@ test "once the ballots are counted, nobody can tell who cast which" {
       owner: church.ann,
       outsiders: [church.cy, church.tess, signed_in("admin")],
       () => {
-        church.vote(church.bo, "NNYY")
+        church.vote(church.bob, "NNYY")
         church.ann.post_call(church.first_ballot("YYNN"))
       },
       () => {
-        church.vote(church.bo, "YYNN")
+        church.vote(church.bob, "YYNN")
         church.ann.post_call(church.first_ballot("NNYY"))
       },
     )
@@ -116,7 +116,7 @@ test "a lone ballot stays secret after the deadline, and so does who cast it" {
       owner: church.ann,
       outsiders: [church.cy, church.tess, signed_in("admin")],
       () => church.ann.post_call(church.first_ballot("YYNN")),
-      () => church.bo.post_call(church.first_ballot("NNNY")),
+      () => church.bob.post_call(church.first_ballot("NNNY")),
     )
     wait(voting_time + 1h)
     expect church.tess.send(Server.results.decisions(church.id)).is_empty()
@@ -174,7 +174,7 @@ test "with no quorum, the final budget is the draft" with test_tabs {
     church = with_open_vote()
     church.vote(church.ann, "YYYY")
     wait(voting_time + 1h)
-    tab = church.bo.open_tab("/")
+    tab = church.bob.open_tab("/")
     tab.click("Read the budget")
     expect tab.has_text(css(".next-step"), "With 1 ballot, the quorum of 3 wasn't reached")
     expect tab.texts(css("tbody td:nth-child(4)")) == ["$1,000.00", "$500.00", "$2,000.50"]
@@ -215,7 +215,7 @@ test "two budgets that are voted on together are kept apart" {
     second.tess.send(Server.budgets.publish(second.id))
     expect second.propose(second.ann, "Youth", "Roof", 20) == 1
     second.tess.send(second.opening())
-    for voter in [second.ann, second.bo, second.cy] { second.vote(voter, "N") }
+    for voter in [second.ann, second.bob, second.cy] { second.vote(voter, "N") }
     wait(voting_time + 1h)
     expect first.ann.send(Server.results.decisions(second.id))
       == [Decided { number: 1, yes: 0, no: 3, fate: :defeated }]

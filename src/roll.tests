@@ -5,7 +5,7 @@ import server/saved_state
 import server/scenarios { TestClient, checkpoint, wait }
 import ./account { joined, signed_in }
 import ./closing
-import ./congregation { Church, Parish, parish_of, voting_time }
+import ./congregation { Church, Parish, amended_parish_of, voting_time }
 import ./main { play }
 import ./people { Person, accepted, add_person, id_of }
 import ./results
@@ -35,21 +35,21 @@ fn close_by_page(church: Church) {
 
 test "three ballots of ten can't end a vote early, but are counted at its deadline" {
   play(() => {
-    church = parish_of(10).church
+    church = amended_parish_of(10).church
     church.tess.send(church.opening())
-    for voter in [church.tess, church.bo] { church.vote(voter, "Y") }
+    for voter in [church.tess, church.bob] { church.vote(voter, "Y") }
     church.vote(church.cy, "N")
     expect_open(church, "3 of 10", needed: 7)
 
     wait(voting_time + 1m)
     expect church.ann.send(Server.results.adopted(church.id)).map(it => it.adopted)
-      == [11_700, 5_300, 9_000]
+      == [11_700, 5_300, 9_000, 4_000]
   })
 }
 
 test "an early close waits for someone who was admitted during the vote" {
   play(() => {
-    parish = parish_of(10)
+    parish = amended_parish_of(10)
     church = parish.church
     church.tess.send(church.opening())
     for voter in parish.everyone[..9] { church.vote(voter, "Y") }
@@ -66,7 +66,7 @@ test "an early close waits for someone who was admitted during the vote" {
 
 test "withdrawing an invitation doesn't shrink the roll, and sending it again doesn't grow it" {
   play(() => {
-    parish = parish_of(9)
+    parish = amended_parish_of(9)
     church = parish.church
     church.tess.send(Server.people.invite("Dee", "wrong@example.com", :member))
     church.tess.send(church.opening())
@@ -112,10 +112,10 @@ const keeps_vote =
 
 test "Bob can't be disabled or put back to waiting until the vote has closed" {
   play(() => {
-    Parish { church, admin, .. } = parish_of(10)
+    Parish { church, admin, .. } = amended_parish_of(10)
     (tess, bob_id, _) = (church.tess, id_of(admin, "Bob"), joined("Mal"))
     tess.send(church.opening())
-    if each(false, true) { church.vote(church.bo, "N") }
+    if each(false, true) { church.vote(church.bob, "N") }
     disabling = Server.people.set_disabled(bob_id, true)
     for staff in [tess, admin] {
       expect staff.send(disabling) fails e and e.message == keeps_vote

@@ -28,13 +28,13 @@ fn play_on_old_data(files: [(Str, [u8])], title: Str, scene: fn(Church) fails ca
     tess = signed_in_afresh("tess")
     everything = tess.send(Server.budgets.list())
     id = (everything.first_where(it => it.heading.title == title) else panic("no budget")).id
-    scene(Church { tess, ann: tess, bo: tess, cy: tess, id })
+    scene(Church { tess, ann: tess, bob: tess, cy: tess, id })
   })
 }
 
 // ## Before amendments had marks
 
-// This has the nine members and the draft of `parish_of_nine`. The 2026 budget has closed. The vote
+// This has the nine members and the draft of `parish_of`. The 2026 budget has closed. The vote
 // on 2027 is open until March 8, and everyone but Tess has voted.
 const before_marks: [(Str, [u8])] = [
   ("data/state.0", unmarked_0),
@@ -92,7 +92,7 @@ test "in a vote that opened before there were reminders, nobody has been reminde
 
 // ## Before names were checked for disguises
 
-// The draft is that of `parish_of_nine`, but its first line is `music`. Bob is called `ann`, and
+// The draft is that of `parish_of`, but its first line is `music`. Bob is called `ann`, and
 // `eve` hasn't accepted her invitation.
 const with_disguises: [(Str, [u8])] = [
   ("data/state.0", disguised_0),

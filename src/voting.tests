@@ -5,7 +5,7 @@ import server/scenarios { anonymous, wait }
 import ./account { signed_in }
 import ./amendments { Numbered }
 import ./congregation {
-  line, parish_of, voting_time, with_amendments, with_open_vote, with_published_draft,
+  line, amended_parish_of, voting_time, with_amendments, with_open_vote, with_published_draft,
 }
 import ./lines
 import ./main { play }
@@ -50,7 +50,7 @@ test "a treasurer opens the vote, and then allows more time" with test_tabs {
 
 test "at noon on Monday, a vote can't be set to close before noon on Wednesday" with test_tabs {
   play(() => {
-    church = parish_of(10).church
+    church = amended_parish_of(10).church
     wait(3h)
     tab = church.tess.open_tab(church.at())
     tab.click("Open voting")
