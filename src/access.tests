@@ -4,7 +4,6 @@ import server/request_search
 import server/scenarios { TestClient, anonymous, wait }
 import server/two_worlds
 import ./account { UserName, joined, signed_in }
-import ./amendments { Numbered }
 import ./budgets { Heading }
 import ./closing
 import ./congregation { Church, draft_by, line, voting_time }
@@ -132,7 +131,7 @@ fn set_up_users(name: Str, end_vote: fn(Church) fails calls.CallError) -> Custom
   amend_and_vote(church, lasting: voting_time + 1h)
   end_vote(church)
   revise_and_delete(Church { ..church, id: draft_by(admin) })
-  close_unamended(Church { ..church, id: draft_by(admin) })
+  publish_and_close(Church { ..church, id: draft_by(admin) })
 
   // This outlasts the other user's set-up.
   amend_and_vote(Church { ..church, id: draft_by(admin) }, lasting: voting_time + 3h)
@@ -186,10 +185,10 @@ fn rename_and_back(member: TestClient, name: UserName) {
 }
 
 fn revise_and_delete(church: Church) {
-  (tess, id, youth) = (church.tess, church.id, church.line("Youth"))
+  Church { tess, id, .. } = church
   heading = church.overview(tess).heading
   _ = tess.send(Server.budgets.describe(id, Edit.of(heading, Heading { ..heading, title: "2028" })))
-  _ = tess.send(Server.lines.update(id, youth.id, Edit.of(youth.details, line("Youth", 9, none))))
+  church.revise("Youth", line("Youth", 9, none))
   tess.send(Server.lines.add_all(id, [line("Boat", 1, none)]))
   tess.send(Server.lines.remove(id, Seen.of(church.line("Roof"))))
   tess.send(Server.budgets.delete(Seen.of(church.overview(tess))))
@@ -211,9 +210,9 @@ fn remind_and_close(church: Church) {
   _ = church.tess.post_call(Server.closing.close_early(church.id))
 }
 
-fn close_unamended(church: Church) {
+fn publish_and_close(church: Church) {
   church.tess.send(Server.budgets.publish(church.id))
-  church.tess.send(Server.closing.close_unamended(Seen.of(church.overview(church.tess))))
+  church.close_unamended()
 }
 
 fn amend_and_vote(church: Church, lasting: Duration) {
@@ -221,10 +220,8 @@ fn amend_and_vote(church: Church, lasting: Duration) {
   tess.send(Server.budgets.publish(id))
   _ = church.propose(ann, "Music", "Youth", 7)
   number = church.propose(ann, "Music", "Youth", 5, marks: [1])
-  first = church.proposal("Music", "Youth", 5, marks: [1])
-  proposal = church.proposal("Music", "Youth", 6, marks: [1])
-  _ = ann.send(Server.amendments.update(id, number, Edit.of(first, proposal)))
-  ann.send(Server.amendments.withdraw(id, Seen.of(Numbered { number, proposal })))
+  church.change(ann, number, church.proposal("Music", "Youth", 6, marks: [1]))
+  church.withdraw(ann, number)
   church.remark(ann, 1, "Hear, hear.")
   ann.send(Server.remarks.take_back(id, 1, Seen.of("Hear, hear.")))
   church.remark(ann, 1, "Well said.")

@@ -86,12 +86,8 @@ test "a member can't pile up withdrawn amendments without end" {
   set_time_limit(2m)
   play(() => {
     church = with_published_draft()
-    proposal = church.proposal("Music", "Youth", 5)
-    proposing = Server.amendments.propose(church.id, proposal)
-    for _ in 0..50 {
-      number = church.ann.send(proposing)
-      church.ann.send(Server.amendments.withdraw(church.id, Seen.of(Numbered { number, proposal })))
-    }
+    proposing = Server.amendments.propose(church.id, church.proposal("Music", "Youth", 5))
+    for _ in 0..50 { church.withdraw(church.ann, church.ann.send(proposing)) }
 
     expect church.ann.send(proposing) fails e and e.message.contains("50 amendments")
 
@@ -185,9 +181,7 @@ test "members are warned of amendments that their line can't all pay for" with t
     expect tab.count(css(".contest")) == 0
 
     _ = church.propose(church.cy, "Music", "Roof", 0.01)
-    youth = church.line("Youth")
-    cut = Edit.of(youth.details, congregation.line("Youth", 450, none))
-    _ = church.tess.send(Server.lines.update(church.id, youth.id, cut))
+    church.revise("Youth", congregation.line("Youth", 450, none))
     tab.reload()
     together = "Together they ask for $600.01, and Music has $600 to give."
     expect tab.texts(css(".contest")) == [

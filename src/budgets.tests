@@ -2,8 +2,7 @@ import calls { Edit, Seen }
 import test_tabs { css }
 import server/scenarios
 import ./account { signed_in }
-import ./amendments { Numbered }
-import ./congregation { Church, line, with_draft, with_published_draft }
+import ./congregation { line, with_draft, with_published_draft }
 import ./lines
 import ./main { play }
 import ./people { invited }
@@ -65,16 +64,10 @@ test "a budget isn't deleted if lines have been added since the treasurer saw it
   })
 }
 
-fn propose_and_withdraw(church: Church) {
-  proposal = church.proposal("Music", "Youth", 5)
-  number = church.ann.send(Server.amendments.propose(church.id, proposal))
-  church.ann.send(Server.amendments.withdraw(church.id, Seen.of(Numbered { number, proposal })))
-}
-
 test "deleting isn't offered once an amendment has been proposed, even if it was withdrawn" {
   play(() => {
     church = with_published_draft()
-    propose_and_withdraw(church)
+    church.withdraw(church.ann, church.propose(church.ann, "Music", "Youth", 5))
     tab = church.tess.open_tab(church.at())
     tab.click("Budget options")
     expect tab.is_visible("Edit title and introduction")
@@ -86,7 +79,10 @@ test "an overview allows deleting just when the server would delete" {
   (has_standing, has_withdrawn) = (each(false, true), each(false, true))
   play(() => {
     church = with_published_draft()
-    if has_withdrawn { propose_and_withdraw(church) }
+    if has_withdrawn {
+      church.withdraw(church.ann, church.propose(church.ann, "Music", "Youth", 5))
+    }
+
     if has_standing { _ = church.propose(church.bob, "Music", "Youth", 6) }
     for person in [church.ann, church.tess] {
       overview = church.overview(person)

@@ -10,7 +10,7 @@ import ./budgets { Overview }
 import ./lines { Details, DraftLine }
 import ./people { invited }
 import ./remarks
-import ./rows { Answer, RemarkText, Restriction, Title }
+import ./rows { Answer, Quorum, RemarkText, Restriction, Title }
 import ./voting
 import ./closing
 
@@ -131,9 +131,13 @@ pub fn Parish.vote_and_close(self, support: [Int]) {
 
 pub const voting_time = 72h
 
-// The call that opens voting for that long, with a quorum of 3.
-pub fn Church.opening(self) -> ExportCall<()> {
-  Server.voting.open(Seen.of(@overview(@tess)), Clock.now() + voting_time, 3)
+// The call that opens voting for that long.
+pub fn Church.opening(self, quorum: Quorum = 3) -> ExportCall<()> {
+  Server.voting.open(Seen.of(@overview(@tess)), Clock.now() + voting_time, quorum)
+}
+
+pub fn Church.close_unamended(self) {
+  @tess.send(Server.closing.close_unamended(Seen.of(@overview(@tess))))
 }
 
 pub fn line(name: Title, amount: Amount, restriction: Restriction?) -> Details {

@@ -1,10 +1,9 @@
 // Opening the vote, closing with no vote and deleting can't be undone, so each has to act on the
 // draft that the treasurer saw.
-import calls { Edit, Seen }
+import calls { Edit }
 import test_tabs
 import server/scenarios { wait }
 import ./account { signed_in }
-import ./amendments { Numbered, Proposal }
 import ./budgets { Heading }
 import ./congregation { Church, line, with_published_draft }
 import ./lines { Details }
@@ -16,10 +15,9 @@ with scenarios, test_tabs
 test "a treasurer who closes a draft at $500 doesn't adopt it at $9,000" {
   play(() => {
     church = with_published_draft()
-    (tab, youth) = (church.tess.open_tab(church.at()), church.line("Youth"))
+    tab = church.tess.open_tab(church.at())
     tab.click("Close with no amendments")
-    raise = Edit.of(youth.details, line("Youth", 9_000, none))
-    _ = signed_in("admin").send(Server.lines.update(church.id, youth.id, raise))
+    Church { ..church, tess: signed_in("admin") }.revise("Youth", line("Youth", 9_000, none))
     wait(10s)
     tab.click("Close it")
     expect church.overview(church.tess).phase is :proposing
@@ -52,7 +50,6 @@ type Change =
 fn make(church: Church, change: Change) {
   Church { tess, ann, id, .. } = church
   organ = Restriction { amount: 400, purpose: "Organ" }
-  (first, second) = (church.proposal("Music", "Youth", 5), church.proposal("Youth", "Music", 500))
   match change {
     :retitle => {
       heading = church.overview(tess).heading
@@ -73,12 +70,10 @@ fn make(church: Church, change: Change) {
       church.revise("Music", line("Music", 1_000, none))
       church.revise("Youth", line("Youth", 500, organ))
     }
-    :change_amendment => {
-      _ = ann.send(Server.amendments.update(id, 1, Edit.of(first, second)))
-    }
+    :change_amendment => church.change(ann, 1, church.proposal("Youth", "Music", 500))
     :replace_amendment => {
-      ann.send(Server.amendments.withdraw(id, Seen.of(Numbered { number: 1, proposal: first })))
-      _ = ann.send(Server.amendments.propose(id, second))
+      church.withdraw(ann, 1)
+      _ = church.propose(ann, "Youth", "Music", 500)
     }
     :change_marks => church.mark(ann, 1, [2])
   }

@@ -1,7 +1,7 @@
 import calls { Edit, Seen }
 import test_tabs { css }
 import server/scenarios
-import ./amendments { Numbered }
+import ./amendments
 import ./congregation { line, amended_parish_of, with_draft, with_published_draft }
 import ./main { play }
 
@@ -136,8 +136,7 @@ test "a line keeps its name until the amendments that name it are withdrawn" {
 
     _ = church.propose(church.bob, "Building", "Music", 5)
     expect church.revise("Music", line("Choir", 12_000, none)) fails e and e.message == refusal
-    first = Numbered { number: 1, proposal: church.proposal("Music", "Youth", 300) }
-    church.ann.send(Server.amendments.withdraw(church.id, Seen.of(first)))
+    church.withdraw(church.ann, 1)
     church.revise("Youth", line("Pastor's car", 5_500, none))
     expect church.revise("Music", line("Choir", 12_000, none)) fails e
       and e.message.starts_with("Amendment 2 names")

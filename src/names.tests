@@ -1,10 +1,10 @@
-import calls { Edit, Seen }
+import calls { Edit }
 import tasks
 import test_tabs { css }
 import server/saved_state
 import server/scenarios { TestClient, anonymous, checkpoint, kill, start, wait }
 import ./account { UserName, joined, mailed_code, signed_in }
-import ./amendments { Numbered }
+import ./amendments
 import ./closing
 import ./congregation { Church, Parish, line, amended_parish_of, voting_time }
 import ./main { play }
@@ -239,16 +239,11 @@ test "a budget keeps its proposers' names from the opening, and the rest from th
 test "a budget that had no vote keeps the name of whoever closed it" with test_tabs {
   play(() => {
     church = amended_parish_of(10).church
-    close_unamended(church)
+    church.withdraw(church.ann, 1)
+    church.close_unamended()
     rename(church.tess, "Teresa")
     expect church.bob.open_tab(church.at()).has_text(css(".next-step"), "Tess closed it on")
   })
-}
-
-fn close_unamended(church: Church) {
-  first = Numbered { number: 1, proposal: church.proposal("Music", "Youth", 300) }
-  church.ann.send(Server.amendments.withdraw(church.id, Seen.of(first)))
-  church.tess.send(Server.closing.close_unamended(Seen.of(church.overview(church.tess))))
 }
 
 // All that Cy is sent about the budget.
@@ -281,7 +276,8 @@ test "however a budget closes, it reads the same whatever then becomes of the pe
     Parish { church, admin, everyone } = parish
     church.remark(church.bob, 1, "Hear, hear.")
     if end is :unamended {
-      close_unamended(church)
+      church.withdraw(church.ann, 1)
+      church.close_unamended()
     } else {
       church.tess.send(church.opening())
       ballot_paper = church.cy.send(Server.amendments.list(church.id))

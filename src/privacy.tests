@@ -7,16 +7,13 @@ import ./congregation { Church, voting_time, with_amendments, with_open_vote }
 import ./main { play }
 import ./people
 import ./reminders
-import ./voting
 
 with scenarios
 
 // Bob and Cy have voted, and the quorum is 4, so a third ballot is still one short.
 fn with_two_of_four() -> Church {
   church = with_amendments()
-  church.tess.send(
-    Server.voting.open(Seen.of(church.overview(church.tess)), Clock.now() + voting_time, 4)
-  )
+  church.tess.send(church.opening(quorum: 4))
   for voter in [church.bob, church.cy] { church.vote(voter, "YNYN") }
   church
 }

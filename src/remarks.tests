@@ -1,4 +1,4 @@
-import calls { Edit, Seen }
+import calls { Seen }
 import test_tabs { css }
 import server/scenarios { wait }
 import ../share/money { Sum }
@@ -21,8 +21,7 @@ test "a remark is shown under its own amendment, on the list and on the ballot" 
       == ["Add a remark", "2 remarks", "Add a remark", "Add a remark"]
     tab.click("Take back your remark on amendment 2")
 
-    change = Edit.of(church.proposal("Music", "Roof", 450.25), church.proposal("Music", "Roof", 9))
-    _ = church.bob.send(Server.amendments.update(church.id, 2, change))
+    church.change(church.bob, 2, church.proposal("Music", "Roof", 9))
     church.tess.send(church.opening())
     tab.visit(church.at("ballot"))
     tab.click("1 remark")
@@ -57,8 +56,7 @@ test "a remark isn't put under an amendment that changed while it was being writ
     tab = church.ann.open_tab(church.at("amendments"))
     tab.click("1 remark")
     tab.type("Your remark on amendment 2", "I back this.")
-    change = Edit.of(church.proposal("Music", "Roof", 450.25), church.proposal("Youth", "Music", 9))
-    _ = church.bob.send(Server.amendments.update(church.id, 2, change))
+    church.change(church.bob, 2, church.proposal("Youth", "Music", 9))
     wait(10s)
     tab.click("Post your remark on amendment 2")
     expect tab.texts(css("blockquote small")) == ["Cy, before the amendment was changed"]
@@ -78,18 +76,17 @@ test "a remark that isn't marked as outdated is about the move that's shown" wit
   timing = each(Timing.all)
   play(() => {
     church = with_amendments()
-    change = Edit.of(church.proposal("Music", "Roof", 450.25), church.proposal(from, to, sum))
-    changing = Server.amendments.update(church.id, 2, change)
+    changed = church.proposal(from, to, sum)
     church.remark(church.cy, 2, "The roof leaks.")
     tab = church.ann.open_tab(church.at("amendments"))
     tab.click("1 remark")
     tab.type("Your remark on amendment 2", "I back this.")
 
-    if timing is :while_she_types { _ = church.bob.send(changing) }
+    if timing is :while_she_types { church.change(church.bob, 2, changed) }
     wait(10s)
     if timing is :while_it_travels { tab.set_network(:late_request(5s)) }
     tab.click("Post your remark on amendment 2")
-    if timing is not :while_she_types { _ = church.bob.send(changing) }
+    if timing is not :while_she_types { church.change(church.bob, 2, changed) }
     wait(30s)
 
     shown = church.tess.send(Server.remarks.list(church.id))
