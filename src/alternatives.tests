@@ -1,9 +1,9 @@
-import calls { Edit, Seen }
+import calls { Edit }
 import tasks
 import test_tabs { css }
-import server/scenarios { TestClient }
-import ../share/money { Sum, Usd }
-import ./amendments { Numbered, Proposal }
+import server/scenarios
+import ../share/money { Usd }
+import ./amendments { Proposal }
 import ./congregation { Church, Parish, parish_of }
 import ./main { play }
 import ./results { Fate }
@@ -132,19 +132,6 @@ test "of a change of marks and the opening of the vote at once, just one goes th
 
 // ## Counting
 
-// Each amendment's fate by its number, once the vote has been held with this support.
-pub fn fates_with(parish: Parish, support: [Int]) -> List<Fate> {
-  parish.church.tess.send(parish.church.opening())
-  parish.vote_and_close(support)
-  decisions = parish.church.ann.send(Server.results.decisions(parish.church.id))
-  decisions.sorted_by(it => it.number).map(it => it.fate)
-}
-
-// Music, Youth, Roof and Outreach.
-pub fn final_amounts(church: Church) -> List<Usd> {
-  church.ann.send(Server.results.adopted(church.id)).map(line => line.adopted)
-}
-
 fn shut_out(because: Str) -> Fate {
   :left_out("When its turn came, an alternative to it had already been applied. {because}")
 }
@@ -156,9 +143,9 @@ test "of two alternatives with equal support, the earlier is applied" {
     _ = church.propose(church.ann, "Music", "Youth", 2_000)
     _ = church.propose(church.bob, "Music", "Youth", 2_500, marks: [1])
     _ = church.propose(church.cy, "Music", "Youth", 3_000, marks: [1, 2])
-    expect fates_with(parish, [6, 6, 4])
+    expect parish.fates_with([6, 6, 4])
       == [:applied, shut_out("Amendment 1 tied but was proposed earlier."), :defeated]
-    expect final_amounts(church) == [10_000, 7_000, 9_000, 4_000]
+    expect church.final_amounts() == [10_000, 7_000, 9_000, 4_000]
   })
 }
 
@@ -176,7 +163,7 @@ fn with_three_versions_and_a_rival() -> Parish {
 test "a smaller version gets its turn, and then shuts out the next with no word of a shortfall" {
   play(() => {
     parish = with_three_versions_and_a_rival()
-    expect fates_with(parish, [8, 7, 6, 5]) == [
+    expect parish.fates_with([8, 7, 6, 5]) == [
       :applied,
       :left_out(
         "When its turn came, Music had only $2,800 left to give, which is $200 short. Amendment 1 had more support, and took $7,200. Another $2,000 in the line is restricted (Organ), and can't move."
@@ -184,7 +171,7 @@ test "a smaller version gets its turn, and then shuts out the next with no word 
       :applied,
       shut_out("Amendment 3 had more support."),
     ]
-    expect final_amounts(parish.church) == [2_300, 7_500, 16_200, 4_000]
+    expect parish.church.final_amounts() == [2_300, 7_500, 16_200, 4_000]
   })
 }
 
@@ -198,8 +185,8 @@ test "two alternatives of a third can both be applied, and its reason names both
     (support, second_lead) =
       each(([8, 7, 6], "had more support"), ([8, 7, 7], "tied but was proposed earlier"))
     reason = "When its turn came, 2 alternatives to it had already been applied. Amendment 1 had more support. Amendment 2 {second_lead}."
-    expect fates_with(parish, support) == [:applied, :applied, :left_out(reason)]
-    expect final_amounts(church) == [11_000, 6_000, 8_500, 4_500]
+    expect parish.fates_with(support) == [:applied, :applied, :left_out(reason)]
+    expect church.final_amounts() == [11_000, 6_000, 8_500, 4_500]
   })
 }
 
@@ -211,8 +198,8 @@ test "one amendment can shut out two" {
     _ = church.propose(church.bob, "Roof", "Outreach", 500)
     _ = church.propose(church.cy, "Roof", "Youth", 800, marks: [1, 2])
     beaten = shut_out("Amendment 3 had more support.")
-    expect fates_with(parish, [6, 7, 8]) == [beaten, beaten, :applied]
-    expect final_amounts(church) == [12_000, 5_800, 8_200, 4_000]
+    expect parish.fates_with([6, 7, 8]) == [beaten, beaten, :applied]
+    expect church.final_amounts() == [12_000, 5_800, 8_200, 4_000]
   })
 }
 
@@ -223,15 +210,11 @@ test "a mark that didn't count as voting opened shuts nothing out" {
     _ = church.propose(church.ann, "Music", "Youth", 1_000)
     _ = church.propose(church.bob, "Roof", "Youth", 800, marks: [1])
     church.change(church.ann, 1, church.proposal("Music", "Outreach", 1_000))
-    expect fates_with(parish, [7, 6]) == [:applied, :applied]
+    expect parish.fates_with([7, 6]) == [:applied, :applied]
   })
 }
 
 // ## What members see
-
-pub fn alternatives_of(church: Church) -> List<List<Int>> {
-  church.cy.send(Server.amendments.list(church.id)).map(it => it.alternatives)
-}
 
 test "a mark counts for both sides, and only while both stand and share a line" {
   play(() => {
@@ -241,18 +224,18 @@ test "a mark counts for both sides, and only while both stand and share a line" 
     _ = church.propose(bob, "Roof", "Youth", 800, marks: [1])
     _ = church.propose(cy, "Roof", "Outreach", 500, marks: [2])
     church.mark(bob, 2, [3, 1])
-    expect alternatives_of(church) == [[2], [1, 3], [2]]
+    expect church.alternatives() == [[2], [1, 3], [2]]
 
     church.change(ann, 1, church.proposal("Music", "Outreach", 1_000))
-    expect alternatives_of(church) == [[], [3], [2]]
+    expect church.alternatives() == [[], [3], [2]]
     church.change(ann, 1, church.proposal("Music", "Youth", 1_000))
-    expect alternatives_of(church) == [[2], [1, 3], [2]]
+    expect church.alternatives() == [[2], [1, 3], [2]]
 
     // Cy's mark is enough without Bob's.
     church.mark(bob, 2, [1])
-    expect alternatives_of(church) == [[2], [1, 3], [2]]
+    expect church.alternatives() == [[2], [1, 3], [2]]
     church.withdraw(bob, 2)
-    expect alternatives_of(church) == [[], []]
+    expect church.alternatives() == [[], []]
   })
 }
 
@@ -361,7 +344,7 @@ test "until closing, amendments between the same lines say that they add up" wit
     }
 
     parish.vote_and_close([6, 7, 0, 0, 0])
-    expect final_amounts(church)[1] == 5_800
+    expect church.final_amounts()[1] == 5_800
     for screen in ["results", "amendments", "ballot"] {
       tab.visit(church.at(screen))
       expect tab.count(css(".amendment")) == 5 and tab.count(css(".adds-to")) == 0

@@ -7,12 +7,14 @@ import ./account { signed_in }
 import ./amendments { Listed, Numbered, Proposal }
 import ./ballots
 import ./budgets { Overview }
+import ./closing
 import ./lines { Details, DraftLine }
-import ./people { invited }
+import ./people { id_of, invited }
 import ./remarks
+import ./reminders
+import ./results { Fate }
 import ./rows { Answer, Quorum, RemarkText, Restriction, Title }
 import ./voting
-import ./closing
 
 // Tess is the treasurer, and `id` is her budget's. Ann, Bob and Cy are members, and Admin may vote
 // too.
@@ -127,6 +129,14 @@ pub fn Parish.vote_and_close(self, support: [Int]) {
   @church.tess.send(Server.closing.close_early(@church.id))
 }
 
+// Opens the vote, holds it with this support, and returns each amendment's fate by its number.
+pub fn Parish.fates_with(self, support: [Int]) -> List<Fate> {
+  @church.tess.send(@church.opening())
+  @vote_and_close(support)
+  decisions = @church.ann.send(Server.results.decisions(@church.id))
+  decisions.sorted_by(it => it.number).map(it => it.fate)
+}
+
 // ## What people do
 
 pub const voting_time = 72h
@@ -176,6 +186,11 @@ pub fn Church.listed(self, number: Int) -> Listed {
   copy (everything.first_where(it => it.number == number) else panic("no such amendment"))
 }
 
+// Each amendment's alternatives, in order.
+pub fn Church.alternatives(self) -> List<List<Int>> {
+  @cy.send(Server.amendments.list(@id)).map(it => it.alternatives)
+}
+
 pub fn Church.change(self, member: TestClient, number: Int, proposal: Proposal) {
   change = Edit.of(@listed(number).proposal, proposal)
   _ = member.send(Server.amendments.update(@id, number, change))
@@ -213,6 +228,18 @@ pub fn Church.first_ballot(self, marks: Str) -> ExportCall<()> {
 pub fn Church.vote(self, voter: TestClient, marks: Str) {
   previous = Seen.of(voter.send(Server.ballots.mine(@id)))
   voter.send(Server.ballots.cast(@id, previous, answers(marks)))
+}
+
+pub fn Church.reminding(self, names: [Str]) -> ExportCall<Int> {
+  Server.reminders.send(@id, names.map(name => id_of(@tess, name)))
+}
+
+// Returns how many Tess is told were reminded.
+pub fn Church.remind(self, names: [Str]) -> Int { @tess.send(@reminding(names)) }
+
+// What each line came to, in the draft's order.
+pub fn Church.final_amounts(self) -> List<Usd> {
+  @ann.send(Server.results.adopted(@id)).map(line => line.adopted)
 }
 
 // The address of one of the budget's screens.

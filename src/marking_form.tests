@@ -1,7 +1,6 @@
 // The ticks on the forms for proposing an amendment and for changing one.
 import test_tabs { BrowserTab, css }
 import server/scenarios { TestClient, becomes_true, kill, start, wait }
-import ./alternatives { alternatives_of, fates_with, final_amounts }
 import ./congregation { Church, parish_of }
 import ./main { play }
 
@@ -37,7 +36,7 @@ test "three versions of one idea are alternatives as offered, and just one is ap
       writing(church, member, "Music", "Youth", sum).click("Propose")
     }
 
-    expect alternatives_of(church) == [[2, 3], [1, 3], [1, 2]]
+    expect church.alternatives() == [[2, 3], [1, 3], [1, 2]]
     church.tess.send(church.opening())
     parish.vote_and_close([6, 7, 5])
     if each(false, true) {
@@ -86,7 +85,7 @@ test "the form lists those that share a line, with their wording, and they can b
     expect boxes(tab) == [(1, false), (2, false)]
     for number in [1, 2] { toggle(tab, number) }
     tab.click("Propose")
-    expect alternatives_of(church) == [[5], [5], [], [1, 2]]
+    expect church.alternatives() == [[5], [5], [], [1, 2]]
   })
 }
 
@@ -114,8 +113,8 @@ test "a proposer can untick another's amendment, but can't undo its mark" {
     expect bobs.is_visible("Its proposer has marked yours, so they're alternatives either way.")
     bobs.type("Why?", "Books.")
     bobs.click("Save")
-    expect fates_with(parish, [6, 7])[1] == :applied
-    expect final_amounts(church)[1] == 5_300
+    expect parish.fates_with([6, 7])[1] == :applied
+    expect church.final_amounts()[1] == 5_300
   })
 }
 
@@ -152,7 +151,7 @@ test "a tick that was set by hand stays while Give to passes through that amendm
     }
 
     tab.click("Propose")
-    expect alternatives_of(church) == [[2], [1]]
+    expect church.alternatives() == [[2], [1]]
   })
 }
 
@@ -257,10 +256,10 @@ test "a proposal that crosses with a withdrawal is refused, and pressing again w
     tab.click("Propose")
     church.withdraw(church.ann, 1)
     wait(30s)
-    expect alternatives_of(church).is_empty()
+    expect church.alternatives().is_empty()
     expect tab.has_text(css("dialog"), "Amendment 1 can't be an alternative")
     tab.click("Propose")
-    expect alternatives_of(church) == [[]]
+    expect church.alternatives() == [[]]
   })
 }
 
@@ -329,7 +328,7 @@ test "changing an amendment keeps a hidden mark, and drops a new tick whose box 
     tab.type("Give to", "Youth")
     expect boxes(tab) == [(1, true), (3, false)]
     tab.click("Save")
-    expect alternatives_of(church) == [[2], [1], []]
+    expect church.alternatives() == [[2], [1], []]
   })
 }
 
@@ -355,6 +354,6 @@ test "a mark that's removed as the vote is being opened stops that, and can't be
 
     bobs.click("Save")
     expect bobs.has_text(css("dialog"), "Voting has opened")
-    expect alternatives_of(church) == [[], []]
+    expect church.alternatives() == [[], []]
   })
 }

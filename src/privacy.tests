@@ -62,7 +62,7 @@ test "reminding one member doesn't tell a treasurer whether they have voted" {
       () => church.bob.post_call(church.first_ballot("YYYY")),
     )
     for count in [1, 0] {
-      expect reminders.remind(church, ["ann"]) == count
+      expect church.remind(["ann"]) == count
       _ = admin.send(Server.reminders.list(church.id))
       wait(1m)
     }

@@ -4,7 +4,8 @@ import ./account { joined }
 import ./congregation { Church, Parish, amended_parish_of }
 import ./main { play }
 import ./people { id_of }
-import ./reminders { Day, in_voting, mail_counts, remind, ten, wait_until }
+import ./reminders { mail_counts }
+import ./voting_week { Day, in_voting, ten, wait_until }
 
 with scenarios, test_tabs
 
@@ -75,7 +76,7 @@ test "Tess can't send with every tick cleared, and then sends to everyone but Bo
 test "a list that's left open follows the clock and the roll, and ticks nobody by itself" {
   play(() => {
     Parish { church, admin, .. } = in_voting(amended_parish_of(10))
-    expect remind(church, ["Ann"]) == 1
+    expect church.remind(["Ann"]) == 1
     _ = joined("Dee")
     wait_until(Day.wednesday.at(8, 59))
     tab = open_list(each(church.tess, admin), church)

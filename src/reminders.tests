@@ -1,52 +1,18 @@
-import calls { ExportCall }
 import tasks
-import time
 import server/saved_state
 import server/scenarios { Checkpoint, anonymous, checkpoint, kill, set_peer, start, wait }
 import ./account { joined }
 import ./budgets
 import ./congregation { Church, Parish, draft_by, amended_parish_of }
+import ./lines
 import ./main { play }
 import ./people { add_person, id_of, invited }
 import ./reminders
 import ./roll
 import ./voting
-import ./lines
+import ./voting_week { Day, in_voting, open_until_friday, ten, wait_until }
 
 with scenarios
-
-// A scene starts on Monday, March 1.
-pub type Day = monday | tuesday | wednesday | thursday | friday | saturday
-
-pub fn Day.at(self, hour: Int, minute: Int = 0) -> Moment {
-  first = time.parse("2027-03-01T00:00:00Z") else panic("that's a time")
-  first + 24h * Int(self) + 1h * hour + 1m * minute
-}
-
-pub fn wait_until(at: Moment) { wait(at - Clock.now()) }
-
-// Voting opens on Monday at noon, and closes on Friday at noon. It's now Tuesday at 9:00.
-pub fn in_voting(take parish: Parish) -> Parish {
-  wait_until(Day.monday.at(12))
-  open_until_friday(parish.church)
-  wait_until(Day.tuesday.at(9))
-  parish
-}
-
-fn open_until_friday(church: Church) {
-  seen = calls.Seen.of(church.overview(church.tess))
-  church.tess.send(Server.voting.open(seen, Day.friday.at(12), 3))
-}
-
-pub const ten: [Str] = [
-  "Admin", "Tess", "Ann", "Bob", "Cy", "member5", "member6", "member7", "member8", "member9",
-]
-
-pub fn reminding(church: Church, names: [Str]) -> ExportCall<Int> {
-  Server.reminders.send(church.id, names.map(name => id_of(church.tess, name)))
-}
-
-pub fn remind(church: Church, names: [Str]) -> Int { church.tess.send(reminding(church, names)) }
 
 // The text of each reminder that has reached someone.
 pub fn mails_to(since: Checkpoint, name: Str) -> List<Text> {
@@ -82,7 +48,7 @@ test "all ten are reminded, which outlasts a restart and leaves the vote as it w
     church = in_voting(amended_parish_of(10)).church
     expect names_due(church) == ten.map(name => Text(name))
     (before, since) = (church.overview(church.ann), checkpoint())
-    expect remind(church, ten) == 10
+    expect church.remind(ten) == 10
 
     wait(1m)
     kill()
@@ -103,9 +69,9 @@ test "all ten are reminded, which outlasts a restart and leaves the vote as it w
 test "sending to nobody is refused, and someone who is left out can still be reminded" {
   play(() => {
     (church, since) = (in_voting(amended_parish_of(10)).church, checkpoint())
-    expect remind(church, []) fails e and e.message == "Tick at least one member."
+    expect church.remind([]) fails e and e.message == "Tick at least one member."
     expect mail_counts(since, ten).sum() == 0
-    expect remind(church, ten.filter(name => name != "Bob")) == 9
+    expect church.remind(ten.filter(name => name != "Bob")) == 9
     expect mail_counts(since, ten) == [1, 1, 1, 0, 1, 1, 1, 1, 1, 1]
     expect last_reminded(church, "Bob") is none and names_due(church) == ["Bob"]
   })
@@ -115,20 +81,20 @@ test "Ann can be reminded again after 24 hours, even if the deadline is put off 
   play(() => {
     Parish { church, admin, .. } = in_voting(amended_parish_of(10))
     since = checkpoint()
-    expect remind(church, ["Ann"]) == 1
+    expect church.remind(["Ann"]) == 1
     church.tess.send(Server.voting.extend(church.id, Day.saturday.at(12)))
 
     wait_until(Day.wednesday.at(8, 59))
     for treasurer in [church.tess, admin] {
       voters = treasurer.send(Server.reminders.list(church.id))
       expect voters.filter(it => not it.is_due).map(it => it.name) == ["Ann"]
-      expect treasurer.send(reminding(church, ["Ann"])) == 0
+      expect treasurer.send(church.reminding(["Ann"])) == 0
     }
 
     expect last_reminded(church, "Ann") == Day.tuesday.at(9)
     expect mail_counts(since, ["Ann"]) == [1]
     wait(1m)
-    expect names_due(church).has("Ann") and remind(church, ["Ann"]) == 1
+    expect names_due(church).has("Ann") and church.remind(["Ann"]) == 1
     expect last_reminded(church, "Ann") == Day.wednesday.at(9)
     expect mail_counts(since, ["Ann"]) == [2]
   })
@@ -147,7 +113,7 @@ test "two treasurers who send at once remind each member once" {
   play(() => {
     Parish { church, admin, .. } = in_voting(amended_parish_of(10))
     (senders, since) = ([church.tess, admin], checkpoint())
-    sending = [reminding(church, ["Ann", "Bob"]), reminding(church, ["Bob", "Cy"])]
+    sending = [church.reminding(["Ann", "Bob"]), church.reminding(["Bob", "Cy"])]
     simulate(only: [], () => {
       replies = tasks.map_index(2, i => senders[i].post_call(sending[i]))
       expect replies.map(reply => reply.body).sorted() == ["1", "2"]
@@ -164,13 +130,13 @@ test "someone who may not vote isn't listed, and is skipped until they're admitt
     church = in_voting(parish).church
     (_, since) = (joined("Dee"), checkpoint())
     expect listed(church).map(it => it.name) == ten.map(name => Text(name))
-    expect remind(church, ["Dee", "Eve", "Cy"]) == 1
+    expect church.remind(["Dee", "Eve", "Cy"]) == 1
     expect church.tess.send(Server.reminders.send(church.id, ["nobody"])) == 0
     expect mail_counts(since, ["Dee", "Eve", "Cy"]) == [0, 0, 1]
 
     church.tess.send(Server.people.admit(id_of(church.tess, "Dee")))
     church.tess.send(Server.people.invite("Fay", "fay@example.com", :member))
-    expect names_due(church).ends_with(["Dee", "Fay"]) and remind(church, ["Dee", "Fay"]) == 2
+    expect names_due(church).ends_with(["Dee", "Fay"]) and church.remind(["Dee", "Fay"]) == 2
     expect mail_counts(since, ["Dee", "Fay"]) == [1, 1]
   })
 }
@@ -186,8 +152,7 @@ test "only a treasurer can see the list or send a reminder" {
     for outsider in [church.ann, joined("Dee"), anonymous(), disabled, demoted] {
       expect outsider.send(Server.reminders.list(church.id)) fails e
         and e.kind is :forbidden | :signed_out
-      expect outsider.send(reminding(church, ["Bob"])) fails e
-        and e.kind is :forbidden | :signed_out
+      expect outsider.send(church.reminding(["Bob"])) fails e and e.kind is :forbidden | :signed_out
     }
 
     expect last_reminded(church, "Bob") is none
@@ -198,8 +163,9 @@ test "a reminder is refused before voting opens, and once it has ended" {
   play(() => {
     parish = amended_parish_of(10)
     church = parish.church
-    expect remind(church, ["Ann"]) fails e and e.message == "Voting hasn't opened yet."
-    expect remind(Church { ..church, id: draft_by(church.tess) }, ["Ann"]) fails e
+    expect church.remind(["Ann"]) fails e and e.message == "Voting hasn't opened yet."
+    unpublished = Church { ..church, id: draft_by(church.tess) }
+    expect unpublished.remind(["Ann"]) fails e
       and e.message == "This draft hasn't been published yet."
     expect listed(church).is_empty()
 
@@ -208,11 +174,11 @@ test "a reminder is refused before voting opens, and once it has ended" {
       parish.vote_and_close([10])
     } else {
       wait_until(Day.friday.at(11, 59))
-      expect remind(church, ["Bob"]) == 1
+      expect church.remind(["Bob"]) == 1
       wait_until(Day.friday.at(12))
     }
 
-    expect remind(church, ["Ann"]) fails e and e.message == "Voting has closed."
+    expect church.remind(["Ann"]) fails e and e.message == "Voting has closed."
     expect listed(church).is_empty()
   })
 }
@@ -234,9 +200,9 @@ test "each budget's vote is separate" {
     fund = building_fund(church)
     wait_until(Day.tuesday.at(10))
     since = checkpoint()
-    expect remind(church, ["Ann"]) == 1
+    expect church.remind(["Ann"]) == 1
     wait(1m)
-    expect remind(fund, ["Ann"]) == 1
+    expect fund.remind(["Ann"]) == 1
     expect last_reminded(church, "Ann") == Day.tuesday.at(10)
     expect last_reminded(fund, "Ann") == Day.tuesday.at(10, 1)
     wait(1m)
@@ -251,10 +217,10 @@ test "someone who has voted gets no mail about that vote, but is counted and dat
     (fund, since) = (building_fund(church), checkpoint())
     church.vote(church.ann, "Y")
     wait_until(Day.tuesday.at(10))
-    expect names_due(church).size == 10 and remind(church, ["Ann", "Bob"]) == 2
+    expect names_due(church).size == 10 and church.remind(["Ann", "Bob"]) == 2
     expect last_reminded(church, "Ann") == Day.tuesday.at(10) and names_due(church).size == 8
     expect mail_counts(since, ["Ann", "Bob"]) == [0, 1]
-    expect remind(fund, ["Ann"]) == 1 and mail_counts(since, ["Ann"]) == [1]
+    expect fund.remind(["Ann"]) == 1 and mail_counts(since, ["Ann"]) == [1]
   })
 }
 
@@ -267,7 +233,7 @@ test "a reminder that's still waiting when voting ends is dropped" {
     wait_until(Day.friday.at(11))
     set_peer("smtp", :down)
     wait_until(Day.friday.at(11, 30))
-    expect remind(church, ["Bob"]) == 1
+    expect church.remind(["Bob"]) == 1
     if is_put_off {
       church.tess.send(Server.voting.extend(church.id, Day.saturday.at(12, 30)))
     }
@@ -284,10 +250,10 @@ test "a waiting reminder outlasts a crash, but not its member's ballot or a newe
   play(() => {
     (church, since) = (in_voting(amended_parish_of(10)).church, checkpoint())
     set_peer("smtp", :down)
-    expect remind(church, ["Ann", "Bob", "Cy"]) == 3
+    expect church.remind(["Ann", "Bob", "Cy"]) == 3
     church.vote(church.ann, "Y")
     wait(25h)
-    expect remind(church, ["Bob"]) == 1
+    expect church.remind(["Bob"]) == 1
     kill()
     start([])
     set_peer("smtp", :ok)

@@ -42,8 +42,7 @@ test "three ballots of ten can't end a vote early, but are counted at its deadli
     expect_open(church, "3 of 10", needed: 7)
 
     wait(voting_time + 1m)
-    expect church.ann.send(Server.results.adopted(church.id)).map(it => it.adopted)
-      == [11_700, 5_300, 9_000, 4_000]
+    expect church.final_amounts() == [11_700, 5_300, 9_000, 4_000]
   })
 }
 

@@ -2,7 +2,6 @@
 import calls
 import test_tabs { css }
 import server/scenarios { TestClient, anonymous, checkpoint, wait }
-import ./alternatives { alternatives_of, final_amounts }
 import ./budgets
 import ./closing
 import ./congregation { Church, line, voting_time }
@@ -60,7 +59,7 @@ test "a budget that closed before there were marks reads as it did" {
     expect tab.texts(css(".reason")) == [
       "When its turn came, Music had only $4,000 left to give, which is $500 short. Amendment 1 had more support, and took $6,000. Another $2,000 in the line is restricted (Organ), and can't move.",
     ]
-    expect final_amounts(church) == [5_000, 12_000, 9_000, 4_000]
+    expect church.final_amounts() == [5_000, 12_000, 9_000, 4_000]
     for screen in ["results", "amendments", "ballot"] {
       tab.visit(church.at(screen))
       expect tab.count(css(".amendment")) == 4 and tab.count(css(".relation")) == 0
@@ -71,13 +70,13 @@ test "a budget that closed before there were marks reads as it did" {
 
 test "a vote that opened before there were marks has no alternatives" {
   play_on_old_data(before_marks, "2027", church => {
-    expect alternatives_of(church) == [[], [], []]
+    expect church.alternatives() == [[], [], []]
     expect church.tess.open_tab(church.at("ballot")).count(css(".adds-to")) == 3
     church.vote(church.tess, "YYY")
     church.tess.send(Server.closing.close_early(church.id))
     expect church.tess.send(Server.results.decisions(church.id)).map(it => (it.yes, it.fate))
       == [(7, :applied), (6, :applied), (5, :applied)]
-    expect final_amounts(church) == [4_500, 12_500, 9_000, 4_000]
+    expect church.final_amounts() == [4_500, 12_500, 9_000, 4_000]
   })
 }
 
@@ -125,7 +124,7 @@ test "names that would now be refused stay, and stop nothing" {
     tess.send(church.opening())
     for voter in [tess, bob, signed_in_afresh("cy")] { church.vote(voter, "Y") }
     wait(voting_time + 1m)
-    expect final_amounts(church) == [12_700, 5_300, 9_000, 4_000]
+    expect church.final_amounts() == [12_700, 5_300, 9_000, 4_000]
 
     tab = bob.open_tab("/account")
     tab.click("Change name")
