@@ -1,17 +1,10 @@
-import server/scenarios { Checkpoint, checkpoint, last_as_reply, wait }
+import server/scenarios { checkpoint, wait }
 import ./account { joined }
 import ./budgets
 import ./congregation { voting_time, with_draft }
+import ./mailbox { last_mail, mails_to }
 import ./main { play }
 import ./people
-
-fn mail_count(since: Checkpoint, name: Str) -> Int {
-  since.outgoing_calls("MAIL {name}@example.com").size
-}
-
-fn last_mail(since: Checkpoint, name: Str) -> Text {
-  last_as_reply(since.outgoing_calls("MAIL {name}@example.com")).body
-}
 
 test "members are mailed once at each step, and nobody else is" with scenarios {
   play(() => {
@@ -22,16 +15,16 @@ test "members are mailed once at each step, and nobody else is" with scenarios {
 
     church.tess.send(Server.budgets.publish(church.id))
     wait(1m)
-    expect last_mail(since, "bob").starts_with("The treasurer has published 2027.")
+    expect last_mail(since, "Bob").text.starts_with("The treasurer has published 2027.")
 
     _ = church.propose(church.ann, "Music", "Youth", 5)
     church.tess.send(church.opening())
     wait(1m)
-    expect last_mail(since, "bob").contains("https://app.example{church.at("ballot")}")
+    expect last_mail(since, "Bob").text.contains("https://app.example{church.at("ballot")}")
 
     wait(voting_time)
-    expect last_mail(since, "bob").contains("https://app.example{church.at("adopted")}")
-    expect ["ann", "bob", "tess", "mal", "di"].map(name => mail_count(since, name))
+    expect last_mail(since, "Bob").text.contains("https://app.example{church.at("adopted")}")
+    expect ["Ann", "Bob", "Tess", "mal", "di"].map(name => mails_to(since, name).size)
       == [3, 3, 3, 0, 0]
   })
 }

@@ -3,10 +3,11 @@ import tasks
 import test_tabs { css }
 import server/saved_state
 import server/scenarios { TestClient, anonymous, checkpoint, kill, start, wait }
-import ./account { UserName, joined, mailed_code, signed_in }
+import ./account { UserName, joined, signed_in }
 import ./amendments
 import ./closing
 import ./congregation { Church, Parish, line, amended_parish_of, voting_time }
+import ./mailbox { mailed_code, mails_to }
 import ./main { play }
 import ./people { accepted, id_of, invited }
 import ./remarks
@@ -111,7 +112,7 @@ test "nobody can take a disguised name, or join or be invited under one" {
     }
 
     wait(1m)
-    expect since.outgoing_calls("MAIL dee@example.com").is_empty()
+    expect mails_to(since, "dee").is_empty()
     expect tess.send(Server.people.list()) == everyone
   })
 }
@@ -121,7 +122,7 @@ test "a disguised name can't be brought in with the code for joining, or by invi
   play(() => {
     (admin, since) = (signed_in("admin"), checkpoint())
     anonymous().send(Server.account.join("Dee", "dee@example.com", "a-password", none))
-    joining = Server.account.join(name, "dee@example.com", "a-password", mailed_code("dee", since))
+    joining = Server.account.join(name, "dee@example.com", "a-password", mailed_code(since, "dee"))
     expect anonymous().send(joining) fails e and e.message.contains(why)
 
     admin.send(Server.people.invite("Eve", "eve@example.com", :member))

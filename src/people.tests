@@ -1,9 +1,10 @@
 import calls { Edit }
 import tasks
-import test_tabs { css, open_tab }
+import test_tabs { css }
 import server/scenarios { Checkpoint, TestClient, anonymous, becomes_true, checkpoint }
-import ./account { joined, mailed_code, signed_in }
+import ./account { joined, signed_in }
 import ./budgets
+import ./mailbox { mailed_code }
 import ./main { play }
 import ./people
 import ./reset
@@ -18,7 +19,7 @@ pub fn invited(name: Str, role: Role = :member) -> (TestClient, Text) {
 
 // Follows the link in their invitation, and signs them in.
 pub fn accepted(name: Str, since: Checkpoint) -> TestClient {
-  anonymous().send(Server.reset.set_password(mailed_code(name, since), "a-password"))
+  anonymous().send(Server.reset.set_password(mailed_code(since, name), "a-password"))
   signed_in(name)
 }
 
@@ -49,7 +50,7 @@ test "an admin invites someone as a treasurer, demotes them, and disables them"
     office.type("Their email", "ann@example.com")
     office.type("Their role", "treasurer")
     office.click("Invite")
-    anonymous().send(Server.reset.set_password(mailed_code("ann", since), "a-password"))
+    anonymous().send(Server.reset.set_password(mailed_code(since, "ann"), "a-password"))
 
     ann = signed_in("ann")
     expect ann.send(Server.people.list()).size == 2
@@ -113,7 +114,7 @@ test "a treasurer withdraws an invitation, which ends its link and frees its add
   play(() => {
     (tess, since) = (invited("tess", :treasurer).0, checkpoint())
     tess.send(Server.people.invite("Ann", "ann@example.com", :member))
-    code = mailed_code("ann", since)
+    code = mailed_code(since, "ann")
     office = tess.open_tab("/people")
     expect office.is_visible("3 members can vote.")
     office.click("Change ann@example.com")
@@ -149,7 +150,7 @@ test "an invitation that's accepted and withdrawn at once is one or the other" w
   play(() => {
     (admin, since) = (signed_in("admin"), checkpoint())
     admin.send(Server.people.invite("Ann", "ann@example.com", :member))
-    accepting = Server.reset.set_password(mailed_code("ann", since), "a-password")
+    accepting = Server.reset.set_password(mailed_code(since, "ann"), "a-password")
     withdrawing = Server.people.withdraw(id_of(admin, "ann"))
     simulate(only: [], () => {
       replies = tasks.map_index(2, i => {

@@ -1,9 +1,10 @@
 // The proofs cover only the exports that they name, and not a mail's words. These scenes cover
 // every route, and the mail.
-import server/scenarios { checkpoint, last_as_reply, wait }
+import server/scenarios { checkpoint, wait }
 import server/two_worlds
 import ./account { signed_in }
 import ./congregation { Church, voting_time, with_amendments, with_open_vote }
+import ./mailbox { Mail, mails_to }
 import ./main { play }
 import ./people
 import ./reminders
@@ -84,14 +85,9 @@ test "the closing mail is the same whatever the ballots say, however the vote en
     if ballot_count == 5 { church.vote(signed_in("admin"), marks) }
     _ = church.tess.post_call(Server.closing.close_early(church.id))
     wait(voting_time + 1h)
-    for name in ["tess", "admin", "bob"] {
-      mails = since.outgoing_calls("MAIL {name}@example.com")
-      expect mails.size == 1
-      expect last_as_reply(mails).body.lines() == [
-        "2027 has closed. See what each line came to, and why.",
-        "",
-        "https://app.example{church.at("adopted")}",
-      ]
+    text = "2027 has closed. See what each line came to, and why.\n\nhttps://app.example{church.at("adopted")}"
+    for name in ["Tess", "Admin", "Bob"] {
+      expect mails_to(since, name) == [Mail { subject: "The budget is settled", text }]
     }
   })
 }

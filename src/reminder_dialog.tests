@@ -2,9 +2,9 @@ import test_tabs { BrowserTab, css }
 import server/scenarios { TestClient, becomes_true, checkpoint, wait }
 import ./account { joined }
 import ./congregation { Church, Parish, amended_parish_of }
+import ./mailbox { reminder_counts }
 import ./main { play }
 import ./people { id_of }
-import ./reminders { mail_counts }
 import ./voting_week { Day, in_voting, ten, wait_until }
 
 with scenarios, test_tabs
@@ -42,7 +42,7 @@ test "everyone starts ticked, and afterward the list says when they were reminde
     expect tab.texts(css(".last-reminded")) == List.filled(10, Text("Not yet"))
     tab.click("Send")
     expect tab.is_visible("10 members were reminded.")
-    expect mail_counts(since, ten) == List.filled(10, 1)
+    expect reminder_counts(since, ten) == List.filled(10, 1)
     expect tab.has_text(css(".next-step"), "Friday, March 5, 2027 at 12:00")
     expect tab.has_text(css(".turnout"), "0 of 10 ballots")
 
@@ -58,14 +58,14 @@ test "Tess can't send with every tick cleared, and then sends to everyone but Bo
     tab = open_list(church.tess, church)
     send_to(tab, [])
     expect tab.has_text(css("dialog"), "Tick at least one member.")
-    expect mail_counts(since, ten).sum() == 0
+    expect reminder_counts(since, ten).sum() == 0
 
     tab.click("Tick all")
     tab.click("Remind Bob")
     expect tab.is_visible("9 of 10 ticked")
     tab.click("Send")
     expect tab.is_visible("9 members were reminded.")
-    expect mail_counts(since, ten) == [1, 1, 1, 0, 1, 1, 1, 1, 1, 1]
+    expect reminder_counts(since, ten) == [1, 1, 1, 0, 1, 1, 1, 1, 1, 1]
 
     tab.click("Send a reminder")
     expect tab.texts(css(".last-reminded"))[1..4] == [tuesday_at_nine, "Not yet", tuesday_at_nine]
@@ -108,7 +108,7 @@ test "the admin's list is out of date, so of Bob and Cy only Cy is reminded" {
     tab.click("Send")
     tab.set_network(:ok)
     expect becomes_true(30s, () => tab.is_visible("1 member was reminded."))
-    expect mail_counts(since, ten) == [0, 0, 1, 1, 1, 0, 0, 0, 0, 0]
+    expect reminder_counts(since, ten) == [0, 0, 1, 1, 1, 0, 0, 0, 0, 0]
   })
 }
 
@@ -119,7 +119,7 @@ test "if the reply is lost, Tess is still told the right number, and nobody is m
     tab.set_network(:lost_reply(1))
     tab.click("Send")
     expect becomes_true(30s, () => tab.is_visible("10 members were reminded."))
-    expect mail_counts(since, ten) == List.filled(10, 1)
+    expect reminder_counts(since, ten) == List.filled(10, 1)
   })
 }
 

@@ -1,10 +1,11 @@
 import tasks
 import server/saved_state
-import server/scenarios { Checkpoint, anonymous, checkpoint, kill, set_peer, start, wait }
+import server/scenarios { anonymous, checkpoint, kill, set_peer, start, wait }
 import ./account { joined }
 import ./budgets
 import ./congregation { Church, Parish, draft_by, amended_parish_of }
 import ./lines
+import ./mailbox { reminder_counts, reminders_to }
 import ./main { play }
 import ./people { add_person, id_of, invited }
 import ./reminders
@@ -13,19 +14,6 @@ import ./voting
 import ./voting_week { Day, in_voting, open_until_friday, ten, wait_until }
 
 with scenarios
-
-// The text of each reminder that has reached someone.
-pub fn mails_to(since: Checkpoint, name: Str) -> List<Text> {
-  to_them: Text = "mail {name.lower_ascii()}@"
-  mails = since.outgoing_calls("MAIL ").filter(it => it.text.lower_ascii().starts_with(to_them))
-  mails.filter(it => it.contains("A reminder to vote")).map(it => it.body.lines().join("\n"))
-}
-
-// Gives the mail a moment to go, and then counts each person's reminders.
-pub fn mail_counts(since: Checkpoint, names: [Str]) -> List<Int> {
-  wait(5s)
-  names.map(name => mails_to(since, name).size)
-}
 
 fn mail_about(church: Church, title: Str, time_left: Str) -> Text {
   "Please remember to vote on {title}. Your ballot is private. Voting closes in {time_left}.\n\nhttps://app.example{church.at("ballot")}"
@@ -55,7 +43,7 @@ test "all ten are reminded, which outlasts a restart and leaves the vote as it w
     start([])
     wait(1m)
     for name in ten {
-      expect mails_to(since, name) == [mail_about(church, "2027", "3 days")]
+      expect reminders_to(since, name) == [mail_about(church, "2027", "3 days")]
       expect last_reminded(church, name) == Day.tuesday.at(9)
     }
 
@@ -70,9 +58,9 @@ test "sending to nobody is refused, and someone who is left out can still be rem
   play(() => {
     (church, since) = (in_voting(amended_parish_of(10)).church, checkpoint())
     expect church.remind([]) fails e and e.message == "Tick at least one member."
-    expect mail_counts(since, ten).sum() == 0
+    expect reminder_counts(since, ten).sum() == 0
     expect church.remind(ten.filter(name => name != "Bob")) == 9
-    expect mail_counts(since, ten) == [1, 1, 1, 0, 1, 1, 1, 1, 1, 1]
+    expect reminder_counts(since, ten) == [1, 1, 1, 0, 1, 1, 1, 1, 1, 1]
     expect last_reminded(church, "Bob") is none and names_due(church) == ["Bob"]
   })
 }
@@ -92,11 +80,11 @@ test "Ann can be reminded again after 24 hours, even if the deadline is put off 
     }
 
     expect last_reminded(church, "Ann") == Day.tuesday.at(9)
-    expect mail_counts(since, ["Ann"]) == [1]
+    expect reminder_counts(since, ["Ann"]) == [1]
     wait(1m)
     expect names_due(church).has("Ann") and church.remind(["Ann"]) == 1
     expect last_reminded(church, "Ann") == Day.wednesday.at(9)
-    expect mail_counts(since, ["Ann"]) == [2]
+    expect reminder_counts(since, ["Ann"]) == [2]
   })
 }
 
@@ -119,7 +107,7 @@ test "two treasurers who send at once remind each member once" {
       expect replies.map(reply => reply.body).sorted() == ["1", "2"]
     })
 
-    expect mail_counts(since, ten) == [0, 0, 1, 1, 1, 0, 0, 0, 0, 0]
+    expect reminder_counts(since, ten) == [0, 0, 1, 1, 1, 0, 0, 0, 0, 0]
   })
 }
 
@@ -132,12 +120,12 @@ test "someone who may not vote isn't listed, and is skipped until they're admitt
     expect listed(church).map(it => it.name) == ten.map(name => Text(name))
     expect church.remind(["Dee", "Eve", "Cy"]) == 1
     expect church.tess.send(Server.reminders.send(church.id, ["nobody"])) == 0
-    expect mail_counts(since, ["Dee", "Eve", "Cy"]) == [0, 0, 1]
+    expect reminder_counts(since, ["Dee", "Eve", "Cy"]) == [0, 0, 1]
 
     church.tess.send(Server.people.admit(id_of(church.tess, "Dee")))
     church.tess.send(Server.people.invite("Fay", "fay@example.com", :member))
     expect names_due(church).ends_with(["Dee", "Fay"]) and church.remind(["Dee", "Fay"]) == 2
-    expect mail_counts(since, ["Dee", "Fay"]) == [1, 1]
+    expect reminder_counts(since, ["Dee", "Fay"]) == [1, 1]
   })
 }
 
@@ -206,7 +194,7 @@ test "each budget's vote is separate" {
     expect last_reminded(church, "Ann") == Day.tuesday.at(10)
     expect last_reminded(fund, "Ann") == Day.tuesday.at(10, 1)
     wait(1m)
-    expect mails_to(since, "Ann")
+    expect reminders_to(since, "Ann")
       == [mail_about(church, "2027", "3 days"), mail_about(fund, "Building fund", "3 days")]
   })
 }
@@ -219,8 +207,8 @@ test "someone who has voted gets no mail about that vote, but is counted and dat
     wait_until(Day.tuesday.at(10))
     expect names_due(church).size == 10 and church.remind(["Ann", "Bob"]) == 2
     expect last_reminded(church, "Ann") == Day.tuesday.at(10) and names_due(church).size == 8
-    expect mail_counts(since, ["Ann", "Bob"]) == [0, 1]
-    expect fund.remind(["Ann"]) == 1 and mail_counts(since, ["Ann"]) == [1]
+    expect reminder_counts(since, ["Ann", "Bob"]) == [0, 1]
+    expect fund.remind(["Ann"]) == 1 and reminder_counts(since, ["Ann"]) == [1]
   })
 }
 
@@ -241,7 +229,7 @@ test "a reminder that's still waiting when voting ends is dropped" {
     wait_until(Day.friday.at(13))
     set_peer("smtp", :ok)
     wait(3h)
-    expect mails_to(since, "Bob")
+    expect reminders_to(since, "Bob")
       == if is_put_off { [mail_about(church, "2027", "23 hours")] } else { [] }
   })
 }
@@ -258,6 +246,6 @@ test "a waiting reminder outlasts a crash, but not its member's ballot or a newe
     start([])
     set_peer("smtp", :ok)
     wait(1h)
-    expect mail_counts(since, ["Ann", "Bob", "Cy"]) == [0, 1, 1]
+    expect reminder_counts(since, ["Ann", "Bob", "Cy"]) == [0, 1, 1]
   })
 }

@@ -5,12 +5,13 @@ import server/scenarios { TestClient, anonymous, checkpoint, wait }
 import ./budgets
 import ./closing
 import ./congregation { Church, line, voting_time }
+import ./mailbox { reminder_counts }
 import ./main { play_on }
-import ./reminders { mail_counts }
 import ./reset
 import ./people
 import ./results
 import ./account
+import ./reminders
 
 with scenarios, test_tabs
 
@@ -85,7 +86,7 @@ test "in a vote that opened before there were reminders, nobody has been reminde
     (voters, since) = (church.tess.send(Server.reminders.list(church.id)), checkpoint())
     expect voters.size == 9 and voters.all(it => it.reminded_at is none and it.is_due)
     expect church.tess.send(Server.reminders.send(church.id, voters.map(it => it.id))) == 9
-    expect mail_counts(since, ["Tess", "Ann"]) == [1, 0]
+    expect reminder_counts(since, ["Tess", "Ann"]) == [1, 0]
   })
 }
 
