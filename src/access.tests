@@ -113,6 +113,17 @@ const only_for_members = """
   /_calls/* except /_calls/account/* /_calls/reset/* /_calls/session /_calls/sign_out
   """
 
+// Each user's set-up holds two votes. It ends the first, and leaves the second open, so that there
+// is a ballot to try. Each of these times has to be longer than the one before.
+
+// A vote opens for `voting_time`, and is then put off, so that `voting.extend` gets used.
+const first_vote_time = voting_time + 1h
+const wait_for_first_vote = first_vote_time + 1h
+
+// One user's second vote has to stay open while the other user waits for their first.
+const second_vote_time = wait_for_first_vote + 1h
+const wait_for_second_vote = second_vote_time + 1h
+
 // This is called for each of two users, on one server. If the test can't make an export work, it
 // prints a line to add here, and a release waits for that.
 fn set_up_users(name: Str, end_vote: fn(Church) fails calls.CallError) -> Customer {
@@ -127,14 +138,14 @@ fn set_up_users(name: Str, end_vote: fn(Church) fails calls.CallError) -> Custom
 
   // Outsiders only get to try this if no other change to an account comes after it.
   admin.send(Server.people.withdraw(invite(admin, "gone-{name}")))
+
+  // These tests choose their own users, who play the parts of Tess, Ann, Bob and Cy.
   church = Church { tess: admin, ann: user, bob: clerk, cy: leaver, id: draft_by(admin) }
-  amend_and_vote(church, lasting: voting_time + 1h)
+  amend_and_vote(church, lasting: first_vote_time)
   end_vote(church)
   revise_and_delete(Church { ..church, id: draft_by(admin) })
   publish_and_close(Church { ..church, id: draft_by(admin) })
-
-  // This outlasts the other user's set-up.
-  amend_and_vote(Church { ..church, id: draft_by(admin) }, lasting: voting_time + 3h)
+  amend_and_vote(Church { ..church, id: draft_by(admin) }, lasting: second_vote_time)
   Customer {
     people: [user],
     staff: [copy admin, copy clerk],  // They may see every user's data.
@@ -161,11 +172,11 @@ fn set_up_users(name: Str, end_vote: fn(Church) fails calls.CallError) -> Custom
   }
 }
 
-// Casting a ballot needs the last vote to be open, and disabling someone needs it to have ended.
+// Casting a ballot needs the second vote to be open, and disabling someone needs it to have ended.
 fn set_up_alike(name: Str, has_leaver: Bool) -> Customer {
   customer = set_up_users(name, run_out_of_time)
   if not has_leaver { return Customer { ..customer, leavers: [] } }
-  wait(voting_time + 4h)
+  wait(wait_for_second_vote)
   customer
 }
 
@@ -200,7 +211,7 @@ fn remind_newest(church: Church) {
   expect church.tess.send(Server.reminders.send(church.id, [newest.id])) == 1
 }
 
-fn run_out_of_time(_church: Church) { wait(voting_time + 2h) }
+fn run_out_of_time(_church: Church) { wait(wait_for_first_vote) }
 
 // Closing only works for the first user, whose people are then all that may vote. So the access
 // test can't use it, since that needs both users' set-ups to go alike.
