@@ -1,10 +1,11 @@
-import server/scenarios { checkpoint, wait }
+import server/scenarios { checkpoint, set_peer, wait }
 import ./account { joined }
 import ./budgets
-import ./congregation { voting_time, with_draft }
-import ./mailbox { last_mail, mails_to }
+import ./congregation { unpublished_parish_of, voting_time, with_draft }
+import ./mailbox { last_mail, mailed_code, mails_to }
 import ./main { play }
 import ./people
+import ./voting_week { ten }
 
 test "members are mailed once at each step, and nobody else is" with scenarios {
   play(() => {
@@ -26,6 +27,34 @@ test "members are mailed once at each step, and nobody else is" with scenarios {
     expect last_mail(since, "Bob").text.contains("https://app.example{church.at("adopted")}")
     expect ["Ann", "Bob", "Tess", "mal", "di"].map(name => mails_to(since, name).size)
       == [3, 3, 3, 0, 0]
+  })
+}
+
+test "when the relay comes back, only the mail that's still wanted goes" with scenarios {
+  play(() => {
+    (church, at_first) = (unpublished_parish_of(9).church, checkpoint())
+    church.tess.send(Server.people.invite("Dee", "dee@example.com", :member))
+    _ = mailed_code(at_first, "Dee")
+    since = checkpoint()
+    set_peer("smtp", :down)
+    church.tess.send(Server.budgets.publish(church.id))
+    _ = church.propose(church.ann, "Music", "Youth", 300)
+    wait(1h)
+    church.tess.send(church.opening())
+    expect church.remind(["Ann", "Bob", "Dee"]) == 3
+    church.vote(church.ann, "Y")
+    church.tess.send(Server.people.withdraw(people.id_of(church.tess, "Dee")))
+    wait(1h)
+    set_peer("smtp", :ok)
+    wait(1h)
+
+    for name in ten[..9] {
+      var subjects: List<Text> = ["Voting on the budget is open"]
+      if name == "Bob" { subjects.insert(0, "A reminder to vote on the budget") }
+      expect mails_to(since, name).map(it => it.subject).sorted() == subjects
+    }
+
+    expect mails_to(since, "Dee").is_empty()
   })
 }
 

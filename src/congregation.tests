@@ -95,7 +95,7 @@ pub fn amended_parish_of(size: Int) -> Parish {
   parish
 }
 
-fn unpublished_parish_of(size: Int) -> Parish {
+pub fn unpublished_parish_of(size: Int) -> Parish {
   (admin, church) =
     (signed_in("admin"), church_with(tess => tess.send(Server.budgets.start("2027"))))
   var everyone: List<TestClient> = [admin, church.tess, church.ann, church.bob, church.cy]

@@ -2,7 +2,7 @@ import calls { Edit, Seen }
 import test_tabs { css }
 import server/scenarios
 import ./amendments
-import ./congregation { line, amended_parish_of, with_draft, with_published_draft }
+import ./congregation { line, amended_parish_of, parish_of, with_draft, with_published_draft }
 import ./main { play }
 
 with scenarios, test_tabs
@@ -204,13 +204,56 @@ test "a paste with ditto marks is refused by its row, and adds nothing" {
   })
 }
 
+test "a pasted row's number counts the heading and a blank row, and a note of two lines as one" {
+  play(() => {
+    church = parish_of(10).church
+    tab = church.tess.open_tab(church.at())
+    tab.click("Paste lines")
+    rows = "Line\tAmount\nBells\t1000\t\t\t\"Two\nlines\"\n\nCamp\tlots"
+    tab.paste("Rows", rows)
+    expect tab.is_visible("Row 4 needs an amount in its second column.")
+    tab.type("Rows", rows.replace("lots", "700"))
+    expect tab.is_visible("That's $1,700 in 2 lines, of which $0 is restricted.")
+
+    tab.type("Rows", "\"The \"\"Ark\"\" fund\"\t250\nCamp\t700")
+    expect tab.is_visible("That's $950 in 2 lines, of which $0 is restricted.")
+    tab.click("Add these lines")
+    expect church.line("The \"Ark\" fund").details.amount == 250
+  })
+}
+
+fn numbered_lines(count: Size) -> List<Details> {
+  List.filled_by(count, i => line(Title.of("Line {i}") else never, 1, none))
+}
+
 test "a budget can have 500 lines, and no more" {
   set_time_limit(2m)
   play(() => {
     church = with_draft()
-    many = List.filled_by(497, i => line(Title.of("Line {i}") else never, 1, none))
-    church.tess.send(Server.lines.add_all(church.id, many))
+    church.tess.send(Server.lines.add_all(church.id, numbered_lines(497)))
     expect church.tess.send(Server.lines.add(church.id, line("Boat", 1, none))) fails e
       and e.message == "A budget can have up to 500 lines."
+  })
+}
+
+test "a line with several faults is refused for the first, and a full budget can be edited" {
+  set_time_limit(2m)
+  play(() => {
+    church = amended_parish_of(10).church
+    faulty = line("Musi\u{441}", 9_000, Restriction { amount: 99_999, purpose: "Organ" })
+    expect church.revise("Youth", Details { ..faulty, amount: 5_000 }) fails e
+      and e.message == "Amendment 1 names this line, so its name can't change."
+    too_much = "The restricted part can't be more than the line's $9,000."
+    expect church.revise("Roof", faulty) fails e and e.message == too_much
+
+    church.tess.send(Server.lines.add_all(church.id, numbered_lines(496)))
+    expect church.tess.send(Server.lines.add(church.id, faulty)) fails e and e.message == too_much
+    for details in [line(faulty.name, 1, none), line("music", 1, none)] {
+      expect church.tess.send(Server.lines.add(church.id, details)) fails e
+        and e.message == "A budget can have up to 500 lines."
+    }
+
+    church.revise("Roof", line("Building", 9_000, none))
+    expect church.line("Building").details.amount == 9_000
   })
 }

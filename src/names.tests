@@ -92,11 +92,13 @@ const disguised_people: [(UserName, Str)] = [
   ("\u{202e}nnA", "direction"),
   ("\u{410}nn", "mixes Latin letters with Cyrillic or Greek"),
   ("\u{2800}", "U+2800"),
+  ("O'Анна", "mixes Latin letters with Cyrillic or Greek"),
 ]
 
 const disguised_lines: [(Title, Str)] = [
   ("Music\u{2800}", "U+2800"),
   ("Musi\u{441}", "mixes Latin letters with Cyrillic or Greek"),
+  ("O'Анна", "mixes Latin letters with Cyrillic or Greek"),
 ]
 
 test "nobody can take a disguised name, or join or be invited under one" {
@@ -188,7 +190,9 @@ test "each form says why a disguised name is refused" with test_tabs {
 test "names in other alphabets are accepted, for a person and for a line" {
   play(() => {
     Church { tess, bob, id, .. } = amended_parish_of(5).church
-    accepted_names: List<Title> = ["José", "Анна", "Анна Lee", "Σοφία", "김민수"]
+    accepted_names: List<Title> = [
+      "José", "Анна", "Анна Lee", "Σοφία", "김민수", "Петрова-Smith", "Youth/Молодёжь",
+    ]
     for i, title in accepted_names {
       name = UserName.of(title) else never
       tess.send(Server.lines.add(id, line(title, 5, none)))

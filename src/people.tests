@@ -4,6 +4,7 @@ import test_tabs { css }
 import server/scenarios { Checkpoint, TestClient, anonymous, becomes_true, checkpoint }
 import ./account { joined, signed_in }
 import ./budgets
+import ./congregation { parish_of }
 import ./mailbox { mailed_code }
 import ./main { play }
 import ./people
@@ -98,6 +99,25 @@ test "someone who joins sees no budget until a treasurer admits them" with scena
     office.click("Admit ann@example.com")
     expect office.is_visible("3 members can vote.") and not office.is_visible("1 waiting")
     expect becomes_true(15s, () => tab.texts(css("h1")) == ["Budgets"])
+  })
+}
+
+test "someone who is turned away is listed as disabled, and waits again once enabled"
+    with scenarios, test_tabs {
+  play(() => {
+    (tess, _) = (parish_of(10).church.tess, joined("eve"))
+    office = tess.open_tab("/people")
+    expect office.is_visible("1 waiting") and office.is_visible("10 members can vote.")
+    office.click("Turn away eve@example.com")
+    expect not office.is_visible("1 waiting") and not office.is_visible("Admit eve@example.com")
+    expect office.texts(css("tr:has(.badge.danger) .badge")) == ["waiting", "disabled"]
+    expect office.is_visible("10 members can vote.")
+
+    office.click("Change eve@example.com")
+    office.click("Enable")
+    expect office.is_visible("1 waiting") and office.is_visible("Admit eve@example.com")
+    expect not office.is_visible("Change eve@example.com")
+    expect office.is_visible("10 members can vote.")
   })
 }
 

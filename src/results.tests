@@ -5,7 +5,7 @@ import server/two_worlds
 import ./account { signed_in }
 import ./budgets
 import ./closing
-import ./congregation { Church, voting_time, with_ballots, with_open_vote }
+import ./congregation { Church, line, parish_of, voting_time, with_ballots, with_open_vote }
 import ./main { play }
 import ./settlement { Fund }
 
@@ -65,6 +65,25 @@ test "a reason says so if a tie in support decided it" with test_tabs {
     expect church.cy.send(Server.results.decisions(church.id))[3].fate == :left_out(
       "When its turn came, Youth had nothing left to give, which is $30 short. Amendment 2 tied but was proposed earlier, and took $500."
     )
+  })
+}
+
+test "a line that was cut after an amendment named it can pay only if it's refilled first" {
+  is_refilled_first = each(true, false)
+  play(() => {
+    parish = parish_of(10)
+    church = parish.church
+    _ = church.propose(church.ann, "Youth", "Roof", 4_000)
+    _ = church.propose(church.bob, "Music", "Youth", 1_500)
+    church.revise("Youth", line("Youth", 3_000, none))
+    if is_refilled_first {
+      expect parish.fates_with([7, 8]) == [:applied, :applied]
+      expect church.final_amounts() == [10_500, 500, 13_000, 4_000]
+    } else {
+      reason = "When its turn came, Youth had only $3,000 left to give, which is $1,000 short."
+      expect parish.fates_with([8, 7]) == [:left_out(reason), :applied]
+      expect church.final_amounts() == [10_500, 4_500, 9_000, 4_000]
+    }
   })
 }
 
