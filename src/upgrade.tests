@@ -1,11 +1,11 @@
 // Starts on data folders that earlier releases of the built server wrote.
 import calls
 import test_tabs { css }
-import server/scenarios { TestClient, anonymous, checkpoint, wait }
+import server/scenarios { Checkpoint, TestClient, anonymous, checkpoint, wait }
 import ./budgets
 import ./closing
 import ./congregation { Church, line, voting_time }
-import ./mailbox { reminder_counts }
+import ./mailbox { mails_to, reminder_counts }
 import ./main { play_on }
 import ./reset
 import ./people
@@ -133,5 +133,34 @@ test "names that would now be refused stay, and stop nothing" {
     tab.type("Your name", "Dee")
     tab.click("Change name")
     expect bob.send(Server.account.my_name()) == "Dee" and church.listed(1).proposer == ann
+  })
+}
+
+// ## With mail that hadn't gone
+
+// No mail could be sent while three budgets were published. Tess closed 2026, opened the vote on
+// 2027 until March 8, and reminded Ann and Bob. Ann then voted.
+const with_waiting_mail: [(Str, [u8])] = [
+  ("data/state.0", waiting_0),
+  ("data/state.1", waiting_1),
+  ("data/state.end", waiting_end),
+]
+
+const waiting_0: [u8] = embed "../test/data_with_waiting_mail/state.0"
+const waiting_1: [u8] = embed "../test/data_with_waiting_mail/state.1"
+const waiting_end: [u8] = embed "../test/data_with_waiting_mail/state.end"
+
+test "each kind of mail that an earlier release queued is sent, if it's still wanted" {
+  play_on(with_waiting_mail, () => {
+    wait(1m)
+    news: List<Text> = [
+      "The budget is settled",
+      "The draft budget is ready to read",
+      "Voting on the budget is open",
+    ]
+    since_start = Checkpoint {}
+    expect mails_to(since_start, "Ann").map(it => it.subject).sorted() == news
+    expect mails_to(since_start, "Bob").map(it => it.subject).sorted()
+      == ["A reminder to vote on the budget"] + news
   })
 }

@@ -1,0 +1,2 @@
+
+3472117906 17516 21 3 6979
