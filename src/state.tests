@@ -1,5 +1,6 @@
 // These tests break each rule in `State.rules` on purpose. The mutations never do, so nothing else
-// would notice if a rule were weakened or removed.
+// would notice if a rule were weakened or removed. Each names the rule that has to refuse, or
+// another could stand in for it.
 import ../share/money { Amount, Sum, Usd }
 import ./people
 import ./rows { Answer, Closing, Ending, Names, Poll, Prose, RemarkText, Restriction, Stage, Title }
@@ -49,14 +50,11 @@ fn broken_rule(before: State, take tx: saved_state.Tx, make_edit: fn(edit State)
   tx.broken_rule.map(rule => Text(rule.text()))
 }
 
-fn is_allowed(before: State, take tx: saved_state.Tx, make_edit: fn(edit State)) -> Bool {
-  broken_rule(before, tx, make_edit) is none
-}
-
 test "only a treasurer can set someone else's name" {
-  expect is_allowed(sample(), made_by("ann", :member), db => db.names.put("ann", "Ann"))
-  expect not is_allowed(sample(), made_by("bo", :member), db => db.names.put("ann", "Ann"))
-  expect is_allowed(sample(), made_by("bo", :treasurer), db => db.names.put("ann", "Ann"))
+  (user_id, role, is_allowed) =
+    each(("ann", Role.member, true), ("bo", Role.member, false), ("bo", Role.treasurer, true))
+  expect broken_rule(sample(), made_by(user_id, role), db => db.names.put("ann", "Ann"))
+    == if is_allowed { none } else { "only a treasurer can set someone else's name" }
 }
 
 test "a name that's entered or changed has no disguise" {
@@ -75,52 +73,41 @@ test "a name that's entered or changed has no disguise" {
     }
   })
 
-  expect broken
-    == if old_name == "Ann\u{2800}" {
-      none
-    } else {
-      "a name that's entered or changed has no disguise"
-    }
+  rule = "a name that's entered or changed has no disguise"
+  expect broken == if old_name == "Ann\u{2800}" { none } else { rule }
 }
 
 test "only a treasurer can change a budget or its lines" {
-  role = each(Role.member, Role.treasurer)
-  budget = Budget { title: "2027", introduction: "", stage: :drafting }
-  expect is_allowed(sample(), made_by("bo", role), db => db.budgets.put("new", budget))
-    == (role is :treasurer)
-  expect is_allowed(
-    sample(),
-    made_by("bo", role),
-    db => db.lines.put(("b", "music"), plain_line(7)),
-  ) == (role is :treasurer)
+  (role, is_line) = (each(Role.member, Role.treasurer), each(false, true))
+  broken = broken_rule(sample(), made_by("bo", role), db => {
+    if is_line {
+      db.lines.put(("b", "music"), plain_line(7))
+    } else {
+      db.budgets.put("new", Budget { title: "2027", introduction: "", stage: :drafting })
+    }
+  })
+
+  rule = "only a treasurer can change a budget or its lines"
+  expect broken == if role is :treasurer { none } else { rule }
 }
 
 test "a member changes only their own amendments" {
-  expect is_allowed(
-    sample(),
-    made_by("bo", :member),
-    db => db.amendments.put(("b", 2), amendment_by("bo")),
+  (role, number, proposer_id, is_allowed) = each(
+    (Role.member, 2, "bo", true),
+    (Role.waiting, 2, "bo", false),
+    (Role.admin, 2, "ann", false),
+    (Role.admin, 1, "bo", false),
   )
-  expect not is_allowed(
+  (rule, amendment) = ("a member changes only their own amendments", amendment_by(proposer_id))
+  expect broken_rule(
     sample(),
-    made_by("bo", :waiting),
-    db => db.amendments.put(("b", 2), amendment_by("bo")),
-  )
-  expect not is_allowed(
-    sample(),
-    made_by("bo", :admin),
-    db => db.amendments.put(("b", 2), amendment_by("ann")),
-  )
-  expect not is_allowed(
-    sample(),
-    made_by("bo", :admin),
-    db => db.amendments.put(("b", 1), amendment_by("bo")),
-  )
-  expect not is_allowed(
-    sample(),
-    made_by(each("ann", "bo"), :admin),
-    db => db.amendments.remove(("b", 1)),
-  )
+    made_by("bo", role),
+    db => db.amendments.put(("b", number), amendment),
+  ) == if is_allowed { none } else { rule }
+
+  remover = each("ann", "bo")
+  expect broken_rule(sample(), made_by(remover, :admin), db => db.amendments.remove(("b", 1)))
+    == rule
 }
 
 test "a new mark names another standing amendment that shares a line" {
@@ -169,36 +156,33 @@ test "a member proposes at most 50 amendments to a budget, counting those withdr
 }
 
 test "a member changes only their own remarks" {
+  (role, author_id, is_allowed) =
+    each((Role.member, "bo", true), (Role.waiting, "bo", false), (Role.admin, "ann", false))
   remark = remark_saying("Hear, hear.")
-  expect is_allowed(sample(), made_by("bo", :member), db => db.remarks.put(("b", 1, "bo"), remark))
-  expect not is_allowed(
+  expect broken_rule(
     sample(),
-    made_by("bo", :waiting),
-    db => db.remarks.put(("b", 1, "bo"), remark),
-  )
-  expect not is_allowed(
-    sample(),
-    made_by("bo", :admin),
-    db => db.remarks.put(("b", 1, "ann"), remark),
-  )
+    made_by("bo", role),
+    db => db.remarks.put(("b", 1, author_id), remark),
+  ) == if is_allowed { none } else { "a member changes only their own remarks" }
 }
 
 test "an amendment's lines are in its budget" {
-  astray = Amendment { ..amendment_by("ann"), to_id: "boat" }
-  expect not is_allowed(
-    sample(),
-    made_by("ann", :member),
-    db => db.amendments.put(("b", 1), astray),
-  )
-  expect not is_allowed(
-    sample(),
-    made_by("tess", :treasurer),
-    db => db.lines.remove(("b", each("music", "youth"))),
-  )
+  rule = "an amendment's lines are in its budget"
+  (astray, id) = (Amendment { ..amendment_by("ann"), to_id: "boat" }, each("music", "youth"))
+  expect broken_rule(sample(), made_by("ann", :member), db => db.amendments.put(("b", 1), astray))
+    == rule
+  expect broken_rule(sample(), made_by("tess", :treasurer), db => db.lines.remove(("b", id)))
+    == rule
 }
 
-fn can_move(from: Stage, to: Stage, now: Moment = start) -> Bool {
-  is_allowed(sample(from), made_by("tess", :treasurer, now), db => set_stage(edit db, to))
+// Tess takes the budget from one stage to another.
+fn broken_by_moving(from: Stage, to: Stage, now: Moment = start) -> Text? {
+  broken_rule(sample(from), made_by("tess", :treasurer, now), db => set_stage(edit db, to))
+}
+
+// The deadline's job ends the vote.
+fn broken_by_job(from: Stage, to: Stage, now: Moment = deadline) -> Text? {
+  broken_rule(sample(from), made_by("", :waiting, now), db => set_stage(edit db, at_deadline(to)))
 }
 
 fn set_stage(edit db: State, stage: Stage) {
@@ -206,20 +190,33 @@ fn set_stage(edit db: State, stage: Stage) {
 }
 
 test "a budget only goes forward" {
-  voting = Stage.voting(poll)
-  expect can_move(:drafting, :proposing) and can_move(:proposing, voting)
-  expect not can_move(:proposing, :drafting) and not can_move(:drafting, voting)
-  expect not can_move(voting, :proposing)
-  expect not is_allowed(sample(voting), made_by("tess", :treasurer), db => db.budgets.remove("b"))
-
+  (voting, rule) = (Stage.voting(poll), "a budget only goes forward")
   extended = Stage.voting(Poll { ..poll, closes_at: deadline + 1h })
-  expect can_move(voting, extended) and not can_move(extended, voting)
-  expect not can_move(voting, extended, now: deadline)
-  expect not can_move(voting, :voting(Poll { ..poll, quorum: 4 }))
+  for (from, to) in [
+    (Stage.drafting, Stage.proposing),
+    (Stage.proposing, voting),
+    (voting, extended),
+  ] {
+    expect broken_by_moving(from, to) is none
+  }
+
+  for (from, to) in [
+    (Stage.proposing, Stage.drafting),
+    (Stage.drafting, voting),
+    (voting, Stage.proposing),
+    (extended, voting),
+    (voting, Stage.voting(Poll { ..poll, quorum: 4 })),
+  ] {
+    expect broken_by_moving(from, to) == rule
+  }
+
+  expect broken_by_moving(voting, extended, now: deadline) == rule
+  expect broken_rule(sample(voting), made_by("tess", :treasurer), db => db.budgets.remove("b"))
+    == rule
 }
 
 test "a vote opens with 48 hours to run, though it can be extended by less" {
-  expect can_move(:proposing, :voting(poll), now: start + 59s)
+  expect broken_by_moving(:proposing, :voting(poll), now: start + 59s) is none
   late = each(start + 1m, deadline - 2s, deadline + 1h)
   expect broken_rule(
     sample(),
@@ -227,7 +224,7 @@ test "a vote opens with 48 hours to run, though it can be extended by less" {
     db => set_stage(edit db, :voting(poll)),
   ) == "a vote opens with 48 hours to run"
   extended = Poll { ..poll, closes_at: deadline + 1m }
-  expect can_move(:voting(poll), :voting(extended), now: deadline - 1m)
+  expect broken_by_moving(:voting(poll), :voting(extended), now: deadline - 1m) is none
 }
 
 test "a budget that has an amendment isn't deleted" {
@@ -236,20 +233,18 @@ test "a budget that has an amendment isn't deleted" {
 }
 
 test "no line or amendment changes once voting opens" {
-  stage = each(Stage.proposing, Stage.voting(poll))
-  is_early = stage is :proposing
-  withdrawn = Amendment { ..amendment_by("ann"), is_withdrawn: true }
-  (line_id, number) = (each("music", "boat"), each(1, 2))
-  expect is_allowed(
-    sample(stage),
-    made_by("ann", :admin),
-    db => db.lines.put(("b", line_id), plain_line(7)),
-  ) == is_early
-  expect is_allowed(
-    sample(stage),
-    made_by("ann", :admin),
-    db => db.amendments.put(("b", number), withdrawn),
-  ) == is_early
+  (stage, is_line) = (each(Stage.proposing, Stage.voting(poll)), each(true, false))
+  (line_id, number) = each(("music", 1), ("boat", 2))
+  broken = broken_rule(sample(stage), made_by("ann", :admin), db => {
+    if is_line {
+      db.lines.put(("b", line_id), plain_line(7))
+    } else {
+      db.amendments.put(("b", number), Amendment { ..amendment_by("ann"), is_withdrawn: true })
+    }
+  })
+
+  rule = "no line or amendment changes once voting opens"
+  expect broken == if stage is :proposing { none } else { rule }
 }
 
 test "the change that opens voting can't also change a line or an amendment" {
@@ -268,16 +263,16 @@ test "the change that opens voting can't also change a line or an amendment" {
 
 test "no title or introduction changes as voting opens, during it or as it closes" {
   (title, introduction): (Title, Prose) = each(("2028", ""), ("2027", "Giving is up."))
-  revised = Budget { title, introduction, stage: :proposing }
-  expect is_allowed(sample(), made_by("tess", :treasurer), db => db.budgets.put("b", revised))
-
   voting = Stage.voting(poll)
-  for (from, to) in [(Stage.proposing, voting), (voting, voting), (voting, closed_with(40, 110))] {
-    expect broken_rule(sample(from), made_by("tess", :treasurer), db => db.budgets.put("b", Budget {
-      ..revised,
-      stage: to,
-    })) == "no title or introduction changes once voting opens"
-  }
+  (from, to) = each(
+    (Stage.proposing, Stage.proposing),
+    (Stage.proposing, voting),
+    (voting, voting),
+    (voting, closed_with(40, 110)),
+  )
+  revised = Budget { title, introduction, stage: to }
+  expect broken_rule(sample(from), made_by("tess", :treasurer), db => db.budgets.put("b", revised))
+    == if to is :proposing { none } else { "no title or introduction changes once voting opens" }
 }
 
 // Cy rewords a remark, or with none, takes it back.
@@ -288,26 +283,23 @@ fn set_remark(edit db: State, remark: Remark?) {
 
 test "no remark changes once voting ends" {
   remark: Remark? = each(none, remark_saying("On second thoughts, no."))
-  (voting, closed, too_late) =
+  (voting, closed, rule) =
     (Stage.voting(poll), closed_with(40, 110), "no remark changes once voting ends")
-  expect is_allowed(
-    sample(each(Stage.proposing, voting)),
-    made_by("cy", :member),
-    db => set_remark(edit db, remark),
+  (stage, now, is_allowed) = each(
+    (Stage.proposing, start, true),
+    (voting, start, true),
+    (voting, deadline, false),
+    (closed, start, false),
   )
-  expect broken_rule(
-    sample(voting),
-    made_by("cy", :member, deadline),
-    db => set_remark(edit db, remark),
-  ) == too_late
-  expect broken_rule(sample(closed), made_by("cy", :member), db => set_remark(edit db, remark))
-    == too_late
+  expect broken_rule(sample(stage), made_by("cy", :member, now), db => set_remark(edit db, remark))
+    == if is_allowed { none } else { rule }
+
   while_closing = broken_rule(sample(voting), made_by("cy", :treasurer), db => {
     set_remark(edit db, remark)
     set_stage(edit db, signed(closed, "cy", start))
   })
 
-  expect while_closing == too_late
+  expect while_closing == rule
 }
 
 // Saves a ballot under the key of `voter`, with a yes for each of `numbers`.
@@ -317,37 +309,28 @@ fn put_ballot(edit db: State, voter: Str, owner: Str, numbers: [Int] = [1]) {
 }
 
 test "a member has one ballot, which nobody else can touch" {
-  voting = Stage.voting(poll)
-  expect is_allowed(sample(voting), made_by("bo", :member), db => put_ballot(edit db, "bo", "bo"))
-  expect not is_allowed(
-    sample(voting),
-    made_by("bo", :waiting),
-    db => put_ballot(edit db, "bo", "bo"),
+  (role, voter, owner, is_allowed) = each(
+    (Role.member, "bo", "bo", true),
+    (Role.waiting, "bo", "bo", false),
+    (Role.admin, "ann", "ann", false),
+    (Role.admin, "ann", "bo", false),
+    (Role.admin, "bo", "ann", false),
   )
-  expect not is_allowed(
-    sample(voting),
-    made_by("bo", :admin),
-    db => put_ballot(edit db, "ann", each("ann", "bo")),
-  )
-  expect not is_allowed(
-    sample(voting),
-    made_by("bo", :admin),
-    db => put_ballot(edit db, "bo", "ann"),
-  )
-  expect not is_allowed(
-    sample(voting),
-    made_by(each("bo", "v0"), :admin),
-    db => db.ballots.remove(("b", "v0")),
-  )
+  (before, rule) = (sample(:voting(poll)), "a member has one ballot, which nobody else can touch")
+  expect broken_rule(before, made_by("bo", role), db => put_ballot(edit db, voter, owner))
+    == if is_allowed { none } else { rule }
+
+  remover = each("bo", "v0")
+  expect broken_rule(before, made_by(remover, :admin), db => db.ballots.remove(("b", "v0"))) == rule
 }
 
 test "a ballot is only cast or changed while voting is open" {
-  expect not is_allowed(sample(), made_by("bo", :member), db => put_ballot(edit db, "bo", "bo"))
-  expect not is_allowed(
-    sample(:voting(poll)),
-    made_by("bo", :member, deadline),
+  (stage, now) = each((Stage.proposing, start), (Stage.voting(poll), deadline))
+  expect broken_rule(
+    sample(stage),
+    made_by("bo", :member, now),
     db => put_ballot(edit db, "bo", "bo"),
-  )
+  ) == "a ballot is only cast or changed while voting is open"
 }
 
 test "the change that closes voting can't also cast a ballot" {
@@ -361,11 +344,9 @@ test "the change that closes voting can't also cast a ballot" {
 
 test "a ballot answers every amendment" {
   numbers: List<Int> = each([], [2], [1, 1])
-  expect not is_allowed(
-    sample(:voting(poll)),
-    made_by("bo", :member),
-    db => put_ballot(edit db, "bo", "bo", numbers),
-  )
+  before = sample(:voting(poll))
+  expect broken_rule(before, made_by("bo", :member), db => put_ballot(edit db, "bo", "bo", numbers))
+    == "a ballot answers every amendment"
 }
 
 // The right result moves $60 from Music's $100, of which $30 is restricted, to Youth's $50.
@@ -391,30 +372,25 @@ fn decision(sum: Sum, yes: Size) -> Decision {
 
 test "only a treasurer closes a vote before its deadline, and it stays closed" {
   (voting, closed) = (Stage.voting(poll), closed_with(40, 110))
-  expect can_move(voting, closed)
-  expect not is_allowed(
-    sample(voting),
-    made_by("", :waiting, deadline - 1m),
-    db => set_stage(edit db, at_deadline(closed)),
-  )
-  expect is_allowed(
-    sample(voting),
-    made_by("", :waiting, deadline),
-    db => set_stage(edit db, at_deadline(closed)),
-  )
-  expect not can_move(closed_by(:no_quorum(3)), each(voting, closed_by(:no_quorum(4))))
-  expect not can_move(voting, closed_by(:no_quorum(4)))
+  expect broken_by_moving(voting, closed) is none
+  expect broken_by_job(voting, closed) is none
+  expect broken_by_job(voting, closed, now: deadline - 1m)
+    == "only a treasurer can change a budget or its lines"
+
+  rule = "a budget only goes forward"
+  expect broken_by_moving(closed_by(:no_quorum(3)), each(voting, closed_by(:no_quorum(4)))) == rule
+  expect broken_by_moving(voting, closed_by(:no_quorum(4))) == rule
 }
 
 test "a vote keeps the roll that it opened with, and doesn't end early short of it" {
-  of_four = Stage.voting(Poll { ..poll, opening_roll: 4 })
+  (of_four, closed) = (Stage.voting(Poll { ..poll, opening_roll: 4 }), closed_with(40, 110))
   for (from, to) in [(Stage.proposing, of_four), (of_four, Stage.voting(poll))] {
-    expect broken_rule(sample(from), made_by("tess", :treasurer), db => set_stage(edit db, to))
-      == "a vote keeps the roll that it opened with"
+    expect broken_by_moving(from, to) == "a vote keeps the roll that it opened with"
   }
 
-  expect not can_move(of_four, closed_with(40, 110))
-  expect can_move(of_four, at_deadline(closed_with(40, 110)), now: deadline)
+  expect broken_by_moving(of_four, closed)
+    == "no vote ends early while a member who may vote hasn't"
+  expect broken_by_moving(of_four, at_deadline(closed), now: deadline) is none
 }
 
 test "no vote ends early while a member who may vote hasn't" {
@@ -431,14 +407,9 @@ test "no vote ends early while a member who may vote hasn't" {
 
 test "ballots are counted just if they reach the quorum" {
   needs_four = Stage.voting(Poll { ..poll, quorum: 4 })
-  expect can_move(needs_four, at_deadline(closed_by(:no_quorum(4))), now: deadline)
-  wrong =
-    at_deadline(each(closed_with(40, 110), closed_by(:no_quorum(5)), closed_by(:no_amendments)))
-  expect broken_rule(
-    sample(needs_four),
-    made_by("", :waiting, deadline),
-    db => set_stage(edit db, wrong),
-  ) == "ballots are counted just if they reach the quorum"
+  expect broken_by_moving(needs_four, at_deadline(closed_by(:no_quorum(4))), now: deadline) is none
+  wrong = each(closed_with(40, 110), closed_by(:no_quorum(5)), closed_by(:no_amendments))
+  expect broken_by_job(needs_four, wrong) == "ballots are counted just if they reach the quorum"
 }
 
 test "a result says who closed the budget, and when" {
@@ -450,11 +421,8 @@ test "a result says who closed the budget, and when" {
     (none, deadline + 1h, deadline + 1h),
   )
   wrong = signed(closed_with(40, 110), by, at)
-  expect broken_rule(
-    sample(:voting(poll)),
-    made_by("tess", :treasurer, now),
-    db => set_stage(edit db, wrong),
-  ) == "a result says who closed the budget, and when"
+  expect broken_by_moving(:voting(poll), wrong, now)
+    == "a result says who closed the budget, and when"
 }
 
 // Tess changes a budget whose people have names.
@@ -543,15 +511,17 @@ test "a count has three ballots or more, and omits none" {
 
 // audit.tests has more ways to be wrong.
 test "a result keeps the total and the restrictions, and omits nothing" {
-  wrong = each(
-    closed_with(40, 110.01),
-    closed_with(29.99, 120.01),
-    closed_with(40, 110, []),
-    closed_with(40, 110, [decision(59, 3)]),
-    closed_with(40, 110, [decision(60, 2)]),
-    closed_by(:no_quorum(3)),
-    closed_by(:no_amendments),
+  unsound = "a result follows from its budget's lines, amendments and ballots"
+  uncounted = "ballots are counted just if they reach the quorum"
+  (wrong, rule) = each(
+    (closed_with(40, 110.01), unsound),
+    (closed_with(29.99, 120.01), unsound),
+    (closed_with(40, 110, []), unsound),
+    (closed_with(40, 110, [decision(59, 3)]), unsound),
+    (closed_with(40, 110, [decision(60, 2)]), unsound),
+    (closed_by(:no_quorum(3)), uncounted),
+    (closed_by(:no_amendments), uncounted),
   )
-  expect can_move(:voting(poll), at_deadline(closed_with(40, 110)), now: deadline)
-  expect not can_move(:voting(poll), at_deadline(wrong), now: deadline)
+  expect broken_by_moving(:voting(poll), at_deadline(closed_with(40, 110)), now: deadline) is none
+  expect broken_by_moving(:voting(poll), at_deadline(wrong), now: deadline) == rule
 }
