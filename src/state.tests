@@ -50,6 +50,49 @@ fn broken_rule(before: State, take tx: saved_state.Tx, make_edit: fn(edit State)
   tx.broken_rule.map(rule => Text(rule.text()))
 }
 
+// Tess takes the budget from one stage to another.
+fn broken_by_moving(from: Stage, to: Stage, now: Moment = start) -> Text? {
+  broken_rule(sample(from), made_by("tess", :treasurer, now), db => set_stage(edit db, to))
+}
+
+// The deadline's job ends the vote.
+fn broken_by_job(from: Stage, to: Stage, now: Moment = deadline) -> Text? {
+  broken_rule(sample(from), made_by("", :waiting, now), db => set_stage(edit db, at_deadline(to)))
+}
+
+fn set_stage(edit db: State, stage: Stage) {
+  db.budgets.put("b", Budget { title: "2027", introduction: "", stage })
+}
+
+// Saves a ballot under the key of `voter`, with a yes for each of `numbers`.
+fn put_ballot(edit db: State, voter: Str, owner: Str, numbers: [Int] = [1]) {
+  answers = numbers.map(number => Answer { number, is_yes: true })
+  db.ballots.put(("b", voter), Private(owner, Ballot { answers }))
+}
+
+// The right result moves $60 from Music's $100, of which $30 is restricted, to Youth's $50.
+fn closed_with(music: Usd, youth: Usd, decisions: List<Decision> = [decision(60, 3)]) -> Stage {
+  amounts = Map<Text, Usd>.of_pairs([("music", music), ("youth", youth)])
+  closed_by(:counted(Settlement { amounts, decisions }))
+}
+
+// Tess has closed it early.
+fn closed_by(ending: Ending) -> Stage { :closed(Closing { at: start, by: "tess", ending }) }
+
+fn signed(stage: Stage, by: Text?, at: Moment) -> Stage {
+  :closed(closing) = stage else panic("only a closed budget is signed")
+  :closed(Closing { ..closing, by, at })
+}
+
+fn at_deadline(stage: Stage) -> Stage { signed(stage, none, poll.closes_at) }
+
+fn decision(sum: Sum, yes: Size) -> Decision {
+  motion = Motion { number: 1, from_id: "music", to_id: "youth", sum, yes, no: 0 }
+  Decision { motion, verdict: :applied }
+}
+
+// ## Names
+
 test "only a treasurer can set someone else's name" {
   (user_id, role, is_allowed) =
     each(("ann", Role.member, true), ("bo", Role.member, false), ("bo", Role.treasurer, true))
@@ -77,6 +120,57 @@ test "a name that's entered or changed has no disguise" {
   expect broken == if old_name == "Ann\u{2800}" { none } else { rule }
 }
 
+test "a line keeps its name while an amendment names it" {
+  (id, is_withdrawn) = (each("music", "youth"), each(false, true))
+  broken = broken_rule(sample(), made_by("ann", :admin), db => {
+    db.amendments.put(("b", 1), Amendment { ..amendment_by("ann"), is_withdrawn })
+    db.lines.put(("b", id), Line { ..plain_line(50), name: "Boat" })
+  })
+
+  expect broken
+    == if is_withdrawn { none } else { "a line keeps its name while an amendment names it" }
+}
+
+// Tess changes a budget whose people have names.
+fn broken_with_names(was: Budget, budget: Budget) -> Text? {
+  var before = sample(was.stage)
+  before.budgets.put("b", was)
+  for id, name in names_of(["ann", "bo", "cy", "tess"]) { before.names.put(id, name) }
+  broken_rule(before, made_by("tess", :treasurer), db => db.budgets.put("b", budget))
+}
+
+fn names_of(ids: List<UserName>) -> Names { Map.of(ids, id => (Text(id), id)) }
+
+test "a budget keeps its proposers' names from the opening of its vote" {
+  draft = Budget { title: "2027", introduction: "", stage: :proposing }
+  open = Budget { ..draft, stage: :voting(poll), proposer_names: names_of(["ann"]) }
+  expect broken_with_names(draft, open) is none
+
+  proposer_names =
+    each(names_of([]), names_of(["ann", "bo"]), Map<Text, UserName>.of_pairs([("ann", "bo")]))
+  expect broken_with_names(each(draft, open), Budget { ..open, proposer_names })
+    == "a budget keeps its proposers' names from the opening of its vote"
+}
+
+test "a closed budget keeps the names of its day" {
+  open = Budget { title: "2027", introduction: "", stage: :voting(poll) }
+  :closed(closing) = closed_with(40, 110) else panic("that's closed")
+  var names = names_of(["ann", "cy", "tess"])
+  expect broken_with_names(open, Budget { ..open, stage: :closed(Closing { ..closing, names }) })
+    is none
+
+  if each(true, false) {
+    _ = names.swap_remove(each("ann", "cy", "tess"))
+  } else {
+    names[each("bo", "tess")] = "bo"
+  }
+
+  expect broken_with_names(open, Budget { ..open, stage: :closed(Closing { ..closing, names }) })
+    == "a closed budget keeps the names of its day"
+}
+
+// ## A budget and its stages
+
 test "only a treasurer can change a budget or its lines" {
   (role, is_line) = (each(Role.member, Role.treasurer), each(false, true))
   broken = broken_rule(sample(), made_by("bo", role), db => {
@@ -90,6 +184,51 @@ test "only a treasurer can change a budget or its lines" {
   rule = "only a treasurer can change a budget or its lines"
   expect broken == if role is :treasurer { none } else { rule }
 }
+
+test "a budget only goes forward" {
+  (voting, rule) = (Stage.voting(poll), "a budget only goes forward")
+  extended = Stage.voting(Poll { ..poll, closes_at: deadline + 1h })
+  for (from, to) in [
+    (Stage.drafting, Stage.proposing),
+    (Stage.proposing, voting),
+    (voting, extended),
+  ] {
+    expect broken_by_moving(from, to) is none
+  }
+
+  for (from, to) in [
+    (Stage.proposing, Stage.drafting),
+    (Stage.drafting, voting),
+    (voting, Stage.proposing),
+    (extended, voting),
+    (voting, Stage.voting(Poll { ..poll, quorum: 4 })),
+  ] {
+    expect broken_by_moving(from, to) == rule
+  }
+
+  expect broken_by_moving(voting, extended, now: deadline) == rule
+  expect broken_rule(sample(voting), made_by("tess", :treasurer), db => db.budgets.remove("b"))
+    == rule
+}
+
+test "only a treasurer closes a vote before its deadline, and it stays closed" {
+  (voting, closed) = (Stage.voting(poll), closed_with(40, 110))
+  expect broken_by_moving(voting, closed) is none
+  expect broken_by_job(voting, closed) is none
+  expect broken_by_job(voting, closed, now: deadline - 1m)
+    == "only a treasurer can change a budget or its lines"
+
+  rule = "a budget only goes forward"
+  expect broken_by_moving(closed_by(:no_quorum(3)), each(voting, closed_by(:no_quorum(4)))) == rule
+  expect broken_by_moving(voting, closed_by(:no_quorum(4))) == rule
+}
+
+test "a budget that has an amendment isn't deleted" {
+  expect broken_rule(sample(), made_by("tess", :admin), db => db.budgets.remove("b"))
+    == "a budget that has an amendment isn't deleted"
+}
+
+// ## Amendments and their marks
 
 test "a member changes only their own amendments" {
   (role, number, proposer_id, is_allowed) = each(
@@ -134,17 +273,6 @@ test "a new mark names another standing amendment that shares a line" {
     == if qualifies or is_old { none } else { rule }
 }
 
-test "a line keeps its name while an amendment names it" {
-  (id, is_withdrawn) = (each("music", "youth"), each(false, true))
-  broken = broken_rule(sample(), made_by("ann", :admin), db => {
-    db.amendments.put(("b", 1), Amendment { ..amendment_by("ann"), is_withdrawn })
-    db.lines.put(("b", id), Line { ..plain_line(50), name: "Boat" })
-  })
-
-  expect broken
-    == if is_withdrawn { none } else { "a line keeps its name while an amendment names it" }
-}
-
 test "a member proposes at most 50 amendments to a budget, counting those withdrawn" {
   (withdrawn, count) = (Amendment { ..amendment_by("bo"), is_withdrawn: true }, each(50, 51))
   broken = broken_rule(sample(), made_by("bo", :member), db => {
@@ -154,6 +282,17 @@ test "a member proposes at most 50 amendments to a budget, counting those withdr
   expect broken
     == if count > 50 { "a member proposes at most 50 amendments to a budget" } else { none }
 }
+
+test "an amendment's lines are in its budget" {
+  rule = "an amendment's lines are in its budget"
+  (astray, id) = (Amendment { ..amendment_by("ann"), to_id: "boat" }, each("music", "youth"))
+  expect broken_rule(sample(), made_by("ann", :member), db => db.amendments.put(("b", 1), astray))
+    == rule
+  expect broken_rule(sample(), made_by("tess", :treasurer), db => db.lines.remove(("b", id)))
+    == rule
+}
+
+// ## Remarks
 
 test "a member changes only their own remarks" {
   (role, author_id, is_allowed) =
@@ -166,54 +305,34 @@ test "a member changes only their own remarks" {
   ) == if is_allowed { none } else { "a member changes only their own remarks" }
 }
 
-test "an amendment's lines are in its budget" {
-  rule = "an amendment's lines are in its budget"
-  (astray, id) = (Amendment { ..amendment_by("ann"), to_id: "boat" }, each("music", "youth"))
-  expect broken_rule(sample(), made_by("ann", :member), db => db.amendments.put(("b", 1), astray))
-    == rule
-  expect broken_rule(sample(), made_by("tess", :treasurer), db => db.lines.remove(("b", id)))
-    == rule
+// Cy rewords a remark, or with none, takes it back.
+fn set_remark(edit db: State, remark: Remark?) {
+  key = ("b", 1, "cy")
+  if remark is some(reworded) { db.remarks.put(key, reworded) } else { db.remarks.remove(key) }
 }
 
-// Tess takes the budget from one stage to another.
-fn broken_by_moving(from: Stage, to: Stage, now: Moment = start) -> Text? {
-  broken_rule(sample(from), made_by("tess", :treasurer, now), db => set_stage(edit db, to))
+test "no remark changes once voting ends" {
+  remark: Remark? = each(none, remark_saying("On second thoughts, no."))
+  (voting, closed, rule) =
+    (Stage.voting(poll), closed_with(40, 110), "no remark changes once voting ends")
+  (stage, now, is_allowed) = each(
+    (Stage.proposing, start, true),
+    (voting, start, true),
+    (voting, deadline, false),
+    (closed, start, false),
+  )
+  expect broken_rule(sample(stage), made_by("cy", :member, now), db => set_remark(edit db, remark))
+    == if is_allowed { none } else { rule }
+
+  while_closing = broken_rule(sample(voting), made_by("cy", :treasurer), db => {
+    set_remark(edit db, remark)
+    set_stage(edit db, signed(closed, "cy", start))
+  })
+
+  expect while_closing == rule
 }
 
-// The deadline's job ends the vote.
-fn broken_by_job(from: Stage, to: Stage, now: Moment = deadline) -> Text? {
-  broken_rule(sample(from), made_by("", :waiting, now), db => set_stage(edit db, at_deadline(to)))
-}
-
-fn set_stage(edit db: State, stage: Stage) {
-  db.budgets.put("b", Budget { title: "2027", introduction: "", stage })
-}
-
-test "a budget only goes forward" {
-  (voting, rule) = (Stage.voting(poll), "a budget only goes forward")
-  extended = Stage.voting(Poll { ..poll, closes_at: deadline + 1h })
-  for (from, to) in [
-    (Stage.drafting, Stage.proposing),
-    (Stage.proposing, voting),
-    (voting, extended),
-  ] {
-    expect broken_by_moving(from, to) is none
-  }
-
-  for (from, to) in [
-    (Stage.proposing, Stage.drafting),
-    (Stage.drafting, voting),
-    (voting, Stage.proposing),
-    (extended, voting),
-    (voting, Stage.voting(Poll { ..poll, quorum: 4 })),
-  ] {
-    expect broken_by_moving(from, to) == rule
-  }
-
-  expect broken_by_moving(voting, extended, now: deadline) == rule
-  expect broken_rule(sample(voting), made_by("tess", :treasurer), db => db.budgets.remove("b"))
-    == rule
-}
+// ## Opening the vote, and what that fixes
 
 test "a vote opens with 48 hours to run, though it can be extended by less" {
   expect broken_by_moving(:proposing, :voting(poll), now: start + 59s) is none
@@ -227,9 +346,15 @@ test "a vote opens with 48 hours to run, though it can be extended by less" {
   expect broken_by_moving(:voting(poll), :voting(extended), now: deadline - 1m) is none
 }
 
-test "a budget that has an amendment isn't deleted" {
-  expect broken_rule(sample(), made_by("tess", :admin), db => db.budgets.remove("b"))
-    == "a budget that has an amendment isn't deleted"
+test "a vote keeps the roll that it opened with, and doesn't end early short of it" {
+  (of_four, closed) = (Stage.voting(Poll { ..poll, opening_roll: 4 }), closed_with(40, 110))
+  for (from, to) in [(Stage.proposing, of_four), (of_four, Stage.voting(poll))] {
+    expect broken_by_moving(from, to) == "a vote keeps the roll that it opened with"
+  }
+
+  expect broken_by_moving(of_four, closed)
+    == "no vote ends early while a member who may vote hasn't"
+  expect broken_by_moving(of_four, at_deadline(closed), now: deadline) is none
 }
 
 test "no line or amendment changes once voting opens" {
@@ -275,38 +400,7 @@ test "no title or introduction changes as voting opens, during it or as it close
     == if to is :proposing { none } else { "no title or introduction changes once voting opens" }
 }
 
-// Cy rewords a remark, or with none, takes it back.
-fn set_remark(edit db: State, remark: Remark?) {
-  key = ("b", 1, "cy")
-  if remark is some(reworded) { db.remarks.put(key, reworded) } else { db.remarks.remove(key) }
-}
-
-test "no remark changes once voting ends" {
-  remark: Remark? = each(none, remark_saying("On second thoughts, no."))
-  (voting, closed, rule) =
-    (Stage.voting(poll), closed_with(40, 110), "no remark changes once voting ends")
-  (stage, now, is_allowed) = each(
-    (Stage.proposing, start, true),
-    (voting, start, true),
-    (voting, deadline, false),
-    (closed, start, false),
-  )
-  expect broken_rule(sample(stage), made_by("cy", :member, now), db => set_remark(edit db, remark))
-    == if is_allowed { none } else { rule }
-
-  while_closing = broken_rule(sample(voting), made_by("cy", :treasurer), db => {
-    set_remark(edit db, remark)
-    set_stage(edit db, signed(closed, "cy", start))
-  })
-
-  expect while_closing == rule
-}
-
-// Saves a ballot under the key of `voter`, with a yes for each of `numbers`.
-fn put_ballot(edit db: State, voter: Str, owner: Str, numbers: [Int] = [1]) {
-  answers = numbers.map(number => Answer { number, is_yes: true })
-  db.ballots.put(("b", voter), Private(owner, Ballot { answers }))
-}
+// ## Ballots
 
 test "a member has one ballot, which nobody else can touch" {
   (role, voter, owner, is_allowed) = each(
@@ -349,119 +443,7 @@ test "a ballot answers every amendment" {
     == "a ballot answers every amendment"
 }
 
-// The right result moves $60 from Music's $100, of which $30 is restricted, to Youth's $50.
-fn closed_with(music: Usd, youth: Usd, decisions: List<Decision> = [decision(60, 3)]) -> Stage {
-  amounts = Map<Text, Usd>.of_pairs([("music", music), ("youth", youth)])
-  closed_by(:counted(Settlement { amounts, decisions }))
-}
-
-// Tess has closed it early.
-fn closed_by(ending: Ending) -> Stage { :closed(Closing { at: start, by: "tess", ending }) }
-
-fn signed(stage: Stage, by: Text?, at: Moment) -> Stage {
-  :closed(closing) = stage else panic("only a closed budget is signed")
-  :closed(Closing { ..closing, by, at })
-}
-
-fn at_deadline(stage: Stage) -> Stage { signed(stage, none, poll.closes_at) }
-
-fn decision(sum: Sum, yes: Size) -> Decision {
-  motion = Motion { number: 1, from_id: "music", to_id: "youth", sum, yes, no: 0 }
-  Decision { motion, verdict: :applied }
-}
-
-test "only a treasurer closes a vote before its deadline, and it stays closed" {
-  (voting, closed) = (Stage.voting(poll), closed_with(40, 110))
-  expect broken_by_moving(voting, closed) is none
-  expect broken_by_job(voting, closed) is none
-  expect broken_by_job(voting, closed, now: deadline - 1m)
-    == "only a treasurer can change a budget or its lines"
-
-  rule = "a budget only goes forward"
-  expect broken_by_moving(closed_by(:no_quorum(3)), each(voting, closed_by(:no_quorum(4)))) == rule
-  expect broken_by_moving(voting, closed_by(:no_quorum(4))) == rule
-}
-
-test "a vote keeps the roll that it opened with, and doesn't end early short of it" {
-  (of_four, closed) = (Stage.voting(Poll { ..poll, opening_roll: 4 }), closed_with(40, 110))
-  for (from, to) in [(Stage.proposing, of_four), (of_four, Stage.voting(poll))] {
-    expect broken_by_moving(from, to) == "a vote keeps the roll that it opened with"
-  }
-
-  expect broken_by_moving(of_four, closed)
-    == "no vote ends early while a member who may vote hasn't"
-  expect broken_by_moving(of_four, at_deadline(closed), now: deadline) is none
-}
-
-test "no vote ends early while a member who may vote hasn't" {
-  (role, is_disabled, has_voted) = (each(Role.all), each(true, false), each(true, false))
-  var tx = made_by("tess", :admin)
-  id = people.add_person(edit tx, "dee", role, is_disabled)
-  var before = sample(:voting(poll))
-  if has_voted { put_ballot(edit before, id, id) }
-  closed = closed_with(40, 110, [decision(60, if has_voted { 4 } else { 3 })])
-  rule = "no vote ends early while a member who may vote hasn't"
-  expect broken_rule(before, tx, db => set_stage(edit db, closed))
-    == if has_voted or is_disabled or role is :waiting { none } else { rule }
-}
-
-test "ballots are counted just if they reach the quorum" {
-  needs_four = Stage.voting(Poll { ..poll, quorum: 4 })
-  expect broken_by_moving(needs_four, at_deadline(closed_by(:no_quorum(4))), now: deadline) is none
-  wrong = each(closed_with(40, 110), closed_by(:no_quorum(5)), closed_by(:no_amendments))
-  expect broken_by_job(needs_four, wrong) == "ballots are counted just if they reach the quorum"
-}
-
-test "a result says who closed the budget, and when" {
-  (by, at, now): (Text?, Moment, Moment) = each(
-    (none, start, start),
-    ("ann", start, start),
-    ("tess", start + 1m, start),
-    ("tess", deadline, deadline),
-    (none, deadline + 1h, deadline + 1h),
-  )
-  wrong = signed(closed_with(40, 110), by, at)
-  expect broken_by_moving(:voting(poll), wrong, now)
-    == "a result says who closed the budget, and when"
-}
-
-// Tess changes a budget whose people have names.
-fn broken_with_names(was: Budget, budget: Budget) -> Text? {
-  var before = sample(was.stage)
-  before.budgets.put("b", was)
-  for id, name in names_of(["ann", "bo", "cy", "tess"]) { before.names.put(id, name) }
-  broken_rule(before, made_by("tess", :treasurer), db => db.budgets.put("b", budget))
-}
-
-fn names_of(ids: List<UserName>) -> Names { Map.of(ids, id => (Text(id), id)) }
-
-test "a budget keeps its proposers' names from the opening of its vote" {
-  draft = Budget { title: "2027", introduction: "", stage: :proposing }
-  open = Budget { ..draft, stage: :voting(poll), proposer_names: names_of(["ann"]) }
-  expect broken_with_names(draft, open) is none
-
-  proposer_names =
-    each(names_of([]), names_of(["ann", "bo"]), Map<Text, UserName>.of_pairs([("ann", "bo")]))
-  expect broken_with_names(each(draft, open), Budget { ..open, proposer_names })
-    == "a budget keeps its proposers' names from the opening of its vote"
-}
-
-test "a closed budget keeps the names of its day" {
-  open = Budget { title: "2027", introduction: "", stage: :voting(poll) }
-  :closed(closing) = closed_with(40, 110) else panic("that's closed")
-  var names = names_of(["ann", "cy", "tess"])
-  expect broken_with_names(open, Budget { ..open, stage: :closed(Closing { ..closing, names }) })
-    is none
-
-  if each(true, false) {
-    _ = names.swap_remove(each("ann", "cy", "tess"))
-  } else {
-    names[each("bo", "tess")] = "bo"
-  }
-
-  expect broken_with_names(open, Budget { ..open, stage: :closed(Closing { ..closing, names }) })
-    == "a closed budget keeps the names of its day"
-}
+// ## Reminders
 
 test "only a treasurer reminds, and only a voter in an open vote" {
   voting = Stage.voting(poll)
@@ -498,6 +480,40 @@ test "nobody is reminded of one vote twice within 24 hours" {
 
   expect broken
     == if is_permitted { none } else { "nobody is reminded of one vote twice within 24 hours" }
+}
+
+// ## Closing
+
+test "no vote ends early while a member who may vote hasn't" {
+  (role, is_disabled, has_voted) = (each(Role.all), each(true, false), each(true, false))
+  var tx = made_by("tess", :admin)
+  id = people.add_person(edit tx, "dee", role, is_disabled)
+  var before = sample(:voting(poll))
+  if has_voted { put_ballot(edit before, id, id) }
+  closed = closed_with(40, 110, [decision(60, if has_voted { 4 } else { 3 })])
+  rule = "no vote ends early while a member who may vote hasn't"
+  expect broken_rule(before, tx, db => set_stage(edit db, closed))
+    == if has_voted or is_disabled or role is :waiting { none } else { rule }
+}
+
+test "ballots are counted just if they reach the quorum" {
+  needs_four = Stage.voting(Poll { ..poll, quorum: 4 })
+  expect broken_by_moving(needs_four, at_deadline(closed_by(:no_quorum(4))), now: deadline) is none
+  wrong = each(closed_with(40, 110), closed_by(:no_quorum(5)), closed_by(:no_amendments))
+  expect broken_by_job(needs_four, wrong) == "ballots are counted just if they reach the quorum"
+}
+
+test "a result says who closed the budget, and when" {
+  (by, at, now): (Text?, Moment, Moment) = each(
+    (none, start, start),
+    ("ann", start, start),
+    ("tess", start + 1m, start),
+    ("tess", deadline, deadline),
+    (none, deadline + 1h, deadline + 1h),
+  )
+  wrong = signed(closed_with(40, 110), by, at)
+  expect broken_by_moving(:voting(poll), wrong, now)
+    == "a result says who closed the budget, and when"
 }
 
 test "a count has three ballots or more, and omits none" {
