@@ -24,8 +24,8 @@ fn sample_state() -> State {
     db.amendments.insert(("b", i + 1), Amendment { ..amendment, is_withdrawn: i == 4 })
   }
 
-  for i, marks in ["YYYY", "YYYY", "YYNN", "NYYN", "NNNY"] {
-    answers = List.filled_by(4, at => Answer { number: at + 1, is_yes: marks[at] == 'Y' })
+  for i, choices in ["YYYY", "YYYY", "YYNN", "NYYN", "NNNY"] {
+    answers = List.filled_by(4, at => Answer { number: at + 1, is_yes: choices[at] == 'Y' })
     db.ballots.insert((if i < 4 { "b" } else { "b2" }, "v{i}"), Private("v{i}", Ballot { answers }))
   }
 

@@ -25,8 +25,8 @@ test "a ballot has to answer every amendment, once each" {
   play(() => {
     church = with_open_vote()
     twice = answers("YYY") + answers("Y")
-    for marked in [answers(""), answers("YYY"), answers("YYYYY"), twice] {
-      expect church.ann.send(Server.ballots.cast(church.id, Seen.of(answers("")), marked)) fails e
+    for given in [answers(""), answers("YYY"), answers("YYYYY"), twice] {
+      expect church.ann.send(Server.ballots.cast(church.id, Seen.of(answers("")), given)) fails e
         and e.message == "Say yes or no to every amendment, once each."
     }
   })
@@ -98,8 +98,8 @@ test "while voting is open, nobody else can tell how a member voted" {
 
 // ## Through the page
 
-fn mark(tab: BrowserTab, marks: Str) {
-  for answer in answers(marks) {
+fn fill_in(tab: BrowserTab, choices: Str) {
+  for answer in answers(choices) {
     tab.click("{if answer.is_yes { "Yes" } else { "No" }} to amendment {answer.number}")
   }
 }
@@ -111,7 +111,7 @@ test "a member is led to the amendment that they missed, casts, and changes thei
     tab = church.ann.open_tab("/")
     tab.click("Vote now")
     expect tab.is_visible("0 of 5 ballots so far. The quorum of 3 needs 3 more.")
-    mark(tab, "YNY")
+    fill_in(tab, "YNY")
     tab.click("Cast my ballot")
     expect tab.is_visible("You've answered 3 of 4. Your ballot isn't cast yet.")
     expect tab.is_focused(css("#amendment-4")) and tab.count(css(".missed")) == 1
@@ -132,7 +132,7 @@ test "a member is led to the amendment that they missed, casts, and changes thei
     expect church.ann.send(Server.ballots.mine(church.id)) == answers("YYYN")
     expect church.ann.open_tab("/").is_visible("See your ballot")
 
-    // The marks that were cast here mustn't hide a later ballot from another device.
+    // The answers that were cast here mustn't hide a later ballot from another device.
     church.vote(church.ann, "NNNN")
     expect becomes_true(15s, () => tab.is_checked("No to amendment 2"))
   })
@@ -142,7 +142,7 @@ test "a ballot is cast once, whatever the network does" with test_tabs {
   play(() => {
     church = with_open_vote()
     tab = church.ann.open_tab(church.at("ballot"))
-    mark(tab, "YNYN")
+    fill_in(tab, "YNYN")
     tab.set_network(each(:lost_request(1), :lost_reply(1), :repeat(5s)))
     tab.click("Cast my ballot")
     wait(45s)
@@ -152,11 +152,11 @@ test "a ballot is cast once, whatever the network does" with test_tabs {
   })
 }
 
-test "a member's marks don't stay on the device" with test_tabs {
+test "a member's answers don't stay on the device" with test_tabs {
   play(() => {
     church = with_open_vote()
     tab = church.ann.open_tab(church.at("ballot"))
-    mark(tab, "YYYY")
+    fill_in(tab, "YYYY")
     tab.reload()
     expect tab.is_visible("You've answered 0 of 4. Your ballot isn't cast yet.")
     expect not tab.is_checked("Yes to amendment 1")
@@ -178,7 +178,7 @@ test "a member whose ballot arrives after the deadline is told so" with test_tab
     church = with_open_vote()
     wait(voting_time - 10s)
     tab = church.ann.open_tab(church.at("ballot"))
-    mark(tab, "YYYY")
+    fill_in(tab, "YYYY")
     tab.set_network(:offline)
     tab.click("Cast my ballot")
     wait(12s)

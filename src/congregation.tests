@@ -217,17 +217,17 @@ pub fn Church.overview(self, reader: TestClient) -> Overview {
 }
 
 // "YN" says yes to amendment 1 and no to amendment 2.
-pub fn answers(marks: Str) -> List<Answer> {
-  List.filled_by(marks.size, i => Answer { number: i + 1, is_yes: marks[i] == 'Y' })
+pub fn answers(choices: Str) -> List<Answer> {
+  List.filled_by(choices.size, i => Answer { number: i + 1, is_yes: choices[i] == 'Y' })
 }
 
-pub fn Church.first_ballot(self, marks: Str) -> ExportCall<()> {
-  Server.ballots.cast(@id, Seen.of(answers("")), answers(marks))
+pub fn Church.first_ballot(self, choices: Str) -> ExportCall<()> {
+  Server.ballots.cast(@id, Seen.of(answers("")), answers(choices))
 }
 
-pub fn Church.vote(self, voter: TestClient, marks: Str) {
+pub fn Church.vote(self, voter: TestClient, choices: Str) {
   previous = Seen.of(voter.send(Server.ballots.mine(@id)))
-  voter.send(Server.ballots.cast(@id, previous, answers(marks)))
+  voter.send(Server.ballots.cast(@id, previous, answers(choices)))
 }
 
 pub fn Church.reminding(self, names: [Str]) -> ExportCall<Int> {

@@ -4,19 +4,19 @@ import ./audit
 import ./rows { Line, Restriction }
 import ./settlement { Decision, Motion }
 
-pub type Explanation = shortfall(Shortfall) | shut_out_by(List<Rival>)
+pub type Explanation = shortfall(Shortfall) | shut_out_by(List<Winner>)
 
 // `line` is the name of the one that it takes from, and `available` is what that had left to give.
 pub data Shortfall {
   line: Text,
   available: Usd,
   short_by: Usd,
-  rivals: List<Rival>,
+  winners: List<Winner>,
   restriction: Restriction?,
 }
 
 // An amendment that had already been applied, and took from the same line or was an alternative.
-pub data Rival { number: Int, took: Usd, lead: Lead }
+pub data Winner { number: Int, took: Usd, lead: Lead }
 
 pub table Lead     | words: Str {
   more_support     | "had more support"
@@ -34,7 +34,7 @@ pub fn why_short(source: Line, motion: Motion, available: Usd, earlier: [Decisio
     line: source.name,
     available,
     short_by: motion.sum - available,
-    rivals: takers.map(taker => rival_of(taker.motion, motion)),
+    winners: takers.map(taker => winner_of(taker.motion, motion)),
     restriction: source.restriction,
   })
 }
@@ -45,11 +45,11 @@ pub fn why_shut_out(motion: Motion, earlier: [Decision]) -> Explanation {
   }
 
   winners = earlier.filter(it => it.shuts_out(motion))
-  :shut_out_by(winners.map(winner => rival_of(winner.motion, motion)))
+  :shut_out_by(winners.map(winner => winner_of(winner.motion, motion)))
 }
 
-fn rival_of(winner: Motion, loser: Motion) -> Rival {
-  Rival {
+fn winner_of(winner: Motion, loser: Motion) -> Winner {
+  Winner {
     number: winner.number,
     took: winner.sum,
     lead: if winner.yes > loser.yes { :more_support } else { :proposed_earlier },
@@ -77,8 +77,8 @@ fn Shortfall.in_words(self) -> Text {
   left = if @available == 0 { "nothing" } else { "only {dollars(@available)}" }
   var words =
     "When its turn came, {@line} had {left} left to give, which is {dollars(@short_by)} short."
-  for rival in @rivals {
-    words.add(" Amendment {rival.number} {rival.lead.words}, and took {dollars(rival.took)}.")
+  for winner in @winners {
+    words.add(" Amendment {winner.number} {winner.lead.words}, and took {dollars(winner.took)}.")
   }
 
   if @restriction is some(Restriction { amount, purpose }) {
@@ -100,9 +100,9 @@ pub spec fn Explanation.is_true_of(
   winners = earlier.filter(it => audit.is_applied_alternative(it, motion))
   match self {
     :shortfall(shortfall) => winners.is_empty() and shortfall.is_true_of(source, motion, earlier)
-    :shut_out_by(rivals) => not winners.is_empty()
-      and rivals.size == winners.size
-      and every i, winner in winners { rivals[i].is_true_of(winner.motion, motion) }
+    :shut_out_by(named) => not winners.is_empty()
+      and named.size == winners.size
+      and every i, winner in winners { named[i].is_true_of(winner.motion, motion) }
   }
 }
 
@@ -113,11 +113,11 @@ spec fn Shortfall.is_true_of(self, source: Line, motion: Motion, earlier: [Decis
     and @available == left_to_give(source, motion, earlier)
     and @short_by > 0
     and @available + @short_by == motion.sum
-    and @rivals.size == takers.size
-    and every i, taker in takers { @rivals[i].is_true_of(taker.motion, motion) }
+    and @winners.size == takers.size
+    and every i, taker in takers { @winners[i].is_true_of(taker.motion, motion) }
 }
 
-spec fn Rival.is_true_of(self, winner: Motion, loser: Motion) -> Bool {
+spec fn Winner.is_true_of(self, winner: Motion, loser: Motion) -> Bool {
   @number == winner.number and @took == winner.sum and match @lead {
     :more_support => winner.yes > loser.yes
     :proposed_earlier => winner.yes == loser.yes and winner.number < loser.number

@@ -75,14 +75,14 @@ test "reminding one member doesn't tell a treasurer whether they have voted" {
 }
 
 test "the closing mail is the same whatever the ballots say, however the vote ends" {
-  (marks, ballot_count) = (each("YYYY", "NNNN"), each(3, 4, 5))
+  (choices, ballot_count) = (each("YYYY", "NNNN"), each(3, 4, 5))
   play(() => {
     church = with_two_of_four()
     wait(1m)
     since = checkpoint()
-    church.vote(church.ann, marks)
-    if ballot_count >= 4 { church.vote(church.tess, marks) }
-    if ballot_count == 5 { church.vote(signed_in("admin"), marks) }
+    church.vote(church.ann, choices)
+    if ballot_count >= 4 { church.vote(church.tess, choices) }
+    if ballot_count == 5 { church.vote(signed_in("admin"), choices) }
     _ = church.tess.post_call(Server.closing.close_early(church.id))
     wait(voting_time + 1h)
     text = "2027 has closed. See what each line came to, and why.\n\nhttps://app.example{church.at("adopted")}"

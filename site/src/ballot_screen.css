@@ -29,7 +29,7 @@
   box-shadow: inset 0 0 0 1px var(--primary);
 }
 
-/* This stays in sight, so that nobody leaves thinking that marking a ballot has cast it. */
+/* This stays in sight, so that nobody leaves thinking that filling in a ballot has cast it. */
 .casting {
   position: sticky;
   bottom: max(0.75rem, var(--look-bars) - 2.75rem); /* This clears the nav on a phone. */

@@ -12,7 +12,7 @@ import ./budget_frame { BudgetFrame }
 import ./discussion { Discussion }
 import ./layout { Shell }
 
-// The marks that haven't been cast yet, by budget and amendment. They last while the member looks
+// The answers that haven't been cast yet, by budget and amendment. They last while the member looks
 // at other screens, but aren't stored on the device, since a household may share one.
 var pencilled = Map<(Text, Int), Bool>()
 
@@ -103,7 +103,7 @@ view BallotForm(
             <YesOrNo
               number={amendment.number}
               is_yes={is_yes}
-              on.mark={@pencilled[(budget_id, amendment.number)] = value}
+              on.answer={@pencilled[(budget_id, amendment.number)] = value}
             />
           }
           <AddsTo amendment={amendment} others={listed}/>
@@ -140,7 +140,7 @@ fn answer_to(budget_id: Str, number: Int, cast: [Answer]) -> Answer? {
   cast.first_where(answer => answer.number == number)
 }
 
-view YesOrNo(number: Int, is_yes: Bool?, on.mark: Bool) {
+view YesOrNo(number: Int, is_yes: Bool?, on.answer: Bool) {
   <div class="yes-or-no" role="radiogroup" aria-label="Amendment {number}">
     for choice in [true, false] key choice {
       word = if choice { "Yes" } else { "No" }
@@ -150,7 +150,7 @@ view YesOrNo(number: Int, is_yes: Bool?, on.mark: Bool) {
           name="answer-{number}"
           aria-label="{word} to amendment {number}"
           checked={is_yes == choice}
-          on.change={on.mark(choice)}
+          on.change={on.answer(choice)}
         />
         {word}
       </label>

@@ -8,7 +8,7 @@ import ../../src/budgets { Overview }
 import ./budget_frame { Progress }
 import ./how_it_works { HowItWorks }
 import ./layout { Field, Shell }
-import ./voting_dialogs { deadline_text }
+import ./moments { moment_text }
 
 view HomeScreen() at "/" in Shell {
   live overviews = await Server.budgets.list()
@@ -48,7 +48,7 @@ view BudgetCard(overview: Overview) {
         <h2><a href="/budgets/{overview.id}">{overview.heading.title}</a></h2>
         <p>{summary(overview)}</p>
         if overview.poll is some(poll) {
-          <p>"Voting closes on {deadline_text(poll.closes_at)}."</p>
+          <p>"Voting closes on {moment_text(poll.closes_at)}."</p>
         }
       </hgroup>
       <a class="button end" class.primary={@next.is_urgent} href={@next.address}>

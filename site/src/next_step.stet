@@ -6,8 +6,9 @@ import ../../src/closing
 import ../../src/roll { Turnout }
 import ../../src/rows { Poll }
 import ./budget_frame { open_screen }
+import ./moments { moment_text }
 import ./reminder_dialog { ReminderDialog }
-import ./voting_dialogs { ExtendDialog, OpenVotingDialog, deadline_text }
+import ./voting_dialogs { ExtendDialog, OpenVotingDialog }
 
 pub view NextStep(overview: Overview) {
   <div class="next-step">
@@ -83,7 +84,7 @@ view Voting(overview: Overview, poll: Poll) {
   }
 
   <div>
-    <p><b>"Voting is open"</b> " until {deadline_text(poll.closes_at)}."</p>
+    <p><b>"Voting is open"</b> " until {moment_text(poll.closes_at)}."</p>
     <p class="muted turnout">
       if @turnout is some(some(turnout)) { {turnout_text(turnout, poll.quorum)} }
     </p>
@@ -145,7 +146,7 @@ view Settled(closed: Closed, ballot_count: Int) {
 }
 
 fn closing_line(closed: Closed) -> Text {
-  when = deadline_text(closed.at)
+  when = moment_text(closed.at)
   treasurer = closed.by else return "Voting closed at its deadline, on {when}."
   if closed.outcome is :no_amendments { return "{treasurer} closed it on {when}." }
   "{treasurer} closed voting early, on {when}."

@@ -25,9 +25,9 @@ test "a row that's in doubt is named, and nothing is guessed" {
   expect read("Youth\t500\n{row}") fails bad and bad.message.starts_with("Row 2 ")
 }
 
-type Mark = zero | one | three_zeros | comma | point | exponent
+type Piece = zero | one | three_zeros | comma | point | exponent
 
-table Mark.text(self) -> Str {
+table Piece.text(self) -> Str {
   :zero        => "0"
   :one         => "1"
   :three_zeros => "000"
@@ -45,8 +45,8 @@ fn spellings(amount: Amount) -> List<Text> {
   endings.flat_map(ending => ["{whole}{ending}", "{whole.with_commas()}{ending}"])
 }
 
-test "a figure is read only if it's a plain way of writing its amount" (marks: List<Mark>) {
-  figure = marks.map(mark => mark.text()).join("")
+test "a figure is read only if it's a plain way of writing its amount" (pieces: List<Piece>) {
+  figure = pieces.map(piece => piece.text()).join("")
   found = read("Music\t{figure}") catch _ { return }
   expect spellings(found[0].amount).has(figure)
 }

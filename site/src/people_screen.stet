@@ -26,7 +26,7 @@ view PeopleScreen() at "/people" in Shell {
     <button class="primary" on.click={@is_inviting = true}>"Invite someone"</button>
   </header>
   if not @newcomers.is_empty() { <Newcomers people={@newcomers}/> }
-  <Roll people={@everyone.filter(person => not is_newcomer(person))} is_admin={@is_admin}/>
+  <AccountTable people={@everyone.filter(person => not is_newcomer(person))} is_admin={@is_admin}/>
   if @is_inviting {
     <InviteDialog is_admin={@is_admin} on.close={@is_inviting = false}/>
   }
@@ -62,7 +62,8 @@ view Newcomers(people: List<Person>) {
   </div>
 }
 
-view Roll(people: List<Person>, is_admin: Bool) {
+// Everyone but the newcomers, including those who are disabled, and so aren't on the roll.
+view AccountTable(people: List<Person>, is_admin: Bool) {
   live columns = [
     data_table.column("name", "Name"),
     data_table.column("email", "Email"),

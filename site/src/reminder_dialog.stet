@@ -4,7 +4,7 @@ import widgets/dialog
 import widgets/toasts
 import ../../src/reminders { Voter }
 import ./lines_table { on_one_page }
-import ./voting_dialogs { deadline_text }
+import ./moments { moment_text }
 
 pub view ReminderDialog(budget_id: Text, on.close) {
   live voters = Server.reminders.list(budget_id)
@@ -91,5 +91,5 @@ view VoterTable(voters: List<Voter>, edit chosen: Set<Text>) {
 
 fn last_reminded_text(voter: Voter) -> Text {
   at = voter.reminded_at else return "Not yet"
-  deadline_text(at)
+  moment_text(at)
 }

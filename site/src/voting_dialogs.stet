@@ -5,6 +5,7 @@ import widgets/dialog
 import ../../src/budgets { Overview }
 import ../../src/voting
 import ./layout { Field }
+import ./moments { moment_text }
 
 pub view OpenVotingDialog(seen: Seen<Overview>, on.close) {
   var suggestion = a_week_on(Clock.now())
@@ -55,7 +56,7 @@ pub view ExtendDialog(budget_id: Text, closes_at: Moment, on.close) {
       }
     >
       <h2>"Allow more time"</h2>
-      <p>"Voting now closes on {deadline_text(closes_at)}."</p>
+      <p>"Voting now closes on {moment_text(closes_at)}."</p>
       <Field label="New deadline" name="closes_at" type="datetime-local" required/>
       <footer>
         <button type="button" on.click={on.close()}>"Cancel"</button>
@@ -63,9 +64,4 @@ pub view ExtendDialog(budget_id: Text, closes_at: Moment, on.close) {
       </footer>
     </form>
   </dialog.Dialog>
-}
-
-// In the reader's own time zone, as in "Monday, March 8, 2027 at 9:00 AM".
-pub fn deadline_text(at: Moment) -> Text {
-  "{locale.moment_date(at, :full)} at {locale.moment_time(at)}"
 }
