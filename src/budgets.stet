@@ -5,7 +5,7 @@ import sha256
 import server/backend { Now, Staff, Tx, User }
 import ../share/money { Usd }
 import ./access { Action, Phase }
-import ./announcements
+import ./letters
 import ./names
 import ./rows { Budget, Closing, Poll, Prose, Title }
 import ./state { State }
@@ -127,7 +127,7 @@ export mutation publish(edit db: State, edit tx: Tx, id: Text) {
   }
 
   db.budgets.put(id, Budget { ..budget, stage: :proposing })
-  announcements.announce(edit tx, id, :published)
+  letters.announce(edit tx, id, :published)
 }
 
 export mutation delete(user: User, edit db: State, edit tx: Tx, seen: Seen<Overview>) {

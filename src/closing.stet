@@ -4,9 +4,9 @@ import server/backend { Staff, Tx, User }
 import server/jobs
 import server/private_rows { Private }
 import ./access
-import ./announcements
 import ./audit
 import ./budgets { Overview }
+import ./letters
 import ./names
 import ./roles { Role }
 import ./roll
@@ -17,15 +17,13 @@ import ./state { State }
 // The server runs this when a deadline comes, or when it next starts if it was down then.
 pub fn at_deadline(edit db: State, edit tx: Tx, id: Str) {
   spec is_due = poll_of(old db, id) is some(poll) and poll.closes_at <= old tx.now
-  claim if is_due {
-    succeeds and has_closed(db, id) and announcements.announce called
-  }
+  claim if is_due { succeeds and has_closed(db, id) and letters.announce called }
 
   // A tally gets into no other row, and no mail.
   claim changes_only_budget(old db, db, id)
-  claim announcements.announce.calls.size <= 1
-  claim before announcements.announce(_, about, news) { about == id and news is :closed }
-  claim never uses jobs.Queue.add except [announcements.announce]
+  claim letters.announce.calls.size <= 1
+  claim before letters.announce(_, about, news) { about == id and news is :closed }
+  claim never uses jobs.Queue.add except [letters.announce]
 
   budget = db.budgets.get(id) else panic("a row that's due is there")
   if budget.stage is :voting(poll) and poll.closes_at <= tx.now {
@@ -43,17 +41,13 @@ export mutation close_early(_: Staff, edit db: State, edit tx: Tx, id: Text) {
     and (old db).ballots.count_under(id) >= poll.quorum
     and (old db).ballots.count_under(id) >= max(voters.size, poll.opening_roll)
     and every voter in voters { (old db).ballots.row((id, voter.id)) is not none }
-  claim if may_close {
-    succeeds and has_closed(db, id) and announcements.announce called
-  } else {
-    fails
-  }
+  claim if may_close { succeeds and has_closed(db, id) and letters.announce called } else { fails }
 
   // A tally gets into no other row, and no mail.
   claim changes_only_budget(old db, db, id)
-  claim announcements.announce.calls.size <= 1
-  claim before announcements.announce(_, about, news) { about == id and news is :closed }
-  claim never uses jobs.Queue.add except [announcements.announce]
+  claim letters.announce.calls.size <= 1
+  claim before letters.announce(_, about, news) { about == id and news is :closed }
+  claim never uses jobs.Queue.add except [letters.announce]
 
   budget = access.permit(db, tx, id, :close_early)
   :voting(poll) = budget.stage else panic("only an open vote can be closed")
@@ -78,7 +72,7 @@ export mutation close_unamended(user: User, edit db: State, edit tx: Tx, seen: S
 fn close(edit db: State, edit tx: Tx, id: Str, budget: Budget, closing: Closing) {
   with_names = Closing { ..closing, names: names.of(db, db.ids_on_record(id, closing.by)) }
   db.budgets.put(id, Budget { ..budget, stage: :closed(with_names) })
-  announcements.announce(edit tx, id, :closed)
+  letters.announce(edit tx, id, :closed)
 }
 
 fn ending_of(db: State, id: Str, poll: Poll) -> Ending fails nothing {

@@ -24,7 +24,9 @@ pub fn mailed_code(since: Checkpoint, name: Str) -> Text {
 
 // The text of each reminder that has reached someone.
 pub fn reminders_to(since: Checkpoint, name: Str) -> List<Text> {
-  mails_to(since, name).filter(it => it.subject.starts_with("A reminder to vote")).map(it => it.text)
+  mails_to(since, name)
+    .filter(it => it.subject.starts_with("A reminder to vote"))
+    .map(it => it.text)
 }
 
 // Gives the mail a moment to go, and then counts each person's reminders.

@@ -14,9 +14,9 @@ import server/members
 import server/private_rows
 import server/saved_state
 import ./access
-import ./announcements
 import ./ballots
 import ./closing
+import ./letters
 import ./people
 import ./privacy
 import ./reminders
@@ -48,7 +48,7 @@ claim never uses members.set_role except [people.give_role]
 claim never uses members.remove_account
 
 // `State.rules` can't see the mail, so this keeps other code from reminding anyone off the record.
-claim never uses announcements.remind except [reminders.send]
+claim never uses letters.remind except [reminders.send]
 
 fn main() {
   system.private_file_modes()  // so that this machine's other users can't read what it saves

@@ -1,13 +1,13 @@
 // Reminding members to vote. Nothing here looks at the ballots: someone who has voted is listed,
 // dated and counted like anyone else, or a treasurer could tick one name and learn whether they
-// had. Their mail is dropped on its way out (announcements.stet).
+// had. Their mail is dropped on its way out (letters.stet).
 import calls
 import fields
 import server/backend { Now, Request, Staff, Tx, User }
 import server/members { Members }
 import ./access
 import ./account { name_of }
-import ./announcements
+import ./letters
 import ./roles { Role }
 import ./state { database, Reminders, State }
 
@@ -61,15 +61,15 @@ export mutation send(edit db: State, edit tx: Tx, budget_id: Text, member_ids: L
   claim identical(tx.members, (old tx).members)
 
   // Just those who are named and may be reminded get a letter, one each, and that's the number.
-  claim before announcements.remind(_, about, id) {
+  claim before letters.remind(_, about, id) {
     about == budget_id
       and member_ids.has(id)
       and may_be_reminded((old tx).members, id, (old db).reminders.row((about, id)), old tx.now)
-      and not announcements.remind(member_id: id) called
+      and not letters.remind(member_id: id) called
   }
 
   claim if succeeds {
-    announcements.remind.calls.size == result and every id: Text {
+    letters.remind.calls.size == result and every id: Text {
       last = (old db).reminders.row((budget_id, id))
       is_reminded = member_ids.has(id) and may_be_reminded((old tx).members, id, last, old tx.now)
       db.reminders.row((budget_id, id)) == if is_reminded { some(old tx.now) } else { last }
@@ -84,7 +84,7 @@ export mutation send(edit db: State, edit tx: Tx, budget_id: Text, member_ids: L
         (old db).reminders.row((budget_id, id)),
         old tx.now,
       ) {
-        announcements.remind(member_id: id) called
+        letters.remind(member_id: id) called
       }
     }
   }
@@ -93,7 +93,7 @@ export mutation send(edit db: State, edit tx: Tx, budget_id: Text, member_ids: L
   if member_ids.is_empty() { fail calls.invalid("Tick at least one member.") }
 
   reminded = record(edit db.reminders, tx.members, tx.now, budget_id, member_ids)
-  for id in reminded { announcements.remind(edit tx, budget_id, id) }
+  for id in reminded { letters.remind(edit tx, budget_id, id) }
   reminded.size
 }
 

@@ -8,7 +8,6 @@ import ./closing
 import ./congregation { Church, Parish, amended_parish_of, voting_time }
 import ./main { play }
 import ./people { Person, accepted, add_person, id_of }
-import ./results
 import ./roles { Role }
 import ./rows { Ballot }
 import ./budgets

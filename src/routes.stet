@@ -5,10 +5,10 @@ import server/jobs
 import ./account
 import ./account_mail
 import ./amendments
-import ./announcements
 import ./ballots
 import ./budgets
 import ./closing
+import ./letters
 import ./lines
 import ./people
 import ./remarks
@@ -44,7 +44,7 @@ pub fn add(edit router: backend.Router) {
   backend.add_sign_out(edit router, database)
   router.background(() => account_mail.send_codes(database))
   router.background(() => account_mail.send_links(database))
-  router.background(() => announcements.send_all())
+  router.background(() => letters.send_all())
   router.background(() => {
     jobs.when_due(database, db => db.budgets.times(it => it.deadlines), closing.at_deadline)
   })

@@ -2,8 +2,8 @@
 import calls { Seen }
 import server/backend { Tx, User }
 import ./access
-import ./announcements
 import ./budgets { Overview }
+import ./letters
 import ./names
 import ./roll
 import ./rows { Budget, Poll, Quorum }
@@ -47,7 +47,7 @@ export mutation open(
   poll = Poll { closes_at, quorum, opening_roll: voter_count }
   proposer_names = names.of(db, db.proposer_ids(id))
   db.budgets.put(id, Budget { ..budget, stage: :voting(poll), proposer_names })
-  announcements.announce(edit tx, id, :voting_opened)
+  letters.announce(edit tx, id, :voting_opened)
 }
 
 export mutation extend(edit db: State, edit tx: Tx, id: Text, closes_at: Moment) {

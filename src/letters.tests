@@ -1,3 +1,4 @@
+import server/saved_state
 import server/scenarios { checkpoint, set_peer, wait }
 import ./account { joined }
 import ./budgets
@@ -60,8 +61,11 @@ test "when the relay comes back, only the mail that's still wanted goes" with sc
 
 test "a call to vote isn't sent once it's too late" {
   poll = rows.Poll { closes_at: Moment.epoch() + 1h, quorum: 3 }
-  budget = Budget { title: "2027", introduction: "", stage: :voting(poll) }
-  news = each(News.voting_opened, :reminder(Moment.epoch()))
-  expect words(news, budget, "/", Moment.epoch()) is not none
-  expect words(news, budget, "/", poll.closes_at) is none
+  var db = State {}, tx = saved_state.fake_tx("tess", Moment.epoch())
+  member_id = people.add_person(edit tx, "ann", :member)
+  db.budgets.put("b", Budget { title: "2027", introduction: "", stage: :voting(poll) })
+  db.reminders.put(("b", member_id), tx.now)
+  letter = Letter { member_id, budget_id: "b", topic: each(Topic.voting_opened, :reminder(tx.now)) }
+  expect delivery_of(db, tx.members, letter, tx.now) is not none
+  expect delivery_of(db, tx.members, letter, poll.closes_at) is none
 }
