@@ -27,7 +27,7 @@ export query list(user: User, db: State, budget_id: Text) -> List<DraftLine> {
 
 export mutation add(edit db: State, edit tx: Tx, budget_id: Text, details: Details) {
   _ = access.permit(db, tx, budget_id, :revise)
-  save(edit db, budget_id, tx.new_id(), details)
+  insert(edit db, budget_id, tx.new_id(), details)
 }
 
 // If one of them is refused, none is added.
@@ -44,7 +44,7 @@ export mutation add_all(edit db: State, edit tx: Tx, budget_id: Text, many: List
       }
     }
 
-    save(edit db, budget_id, tx.new_id(), details)
+    insert(edit db, budget_id, tx.new_id(), details)
   }
 }
 
@@ -58,7 +58,14 @@ export mutation update(
   _ = access.permit(db, tx, budget_id, :revise)
   saved = db.lines.get((budget_id, id)) else fail calls.not_found("That line has been removed.")
   details = change.over(details_of(saved))
-  save(edit db, budget_id, id, details)
+  if details.name != saved.name and db.amendment_naming(budget_id, id) is some(number) {
+    fail calls.invalid(
+      "Amendment {number} names this line, so its name can't change.",
+      field: "name",
+    )
+  }
+
+  db.lines.put((budget_id, id), checked(db, budget_id, id, details))
   details
 }
 
@@ -74,39 +81,38 @@ export mutation remove(edit db: State, edit tx: Tx, budget_id: Text, seen: Seen<
   db.lines.remove((budget_id, id))
 }
 
-fn save(edit db: State, budget_id: Str, id: Str, details: Details) {
-  Details { name, note, amount, restriction } = details
-  if db.lines.get((budget_id, id)) is some(saved)
-      and saved.name != name
-      and db.amendment_naming(budget_id, id) is some(number) {
-    fail calls.invalid(
-      "Amendment {number} names this line, so its name can't change.",
-      field: "name",
-    )
-  }
+fn insert(edit db: State, budget_id: Str, id: Str, details: Details) {
+  db.lines.insert((budget_id, id), checked(db, budget_id, id, details))
+}
 
+// Returns the row to save, or says the first thing that's wrong with it.
+fn checked(db: State, budget_id: Str, id: Str, details: Details) -> Line {
+  Details { name, note, amount, restriction } = details
   if restriction is some(restricted) and restricted.amount > amount {
     fail calls.invalid("The restricted part can't be more than the line's {dollars(amount)}.")
   }
 
-  others = db.lines_of(budget_id)
-  if others.size >= max_lines and not others.has(id) {
+  draft = db.lines_of(budget_id)
+  if draft.size >= max_lines and not draft.has(id) {
     fail calls.invalid("A budget can have up to {max_lines} lines.")
   }
 
-  check_undisguised(name, db.lines.get((budget_id, id))?.name)
+  check_name(draft, id, name)
+  Line { name, note, amount, restriction }
+}
 
-  // A ballot calls each line by its name, so two can't share one.
+// A ballot calls each line by its name, so a voter has to be able to tell it from the others.
+fn check_name(draft: Map<Text, Line>, id: Str, name: Str) {
+  check_undisguised(name, draft.get(id)?.name)
+
   wanted = as_seen(name)
   if wanted.is_empty() {
     fail calls.invalid("Enter a name that can be seen.", field: "name")
   }
 
-  for other_id, other in others {
+  for other_id, other in draft {
     if other_id != id and as_seen(other.name) == wanted {
       fail calls.invalid("There's already a line called {other.name}.", field: "name")
     }
   }
-
-  db.lines.put((budget_id, id), Line { name, note, amount, restriction })
 }

@@ -101,13 +101,13 @@ test "each line has a name that a voter can see, and can tell from the others" {
   gap = "{each(Gap.all).text()}{each("", " ")}"
   unseen = each("", each(Unseen.all).text())
   var db = State {}
-  save(edit db, "b", "first", line("Youth camp", 1, none))
+  insert(edit db, "b", "first", line("Youth camp", 1, none))
   for name in ["{unseen}Youth{gap}camp", "You{unseen}th camp{gap}{unseen}", "{unseen}{gap}"] {
     title = Title.of(name) else continue
-    expect save(edit db, "b", "second", line(title, 1, none)) fails _
+    expect insert(edit db, "b", "second", line(title, 1, none)) fails _
   }
 
-  save(edit db, "b", "second", line("Youthcamp", 1, none))
+  insert(edit db, "b", "second", line("Youthcamp", 1, none))
 }
 
 test "a line keeps its name until the amendments that name it are withdrawn" {
