@@ -6,6 +6,7 @@ import ../../share/money { Usd, dollars }
 import ../../src/amendments { Listed, Proposal }
 import ../../src/lines { DraftLine }
 import ./layout { MoneyField }
+import ./line_parts { movable }
 import ./mark_fields { MarkFields }
 
 pub view ProposeDialog(budget_id: Text, lines: List<DraftLine>, listed: List<Listed>, on.close) {
@@ -70,7 +71,7 @@ view ProposalFields(edit draft: Draft<Proposal>, lines: List<DraftLine>) {
     <select value={edit @draft.from_id} required autofocus>
       <option value="">"Choose a line"</option>
       for line in lines {
-        <option value={line.id}>"{line.details.name} ({dollars(movable(line))} to give)"</option>
+        <option value={line.id}>"{line.details.name} ({dollars(movable(line.details))} to give)"</option>
       }
     </select>
   </label>
@@ -83,7 +84,7 @@ view ProposalFields(edit draft: Draft<Proposal>, lines: List<DraftLine>) {
   </label>
   <MoneyField label="Sum" value={edit @draft.sum} required/>
   if @source is some(from) and @target is some(to) and @draft.sum.value() is some(sum) {
-    if from.id != to.id and sum <= movable(from) {
+    if from.id != to.id and sum <= movable(from.details) {
       <ul class="preview" aria-label="Its effect">
         <Effect line={from} change={-sum}/>
         <Effect line={to} change={sum}/>
@@ -108,8 +109,4 @@ view Effect(line: DraftLine, change: Usd) {
     "{line.details.name} would go from {dollars(@amount)} to "
     <b>{dollars(@amount + change)}</b>
   </li>
-}
-
-fn movable(line: DraftLine) -> Usd {
-  line.details.amount - (line.details.restriction?.amount else 0)
 }

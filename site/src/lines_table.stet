@@ -4,6 +4,7 @@ import icons { Icon }
 import extra/data_table
 import ../../share/money { Usd, dollars, with_cents }
 import ../../src/lines { DraftLine }
+import ./line_parts
 
 data Row {
   id: Text,
@@ -19,15 +20,14 @@ Row is fields.Fields
 
 fn row_of(line: DraftLine) -> Row {
   details = line.details
-  restricted: Usd = details.restriction?.amount else 0
   Row {
     id: line.id,
     name: details.name,
     note: details.note,
     purpose: details.restriction?.purpose else "",
     amount: details.amount,
-    restricted,
-    movable: details.amount - restricted,
+    restricted: line_parts.restricted(details),
+    movable: line_parts.movable(details),
   }
 }
 

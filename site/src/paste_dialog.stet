@@ -2,6 +2,7 @@
 import widgets/dialog
 import ../../share/money { dollars }
 import ../../src/lines { Details }
+import ./line_parts
 import ./pasted_lines
 
 pub view PasteDialog(budget_id: Text, on.close) {
@@ -36,7 +37,7 @@ fn reading_of(text: Str) -> Reading {
   found = pasted_lines.read(text) catch bad { return Reading { found: [], summary: bad.message } }
   if found.is_empty() { return Reading { found, summary: "" } }
   total = dollars(found.sum(line => line.amount))
-  restricted = dollars(found.sum(line => line.restriction?.amount else 0))
+  restricted = dollars(found.sum(line_parts.restricted))
   count = found.size.with_noun("line", "lines")
   Reading { found, summary: "That's {total} in {count}, of which {restricted} is restricted." }
 }
