@@ -10,10 +10,9 @@ import ./pasted_cells
 pub data BadRow { message: Text }
 
 pub fn read(text: Str) -> List<Details> {
-  rows = pasted_cells.read(text)
-  if rows.find_where(cells => runs_together(cells)) is some(index) {
+  rows = pasted_cells.read(text) catch run_together {
     fail BadRow {
-      message: "Row {index + 1} has a quotation mark that would run several cells together. Take it out, or if it's a ditto mark, write out what it stands for.",
+      message: "Row {run_together.row} has a quotation mark that would run several cells together. Take it out, or if it's a ditto mark, write out what it stands for.",
     }
   }
 
@@ -26,17 +25,6 @@ pub fn read(text: Str) -> List<Details> {
   }
 
   found
-}
-
-// Whether quotation marks have drawn in a tab, or what may be the next row's name, as they do if
-// its amount follows them.
-fn runs_together(cells: [Text]) -> Bool {
-  for column, text in cells {
-    is_before_amount = column > 0 and read_dollars(cell(cells, column + 1)) is not none
-    if text.has('\t') or (text.has('\n') and is_before_amount) { return true }
-  }
-
-  false
 }
 
 fn is_heading(cells: [Text]) -> Bool { cell(cells, 1).lower_ascii() == "amount" }

@@ -172,3 +172,7 @@ test "notes of several lines are read among any others" (have_two_lines: List<Bo
   expect found.map(it => it.note[..])
     == have_two_lines.map(has_two => if has_two { "Two\n\"long\" lines" } else { other })
 }
+
+test "a name of several lines is read, though an amount follows it" {
+  expect read("\"Bells and\nwhistles\"\t1000").map(it => it.name[..]) == ["Bells and\nwhistles"]
+}
