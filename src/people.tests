@@ -2,7 +2,7 @@ import calls { Edit }
 import tasks
 import test_tabs { css }
 import server/scenarios { Checkpoint, TestClient, anonymous, becomes_true, checkpoint }
-import ./account { joined, signed_in }
+import ./account { join_by_form, joined, signed_in }
 import ./budgets
 import ./congregation { parish_of }
 import ./mailbox { mailed_code }
@@ -105,7 +105,8 @@ test "someone who joins sees no budget until a treasurer admits them" with scena
 test "someone who is turned away is listed as disabled, and waits again once enabled"
     with scenarios, test_tabs {
   play(() => {
-    (tess, _) = (parish_of(10).church.tess, joined("eve"))
+    tess = parish_of(10).church.tess
+    join_by_form(anonymous().open_tab("/"), "eve")
     office = tess.open_tab("/people")
     expect office.is_visible("1 waiting") and office.is_visible("10 members can vote.")
     office.click("Turn away eve@example.com")

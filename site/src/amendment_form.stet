@@ -71,7 +71,9 @@ view ProposalFields(edit draft: Draft<Proposal>, lines: List<DraftLine>) {
     <select value={edit @draft.from_id} required autofocus>
       <option value="">"Choose a line"</option>
       for line in lines {
-        <option value={line.id}>"{line.details.name} ({dollars(movable(line.details))} to give)"</option>
+        <option value={line.id}>
+          "{line.details.name} ({dollars(movable(line.details))} to give)"
+        </option>
       }
     </select>
   </label>
