@@ -1,4 +1,5 @@
 # Notes
+SPEC.md says what the app is for, and README.md says how it's used and gives its limits.
 
 ## Rules that always hold
 
@@ -71,17 +72,17 @@
 
 ## Other rules that a user would notice
 - Amounts are in US dollars, and a line has at most $1,000,000,000. A budget has up to 500 lines, and needs two to be published, though they can be removed afterward.
-- Part of a line can be restricted. The rest of it can be moved, and money that's moved into it isn't restricted.
+- Money that's moved into a line isn't restricted, even if part of the line is.
 - A treasurer can correct the draft until voting opens, even the amount, note and restriction of a line that an amendment names, but can't remove such a line. If a correction leaves too little for an amendment, it stays on the ballot with a warning.
 - Opening the vote, closing with no vote and deleting are stopped if the heading, a line or any part of an amendment has changed since the treasurer looked. They're told, and can press again.
-- A budget can be deleted until someone proposes an amendment to it, even one that's later withdrawn. One with no amendments can be closed without a vote.
+- A budget can be deleted until someone proposes an amendment to it, even one that's later withdrawn.
 - An amendment needs a reason, and can't ask for more than its line can give in the draft. Two can't propose the same sum between the same lines, since it would move twice.
 - A member has up to 10 amendments to a budget at a time, and can propose 50 in all, counting those withdrawn. A withdrawn amendment's number isn't used again.
 - A member has one remark on each amendment, under their name, and can post it or take it back until voting ends. If the amendment or its own marks change while they write, they're told, and have to post again.
-- The treasurer chooses when the time for amendments ends, and sets the quorum as voting opens. It's at least 3, because the totals of one or two ballots would show how people voted. If it isn't reached, nothing is counted and the draft stands.
+- A quorum is at least 3, because the totals of one or two ballots would show how people voted. It can't be more than the number of members as voting opens, and can't change afterward.
 - Someone who is admitted, invited or enabled during a vote may vote in it, and a ballot still counts if its voter is disabled afterward.
-- Voting closes by itself at its deadline, which is at most 90 days away. Until then, a treasurer can put it off, but can't bring it forward or change the quorum. The quorum can't be more than the number of members.
+- A deadline is at most 90 days away. It can be put off until it passes, but can't be brought forward.
 - While voting is open, every member sees the number of ballots beside the roll, as in "3 of 10".
 - If an earlier release let someone be disabled after voting, the ballots can reach the roll while a member hasn't voted. Closing early is still refused then, with no number.
-- A member can change their ballot until voting ends, and read it afterward. Answers that haven't been cast are lost on a reload, since they aren't stored on the device.
-- Members are mailed when a budget is published, when voting opens and when it closes. A mail that's held up is dropped if by then the budget has moved on, or its member may no longer vote.
+- A member can read their ballot after voting ends. Answers that haven't been cast are lost on a reload, since they aren't stored on the device.
+- A mail that announces a budget's stage is dropped if, by the time it can go, that stage is over or its member may no longer vote.
