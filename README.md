@@ -78,7 +78,7 @@ These are known, and the app doesn't prevent them.
 ## What's proved
 A proof shows that a rule holds for every input, where a test tries only some. Apart from one about warnings, the proofs are about the server, and not the page or the mail. They take Stet's store and sign-in on trust, and say nothing of a call that crashes. Here, "a treasurer" includes an admin.
 
-**The result is right** (src/audit.stet, src/rules.stet). However a budget closes, its result follows from its own lines, amendments and ballots:
+**The result follows the rules** (src/audit.stet, src/rules.stet). However a budget closes, its result follows from its own lines, amendments and ballots:
 - The ballots are counted if they reach that vote's quorum, and not otherwise. Each amendment's totals are the numbers of ballots that said yes and no to it.
 - Each amendment that wasn't withdrawn is decided once, in order of support. It's applied exactly when it passed, no alternative to it has been applied, and its line can afford it at its turn.
 - Two amendments that are alternatives are never both applied.
@@ -118,13 +118,13 @@ A proof shows that a rule holds for every input, where a test tries only some. A
 
 That's all about the record. That the right mail is queued, and then delivered or dropped, is only tested.
 
-**Voting and closing work** (src/ballots.stet, src/closing.stet).
+**A first ballot and a closing can't be wrongly refused** (src/ballots.stet, src/closing.stet).
 - A member's first ballot is accepted if it's complete and in time. That a changed ballot is accepted is only tested.
 - Any ballot that's accepted is saved as it was cast.
 - A treasurer can close early exactly when everyone who may vote has voted, and the ballots reach both the roll and the quorum.
 - The deadline's job closes a vote that's due. That it runs on time is only tested.
 
-**Ballots are private** (src/privacy.stet, src/closing.stet, src/main.stet).
+**The main replies don't give a ballot away** (src/privacy.stet, src/closing.stet, src/main.stet).
 - The answers on someone else's saved ballot make no difference to what you're told when you read a budget, cast a ballot or close early. They show only in the result's totals.
 - The list for reminders, the reply to Send and the dates that it saves are the same whoever has voted.
 - No totals are worked out without a quorum. Closing a vote saves them only in that budget's result, and announces only that it has closed.
